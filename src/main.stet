@@ -1,0 +1,32 @@
+// brackets [FILE]
+//
+// Reads a flat list of matches, and writes the structure of each tournament in it.
+import cli
+import io
+import system
+import ./matches
+
+// Recovers groups, knockout rounds and advancement links from a CSV list of matches.
+data Options { file: cli.FileOrDash? }
+
+Options is cli.Cli { file as "FILE" }
+
+fn complain(exit_code: u8, message: Str) -> u8 {
+  io.report(exit_code, "brackets: {system.unquoted_line(message)}")
+}
+
+fn main() -> u8 {
+  options = cli.read<Options>("brackets") catch e { return cli.report(e) }
+  input = io.reader_or_stdin(options.file?.path()).read_all() catch e { return complain(2, "{e}") }
+  played = matches.from_csv(input) catch e {
+    for problem in e.problems { _ = complain(1, problem) }
+    return 1
+  }
+
+  output = "{played.size.with_noun("match", "matches")}\n"
+  io.with_stdout(add => add(output)) catch e {
+    return complain(3, "the output is incomplete: {e.text()}")
+  }
+
+  0
+}

@@ -1,0 +1,30 @@
+// These tests run the real main on a simulated machine.
+import server/scenarios { CommandResult, run_command }
+
+const header = "date,home,away,home_score,away_score\n"
+
+fn with_tool(scene: fn()) {
+  scenarios.run(main, autostart: false, files: [("in", header + "2000-01-01,A,B,1,0\n")], scene)
+}
+
+test "it reads a file or standard input" with scenarios {
+  with_tool(() => {
+    expect run_command("in") == CommandResult { stdout: "1 match\n" }
+    expect run_command("", input: header) == CommandResult { stdout: "0 matches\n" }
+    expect run_command("-", input: header) == run_command("", input: header)
+  })
+}
+
+test "each failure has its exit code, and writes no output" with scenarios {
+  with_tool(() => {
+    expect run_command("", input: header + "2000-01-01,,B,1,0\n2000-01-01,A,,1,0\n")
+      == CommandResult {
+        exit_code: 1,
+        stderr: "brackets: line 2: home is blank\nbrackets: line 3: away is blank\n",
+      }
+
+    expect run_command("x")
+      == CommandResult { exit_code: 2, stderr: "brackets: \"x\": no such file or folder\n" }
+    expect run_command("--wrong").exit_code == 2
+  })
+}

@@ -1,0 +1,54 @@
+const header = "date,home,away,home_score,away_score\n"
+
+fn problems_in(input: [u8]) -> List<Text> {
+  _ = from_csv(input) catch e { return e.problems }
+  []
+}
+
+test "a row becomes a match" {
+  [found] = from_csv(header + "1930-07-13, France ,Mexico,4,1\n") else panic("one row")
+  expect found.line == 2 and "{found.date}" == "1930-07-13"
+  expect (found.home, found.away) == ("France", "Mexico")
+  expect found.home_score == 4 and found.away_score == 1 and found.tournament is none
+}
+
+test "columns are found by name, whatever the separator" {
+  text = "Away Team;City;Home Team;Date;Away Score;Home Score;Tournament\r\n"
+    + "\"Korea; South\";Bern;Italy;2002-06-18;2;1;Cup\r\n;;;;;;\r\n"
+  [found] = from_csv(text) else panic("one row")
+  expect (found.home, found.away) == ("Italy", "Korea; South")
+  expect found.home_score == 1 and found.away_score == 2 and found.tournament == "Cup"
+}
+
+test "a name keeps its first spelling" {
+  found = from_csv(header + "2000-01-01,Perú,B,1,0\n2000-01-02,C,PERU\u{301},1,0\n")
+  expect found[1].away == "Perú"
+}
+
+test "every bad row is reported" {
+  rows = "1930-02-30,A,B,1,0\n1930-07-13,,B,1,0\n1930-07-13,A,B,-1,0\n1930-07-13,A,B,1,4294967296\n"
+  expect problems_in(header + rows) == [
+    `line 2: date is "1930-02-30", but must be a real day such as 1930-07-13`,
+    "line 3: home is blank",
+    `line 4: home_score is "-1", but must be a whole number from 0 to 4294967295`,
+    `line 5: away_score is "4294967296", but must be a whole number from 0 to 4294967295`,
+  ]
+}
+
+test "input that isn't a table of results is refused" {
+  expect problems_in("date,home,away\n")
+    == ["the first line must name the columns, and it lacks home_score, away_score"]
+  expect problems_in("").size == 1
+  expect problems_in([0xff]) == ["the input isn't UTF-8"]
+  expect problems_in(header + "1930-07-13,A,B,1\n")[0].contains("line 2")
+}
+
+test "damaged input is read or refused" (position: u16, new_byte: u8?) {
+  var input = concat([header, "1930-07-13,\"A, a\",B,1,0\n1930-07-14,B,C,2,2\n"])
+  index = Int(position) % input.size
+  if new_byte is some(byte) { input[index] = byte } else { input.truncate(index) }
+  _ = from_csv(input) catch e {
+    expect not e.problems.is_empty()
+    return
+  }
+}
