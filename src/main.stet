@@ -1,13 +1,21 @@
-// brackets [FILE]
+// brackets [OPTIONS] [FILE]
 //
 // Reads a flat list of matches, and writes the structure of each tournament in it.
 import cli
 import io
+import json
 import system
+import ./display
+import ./editions { BreakDays }
 import ./matches
+import ./recovery
 
 // Recovers groups, knockout rounds and advancement links from a CSV list of matches.
-data Options { file: cli.FileOrDash? }
+data Options {
+  file: cli.FileOrDash?,
+  json: Bool,                                           // write JSON, for a site to draw from
+  break_days: BreakDays = recovery.default_break_days,  // a break of over N days ends a tournament
+}
 
 Options is cli.Cli { file as "FILE" }
 
@@ -23,7 +31,13 @@ fn main() -> u8 {
     return 1
   }
 
-  output = "{played.size.with_noun("match", "matches")}\n"
+  found = recovery.recover(played, recovery.Rules { break_days: options.break_days })
+  output = if options.json {
+    json.pretty(json.encode(found)) + "\n"
+  } else {
+    display.to_text(found)
+  }
+
   io.with_stdout(add => add(output)) catch e {
     return complain(3, "the output is incomplete: {e.text()}")
   }

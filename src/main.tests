@@ -9,8 +9,14 @@ fn with_tool(scene: fn()) {
 
 test "it reads a file or standard input" with scenarios {
   with_tool(() => {
-    expect run_command("in") == CommandResult { stdout: "1 match\n" }
-    expect run_command("", input: header) == CommandResult { stdout: "0 matches\n" }
+    expect run_command("in").stdout == """
+      == Tournament 2000 (2000-01-01 to 2000-01-01) ==
+
+      Leftovers
+        2000-01-01  A  1-0  B  (line 2 fits no group or round)
+
+      """
+    expect run_command("", input: header) == CommandResult { stdout: "There are no matches.\n" }
     expect run_command("-", input: header) == run_command("", input: header)
   })
 }
@@ -26,5 +32,14 @@ test "each failure has its exit code, and writes no output" with scenarios {
     expect run_command("x")
       == CommandResult { exit_code: 2, stderr: "brackets: \"x\": no such file or folder\n" }
     expect run_command("--wrong").exit_code == 2
+  })
+}
+
+test "--break-days says where tournaments end" with scenarios {
+  input = header + "1999-12-30,A,B,1,0\n2000-01-02,A,B,1,0\n"
+  with_tool(() => {
+    expect run_command("--json", input: input).stdout.contains(`"name": "Tournament 1999-2000"`)
+    expect run_command("--json --break-days 2", input: input).stdout.count(`"first_date"`) == 2
+    expect run_command("--break-days 0", input: input).exit_code == 2
   })
 }

@@ -1,5 +1,6 @@
 // The stored results, and how they're read from CSV.
 import csv
+import json { Json }
 import time
 import unicode
 
@@ -12,6 +13,8 @@ pub data Match {
   away_score: u32,
   tournament: Text? = none,
 }
+
+pub Match is Json { skip tournament }
 
 // Everything that's wrong with an input, so that it can be mended in one go.
 pub data Unreadable { problems: List<Text> }

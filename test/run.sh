@@ -20,7 +20,7 @@ expect_text() {
 
 printf 'date,home,away,home_score,away_score\n2000-01-01,A,B,1,0\n' > in
 expect_exit 0 "$PROGRAM" in
-expect_text out '1 match'
+expect_text out 'Leftovers'
 
 printf 'date,home,away,home_score,away_score\n2000-01-01,A,B,one,0\n' > in
 expect_exit 1 "$PROGRAM" in
