@@ -2,6 +2,7 @@
 import ./editions { BreakDays }
 import ./matches { Match }
 import ./report { Leftover, Report, Tournament }
+import ./schedule { Schedule }
 
 // This is longer than a season's winter break, and shorter than the wait for a yearly event.
 pub const default_break_days = 150
@@ -16,11 +17,15 @@ fn name_of(first: Match, last: Match) -> Text {
 
 fn recover_edition(played: [Match]) -> Tournament {
   (first, last) = (played[0], played[played.size - 1])
+  rejected = Schedule(played).rejected
   Tournament {
     name: name_of(first, last),
     first_date: first.date,
     last_date: last.date,
-    leftovers: played.map(m => Leftover { reason: :no_structure, played: m }),
+    leftovers: List.filled_by(played.size, id => Leftover {
+      reason: rejected.get(id) else :no_structure,
+      played: played[id],
+    }),
   }
 }
 

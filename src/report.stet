@@ -19,5 +19,7 @@ pub data Leftover { reason: Reason, played: Match }
 pub Leftover is Json { played as "match" }
 
 pub table Reason | explanation: Str {
+  duplicate      | "repeats another row"
+  same_entrant   | "has one entrant on both sides"
   no_structure   | "fits no group or round"
 }

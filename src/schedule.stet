@@ -1,0 +1,72 @@
+// One tournament's matches, with numbers in place of names and dates, for the searches to work on.
+import ./matches { Match }
+import ./report { Reason }
+
+pub type Entrant = Size  // A position in Schedule.names
+pub type GameId = Size   // A position in Schedule.games, so a later game has a higher one
+
+pub data Game { day: Int, home: Entrant, away: Entrant, home_score: u32, away_score: u32 }
+
+pub fn Game.opponent_of(self, entrant: Entrant) -> Entrant {
+  if entrant == @home { @away } else { @home }
+}
+
+pub fn Game.score_of(self, entrant: Entrant) -> Int {
+  if entrant == @home { @home_score } else { @away_score }
+}
+
+pub fn Game.winner(self) -> Entrant? {
+  if @home_score == @away_score { return none }
+  if @home_score > @away_score { @home } else { @away }
+}
+
+// The two entrants, in an order that doesn't depend on who was at home.
+pub fn Game.pair(self) -> (Entrant, Entrant) { (min(@home, @away), max(@home, @away)) }
+
+pub data Schedule {
+  names: List<Text> = [],
+  games: List<Game> = [],                 // There's one for each match, at the same position.
+  rejected: Map<GameId, Reason> = Map(),  // These games can't be part of any structure.
+  games_of: List<List<GameId>> = [],      // Each entrant's other games, in order
+}
+
+// The matches have to be in order of their dates.
+pub fn Schedule.new(played: [Match]) -> Schedule {
+  var found = Schedule {}, numbers = Map<Text, Entrant>()
+  var seen = Set<(Int, Entrant, Entrant, Int, Int)>()
+  for id, m in played {
+    for name in [m.home, m.away] {
+      if numbers.has(name) { continue }
+      numbers[name] = found.names.size
+      found.names.push(name)
+      found.games_of.push([])
+    }
+
+    game = Game {
+      day: m.date.day_number(),
+      home: numbers[m.home],
+      away: numbers[m.away],
+      home_score: m.home_score,
+      away_score: m.away_score,
+    }
+
+    found.games.push(game)
+
+    (a, b) = game.pair()
+    if a == b {
+      found.rejected[id] = :same_entrant
+    } else if not seen.add((game.day, a, b, game.score_of(a), game.score_of(b))) {
+      found.rejected[id] = :duplicate
+    } else {
+      found.games_of[a].push(id)
+      found.games_of[b].push(id)
+    }
+  }
+
+  found
+}
+
+// The entrant's games, beginning with `first` or the next one after it.
+pub fn Schedule.games_from(self, entrant: Entrant, first: GameId) -> [GameId] {
+  @games_of[entrant][@games_of[entrant].partition_point(id => id < first)..]
+}
