@@ -1,0 +1,223 @@
+// Finds groups in which everyone met.
+//
+// Each game that no group has taken yet is tried as the first game of one. The next opponents of
+// its two entrants suggest who the members are, and each suggestion is then scored by how many of
+// its games were found, how many are missing, and how many other games interrupt it.
+import ./schedule { Entrant, Game, GameId, Schedule }
+
+pub data Group {
+  members: List<Entrant>,
+  games: List<GameId>,  // These are in order, and there's at least one.
+  legs: Size,           // How many times each pair should meet
+}
+
+// Entrants who meet more often than this are shown as playing one group after another.
+const max_legs = 4
+
+fn Group.pair_count(self) -> Int { @members.size * (@members.size - 1) / 2 }
+
+pub fn Group.missing_count(self) -> Int { @legs * @pair_count() - @games.size }
+
+// A possible group. An interruption is any other game that a member plays before its last one here.
+data Candidate { group: Group, interruptions: List<GameId> }
+
+fn Candidate.flaws(self) -> Int { @group.missing_count() + @interruptions.size }
+
+fn Candidate.merit(self) -> Int {
+  @group.games.size - @group.missing_count() - 2 * @interruptions.size
+}
+
+// With more flaws than this, two groups and the playoffs between them could pass for one group.
+fn Group.tolerated_flaws(self) -> Int { max(2, min(@legs, 2) * @pair_count() / 4) }
+
+// The first `count` different opponents that an entrant meets, from the game `first` on.
+fn next_opponents(
+  schedule: Schedule,
+  entrant: Entrant,
+  first: GameId,
+  count: Size,
+) -> List<Entrant> {
+  var meetings = Map<Entrant, Int>()
+  for id in schedule.games_from(entrant, first) {
+    opponent = schedule.games[id].opponent_of(entrant)
+    if meetings.size == count or (meetings.get(opponent) else 0) > max_legs { break }
+    meetings.increment(opponent)
+  }
+
+  meetings.keys()
+}
+
+// Returns the seed's entrants, and whoever is among the next `depth` opponents of half the pool.
+fn vote(schedule: Schedule, seed: GameId, pool: Set<Entrant>, depth: Size) -> List<Entrant> {
+  var votes = Map<Entrant, Int>()
+  for voter in pool {
+    for opponent in next_opponents(schedule, voter, seed, depth) { votes.increment(opponent) }
+  }
+
+  var members = Set.of([schedule.games[seed].home, schedule.games[seed].away])
+  for entrant, count in votes {
+    if count >= 2 and 2 * count >= depth { members.add(entrant) }
+  }
+
+  members.keys().sorted()
+}
+
+// Suggests sets of members, at each depth where the seed's entrants have met much the same others.
+fn suggest_members(schedule: Schedule, seed: GameId) -> Set<List<Entrant>> {
+  (home, away) = schedule.games[seed].pair()
+  circles =
+    [home, away].map(entrant => next_opponents(schedule, entrant, seed, schedule.names.size))
+  var pool = Set.of([home, away]), suggestions = Set<List<Entrant>>()
+  for at in 1..max(circles[0].size, circles[1].size) {
+    for circle in circles {
+      if circle.get(at) is some(opponent) { pool.add(opponent) }
+    }
+
+    // In a perfect group, the pool has depth + 1 entrants.
+    depth = at + 1
+    if pool.size > depth + 3 + depth / 8 { continue }
+    members = vote(schedule, seed, pool, depth)
+    if members.size >= 3 { suggestions.add(members) }
+  }
+
+  suggestions
+}
+
+// The members' games from `seed` on, in order, as far as any group of theirs could reach.
+fn games_ahead(schedule: Schedule, members: [Entrant], seed: GameId) -> List<GameId> {
+  reach = (max_legs + 1) * members.size
+  var games = List<GameId>()
+  for member in members {
+    games.extend(schedule.games_from(member, seed).first_items(reach))
+  }
+
+  games.sort()
+  games.dedup()
+  games
+}
+
+// Fills the group with the first meetings of each pair. It ends where its merit is highest, so that
+// a later rematch doesn't stand in for a missing game.
+fn fill(schedule: Schedule, is_taken: [Bool], ahead: [GameId], take group: Group) -> Candidate {
+  var meetings = Map<(Entrant, Entrant), Int>(), interruptions = Set<GameId>()
+  var other_games = Map.of(group.members, member => (member, List<GameId>()))
+  var best: (Size, Size) = (0, 0)  // How many games and interruptions to keep
+  for id in ahead {
+    game = schedule.games[id]
+    is_fixture = not is_taken[id]
+      and other_games.has(game.home)
+      and other_games.has(game.away)
+      and (meetings.get(game.pair()) else 0) < group.legs
+    for entrant in [game.home, game.away] {
+      edit pending = other_games.get(entrant) else continue
+      if is_fixture { interruptions.extend(replace(edit pending, [])) } else { pending.push(id) }
+    }
+
+    if interruptions.size > group.tolerated_flaws() { break }
+    if not is_fixture { continue }
+    meetings.increment(game.pair())
+    group.games.push(id)
+    if group.games.size - interruptions.size >= best.0 - best.1 {
+      best = (group.games.size, interruptions.size)
+    }
+  }
+
+  group.games.truncate(best.0)
+  Candidate { group, interruptions: interruptions.keys().first_items(best.1) }
+}
+
+// Whether each member played at least half of its games, including one of the last leg.
+fn everyone_took_part(schedule: Schedule, group: Group) -> Bool {
+  var played = Map.of(group.members, member => (member, 0))
+  for id in group.games {
+    for entrant in [schedule.games[id].home, schedule.games[id].away] { played.increment(entrant) }
+  }
+
+  opponents = group.members.size - 1
+  played.all(
+    (_, count) => count >= 2
+      and 2 * count >= group.legs * opponents
+      and count > (group.legs - 1) * opponents
+  )
+}
+
+// Whether these games could be a knockout, in which losers only meet other losers.
+fn could_be_knockout(schedule: Schedule, games: [GameId]) -> Bool {
+  var has_lost = Map<Entrant, Bool?>()  // After a draw, it could be either.
+  for id in games {
+    game = schedule.games[id]
+    (home, away) =
+      (has_lost.get_or_insert(game.home, false), has_lost.get_or_insert(game.away, false))
+    if home is not none and away is not none and home != away { return false }
+    for entrant in [game.home, game.away] {
+      has_lost[entrant] = game.winner().map(winner => winner != entrant)
+    }
+  }
+
+  true
+}
+
+// The games in which a pair meets for the last time that it should.
+fn last_leg(schedule: Schedule, group: Group) -> List<GameId> {
+  var meetings = Map<(Entrant, Entrant), Int>(), games = List<GameId>()
+  for id in group.games {
+    pair = schedule.games[id].pair()
+    meetings.increment(pair)
+    if meetings[pair] == group.legs { games.push(id) }
+  }
+
+  games
+}
+
+// Two semi-finals, a final and a third-place match look like a group of four with two gaps, or like
+// most of its second leg. Without the third-place match, one friendly makes them a group of three.
+fn is_disguised_knockout(schedule: Schedule, candidate: Candidate) -> Bool {
+  group = candidate.group
+  if group.missing_count() > 0 {
+    games = last_leg(schedule, group)
+    return games.size <= group.members.size and could_be_knockout(schedule, games)
+  }
+
+  group.games.size == 3
+    and not candidate.interruptions.is_empty()
+    and could_be_knockout(schedule, (group.games[..2] + candidate.interruptions).sorted())
+}
+
+fn is_credible(schedule: Schedule, candidate: Candidate) -> Bool {
+  candidate.merit() > 0
+    and candidate.flaws() <= candidate.group.tolerated_flaws()
+    and everyone_took_part(schedule, candidate.group)
+    and not is_disguised_knockout(schedule, candidate)
+}
+
+fn group_starting_at(schedule: Schedule, is_taken: [Bool], seed: GameId) -> Group? {
+  var candidates = List<Candidate>()
+  for members in suggest_members(schedule, seed) {
+    ahead = games_ahead(schedule, members, seed)
+    for legs in 1..=max_legs {
+      candidate = fill(schedule, is_taken, ahead, Group { members, games: [], legs })
+      if is_credible(schedule, candidate) { candidates.push(candidate) }
+    }
+  }
+
+  // A flawless group isn't given up for a much larger one that needs excuses.
+  if candidates.filter(it => it.flaws() == 0).map(it => it.group.members.size).max() is some(size) {
+    candidates.retain(it => it.flaws() == 0 or it.group.members.size <= size + 1)
+  }
+
+  candidates.max_by(it => (it.merit(), -it.flaws()))?.group
+}
+
+// Returns the groups in the order that they began. No game is in two of them.
+pub fn find(schedule: Schedule) -> List<Group> {
+  var is_taken = List.filled_by(schedule.games.size, id => schedule.rejected.has(id))
+  var found = List<Group>()
+  for seed in 0..schedule.games.size {
+    if is_taken[seed] { continue }
+    group = group_starting_at(schedule, is_taken, seed) else continue
+    for id in group.games { is_taken[id] = true }
+    found.push(group)
+  }
+
+  found
+}
