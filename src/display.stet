@@ -2,7 +2,7 @@
 import printf
 import unicode
 import ./matches { Match }
-import ./report { Leftover, Report, Tournament }
+import ./report { Gap, GroupTable, Leftover, Place, Report, Row, Stage, Tournament }
 
 fn indented(text: Str, depth: Size) -> Text {
   text.lines().map(line => "{"  ".repeat(depth)}{line}\n").join("")
@@ -10,6 +10,43 @@ fn indented(text: Str, depth: Size) -> Text {
 
 fn match_cells(played: Match) -> List<Text> {
   ["{played.date}", played.home, "{played.home_score}-{played.away_score}", played.away]
+}
+
+fn matches_text(played: [Match], gaps: [Gap]) -> Text {
+  rows = played.map(m => match_cells(m))
+    + gaps.map(gap => ["(missing)", gap.between[0], "v", gap.between[1]])
+  unicode.format_table(rows, [])
+}
+
+fn row_cells(row: Row) -> List<Text> {
+  counts = [row.played, row.won, row.drawn, row.lost].map(count => "{count}")
+  ["{row.position}", row.entrant] + counts + ["{row.scored}-{row.conceded}", "{row.points}"]
+}
+
+fn group_text(place: Place, group: GroupTable) -> Text {
+  heading: List<Text> = ["", "", "P", "W", "D", "L", "Score", "Pts"]
+  standings = unicode.format_table([heading] + group.rows.map(row => row_cells(row)), [
+    :right,
+    :left,
+    :right,
+    :right,
+    :right,
+    :right,
+    :right,
+    :right,
+  ])
+  "{place.name}\n" + indented(standings + matches_text(place.matches, group.gaps), 1)
+}
+
+fn place_text(place: Place) -> Text {
+  match place.shape {
+    :group(group) => group_text(place, group)
+  }
+}
+
+fn stage_text(tournament: Tournament, stage: Stage) -> Text {
+  places = stage.places.map(id => place_text(tournament.places[id]))
+  "\n{stage.name}\n" + indented(places.join(""), 1)
 }
 
 fn leftovers_text(leftovers: [Leftover]) -> Text {
@@ -23,6 +60,7 @@ fn leftovers_text(leftovers: [Leftover]) -> Text {
 fn tournament_text(tournament: Tournament) -> Text {
   name = printf.replace_control_chars(tournament.name)
   var text = "== {name} ({tournament.first_date} to {tournament.last_date}) ==\n"
+  for stage in tournament.stages { text += stage_text(tournament, stage) }
   if not tournament.leftovers.is_empty() { text += leftovers_text(tournament.leftovers) }
   text
 }

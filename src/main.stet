@@ -9,12 +9,14 @@ import ./display
 import ./editions { BreakDays }
 import ./matches
 import ./recovery
+import ./standings { WinPoints }
 
 // Recovers groups, knockout rounds and advancement links from a CSV list of matches.
 data Options {
   file: cli.FileOrDash?,
   json: Bool,                                           // write JSON, for a site to draw from
   break_days: BreakDays = recovery.default_break_days,  // a break of over N days ends a tournament
+  win_points: WinPoints = recovery.default_win_points,  // a win in a group earns N points
 }
 
 Options is cli.Cli { file as "FILE" }
@@ -31,7 +33,8 @@ fn main() -> u8 {
     return 1
   }
 
-  found = recovery.recover(played, recovery.Rules { break_days: options.break_days })
+  rules = recovery.Rules { break_days: options.break_days, win_points: options.win_points }
+  found = recovery.recover(played, rules)
   output = if options.json {
     json.pretty(json.encode(found)) + "\n"
   } else {

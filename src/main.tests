@@ -43,3 +43,37 @@ test "--break-days says where tournaments end" with scenarios {
     expect run_command("--break-days 0", input: input).exit_code == 2
   })
 }
+
+test "a group is drawn with its table and its gaps" with scenarios {
+  input = header + """
+    2000-01-01,Chile,Peru,2,0
+    2000-01-01,Cuba,Fiji,1,1
+    2000-01-04,Chile,Cuba,0,1
+    2000-01-07,Fiji,Chile,0,3
+    2000-01-07,Peru,Cuba,1,1
+    2000-01-07,Peru,Cuba,1,1
+    """
+  with_tool(() => {
+    expect run_command("--win-points 2", input: input).stdout == """
+      == Tournament 2000 (2000-01-01 to 2000-01-07) ==
+
+      Group stage
+        Group 1
+                    P  W  D  L  Score  Pts
+          1  Chile  3  2  0  1    5-1    4
+          2  Cuba   3  1  2  0    3-2    4
+          3  Peru   2  0  1  1    1-3    1
+          4  Fiji   2  0  1  1    1-4    1
+          2000-01-01  Chile  2-0  Peru
+          2000-01-01  Cuba   1-1  Fiji
+          2000-01-04  Chile  0-1  Cuba
+          2000-01-07  Fiji   0-3  Chile
+          2000-01-07  Peru   1-1  Cuba
+          (missing)   Peru   v    Fiji
+
+      Leftovers
+        2000-01-07  Peru  1-1  Cuba  (line 7 repeats another row)
+
+      """
+  })
+}

@@ -11,8 +11,41 @@ pub data Tournament {
   name: Text,
   first_date: time.Date,
   last_date: time.Date,
+  stages: List<Stage>,
+  places: List<Place>,
   leftovers: List<Leftover>,
 }
+
+pub type StageId = Size  // A position in Tournament.stages
+pub type PlaceId = Size  // A position in Tournament.places
+
+pub type StageKind = groups | knockout
+
+pub data Stage { name: Text, kind: StageKind, places: List<PlaceId> = [] }
+
+// One group, or one position in a bracket.
+pub data Place { id: PlaceId, stage: StageId, name: Text, shape: Shape, matches: List<Match> = [] }
+
+pub type Shape = group(GroupTable)
+
+pub Shape is Json { tag = :member("type") }
+
+pub data GroupTable { legs: Size, rows: List<Row>, gaps: List<Gap> }
+
+pub data Row {
+  position: Int = 0,
+  entrant: Text,
+  played: Int = 0,
+  won: Int = 0,
+  drawn: Int = 0,
+  lost: Int = 0,
+  scored: Int = 0,
+  conceded: Int = 0,
+  points: Int = 0,
+}
+
+// A match that should be in the results, and isn't. It has nowhere to hold a score or a date.
+pub data Gap { between: [Text; 2] }
 
 pub data Leftover { reason: Reason, played: Match }
 
@@ -22,4 +55,10 @@ pub table Reason | explanation: Str {
   duplicate      | "repeats another row"
   same_entrant   | "has one entrant on both sides"
   no_structure   | "fits no group or round"
+}
+
+// How many times a match appears in these places and leftovers.
+pub spec fn times_filed(places: [Place], leftovers: [Leftover], wanted: Match) -> Int {
+  places.sum(place => place.matches.count(it => it == wanted))
+    + leftovers.count(it => it.played == wanted)
 }

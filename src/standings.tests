@@ -1,0 +1,44 @@
+import ./groups
+import ./helpers { results }
+
+fn order_in(text: Str, win_points: WinPoints, went_on: [Text] = []) -> Text {
+  schedule = Schedule(results(text))
+  group = groups.find(schedule)[0]
+  table_of(schedule, group, win_points, Set.of(went_on))
+    .map(row => "{row.position} {row.entrant} {row.points}")
+    .join(", ")
+}
+
+test "a row adds up its entrant's results" {
+  schedule = Schedule(results("1 A 3-1 B, 2 C 2-2 A, 3 B 1-0 C"))
+  expect table_of(schedule, groups.find(schedule)[0], 3, Set())[0] == Row {
+    position: 1,
+    entrant: "A",
+    played: 2,
+    won: 1,
+    drawn: 1,
+    scored: 5,
+    conceded: 3,
+    points: 4,
+  }
+}
+
+test "the points for a win can change the order" {
+  text = "1 A 0-0 B, 1 C 1-0 D, 2 A 0-0 D, 2 B 5-0 C, 3 A 0-0 E, 3 B 1-0 D, 4 E 1-0 C, 5 E 1-0 D"
+    + ", 6 A 0-0 C, 6 B 1-0 E"
+  expect order_in(text, 3) == "1 B 10, 2 E 7, 3 A 4, 4 C 4, 5 D 1"
+  expect order_in(text, 4) == "1 B 13, 2 E 9, 3 C 5, 4 A 4, 5 D 1"
+}
+
+test "entrants who are level on points" {
+  expect order_in("1 A 1-0 B, 2 B 1-0 C, 3 C 1-0 A", 3) == "1 A 3, 1 B 3, 1 C 3"
+  expect order_in("1 A 1-0 B, 2 B 2-1 C, 3 C 3-2 A", 3) == "1 C 3, 2 A 3, 3 B 3"
+  expect order_in("1 A 1-0 B, 2 B 2-1 C, 3 C 3-2 A", 3, ["B"]) == "1 B 3, 2 C 3, 3 A 3"
+}
+
+test "a missing game is a gap, and earns nothing" {
+  text = "1 A 1-0 B, 1 C 1-0 D, 2 A 1-0 C, 3 A 1-0 D, 3 B 1-0 C"
+  schedule = Schedule(results(text))
+  expect gaps_of(schedule, groups.find(schedule)[0]) == [Gap { between: ["B", "D"] }]
+  expect order_in(text, 3) == "1 A 9, 2 B 3, 3 C 3, 4 D 0"
+}
