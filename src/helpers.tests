@@ -1,6 +1,8 @@
 // Short ways to write results in tests.
 import time
 import ./matches { Match }
+import ./schedule { Schedule }
+import ./ties { Tie }
 
 // Reads results such as "1 A 2-0 B, 4 B 1-1 C", where each begins with its day, counted from the
 // start of 2000.
@@ -28,3 +30,9 @@ pub fn on_day(day: Int) -> time.Date {
 }
 
 fn number(text: Str) -> Int { text.to_int() else panic("that's a number") }
+
+// Combines all of the results into ties.
+pub fn ties_in(text: Str) -> List<Tie> {
+  schedule = Schedule(results(text))
+  ties.combine(schedule, List.filled_by(schedule.games.size, id => id))
+}

@@ -44,6 +44,14 @@ pub data Row {
   points: Int = 0,
 }
 
+pub table Format        | label: Str {
+  single                | "one match"
+  replayed              | "replayed"
+  two_legs              | "two legs"
+  two_legs_and_play_off | "two legs and a play-off"
+  series                | "a series"
+}
+
 // A match that should be in the results, and isn't. It has nowhere to hold a score or a date.
 pub data Gap { between: [Text; 2] }
 

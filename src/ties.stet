@@ -1,0 +1,54 @@
+// Combines legs and replays into ties.
+import ./schedule { Entrant, Game, GameId, Schedule }
+
+// One or more games in a row between the same two entrants.
+pub data Tie {
+  sides: [Entrant; 2],  // The first game's host comes first.
+  game_ids: List<GameId>,
+  games: List<Game>,
+} where not games.is_empty()
+
+pub fn Tie.first_day(self) -> Int { @games[0].day }
+
+pub fn Tie.last_day(self) -> Int { @games[@games.size - 1].day }
+
+pub fn Tie.opponent_of(self, entrant: Entrant) -> Entrant { @games[0].opponent_of(entrant) }
+
+pub fn Tie.total_of(self, entrant: Entrant) -> Int { @games.sum(game => game.score_of(entrant)) }
+
+pub fn Tie.wins_of(self, entrant: Entrant) -> Int { @games.count(game => game.winner() == entrant) }
+
+// The winner by the scores alone. One or two games are added up, and more are decided by wins,
+// which covers replays, a play-off after two legs, and a best-of series.
+pub fn Tie.winner(self) -> Entrant? {
+  (a, b) = (@sides[0], @sides[1])
+  lead = if @games.size <= 2 { @total_of(a) - @total_of(b) } else { @wins_of(a) - @wins_of(b) }
+  if lead == 0 { return none }
+  if lead > 0 { a } else { b }
+}
+
+// Whether `id` is the tie's next game, and not a new meeting after the two had moved on.
+fn continues(schedule: Schedule, tie: Tie, id: GameId) -> Bool {
+  previous = tie.game_ids[tie.game_ids.size - 1]
+  games_between = tie.sides.sum(
+    side => schedule.games_from(side, previous + 1).size - schedule.games_from(side, id).size
+  )
+  games_between == 0
+}
+
+// Combines these games, which have to be in order. Returns the ties in the order that they began.
+pub fn combine(schedule: Schedule, game_ids: [GameId]) -> List<Tie> {
+  var found = List<Tie>(), latest = Map<(Entrant, Entrant), Size>()
+  for id in game_ids {
+    game = schedule.games[id]
+    if latest.get(game.pair()) is some(at) and continues(schedule, found[at], id) {
+      found[at].game_ids.push(id)
+      found[at].games.push(game)
+    } else {
+      latest[game.pair()] = found.size
+      found.push(Tie { sides: [game.home, game.away], game_ids: [id], games: [game] })
+    }
+  }
+
+  found
+}
