@@ -221,3 +221,27 @@ pub fn find(schedule: Schedule) -> List<Group> {
 
   found
 }
+
+// Returns the groups of each stage. A new stage begins when someone starts on another group.
+pub fn find_stages(schedule: Schedule) -> List<List<Group>> {
+  var stages = List<List<Group>>(), entrants = Set<Entrant>()
+  for group in find(schedule) {
+    if stages.is_empty() or group.members.any(member => entrants.has(member)) {
+      stages.push([])
+      entrants = Set()
+    }
+
+    entrants.extend(group.members)
+    stages[stages.size - 1].push(group)
+  }
+
+  stages
+}
+
+// The games that are neither rejected nor in one of these stages, in order.
+pub fn games_outside(schedule: Schedule, stages: [List<Group>]) -> List<GameId> {
+  inside = Set.of(stages.flat_map(stage => stage.flat_map(group => group.games)))
+  List
+    .filled_by(schedule.games.size, id => GameId(id))
+    .filter(id => not inside.has(id) and not schedule.rejected.has(id))
+}

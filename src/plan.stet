@@ -24,22 +24,6 @@ fn Plan.add_place(edit self, name: Str, take shape: Shape, games: [GameId]) {
   @places.push(Place { id, stage, name, shape })
 }
 
-// A new stage begins when someone starts on another group.
-fn group_stages(take found: List<Group>) -> List<List<Group>> {
-  var stages = List<List<Group>>(), entrants = Set<Entrant>()
-  for group in take found {
-    if stages.is_empty() or group.members.any(member => entrants.has(member)) {
-      stages.push([])
-      entrants = Set()
-    }
-
-    entrants.extend(group.members)
-    stages[stages.size - 1].push(group)
-  }
-
-  stages
-}
-
 pub fn make(schedule: Schedule, win_points: WinPoints) -> Plan {
   var plan = Plan {
     homes: List.filled_by(
@@ -48,7 +32,7 @@ pub fn make(schedule: Schedule, win_points: WinPoints) -> Plan {
     ),
   }
 
-  stages = group_stages(groups.find(schedule))
+  stages = groups.find_stages(schedule)
   for at, stage in stages {
     plan.add_stage(if stages.size == 1 { "Group stage" } else { "Group stage {at + 1}" }, :groups)
     for group in stage {

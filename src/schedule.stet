@@ -25,6 +25,7 @@ pub fn Game.pair(self) -> (Entrant, Entrant) { (min(@home, @away), max(@home, @a
 
 pub data Schedule {
   names: List<Text> = [],
+  numbers: Map<Text, Entrant> = Map(),
   games: List<Game> = [],                 // There's one for each match, at the same position.
   rejected: Map<GameId, Reason> = Map(),  // These games can't be part of any structure.
   games_of: List<List<GameId>> = [],      // Each entrant's other games, in order
@@ -32,20 +33,20 @@ pub data Schedule {
 
 // The matches have to be in order of their dates.
 pub fn Schedule.new(played: [Match]) -> Schedule {
-  var found = Schedule {}, numbers = Map<Text, Entrant>()
+  var found = Schedule {}
   var seen = Set<(Int, Entrant, Entrant, Int, Int)>()
   for id, m in played {
     for name in [m.home, m.away] {
-      if numbers.has(name) { continue }
-      numbers[name] = found.names.size
+      if found.numbers.has(name) { continue }
+      found.numbers[name] = found.names.size
       found.names.push(name)
       found.games_of.push([])
     }
 
     game = Game {
       day: m.date.day_number(),
-      home: numbers[m.home],
-      away: numbers[m.away],
+      home: found.numbers[m.home],
+      away: found.numbers[m.away],
       home_score: m.home_score,
       away_score: m.away_score,
     }

@@ -1,0 +1,82 @@
+// Divides a tournament at its group stages. The ties before, between and after them are separate
+// knockouts, which are called phases here.
+import ./groups { Group }
+import ./schedule { Entrant, GameId, Schedule }
+import ./standings { WinPoints }
+import ./ties { Tie }
+
+pub type TieId = Size  // A position in Phase.ties
+
+// How an entrant finished in its group.
+pub data Origin { group: Size, position: Int }
+
+pub data Phase {
+  ties: List<Tie> = [],                   // These are in the order that they began.
+  origins: Map<Entrant, Origin> = Map(),  // The entrants of the group stage before it
+  qualified: Set<Entrant> = Set(),        // The entrants of the group stages after it
+}
+
+// Whether it ends the tournament, and so has a final.
+pub fn Phase.is_closing(self) -> Bool { @qualified.is_empty() }
+
+// The days of an entrant's first and last games in one group stage.
+data Stay { stage: Size, first_day: Int, last_day: Int }
+
+fn stays_by_entrant(schedule: Schedule, stages: [List<Group>]) -> List<List<Stay>> {
+  var stays = List.filled(schedule.names.size, List<Stay>())
+  for stage, its_groups in stages {
+    for id in its_groups.flat_map(group => group.games) {
+      game = schedule.games[id]
+      for entrant in [game.home, game.away] {
+        edit own = stays[entrant]
+        if own.last()?.stage != stage {
+          own.push(Stay { stage, first_day: game.day, last_day: game.day })
+        }
+
+        own[own.size - 1].last_day = game.day
+      }
+    }
+  }
+
+  stays
+}
+
+fn origins_in(schedule: Schedule, stage: [Group], win_points: WinPoints) -> Map<Entrant, Origin> {
+  var origins = Map<Entrant, Origin>()
+  for at, group in stage {
+    for row in standings.table_of(schedule, group, win_points, Set()) {
+      origins[schedule.numbers[row.entrant]] = Origin { group: at, position: row.position }
+    }
+  }
+
+  origins
+}
+
+// Returns one more phase than there are group stages. A tie that's played while one of its entrants
+// is busy in a group isn't in any of them.
+pub fn divide(schedule: Schedule, stages: [List<Group>], win_points: WinPoints) -> List<Phase> {
+  var phases = List.filled(stages.size + 1, Phase {})
+  for at, stage in stages {
+    phases[at + 1].origins = origins_in(schedule, stage, win_points)
+  }
+
+  for at in reverse 0..stages.size {
+    phases[at].qualified = phases[at + 1].qualified.union(Set.of(phases[at + 1].origins.keys()))
+  }
+
+  stays = stays_by_entrant(schedule, stages)
+  starts = stages.map(stage => schedule.games[stage[0].games[0]].day)
+  for tie in ties.combine(schedule, groups.games_outside(schedule, stages)) {
+    theirs = stays[tie.sides[0]] + stays[tie.sides[1]]
+    if theirs.any(stay => stay.first_day <= tie.last_day() and tie.first_day() <= stay.last_day) {
+      continue
+    }
+
+    // A late qualifier can be played after other groups have begun.
+    upcoming = theirs.filter(stay => stay.first_day > tie.last_day()).map(stay => stay.stage)
+    begun = starts.partition_point(day => day <= tie.first_day())
+    phases[min(begun, upcoming.min() else begun)].ties.push(tie)
+  }
+
+  phases
+}

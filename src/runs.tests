@@ -1,0 +1,43 @@
+import ./groups
+import ./helpers { results }
+import ./schedule { Schedule }
+
+// For each phase, names the winner of each contested tie, and gives the other ties' roles.
+fn roles_of(text: Str) -> Text {
+  schedule = Schedule(results(text).sorted_by(m => m.date))
+  phases.divide(schedule, groups.find_stages(schedule), 3)
+    .map(
+      phase => roles_in(phase)
+        .map(role => match role {
+          :contested(some(winner)) => schedule.names[winner]
+          :contested(none) => "?"
+          :consolation => "consolation"
+          :stray => "stray"
+        })
+        .join(" ")
+    )
+    .join(" | ")
+}
+
+test "losers play on only for consolation" {
+  expect roles_of("1 A 1-0 B, 1 C 0-1 D, 4 B 1-0 C, 5 A 0-1 D") == "A D consolation D"
+}
+
+test "a level tie is won by whoever goes on" {
+  expect roles_of("1 A 1-1 B, 2 C 0-1 D, 5 B 2-2 D") == "B D ?"
+  expect roles_of("1 A 1-1 B, 2 C 0-1 D, 5 B 1-0 D, 5 A 1-0 C") == "B D B consolation"
+  expect roles_of("1 A 1-1 B, 2 C 1-1 D, 4 A 1-0 C, 5 B 1-0 D") == "B D consolation B"
+}
+
+test "a match for third place doesn't make a level semi-final's winner" {
+  expect roles_of("1 A 1-1 B, 2 C 0-1 D, 4 A 1-0 C") == "? D consolation"
+}
+
+test "a second tie on the same day can't follow from the first" {
+  expect roles_of("1 A 1-0 B, 1 A 1-0 C") == "A stray"
+}
+
+test "group stages divide the ties into phases" {
+  text = "1 A 0-0 Q, 3 A 1-0 B, 4 A 1-0 Z, 5 A 1-0 C, 7 B 1-0 C, 3 C 1-0 D, 5 B 1-0 D, 7 A 1-0 D"
+  expect roles_of(text + ", 9 A 0-1 B") == "A | B"
+}
