@@ -2,7 +2,7 @@
 import printf
 import unicode
 import ./matches { Match }
-import ./report { Gap, GroupTable, Leftover, Place, Report, Row, Stage, Tournament }
+import ./report { Gap, GroupTable, Leftover, Place, Report, Row, Stage, TieResult, Tournament }
 
 fn indented(text: Str, depth: Size) -> Text {
   text.lines().map(line => "{"  ".repeat(depth)}{line}\n").join("")
@@ -38,15 +38,29 @@ fn group_text(place: Place, group: GroupTable) -> Text {
   "{place.name}\n" + indented(standings + matches_text(place.matches, group.gaps), 1)
 }
 
+fn verdict(tie: TieResult) -> Text {
+  winner = tie.winner else return "the results don't say who won"
+  if tie.decided_by == :later_play { return "{winner} went on" }
+  if tie.format != :two_legs { return "{winner} won" }
+  "{winner} won {max(tie.totals[0], tie.totals[1])}-{min(tie.totals[0], tie.totals[1])} on aggregate"
+}
+
+fn tie_text(place: Place, tie: TieResult) -> Text {
+  format = if tie.format == :single { "" } else { " ({tie.format.label})" }
+  "{place.name}{format}: {verdict(tie)}\n" + indented(matches_text(place.matches, []), 1)
+}
+
 fn place_text(place: Place) -> Text {
   match place.shape {
     :group(group) => group_text(place, group)
+    :tie(tie) => tie_text(place, tie)
   }
 }
 
 fn stage_text(tournament: Tournament, stage: Stage) -> Text {
   places = stage.places.map(id => place_text(tournament.places[id]))
-  "\n{stage.name}\n" + indented(places.join(""), 1)
+  byes = if stage.byes.is_empty() { "" } else { "Byes: {stage.byes.join(", ")}\n" }
+  "\n{stage.name}\n" + indented(places.join("") + byes, 1)
 }
 
 fn leftovers_text(leftovers: [Leftover]) -> Text {

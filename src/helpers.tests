@@ -1,6 +1,8 @@
 // Short ways to write results in tests.
 import time
 import ./matches { Match }
+import ./recovery
+import ./report { Place, Tournament }
 import ./schedule { Schedule }
 import ./ties { Tie }
 
@@ -36,3 +38,46 @@ pub fn ties_in(text: Str) -> List<Tie> {
   schedule = Schedule(results(text))
   ties.combine(schedule, List.filled_by(schedule.games.size, id => id))
 }
+
+pub fn tournament_in(text: Str) -> Tournament {
+  [found] =
+    recovery.recover(results(text), recovery.Rules {}).tournaments else panic("it's one tournament")
+  found
+}
+
+// A group is its table's order. A tie is "A>B" if A won, "A~B" if A went on, and otherwise "A=B".
+fn place_outline(place: Place) -> Text {
+  match place.shape {
+    :group(group) => group.rows.map(row => row.entrant).join("") + "?".repeat(group.gaps.size)
+    :tie(tie) => {
+      names = tie.entrants.sorted_by(name => tie.winner != name)
+      sign = match tie.decided_by {
+        :scores => ">"
+        :later_play => "~"
+        :unknown => "="
+      }
+
+      names.join(sign)
+    }
+  }
+}
+
+// Sums up a tournament in a line, as in "Semi-finals: A>B bye C; Final: A>C; left: XvY".
+pub fn outline(found: Tournament) -> Text {
+  var parts = found.stages.map(stage => {
+    items =
+      stage.places.map(id => place_outline(found.places[id])) + stage.byes.map(name => "bye {name}")
+    "{stage.name}: {items.join(" ")}"
+  })
+
+  if not found.leftovers.is_empty() {
+    parts.push("left: " + found.leftovers.map(it => "{it.played.home}v{it.played.away}").join(" "))
+  }
+
+  parts.join("; ")
+}
+
+pub fn outline_of(text: Str) -> Text { outline(tournament_in(text)) }
+
+// A, B and C finish in that order, and so do X, Y and Z. The last game is on day 6.
+pub const two_groups = "1 A 1-0 B, 2 X 1-0 Y, 3 A 1-0 C, 4 X 1-0 Z, 5 B 1-0 C, 6 Y 1-0 Z,"

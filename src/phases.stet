@@ -8,7 +8,11 @@ import ./ties { Tie }
 pub type TieId = Size  // A position in Phase.ties
 
 // How an entrant finished in its group.
-pub data Origin { group: Size, position: Int }
+pub data Origin {
+  group: Size,
+  position: Int,
+  may_have_won: Bool,  // It's top, or a tie-break or a missing game could have put it there.
+}
 
 pub data Phase {
   ties: List<Tie> = [],                   // These are in the order that they began.
@@ -44,8 +48,14 @@ fn stays_by_entrant(schedule: Schedule, stages: [List<Group>]) -> List<List<Stay
 fn origins_in(schedule: Schedule, stage: [Group], win_points: WinPoints) -> Map<Entrant, Origin> {
   var origins = Map<Entrant, Origin>()
   for at, group in stage {
-    for row in standings.table_of(schedule, group, win_points, Set()) {
-      origins[schedule.numbers[row.entrant]] = Origin { group: at, position: row.position }
+    rows = standings.table_of(schedule, group, win_points, Set())
+    for row in rows {
+      unplayed = group.legs * (rows.size - 1) - row.played
+      origins[schedule.numbers[row.entrant]] = Origin {
+        group: at,
+        position: row.position,
+        may_have_won: row.points + unplayed * win_points >= rows[0].points,
+      }
     }
   }
 

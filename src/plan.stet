@@ -1,9 +1,11 @@
 // Works out one tournament's stages and places, and says where each match belongs.
 //
 // Nothing here is trusted to keep the matches whole. src/recovery.stet files them.
-import ./groups { Group }
+import ./groups
+import ./knockouts
+import ./phases
 import ./report { GroupTable, Place, PlaceId, Reason, Shape, Stage, StageKind }
-import ./schedule { Entrant, GameId, Schedule }
+import ./schedule { GameId, Schedule }
 import ./standings { WinPoints }
 
 pub type Home = place(PlaceId) | leftover(Reason)
@@ -14,14 +16,17 @@ pub data Plan {
   homes: List<Home>,         // There's one for each match.
 }
 
-fn Plan.add_stage(edit self, name: Str, kind: StageKind) { @stages.push(Stage { name, kind }) }
+pub fn Plan.add_stage(edit self, name: Str, kind: StageKind, take byes: List<Text> = []) {
+  @stages.push(Stage { name, kind, byes })
+}
 
 // Adds a place to the latest stage.
-fn Plan.add_place(edit self, name: Str, take shape: Shape, games: [GameId]) {
+pub fn Plan.add_place(edit self, name: Str, take shape: Shape, games: [GameId]) -> PlaceId {
   (id, stage) = (@places.size, @stages.size - 1)
   for game in games { @homes[game] = :place(id) }
   @stages[stage].places.push(id)
   @places.push(Place { id, stage, name, shape })
+  id
 }
 
 pub fn make(schedule: Schedule, win_points: WinPoints) -> Plan {
@@ -33,16 +38,20 @@ pub fn make(schedule: Schedule, win_points: WinPoints) -> Plan {
   }
 
   stages = groups.find_stages(schedule)
-  for at, stage in stages {
+  var group_count = 0
+  for at, phase in phases.divide(schedule, stages, win_points) {
+    knockouts.add_phase(edit plan, schedule, phase)
+    stage = stages.get(at) else break
     plan.add_stage(if stages.size == 1 { "Group stage" } else { "Group stage {at + 1}" }, :groups)
     for group in stage {
+      group_count += 1
       shape = Shape.group(GroupTable {
         legs: group.legs,
         rows: standings.table_of(schedule, group, win_points, Set()),
         gaps: standings.gaps_of(schedule, group),
       })
 
-      plan.add_place("Group {plan.places.size + 1}", shape, group.games)
+      _ = plan.add_place("Group {group_count}", shape, group.games)
     }
   }
 

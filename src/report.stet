@@ -21,12 +21,19 @@ pub type PlaceId = Size  // A position in Tournament.places
 
 pub type StageKind = groups | knockout
 
-pub data Stage { name: Text, kind: StageKind, places: List<PlaceId> = [] }
+pub data Stage { name: Text, kind: StageKind, places: List<PlaceId> = [], byes: List<Text> }
 
 // One group, or one position in a bracket.
-pub data Place { id: PlaceId, stage: StageId, name: Text, shape: Shape, matches: List<Match> = [] }
+pub data Place {
+  id: PlaceId,
+  stage: StageId,
+  name: Text,
+  shape: Shape,
+  matches: List<Match> = [],
+  next: PlaceId? = none,  // Where a bracket draws the winner's line to
+}
 
-pub type Shape = group(GroupTable)
+pub type Shape = group(GroupTable) | tie(TieResult)
 
 pub Shape is Json { tag = :member("type") }
 
@@ -43,6 +50,16 @@ pub data Row {
   conceded: Int = 0,
   points: Int = 0,
 }
+
+pub data TieResult {
+  entrants: [Text; 2],
+  format: Format,
+  totals: [Int; 2],  // What each entrant scored in the matches that are known
+  winner: Text?,
+  decided_by: Basis,
+}
+
+pub type Basis = scores | later_play | unknown
 
 pub table Format        | label: Str {
   single                | "one match"

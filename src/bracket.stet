@@ -1,0 +1,111 @@
+// Joins a phase's ties into a tree, in which each tie is fed by the ones that its entrants won.
+import ./phases { Phase, TieId }
+import ./runs { Role }
+import ./schedule { Entrant }
+
+pub type NodeId = Size  // A position in Bracket.nodes
+
+// One side of a node, and the node that its entrant came through, if any.
+pub data Slot { entrant: Entrant?, feeder: NodeId? = none }
+
+pub data Node {
+  tie: TieId?,
+  slots: List<Slot>,
+  winner: Entrant? = none,
+  day: Int,
+  height: Int = 0,  // How many rounds it takes to get here, counting this one
+  parent: NodeId? = none,
+}
+
+// The first node stands for the way out of the phase. It's fed by the final, or by every tie whose
+// winner went on to a group. Nodes that don't lead to it aren't part of the bracket.
+pub const exit: NodeId = 0
+
+pub data Bracket { nodes: List<Node> }
+
+pub fn Bracket.height_of(self, id: NodeId?) -> Int { @nodes[id else return 0].height }
+
+pub fn Bracket.feeders_of(self, id: NodeId) -> List<NodeId> {
+  @nodes[id].slots.filter_map(slot => slot.feeder)
+}
+
+// Returns a node and all that lead to it, with each before its feeders, from left to right.
+pub fn Bracket.tree_at(self, root: NodeId) -> List<NodeId> {
+  var found = List<NodeId>(), waiting: List<NodeId> = [root]
+  while waiting.pop() is some(id) {
+    found.push(id)
+    waiting.extend(@feeders_of(id).reversed())
+  }
+
+  found
+}
+
+pub fn Bracket.entrants_at(self, root: NodeId) -> Set<Entrant> {
+  Set.of(@tree_at(root).flat_map(id => @nodes[id].slots.filter_map(slot => slot.entrant)))
+}
+
+// Makes a node the parent of its feeders, and brings the heights from there on up to date.
+pub fn Bracket.adopt_feeders(edit self, id: NodeId) {
+  for feeder in @feeders_of(id) { @nodes[feeder].parent = id }
+  var next: NodeId? = id
+  while next is some(at) {
+    @nodes[at].height = 1 + (@feeders_of(at).map(feeder => @nodes[feeder].height).max() else 0)
+    next = @nodes[at].parent
+  }
+}
+
+pub fn Bracket.add(edit self, take node: Node) -> NodeId {
+  id = @nodes.size
+  @nodes.push(node)
+  @adopt_feeders(id)
+  id
+}
+
+// Adds the contested ties, and returns those whose winners played no other.
+fn Bracket.grow(edit self, phase: Phase, roles: [Role]) -> List<NodeId> {
+  var last_won = Map<Entrant, NodeId>()
+  for id, tie in phase.ties {
+    :contested(winner) = roles[id] else continue
+    slots = tie.sides.map(side => Slot { entrant: side, feeder: last_won.swap_remove(side) })
+    node = @add(Node { tie: id, slots, winner, day: tie.first_day() })
+    if winner is some(entrant) { last_won[entrant] = node }
+  }
+
+  var roots = List<NodeId>()
+  for id, node in @nodes {
+    if id != exit and node.parent is none { roots.push(id) }
+  }
+
+  roots
+}
+
+// The final is the tie that a group's winner could reach, with the most ties leading to it.
+fn Bracket.find_final(self, phase: Phase, roots: [NodeId]) -> NodeId? {
+  roots
+    .filter(
+      root => phase.origins.is_empty()
+        or @entrants_at(root).any(entrant => phase.origins.get(entrant)?.may_have_won == true)
+    )
+    .max_by(root => (@tree_at(root).size, root))
+}
+
+pub fn build(phase: Phase, roles: [Role]) -> Bracket {
+  var built = Bracket { nodes: [Node { tie: none, slots: [], day: Int.max_value() }] }
+  roots = built.grow(phase, roles)
+  ends: List<NodeId> = if not phase.is_closing() {
+    roots.filter(root => built.nodes[root].winner is some(winner) and phase.qualified.has(winner))
+  } else if built.find_final(phase, roots) is some(final) {
+    [final]
+  } else {
+    []
+  }
+
+  built.nodes[exit].slots = ends.map(end => Slot { entrant: built.nodes[end].winner, feeder: end })
+  built.adopt_feeders(exit)
+  built
+}
+
+// The entrant who is seen to play on from this node, if any.
+pub fn Bracket.who_went_on(self, phase: Phase, id: NodeId) -> Entrant? {
+  if @nodes[id].parent == exit and phase.is_closing() { none } else { @nodes[id].winner }
+}

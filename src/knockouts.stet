@@ -1,0 +1,79 @@
+// Describes one phase's knockout as named stages and places.
+import ./bracket { Bracket, NodeId }
+import ./formats
+import ./phases { Phase }
+import ./plan { Plan }
+import ./report { Shape, TieResult }
+import ./rounds { Round }
+import ./runs
+import ./schedule { Entrant, Schedule }
+import ./ties { Tie }
+
+type Knockout { schedule: read Schedule, phase: read Phase, tree: Bracket, rounds: List<Round> }
+
+// The names of a round, and of one tie in it. `to_go` is how many rounds come after it.
+fn Knockout.names_of(self, to_go: Size) -> (Text, Text) {
+  number = @rounds.size - to_go
+  if not @phase.is_closing() {
+    kind = if @phase.origins.is_empty() { "Qualifying" } else { "Intermediate" }
+    name = if @rounds.size == 1 { "{kind} round" } else { "{kind} round {number}" }
+    return (name, "{name} tie")
+  }
+
+  if to_go == 0 { return ("Final", "Final") }
+  if to_go == 1 { return ("Semi-finals", "Semi-final") }
+  if to_go == 2 { return ("Quarter-finals", "Quarter-final") }
+  field = 2 * (@rounds[to_go].nodes.size + @rounds[to_go].byes.size)
+  name = if 2.checked_pow(to_go + 1) == field { "Round of {field}" } else { "Round {number}" }
+  (name, "{name} tie")
+}
+
+fn Knockout.tie_result(self, tie: Tie, went_on: Entrant?, is_two_legged: Bool) -> TieResult {
+  winner = tie.winner() else went_on
+  TieResult {
+    entrants: [@schedule.names[tie.sides[0]], @schedule.names[tie.sides[1]]],
+    format: formats.format_of(tie, is_two_legged),
+    totals: [tie.total_of(tie.sides[0]), tie.total_of(tie.sides[1])],
+    winner: winner.map(entrant => copy @schedule.names[entrant]),
+    decided_by: if tie.winner() is not none {
+      :scores
+    } else if went_on is not none {
+      :later_play
+    } else {
+      :unknown
+    },
+  }
+}
+
+fn Knockout.tie_at(self, id: NodeId) -> read Tie? { @phase.ties[try @tree.nodes[id].tie] }
+
+fn Knockout.add_rounds(self, edit plan: Plan) {
+  are_two_legs_customary = formats.favor_two_legs(@phase.ties)
+  var place_of = Map<NodeId, Size>()
+  for to_go, round in reverse @rounds {
+    (round_name, tie_name) = @names_of(to_go)
+    plan.add_stage(round_name, :knockout, round.byes.map(entrant => @schedule.names[entrant]))
+    played =
+      round.nodes.filter_map(id => @phase.ties.get(try @tree.nodes[id].tie).map(tie => copy tie))
+    is_two_legged = formats.is_two_legged(played, are_two_legs_customary)
+    for at, id in round.nodes {
+      name = if round.nodes.size == 1 { tie_name } else { "{tie_name} {at + 1}" }
+      tie = @tie_at(id) else panic("only the exit has no tie")
+      result = @tie_result(tie, @tree.who_went_on(@phase, id), is_two_legged)
+      place_of[id] = plan.add_place(name, Shape.tie(result), tie.game_ids)
+      for feeder in @tree.feeders_of(id) { plan.places[place_of[feeder]].next = place_of[id] }
+    }
+  }
+}
+
+// One match with nothing before or after it is no structure.
+fn Knockout.is_credible(self) -> Bool {
+  games = @tree.tree_at(bracket.exit).sum(id => @tie_at(id)?.games.size else 0)
+  games > 1 or not @phase.is_closing() or not @phase.origins.is_empty()
+}
+
+pub fn add_phase(edit plan: Plan, schedule: Schedule, phase: Phase) {
+  tree = bracket.build(phase, runs.roles_in(phase))
+  knockout = Knockout { schedule, phase, rounds: rounds.from_last(tree), tree }
+  if knockout.is_credible() { knockout.add_rounds(edit plan) }
+}
