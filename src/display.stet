@@ -2,11 +2,12 @@
 import printf
 import unicode
 import ./matches { Match }
-import ./report { Gap, GroupTable, Leftover, Place, Report, Row, Stage, TieResult, Tournament }
-
-fn indented(text: Str, depth: Size) -> Text {
-  text.lines().map(line => "{"  ".repeat(depth)}{line}\n").join("")
+import ./ordinals { ordinal }
+import ./report {
+  Gap, GroupTable, Leftover, Link, Place, PlaceId, Report, Row, Stage, TieResult, Tournament,
 }
+
+fn indented(text: Str) -> Text { text.lines().map(line => "  {line}\n").join("") }
 
 fn match_cells(played: Match) -> List<Text> {
   ["{played.date}", played.home, "{played.home_score}-{played.away_score}", played.away]
@@ -23,7 +24,7 @@ fn row_cells(row: Row) -> List<Text> {
   ["{row.position}", row.entrant] + counts + ["{row.scored}-{row.conceded}", "{row.points}"]
 }
 
-fn group_text(place: Place, group: GroupTable) -> Text {
+fn group_text(place: Place, group: GroupTable, arrivals: Str) -> Text {
   heading: List<Text> = ["", "", "P", "W", "D", "L", "Score", "Pts"]
   standings = unicode.format_table([heading] + group.rows.map(row => row_cells(row)), [
     :right,
@@ -35,7 +36,7 @@ fn group_text(place: Place, group: GroupTable) -> Text {
     :right,
     :right,
   ])
-  "{place.name}\n" + indented(standings + matches_text(place.matches, group.gaps), 1)
+  "{place.name}\n" + indented(arrivals + standings + matches_text(place.matches, group.gaps))
 }
 
 fn verdict(tie: TieResult) -> Text {
@@ -45,22 +46,44 @@ fn verdict(tie: TieResult) -> Text {
   "{winner} won {max(tie.totals[0], tie.totals[1])}-{min(tie.totals[0], tie.totals[1])} on aggregate"
 }
 
-fn tie_text(place: Place, tie: TieResult) -> Text {
+fn tie_text(place: Place, tie: TieResult, arrivals: Str) -> Text {
   format = if tie.format == :single { "" } else { " ({tie.format.label})" }
-  "{place.name}{format}: {verdict(tie)}\n" + indented(matches_text(place.matches, []), 1)
+  "{place.name}{format}: {verdict(tie)}\n" + indented(arrivals + matches_text(place.matches, []))
 }
 
-fn place_text(place: Place) -> Text {
+fn arrival_cells(tournament: Tournament, link: Link) -> List<Text> {
+  from = tournament.places[link.from].name
+  how = match link.finish {
+    :winner => "winner of {from}"
+    :loser => "loser of {from}"
+    :undecided => "from {from}"
+    :group_position => "{ordinal(link.position else panic("a group has positions"))} in {from}"
+  }
+
+  [link.entrant, "<- {how}"]
+}
+
+fn place_text(tournament: Tournament, id: PlaceId) -> Text {
+  place = tournament.places[id]
+
+  // The links are sorted by where they lead.
+  links = tournament.links[tournament.links.partition_point(link => link.to < id)..]
+  arrivals = unicode.format_table(
+    links[..links.partition_point(link => link.to == id)].map(
+      link => arrival_cells(tournament, link)
+    ),
+    [],
+  )
   match place.shape {
-    :group(group) => group_text(place, group)
-    :tie(tie) => tie_text(place, tie)
+    :group(group) => group_text(place, group, arrivals)
+    :tie(tie) => tie_text(place, tie, arrivals)
   }
 }
 
 fn stage_text(tournament: Tournament, stage: Stage) -> Text {
-  places = stage.places.map(id => place_text(tournament.places[id]))
+  places = stage.places.map(id => place_text(tournament, id))
   byes = if stage.byes.is_empty() { "" } else { "Byes: {stage.byes.join(", ")}\n" }
-  "\n{stage.name}\n" + indented(places.join("") + byes, 1)
+  "\n{stage.name}\n" + indented(places.join("") + byes)
 }
 
 fn leftovers_text(leftovers: [Leftover]) -> Text {
@@ -68,7 +91,7 @@ fn leftovers_text(leftovers: [Leftover]) -> Text {
     leftover => match_cells(leftover.played)
       + ["(line {leftover.played.line} {leftover.reason.explanation})"]
   )
-  "\nLeftovers\n" + indented(unicode.format_table(rows, []), 1)
+  "\nLeftovers\n" + indented(unicode.format_table(rows, []))
 }
 
 fn tournament_text(tournament: Tournament) -> Text {

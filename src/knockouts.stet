@@ -9,7 +9,7 @@ import ./runs
 import ./schedule { Entrant, Schedule }
 import ./ties { Tie }
 
-type Knockout { schedule: read Schedule, phase: read Phase, tree: Bracket, rounds: List<Round> }
+pub type Knockout { schedule: read Schedule, phase: read Phase, tree: Bracket, rounds: List<Round> }
 
 // The names of a round, and of one tie in it. `to_go` is how many rounds come after it.
 fn Knockout.names_of(self, to_go: Size) -> (Text, Text) {
@@ -72,8 +72,20 @@ fn Knockout.is_credible(self) -> Bool {
   games > 1 or not @phase.is_closing() or not @phase.origins.is_empty()
 }
 
-pub fn add_phase(edit plan: Plan, schedule: Schedule, phase: Phase) {
+pub fn Knockout.new(schedule: Schedule, phase: Phase) -> Knockout {
   tree = bracket.build(phase, runs.roles_in(phase))
-  knockout = Knockout { schedule, phase, rounds: rounds.from_last(tree), tree }
-  if knockout.is_credible() { knockout.add_rounds(edit plan) }
+  Knockout { schedule, phase, rounds: rounds.from_last(tree), tree }
+}
+
+// Those who are still competing, in this knockout or in a later group.
+pub fn Knockout.contenders(self) -> Set<Text> {
+  Set.of(
+    @tree.entrants_at(bracket.exit)
+      .union(@phase.qualified)
+      .map(entrant => copy @schedule.names[entrant])
+  )
+}
+
+pub fn Knockout.add_to(self, edit plan: Plan) {
+  if @is_credible() { @add_rounds(edit plan) }
 }

@@ -77,3 +77,28 @@ test "a group is drawn with its table and its gaps" with scenarios {
       """
   })
 }
+
+test "a tie is drawn with where its entrants came from" with scenarios {
+  input = header + """
+    2000-01-01,Chile,Peru,2,2
+    2000-01-08,Peru,Cuba,1,0
+    2000-01-15,Cuba,Peru,3,1
+    """
+  with_tool(() => {
+    expect run_command("", input: input).stdout == """
+      == Tournament 2000 (2000-01-01 to 2000-01-15) ==
+
+      Semi-finals
+        Semi-final: Peru went on
+          2000-01-01  Chile  2-2  Peru
+        Byes: Cuba
+
+      Final
+        Final (two legs): Cuba won 3-2 on aggregate
+          Peru  <- winner of Semi-final
+          2000-01-08  Peru  1-0  Cuba
+          2000-01-15  Cuba  3-1  Peru
+
+      """
+  })
+}

@@ -2,7 +2,7 @@
 //
 // Nothing here is trusted to keep the matches whole. src/recovery.stet files them.
 import ./groups
-import ./knockouts
+import ./knockouts { Knockout }
 import ./phases
 import ./report { GroupTable, Place, PlaceId, Reason, Shape, Stage, StageKind }
 import ./schedule { GameId, Schedule }
@@ -39,20 +39,24 @@ pub fn make(schedule: Schedule, win_points: WinPoints) -> Plan {
 
   stages = groups.find_stages(schedule)
   var group_count = 0
-  for at, phase in phases.divide(schedule, stages, win_points) {
-    knockouts.add_phase(edit plan, schedule, phase)
-    stage = stages.get(at) else break
+  all_phases = phases.divide(schedule, stages, win_points)
+  Knockout(schedule, all_phases[0]).add_to(edit plan)
+  for at, stage in stages {
+    knockout = Knockout(schedule, all_phases[at + 1])
+    went_on = knockout.contenders()
     plan.add_stage(if stages.size == 1 { "Group stage" } else { "Group stage {at + 1}" }, :groups)
     for group in stage {
       group_count += 1
       shape = Shape.group(GroupTable {
         legs: group.legs,
-        rows: standings.table_of(schedule, group, win_points, Set()),
+        rows: standings.table_of(schedule, group, win_points, went_on),
         gaps: standings.gaps_of(schedule, group),
       })
 
       _ = plan.add_place("Group {group_count}", shape, group.games)
     }
+
+    knockout.add_to(edit plan)
   }
 
   plan

@@ -1,5 +1,6 @@
 // Turns a flat list of matches into the report.
 import ./editions { BreakDays }
+import ./links { are_sound }
 import ./matches { Match }
 import ./plan { Home }
 import ./report { Leftover, Place, Report, Tournament, times_filed }
@@ -49,6 +50,8 @@ fn recover_edition(played: [Match], rules: Rules) -> Tournament {
     times_filed(result.places, result.leftovers, m) == played.count(it => it == m)
   }
 
+  claim are_sound(result.places, result.links)
+
   var proposed = plan.make(Schedule(played), rules.win_points)
   leftovers = file_matches(played, proposed.homes, edit proposed.places)
   (first, last) = (played[0], played[played.size - 1])
@@ -57,6 +60,7 @@ fn recover_edition(played: [Match], rules: Rules) -> Tournament {
     first_date: first.date,
     last_date: last.date,
     stages: proposed.stages,
+    links: links.trace_all(proposed.places),
     places: proposed.places,
     leftovers,
   }
@@ -68,6 +72,9 @@ pub fn recover(played: [Match], rules: Rules) -> Report {
     result.tournaments.sum(it => times_filed(it.places, it.leftovers, m))
       == played.count(it => it == m)
   }
+
+  // Every link points forward in time, and names someone who played in both places.
+  claim every tournament in result.tournaments { are_sound(tournament.places, tournament.links) }
 
   parts = editions.split(copy played, rules.break_days)
   var tournaments = List<Tournament>()

@@ -13,6 +13,7 @@ pub data Tournament {
   last_date: time.Date,
   stages: List<Stage>,
   places: List<Place>,
+  links: List<Link>,
   leftovers: List<Leftover>,
 }
 
@@ -71,6 +72,16 @@ pub table Format        | label: Str {
 
 // A match that should be in the results, and isn't. It has nowhere to hold a score or a date.
 pub data Gap { between: [Text; 2] }
+
+pub data Link {
+  entrant: Text,
+  from: PlaceId,
+  to: PlaceId,
+  finish: Finish,  // How the entrant did in the place that it came from
+  position: Int?,  // Its position there, if that's a group
+}
+
+pub type Finish = winner | loser | undecided | group_position
 
 pub data Leftover { reason: Reason, played: Match }
 
