@@ -2,6 +2,7 @@
 import ./bracket { Bracket, NodeId }
 import ./formats
 import ./phases { Phase }
+import ./placements { Placement }
 import ./plan { Plan }
 import ./report { Shape, TieResult }
 import ./rounds { Round }
@@ -9,7 +10,13 @@ import ./runs
 import ./schedule { Entrant, Schedule }
 import ./ties { Tie }
 
-pub type Knockout { schedule: read Schedule, phase: read Phase, tree: Bracket, rounds: List<Round> }
+pub type Knockout {
+  schedule: read Schedule,
+  phase: read Phase,
+  tree: Bracket,
+  rounds: List<Round>,
+  placements: List<List<Placement>>,
+}
 
 // The names of a round, and of one tie in it. `to_go` is how many rounds come after it.
 fn Knockout.names_of(self, to_go: Size) -> (Text, Text) {
@@ -47,6 +54,10 @@ fn Knockout.tie_result(self, tie: Tie, went_on: Entrant?, is_two_legged: Bool) -
 
 fn Knockout.tie_at(self, id: NodeId) -> read Tie? { @phase.ties[try @tree.nodes[id].tie] }
 
+fn numbered(name: Str, at: Size, count: Size) -> Text {
+  if count == 1 { name } else { "{name} {at + 1}" }
+}
+
 fn Knockout.add_rounds(self, edit plan: Plan) {
   are_two_legs_customary = formats.favor_two_legs(@phase.ties)
   var place_of = Map<NodeId, Size>()
@@ -57,11 +68,25 @@ fn Knockout.add_rounds(self, edit plan: Plan) {
       round.nodes.filter_map(id => @phase.ties.get(try @tree.nodes[id].tie).map(tie => copy tie))
     is_two_legged = formats.is_two_legged(played, are_two_legs_customary)
     for at, id in round.nodes {
-      name = if round.nodes.size == 1 { tie_name } else { "{tie_name} {at + 1}" }
+      name = numbered(tie_name, at, round.nodes.size)
       tie = @tie_at(id) else panic("only the exit has no tie")
       result = @tie_result(tie, @tree.who_went_on(@phase, id), is_two_legged)
       place_of[id] = plan.add_place(name, Shape.tie(result), tie.game_ids)
       for feeder in @tree.feeders_of(id) { plan.places[place_of[feeder]].next = place_of[id] }
+    }
+  }
+}
+
+fn Knockout.add_placements(self, edit plan: Plan) {
+  for round in @placements {
+    name = round[0].band.name()
+    plan.add_stage(name, :placement)
+    played = round.map(placement => @phase.ties[placement.tie])
+    is_two_legged = formats.is_two_legged(played, formats.favor_two_legs(@phase.ties))
+    for at, tie in played {
+      result = @tie_result(tie, round[at].went_on, is_two_legged)
+      tie_name = if round.size == 1 { name } else { "{name} tie {at + 1}" }
+      _ = plan.add_place(tie_name, Shape.tie(result), tie.game_ids)
     }
   }
 }
@@ -73,8 +98,16 @@ fn Knockout.is_credible(self) -> Bool {
 }
 
 pub fn Knockout.new(schedule: Schedule, phase: Phase) -> Knockout {
-  tree = bracket.build(phase, runs.roles_in(phase))
-  Knockout { schedule, phase, rounds: rounds.from_last(tree), tree }
+  roles = runs.roles_in(phase)
+  tree = bracket.build(phase, roles)
+  its_rounds = rounds.from_last(tree)
+  Knockout {
+    schedule,
+    phase,
+    placements: placements.find(phase, roles, tree, its_rounds),
+    rounds: its_rounds,
+    tree,
+  }
 }
 
 // Those who are still competing, in this knockout or in a later group.
@@ -87,5 +120,7 @@ pub fn Knockout.contenders(self) -> Set<Text> {
 }
 
 pub fn Knockout.add_to(self, edit plan: Plan) {
-  if @is_credible() { @add_rounds(edit plan) }
+  if not @is_credible() { return }
+  @add_rounds(edit plan)
+  @add_placements(edit plan)
 }

@@ -1,0 +1,129 @@
+// Finds placement matches, which are played by entrants who went out at the same point.
+import ./bracket { Bracket }
+import ./ordinals { ordinal }
+import ./phases { Phase, TieId }
+import ./rounds { Round }
+import ./runs { Role }
+import ./schedule { Entrant }
+
+// The final positions that someone can still finish in, such as 5th to 8th.
+pub data Band { first: Int, size: Int }
+
+fn Band.end(self) -> Int { @first + @size }
+
+fn Band.contains(self, other: Band) -> Bool { @first <= other.first and other.end() <= @end() }
+
+fn Band.upper_half(self) -> Band { Band { first: @first, size: @size - @size / 2 } }
+
+fn Band.lower_half(self) -> Band { Band { first: @upper_half().end(), size: @size / 2 } }
+
+pub fn Band.name(self) -> Text {
+  if @size > 2 { return "Places {@first}-{@end() - 1}" }
+  if @first == 3 { "Third place" } else { "{ordinal(@first)} place" }
+}
+
+pub data Placement { tie: TieId, band: Band, went_on: Entrant? = none }
+
+data Standing {
+  band: Band,
+  after: TieId?,  // The entrant's last tie, or none if it comes straight from a group
+  level_placement: Size? = none,  // That tie's position among the placements, if it was level
+}
+
+fn standings_after_bracket(phase: Phase, tree: Bracket, rounds: [Round]) -> Map<Entrant, Standing> {
+  var last_ties = Map<Entrant, TieId>(), bands = Map<Entrant, Band>(), first = 2
+  for to_go, round in rounds {
+    for id in round.nodes {
+      node = tree.nodes[id]
+      for entrant in node.slots.filter_map(slot => slot.entrant) {
+        _ = bands.get_or_insert(entrant, Band {
+          first,
+          size: if to_go == 0 { 0 } else { round.nodes.size },
+        })
+
+        if node.tie is some(tie) { _ = last_ties.get_or_insert(entrant, tie) }
+      }
+    }
+
+    first += round.nodes.size
+  }
+
+  // Those who went out in the groups come next, by their positions there.
+  if rounds.is_empty() { first = 1 }
+  var by_position = phase.origins.keys().filter(entrant => not bands.has(entrant))
+  by_position.sort_by(entrant => phase.origins[entrant].position)
+  for equals in by_position.chunks_by(entrant => phase.origins[entrant].position) {
+    for entrant in equals { bands[entrant] = Band { first, size: equals.size } }
+    first += equals.size
+  }
+
+  Map.of_pairs(
+    bands.map((entrant, band) => (entrant, Standing { band, after: last_ties.get(entrant) }))
+  )
+}
+
+// The positions that two entrants can play for.
+fn band_at_stake(a: Standing, b: Standing, has_final: Bool) -> Band? {
+  if a.band.contains(b.band) { return b.band }
+  if b.band.contains(a.band) { return a.band }
+
+  // Groups also cross over, with the third in one against the fourth in another.
+  first = min(a.band.first, b.band.first)
+  size = a.band.size + b.band.size
+  are_adjacent = first + size == max(a.band.end(), b.band.end())
+  if has_final and are_adjacent and a.after is none and b.after is none {
+    Band { first, size }
+  } else {
+    none
+  }
+}
+
+fn follow_losers(phase: Phase, roles: [Role], tree: Bracket, rounds: [Round]) -> List<Placement> {
+  var standings = standings_after_bracket(phase, tree, rounds), found = List<Placement>()
+  for id, tie in phase.ties {
+    a = standings.get(tie.sides[0]) else continue
+    b = standings.get(tie.sides[1]) else continue
+    if roles[id] is :stray or (a.after else -1) >= id or (b.after else -1) >= id { continue }
+    band = band_at_stake(a, b, not rounds.is_empty()) else continue
+    if band.size < 2 or band.first < 3 { continue }
+
+    for side in tie.sides {
+      // The band that an entrant goes on to shows how its level tie ended.
+      if standings[side].level_placement is some(at) and found[at].band != band {
+        has_won = band.first == found[at].band.first
+        found[at].went_on = if has_won { side } else { phase.ties[found[at].tie].opponent_of(side) }
+      }
+
+      standings[side] = match tie.winner() {
+        some(winner) => Standing {
+          band: if winner == side { band.upper_half() } else { band.lower_half() },
+          after: id,
+        }
+        none => Standing { band, after: id, level_placement: found.size }
+      }
+    }
+
+    found.push(Placement { tie: id, band })
+  }
+
+  found
+}
+
+// Two entrants who are out may also just play a friendly. So either everyone in the band takes
+// part, or at least half do and they begin no later than the final.
+fn is_organized(phase: Phase, round: [Placement], final_day: Int?) -> Bool {
+  size = round[0].band.size
+  if round.size >= size / 2 { return true }
+  4 * round.size >= size and final_day is some(day) and phase.ties[round[0].tie].first_day() <= day
+}
+
+// Returns the ties for each band, with the wider bands first, since they lead to the narrower.
+pub fn find(phase: Phase, roles: [Role], tree: Bracket, rounds: [Round]) -> List<List<Placement>> {
+  if not phase.is_closing() { return [] }
+  final_day = rounds.first().map(round => tree.nodes[round.nodes[0]].day)
+  follow_losers(phase, roles, tree, rounds)
+    .group_by(placement => placement.band)
+    .values()
+    .filter(round => is_organized(phase, round, final_day))
+    .sorted_by(round => (-round[0].band.size, round[0].band.first))
+}
