@@ -2,6 +2,7 @@
 import ./phases { Phase, TieId }
 import ./runs { Role }
 import ./schedule { Entrant }
+import ./ties { Tie }
 
 pub type NodeId = Size  // A position in Bracket.nodes
 
@@ -9,7 +10,7 @@ pub type NodeId = Size  // A position in Bracket.nodes
 pub data Slot { entrant: Entrant?, feeder: NodeId? = none }
 
 pub data Node {
-  tie: TieId?,
+  tie: TieId?,  // This is none if the tie is missing from the results.
   slots: List<Slot>,
   winner: Entrant? = none,
   day: Int,
@@ -22,6 +23,10 @@ pub data Node {
 pub const exit: NodeId = 0
 
 pub data Bracket { nodes: List<Node> }
+
+pub fn Bracket.tie_at(self, phase: Phase, id: NodeId) -> read Tie? {
+  phase.ties[try @nodes[id].tie]
+}
 
 pub fn Bracket.height_of(self, id: NodeId?) -> Int { @nodes[id else return 0].height }
 
@@ -61,8 +66,7 @@ pub fn Bracket.add(edit self, take node: Node) -> NodeId {
   id
 }
 
-// Adds the contested ties, and returns those whose winners played no other.
-fn Bracket.grow(edit self, phase: Phase, roles: [Role]) -> List<NodeId> {
+fn Bracket.grow(edit self, phase: Phase, roles: [Role]) {
   var last_won = Map<Entrant, NodeId>()
   for id, tie in phase.ties {
     :contested(winner) = roles[id] else continue
@@ -70,7 +74,10 @@ fn Bracket.grow(edit self, phase: Phase, roles: [Role]) -> List<NodeId> {
     node = @add(Node { tie: id, slots, winner, day: tie.first_day() })
     if winner is some(entrant) { last_won[entrant] = node }
   }
+}
 
+// The nodes that feed no other, apart from the exit.
+pub fn Bracket.roots(self) -> List<NodeId> {
   var roots = List<NodeId>()
   for id, node in @nodes {
     if id != exit and node.parent is none { roots.push(id) }
@@ -79,19 +86,21 @@ fn Bracket.grow(edit self, phase: Phase, roles: [Role]) -> List<NodeId> {
   roots
 }
 
+fn Bracket.group_winners_at(self, phase: Phase, root: NodeId) -> Int {
+  @entrants_at(root).count(entrant => phase.origins.get(entrant)?.may_have_won == true)
+}
+
 // The final is the tie that a group's winner could reach, with the most ties leading to it.
 fn Bracket.find_final(self, phase: Phase, roots: [NodeId]) -> NodeId? {
   roots
-    .filter(
-      root => phase.origins.is_empty()
-        or @entrants_at(root).any(entrant => phase.origins.get(entrant)?.may_have_won == true)
-    )
-    .max_by(root => (@tree_at(root).size, root))
+    .filter(root => phase.origins.is_empty() or @group_winners_at(phase, root) > 0)
+    .max_by(root => (@tree_at(root).size, @group_winners_at(phase, root), root))
 }
 
 pub fn build(phase: Phase, roles: [Role]) -> Bracket {
   var built = Bracket { nodes: [Node { tie: none, slots: [], day: Int.max_value() }] }
-  roots = built.grow(phase, roles)
+  built.grow(phase, roles)
+  roots = built.roots()
   ends: List<NodeId> = if not phase.is_closing() {
     roots.filter(root => built.nodes[root].winner is some(winner) and phase.qualified.has(winner))
   } else if built.find_final(phase, roots) is some(final) {
@@ -105,7 +114,14 @@ pub fn build(phase: Phase, roles: [Role]) -> Bracket {
   built
 }
 
+// Whether an entrant who reaches this node has a match in the results, there or further on.
+pub fn Bracket.is_seen_at(self, phase: Phase, id: NodeId, entrant: Entrant?) -> Bool {
+  if id == exit { return not phase.is_closing() }
+  @nodes[id].tie is not none or @nodes[id].winner == entrant
+}
+
 // The entrant who is seen to play on from this node, if any.
 pub fn Bracket.who_went_on(self, phase: Phase, id: NodeId) -> Entrant? {
-  if @nodes[id].parent == exit and phase.is_closing() { none } else { @nodes[id].winner }
+  node = @nodes[id]
+  if @is_seen_at(phase, try node.parent, node.winner) { node.winner } else { none }
 }

@@ -4,7 +4,8 @@ import unicode
 import ./matches { Match }
 import ./ordinals { ordinal }
 import ./report {
-  Gap, GroupTable, Leftover, Link, Place, PlaceId, Report, Row, Stage, TieResult, Tournament,
+  Gap, GroupTable, Leftover, Link, MissingTie, Place, PlaceId, Report, Row, Stage, TieResult,
+  Tournament,
 }
 
 fn indented(text: Str) -> Text { text.lines().map(line => "  {line}\n").join("") }
@@ -51,6 +52,12 @@ fn tie_text(place: Place, tie: TieResult, arrivals: Str) -> Text {
   "{place.name}{format}: {verdict(tie)}\n" + indented(arrivals + matches_text(place.matches, []))
 }
 
+fn missing_text(place: Place, tie: MissingTie) -> Text {
+  names = tie.entrants.map(name => name else "?").join(" v ")
+  doubt = if tie.is_pairing_guessed { " (the pairing is a guess)" } else { "" }
+  "{place.name}: missing, {names}{doubt}\n"
+}
+
 fn arrival_cells(tournament: Tournament, link: Link) -> List<Text> {
   from = tournament.places[link.from].name
   how = match link.finish {
@@ -77,6 +84,7 @@ fn place_text(tournament: Tournament, id: PlaceId) -> Text {
   match place.shape {
     :group(group) => group_text(place, group, arrivals)
     :tie(tie) => tie_text(place, tie, arrivals)
+    :missing(tie) => missing_text(place, tie)
   }
 }
 

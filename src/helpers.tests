@@ -46,9 +46,11 @@ pub fn tournament_in(text: Str) -> Tournament {
 }
 
 // A group is its table's order. A tie is "A>B" if A won, "A~B" if A went on, and otherwise "A=B".
+// A gap is a "?", and an unknown entrant is a "_".
 fn place_outline(place: Place) -> Text {
   match place.shape {
     :group(group) => group.rows.map(row => row.entrant).join("") + "?".repeat(group.gaps.size)
+    :missing(tie) => tie.entrants.map(name => name else "_").join("?")
     :tie(tie) => {
       names = tie.entrants.sorted_by(name => tie.winner != name)
       sign = match tie.decided_by {

@@ -1,10 +1,11 @@
 // Describes one phase's knockout as named stages and places.
 import ./bracket { Bracket, NodeId }
 import ./formats
+import ./missing_ties
 import ./phases { Phase }
 import ./placements { Placement }
 import ./plan { Plan }
-import ./report { Shape, TieResult }
+import ./report { MissingTie, Shape, TieResult }
 import ./rounds { Round }
 import ./runs
 import ./schedule { Entrant, Schedule }
@@ -52,7 +53,16 @@ fn Knockout.tie_result(self, tie: Tie, went_on: Entrant?, is_two_legged: Bool) -
   }
 }
 
-fn Knockout.tie_at(self, id: NodeId) -> read Tie? { @phase.ties[try @tree.nodes[id].tie] }
+// With several ties missing from a round, only the dates hint at who met whom.
+fn Knockout.missing_tie(self, id: NodeId, round: Round) -> MissingTie {
+  names =
+    @tree.nodes[id].slots.map(slot => slot.entrant.map(entrant => copy @schedule.names[entrant]))
+  MissingTie {
+    entrants: [names[0], names[1]],
+    is_pairing_guessed: not names.has(none)
+      and round.nodes.any(other => other != id and @tree.nodes[other].tie is none),
+  }
+}
 
 fn numbered(name: Str, at: Size, count: Size) -> Text {
   if count == 1 { name } else { "{name} {at + 1}" }
@@ -64,14 +74,17 @@ fn Knockout.add_rounds(self, edit plan: Plan) {
   for to_go, round in reverse @rounds {
     (round_name, tie_name) = @names_of(to_go)
     plan.add_stage(round_name, :knockout, round.byes.map(entrant => @schedule.names[entrant]))
-    played =
-      round.nodes.filter_map(id => @phase.ties.get(try @tree.nodes[id].tie).map(tie => copy tie))
+    played = round.nodes.filter_map(id => @tree.tie_at(@phase, id).map(tie => copy tie))
     is_two_legged = formats.is_two_legged(played, are_two_legs_customary)
     for at, id in round.nodes {
       name = numbered(tie_name, at, round.nodes.size)
-      tie = @tie_at(id) else panic("only the exit has no tie")
-      result = @tie_result(tie, @tree.who_went_on(@phase, id), is_two_legged)
-      place_of[id] = plan.add_place(name, Shape.tie(result), tie.game_ids)
+      place_of[id] = if @tree.tie_at(@phase, id) is some(tie) {
+        result = @tie_result(tie, @tree.who_went_on(@phase, id), is_two_legged)
+        plan.add_place(name, Shape.tie(result), tie.game_ids)
+      } else {
+        plan.add_place(name, Shape.missing(@missing_tie(id, round)), [])
+      }
+
       for feeder in @tree.feeders_of(id) { plan.places[place_of[feeder]].next = place_of[id] }
     }
   }
@@ -93,13 +106,14 @@ fn Knockout.add_placements(self, edit plan: Plan) {
 
 // One match with nothing before or after it is no structure.
 fn Knockout.is_credible(self) -> Bool {
-  games = @tree.tree_at(bracket.exit).sum(id => @tie_at(id)?.games.size else 0)
+  games = @tree.tree_at(bracket.exit).sum(id => @tree.tie_at(@phase, id)?.games.size else 0)
   games > 1 or not @phase.is_closing() or not @phase.origins.is_empty()
 }
 
 pub fn Knockout.new(schedule: Schedule, phase: Phase) -> Knockout {
   roles = runs.roles_in(phase)
-  tree = bracket.build(phase, roles)
+  var tree = bracket.build(phase, roles)
+  missing_ties.join_orphans(edit tree, phase, roles)
   its_rounds = rounds.from_last(tree)
   Knockout {
     schedule,

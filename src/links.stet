@@ -27,6 +27,7 @@ fn finish_in(place: Place, entrant: Text) -> (Finish, Int?) {
   match place.shape {
     :group(group) =>
       (:group_position, group.rows.first_where(row => row.entrant == entrant)?.position)
+    :missing(_) => panic("nobody played in a missing tie")
     :tie(tie) => {
       winner = tie.winner else return (:undecided, none)
       (if winner == entrant { :winner } else { :loser }, none)

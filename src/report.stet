@@ -34,7 +34,7 @@ pub data Place {
   next: PlaceId? = none,  // Where a bracket draws the winner's line to
 }
 
-pub type Shape = group(GroupTable) | tie(TieResult)
+pub type Shape = group(GroupTable) | tie(TieResult) | missing(MissingTie)
 
 pub Shape is Json { tag = :member("type") }
 
@@ -59,6 +59,9 @@ pub data TieResult {
   winner: Text?,
   decided_by: Basis,
 }
+
+// A position in a bracket that has no match in the results. An entrant is none if it's unknown.
+pub data MissingTie { entrants: [Text?; 2], is_pairing_guessed: Bool }
 
 pub type Basis = scores | later_play | unknown
 
