@@ -1,5 +1,6 @@
 // Describes one phase's knockout as named stages and places.
 import ./bracket { Bracket, NodeId }
+import ./false_byes
 import ./formats
 import ./missing_ties
 import ./phases { Phase }
@@ -114,6 +115,7 @@ pub fn Knockout.new(schedule: Schedule, phase: Phase) -> Knockout {
   roles = runs.roles_in(phase)
   var tree = bracket.build(phase, roles)
   missing_ties.join_orphans(edit tree, phase, roles)
+  false_byes.replace_with_gaps(edit tree, phase, roles)
   its_rounds = rounds.from_last(tree)
   Knockout {
     schedule,

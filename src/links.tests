@@ -11,10 +11,10 @@ fn links_in(text: Str) -> List<Text> {
 test "each entrant is traced from place to place" {
   expect links_in(two_groups + "-5 C 1-0 P, 9 B 1-1 X, 12 A 0-1 B") == [
     "C winner Qualifying round tie > Group 1",
-    "B 2 Group 1 > Semi-final",
-    "X 1 Group 2 > Semi-final",
+    "B 2 Group 1 > Semi-final 2",
+    "X 1 Group 2 > Semi-final 2",
     "A 1 Group 1 > Final",
-    "B winner Semi-final > Final",
+    "B winner Semi-final 2 > Final",
   ]
 }
 

@@ -1,0 +1,25 @@
+import ./helpers { outline_of, two_groups }
+
+test "a match for third place shows that a semi-final is missing" {
+  expect outline_of("1 A 1-0 B, 4 B 1-0 D, 5 A 1-0 C")
+    == "Semi-finals: A>B C?D; Final: A>C; Third place: B>D"
+  expect outline_of("1 A 1-0 B, 5 A 1-0 C") == "Semi-finals: A>B bye C; Final: A>C"
+}
+
+test "a match for third place shows that the final is missing" {
+  expect outline_of(two_groups + "9 B 1-0 Y")
+    == "Group stage: ABC XYZ; Final: A?X; Third place: B>Y"
+}
+
+test "a bye that wasn't earned in the groups is a missing tie" {
+  expect outline_of(two_groups + "9 A 1-0 Y, 12 A 1-0 X")
+    == "Group stage: ABC XYZ; Semi-finals: A>Y X?_; Final: A>X"
+}
+
+test "the groups' winners may have byes" {
+  expect outline_of(two_groups + "8 B 1-0 Z, 8 Y 1-0 C, 10 A 1-0 Y, 10 X 1-0 B, 12 A 1-0 X")
+    == "Group stage: ABC XYZ; Quarter-finals: Y>C B>Z bye A bye X; Semi-finals: A>Y X>B; Final: A>X"
+  expect outline_of(
+    "1 A 1-0 B, 2 A 1-0 C, 3 B 1-0 C, 4 A 1-0 D, 2 B 1-0 D, 1 C 1-0 D, 7 C 1-0 B, 9 A 1-0 C"
+  ) == "Group stage: ABCD; Semi-finals: C>B bye A; Final: A>C"
+}
