@@ -49,7 +49,8 @@ fn verdict(tie: TieResult) -> Text {
 
 fn tie_text(place: Place, tie: TieResult, arrivals: Str) -> Text {
   format = if tie.format == :single { "" } else { " ({tie.format.label})" }
-  "{place.name}{format}: {verdict(tie)}\n" + indented(arrivals + matches_text(place.matches, []))
+  "{place.name}{format}: {verdict(tie)}\n"
+    + indented(arrivals + matches_text(place.matches, tie.gaps))
 }
 
 fn missing_text(place: Place, tie: MissingTie) -> Text {

@@ -1,9 +1,10 @@
 // Tells legs from replays. A draw and then a win could be either, so the other ties decide.
-import ./report { Format }
+import ./report { Basis, Format }
+import ./schedule { Entrant }
 import ./ties { Tie }
 
 // Nobody replays a game that had a winner.
-fn is_surely_two_legged(tie: Tie) -> Bool {
+pub fn is_surely_two_legged(tie: Tie) -> Bool {
   tie.games.size >= 2 and tie.games[0].winner() is not none
 }
 
@@ -22,8 +23,12 @@ pub fn is_two_legged(round: [Tie], are_two_legs_customary: Bool) -> Bool {
     or (are_two_legs_customary and round.any(tie => changes_host(tie)))
 }
 
-pub fn format_of(tie: Tie, is_round_two_legged: Bool) -> Format {
+pub fn format_of(tie: Tie, is_round_two_legged: Bool, is_unfinished: Bool = false) -> Format {
   games = tie.games
+  if is_unfinished {
+    return if games.size == 1 { :two_legs } else { :two_legs_and_play_off }
+  }
+
   if games.size == 1 { return :single }
   if not is_round_two_legged and games[..games.size - 1].all(game => game.winner() is none) {
     return :replayed
@@ -38,5 +43,30 @@ pub fn format_of(tie: Tie, is_round_two_legged: Bool) -> Format {
     :two_legs_and_play_off
   } else {
     :series
+  }
+}
+
+// How a tie ended. If it's unfinished, one of its games is missing.
+pub data Verdict { winner: Entrant?, basis: Basis, is_unfinished: Bool }
+
+// `went_on` is the side that's seen to play on from the tie, if either is.
+pub fn judge(tie: Tie, went_on: Entrant?, is_round_two_legged: Bool) -> Verdict {
+  // Nobody wins against the scores, unless a game is shown as missing.
+  claim if not result.is_unfinished and tie.winner() is not none { result.winner == tie.winner() }
+
+  // Level or partial scores are never made into a win. It goes only to someone who played on.
+  claim if result.is_unfinished or tie.winner() is none { result.winner == went_on }
+
+  by_scores = tie.winner()
+  is_unfinished = (is_round_two_legged and tie.games.size == 1)
+    or (by_scores is not none and went_on is not none and went_on != by_scores)
+  if by_scores is not none and not is_unfinished {
+    return Verdict { winner: by_scores, basis: :scores, is_unfinished }
+  }
+
+  Verdict {
+    winner: went_on,
+    basis: if went_on is none { :unknown } else { :later_play },
+    is_unfinished,
   }
 }

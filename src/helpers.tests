@@ -59,7 +59,7 @@ fn place_outline(place: Place) -> Text {
         :unknown => "="
       }
 
-      names.join(sign)
+      names.join(sign) + "?".repeat(tie.gaps.size)
     }
   }
 }

@@ -6,7 +6,7 @@ import ./missing_ties
 import ./phases { Phase }
 import ./placements { Placement }
 import ./plan { Plan }
-import ./report { MissingTie, Shape, TieResult }
+import ./report { Gap, MissingTie, Shape, TieResult }
 import ./rounds { Round }
 import ./runs
 import ./schedule { Entrant, Schedule }
@@ -38,19 +38,15 @@ fn Knockout.names_of(self, to_go: Size) -> (Text, Text) {
 }
 
 fn Knockout.tie_result(self, tie: Tie, went_on: Entrant?, is_two_legged: Bool) -> TieResult {
-  winner = tie.winner() else went_on
+  verdict = formats.judge(tie, went_on, is_two_legged)
+  entrants: [Text; 2] = [@schedule.names[tie.sides[0]], @schedule.names[tie.sides[1]]]
   TieResult {
-    entrants: [@schedule.names[tie.sides[0]], @schedule.names[tie.sides[1]]],
-    format: formats.format_of(tie, is_two_legged),
+    entrants,
+    format: formats.format_of(tie, is_two_legged, verdict.is_unfinished),
     totals: [tie.total_of(tie.sides[0]), tie.total_of(tie.sides[1])],
-    winner: winner.map(entrant => copy @schedule.names[entrant]),
-    decided_by: if tie.winner() is not none {
-      :scores
-    } else if went_on is not none {
-      :later_play
-    } else {
-      :unknown
-    },
+    winner: verdict.winner.map(entrant => copy @schedule.names[entrant]),
+    decided_by: verdict.basis,
+    gaps: if verdict.is_unfinished { [Gap { between: entrants }] } else { [] },
   }
 }
 

@@ -40,3 +40,27 @@ test "matches that lead nowhere are left over" {
     == "Semi-finals: A>B C>D; Final: A>C; left: PvQ"
   expect outline_of(two_groups + "-3 P 1-0 Q, 9 R 1-0 S") == "Group stage: ABC XYZ; left: PvQ RvS"
 }
+
+const second_semi_final = "1 C 1-0 D, 8 D 0-1 C,"
+
+test "a lone match in a two-legged round has a gap, and doesn't decide the tie" {
+  expect outline_of(second_semi_final + "1 A {each("1-0", "0-0", "0-3")} B, 20 A 1-0 C")
+    == "Semi-finals: A~B? C>D; Final: A>C"
+}
+
+test "a side that goes on against the aggregate won a missing play-off" {
+  expect outline_of(second_semi_final + "1 A 1-0 B, 8 B 5-0 A, 20 A 1-0 C")
+    == "Semi-finals: A~B? C>D; Final: A>C"
+}
+
+test "a score that later play contradicts is left over" {
+  expect outline_of(two_groups + "9 A 1-0 Y, 9 X 0-1 B, 12 A 1-0 X")
+    == "Group stage: ABC XYZ; Semi-finals: A>Y X?_; Final: A>X; left: XvB"
+  expect outline_of(two_groups + "-5 A 0-1 {each("Q", "X")}")
+    .starts_with("Group stage: ABC XYZ; left: Av")
+}
+
+test "a runner-up's friendly doesn't undo the final" {
+  expect outline_of(second_semi_final + "1 A 1-0 B, 8 B 0-1 A, 20 A 1-0 C, 40 C 1-0 Q")
+    == "Semi-finals: A>B C>D; Final: A>C; left: CvQ"
+}

@@ -58,6 +58,7 @@ pub data TieResult {
   totals: [Int; 2],  // What each entrant scored in the matches that are known
   winner: Text?,
   decided_by: Basis,
+  gaps: List<Gap> = [],
 }
 
 // A position in a bracket that has no match in the results. An entrant is none if it's unknown.

@@ -1,5 +1,6 @@
 // Follows each entrant through a phase, to tell the ties that count toward the title from those
 // that were played by someone who was already out.
+import ./formats
 import ./phases { Phase, TieId }
 import ./schedule { Entrant }
 
@@ -11,7 +12,9 @@ pub type Role =
 type Tracker {
   phase: read Phase,
   paths: Map<Entrant, List<TieId>>,  // Each entrant's ties, in order
+  has_two_legs: Bool,                // Whether any of the ties surely has two
   roles: List<Role> = [],
+  last_won: Map<Entrant, TieId> = Map(),
   out_at: Map<Entrant, TieId> = Map(),
   busy_until: Map<Entrant, Int> = Map(),
 }
@@ -44,6 +47,35 @@ fn Tracker.who_went_on(self, id: TieId) -> Entrant? {
   if first > second { sides[0] } else { sides[1] }
 }
 
+fn Tracker.plays_after(self, entrant: Entrant, id: TieId) -> Bool {
+  @phase.qualified.has(entrant) or not @later_ties(entrant, id).is_empty()
+}
+
+fn Tracker.is_outsider(self, entrant: Entrant) -> Bool {
+  @paths[entrant].size == 1
+    and not @phase.origins.has(entrant)
+    and not @phase.qualified.has(entrant)
+}
+
+// Whether an entrant who seemed to be out is still in, because it plays the tie `id` in place of
+// whoever beat it. A runner-up's later friendly mustn't count, though the champion has no more
+// ties.
+fn Tracker.takes_winners_place(self, entrant: Entrant, id: TieId) -> Bool {
+  lost = @out_at[entrant]
+  winner = @phase.ties[lost].opponent_of(entrant)
+  opponent = @phase.ties[id].opponent_of(entrant)
+  not @plays_after(winner, lost) and (@last_won.has(opponent) or @is_outsider(winner))
+}
+
+// Brings an entrant back in. The tie that it seemed to lose may have had another game.
+fn Tracker.reprieve(edit self, entrant: Entrant) {
+  lost = @out_at.swap_remove(entrant) else return
+  tie = @phase.ties[lost]
+  winner = tie.opponent_of(entrant)
+  is_unfinished = @has_two_legs and tie.could_be_unfinished() and not @plays_after(winner, lost)
+  @roles[lost] = if is_unfinished { :contested(entrant) } else { :stray }
+}
+
 fn Tracker.follow(edit self, id: TieId) -> Role {
   tie = @phase.ties[id]
 
@@ -53,11 +85,15 @@ fn Tracker.follow(edit self, id: TieId) -> Role {
   }
 
   for side in tie.sides { @busy_until[side] = tie.last_day() }
+  if tie.sides.filter(side => @out_at.has(side)) is [beaten] and @takes_winners_place(beaten, id) {
+    @reprieve(beaten)
+  }
+
   if tie.sides.any(side => @out_at.has(side)) { return :consolation }
 
   winner = tie.winner() else @who_went_on(id)
   for side in tie.sides {
-    if winner != side { @out_at[side] = id }
+    if winner == side { @last_won[side] = id } else { @out_at[side] = id }
   }
 
   :contested(winner)
@@ -70,11 +106,17 @@ pub fn roles_in(phase: Phase) -> List<Role> {
     for side in tie.sides { paths.get_or_insert(side, []).push(id) }
   }
 
-  var tracker = Tracker { phase, paths }
+  var tracker = Tracker {
+    phase,
+    paths,
+    has_two_legs: phase.ties.any(tie => formats.is_surely_two_legged(tie)),
+  }
+
   for id in 0..phase.ties.size {
     role = tracker.follow(id)
     tracker.roles.push(role)
   }
 
+  for entrant in phase.qualified { tracker.reprieve(entrant) }
   tracker.roles
 }

@@ -27,6 +27,12 @@ pub fn Tie.winner(self) -> Entrant? {
   if lead > 0 { a } else { b }
 }
 
+// Whether one more game could have changed the winner: a second leg, or a play-off after one win
+// each.
+pub fn Tie.could_be_unfinished(self) -> Bool {
+  @games.size == 1 or (@games.size == 2 and @sides.all(side => @wins_of(side) == 1))
+}
+
 // Whether `id` is the tie's next game, and not a new meeting after the two had moved on.
 fn continues(schedule: Schedule, tie: Tie, id: GameId) -> Bool {
   previous = tie.game_ids[tie.game_ids.size - 1]
