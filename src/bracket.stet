@@ -66,6 +66,12 @@ pub fn Bracket.add(edit self, take node: Node) -> NodeId {
   id
 }
 
+// Makes these nodes the last of the bracket.
+pub fn Bracket.lead_out(edit self, ends: [NodeId]) {
+  @nodes[exit].slots = ends.map(end => Slot { entrant: @nodes[end].winner, feeder: end })
+  @adopt_feeders(exit)
+}
+
 fn Bracket.grow(edit self, phase: Phase, roles: [Role]) {
   var last_won = Map<Entrant, NodeId>()
   for id, tie in phase.ties {
@@ -109,8 +115,7 @@ pub fn build(phase: Phase, roles: [Role]) -> Bracket {
     []
   }
 
-  built.nodes[exit].slots = ends.map(end => Slot { entrant: built.nodes[end].winner, feeder: end })
-  built.adopt_feeders(exit)
+  built.lead_out(ends)
   built
 }
 

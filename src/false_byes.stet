@@ -59,8 +59,7 @@ fn find_final(edit tree: Bracket, phase: Phase) {
     day: third_place.first_day(),
   })
 
-  tree.nodes[exit].slots = [Slot { entrant: none, feeder: final }]
-  tree.adopt_feeders(exit)
+  tree.lead_out([final])
 }
 
 // Whether one of `others` did at least as well in the groups, and so would have earned a bye too.

@@ -2,6 +2,7 @@
 import ./bracket { Bracket, NodeId }
 import ./false_byes
 import ./formats
+import ./friendlies
 import ./missing_ties
 import ./phases { Phase }
 import ./placements { Placement }
@@ -101,16 +102,23 @@ fn Knockout.add_placements(self, edit plan: Plan) {
   }
 }
 
-// One match with nothing before or after it is no structure.
+// With no groups to vouch for it, a bracket needs more than one match. It also has to explain at
+// least half of its entrants' ties, since any list of results has a few chains of winners in it.
 fn Knockout.is_credible(self) -> Bool {
-  games = @tree.tree_at(bracket.exit).sum(id => @tree.tie_at(@phase, id)?.games.size else 0)
-  games > 1 or not @phase.is_closing() or not @phase.origins.is_empty()
+  if not @phase.is_closing() or not @phase.origins.is_empty() { return true }
+  played = @tree.tree_at(bracket.exit).filter_map(id => @tree.nodes[id].tie)
+  entrants = @tree.entrants_at(bracket.exit)
+  explained = played.size + @placements.sum(round => round.size)
+  played.sum(id => @phase.ties[id].games.size) > 1
+    and 2 * explained >= @phase.ties.count(tie => tie.sides.any(side => entrants.has(side)))
 }
 
 pub fn Knockout.new(schedule: Schedule, phase: Phase) -> Knockout {
   roles = runs.roles_in(phase)
   var tree = bracket.build(phase, roles)
+  friendlies.remove_between_rounds(edit tree, phase)
   missing_ties.join_orphans(edit tree, phase, roles)
+  friendlies.remove_after_final(edit tree, phase)
   false_byes.replace_with_gaps(edit tree, phase, roles)
   its_rounds = rounds.from_last(tree)
   Knockout {

@@ -67,6 +67,14 @@ fn Tracker.takes_winners_place(self, entrant: Entrant, id: TieId) -> Bool {
   not @plays_after(winner, lost) and (@last_won.has(opponent) or @is_outsider(winner))
 }
 
+// Whether it wins the tie `id` and then meets another contender, as nobody who's out would.
+fn Tracker.comes_back(self, entrant: Entrant, id: TieId) -> Bool {
+  if @phase.ties[id].winner() != entrant { return false }
+  next = @later_ties(entrant, id).first() else return @phase.qualified.has(entrant)
+  opponent = @phase.ties[next].opponent_of(entrant)
+  not @is_beaten_before(opponent, next) and not @is_outsider(opponent)
+}
+
 // Brings an entrant back in. The tie that it seemed to lose may have had another game.
 fn Tracker.reprieve(edit self, entrant: Entrant) {
   lost = @out_at.swap_remove(entrant) else return
@@ -85,7 +93,8 @@ fn Tracker.follow(edit self, id: TieId) -> Role {
   }
 
   for side in tie.sides { @busy_until[side] = tie.last_day() }
-  if tie.sides.filter(side => @out_at.has(side)) is [beaten] and @takes_winners_place(beaten, id) {
+  if tie.sides.filter(side => @out_at.has(side)) is [beaten]
+      and (@takes_winners_place(beaten, id) or @comes_back(beaten, id)) {
     @reprieve(beaten)
   }
 

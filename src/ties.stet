@@ -39,7 +39,10 @@ fn continues(schedule: Schedule, tie: Tie, id: GameId) -> Bool {
   games_between = tie.sides.sum(
     side => schedule.games_from(side, previous + 1).size - schedule.games_from(side, id).size
   )
-  games_between == 0
+  if games_between != 1 { return games_between == 0 }
+
+  // One friendly may come before a return leg or a replay.
+  tie.games is [first] and (first.winner() is none or first.home != schedule.games[id].home)
 }
 
 // Combines these games, which have to be in order. Returns the ties in the order that they began.
