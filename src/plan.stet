@@ -6,6 +6,7 @@ import ./knockouts { Knockout }
 import ./phases
 import ./report { GroupTable, Place, PlaceId, Reason, Shape, Stage, StageKind }
 import ./schedule { GameId, Schedule }
+import ./sparse_groups
 import ./standings { WinPoints }
 
 pub type Home = place(PlaceId) | leftover(Reason)
@@ -37,7 +38,7 @@ pub fn make(schedule: Schedule, win_points: WinPoints) -> Plan {
     ),
   }
 
-  stages = groups.find_stages(schedule)
+  stages = sparse_groups.complete(schedule, groups.find_stages(schedule))
   var group_count = 0
   all_phases = phases.divide(schedule, stages, win_points)
   Knockout(schedule, all_phases[0]).add_to(edit plan)

@@ -1,0 +1,96 @@
+// Finds groups that have too many gaps to be recognized alone, from the groups beside them.
+import graph
+import ./groups { Group }
+import ./schedule { Entrant, GameId, Schedule }
+
+// Groups take turns, so one may begin or end this many days outside the others.
+const stagger_days = 3
+
+// Entrants who are connected by games that no group has. It may take in groups that are short.
+data Cluster { members: Set<Entrant> = Set(), games: List<GameId> = [], groups: List<Size> = [] }
+
+fn usual_size(stage: [Group]) -> Size {
+  stage.map(group => group.members.size).sorted()[stage.size / 2]
+}
+
+fn clusters_beside(schedule: Schedule, stage: [Group], loose: [GameId]) -> List<Cluster> {
+  days = stage.flat_map(group => group.games.map(id => schedule.games[id].day)).sorted()
+  (first_day, last_day) = (days[0] - stagger_days, days[days.size - 1] + stagger_days)
+  usual = usual_size(stage)
+  settled =
+    Set.of(stage.filter(group => group.members.size >= usual).flat_map(group => group.members))
+  games = loose.filter(id => {
+    game = schedule.games[id]
+    first_day <= game.day <= last_day and not settled.has(game.home) and not settled.has(game.away)
+  })
+
+  var linked = graph.UnionFind.new(), clusters = Map<Size, Cluster>()
+  for id in games + stage.flat_map(group => group.games) {
+    _ = linked.union(schedule.games[id].home, schedule.games[id].away)
+  }
+
+  for id in games {
+    game = schedule.games[id]
+    edit cluster = clusters.get_or_insert(linked.find(game.home), Cluster {})
+    cluster.members.extend([game.home, game.away])
+    cluster.games.push(id)
+  }
+
+  for at, group in stage {
+    edit cluster = clusters.get(linked.find(group.members[0])) else continue
+    cluster.members.extend(group.members)
+    cluster.games.extend(group.games)
+    cluster.groups.push(at)
+  }
+
+  clusters.values()
+}
+
+// Makes a group of the cluster, leaving out any meetings after the last leg.
+fn as_group(schedule: Schedule, cluster: Cluster, legs: Size) -> Group {
+  var meetings = Map<(Entrant, Entrant), Int>(), games = List<GameId>()
+  for id in cluster.games.sorted() {
+    pair = schedule.games[id].pair()
+    meetings.increment(pair)
+    if meetings[pair] <= legs { games.push(id) }
+  }
+
+  Group { members: cluster.members.keys().sorted(), games, legs }
+}
+
+fn sends_someone_on(schedule: Schedule, group: Group) -> Bool {
+  after = group.games[group.games.size - 1] + 1
+  group.members.any(member => not schedule.games_from(member, after).is_empty())
+}
+
+// Whether it's like the stage's other groups, and has at least half of its games.
+fn belongs(schedule: Schedule, group: Group, stage: [Group]) -> Bool {
+  size = group.members.size
+  stage.any(other => other.members.size == size)
+    and group.missing_count() <= group.games.size
+    and (sends_someone_on(schedule, group)
+      or not stage.any(other => sends_someone_on(schedule, other)))
+}
+
+// Adds the sparse groups to each stage, and gives a short group the member that it lacks.
+pub fn complete(schedule: Schedule, take stages: List<List<Group>>) -> List<List<Group>> {
+  for at in 0..stages.size {
+    known = copy stages[at]
+    for cluster in clusters_beside(schedule, known, groups.games_outside(schedule, stages)) {
+      if cluster.groups.size > 1 { continue }
+      short = cluster.groups.first()
+      group = as_group(schedule, cluster, known[short else 0].legs)
+      if not belongs(schedule, group, known) { continue }
+      match short {
+        some(position) => if group.members.size > known[position].members.size {
+          stages[at][position] = group
+        }
+        none => stages[at].push(group)
+      }
+    }
+
+    stages[at].sort_by(group => group.games[0])
+  }
+
+  stages
+}

@@ -1,0 +1,22 @@
+import ./helpers { outline_of, two_groups }
+
+test "a group of three with a gap is known by the group beside it" {
+  expect outline_of(two_groups.replace("5 B 1-0 C,", "") + "9 A 1-0 X")
+    == "Group stage: ABC? XYZ; Final: A>X"
+  expect outline_of(two_groups.replace("1 A 1-0 B,", "")) == "Group stage: XYZ ABC?"
+}
+
+test "so is a group of four with any two gaps" {
+  var rows = "1 A 1-0 B, 1 C 1-0 D, 4 A 1-0 C, 4 B 1-0 D, 7 A 1-0 D, 7 B 1-0 C".split(',').list()
+  _ = rows.remove(each(0..6))
+  _ = rows.remove(each(0..5))
+  others = ", 2 W 1-0 X, 2 Y 1-0 Z, 5 W 1-0 Y, 5 X 1-0 Z, 8 W 1-0 Z, 8 X 1-0 Y, 12 A 1-0 W"
+  found = outline_of(rows.join(",") + others)
+  expect found.starts_with("Group stage: ") and found.ends_with("; Final: A>W")
+  expect found.count("?") == 2 and found.count(";") == 1
+}
+
+test "outsiders who play at the same time aren't a group" {
+  expect outline_of(two_groups + "2 P 1-0 Q, 4 P 1-0 R, 9 A 1-0 X")
+    == "Group stage: ABC XYZ; Final: A>X; left: PvQ PvR"
+}
