@@ -7,7 +7,8 @@ import ./missing_ties
 import ./phases { Phase }
 import ./placements { Placement }
 import ./plan { Plan }
-import ./report { Gap, MissingTie, Shape, TieResult }
+import ./play_offs { PlayOff }
+import ./report { Gap, MissingTie, Shape, StageKind, TieResult }
 import ./rounds { Round }
 import ./runs
 import ./schedule { Entrant, Schedule }
@@ -15,7 +16,8 @@ import ./ties { Tie }
 
 pub type Knockout {
   schedule: read Schedule,
-  phase: read Phase,
+  phase: Phase,
+  play_offs: List<PlayOff>,
   tree: Bracket,
   rounds: List<Round>,
   placements: List<List<Placement>>,
@@ -88,17 +90,20 @@ fn Knockout.add_rounds(self, edit plan: Plan) {
   }
 }
 
-fn Knockout.add_placements(self, edit plan: Plan) {
-  for round in @placements {
-    name = round[0].band.name()
-    plan.add_stage(name, :placement)
-    played = round.map(placement => @phase.ties[placement.tie])
-    is_two_legged = formats.is_two_legged(played, formats.favor_two_legs(@phase.ties))
-    for at, tie in played {
-      result = @tie_result(tie, round[at].went_on, is_two_legged)
-      tie_name = if round.size == 1 { name } else { "{name} tie {at + 1}" }
-      _ = plan.add_place(tie_name, Shape.tie(result), tie.game_ids)
-    }
+// Adds a stage of ties that are outside the bracket, each with the side that went on from it.
+fn Knockout.add_side_stage(
+  self,
+  edit plan: Plan,
+  name: Str,
+  kind: StageKind,
+  played: [(Tie, Entrant?)],
+) {
+  if played.is_empty() { return }
+  plan.add_stage(name, kind)
+  is_two_legged = formats.is_two_legged(played.map(it => it.0), formats.favor_two_legs(@phase.ties))
+  for at, (tie, went_on) in played {
+    tie_name = if played.size == 1 { name } else { "{name} tie {at + 1}" }
+    _ = plan.add_place(tie_name, Shape.tie(@tie_result(tie, went_on, is_two_legged)), tie.game_ids)
   }
 }
 
@@ -113,7 +118,8 @@ fn Knockout.is_credible(self) -> Bool {
     and 2 * explained >= @phase.ties.count(tie => tie.sides.any(side => entrants.has(side)))
 }
 
-pub fn Knockout.new(schedule: Schedule, phase: Phase) -> Knockout {
+pub fn Knockout.new(schedule: Schedule, take phase: Phase) -> Knockout {
+  its_play_offs = play_offs.take_from(edit phase)
   roles = runs.roles_in(phase)
   var tree = bracket.build(phase, roles)
   friendlies.remove_between_rounds(edit tree, phase)
@@ -123,10 +129,11 @@ pub fn Knockout.new(schedule: Schedule, phase: Phase) -> Knockout {
   its_rounds = rounds.from_last(tree)
   Knockout {
     schedule,
-    phase,
+    play_offs: its_play_offs,
     placements: placements.find(phase, roles, tree, its_rounds),
     rounds: its_rounds,
     tree,
+    phase,
   }
 }
 
@@ -141,6 +148,15 @@ pub fn Knockout.contenders(self) -> Set<Text> {
 
 pub fn Knockout.add_to(self, edit plan: Plan) {
   if not @is_credible() { return }
+  @add_side_stage(
+    edit plan,
+    "Group play-off",
+    :play_off,
+    @play_offs.map(it => (it.tie, some(it.went_on))),
+  )
   @add_rounds(edit plan)
-  @add_placements(edit plan)
+  for round in @placements {
+    played = round.map(it => (@phase.ties[it.tie], it.went_on))
+    @add_side_stage(edit plan, round[0].band.name(), :placement, played)
+  }
 }

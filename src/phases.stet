@@ -11,6 +11,8 @@ pub type TieId = Size  // A position in Phase.ties
 pub data Origin {
   group: Size,
   position: Int,
+  won: Int,
+  drawn: Int,
   may_have_won: Bool,  // It's top, or a tie-break or a missing game could have put it there.
 }
 
@@ -54,6 +56,8 @@ fn origins_in(schedule: Schedule, stage: [Group], win_points: WinPoints) -> Map<
       origins[schedule.numbers[row.entrant]] = Origin {
         group: at,
         position: row.position,
+        won: row.won,
+        drawn: row.drawn,
         may_have_won: row.points + unplayed * win_points >= rows[0].points,
       }
     }

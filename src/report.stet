@@ -20,7 +20,7 @@ pub data Tournament {
 pub type StageId = Size  // A position in Tournament.stages
 pub type PlaceId = Size  // A position in Tournament.places
 
-pub type StageKind = groups | knockout | placement
+pub type StageKind = groups | play_off | knockout | placement
 
 pub data Stage { name: Text, kind: StageKind, places: List<PlaceId> = [], byes: List<Text> }
 
