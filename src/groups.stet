@@ -141,17 +141,26 @@ fn everyone_took_part(schedule: Schedule, group: Group) -> Bool {
   )
 }
 
+// Whether the same two meet again just before or after this game, as in a tie with legs.
+fn has_twin(schedule: Schedule, id: GameId) -> Bool {
+  game = schedule.games[id]
+  own = schedule.games_of[game.home]
+  at = own.partition_point(other => other < id)
+  [at - 1, at + 1].any(
+    near => own.get(near) is some(other) and schedule.games[other].pair() == game.pair()
+  )
+}
+
 // Whether these games could be a knockout, in which losers only meet other losers.
 fn could_be_knockout(schedule: Schedule, games: [GameId]) -> Bool {
-  var has_lost = Map<Entrant, Bool?>()  // After a draw, it could be either.
+  var has_lost = Map<Entrant, Bool?>()  // After a draw or a single leg, it could be either.
   for id in games {
     game = schedule.games[id]
     (home, away) =
       (has_lost.get_or_insert(game.home, false), has_lost.get_or_insert(game.away, false))
     if home is not none and away is not none and home != away { return false }
-    for entrant in [game.home, game.away] {
-      has_lost[entrant] = game.winner().map(winner => winner != entrant)
-    }
+    winner = if has_twin(schedule, id) { none } else { game.winner() }
+    for entrant in [game.home, game.away] { has_lost[entrant] = winner.map(it => it != entrant) }
   }
 
   true

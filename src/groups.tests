@@ -63,3 +63,7 @@ test "a knockout isn't a group" {
   // Here each winner goes on to meet a loser.
   expect groups_in(semis + "4 B 1-0 C, 4 A 1-0 D") == "ABCD x1 4"
 }
+
+test "second legs don't say who won a semi-final" {
+  expect groups_in("1 A 5-0 B, 1 C 5-0 D, 4 B 1-0 A, 4 D 0-1 C, 7 B 1-0 D, 8 A 1-0 C") == ""
+}

@@ -1,0 +1,162 @@
+// Plays out random tournaments, and remembers their true structure. It uses none of the inference.
+import random
+import ./helpers { on_day }
+import ./matches { Match }
+
+pub type Decider = shoot_out | replay | two_legs
+
+pub data Design {
+  group_count: Int,  // 0, 1, 2, 4 or 8
+  group_size: Int,
+  group_legs: Int,
+  field: Int,  // How many are in the knockout
+  decider: Decider,
+  has_third_place: Bool,
+  is_one_a_day: Bool,  // Otherwise a round's matches share a day.
+}
+
+// Where a match truly belongs. Matches with the same `place` are in one group or tie.
+pub data Truth { stage: Text, place: Int }
+
+pub type Simulation {
+  rng: random.Rng,
+  pub design: Design,
+  pub played: List<Match> = [],
+  pub truths: List<Truth> = [],  // There's one for each match, whose line is its position here.
+  pub byes: Int = 0,
+  day: Int = 1,
+  place_count: Int = 0,
+}
+
+fn Simulation.play(edit self, home: Str, away: Str, truth: Truth) -> Int {
+  (home_score, away_score) = (@rng.below(4), @rng.below(4))
+  @played.push(Match {
+    line: @played.size,
+    date: on_day(@day),
+    home,
+    away,
+    home_score: u32(home_score),
+    away_score: u32(away_score),
+  })
+
+  @truths.push(truth)
+  if @design.is_one_a_day { @day += 1 }
+  home_score - away_score
+}
+
+// Returns each group's entrants from first to last. Those level on points are in a random order.
+fn Simulation.play_groups(edit self) -> List<List<Text>> {
+  size = @design.group_size
+  var tables = List.filled_by(
+    @design.group_count,
+    group => List.filled_by(size, at => "{@rng.below(100)}-{group}-{at}"),
+  )
+  var points = Map<Text, Int>()
+
+  // Members whose numbers have the same sum can all play on one day.
+  for turn in 0..@design.group_legs * size {
+    for group, names in tables {
+      for a in 0..size {
+        b = (turn - a).floor_mod(size)
+        if if turn < size { a >= b } else { a <= b } { continue }
+        lead = @play(names[a], names[b], Truth { stage: "Group stage", place: group })
+        points.get_or_insert(names[a], 0) += if lead > 0 { 3 } else { Int(lead == 0) }
+        points.get_or_insert(names[b], 0) += if lead < 0 { 3 } else { Int(lead == 0) }
+      }
+    }
+
+    @day += 3
+  }
+
+  @place_count = tables.size
+  for edit names in tables {
+    @rng.shuffle(edit names)
+    names.sort_by(name => -points[name])
+  }
+
+  tables
+}
+
+// Returns the winner and the loser of each tie.
+fn Simulation.play_round(
+  edit self,
+  stage: Str,
+  pairs: [(Text, Text)],
+  decider: Decider,
+) -> List<(Text, Text)> {
+  first_place = @place_count
+  @place_count += pairs.size
+  var leads = List.filled(pairs.size, 0)
+  for at, (a, b) in pairs {
+    leads[at] = @play(a, b, Truth { stage, place: first_place + at })
+  }
+
+  @day += 3
+  for at, (a, b) in pairs {
+    if decider == :two_legs or (decider == :replay and leads[at] == 0) {
+      leads[at] -= @play(b, a, Truth { stage, place: first_place + at })
+    }
+  }
+
+  @day += 3
+  List.filled_by(pairs.size, at => {
+    (a, b) = pairs[at]
+    if leads[at] > 0 or (leads[at] == 0 and @rng.chance(0.5)) { (a, b) } else { (b, a) }
+  })
+}
+
+fn round_name(field: Int) -> Text {
+  match field {
+    2 => "Final"
+    4 => "Semi-finals"
+    8 => "Quarter-finals"
+    else => "Round of {field}"
+  }
+}
+
+// The best seed meets the worst in each round, and the best have the byes.
+fn Simulation.play_knockout(edit self, take seeds: List<Text>) {
+  var size = 2, losers = List<Text>()
+  while size < seeds.size { size *= 2 }
+  @byes = size - seeds.size
+  while size >= 2 {
+    if size == 2 and @design.has_third_place and losers is [a, b] {
+      _ = @play_round("Third place", [(a, b)], :shoot_out)
+    }
+
+    byes = size - seeds.size
+    pairs = List.filled_by(
+      size / 2 - byes,
+      at => (copy seeds[byes + at], copy seeds[seeds.size - 1 - at]),
+    )
+    outcomes = @play_round(round_name(size), pairs, @design.decider)
+    seeds = seeds[..byes] + outcomes.map(outcome => outcome.0)
+    losers = outcomes.map(outcome => outcome.1)
+    size /= 2
+  }
+}
+
+pub fn Simulation.new(seed: Int) -> Simulation {
+  var rng = random.new(seed)
+  group_count = [0, 0, 1, 2, 4, 8][rng.below(6)]
+  design = Design {
+    group_count,
+    group_size: 3 + rng.below(4),
+    group_legs: 1 + rng.below(2),
+    field: if group_count == 0 { 3 + rng.below(30) } else { group_count * 2 },
+    decider: Decider.all[rng.below(3)],
+    has_third_place: rng.chance(0.5),
+    is_one_a_day: rng.chance(0.5),
+  }
+
+  var simulation = Simulation { rng, design }
+  tables = simulation.play_groups()
+  simulation.play_knockout(
+    if group_count == 0 {
+      List.filled_by(design.field, at => "{rng.below(100)}-{at}")
+    } else {
+      tables.map(names => names[0]) + tables.map(names => names[1])
+    }
+  )
+  simulation
+}
