@@ -1,6 +1,6 @@
 // Tells legs from replays. A draw and then a win could be either, so the other ties decide.
 import ./report { Basis, Format }
-import ./schedule { Entrant }
+import ./schedule { Entrant, stagger_days }
 import ./ties { Tie }
 
 // Nobody replays a game that had a winner.
@@ -21,6 +21,22 @@ pub fn is_two_legged(round: [Tie], are_two_legs_customary: Bool) -> Bool {
   if 2 * round.count(tie => tie.games.size >= 2) < round.size { return false }
   round.any(tie => is_surely_two_legged(tie))
     or (are_two_legs_customary and round.any(tie => changes_host(tie)))
+}
+
+// Marks each single game that's played while another tie is between its home and away legs.
+pub fn lone_legs(ties: [Tie]) -> List<Bool> {
+  paired = if ties.any(tie => is_surely_two_legged(tie)) {
+    ties.filter(tie => changes_host(tie))
+  } else {
+    []
+  }
+
+  var latest_end = paired.map(tie => tie.last_day())
+  for at in 1..paired.size { latest_end[at] = max(latest_end[at], latest_end[at - 1]) }
+  ties.map(tie => {
+    begun = paired.partition_point(other => other.first_day() <= tie.first_day() + stagger_days)
+    tie.games.size == 1 and begun > 0 and latest_end[begun - 1] + stagger_days >= tie.first_day()
+  })
 }
 
 pub fn format_of(tie: Tie, is_round_two_legged: Bool, is_unfinished: Bool = false) -> Format {

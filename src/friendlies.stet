@@ -1,6 +1,7 @@
 // Takes friendlies out of a bracket. One against an outsider looks like an extra round, which gives
 // everyone else a bye.
 import ./bracket { Bracket, NodeId, exit }
+import ./calendar { Calendar }
 import ./phases { Phase }
 
 // If one side of this tie appears from nowhere, returns the position of the other.
@@ -13,21 +14,25 @@ fn regular_side(tree: Bracket, phase: Phase, id: NodeId) -> Size? {
   if is_outsider[0] == is_outsider[1] { none } else { is_outsider.find(false) }
 }
 
-// Whether a tie is a win over an outsider that puts its winner a round ahead of its next opponent,
-// who came through `rival`. With no groups, that could be a seed's first tie, so the winner's
-// previous tie also has to be much nearer to the rival's in time.
-fn is_extra_round(tree: Bracket, phase: Phase, id: NodeId, rival: NodeId?) -> Bool {
-  node = tree.nodes[id]
-  regular = node.slots[regular_side(tree, phase, id) else return false]
-  if node.winner != regular.entrant or node.height <= tree.height_of(rival) { return false }
+// Whether the tie that feeds one side of a node is a win over an outsider, which puts its winner a
+// round ahead of the other side. With no groups, that could be a seed's first tie, so the winner's
+// previous tie also has to be much nearer in time to the rest of that round.
+fn is_extra_round(tree: Bracket, phase: Phase, dates: Calendar, id: NodeId, side: Size) -> Bool {
+  slots = tree.nodes[id].slots
+  feeder = slots[side].feeder else return false
+  tie = tree.nodes[feeder]
+  regular = tie.slots[regular_side(tree, phase, feeder) else return false]
+  if tie.winner != regular.entrant or tie.height <= tree.height_of(slots[1 - side].feeder) {
+    return false
+  }
+
   if not phase.origins.is_empty() { return true }
-  rival_day = tree.nodes[rival else return false].day
-  previous_day = tree.nodes[regular.feeder else return false].day
-  2 * (previous_day - rival_day).abs() < (node.day - rival_day).abs()
+  round_day = dates.day_before(id, 1, :earlier) else panic("the tie itself is in that round")
+  previous = tree.nodes[regular.feeder else return false]
+  previous.tie is not none and 2 * (previous.day - round_day).abs() < (tie.day - round_day).abs()
 }
 
-// Makes the tie in a seat give way to whatever fed its regular side. The friendly's node keeps its
-// parent, so that it isn't taken for an orphan later.
+// Makes the tie in a seat give way to whatever fed its regular side.
 fn bypass(edit tree: Bracket, phase: Phase, id: NodeId, side: Size) {
   friendly = tree.nodes[id].slots[side].feeder else panic("the seat has a tie")
   regular = regular_side(tree, phase, friendly) else panic("it's against an outsider")
@@ -35,13 +40,13 @@ fn bypass(edit tree: Bracket, phase: Phase, id: NodeId, side: Size) {
 }
 
 pub fn remove_between_rounds(edit tree: Bracket, phase: Phase) {
-  // Feeders come before the nodes that they feed, so their heights are settled by then.
-  for id in exit + 1..tree.nodes.size {
+  dates = Calendar(tree)
+
+  // Feeders go first, so that their heights are settled.
+  for id in reverse tree.tree_at(exit) {
+    if id == exit { break }
     for side in 0..2 {
-      while tree.nodes[id].slots[side].feeder is some(feeder)
-          and is_extra_round(tree, phase, feeder, tree.nodes[id].slots[1 - side].feeder) {
-        bypass(edit tree, phase, id, side)
-      }
+      while is_extra_round(tree, phase, dates, id, side) { bypass(edit tree, phase, id, side) }
     }
 
     tree.adopt_feeders(id)

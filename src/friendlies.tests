@@ -34,3 +34,7 @@ test "a season of friendlies isn't a bracket" {
   text = "1 A 1-0 B, 2 A 1-0 C, 3 B 1-0 D, 4 C 1-0 E, 5 B 1-0 F, 6 C 1-0 G, 7 B 1-0 H"
   expect outline_of(text) == "left: AvB AvC BvD CvE BvF CvG BvH"
 }
+
+test "a friendly gives way to a tie on the same day" {
+  expect outline_of(cup + "10 A 1-0 Ab") == "{cup_outline}; left: AvAb"
+}

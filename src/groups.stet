@@ -76,8 +76,13 @@ fn suggest_members(schedule: Schedule, seed: GameId) -> Set<List<Entrant>> {
     // In a perfect group, the pool has depth + 1 entrants.
     depth = at + 1
     if pool.size > depth + 3 + depth / 8 { continue }
-    members = vote(schedule, seed, pool, depth)
-    if members.size >= 3 { suggestions.add(members) }
+
+    // A vote copes with gaps. The opponents that the two share cope better with a stray game.
+    in_common =
+      Set.of(circles[0].first_items(depth)).intersection(Set.of(circles[1].first_items(depth)))
+    for members in [vote(schedule, seed, pool, depth), (in_common.keys() + [home, away]).sorted()] {
+      if members.size >= 3 { suggestions.add(members) }
+    }
   }
 
   suggestions
@@ -184,12 +189,24 @@ fn is_disguised_knockout(schedule: Schedule, candidate: Candidate) -> Bool {
   group = candidate.group
   if group.missing_count() > 0 {
     games = last_leg(schedule, group)
-    return games.size <= group.members.size and could_be_knockout(schedule, games)
+    return 4 <= games.size <= group.members.size and could_be_knockout(schedule, games)
   }
 
-  group.games.size == 3
-    and not candidate.interruptions.is_empty()
-    and could_be_knockout(schedule, (group.games[..2] + candidate.interruptions).sorted())
+  if group.games.size != 3 { return false }
+  [other] = candidate.interruptions else return false
+  (a, b) = schedule.games[group.games[0]].pair()
+  (c, d) = schedule.games[other].pair()
+  Set.of([a, b, c, d]).size == 4
+    and could_be_knockout(schedule, (group.games[..2] + [other]).sorted())
+}
+
+// A group can't rest on gaps or on just three games, and also mix those who have played a group
+// with those who haven't. That would be one game from a group that wasn't recognized, and later
+// playoffs.
+fn mixes_stages(candidate: Candidate, veterans: Set<Entrant>) -> Bool {
+  group = candidate.group
+  is_weak = group.missing_count() > 0 or (group.games.size == 3 and candidate.flaws() > 0)
+  is_weak and 0 < group.members.count(member => veterans.has(member)) < group.members.size
 }
 
 fn is_credible(schedule: Schedule, candidate: Candidate) -> Bool {
@@ -199,13 +216,20 @@ fn is_credible(schedule: Schedule, candidate: Candidate) -> Bool {
     and not is_disguised_knockout(schedule, candidate)
 }
 
-fn group_starting_at(schedule: Schedule, is_taken: [Bool], seed: GameId) -> Group? {
+fn group_starting_at(
+  schedule: Schedule,
+  is_taken: [Bool],
+  veterans: Set<Entrant>,
+  seed: GameId,
+) -> Group? {
   var candidates = List<Candidate>()
   for members in suggest_members(schedule, seed) {
     ahead = games_ahead(schedule, members, seed)
     for legs in 1..=max_legs {
       candidate = fill(schedule, is_taken, ahead, Group { members, games: [], legs })
-      if is_credible(schedule, candidate) { candidates.push(candidate) }
+      if is_credible(schedule, candidate) and not mixes_stages(candidate, veterans) {
+        candidates.push(candidate)
+      }
     }
   }
 
@@ -220,11 +244,12 @@ fn group_starting_at(schedule: Schedule, is_taken: [Bool], seed: GameId) -> Grou
 // Returns the groups in the order that they began. No game is in two of them.
 pub fn find(schedule: Schedule) -> List<Group> {
   var is_taken = List.filled_by(schedule.games.size, id => schedule.rejected.has(id))
-  var found = List<Group>()
+  var found = List<Group>(), veterans = Set<Entrant>()
   for seed in 0..schedule.games.size {
     if is_taken[seed] { continue }
-    group = group_starting_at(schedule, is_taken, seed) else continue
+    group = group_starting_at(schedule, is_taken, veterans, seed) else continue
     for id in group.games { is_taken[id] = true }
+    veterans.extend(group.members)
     found.push(group)
   }
 

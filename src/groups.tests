@@ -53,6 +53,7 @@ test "a rematch in the final doesn't fill a gap" {
 
 test "a friendly doesn't spoil a group" {
   expect groups_in(four + "{each(0..7)} {each("A", "D")} 2-2 Q") == "ABCD x1 6"
+  expect groups_in("1 A 1-0 B, 2 A 1-0 Q, 3 A 1-0 C, 4 B 1-0 C") == "ABC x1 3"
 }
 
 test "a knockout isn't a group" {

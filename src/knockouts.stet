@@ -64,17 +64,21 @@ fn Knockout.missing_tie(self, id: NodeId, round: Round) -> MissingTie {
   }
 }
 
+fn Knockout.ties_at(self, nodes: [NodeId]) -> List<Tie> {
+  nodes.filter_map(id => @tree.tie_at(@phase, id).map(tie => copy tie))
+}
+
 fn numbered(name: Str, at: Size, count: Size) -> Text {
   if count == 1 { name } else { "{name} {at + 1}" }
 }
 
 fn Knockout.add_rounds(self, edit plan: Plan) {
-  are_two_legs_customary = formats.favor_two_legs(@phase.ties)
+  are_two_legs_customary = formats.favor_two_legs(@ties_at(@tree.tree_at(bracket.exit)))
   var place_of = Map<NodeId, Size>()
   for to_go, round in reverse @rounds {
     (round_name, tie_name) = @names_of(to_go)
     plan.add_stage(round_name, :knockout, round.byes.map(entrant => @schedule.names[entrant]))
-    played = round.nodes.filter_map(id => @tree.tie_at(@phase, id).map(tie => copy tie))
+    played = @ties_at(round.nodes)
     is_two_legged = formats.is_two_legged(played, are_two_legs_customary)
     for at, id in round.nodes {
       name = numbered(tie_name, at, round.nodes.size)
@@ -100,7 +104,10 @@ fn Knockout.add_side_stage(
 ) {
   if played.is_empty() { return }
   plan.add_stage(name, kind)
-  is_two_legged = formats.is_two_legged(played.map(it => it.0), formats.favor_two_legs(@phase.ties))
+  is_two_legged = formats.is_two_legged(
+    played.map(it => it.0),
+    formats.favor_two_legs(@ties_at(@tree.tree_at(bracket.exit))),
+  )
   for at, (tie, went_on) in played {
     tie_name = if played.size == 1 { name } else { "{name} tie {at + 1}" }
     _ = plan.add_place(tie_name, Shape.tie(@tie_result(tie, went_on, is_two_legged)), tie.game_ids)
@@ -111,10 +118,10 @@ fn Knockout.add_side_stage(
 // least half of its entrants' ties, since any list of results has a few chains of winners in it.
 fn Knockout.is_credible(self) -> Bool {
   if not @phase.is_closing() or not @phase.origins.is_empty() { return true }
-  played = @tree.tree_at(bracket.exit).filter_map(id => @tree.nodes[id].tie)
+  played = @ties_at(@tree.tree_at(bracket.exit))
   entrants = @tree.entrants_at(bracket.exit)
   explained = played.size + @placements.sum(round => round.size)
-  played.sum(id => @phase.ties[id].games.size) > 1
+  played.sum(tie => tie.games.size) > 1
     and 2 * explained >= @phase.ties.count(tie => tie.sides.any(side => entrants.has(side)))
 }
 
@@ -122,8 +129,8 @@ pub fn Knockout.new(schedule: Schedule, take phase: Phase) -> Knockout {
   its_play_offs = play_offs.take_from(edit phase)
   roles = runs.roles_in(phase)
   var tree = bracket.build(phase, roles)
-  friendlies.remove_between_rounds(edit tree, phase)
   missing_ties.join_orphans(edit tree, phase, roles)
+  friendlies.remove_between_rounds(edit tree, phase)
   friendlies.remove_after_final(edit tree, phase)
   false_byes.replace_with_gaps(edit tree, phase, roles)
   its_rounds = rounds.from_last(tree)

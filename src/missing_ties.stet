@@ -3,6 +3,7 @@
 // A missing tie leaves two traces. Its loser won a round and then vanished, which cuts off an
 // "orphan" tree, and its winner seems to have skipped a round.
 import ./bracket { Bracket, Node, NodeId, Slot, exit }
+import ./calendar { Calendar }
 import ./phases { Phase }
 import ./rounds
 import ./runs { Role }
@@ -22,7 +23,11 @@ pub fn insert(edit tree: Bracket, phase: Phase, seat: Seat, other: Slot, day: In
   tree.adopt_feeders(seat.node)
 }
 
-type Survey { phase: read Phase, roles: [Role], tree: read Bracket }
+type Survey { phase: read Phase, roles: [Role], tree: read Bracket, calendar: Calendar }
+
+fn Survey.new(phase: Phase, roles: [Role], tree: Bracket) -> Survey {
+  Survey { phase, roles, tree, calendar: Calendar(tree) }
+}
 
 fn Survey.sides_of(self, id: NodeId) -> List<Entrant> {
   @tree.nodes[id].slots.filter_map(slot => slot.entrant)
@@ -39,25 +44,25 @@ fn Survey.deadline(self, id: NodeId) -> Int {
   @tree.nodes[at].day
 }
 
+// Returns a side of one node that later met a side of another, when one of them was out.
+fn Survey.loser_who_met(self, ours: NodeId, theirs: NodeId) -> Entrant? {
+  (our_sides, their_sides) = (@sides_of(ours), @sides_of(theirs))
+  for id in (try @tree.nodes[ours].tie) + 1..@phase.ties.size {
+    if @roles[id] is not :consolation { continue }
+    tie = @phase.ties[id]
+    side = our_sides.first_where(entrant => tie.sides.has(entrant)) else continue
+    if their_sides.has(tie.opponent_of(side)) { return side }
+  }
+
+  none
+}
+
 // Whether something shows that an orphan is more than a friendly that was played at the same time.
 fn Survey.is_attested(self, orphan: NodeId, neighbor: NodeId?) -> Bool {
   if @tree.nodes[orphan].height >= 2 or not @phase.origins.is_empty() { return true }
   other = neighbor else return false
-  if [orphan, other].all(id => @tree.tie_at(@phase, id) is some(tie) and tie.games.size >= 2) {
-    return true
-  }
-
-  // Their losers met afterward.
-  (ours, theirs) = (@sides_of(orphan), @sides_of(other))
-  for id, tie in @phase.ties {
-    if @roles[id] is :consolation
-        and tie.sides.any(side => ours.has(side))
-        and tie.sides.any(side => theirs.has(side)) {
-      return true
-    }
-  }
-
-  false
+  [orphan, other].all(id => @tree.tie_at(@phase, id) is some(tie) and tie.games.size >= 2)
+    or @loser_who_met(orphan, other) is not none
 }
 
 // A final between two groups' winners, beside a match for third place, looks like two semi-finals.
@@ -65,61 +70,86 @@ fn Survey.is_beside_final(self, orphan: NodeId, final: NodeId) -> Bool {
   finalists =
     @sides_of(final).filter_map(side => @phase.origins.get(side).map(origin => copy origin))
   @tree.nodes[final].height == 1
+    and @loser_who_met(orphan, final) is none
     and finalists.count(origin => origin.may_have_won) == 2
     and @sides_of(orphan)
       .all(side => finalists.any(origin => origin.group == @phase.origins.get(side)?.group))
 }
 
-// Whether the seat's own path is short enough for a tie with the orphan's winner to be missing.
-fn Survey.has_room(self, seat: Seat, orphan: NodeId) -> Bool {
-  node = @tree.nodes[seat.node]
-  max(@tree.height_of(node.slots[seat.side].feeder), @tree.nodes[orphan].height) < node.height - 1
+fn Survey.feeder_of(self, seat: Seat) -> NodeId? { @tree.nodes[seat.node].slots[seat.side].feeder }
+
+// The tallest of the node's other feeders, which is in the round that the missing tie would be.
+fn Survey.rival_of(self, seat: Seat) -> NodeId? {
+  @tree.feeders_of(seat.node)
+    .filter(id => id != @feeder_of(seat))
+    .max_by(id => @tree.nodes[id].height)
 }
 
-// Whether the orphan and the seat's feeder were both played before the round that they'd meet in.
-fn Survey.fits_by_date(self, seat: Seat, orphan: NodeId) -> Bool {
-  [skipped, previous, ..] =
-    rounds.days_before(@tree, seat.node) else panic("there's room for two rounds")
-  earliest = previous - max(skipped - previous, 7)
-  feeder = @tree.nodes[seat.node].slots[seat.side].feeder
-  earliest <= @tree.nodes[orphan].day < skipped
-    and (feeder.map(id => @tree.nodes[id].day < skipped) else true)
+// How well the dates show that the seat's entrant skipped a round, and that the orphan's winner
+// should have played in it.
+type Timing = clear | possible | wrong
+
+// A tie that's more than this many days before the rest of the bracket is taken for a friendly.
+const lead_days = 7
+
+fn Survey.timing(self, seat: Seat, orphan: NodeId) -> Timing {
+  skipped = @calendar.day_before(seat.node, 1, :later) else return :wrong
+  previous = @calendar.day_before(seat.node, 2, :later) else return :wrong
+  days = [some(orphan), @feeder_of(seat)].filter_map(id => @tree.nodes[try id].day)
+  if days.any(day => day >= skipped) { return :wrong }
+  if days[0] < @calendar.first_day() - max(skipped - previous, lead_days) { return :wrong }
+  is_clear = days.size == 2 and days.all(day => (day - previous).abs() < skipped - day)
+  if is_clear { :clear } else { :possible }
 }
 
 // Whether a whole round is missing between the seat and its feeder. One orphan can't show that in
 // the middle of a bracket, where the round would have had at least two ties.
 fn Survey.lacks_round(self, seat: Seat, orphan: NodeId, has_peer: Bool) -> Bool {
-  node = @tree.nodes[seat.node]
-  feeder = node.slots[seat.side].feeder else return false
-  @tree.nodes[feeder].height == @tree.nodes[orphan].height
-    and (node.tie is none or has_peer)
+  feeder = @feeder_of(seat) else return false
+  (own, other) = (@tree.nodes[orphan], @tree.nodes[feeder])
+
+  // Byes can make one half of the draw a round shorter than the other.
+  is_same_round = own.height == other.height
+    or (seat.node == exit
+      and own.height == other.height - 1
+      and own.day > rounds.days_before(@tree, feeder)[0])
+  is_same_round
+    and (@tree.nodes[seat.node].tie is none or has_peer)
     and not (seat.node == exit and @is_beside_final(orphan, feeder))
     and @is_attested(orphan, feeder)
 }
 
-// Prefers a seat that adds no round, and then the one whose feeder is nearest to the orphan in
-// time.
-fn Survey.find_seat(self, orphan: NodeId, has_peer: Bool) -> Seat? {
-  tie = @tree.tie_at(@phase, orphan) else panic("an orphan was played")
-  var seats = List<(Bool, Bool, Int, Seat)>()
-  for id in @tree.tree_at(exit) {
-    if @deadline(id) <= tie.last_day() { continue }
-    for side, slot in @tree.nodes[id].slots {
-      seat = Seat { node: id, side }
-      has_room = @has_room(seat, orphan)
-      fits = if has_room {
-        @fits_by_date(seat, orphan) or @is_attested(orphan, slot.feeder)
-      } else {
-        @lacks_round(seat, orphan, has_peer)
-      }
+// The reasons to think that a tie with the orphan's winner is missing before a seat, best first.
+type Evidence = dates | short_path | missing_round
 
-      if not fits { continue }
-      distance = slot.feeder.map(feeder => (@tree.nodes[feeder].day - tie.first_day()).abs())
-      seats.push((not has_room, distance is none, distance else 0, seat))
+fn Survey.evidence(self, seat: Seat, orphan: NodeId, has_peer: Bool) -> Evidence? {
+  (timing, feeder) = (@timing(seat, orphan), @feeder_of(seat))
+  if timing == :clear { return :dates }
+
+  tallest = max(@tree.height_of(feeder), @tree.nodes[orphan].height)
+  is_short = tallest < @tree.nodes[seat.node].height - 1
+  if timing == :possible and (is_short or feeder is none) { return :short_path }
+  if is_short and @is_attested(orphan, feeder) { return :short_path }
+  if @lacks_round(seat, orphan, has_peer) { :missing_round } else { none }
+}
+
+// Of the seats with the best evidence, returns the one whose feeder is nearest to the orphan in
+// time.
+fn Survey.find_seat(self, orphan: NodeId, has_peer: Bool) -> (Seat, Evidence)? {
+  tie = @tree.tie_at(@phase, orphan) else panic("an orphan was played")
+  var seats = List<(Seat, Evidence)>()
+  for node in @tree.tree_at(exit) {
+    if @deadline(node) <= tie.last_day() { continue }
+    for side in 0..@tree.nodes[node].slots.size {
+      seat = Seat { node, side }
+      if @evidence(seat, orphan, has_peer) is some(evidence) { seats.push((seat, evidence)) }
     }
   }
 
-  seats.min_by(seat => (seat.0, seat.1, seat.2))?.3
+  seats.min_by(((seat, evidence)) => {
+    distance = @feeder_of(seat).map(feeder => (@tree.nodes[feeder].day - tie.first_day()).abs())
+    (Int(evidence), distance is none, distance else 0)
+  })
 }
 
 // After groups, an orphan has to include someone who finished as high as one of the bracket did.
@@ -132,19 +162,18 @@ fn Survey.orphans(self) -> List<NodeId> {
 
 // Joins each orphan that fits to the bracket. The taller go first, since others may fit in them.
 pub fn join_orphans(edit tree: Bracket, phase: Phase, roles: [Role]) {
-  orphans = Survey { phase, roles, tree }.orphans().sorted_by(id => -tree.nodes[id].height)
+  orphans = Survey(phase, roles, tree).orphans().sorted_by(id => -tree.nodes[id].height)
   for orphan in orphans {
     height = tree.nodes[orphan].height
     has_peer = orphans.count(other => tree.nodes[other].height == height) >= 2
-    survey = Survey { phase, roles, tree }
-    seat = survey.find_seat(orphan, has_peer) else continue
-    day = if survey.has_room(seat, orphan) {
-      rounds.days_before(tree, seat.node)[0]
-    } else {
-      tree.nodes[orphan].day + 1
-    }
+    survey = Survey(phase, roles, tree)
+    (seat, evidence) = survey.find_seat(orphan, has_peer) else continue
+    rival = if evidence == :missing_round { none } else { survey.rival_of(seat) }
+    day = rival.map(id => tree.nodes[id].day) else (tree.nodes[orphan].day + 1)
 
-    other = Slot { entrant: tree.tie_at(phase, orphan)?.winner(), feeder: orphan }
-    insert(edit tree, phase, seat, other, day)
+    // If the orphan was level, the side that later met the rival's loser is the one that went on.
+    var entrant = tree.tie_at(phase, orphan)?.winner()
+    if entrant is none and rival is some(id) { entrant = survey.loser_who_met(orphan, id) }
+    insert(edit tree, phase, seat, Slot { entrant, feeder: orphan }, day)
   }
 }

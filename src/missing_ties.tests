@@ -49,3 +49,13 @@ test "a friendly doesn't fill a bye" {
   expect outline_of("1 D 1-0 E, 1 P 1-0 Q, 5 B 1-0 C, 5 A 1-0 D, 9 A 1-0 B").ends_with("left: PvQ")
   expect outline_of(quarter_finals + "-40 P 1-0 Q, 5 E 1-0 G, 9 A 1-0 E").ends_with("left: PvQ")
 }
+
+test "a final is missing though byes make one half of the draw shorter" {
+  expect outline_of("-5 A 1-0 I," + quarter_finals + "5 E 1-0 G, 5 A 1-0 C")
+    .ends_with("Semi-finals: A>C E>G; Final: A?E")
+}
+
+test "a match for third place shows who won a level tie before a missing one" {
+  text = quarter_finals.replace("C 1-0 D", "C 1-1 D") + "5 E 1-0 G, 8 D 1-0 G, 9 A 1-0 E"
+  expect outline_of(text).ends_with("Semi-finals: A?D E>G; Final: A>E; Third place: D>G")
+}

@@ -25,26 +25,17 @@ pub data Phase {
 // Whether it ends the tournament, and so has a final.
 pub fn Phase.is_closing(self) -> Bool { @qualified.is_empty() }
 
-// The days of an entrant's first and last games in one group stage.
-data Stay { stage: Size, first_day: Int, last_day: Int }
-
-fn stays_by_entrant(schedule: Schedule, stages: [List<Group>]) -> List<List<Stay>> {
-  var stays = List.filled(schedule.names.size, List<Stay>())
-  for stage, its_groups in stages {
-    for id in its_groups.flat_map(group => group.games) {
+// For each entrant, the day of its last game in each group stage that it's in.
+fn last_group_days(schedule: Schedule, stages: [List<Group>]) -> List<Map<Int, Int>> {
+  var last_days = List.filled(schedule.names.size, Map<Int, Int>())
+  for at, stage in stages {
+    for id in stage.flat_map(group => group.games) {
       game = schedule.games[id]
-      for entrant in [game.home, game.away] {
-        edit own = stays[entrant]
-        if own.last()?.stage != stage {
-          own.push(Stay { stage, first_day: game.day, last_day: game.day })
-        }
-
-        own[own.size - 1].last_day = game.day
-      }
+      for entrant in [game.home, game.away] { last_days[entrant][at] = game.day }
     }
   }
 
-  stays
+  last_days
 }
 
 fn origins_in(schedule: Schedule, stage: [Group], win_points: WinPoints) -> Map<Entrant, Origin> {
@@ -78,18 +69,17 @@ pub fn divide(schedule: Schedule, stages: [List<Group>], win_points: WinPoints) 
     phases[at].qualified = phases[at + 1].qualified.union(Set.of(phases[at + 1].origins.keys()))
   }
 
-  stays = stays_by_entrant(schedule, stages)
+  last_days = last_group_days(schedule, stages)
   starts = stages.map(stage => schedule.games[stage[0].games[0]].day)
   for tie in ties.combine(schedule, groups.games_outside(schedule, stages)) {
-    theirs = stays[tie.sides[0]] + stays[tie.sides[1]]
-    if theirs.any(stay => stay.first_day <= tie.last_day() and tie.first_day() <= stay.last_day) {
-      continue
+    is_busy = tie.sides.any(
+      side => last_days[side].any(
+        (stage, last_day) => starts[stage] <= tie.last_day() and tie.first_day() <= last_day
+      )
+    )
+    if not is_busy {
+      phases[starts.partition_point(day => day <= tie.first_day())].ties.push(tie)
     }
-
-    // A late qualifier can be played after other groups have begun.
-    upcoming = theirs.filter(stay => stay.first_day > tie.last_day()).map(stay => stay.stage)
-    begun = starts.partition_point(day => day <= tie.first_day())
-    phases[min(begun, upcoming.min() else begun)].ties.push(tie)
   }
 
   phases

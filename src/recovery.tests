@@ -1,4 +1,5 @@
-import ./simulated { Simulation }
+import ./matches { Match }
+import ./simulated { Design, Simulation }
 
 // Whether each match is in its true stage, with just the others of its true group or tie.
 fn agrees(found: Tournament, truth: Simulation) -> Bool {
@@ -34,4 +35,46 @@ test "a complete tournament is recovered exactly" (seed: u32) {
   }
 
   expect found.links.size == visits.size - entrants.size
+}
+
+// Whether the other results can show where a lost match was. They can't in a cup with byes, where
+// its loser may have no other match, or after a single group, where the final can stand in for it.
+fn leaves_a_trace(design: Design) -> Bool {
+  design.group_count >= 2 or (design.group_count == 0 and [8, 16, 32].has(design.field))
+}
+
+// Some losses look just like another format: a replay's like a shoot-out, a first-round match's
+// like a bye, and those of the last stages like a shorter tournament.
+fn must_show_gap(truth: Simulation, lost: Match) -> Bool {
+  stage = truth.truths[lost.line].stage
+  stage == "Group stage" or (truth.design.decider == :shoot_out and stage == "Semi-finals")
+}
+
+test "without any one match before the final, the rest stay where they were" {
+  set_time_limit(120s)
+  truth = Simulation(each(0..150))
+  if not leaves_a_trace(truth.design) { return }
+  for lost in truth.played.first_items(10) + truth.played.last_items(30) {
+    if truth.truths[lost.line].stage == "Final" { continue }
+    [found] = recover(truth.played.filter(m => m != lost), Rules {}).tournaments
+      else panic("it's one tournament")
+    expect agrees(found, truth) and gap_count(found) <= 1
+    if must_show_gap(truth, lost) { expect gap_count(found) == 1 }
+  }
+}
+
+test "a friendly between two outsiders changes nothing else" {
+  truth = Simulation(each(0..300))
+  friendly = Match {
+    ..truth.played[truth.played.size * each(0..4) / 4],
+    line: truth.played.size,
+    home: "P",
+    away: "Q",
+  }
+
+  [plain] = recover(truth.played, Rules {}).tournaments else panic("it's one tournament")
+  [found] =
+    recover(truth.played + [friendly], Rules {}).tournaments else panic("it's one tournament")
+  expect found
+    == Tournament { ..plain, leftovers: [Leftover { reason: :no_structure, played: friendly }] }
 }

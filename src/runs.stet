@@ -13,6 +13,7 @@ type Tracker {
   phase: read Phase,
   paths: Map<Entrant, List<TieId>>,  // Each entrant's ties, in order
   has_two_legs: Bool,                // Whether any of the ties surely has two
+  is_lone_leg: List<Bool>,
   roles: List<Role> = [],
   last_won: Map<Entrant, TieId> = Map(),
   out_at: Map<Entrant, TieId> = Map(),
@@ -26,7 +27,7 @@ fn Tracker.later_ties(self, entrant: Entrant, id: TieId) -> [TieId] {
 fn Tracker.is_beaten_before(self, entrant: Entrant, id: TieId) -> Bool {
   @out_at.has(entrant) or @paths[entrant].any(earlier => {
     tie = @phase.ties[earlier]
-    earlier < id and tie.winner() == tie.opponent_of(entrant)
+    earlier < id and not @is_lone_leg[earlier] and tie.winner() == tie.opponent_of(entrant)
   })
 }
 
@@ -84,6 +85,15 @@ fn Tracker.reprieve(edit self, entrant: Entrant) {
   @roles[lost] = if is_unfinished { :contested(entrant) } else { :stray }
 }
 
+// Whether this tie is against an outsider, and overlaps a next one that has a better claim.
+fn Tracker.gives_way(self, id: TieId) -> Bool {
+  tie = @phase.ties[id]
+  [regular] = tie.sides.filter(side => not @is_outsider(side)) else return false
+  next = @phase.ties[@later_ties(regular, id).first() else return false]
+  next.first_day() <= tie.last_day()
+    and (next.games.size > tie.games.size or not @is_outsider(next.opponent_of(regular)))
+}
+
 fn Tracker.follow(edit self, id: TieId) -> Role {
   tie = @phase.ties[id]
 
@@ -92,6 +102,7 @@ fn Tracker.follow(edit self, id: TieId) -> Role {
     return :stray
   }
 
+  if @gives_way(id) { return :stray }
   for side in tie.sides { @busy_until[side] = tie.last_day() }
   if tie.sides.filter(side => @out_at.has(side)) is [beaten]
       and (@takes_winners_place(beaten, id) or @comes_back(beaten, id)) {
@@ -100,7 +111,12 @@ fn Tracker.follow(edit self, id: TieId) -> Role {
 
   if tie.sides.any(side => @out_at.has(side)) { return :consolation }
 
-  winner = tie.winner() else @who_went_on(id)
+  winner = if @is_lone_leg[id] {
+    @who_went_on(id) else tie.winner()
+  } else {
+    tie.winner() else @who_went_on(id)
+  }
+
   for side in tie.sides {
     if winner == side { @last_won[side] = id } else { @out_at[side] = id }
   }
@@ -118,6 +134,7 @@ pub fn roles_in(phase: Phase) -> List<Role> {
   var tracker = Tracker {
     phase,
     paths,
+    is_lone_leg: formats.lone_legs(phase.ties),
     has_two_legs: phase.ties.any(tie => formats.is_surely_two_legged(tie)),
   }
 

@@ -5,6 +5,9 @@ import ./report { Reason }
 pub type Entrant = Size  // A position in Schedule.names
 pub type GameId = Size   // A position in Schedule.games, so a later game has a higher one
 
+// The groups or ties of one stage take turns, so one may be this many days outside the others.
+pub const stagger_days = 3
+
 pub data Game { day: Int, home: Entrant, away: Entrant, home_score: u32, away_score: u32 }
 
 pub fn Game.opponent_of(self, entrant: Entrant) -> Entrant {

@@ -1,10 +1,7 @@
 // Finds groups that have too many gaps to be recognized alone, from the groups beside them.
 import graph
 import ./groups { Group }
-import ./schedule { Entrant, GameId, Schedule }
-
-// Groups take turns, so one may begin or end this many days outside the others.
-const stagger_days = 3
+import ./schedule { Entrant, GameId, Schedule, stagger_days }
 
 // Entrants who are connected by games that no group has. It may take in groups that are short.
 data Cluster { members: Set<Entrant> = Set(), games: List<GameId> = [], groups: List<Size> = [] }
