@@ -121,8 +121,14 @@ pub fn build(phase: Phase, roles: [Role]) -> Bracket {
 
 // Whether an entrant who reaches this node has a match in the results, there or further on.
 pub fn Bracket.is_seen_at(self, phase: Phase, id: NodeId, entrant: Entrant?) -> Bool {
-  if id == exit { return not phase.is_closing() }
-  @nodes[id].tie is not none or @nodes[id].winner == entrant
+  var at = id
+  while at != exit {
+    if @nodes[at].tie is not none { return true }
+    if @nodes[at].winner != entrant { return false }
+    at = @nodes[at].parent else return false
+  }
+
+  not phase.is_closing()
 }
 
 // The entrant who is seen to play on from this node, if any.

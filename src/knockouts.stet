@@ -155,12 +155,14 @@ pub fn Knockout.contenders(self) -> Set<Text> {
 
 pub fn Knockout.add_to(self, edit plan: Plan) {
   if not @is_credible() { return }
-  @add_side_stage(
-    edit plan,
-    "Group play-off",
-    :play_off,
-    @play_offs.map(it => (it.tie, some(it.went_on))),
+  contenders = @contenders()
+  settled = @play_offs.map(
+    it => (
+      it.tie,
+      if contenders.has(@schedule.names[it.went_on]) { some(it.went_on) } else { none },
+    )
   )
+  @add_side_stage(edit plan, "Group play-off", :play_off, settled)
   @add_rounds(edit plan)
   for round in @placements {
     played = round.map(it => (@phase.ties[it.tie], it.went_on))

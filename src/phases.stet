@@ -82,5 +82,18 @@ pub fn divide(schedule: Schedule, stages: [List<Group>], win_points: WinPoints) 
     }
   }
 
+  // A tie can also run on past the start of a group stage, into the time of the next phase.
+  var busy_until = Map<Entrant, Int>()
+  for edit phase in phases {
+    phase.ties.retain(
+      tie => not tie.sides.any(side => busy_until.get(side) is some(day) and day >= tie.first_day())
+    )
+    for tie in phase.ties {
+      for side in tie.sides {
+        busy_until[side] = max(tie.last_day(), busy_until.get(side) else tie.last_day())
+      }
+    }
+  }
+
   phases
 }

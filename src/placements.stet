@@ -27,7 +27,6 @@ pub data Placement { tie: TieId, band: Band, went_on: Entrant? = none }
 data Standing {
   band: Band,
   after: TieId?,  // The entrant's last tie, or none if it comes straight from a group
-  level_placement: Size? = none,  // That tie's position among the placements, if it was level
 }
 
 fn standings_after_bracket(phase: Phase, tree: Bracket, rounds: [Round]) -> Map<Entrant, Standing> {
@@ -88,18 +87,12 @@ fn follow_losers(phase: Phase, roles: [Role], tree: Bracket, rounds: [Round]) ->
     if band.size < 2 or band.first < 3 { continue }
 
     for side in tie.sides {
-      // The band that an entrant goes on to shows how its level tie ended.
-      if standings[side].level_placement is some(at) and found[at].band != band {
-        has_won = band.first == found[at].band.first
-        found[at].went_on = if has_won { side } else { phase.ties[found[at].tie].opponent_of(side) }
-      }
-
       standings[side] = match tie.winner() {
         some(winner) => Standing {
           band: if winner == side { band.upper_half() } else { band.lower_half() },
           after: id,
         }
-        none => Standing { band, after: id, level_placement: found.size }
+        none => Standing { band, after: id }
       }
     }
 
@@ -117,13 +110,23 @@ fn is_organized(phase: Phase, round: [Placement], final_day: Int?) -> Bool {
   4 * round.size >= size and final_day is some(day) and phase.ties[round[0].tie].first_day() <= day
 }
 
+// The side that went on to play for the upper half of the band, which shows who won a level tie.
+fn who_went_up(phase: Phase, placement: Placement, found: [List<Placement>]) -> Entrant? {
+  upper = try found.first_where(round => round[0].band == placement.band.upper_half())
+  [side] = phase.ties[placement.tie].sides.filter(
+    side => upper.any(next => next.tie > placement.tie and phase.ties[next.tie].sides.has(side))
+  ) else return none
+  side
+}
+
 // Returns the ties for each band, with the wider bands first, since they lead to the narrower.
 pub fn find(phase: Phase, roles: [Role], tree: Bracket, rounds: [Round]) -> List<List<Placement>> {
   if not phase.is_closing() { return [] }
   final_day = rounds.first().map(round => tree.nodes[round.nodes[0]].day)
-  follow_losers(phase, roles, tree, rounds)
+  found = follow_losers(phase, roles, tree, rounds)
     .group_by(placement => placement.band)
     .values()
     .filter(round => is_organized(phase, round, final_day))
     .sorted_by(round => (-round[0].band.size, round[0].band.first))
+  found.map(round => round.map(it => Placement { ..it, went_on: who_went_up(phase, it, found) }))
 }

@@ -18,6 +18,7 @@ fn survivor_of(phase: Phase, id: TieId) -> Entrant? {
     return none
   }
 
+  if phase.ties[..id].any(earlier => earlier.sides.any(side => tie.sides.has(side))) { return none }
   [survivor] = tie.sides.filter(
     side => phase.qualified.has(side) or phase.ties[id + 1..].any(later => later.sides.has(side))
   ) else return none
@@ -31,7 +32,7 @@ pub fn take_from(edit phase: Phase) -> List<PlayOff> {
 
   var found = Map<TieId, PlayOff>()
   for id, tie in phase.ties {
-    if not tie.sides.all(side => phase.origins.has(side)) { continue }
+    if not tie.sides.any(side => phase.origins.has(side)) { continue }
     went_on = survivor_of(phase, id) else {
       found.retain((_, play_off) => play_off.tie.last_day() < tie.first_day())
       break

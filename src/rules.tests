@@ -1,0 +1,126 @@
+// The rules in NOTES.md, checked on results that have little or no structure. The checks are worded
+// from the rules, and call none of the inference.
+import json
+import random
+import ./display
+import ./helpers { on_day }
+import ./matches { Match }
+import ./recovery
+import ./report { GroupTable, Place, TieResult, Tournament }
+import ./simulated { Simulation }
+
+fn plays(m: Match, name: Text) -> Bool { m.home == name or m.away == name }
+
+fn score_of(m: Match, name: Text) -> Int {
+  if m.home == name { m.home_score } else { m.away_score }
+}
+
+fn check_group(place: Place, group: GroupTable) {
+  names = group.rows.map(row => row.entrant)
+  expect names.size >= 3 and place.matches.all(m => names.has(m.home) and names.has(m.away))
+  for row in group.rows {
+    own = place.matches.filter(m => plays(m, row.entrant))
+    expect row.played == own.size and row.played == row.won + row.drawn + row.lost
+    expect row.scored == own.sum(m => score_of(m, row.entrant))
+    expect row.drawn == own.count(m => m.home_score == m.away_score)
+    expect row.points == 3 * row.won + row.drawn
+    for other in names.filter(name => name != row.entrant) {
+      gaps = group.gaps.count(gap => gap.between.has(row.entrant) and gap.between.has(other))
+      expect own.count(m => plays(m, other)) + gaps == group.legs
+    }
+  }
+}
+
+fn check_tie(found: Tournament, place: Place, tie: TieResult) {
+  expect not place.matches.is_empty()
+  expect place.matches.all(m => plays(m, tie.entrants[0]) and plays(m, tie.entrants[1]))
+  winner = tie.winner else return
+  [loser] = tie.entrants.filter(name => name != winner) else panic("the winner is one of the two")
+  leads = place.matches.map(m => score_of(m, winner) - score_of(m, loser))
+  lead = if leads.size <= 2 { leads.sum() } else { leads.sum(it => it.sign()) }
+  if tie.decided_by == :scores {
+    expect lead > 0 and tie.gaps.is_empty()
+  } else {
+    expect lead == 0 or not tie.gaps.is_empty()
+    expect found.links.any(link => link.from == place.id and link.entrant == winner)
+  }
+}
+
+fn check_tournament(found: Tournament) {
+  for id, place in found.places {
+    expect place.id == id and found.stages[place.stage].places.count(it => it == id) == 1
+    if place.next is some(next) { expect found.places[next].stage > place.stage }
+    match place.shape {
+      :group(group) => check_group(place, group)
+      :tie(tie) => check_tie(found, place, tie)
+      :missing(_) => { expect place.matches.is_empty() }
+    }
+  }
+
+  expect found.stages.sum(stage => stage.places.size) == found.places.size
+  expect found.stages.all(stage => not stage.places.is_empty())
+  for link in found.links {
+    [from, to] = [link.from, link.to].map(
+      id => found.places[id].matches.filter(m => plays(m, link.entrant)).map(m => m.date)
+    ) else panic("two")
+    expect from.max() is some(left) and to.min() is some(arrived) and left < arrived
+  }
+}
+
+fn check(played: [Match], edit rng: random.Rng) {
+  found = recovery.recover(played, recovery.Rules {})
+  filed = found.tournaments.flat_map(
+    it => it.places.flat_map(place => place.matches) + it.leftovers.map(left => left.played)
+  )
+  expect filed.sorted_by(m => m.line) == played.sorted_by(m => m.line)
+  for tournament in found.tournaments { check_tournament(tournament) }
+  expect not display.to_text(found).is_empty()
+
+  // Identical rows could change places, so this leaves out the line numbers.
+  var shuffled = played.map(m => Match { ..m, line: 0 })
+  before = json.encode(recovery.recover(shuffled, recovery.Rules {}))
+  rng.shuffle(edit shuffled)
+  expect json.encode(recovery.recover(shuffled, recovery.Rules {})) == before
+}
+
+fn check_random(seed: Int) {
+  var rng = random.new(seed)
+  (entrants, days) = (2 + rng.below(14), 1 + rng.below(60))
+  played = List.filled_by(rng.below(40), line => Match {
+    line,
+    date: on_day(rng.below(days)),
+    home: "{rng.below(entrants)}",
+    away: "{rng.below(entrants)}",
+    home_score: u32(rng.below(3)),
+    away_score: u32(rng.below(3)),
+  })
+
+  check(played, edit rng)
+}
+
+fn check_damaged(seed: Int) {
+  var rng = random.new(seed), played = copy Simulation(seed).played
+  for _ in 0..1 + rng.below(8) {
+    // Most of a tournament's matches can be in its groups, so this favors the last ones.
+    at = played.size - 1 - rng.below(1 + rng.below(played.size))
+    other = copy played[rng.below(played.size)]
+    match rng.below(5) {
+      0 => if played.size > 1 { _ = played.remove(at) }
+      1 => played[at].date = other.date
+      2 => played[at].away = other.home
+      3 => played[at].home_score = u32(rng.below(5))
+      else => played.push(Match { ..played[at], home: other.away, date: on_day(rng.below(90)) })
+    }
+  }
+
+  for at in 0..played.size { played[at].line = at }
+  check(played, edit rng)
+}
+
+test "the rules hold for random results" (seed: u32) { check_random(seed) }
+
+test "the rules hold for damaged tournaments" (seed: u32) { check_damaged(seed) }
+
+test "the rules hold where a winner once rested on a match that was left over" {
+  check_random(each(67, 190, 1041, 38581))
+}
