@@ -65,8 +65,10 @@ fn vote(schedule: Schedule, seed: GameId, pool: Set<Entrant>, depth: Size) -> Li
 // Suggests sets of members, at each depth where the seed's entrants have met much the same others.
 fn suggest_members(schedule: Schedule, seed: GameId) -> Set<List<Entrant>> {
   (home, away) = schedule.games[seed].pair()
-  circles =
-    [home, away].map(entrant => next_opponents(schedule, entrant, seed, schedule.names.size))
+
+  // Each member plays at least half of its games, so the less busy of the two limits the size.
+  most = 2 * min(schedule.games_from(home, seed).size, schedule.games_from(away, seed).size) + 2
+  circles = [home, away].map(entrant => next_opponents(schedule, entrant, seed, most))
   var pool = Set.of([home, away]), suggestions = Set<List<Entrant>>()
   for at in 1..max(circles[0].size, circles[1].size) {
     for circle in circles {

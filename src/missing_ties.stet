@@ -23,10 +23,11 @@ pub fn insert(edit tree: Bracket, phase: Phase, seat: Seat, other: Slot, day: In
   tree.adopt_feeders(seat.node)
 }
 
-type Survey { phase: read Phase, roles: [Role], tree: read Bracket, calendar: Calendar }
-
-fn Survey.new(phase: Phase, roles: [Role], tree: Bracket) -> Survey {
-  Survey { phase, roles, tree, calendar: Calendar(tree) }
+type Survey {
+  phase: read Phase,
+  tree: read Bracket,
+  calendar: Calendar,
+  consolations: read Set<(Entrant, Entrant)>,  // The pairs who met when one of them was out
 }
 
 fn Survey.sides_of(self, id: NodeId) -> List<Entrant> {
@@ -44,17 +45,11 @@ fn Survey.deadline(self, id: NodeId) -> Int {
   @tree.nodes[at].day
 }
 
-// Returns a side of one node that later met a side of another, when one of them was out.
+// Returns a side of one node that met a side of another, when one of them was out.
 fn Survey.loser_who_met(self, ours: NodeId, theirs: NodeId) -> Entrant? {
-  (our_sides, their_sides) = (@sides_of(ours), @sides_of(theirs))
-  for id in (try @tree.nodes[ours].tie) + 1..@phase.ties.size {
-    if @roles[id] is not :consolation { continue }
-    tie = @phase.ties[id]
-    side = our_sides.first_where(entrant => tie.sides.has(entrant)) else continue
-    if their_sides.has(tie.opponent_of(side)) { return side }
-  }
-
-  none
+  @sides_of(ours).first_where(
+    side => @sides_of(theirs).any(other => @consolations.has((min(side, other), max(side, other))))
+  )
 }
 
 // Whether something shows that an orphan is more than a friendly that was played at the same time.
@@ -162,11 +157,17 @@ fn Survey.orphans(self) -> List<NodeId> {
 
 // Joins each orphan that fits to the bracket. The taller go first, since others may fit in them.
 pub fn join_orphans(edit tree: Bracket, phase: Phase, roles: [Role]) {
-  orphans = Survey(phase, roles, tree).orphans().sorted_by(id => -tree.nodes[id].height)
+  var consolations = Set<(Entrant, Entrant)>()
+  for id, tie in phase.ties {
+    if roles[id] is :consolation { consolations.add(tie.games[0].pair()) }
+  }
+
+  orphans = Survey { phase, tree, calendar: Calendar(tree), consolations }.orphans()
+    .sorted_by(id => -tree.nodes[id].height)
   for orphan in orphans {
     height = tree.nodes[orphan].height
     has_peer = orphans.count(other => tree.nodes[other].height == height) >= 2
-    survey = Survey(phase, roles, tree)
+    survey = Survey { phase, tree, calendar: Calendar(tree), consolations }
     (seat, evidence) = survey.find_seat(orphan, has_peer) else continue
     rival = if evidence == :missing_round { none } else { survey.rival_of(seat) }
     day = rival.map(id => tree.nodes[id].day) else (tree.nodes[orphan].day + 1)

@@ -1,0 +1,53 @@
+#!/bin/sh
+# Runs the built program on large inputs, and checks that each match comes out exactly once.
+set -eu
+
+# Writes CSV from an awk program that calls play(day, home, away, home_score, away_score).
+generate() {
+  awk 'function play(day, home, away, home_score, away_score) {
+      printf "%04d-%02d-%02d,%s,%s,%d,%d\n", 1000 + int(day / 336), 1 + int(day % 336 / 28),
+        1 + day % 28, home, away, home_score, away_score
+    }
+    BEGIN { srand(1); print "date,home,away,home_score,away_score"; '"$1"' }' > in.csv
+  "$PROGRAM" --json in.csv > out.json
+  seq 2 "$(wc -l < in.csv)" > expected
+  sed -n 's/^ *"line": \([0-9]*\),$/\1/p' out.json | sort -n | cmp - expected
+}
+
+expect_count() {
+  count=$(grep -cF -- "$1" out.json || true)
+  [ "$count" = "$2" ] || { echo "expected $2 of $1, but got $count"; exit 1; }
+}
+
+# 500 yearly tournaments, each with eight groups of four and a knockout of sixteen
+generate 'for (year = 0; year < 500; year++) {
+  day = 336 * year
+  for (turn = 0; turn < 4; turn++) for (group = 0; group < 8; group++) for (a = 0; a < 4; a++) {
+    b = (turn - a + 4) % 4
+    if (a < b) play(day + turn, 8 * a + group, 8 * b + group, 1, 0)
+  }
+  for (size = 16; size > 1; size /= 2) {
+    day += 5
+    for (a = 0; a < size / 2; a++) play(day, a, size - 1 - a, 2, 1)
+  }
+}'
+expect_count '"type": "group"' 4000
+expect_count '"type": "tie"' 7500
+expect_count '"finish"' 15000
+expect_count '"reason"' 0
+
+# A cup with 32,768 entrants
+generate 'for (size = 32768; size > 1; size /= 2) {
+  day += 5
+  for (a = 0; a < size / 2; a++) play(day, a, size - 1 - a, 2, 1)
+}'
+expect_count '"type": "tie"' 32767
+
+# A ladder of 3,000 challengers
+generate 'for (day = 1; day <= 3000; day++) play(day, 0, day, 1, 0)'
+expect_count '"type": "tie"' 3000
+
+# Decades of friendlies with no break
+generate 'for (i = 0; i < 30000; i++) {
+  play(int(i / 2), int(rand() * 200), int(rand() * 200), int(rand() * 4), int(rand() * 4))
+}'
