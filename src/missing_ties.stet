@@ -103,10 +103,11 @@ fn Survey.lacks_round(self, seat: Seat, orphan: NodeId, has_peer: Bool) -> Bool 
   feeder = @feeder_of(seat) else return false
   (own, other) = (@tree.nodes[orphan], @tree.nodes[feeder])
 
-  // Byes can make one half of the draw a round shorter than the other.
+  // Byes can make one half of the draw a round shorter than the other, which is then lopsided.
   is_same_round = own.height == other.height
     or (seat.node == exit
       and own.height == other.height - 1
+      and other.slots.any(slot => @tree.height_of(slot.feeder) < own.height)
       and own.day > rounds.days_before(@tree, feeder)[0])
   is_same_round
     and (@tree.nodes[seat.node].tie is none or has_peer)

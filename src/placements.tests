@@ -32,3 +32,9 @@ test "other matches between losers are left over" {
   expect outline_of(cup + "30 B 1-0 F") == "{cup_outline}; left: BvF"
   expect outline_of(cup + "30 E 1-0 C") == "{cup_outline}; left: EvC"
 }
+
+test "runners-up who missed the semi-finals aren't another half of the draw" {
+  third_group = "1 P 1-0 Q, 3 P 1-0 R, 5 Q 1-0 R,"
+  expect outline_of(two_groups + third_group + "9 A 1-0 Y, 9 X 1-0 P, 11 B 1-0 Q, 12 A 1-0 X")
+    .ends_with("Semi-finals: A>Y X>P; Final: A>X; 5th place: B>Q")
+}
