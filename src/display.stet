@@ -10,6 +10,10 @@ import ./report {
 
 fn indented(text: Str) -> Text { text.lines().map(line => "  {line}\n").join("") }
 
+// Names come from the input, so they mustn't move the cursor or begin a line. Tables see to that
+// themselves.
+fn safe_line(text: Str) -> Text { printf.replace_control_chars(text.replace("\n", " ")) + "\n" }
+
 fn match_cells(played: Match) -> List<Text> {
   ["{played.date}", played.home, "{played.home_score}-{played.away_score}", played.away]
 }
@@ -49,14 +53,14 @@ fn verdict(tie: TieResult) -> Text {
 
 fn tie_text(place: Place, tie: TieResult, arrivals: Str) -> Text {
   format = if tie.format == :single { "" } else { " ({tie.format.label})" }
-  "{place.name}{format}: {verdict(tie)}\n"
+  safe_line("{place.name}{format}: {verdict(tie)}")
     + indented(arrivals + matches_text(place.matches, tie.gaps))
 }
 
 fn missing_text(place: Place, tie: MissingTie) -> Text {
   names = tie.entrants.map(name => name else "?").join(" v ")
   doubt = if tie.is_pairing_guessed { " (the pairing is a guess)" } else { "" }
-  "{place.name}: missing, {names}{doubt}\n"
+  safe_line("{place.name}: missing, {names}{doubt}")
 }
 
 fn arrival_cells(tournament: Tournament, link: Link) -> List<Text> {
@@ -91,7 +95,7 @@ fn place_text(tournament: Tournament, id: PlaceId) -> Text {
 
 fn stage_text(tournament: Tournament, stage: Stage) -> Text {
   places = stage.places.map(id => place_text(tournament, id))
-  byes = if stage.byes.is_empty() { "" } else { "Byes: {stage.byes.join(", ")}\n" }
+  byes = if stage.byes.is_empty() { "" } else { safe_line("Byes: {stage.byes.join(", ")}") }
   "\n{stage.name}\n" + indented(places.join("") + byes)
 }
 
@@ -104,8 +108,8 @@ fn leftovers_text(leftovers: [Leftover]) -> Text {
 }
 
 fn tournament_text(tournament: Tournament) -> Text {
-  name = printf.replace_control_chars(tournament.name)
-  var text = "== {name} ({tournament.first_date} to {tournament.last_date}) ==\n"
+  var text =
+    safe_line("== {tournament.name} ({tournament.first_date} to {tournament.last_date}) ==")
   for stage in tournament.stages { text += stage_text(tournament, stage) }
   if not tournament.leftovers.is_empty() { text += leftovers_text(tournament.leftovers) }
   text

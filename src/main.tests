@@ -102,3 +102,14 @@ test "a tie is drawn with where its entrants came from" with scenarios {
       """
   })
 }
+
+test "a name can't control the terminal" with scenarios {
+  input = header + "2000-01-01,\"A\u{1b}[2J\nZ\",B,1,0\n2000-01-05,\"A\u{1b}[2J\nZ\",C\u{7},1,0\n"
+  with_tool(() => {
+    output = run_command("", input: input).stdout
+    expect output.contains("Byes: C")
+      and not output.contains("\u{1b}")
+      and not output.contains("\u{7}")
+    expect output.lines().all(line => not line.trim().starts_with("Z"))
+  })
+}
