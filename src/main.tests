@@ -1,5 +1,6 @@
 // These tests run the real main on a simulated machine.
 import server/scenarios { CommandResult, run_command }
+import ./report { Report }
 
 const header = "date,home,away,home_score,away_score\n"
 
@@ -111,5 +112,35 @@ test "a name can't control the terminal" with scenarios {
       and not output.contains("\u{1b}")
       and not output.contains("\u{7}")
     expect output.lines().all(line => not line.trim().starts_with("Z"))
+  })
+}
+
+const example: [u8] = embed "../examples/cup.csv"
+
+test "the JSON has every field that README.md lists, with null for what's unknown" with scenarios {
+  with_tool(() => {
+    output = run_command("--json", input: example.utf8_lossy()).stdout
+    compact = output.lines().map(line => line.trim()).join("").replace(`": `, `":`)
+    for part in [
+      `{"tournaments":[{"name":"Tournament 1962","first_date":"1962-06-01","last_date":"1962-06-15",`,
+      `{"name":"Semi-finals","kind":"knockout","places":[2,3],"byes":[]}`,
+      `{"position":1,"entrant":"Iran","played":1,"won":1,"drawn":0,"lost":0,"scored":1,"conceded":0,"points":3}`,
+      `"gaps":[{"between":["Fiji","Iran"]}]`,
+      `{"type":"tie","entrants":["Chile","Ghana"],"format":"replayed","totals":[3,2],"winner":"Chile","decided_by":"scores","gaps":[]}`,
+      `"shape":{"type":"missing","entrants":["Iran",null],"is_pairing_guessed":false},"matches":[],"next":4}`,
+      `{"line":10,"date":"1962-06-15","home":"Chile","away":"Iran","home_score":1,"away_score":0}],"next":null}`,
+      `{"entrant":"Iran","from":1,"to":4,"finish":"group_position","position":1}`,
+      `{"entrant":"Chile","from":2,"to":4,"finish":"winner","position":null}`,
+      `"leftovers":[{"reason":"no_structure","match":{"line":6,`,
+    ] {
+      expect compact.contains(part)
+    }
+  })
+}
+
+test "the JSON says exactly what was found" with scenarios {
+  found = recovery.recover(matches.from_csv(example), recovery.Rules {})
+  with_tool(() => {
+    expect json.decode<Report>(run_command("--json", input: example.utf8_lossy()).stdout) == found
   })
 }

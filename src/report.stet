@@ -5,7 +5,7 @@ import ./matches { Match }
 
 pub data Report { tournaments: List<Tournament> }
 
-pub Report is Json { writes_null = true }
+pub Report is Json
 
 pub data Tournament {
   name: Text,
@@ -34,6 +34,8 @@ pub data Place {
   next: PlaceId? = none,  // Where a bracket draws the winner's line to
 }
 
+pub Place is Json { writes_null = true }
+
 pub type Shape = group(GroupTable) | tie(TieResult) | missing(MissingTie)
 
 pub Shape is Json { tag = :member("type") }
@@ -61,6 +63,8 @@ pub data TieResult {
   gaps: List<Gap> = [],
 }
 
+pub TieResult is Json { writes_null = true }
+
 // A position in a bracket that has no match in the results. An entrant is none if it's unknown.
 pub data MissingTie { entrants: [Text?; 2], is_pairing_guessed: Bool }
 
@@ -84,6 +88,8 @@ pub data Link {
   finish: Finish,  // How the entrant did in the place that it came from
   position: Int?,  // Its position there, if that's a group
 }
+
+pub Link is Json { writes_null = true }
 
 pub type Finish = winner | loser | undecided | group_position
 
