@@ -6,7 +6,10 @@
 - **Where does one tournament end?** Dates, entrants and scores don't say. A long break ends one,
   and an optional column keeps apart those that overlap.
 - **Is it a bye, or a lost first-round match?** In a cup with no groups, both leave the same
-  results behind. It's read as a bye, unless something else shows that the match was played.
+  results behind. It's read as a bye, unless a match for third place shows that it was played.
+- **Is it a qualifier, or a friendly?** A win over an outsider before the first round or the groups
+  is read as a preliminary or qualifying tie.
+- **Is a group of two a group?** It looks like a tie, and is shown as one.
 - **Who won a level tie?** Shoot-outs, lots and away-goal rules aren't in the results. The winner is
   whoever played on, and a level final has no winner.
 
@@ -17,3 +20,43 @@
 4. In a group, everyone meets everyone else equally often, counting the gaps.
 5. A tie holds matches between the same two entrants, and nobody wins it against its full scores.
 6. The order of the rows doesn't change the structure that's found.
+
+## Other rules
+Input
+- Names that differ only in case, in outer spaces or in how an accent is encoded are one entrant,
+  shown as first spelled. A country that changed its name is two.
+- `home_team` and `away_team` also name those columns. Semicolons, tabs or bars may separate cells.
+- A row with a blank score is a bad row. A score is a whole number from 0 to 4,294,967,295.
+- A second row with the same date, entrants and result is left over as a duplicate.
+- A break ends a tournament even if the `tournament` label stays the same.
+
+Groups
+- A group has at least three members, who meet up to four times each. More meetings make another
+  group stage. Groups are numbered in the order that they began.
+- On its own, a group may have two flaws (gaps, or other matches in its midst), or more if it's
+  large: a quarter of its matches. Beside groups of its size, half of its matches are enough.
+- If results could be either a knockout or a group with gaps, they're a knockout.
+- A table is ordered by points, then by who went on, then by score difference and scores. Entrants
+  whom none of those separate share a position. The organizers' own order may have differed.
+- A tie straight after several groups, between two who were level on points in one of them (at two
+  or three for a win), is a group play-off if only one of them plays again.
+- If a group's match is missing and the same two meet straight after the group, that match fills it.
+
+Ties and rounds
+- Matches in a row between the same two are one tie. Two are added up, with no away-goals rule, and
+  more are decided by wins.
+- A draw and then a second match are two legs or a replay, as the rest of the round suggests.
+- A lone match in a round that mostly has two legs has a gap. A lone draw elsewhere has none, since
+  a missing replay looks like a shoot-out.
+- If the loser plays on in place of the winner, the tie has a missing leg or play-off where legs are
+  in use. Otherwise that result is left over.
+- Nobody begins a tie until the day after their last group or tie. One that does is left over.
+  Groups that share a day for an entrant have no link for that entrant.
+- An entrant who starts late has a bye in the round just before its first.
+- After groups, a rare bye is shown as a missing tie if someone who finished as high had to play.
+- Without groups, a bracket needs more than one match, and has to explain at least half of its
+  entrants' ties. Otherwise all of them are left over.
+- A placement match is between entrants who went out in the same round, or finished in the same or
+  next position in the groups. Placement stages are listed after the final, and have no gaps.
+- If both semi-finals were level, the later of the two ties after them is the final. On the same
+  day, the alphabet decides.

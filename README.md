@@ -1,3 +1,100 @@
 # brackets
 
-Recovers groups, knockout rounds and advancement links from a flat list of past matches.
+Recovers each tournament's structure from a flat list of dates, entrants and scores. It finds groups,
+combines legs and replays into ties, arranges knockout rounds with their byes and placement matches,
+and links each entrant from place to place. Missing matches become gaps, and results that fit no
+structure are listed as leftovers.
+
+## Running it
+
+    stet build -o tmp/brackets
+    tmp/brackets examples/cup.csv                 # for a person
+    tmp/brackets --json examples/world-cups.csv   # for a site
+
+The first example ends like this:
+
+      Group 2
+                  P  W  D  L  Score  Pts
+        1  Iran   1  1  0  0    1-0    3
+        2  Ghana  2  1  0  1    1-1    3
+        3  Fiji   1  0  0  1    0-1    0
+        1962-06-01  Ghana  1-0  Fiji
+        1962-06-04  Ghana  0-1  Iran
+        (missing)   Fiji   v    Iran
+
+    Semi-finals
+      Semi-final 1 (replayed): Chile won
+        Chile  <- 1st in Group 1
+        Ghana  <- 2nd in Group 2
+        1962-06-10  Chile  1-1  Ghana
+        1962-06-12  Chile  2-1  Ghana
+      Semi-final 2: missing, Iran v ?
+
+    Final
+      Final: Chile won
+        Iran   <- 1st in Group 2
+        Chile  <- winner of Semi-final 1
+        1962-06-15  Chile  1-0  Iran
+
+    Leftovers
+      1962-06-05  Laos  2-2  Mali  (line 6 fits no group or round)
+
+The input is CSV in UTF-8, from a file or standard input, in any order. Its header names the columns
+`date` (as 1962-06-01), `home`, `away`, `home_score` and `away_score`. An optional `tournament` column
+keeps apart competitions that overlap, and other columns are ignored.
+
+| Option | Meaning |
+|-|-|
+| `--json` | Write JSON. |
+| `--break-days N` | More than N days without a match ends a tournament. The default is 150. |
+| `--win-points N` | A win in a group earns N points, and a draw one. The default is 3. |
+
+It exits with 0 even if there are gaps or leftovers. It exits with 1 for bad rows, which it lists
+without writing any output, with 2 for a wrong option or a file that it can't read, and with 3 if
+the output couldn't be written.
+
+## The JSON
+
+The top level is `{"tournaments": [...]}`. Stages and places are referred to by their positions in
+their own tournament's lists, from 0. What's unknown is `null`.
+
+| Object | Fields |
+|-|-|
+| tournament | `name`, `first_date`, `last_date`, `stages`, `places`, `links`, `leftovers` |
+| stage | `name`, `kind` (`groups`, `play_off`, `knockout` or `placement`), `places` in the order to draw them, `byes` |
+| place | `id`, `stage`, `name`, `shape`, `matches`, and `next`, the place that a bracket's line leads to |
+| shape of `type` `group` | `legs`, `rows` (the table), `gaps` |
+| shape of `type` `tie` | `entrants`, `format` (`single`, `replayed`, `two_legs`, `two_legs_and_play_off` or `series`), `totals`, `winner`, `decided_by` (`scores`, `later_play` or `unknown`), `gaps` |
+| shape of `type` `missing` | `entrants`, `is_pairing_guessed`. This is a gap in a bracket, and has no matches |
+| row | `position`, `entrant`, `played`, `won`, `drawn`, `lost`, `scored`, `conceded`, `points` |
+| gap | `between`, the two entrants |
+| match | `line` in the input, `date`, `home`, `away`, `home_score`, `away_score` |
+| link | `entrant`, `from`, `to`, `finish` in the place it left (`winner`, `loser`, `undecided` or `group_position`), `position` |
+| leftover | `reason` (`duplicate`, `same_entrant` or `no_structure`), `match` |
+
+A link joins places that its entrant really played in, so it passes over a bye or a missing tie.
+
+## How far to trust it
+
+The structure is inferred, and some results allow two readings. NOTES.md says which one is chosen.
+Swiss systems, double elimination and groups that carry results over aren't recognized, and come out
+as partial structures with leftovers. Friendlies between a tournament's own entrants can be taken
+for part of it, so give them their own `tournament` label if you can.
+
+**Proved,** for every list of matches on which the inference finishes:
+- Every match that was read is in the report exactly once, in a place or among the leftovers, with
+  its date, entrants and score unchanged. No other match is.
+- Every link names an entrant who played in both places, and whose matches in the first are all on
+  earlier days than its matches in the second.
+- The rule that judges a tie never goes against the winner by the scores unless it reports a match
+  as missing. It gives a level or incomplete tie only to the side that played on. Adding up the
+  scores, and finding who played on, are only tested.
+
+**Only tested:**
+- Reading the CSV, and writing the report as text or JSON.
+- That the structure is the true one and no link is left out. The tests use simulated tournaments,
+  the same with a match lost or a friendly added, and the first four World Cups.
+- That each place is in one stage, that tables count only real matches, that a group's matches and
+  gaps make everyone meet equally often, that a missing tie has no matches, and that the order of
+  the rows doesn't matter. These also run on random and damaged results.
+- That it finishes without a crash. Indexes and sums are checked at run time.
