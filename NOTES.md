@@ -34,7 +34,8 @@ Groups
 - A group has at least three members, who meet up to four times each. More meetings make another
   group stage. Groups are numbered in the order that they began.
 - On its own, a group may have two flaws (gaps, or other matches in its midst), or more if it's
-  large: a quarter of its matches. Beside groups of its size, half of its matches are enough.
+  large: a quarter of the matches in up to two legs. Beside groups of its size, having half of its
+  matches is enough.
 - If results could be either a knockout or a group with gaps, they're a knockout.
 - A table is ordered by points, then by who went on, then by score difference and scores. Entrants
   whom none of those separate share a position. The organizers' own order may have differed.

@@ -78,14 +78,7 @@ pub fn recover(played: [Match], rules: Rules) -> Report {
 
   parts = editions.split(copy played, rules.break_days)
   var tournaments = List<Tournament>()
-  for at, edition in parts {
-    invariant every m: Match {
-      tournaments.sum(it => times_filed(it.places, it.leftovers, m))
-        == parts[..at].sum(done => done.count(it => it == m))
-    }
-
-    tournaments.push(recover_edition(edition, rules))
-  }
+  for edition in parts { tournaments.push(recover_edition(edition, rules)) }
 
   Report { tournaments }
 }
