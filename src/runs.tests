@@ -1,5 +1,5 @@
 import ./groups
-import ./helpers { results }
+import ./helpers { outline_of, results }
 import ./schedule { Schedule }
 
 // For each phase, names the winner of each contested tie, and gives the other ties' roles.
@@ -40,4 +40,16 @@ test "a second tie on the same day can't follow from the first" {
 test "group stages divide the ties into phases" {
   text = "1 A 0-0 Q, 3 A 1-0 B, 4 A 1-0 Z, 5 A 1-0 C, 7 B 1-0 C, 3 C 1-0 D, 5 B 1-0 D, 7 A 1-0 D"
   expect roles_of(text + ", 9 A 0-1 B") == "A | B"
+}
+
+test "two shoot-outs in one round, whose losers meet for fifth place" {
+  text = """
+    1 Chile 2-0 Peru, 1 Cuba 1-1 Fiji, 1 Ghana 2-0 Mali, 1 Iran 0-0 Laos
+    3 Fiji 1-0 Peru, 3 Laos 1-0 Mali, 4 Chile 1-0 Cuba, 4 Ghana 0-1 Iran
+    6 Mali 1-0 Peru, 6 Fiji 2-1 Laos, 7 Cuba 1-0 Ghana, 8 Chile 2-0 Iran
+    """
+  expect outline_of(text)
+    == "Quarter-finals: Chile>Peru Cuba~Fiji Ghana>Mali Iran~Laos; "
+      + "Semi-finals: Chile>Cuba Iran>Ghana; Final: Chile>Iran; Places 5-8: Fiji>Peru Laos>Mali; "
+      + "Third place: Cuba>Ghana; 5th place: Fiji>Laos; 7th place: Mali>Peru"
 }
