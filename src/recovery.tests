@@ -78,3 +78,18 @@ test "a friendly between two outsiders changes nothing else" {
   expect found
     == Tournament { ..plain, leftovers: [Leftover { reason: :no_structure, played: friendly }] }
 }
+
+// Whether the matches for the title are in their true rounds, and no others are.
+fn title_agrees(found: Tournament, truth: Simulation) -> Bool {
+  found.places.all(place => place.matches.all(m => {
+    (stage, expected) = (found.stages[place.stage], truth.truths[m.line].stage)
+    is_for_a_place = expected.starts_with("Places") or expected.ends_with("place")
+    if is_for_a_place { stage.kind == :placement } else { stage.name == expected }
+  }))
+}
+
+test "however many ties are level, the later matches show who went on for the title" (seed: u32) {
+  truth = Simulation.with_places(seed, is_one_sided: true)
+  [found] = recover(truth.played, Rules {}).tournaments else panic("it's one tournament")
+  expect title_agrees(found, truth) and gap_count(found) == 0
+}

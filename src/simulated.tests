@@ -2,6 +2,7 @@
 import random
 import ./helpers { on_day }
 import ./matches { Match }
+import ./ordinals { ordinal }
 
 pub type Decider = shoot_out | replay | two_legs
 
@@ -12,7 +13,9 @@ pub data Design {
   field: Int,  // How many are in the knockout
   decider: Decider,
   has_third_place: Bool,
-  is_one_a_day: Bool,  // Otherwise a round's matches share a day.
+  is_one_a_day: Bool,          // Otherwise a round's matches share a day.
+  top_score: Int = 3,          // The lower it is, the more matches are drawn.
+  is_one_sided: Bool = false,  // Whether each group goes to form, so that nobody is level on points
 }
 
 // Where a match truly belongs. Matches with the same `place` are in one group or tie.
@@ -24,12 +27,18 @@ pub type Simulation {
   pub played: List<Match> = [],
   pub truths: List<Truth> = [],  // There's one for each match, whose line is its position here.
   pub byes: Int = 0,
+  pub level_rounds: Set<Text> = Set(),  // The stages in which every tie was level
   day: Int = 1,
   place_count: Int = 0,
 }
 
 fn Simulation.play(edit self, home: Str, away: Str, truth: Truth) -> Int {
-  (home_score, away_score) = (@rng.below(4), @rng.below(4))
+  (home_score, away_score) = if @design.is_one_sided and truth.stage == "Group stage" {
+    (Int(home < away), Int(away < home))
+  } else {
+    (@rng.below(@design.top_score + 1), @rng.below(@design.top_score + 1))
+  }
+
   @played.push(Match {
     line: @played.size,
     date: on_day(@day),
@@ -99,6 +108,7 @@ fn Simulation.play_round(
   }
 
   @day += 3
+  if leads.all(lead => lead == 0) { _ = @level_rounds.add(stage) }
   List.filled_by(pairs.size, at => {
     (a, b) = pairs[at]
     if leads[at] > 0 or (leads[at] == 0 and @rng.chance(0.5)) { (a, b) } else { (b, a) }
@@ -156,6 +166,76 @@ pub fn Simulation.new(seed: Int) -> Simulation {
       List.filled_by(design.field, at => "{rng.below(100)}-{at}")
     } else {
       tables.map(names => names[0]) + tables.map(names => names[1])
+    }
+  )
+  simulation
+}
+
+// Entrants who play each other for the places from `first` on, in the order of their seeding.
+data Pool { first: Int, entrants: List<Text> }
+
+fn Pool.stage(self) -> Text {
+  if @first == 1 { return round_name(@entrants.size) }
+  if @entrants.size > 2 { return "Places {@first}-{@first + @entrants.size - 1}" }
+  if @first == 3 { "Third place" } else { "{ordinal(@first)} place" }
+}
+
+// Each round divides a pool into its winners and its losers, until everyone has a place. The lower
+// places are played for first, so the final is the last match.
+fn Simulation.play_for_places(edit self, take pools: List<Pool>) {
+  while pools.map(pool => pool.entrants.size).max() is some(size) and size >= 2 {
+    playing = pools.filter(pool => pool.entrants.size == size).sorted_by(pool => -pool.first)
+    pools.retain(pool => pool.entrants.size < size)
+    for pool in playing {
+      pairs =
+        List.filled_by(size / 2, at => (copy pool.entrants[at], copy pool.entrants[size - 1 - at]))
+      outcomes = @play_round(pool.stage(), pairs, @design.decider)
+      pools.push(Pool { first: pool.first, entrants: outcomes.map(outcome => outcome.0) })
+      pools.push(Pool {
+        first: pool.first + size / 2,
+        entrants: outcomes.map(outcome => outcome.1),
+      })
+    }
+  }
+}
+
+// Each pool takes the next position or two from every group. The last few may not play on.
+fn Simulation.pools_after(edit self, tables: [List<Text>]) -> List<Pool> {
+  var pools = List<Pool>(), taken = 0
+  while pools.is_empty() or @rng.chance(0.9) {
+    depth = if tables.size == 1 { 2 } else { 1 + @rng.below(2) }
+    if taken + depth > @design.group_size { break }
+    var entrants = List<Text>()
+    for position in taken..taken + depth { entrants.extend(tables.map(names => names[position])) }
+    pools.push(Pool { first: taken * tables.size + 1, entrants })
+    taken += depth
+  }
+
+  pools
+}
+
+// A tournament that plays for the lower places too.
+pub fn Simulation.with_places(seed: Int, is_one_sided: Bool = false) -> Simulation {
+  var rng = random.new(seed)
+  design = Design {
+    group_count: [0, 1, 2, 2, 4][rng.below(5)],
+    group_size: 3 + rng.below(4),
+    group_legs: 1 + rng.below(2),
+    field: [4, 8, 16, 32][rng.below(4)],
+    decider: if rng.chance(0.5) { :shoot_out } else { Decider.all[rng.below(3)] },
+    has_third_place: true,
+    is_one_a_day: rng.chance(0.5),
+    top_score: 1 + rng.below(3),
+    is_one_sided,
+  }
+
+  var simulation = Simulation { rng, design }
+  tables = simulation.play_groups()
+  simulation.play_for_places(
+    if tables.is_empty() {
+      [Pool { first: 1, entrants: List.filled_by(design.field, at => "{rng.below(100)}-{at}") }]
+    } else {
+      simulation.pools_after(tables)
     }
   )
   simulation
