@@ -2,6 +2,7 @@
 // that were played by someone who was already out.
 import ./formats
 import ./phases { Phase, TieId }
+import ./prospects { Prospect }
 import ./schedule { Entrant }
 
 pub type Role =
@@ -14,6 +15,7 @@ type Tracker {
   paths: Map<Entrant, List<TieId>>,  // Each entrant's ties, in order
   has_two_legs: Bool,                // Whether any of the ties surely has two
   is_lone_leg: List<Bool>,
+  ahead: Map<(TieId, Entrant), Prospect>,
   roles: List<Role> = [],
   last_won: Map<Entrant, TieId> = Map(),
   out_at: Map<Entrant, TieId> = Map(),
@@ -31,13 +33,13 @@ fn Tracker.is_beaten_before(self, entrant: Entrant, id: TieId) -> Bool {
   })
 }
 
-// How far an entrant got after this tie: to the next groups, or else to its last tie against an
-// unbeaten opponent. A final comes after the match for third place, so the later one is the better.
-fn Tracker.reach(self, entrant: Entrant, id: TieId) -> Int {
-  if @phase.qualified.has(entrant) { return @phase.ties.size }
-  @later_ties(entrant, id)
-      .last_where(later => not @is_beaten_before(@phase.ties[later].opponent_of(entrant), later))
-    else id
+// How far an entrant got after this tie: to the next groups, or else into the best bracket. Where
+// stray results leave no bracket to go by, its last tie against an unbeaten opponent decides.
+fn Tracker.reach(self, entrant: Entrant, id: TieId) -> (Bool, Prospect, Int) {
+  if @phase.qualified.has(entrant) { return (true, prospects.nothing, id) }
+  last = @later_ties(entrant, id)
+    .last_where(later => not @is_beaten_before(@phase.ties[later].opponent_of(entrant), later))
+  (false, @ahead.get((id, entrant)) else prospects.nothing, last else id)
 }
 
 // The scores don't show a shoot-out or a drawing of lots, but later ties show who went through.
@@ -131,10 +133,12 @@ pub fn roles_in(phase: Phase) -> List<Role> {
     for side in tie.sides { paths.get_or_insert(side, []).push(id) }
   }
 
+  is_lone_leg = formats.lone_legs(phase.ties)
   var tracker = Tracker {
     phase,
     paths,
-    is_lone_leg: formats.lone_legs(phase.ties),
+    ahead: prospects.find(phase, is_lone_leg),
+    is_lone_leg,
     has_two_legs: phase.ties.any(tie => formats.is_surely_two_legged(tie)),
   }
 
