@@ -38,3 +38,14 @@ test "runners-up who missed the semi-finals aren't another half of the draw" {
   expect outline_of(two_groups + third_group + "9 A 1-0 Y, 9 X 1-0 P, 11 B 1-0 Q, 12 A 1-0 X")
     .ends_with("Semi-finals: A>Y X>P; Final: A>X; 5th place: B>Q")
 }
+
+test "two shoot-outs in a round for the lower places, whose winners then meet" {
+  first_round = "-5 A 1-0 I, -5 B 1-0 J, -5 C 1-0 K, -5 D 1-0 L, -5 E 1-0 M, -5 F 1-0 N,"
+    + "-5 G 1-0 O, -5 H 1-0 P,"
+  lower = "1 I 0-0 J, 1 K 0-0 L, 1 M 1-0 N, 1 O 1-0 P, 4 I 1-0 L, 4 J 1-0 K, 4 M 1-0 O, 4 N 1-0 P,"
+    + "7 I 1-0 M, 7 J 1-0 N"
+  expect outline_of(first_round + cup + lower).ends_with(
+    "Places 9-16: I~J L~K M>N O>P; Places 9-12: I>L M>O; Places 13-16: J>K N>P; "
+      + "9th place: I>M; 13th place: J>N"
+  )
+}
