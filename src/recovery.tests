@@ -93,3 +93,10 @@ test "however many ties are level, the later matches show who went on for the ti
   [found] = recover(truth.played, Rules {}).tournaments else panic("it's one tournament")
   expect title_agrees(found, truth) and gap_count(found) == 0
 }
+
+test "they show who went on for each lower place too, unless a whole round is level" (seed: u32) {
+  truth = Simulation.with_places(seed, is_one_sided: true)
+  if truth.level_rounds.any(stage => stage.starts_with("Places")) { return }
+  [found] = recover(truth.played, Rules {}).tournaments else panic("it's one tournament")
+  expect agrees(found, truth)
+}
