@@ -1,5 +1,6 @@
 // Finds placement matches, which are played by entrants who went out at the same point.
 import ./bracket { Bracket }
+import ./company
 import ./ordinals { ordinal }
 import ./phases { Phase, TieId }
 import ./rounds { Round }
@@ -79,15 +80,23 @@ fn band_at_stake(a: Standing, b: Standing, has_final: Bool) -> Band? {
 
 fn follow_losers(phase: Phase, roles: [Role], tree: Bracket, rounds: [Round]) -> List<Placement> {
   var standings = standings_after_bracket(phase, tree, rounds), found = List<Placement>()
-  for id, tie in phase.ties {
-    a = standings.get(tie.sides[0]) else continue
-    b = standings.get(tie.sides[1]) else continue
-    if roles[id] is :stray or (a.after else -1) >= id or (b.after else -1) >= id { continue }
+  between_losers = List
+    .filled_by(phase.ties.size, id => TieId(id))
+    .filter(
+      id => roles[id] is not :stray
+        and phase.ties[id].sides.all(
+          side => standings.get(side) is some(it) and (it.after else -1) < id
+        )
+    )
+  winners = company.winners(phase, between_losers)
+  for id in between_losers {
+    tie = phase.ties[id]
+    (a, b) = (standings[tie.sides[0]], standings[tie.sides[1]])
     band = band_at_stake(a, b, not rounds.is_empty()) else continue
     if band.size < 2 or band.first < 3 { continue }
 
     for side in tie.sides {
-      standings[side] = match tie.winner() {
+      standings[side] = match winners.get(id) {
         some(winner) => Standing {
           band: if winner == side { band.upper_half() } else { band.lower_half() },
           after: id,

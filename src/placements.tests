@@ -49,3 +49,9 @@ test "two shoot-outs in a round for the lower places, whose winners then meet" {
       + "9th place: I>M; 13th place: J>N"
   )
 }
+
+test "if a whole round is level, only a side that plays on alone is known to have won" {
+  text = cup + "4 B 0-0 D, 4 F 1-1 H, 8 B 1-0 H,"
+  expect outline_of(text) == "{cup_outline}; Places 5-8: B~D H~F; 5th place: B>H"
+  expect outline_of(text + "7 D 1-0 F") == "{cup_outline}; Places 5-8: B=D F=H D>F B>H"
+}
