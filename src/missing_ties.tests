@@ -59,3 +59,10 @@ test "a match for third place shows who won a level tie before a missing one" {
   text = quarter_finals.replace("C 1-0 D", "C 1-1 D") + "5 E 1-0 G, 8 D 1-0 G, 9 A 1-0 E"
   expect outline_of(text).ends_with("Semi-finals: A?D E>G; Final: A>E; Third place: D>G")
 }
+
+test "a tie isn't missing while a match that fits it is left over" {
+  expect outline_of("-1 A 0-2 Q," + quarter_finals + "5 E 1-1 G, 5 C 0-1 A, 9 A 2-2 E")
+    .ends_with("Semi-finals: A>C E~G; Final: A=E; left: AvQ")
+  expect outline_of("1 B 0-1 X, 1 C 1-0 D, 1 X 2-1 C, 5 B 1-0 D, 6 X 2-0 C")
+    == "Semi-finals: C>D X>B; Final: X>C; Third place: B>D; left: XvC"
+}
