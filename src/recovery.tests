@@ -79,6 +79,17 @@ test "a friendly between two outsiders changes nothing else" {
     == Tournament { ..plain, leftovers: [Leftover { reason: :no_structure, played: friendly }] }
 }
 
+// Whether there's no gap and no leftover. A replayed final can make two legs look like the custom,
+// and a lone match in a placement round then seems to lack one.
+fn is_whole(found: Tournament, truth: Simulation) -> Bool {
+  found.leftovers.is_empty() and found.places.all(place => match place.shape {
+    :group(_) => true
+    :tie(tie) => tie.gaps.is_empty()
+      or (truth.design.decider == :replay and found.stages[place.stage].kind == :placement)
+    :missing(_) => false
+  })
+}
+
 // Whether the matches for the title are in their true rounds, and no others are.
 fn title_agrees(found: Tournament, truth: Simulation) -> Bool {
   found.places.all(place => place.matches.all(m => {
@@ -91,7 +102,7 @@ fn title_agrees(found: Tournament, truth: Simulation) -> Bool {
 test "however many ties are level, the later matches show who went on for the title" (seed: u32) {
   truth = Simulation.with_places(seed, is_one_sided: true)
   [found] = recover(truth.played, Rules {}).tournaments else panic("it's one tournament")
-  expect title_agrees(found, truth) and gap_count(found) == 0
+  expect title_agrees(found, truth) and is_whole(found, truth)
 }
 
 test "they show who went on for each lower place too, unless a whole round is level" (seed: u32) {
