@@ -6,7 +6,7 @@ import ./display
 import ./helpers { on_day }
 import ./matches { Match }
 import ./recovery
-import ./report { GroupTable, Place, TieResult, Tournament }
+import ./report { GroupTable, MissingTie, Place, TieResult, Tournament }
 import ./simulated { Simulation }
 
 fn plays(m: Match, name: Text) -> Bool { m.home == name or m.away == name }
@@ -46,6 +46,62 @@ fn check_tie(found: Tournament, place: Place, tie: TieResult) {
   }
 }
 
+// Whether a match comes after its entrants' earlier stages and before their later ones.
+fn is_in_time_for(found: Tournament, place: Place, left: Match) -> Bool {
+  found.places.all(
+    other => other.matches.all(
+      m => not (plays(m, left.home) or plays(m, left.away))
+        or (other.stage < place.stage and m.date < left.date)
+        or (other.stage > place.stage and m.date > left.date)
+    )
+  )
+}
+
+// Whether it plays in a later stage, either for a lower place or else for the title.
+fn plays_after(found: Tournament, place: Place, name: Text, for_a_place: Bool) -> Bool {
+  found.places.any(
+    other => other.stage > place.stage
+      and (found.stages[other.stage].kind == :placement) == for_a_place
+      and other.matches.any(m => plays(m, name))
+  )
+}
+
+// Who may have been on one side of a missing tie. An unknown one came through a level tie before
+// it.
+fn possible_sides(found: Tournament, place: Place, tie: MissingTie, known: Text?) -> List<Text> {
+  if known is some(name) { return [name] }
+  var names = List<Text>()
+  for feeder in found.places.filter(other => other.next == place.id) {
+    :tie(level) = feeder.shape else continue
+    if level.entrants.any(name => tie.entrants.has(name)) { continue }
+    names.extend(level.entrants.filter(name => not plays_after(found, place, name, true)))
+  }
+
+  names
+}
+
+// Whether its loser played on for the title, or its winner only for a lower place.
+fn contradicts_later_play(found: Tournament, place: Place, m: Match) -> Bool {
+  if m.home_score == m.away_score { return false }
+  (winner, loser) = if m.home_score > m.away_score { (m.home, m.away) } else { (m.away, m.home) }
+  plays_after(found, place, loser, false)
+    or (plays_after(found, place, winner, true) and not plays_after(found, place, winner, false))
+}
+
+// A leftover match may only fit a missing tie if a score between its entrants rules it out.
+fn check_missing(found: Tournament, place: Place, tie: MissingTie) {
+  expect place.matches.is_empty()
+  [first, second] = tie.entrants.map(name => possible_sides(found, place, tie, name))
+    else panic("a tie has two sides")
+  for (a, b) in first.flat_map(a => second.map(b => (copy a, copy b))) {
+    fitting = found.leftovers
+      .filter(it => it.reason == :no_structure)
+      .map(it => it.played)
+      .filter(m => a != b and plays(m, a) and plays(m, b) and is_in_time_for(found, place, m))
+    expect fitting.is_empty() or fitting.any(m => contradicts_later_play(found, place, m))
+  }
+}
+
 fn check_tournament(found: Tournament) {
   for id, place in found.places {
     expect place.id == id and found.stages[place.stage].places.count(it => it == id) == 1
@@ -53,7 +109,7 @@ fn check_tournament(found: Tournament) {
     match place.shape {
       :group(group) => check_group(place, group)
       :tie(tie) => check_tie(found, place, tie)
-      :missing(_) => { expect place.matches.is_empty() }
+      :missing(tie) => check_missing(found, place, tie)
     }
   }
 
@@ -98,8 +154,8 @@ fn check_random(seed: Int) {
   check(played, edit rng)
 }
 
-fn check_damaged(seed: Int) {
-  var rng = random.new(seed), played = copy Simulation(seed).played
+fn check_damaged(seed: Int, take played: List<Match>) {
+  var rng = random.new(seed)
   for _ in 0..1 + rng.below(8) {
     // Most of a tournament's matches can be in its groups, so this favors the last ones.
     at = played.size - 1 - rng.below(1 + rng.below(played.size))
@@ -119,7 +175,13 @@ fn check_damaged(seed: Int) {
 
 test "the rules hold for random results" (seed: u32) { check_random(seed) }
 
-test "the rules hold for damaged tournaments" (seed: u32) { check_damaged(seed) }
+test "the rules hold for damaged tournaments" (seed: u32) {
+  check_damaged(seed, Simulation(seed).played)
+}
+
+test "the rules hold for damaged tournaments that play for the lower places" (seed: u32) {
+  check_damaged(seed, Simulation.with_places(seed).played)
+}
 
 test "the rules hold where a winner once rested on a match that was left over" {
   check_random(each(67, 190, 1041, 38581))
