@@ -3,6 +3,7 @@ import ./bracket { Bracket, NodeId }
 import ./false_byes
 import ./formats
 import ./friendlies
+import ./leftover_ties
 import ./missing_ties
 import ./phases { Phase }
 import ./placements { Placement }
@@ -134,10 +135,14 @@ pub fn Knockout.new(schedule: Schedule, take phase: Phase) -> Knockout {
   friendlies.remove_after_final(edit tree, phase)
   false_byes.replace_with_gaps(edit tree, phase, roles)
   its_rounds = rounds.from_last(tree)
+  its_placements = placements.find(phase, roles, tree, its_rounds)
+  before = its_play_offs.map(it => it.tie)
+  after = its_placements.flat_map(round => round.map(it => phase.ties[it.tie]))
+  leftover_ties.fill_gaps(schedule, edit phase, edit tree, its_rounds, before, after)
   Knockout {
     schedule,
     play_offs: its_play_offs,
-    placements: placements.find(phase, roles, tree, its_rounds),
+    placements: its_placements,
     rounds: its_rounds,
     tree,
     phase,

@@ -66,3 +66,8 @@ test "a tie isn't missing while a match that fits it is left over" {
   expect outline_of("1 B 0-1 X, 1 C 1-0 D, 1 X 2-1 C, 5 B 1-0 D, 6 X 2-0 C")
     == "Semi-finals: C>D X>B; Final: X>C; Third place: B>D; left: XvC"
 }
+
+test "a draw fits a tie, though its replay contradicts who played on" {
+  expect outline_of(quarter_finals + "5 A 1-0 C, 5 E 2-2 G, 7 E 0-1 G, 9 A 1-0 E")
+    == "{first_round}; Semi-finals: A>C E~G; Final: A>E; left: EvG"
+}

@@ -1,7 +1,7 @@
 // Divides a tournament at its group stages. The ties before, between and after them are separate
 // knockouts, which are called phases here.
 import ./groups { Group }
-import ./schedule { Entrant, GameId, Schedule }
+import ./schedule { Entrant, Game, GameId, Schedule }
 import ./standings { WinPoints }
 import ./ties { Tie }
 
@@ -18,6 +18,7 @@ pub data Origin {
 
 pub data Phase {
   ties: List<Tie> = [],                   // These are in the order that they began.
+  games: List<GameId> = [],               // Every game that its date allows here, in a tie or not
   origins: Map<Entrant, Origin> = Map(),  // The entrants of the group stage before it
   qualified: Set<Entrant> = Set(),        // The entrants of the group stages after it
 }
@@ -25,17 +26,41 @@ pub data Phase {
 // Whether it ends the tournament, and so has a final.
 pub fn Phase.is_closing(self) -> Bool { @qualified.is_empty() }
 
-// For each entrant, the day of its last game in each group stage that it's in.
-fn last_group_days(schedule: Schedule, stages: [List<Group>]) -> List<Map<Int, Int>> {
-  var last_days = List.filled(schedule.names.size, Map<Int, Int>())
+data Span { first_day: Int, last_day: Int }
+
+// For each entrant, the days of its games in each group stage that it's in.
+fn group_spans(schedule: Schedule, stages: [List<Group>]) -> List<Map<Size, Span>> {
+  var spans = List.filled(schedule.names.size, Map<Size, Span>())
   for at, stage in stages {
     for id in stage.flat_map(group => group.games) {
       game = schedule.games[id]
-      for entrant in [game.home, game.away] { last_days[entrant][at] = game.day }
+      for entrant in [game.home, game.away] {
+        edit span =
+          spans[entrant].get_or_insert(at, Span { first_day: game.day, last_day: game.day })
+        span.last_day = game.day
+      }
     }
   }
 
-  last_days
+  spans
+}
+
+// Someone may still qualify for a group stage that has begun, until its own first game there.
+fn phase_of(game: Game, starts: [Int], spans: [Map<Size, Span>]) -> Size? {
+  own = spans[game.home].entry_list() + spans[game.away].entry_list()
+  ahead = own.filter(it => game.day < it.value.first_day).map(it => it.key).min() else starts.size
+  at = min(ahead, starts.partition_point(day => day <= game.day))
+  fits = own.all(it => if it.key < at {
+    it.value.last_day < game.day
+  } else {
+    game.day < it.value.first_day
+  })
+
+  if fits { at } else { none }
+}
+
+fn is_free(busy_until: Map<Entrant, Int>, game: Game) -> Bool {
+  not [game.home, game.away].any(side => busy_until.get(side) is some(day) and day >= game.day)
 }
 
 fn origins_in(schedule: Schedule, stage: [Group], win_points: WinPoints) -> Map<Entrant, Origin> {
@@ -69,12 +94,17 @@ pub fn divide(schedule: Schedule, stages: [List<Group>], win_points: WinPoints) 
     phases[at].qualified = phases[at + 1].qualified.union(Set.of(phases[at + 1].origins.keys()))
   }
 
-  last_days = last_group_days(schedule, stages)
+  spans = group_spans(schedule, stages)
   starts = stages.map(stage => schedule.games[stage[0].games[0]].day)
-  for tie in ties.combine(schedule, groups.games_outside(schedule, stages)) {
+  outside = groups.games_outside(schedule, stages)
+  for id in outside {
+    if phase_of(schedule.games[id], starts, spans) is some(at) { phases[at].games.push(id) }
+  }
+
+  for tie in ties.combine(schedule, outside) {
     is_busy = tie.sides.any(
-      side => last_days[side].any(
-        (stage, last_day) => starts[stage] <= tie.last_day() and tie.first_day() <= last_day
+      side => spans[side].any(
+        (stage, span) => starts[stage] <= tie.last_day() and tie.first_day() <= span.last_day
       )
     )
     if not is_busy {
@@ -85,9 +115,8 @@ pub fn divide(schedule: Schedule, stages: [List<Group>], win_points: WinPoints) 
   // A tie can also run on past the start of a group stage, into the time of the next phase.
   var busy_until = Map<Entrant, Int>()
   for edit phase in phases {
-    phase.ties.retain(
-      tie => not tie.sides.any(side => busy_until.get(side) is some(day) and day >= tie.first_day())
-    )
+    phase.ties.retain(tie => is_free(busy_until, tie.games[0]))
+    phase.games.retain(id => is_free(busy_until, schedule.games[id]))
     for tie in phase.ties {
       for side in tie.sides {
         busy_until[side] = max(tie.last_day(), busy_until.get(side) else tie.last_day())

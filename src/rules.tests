@@ -57,6 +57,14 @@ fn is_in_time_for(found: Tournament, place: Place, left: Match) -> Bool {
   )
 }
 
+// Once the next groups have begun, only someone who's in them can still be qualifying.
+fn misses_next_groups(found: Tournament, place: Place, left: Match) -> Bool {
+  next = found.stages[place.stage..].first_where(stage => stage.kind == :groups) else return false
+  played = next.places.flat_map(id => found.places[id].matches)
+  played.any(m => m.date <= left.date)
+    and not played.any(m => plays(m, left.home) or plays(m, left.away))
+}
+
 // Whether it plays in a later stage, either for a lower place or else for the title.
 fn plays_after(found: Tournament, place: Place, name: Text, for_a_place: Bool) -> Bool {
   found.places.any(
@@ -88,7 +96,7 @@ fn contradicts_later_play(found: Tournament, place: Place, m: Match) -> Bool {
     or (plays_after(found, place, winner, true) and not plays_after(found, place, winner, false))
 }
 
-// A leftover match may only fit a missing tie if a score between its entrants rules it out.
+// A leftover match may only fit a missing tie if its score or its date rules it out.
 fn check_missing(found: Tournament, place: Place, tie: MissingTie) {
   expect place.matches.is_empty()
   [first, second] = tie.entrants.map(name => possible_sides(found, place, tie, name))
@@ -98,7 +106,9 @@ fn check_missing(found: Tournament, place: Place, tie: MissingTie) {
       .filter(it => it.reason == :no_structure)
       .map(it => it.played)
       .filter(m => a != b and plays(m, a) and plays(m, b) and is_in_time_for(found, place, m))
-    expect fitting.is_empty() or fitting.any(m => contradicts_later_play(found, place, m))
+    expect fitting.all(
+      m => contradicts_later_play(found, place, m) or misses_next_groups(found, place, m)
+    )
   }
 }
 
