@@ -1,0 +1,55 @@
+import ./helpers { outline_of, tournament_in }
+
+// Cuba and Peru have 4 points each, and Peru has the better score difference.
+const level_group = """
+  1 Chile 2-0 Cuba, 1 Peru 5-0 Fiji, 3 Chile 1-1 Peru, 3 Cuba 1-1 Fiji
+  5 Cuba 1-0 Peru, 5 Fiji 0-1 Chile,
+  """
+
+fn positions_in_links(text: Str) -> List<Text> {
+  tournament_in(text).links.filter_map(link => "{link.entrant} {try link.position}")
+}
+
+test "the one with the worse score difference may be the one in the final" {
+  text = level_group + "8 Peru 2-0 Fiji, 9 Chile 3-1 Cuba"
+  expect outline_of(text)
+    == "Group stage: ChileCubaPeruFiji; Final: Chile>Cuba; Third place: Peru>Fiji"
+  expect positions_in_links(text) == ["Chile 1", "Cuba 2", "Peru 3", "Fiji 4"]
+}
+
+test "or in the semi-finals, after two groups" {
+  text = level_group + """
+    2 Ghana 1-0 Iran, 2 Laos 1-0 Mali, 4 Ghana 1-0 Laos, 4 Iran 1-0 Mali
+    6 Iran 1-0 Laos, 6 Mali 0-1 Ghana
+    8 Peru 2-0 Mali, 8 Laos 1-0 Fiji, 9 Chile 2-1 Iran, 9 Ghana 0-1 Cuba
+    11 Mali 1-0 Fiji, 11 Peru 1-0 Laos, 12 Iran 0-2 Ghana, 13 Chile 3-1 Cuba
+    """
+  expect outline_of(text)
+    == "Group stage: ChileCubaPeruFiji GhanaIranLaosMali; Semi-finals: Chile>Iran Cuba>Ghana; "
+      + "Final: Chile>Cuba; Places 5-8: Laos>Fiji Peru>Mali; Third place: Ghana>Iran; "
+      + "5th place: Peru>Laos; 7th place: Mali>Fiji"
+}
+
+test "either of two who are level may play for third place" {
+  text = """
+    1 Chile 1-0 Cuba, 1 Peru 4-0 Fiji, 2 Chile 1-0 Peru, 2 Cuba 1-0 Mali, 3 Chile 3-0 Fiji
+    3 Peru 1-0 Mali, 4 Chile 1-0 Mali, 4 Cuba 1-0 Fiji, 5 Cuba 1-0 Peru, 5 Fiji 0-0 Mali
+    8 Peru 2-0 Fiji, 9 Chile 3-1 Cuba
+    """
+  expect outline_of(text)
+    == "Group stage: ChileCubaPeruFijiMali; Final: Chile>Cuba; Third place: Peru>Fiji"
+}
+
+test "a match is for one place, if an order allows it" {
+  text = """
+    1 Chile 3-0 Cuba, 1 Ghana 1-0 Iran, 3 Chile 1-0 Peru, 3 Ghana 1-0 Laos
+    5 Cuba 1-1 Peru, 5 Iran 1-0 Laos, 8 Cuba 2-0 Iran, 9 Chile 2-1 Ghana
+    """
+  expect outline_of(text)
+    == "Group stage: ChileCubaPeru GhanaIranLaos; Final: Chile>Ghana; Third place: Cuba>Iran"
+}
+
+test "if no order explains every match, a final is still missing" {
+  expect outline_of(level_group + "8 Chile 2-0 Fiji, 8 Cuba 0-1 Peru")
+    == "Group stage: ChilePeruCubaFiji; Semi-finals: Chile>Fiji Peru>Cuba; Final: Chile?Peru"
+}
