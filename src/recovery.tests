@@ -111,3 +111,86 @@ test "they show who went on for each lower place too, unless a whole round is le
   [found] = recover(truth.played, Rules {}).tournaments else panic("it's one tournament")
   expect agrees(found, truth)
 }
+
+// The best place that can be won from a stage of this name.
+fn best_place_in(stage: Str) -> Int {
+  if stage == "Third place" { return 3 }
+  if not stage.starts_with("Places") and not stage.ends_with("place") { return 1 }
+  stage.split_in(ascii_set_where(c => not c.is_digit())).filter_map(part => part.to_int())[0]
+}
+
+// The best place that each entrant played for. Those who didn't play after the groups have none.
+fn stakes(played: [Match], stage_of: fn(Match) -> Text) -> Map<Text, Int> {
+  var found = Map<Text, Int>()
+  for m in played.filter(it => stage_of(it) != "Group stage") {
+    for name in [m.home, m.away] { _ = found.get_or_insert(name, best_place_in(stage_of(m))) }
+  }
+
+  found
+}
+
+fn tables_in(found: Tournament) -> List<List<report.Row>> {
+  found.places.filter_map(place => if place.shape is :group(group) {
+    copy group.rows
+  } else {
+    none
+  })
+}
+
+// Whether nobody played for a lower place than someone with fewer points in its group did.
+fn goes_by_points(
+  rows: [report.Row],
+  staked: Map<Text, Int>,
+  points_of: fn(report.Row) -> Int,
+) -> Bool {
+  rows.all(
+    a => rows.all(
+      b => points_of(a) <= points_of(b)
+        or (staked.get(a.entrant) else Int.max_value())
+          <= (staked.get(b.entrant) else Int.max_value())
+    )
+  )
+}
+
+// Checks that the reading is the true one, or else differs only in which of the sets of entrants
+// who played each other was ranked above which. Returns what each entrant is read as playing for.
+fn check_places(found: Tournament, truth: Simulation, played: [Match]) -> Map<Text, Int> {
+  expect is_whole(found, truth)
+  stage_names = Map.of_pairs(
+    found.places.flat_map(
+      place => place.matches.map(m => (m.line, copy found.stages[place.stage].name))
+    )
+  )
+  staked = stakes(played, m => stage_names[m.line])
+  truly = stakes(played, m => truth.truths[m.line].stage)
+  if staked == truly and not truth.level_rounds.any(stage => stage.starts_with("Places")) {
+    expect agrees(found, truth)
+  }
+
+  for name, place in staked {
+    expect place == 1 + staked.count((_, other) => other < place)
+    expect staked.all((other, its_place) => (its_place == place) == (truly[other] == truly[name]))
+  }
+
+  for rows in tables_in(found) {
+    expect rows
+      .map(row => {
+        (
+          -row.points,
+          staked.get(row.entrant) else Int.max_value(),
+          row.conceded - row.scored,
+          -row.scored,
+        )
+      })
+      .is_sorted()
+  }
+
+  staked
+}
+
+test "entrants who are level on points may have been ranked in any order" (seed: u32) {
+  truth = Simulation.with_places(seed)
+  [found] = recover(truth.played, Rules {}).tournaments else panic("it's one tournament")
+  staked = check_places(found, truth, truth.played)
+  expect tables_in(found).all(rows => goes_by_points(rows, staked, row => row.points))
+}
