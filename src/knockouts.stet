@@ -13,6 +13,7 @@ import ./report { Gap, MissingTie, Shape, StageKind, TieResult }
 import ./rounds { Round }
 import ./runs
 import ./schedule { Entrant, Schedule }
+import ./standings { Stakes }
 import ./ties { Tie }
 
 pub type Knockout {
@@ -150,12 +151,26 @@ pub fn Knockout.new(schedule: Schedule, take phase: Phase) -> Knockout {
 }
 
 // Those who are still competing, in this knockout or in a later group.
-pub fn Knockout.contenders(self) -> Set<Text> {
+fn Knockout.contenders(self) -> Set<Text> {
   Set.of(
     @tree.entrants_at(bracket.exit)
       .union(@phase.qualified)
       .map(entrant => copy @schedule.names[entrant])
   )
+}
+
+// An entrant's first placement tie says what it played for, and the wider bands come first.
+pub fn Knockout.stakes(self) -> Stakes {
+  var found = Map.of(@contenders().keys(), name => (copy name, 1))
+  for round in @placements {
+    for placement in round {
+      for side in @phase.ties[placement.tie].sides {
+        _ = found.get_or_insert(@schedule.names[side], placement.band.first)
+      }
+    }
+  }
+
+  found
 }
 
 pub fn Knockout.add_to(self, edit plan: Plan) {

@@ -66,7 +66,7 @@ fn is_free(busy_until: Map<Entrant, Int>, game: Game) -> Bool {
 fn origins_in(schedule: Schedule, stage: [Group], win_points: WinPoints) -> Map<Entrant, Origin> {
   var origins = Map<Entrant, Origin>()
   for at, group in stage {
-    rows = standings.table_of(schedule, group, win_points, Set())
+    rows = standings.table_of(schedule, group, win_points, Map())
     for row in rows {
       unplayed = group.legs * (rows.size - 1) - row.played
       origins[schedule.numbers[row.entrant]] = Origin {

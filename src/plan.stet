@@ -44,13 +44,13 @@ pub fn make(schedule: Schedule, win_points: WinPoints) -> Plan {
   Knockout(schedule, all_phases[0]).add_to(edit plan)
   for at, stage in stages {
     knockout = Knockout(schedule, all_phases[at + 1])
-    went_on = knockout.contenders()
+    stakes = knockout.stakes()
     plan.add_stage(if stages.size == 1 { "Group stage" } else { "Group stage {at + 1}" }, :groups)
     for group in stage {
       group_count += 1
       shape = Shape.group(GroupTable {
         legs: group.legs,
-        rows: standings.table_of(schedule, group, win_points, went_on),
+        rows: standings.table_of(schedule, group, win_points, stakes),
         gaps: standings.gaps_of(schedule, group),
       })
 

@@ -20,13 +20,16 @@ fn add_result(edit row: Row, scored: Int, conceded: Int, win_points: WinPoints) 
   }
 }
 
-// The organizers' tie-breaks aren't known, so among entrants who are level on points, those in
-// `went_on` come first. Entrants whom nothing separates share a position.
+// The best place that each entrant went on to play for, where 1 is the title.
+pub type Stakes = Map<Text, Int>
+
+// The organizers' tie-breaks aren't known, so entrants who are level on points are ordered by what
+// they went on to play for. Entrants whom nothing separates share a position.
 pub fn table_of(
   schedule: Schedule,
   group: Group,
   win_points: WinPoints,
-  went_on: Set<Text>,
+  stakes: Stakes,
 ) -> List<Row> {
   var by_member = Map.of(group.members, member => (member, Row { entrant: schedule.names[member] }))
   for id in group.games {
@@ -36,17 +39,18 @@ pub fn table_of(
   }
 
   var rows = by_member.values()
-  rows.sort_by(row => (order_of(row, went_on), row.entrant[..]))
+  rows.sort_by(row => (order_of(row, stakes), row.entrant[..]))
   for at in 0..rows.size {
-    is_level = at > 0 and order_of(rows[at], went_on) == order_of(rows[at - 1], went_on)
+    is_level = at > 0 and order_of(rows[at], stakes) == order_of(rows[at - 1], stakes)
     rows[at].position = if is_level { rows[at - 1].position } else { at + 1 }
   }
 
   rows
 }
 
-fn order_of(row: Row, went_on: Set<Text>) -> (Int, Bool, Int, Int) {
-  (-row.points, not went_on.has(row.entrant), row.conceded - row.scored, -row.scored)
+fn order_of(row: Row, stakes: Stakes) -> (Int, Int, Int, Int) {
+  stake = stakes.get(row.entrant) else Int.max_value()
+  (-row.points, stake, row.conceded - row.scored, -row.scored)
 }
 
 // Returns a gap for each time that two members should have met, and didn't.

@@ -1,17 +1,17 @@
 import ./groups
 import ./helpers { results }
 
-fn order_in(text: Str, win_points: WinPoints, went_on: [Text] = []) -> Text {
+fn order_in(text: Str, win_points: WinPoints, stakes: [(Text, Int)] = []) -> Text {
   schedule = Schedule(results(text))
   group = groups.find(schedule)[0]
-  table_of(schedule, group, win_points, Set.of(went_on))
+  table_of(schedule, group, win_points, Map.of_pairs(stakes))
     .map(row => "{row.position} {row.entrant} {row.points}")
     .join(", ")
 }
 
 test "a row adds up its entrant's results" {
   schedule = Schedule(results("1 A 3-1 B, 2 C 2-2 A, 3 B 1-0 C"))
-  expect table_of(schedule, groups.find(schedule)[0], 3, Set())[0] == Row {
+  expect table_of(schedule, groups.find(schedule)[0], 3, Map())[0] == Row {
     position: 1,
     entrant: "A",
     played: 2,
@@ -33,7 +33,9 @@ test "the points for a win can change the order" {
 test "entrants who are level on points" {
   expect order_in("1 A 1-0 B, 2 B 1-0 C, 3 C 1-0 A", 3) == "1 A 3, 1 B 3, 1 C 3"
   expect order_in("1 A 1-0 B, 2 B 2-1 C, 3 C 3-2 A", 3) == "1 C 3, 2 A 3, 3 B 3"
-  expect order_in("1 A 1-0 B, 2 B 2-1 C, 3 C 3-2 A", 3, ["B"]) == "1 B 3, 2 C 3, 3 A 3"
+  expect order_in("1 A 1-0 B, 2 B 2-1 C, 3 C 3-2 A", 3, [("B", 1)]) == "1 B 3, 2 C 3, 3 A 3"
+  expect order_in("1 A 1-0 B, 2 B 2-1 C, 3 C 3-2 A", 3, [("A", 5), ("B", 3)])
+    == "1 B 3, 2 A 3, 3 C 3"
 }
 
 test "a missing game is a gap, and earns nothing" {
