@@ -12,7 +12,7 @@ import ./play_offs { PlayOff }
 import ./report { Gap, MissingTie, Shape, StageKind, TieResult }
 import ./rounds { Round }
 import ./runs
-import ./schedule { Entrant, Schedule }
+import ./schedule { Entrant, Game, Schedule }
 import ./standings { Stakes }
 import ./ties { Tie }
 
@@ -158,6 +158,26 @@ fn Knockout.contenders(self) -> Set<Text> {
       .map(entrant => copy @schedule.names[entrant])
   )
 }
+
+pub fn Knockout.has_missing_tie(self) -> Bool {
+  @rounds.any(round => round.nodes.any(id => @tree.nodes[id].tie is none))
+}
+
+pub fn Knockout.has_byes(self) -> Bool { @rounds.any(round => not round.byes.is_empty()) }
+
+// The games after the groups that it has no place for.
+pub fn Knockout.leftovers(self) -> List<Game> {
+  placed = @ties_at(@tree.tree_at(bracket.exit))
+    + @play_offs.map(it => it.tie)
+    + @placements.flat_map(round => round.map(it => @phase.ties[it.tie]))
+  used = Set.of(placed.flat_map(tie => tie.game_ids))
+  @phase.games
+    .filter(id => not used.has(id))
+    .map(id => @schedule.games[id])
+    .filter(game => @phase.is_after_groups(game))
+}
+
+pub fn Knockout.is_complete(self) -> Bool { not @has_missing_tie() and @leftovers().is_empty() }
 
 // An entrant's first placement tie says what it played for, and the wider bands come first.
 pub fn Knockout.stakes(self) -> Stakes {

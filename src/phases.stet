@@ -11,6 +11,7 @@ pub type TieId = Size  // A position in Phase.ties
 pub data Origin {
   group: Size,
   position: Int,
+  points: Int,
   won: Int,
   drawn: Int,
   may_have_won: Bool,  // It's top, or a tie-break or a missing game could have put it there.
@@ -21,10 +22,16 @@ pub data Phase {
   games: List<GameId> = [],               // Every game that its date allows here, in a tie or not
   origins: Map<Entrant, Origin> = Map(),  // The entrants of the group stage before it
   qualified: Set<Entrant> = Set(),        // The entrants of the group stages after it
+  groups_end: Int = 0,                    // The last day of the group stage before it
 }
 
 // Whether it ends the tournament, and so has a final.
 pub fn Phase.is_closing(self) -> Bool { @qualified.is_empty() }
+
+// Its time begins with the group stage, so it also has outsiders' games from during the groups.
+pub fn Phase.is_after_groups(self, game: Game) -> Bool {
+  game.day > @groups_end or (@origins.has(game.home) and @origins.has(game.away))
+}
 
 data Span { first_day: Int, last_day: Int }
 
@@ -72,6 +79,7 @@ fn origins_in(schedule: Schedule, stage: [Group], win_points: WinPoints) -> Map<
       origins[schedule.numbers[row.entrant]] = Origin {
         group: at,
         position: row.position,
+        points: row.points,
         won: row.won,
         drawn: row.drawn,
         may_have_won: row.points + unplayed * win_points >= rows[0].points,
@@ -88,6 +96,8 @@ pub fn divide(schedule: Schedule, stages: [List<Group>], win_points: WinPoints) 
   var phases = List.filled(stages.size + 1, Phase {})
   for at, stage in stages {
     phases[at + 1].origins = origins_in(schedule, stage, win_points)
+    last = stage.flat_map(group => group.games).max() else panic("a group has games")
+    phases[at + 1].groups_end = schedule.games[last].day
   }
 
   for at in reverse 0..stages.size {

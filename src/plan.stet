@@ -4,6 +4,7 @@
 import ./groups
 import ./knockouts { Knockout }
 import ./phases
+import ./rankings
 import ./report { GroupTable, Place, PlaceId, Reason, Shape, Stage, StageKind }
 import ./schedule { GameId, Schedule }
 import ./sparse_groups
@@ -43,7 +44,7 @@ pub fn make(schedule: Schedule, win_points: WinPoints) -> Plan {
   all_phases = phases.divide(schedule, stages, win_points)
   Knockout(schedule, all_phases[0]).add_to(edit plan)
   for at, stage in stages {
-    knockout = Knockout(schedule, all_phases[at + 1])
+    knockout = rankings.read_knockout(schedule, all_phases[at + 1])
     stakes = knockout.stakes()
     plan.add_stage(if stages.size == 1 { "Group stage" } else { "Group stage {at + 1}" }, :groups)
     for group in stage {

@@ -53,3 +53,36 @@ test "if no order explains every match, a final is still missing" {
   expect outline_of(level_group + "8 Chile 2-0 Fiji, 8 Cuba 0-1 Peru")
     == "Group stage: ChilePeruCubaFiji; Semi-finals: Chile>Fiji Peru>Cuba; Final: Chile?Peru"
 }
+
+test "so it is if a friendly after the groups is left over in any order" {
+  text = level_group + "8 Peru 2-0 Fiji, 9 Chile 3-1 Cuba,"
+  expect outline_of(text + "7 P 1-0 Q").ends_with("Final: Chile?Peru; left: PvQ")
+  expect outline_of(text + each("4 P 1-0 Q", "9 Chile 3-1 Cuba")).contains("Final: Chile>Cuba;")
+}
+
+// B and C are level, and so are Y and Z. B has the better score difference.
+const two_level = "1 A 1-0 B, 3 A 2-0 C, 5 B 0-0 C, 1 X 1-0 Y, 3 X 2-0 Z, 5 Y 0-0 Z, 12 A 1-0 X,"
+
+test "of two orders, score difference chooses, and then the later match is for the higher place" {
+  expect outline_of(two_level + "8 B 1-0 Y, 9 C 1-0 Z")
+    == "Group stage: ABC XYZ; Final: A>X; Third place: B>Y; 5th place: C>Z"
+  expect outline_of(two_level + "8 B 1-0 Z, 9 C 1-0 Y")
+    == "Group stage: ACB XYZ; Final: A>X; Third place: C>Y; 5th place: B>Z"
+}
+
+test "those who played for the same places are in order of score difference" {
+  expect outline_of(two_level + "8 B 0-1 Y, 8 C 1-0 Z, 10 C 1-0 Y, 10 B 1-0 Z")
+    == "Group stage: ABC XYZ; Final: A>X; Places 3-6: Y>B C>Z; Third place: C>Y; 5th place: B>Z"
+}
+
+const level_at_top = "1 A 2-0 C, 3 B 1-0 C, 5 A 0-0 B, 1 X 1-0 Y, 3 X 1-0 Z, 5 Y 1-0 Z,"
+
+test "a bye may have gone to either of two who are level" {
+  expect outline_of(level_at_top + "8 A 1-0 Y, 10 B 1-0 A, 12 B 1-0 X")
+    == "Group stage: ABC XYZ; Quarter-finals: A>Y bye B; Semi-finals: B>A bye X; Final: B>X"
+}
+
+test "an order doesn't hide a missing tie by leaving out the winner of a group" {
+  expect outline_of(level_at_top + "8 A 1-0 Y, 12 A 1-0 B")
+    == "Group stage: ABC XYZ; Semi-finals: A>Y B?_; Final: A>B"
+}

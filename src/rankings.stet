@@ -1,0 +1,171 @@
+// The organizers may have ranked level entrants in any order. This searches for one in which the
+// matches after the groups can be read with no tie missing and none left over.
+//
+// The search only proposes orders. Each is judged by reading the knockout with its positions.
+import ./drafts { Draft }
+import ./knockouts { Knockout }
+import ./orders { Block, Budget }
+import ./phases { Phase }
+import ./schedule { Entrant, Schedule }
+
+// An order that's proposed seldom fails unless all would, as they do if a friendly is among the
+// matches. So only the likeliest few are read.
+const max_drafts = 3
+const max_readings = 4
+
+fn read_in_order(schedule: Schedule, take phase: Phase, draft: Draft) -> Knockout {
+  from schedule
+
+  for order in draft.orders {
+    for entrant, position in order.positions() {
+      phase.origins[entrant].position = position
+      phase.origins[entrant].may_have_won = position == 1
+    }
+  }
+
+  Knockout(schedule, phase)
+}
+
+// Whether only the pools' positions are left to get right. A bracket that leaves out the top of a
+// group can't have byes, since there they're likelier to be missing ties.
+fn is_promising(schedule: Schedule, phase: Phase, draft: Draft) -> Bool {
+  knockout = read_in_order(schedule, phase, draft)
+  players = Set.of(draft.pools.flat_map(pool => pool.members))
+  not knockout.has_missing_tie()
+    and (draft.is_led or not knockout.has_byes())
+    and knockout.leftovers().all(game => players.has(game.home) and players.has(game.away))
+}
+
+// A pool's member, whose position is to be chosen.
+data Player {
+  entrant: Entrant,
+  group: Size,
+  likeliest: Int,
+  opener: Entrant?,
+  is_first: Bool,   // The first of a pool chooses the pool's positions too.
+  pool_top: Int,    // The highest of its members' likeliest positions
+  pool_depth: Int,  // The most members that it has from one group
+}
+
+// The pools go from the highest to the lowest. Of two that are alike, the later is the higher.
+fn players_in(phase: Phase, draft: Draft) -> List<Player> {
+  likeliest =
+    Map.of_pairs(draft.orders.flat_map(order => order.positions().map((it, at) => (it, at))))
+  pools = draft.pools.sorted_by(pool => {
+    (F64(pool.members.sum(it => likeliest[it])) / F64(pool.members.size), -pool.last_tie)
+  })
+
+  pools.flat_map(pool => {
+    pool_top = pool.members.map(it => likeliest[it]).min() else panic("a pool has members")
+    pool_depth = pool.members
+        .group_by(it => phase.origins[it].group)
+        .map((_, its) => its.size)
+        .max()
+      else panic("a pool has members")
+    pool.members.map(entrant => Player {
+      entrant,
+      group: phase.origins[entrant].group,
+      likeliest: likeliest[entrant],
+      opener: pool.openers.get(entrant),
+      is_first: entrant == pool.members[0],
+      pool_top,
+      pool_depth,
+    })
+  })
+}
+
+// A pool takes one position in each of its groups, or else two, which cross over in its first
+// round.
+data Span { first: Int, size: Int }
+
+data Choice { span: Span, position: Int }
+
+// The spans to try for a pool, best first. It only spreads further than it must if `may_spread`.
+fn spans_for(player: Player, group_size: Int, may_spread: Bool) -> List<Span> {
+  var spans = List<Span>()
+  for size in 1..=2 {
+    if size < player.pool_depth or (size > player.pool_depth and not may_spread) { continue }
+    spans.extend(
+      List
+        .filled_by(group_size, at => Span { first: at + 1, size })
+        .sorted_by(it => it.first < player.pool_top)
+    )
+  }
+
+  spans
+}
+
+// The choices to try for a player, best first.
+fn choices_for(player: Player, spans: [Span], chosen: Map<Entrant, Choice>) -> List<Choice> {
+  opposite = player.opener.map(opponent => chosen[opponent].position)
+  spans.flat_map(span => {
+    List
+      .filled_by(span.size, at => Choice { span, position: span.first + at })
+      .filter(it => span.size == 1 or it.position != opposite)
+      .sorted_by(it => (it.position - player.likeliest).abs())
+  })
+}
+
+// Gives each player a position in turn, and backs up when one has none or the reading isn't
+// complete.
+fn search(schedule: Schedule, phase: Phase, take draft: Draft, may_spread: Bool) -> Knockout? {
+  from schedule
+
+  players = players_in(phase, draft)
+  var chosen = Map<Entrant, Choice>(), untried = List<List<Choice>>()
+  var budget = Budget(phase), readings = 0
+  while budget.steps > 0 and readings < max_readings {
+    at = chosen.size
+    if at == players.size {
+      readings += 1
+      knockout = read_in_order(schedule, phase, draft)
+      if knockout.is_complete() { return knockout }
+    } else {
+      player = players[at]
+      if untried.size == at {
+        spans = if player.is_first {
+          spans_for(player, draft.orders[player.group].points.size, may_spread)
+        } else {
+          [chosen[players[at - 1].entrant].span]
+        }
+
+        untried.push(choices_for(player, spans, chosen).reversed())
+      }
+
+      if untried[at].pop() is some(choice) {
+        block = Block { first: choice.position, members: [player.entrant] }
+        if draft.orders[player.group].try_add(block, edit budget) {
+          chosen[player.entrant] = choice
+        }
+
+        continue
+      }
+
+      untried.truncate(at)
+    }
+
+    previous = try players.get(at - 1)
+    _ = chosen.swap_remove(previous.entrant)
+    _ = draft.orders[previous.group].blocks.pop()
+  }
+
+  none
+}
+
+// Reads the phase in such an order if there is one, and otherwise by score difference.
+pub fn read_knockout(schedule: Schedule, phase: Phase) -> Knockout {
+  usual = Knockout(schedule, phase)
+  if phase.origins.is_empty() or (usual.is_complete() and usual.stakes().all((_, it) => it == 1)) {
+    return usual
+  }
+
+  promising =
+    drafts.all_for(phase).first_items(max_drafts).filter(it => is_promising(schedule, phase, it))
+  for may_spread in [false, true] {
+    for draft in promising {
+      if search(schedule, phase, draft, may_spread) is some(found) { return found }
+    }
+  }
+
+  usual
+}
