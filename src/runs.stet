@@ -15,7 +15,7 @@ type Tracker {
   paths: Map<Entrant, List<TieId>>,  // Each entrant's ties, in order
   has_two_legs: Bool,                // Whether any of the ties surely has two
   is_lone_leg: List<Bool>,
-  ahead: Map<(TieId, Entrant), Prospect>,
+  ahead: Map<(TieId, Entrant), Prospect> = Map(),
   roles: List<Role> = [],
   last_won: Map<Entrant, TieId> = Map(),
   out_at: Map<Entrant, TieId> = Map(),
@@ -33,13 +33,21 @@ fn Tracker.is_beaten_before(self, entrant: Entrant, id: TieId) -> Bool {
   })
 }
 
-// How far an entrant got after this tie: to the next groups, or else into the best bracket. Where
-// stray results leave no bracket to go by, its last tie against an unbeaten opponent decides.
-fn Tracker.reach(self, entrant: Entrant, id: TieId) -> (Bool, Prospect, Int) {
-  if @phase.qualified.has(entrant) { return (true, prospects.nothing, id) }
-  last = @later_ties(entrant, id)
-    .last_where(later => not @is_beaten_before(@phase.ties[later].opponent_of(entrant), later))
-  (false, @ahead.get((id, entrant)) else prospects.nothing, last else id)
+// How far an entrant got after this tie: to the next groups, or else to its last tie against an
+// unbeaten opponent. A final comes after the match for third place, so the later one is the better.
+fn Tracker.reach(self, entrant: Entrant, id: TieId) -> Int {
+  if @phase.qualified.has(entrant) { return @phase.ties.size }
+  @later_ties(entrant, id)
+      .last_where(later => not @is_beaten_before(@phase.ties[later].opponent_of(entrant), later))
+    else id
+}
+
+// Whether the entrant's opponent in this tie may only look unbeaten, having lost a shoot-out.
+fn Tracker.is_doubtful(self, entrant: Entrant, reach: Int) -> Bool {
+  tie = @phase.ties.get(reach) else return false
+  @paths[tie.opponent_of(entrant)].any(
+    earlier => earlier < reach and @phase.ties[earlier].winner() is none
+  )
 }
 
 // The scores don't show a shoot-out or a drawing of lots, but later ties show who went through.
@@ -47,7 +55,11 @@ fn Tracker.who_went_on(self, id: TieId) -> Entrant? {
   sides = @phase.ties[id].sides
   (first, second) = (@reach(sides[0], id), @reach(sides[1], id))
   if first == second { return none }
-  if first > second { sides[0] } else { sides[1] }
+  (further, other) = if first > second { (sides[0], sides[1]) } else { (sides[1], sides[0]) }
+  is_outdone = @is_doubtful(further, max(first, second))
+    and @ahead.get((id, other)) is some(rival)
+    and (@ahead.get((id, further)).map(own => rival > own) else true)
+  if is_outdone { other } else { further }
 }
 
 fn Tracker.plays_after(self, entrant: Entrant, id: TieId) -> Bool {
@@ -133,15 +145,14 @@ pub fn roles_in(phase: Phase) -> List<Role> {
     for side in tie.sides { paths.get_or_insert(side, []).push(id) }
   }
 
-  is_lone_leg = formats.lone_legs(phase.ties)
   var tracker = Tracker {
     phase,
     paths,
-    ahead: prospects.find(phase, is_lone_leg),
-    is_lone_leg,
+    is_lone_leg: formats.lone_legs(phase.ties),
     has_two_legs: phase.ties.any(tie => formats.is_surely_two_legged(tie)),
   }
 
+  tracker.ahead = prospects.find(phase, tracker.is_lone_leg, side => tracker.is_outsider(side))
   for id in 0..phase.ties.size {
     role = tracker.follow(id)
     tracker.roles.push(role)

@@ -53,3 +53,20 @@ test "two shoot-outs in one round, whose losers meet for fifth place" {
       + "Semi-finals: Chile>Cuba Iran>Ghana; Final: Chile>Iran; Places 5-8: Fiji>Peru Laos>Mali; "
       + "Third place: Cuba>Ghana; 5th place: Fiji>Laos; 7th place: Mali>Peru"
 }
+
+test "if both semi-finals are level, a friendly or a lost tie doesn't make the earlier tie the final" {
+  semi_finals = "1 A 1-1 B, 1 C 1-1 D, 6 A 1-0 C, 7 B 1-0 D,"
+  expect outline_of(semi_finals + "4 A 1-0 Q").contains("Final: B>D;")
+  earlier = "-5 A 1-0 E, -5 B 1-0 F, -5 C 1-0 G, -5 D 1-0 H,"
+  expect outline_of(earlier + semi_finals + "4 B 1-0 G").contains("Final: B>D;")
+  expect outline_of("-5 A 1-0 E, -5 C 1-0 G, 1 A 1-1 B, 6 A 1-0 C, 7 B 1-0 D")
+    .contains("Final: B>D;")
+}
+
+test "three shoot-outs don't make a later match for fifth place the final" {
+  text = """
+    1 A 0-0 B, 1 C 0-0 D, 1 E 0-0 F, 1 G 1-0 H, 4 A 1-0 C, 4 E 1-0 G, 4 B 1-0 D, 4 F 1-0 H
+    7 A 1-0 E, 8 B 1-0 F
+    """
+  expect outline_of(text).ends_with("Final: A>E; Places 5-8: B>D F>H; 5th place: B>F")
+}
