@@ -86,3 +86,13 @@ test "an order doesn't hide a missing tie by leaving out the winner of a group" 
   expect outline_of(level_at_top + "8 A 1-0 Y, 12 A 1-0 B")
     == "Group stage: ABC XYZ; Semi-finals: A>Y B?_; Final: A>B"
 }
+
+test "a missing group match may have put an entrant in the final" {
+  text = """
+    1 Chile 2-0 Cuba, 1 Peru 1-0 Fiji, 3 Chile 1-1 Peru, 5 Cuba 1-0 Peru, 5 Fiji 0-1 Chile
+    8 Peru 2-0 Fiji, 9 Chile 3-1 Cuba
+    """
+  expect outline_of(text)
+    == "Group stage: ChilePeruCubaFiji?; Final: Chile>Cuba; Third place: Peru>Fiji"
+  expect positions_in_links(text) == ["Chile 1", "Cuba 3", "Peru 2", "Fiji 4"]
+}
