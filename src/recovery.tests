@@ -194,3 +194,29 @@ test "entrants who are level on points may have been ranked in any order" (seed:
   staked = check_places(found, truth, truth.played)
   expect tables_in(found).all(rows => goes_by_points(rows, staked, row => row.points))
 }
+
+test "a missing group match may have had any result" (seed: u32) {
+  truth = Simulation.with_places(seed)
+
+  // What's left of a smaller group can be taken for a knockout, or be filled by a later match.
+  if truth.design.group_count < 2 or truth.design.group_size < 4 { return }
+  in_groups = truth.played.filter(m => truth.truths[m.line].stage == "Group stage")
+  lost = in_groups[seed % in_groups.size]
+  played = truth.played.filter(m => m != lost)
+  [found] = recover(played, Rules {}).tournaments else panic("it's one tournament")
+  staked = check_places(found, truth, played)
+  expect found.places.sum(it => if it.shape is :group(group) { group.gaps.size } else { 0 }) == 1
+
+  // The known points will do too, since the match may never have been played.
+  for rows in tables_in(found) {
+    expect [(3, 0), (1, 1), (0, 3), (0, 0)].any(
+      ((home, away)) => goes_by_points(
+        rows,
+        staked,
+        row => row.points
+          + Int(row.entrant == lost.home) * home
+          + Int(row.entrant == lost.away) * away,
+      )
+    )
+  }
+}
