@@ -76,7 +76,7 @@ fn Draft.new(phase: Phase, title: Map<Entrant, Int>) -> Draft {
   var draft = Draft { orders: [], pools: pools_beside(phase, title), is_led: true }
   var budget = Budget(phase)
   players = Set.of(draft.pools.flat_map(pool => pool.members))
-  for _, in_table in phase.origins.keys().group_by(it => phase.origins[it].group) {
+  for group, in_table in phase.origins.keys().group_by(it => phase.origins[it].group) {
     members = in_table.sorted_by(
       it => (
         -phase.origins[it].points,
@@ -85,7 +85,12 @@ fn Draft.new(phase: Phase, title: Map<Entrant, Int>) -> Draft {
         not players.has(it),
       )
     )
-    var order = Order { points: Map.of(members, it => (it, phase.origins[it].points)) }
+    var order = Order {
+      points: Map.of(members, it => (it, phase.origins[it].points)),
+      gaps: phase.gaps[group],
+      win_points: phase.win_points,
+    }
+
     if not lead_with(edit order, members.filter(it => title.has(it)), title, edit budget) {
       draft.is_led = false
       for at, member in members {

@@ -17,6 +17,8 @@ pub data Block { first: Int, members: List<Entrant> }
 // A group's order, of which only the blocks are settled so far.
 pub data Order {
   points: Map<Entrant, Int>,  // The members are in their likeliest order, so the points go down.
+  gaps: List<[Entrant; 2]>,
+  win_points: Int,
   blocks: List<Block> = [],
 }
 
@@ -26,21 +28,95 @@ fn Order.has_room_for(self, block: Block) -> Bool {
     and @blocks.all(other => end <= other.first or other.first + other.members.size <= block.first)
 }
 
-// Whether the blocks' members have the points for their positions.
-fn Order.is_by_points(self) -> Bool {
-  ranked = @points.values()
-  @blocks.all(
-    block => block.members.map(member => @points[member])
-      == ranked[block.first - 1..][..block.members.size]
-  )
+// The fewest and the most points that a member can end with.
+data Tally { least: Int, most: Int }
+
+fn descending(tallies: [Tally]) -> List<Tally> {
+  (leasts, mosts) = (tallies.map(it => it.least).sorted(), tallies.map(it => it.most).sorted())
+  List.filled_by(tallies.size, at => Tally { least: leasts[at], most: mosts[at] }).reversed()
 }
 
-// Settles a block, unless that would put someone above an entrant with more points.
+// Whether the blocks' members could have the points for their positions. This is exact once each
+// tally is one number. Until then it can say yes wrongly, but never no.
+fn Order.could_hold(self, tallies: Map<Entrant, Tally>, edit budget: Budget) -> Bool {
+  budget.steps -= tallies.size
+  var by_position = descending(tallies.values())
+  for block in @blocks {
+    for at, own in descending(block.members.map(member => tallies[member])) {
+      edit tally = by_position[block.first - 1 + at]
+      tally = Tally { least: max(tally.least, own.least), most: min(tally.most, own.most) }
+    }
+  }
+
+  var ceiling = Int.max_value()
+  by_position.all(tally => {
+    ceiling = min(ceiling, tally.most)
+    tally.least <= ceiling
+  })
+}
+
+// What each side would earn from a missing game.
+type Outcome = List<(Entrant, Int)>
+
+// Each missing game's outcomes. The games that matter most to the blocks come first, and so do the
+// outcomes that suit them best.
+fn Order.outcomes(self) -> List<List<Outcome>> {
+  (positions, settled) = (@positions(), Set.of(@blocks.flat_map(block => block.members)))
+  @gaps
+    .map(gap => gap.sorted_by(side => positions[side]))
+    .sorted_by(gap => (not gap.any(side => settled.has(side)), positions[gap[0]]))
+    .map(gap => {
+      results: List<(Int, Int)> = if gap.any(side => settled.has(side)) {
+        [(@win_points, 0), (1, 1), (0, @win_points)]
+      } else {
+        [(1, 1), (0, @win_points), (@win_points, 0)]
+      }
+
+      results.map(((higher, lower)) => [(gap[0], higher), (gap[1], lower)])
+    })
+}
+
+// Counts an outcome toward the tallies, or with a `sign` of -1 takes it back.
+fn Order.suppose(self, edit tallies: Map<Entrant, Tally>, outcome: Outcome, sign: Int) {
+  for (side, earned) in outcome {
+    tallies[side].least += sign * earned
+    tallies[side].most -= sign * (@win_points - earned)
+  }
+}
+
+// Whether the blocks go by the known points, or would with some result for each missing game. Those
+// results are only supposed, and never leave this function.
+fn Order.is_possible(self, edit budget: Budget) -> Bool {
+  var tallies = Map.of(@points.keys(), it => (it, Tally { least: @points[it], most: @points[it] }))
+  if @could_hold(tallies, edit budget) { return true }
+  for gap in @gaps {
+    for side in gap { tallies[side].most += @win_points }
+  }
+
+  if not @could_hold(tallies, edit budget) { return false }
+  games = @outcomes()
+  var supposed = List<Size>(), next = 0  // Which outcome each game has so far, and the next to try
+  while supposed.size < games.size and budget.steps > 0 {
+    if games[supposed.size].get(next) is some(outcome) {
+      @suppose(edit tallies, outcome, 1)
+      supposed.push(next)
+      next = 0
+      if @could_hold(tallies, edit budget) { continue }
+    }
+
+    last = supposed.pop() else return false
+    @suppose(edit tallies, games[supposed.size][last], -1)
+    next = last + 1
+  }
+
+  supposed.size == games.size
+}
+
+// Settles a block, unless that has to put someone above an entrant with more points.
 pub fn Order.try_add(edit self, take block: Block, edit budget: Budget) -> Bool {
-  budget.steps -= @points.size
   if not @has_room_for(block) { return false }
   @blocks.push(block)
-  if @is_by_points() { return true }
+  if @is_possible(edit budget) { return true }
   _ = @blocks.pop()
   false
 }

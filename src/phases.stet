@@ -1,5 +1,6 @@
 // Divides a tournament at its group stages. The ties before, between and after them are separate
 // knockouts, which are called phases here.
+import arrays
 import ./groups { Group }
 import ./schedule { Entrant, Game, GameId, Schedule }
 import ./standings { WinPoints }
@@ -22,7 +23,9 @@ pub data Phase {
   games: List<GameId> = [],               // Every game that its date allows here, in a tie or not
   origins: Map<Entrant, Origin> = Map(),  // The entrants of the group stage before it
   qualified: Set<Entrant> = Set(),        // The entrants of the group stages after it
-  groups_end: Int = 0,                    // The last day of the group stage before it
+  gaps: List<List<[Entrant; 2]>> = [],    // The missing games of each group before it
+  win_points: WinPoints,
+  groups_end: Int = 0,  // The last day of the group stage before it
 }
 
 // Whether it ends the tournament, and so has a final.
@@ -93,9 +96,13 @@ fn origins_in(schedule: Schedule, stage: [Group], win_points: WinPoints) -> Map<
 // Returns one more phase than there are group stages. A tie that's played while one of its entrants
 // is busy in a group isn't in any of them.
 pub fn divide(schedule: Schedule, stages: [List<Group>], win_points: WinPoints) -> List<Phase> {
-  var phases = List.filled(stages.size + 1, Phase {})
+  var phases = List.filled(stages.size + 1, Phase { win_points })
   for at, stage in stages {
     phases[at + 1].origins = origins_in(schedule, stage, win_points)
+    phases[at + 1].gaps = stage.map(
+      group => standings.gaps_of(schedule, group)
+        .map(gap => arrays.map(gap.between, name => schedule.numbers[name]))
+    )
     last = stage.flat_map(group => group.games).max() else panic("a group has games")
     phases[at + 1].groups_end = schedule.games[last].day
   }
