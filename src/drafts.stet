@@ -21,6 +21,17 @@ pub data Draft {
   is_led: Bool,  // Whether the top of every group plays for the title
 }
 
+pub fn Draft.players(self) -> Set<Entrant> { Set.of(@pools.flat_map(pool => pool.members)) }
+
+// For each group, the likeliest positions of those who aren't in a pool.
+pub fn Draft.idle_positions(self) -> List<Set<Int>> {
+  players = @players()
+  @orders.map(
+    order => Set.of(order.positions()
+      .filter_map((entrant, position) => if players.has(entrant) { none } else { position }))
+  )
+}
+
 // How many rounds from the end of a bracket each of its entrants begins.
 fn starting_rounds(phase: Phase, tree: Bracket, root: NodeId) -> Map<Entrant, Int> {
   var depths = Map.of_pairs([(root, 0)]), starts = Map<Entrant, Int>()
@@ -75,7 +86,7 @@ fn lead_with(
 fn Draft.new(phase: Phase, title: Map<Entrant, Int>) -> Draft {
   var draft = Draft { orders: [], pools: pools_beside(phase, title), is_led: true }
   var budget = Budget(phase)
-  players = Set.of(draft.pools.flat_map(pool => pool.members))
+  players = draft.players()
   for group, in_table in phase.origins.keys().group_by(it => phase.origins[it].group) {
     members = in_table.sorted_by(
       it => (

@@ -94,14 +94,23 @@ fn Order.is_possible(self, edit budget: Budget) -> Bool {
   }
 
   if not @could_hold(tallies, edit budget) { return false }
-  games = @outcomes()
+  var games = @outcomes()
+
+  // The game that last had no outcome left. It goes next, since it's likely to again.
+  var stuck = 0
   var supposed = List<Size>(), next = 0  // Which outcome each game has so far, and the next to try
   while supposed.size < games.size and budget.steps > 0 {
     if games[supposed.size].get(next) is some(outcome) {
       @suppose(edit tallies, outcome, 1)
       supposed.push(next)
       next = 0
-      if @could_hold(tallies, edit budget) { continue }
+      if @could_hold(tallies, edit budget) {
+        if stuck > supposed.size { games.swap(stuck, supposed.size) }
+        stuck = min(stuck, supposed.size)
+        continue
+      }
+    } else {
+      stuck = max(stuck, supposed.size)
     }
 
     last = supposed.pop() else return false

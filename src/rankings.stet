@@ -4,7 +4,7 @@
 // The search only proposes orders. Each is judged by reading the knockout with its positions.
 import ./drafts { Draft }
 import ./knockouts { Knockout }
-import ./orders { Block, Budget }
+import ./orders { Block, Budget, Order }
 import ./phases { Phase }
 import ./schedule { Entrant, Schedule }
 
@@ -30,7 +30,7 @@ fn read_in_order(schedule: Schedule, take phase: Phase, draft: Draft) -> Knockou
 // group can't have byes, since there they're likelier to be missing ties.
 fn is_promising(schedule: Schedule, phase: Phase, draft: Draft) -> Bool {
   knockout = read_in_order(schedule, phase, draft)
-  players = Set.of(draft.pools.flat_map(pool => pool.members))
+  players = draft.players()
   not knockout.has_missing_tie()
     and (draft.is_led or not knockout.has_byes())
     and knockout.leftovers().all(game => players.has(game.home) and players.has(game.away))
@@ -43,7 +43,6 @@ data Player {
   likeliest: Int,
   opener: Entrant?,
   is_first: Bool,   // The first of a pool chooses the pool's positions too.
-  pool_top: Int,    // The highest of its members' likeliest positions
   pool_depth: Int,  // The most members that it has from one group
 }
 
@@ -56,7 +55,6 @@ fn players_in(phase: Phase, draft: Draft) -> List<Player> {
   })
 
   pools.flat_map(pool => {
-    pool_top = pool.members.map(it => likeliest[it]).min() else panic("a pool has members")
     pool_depth = pool.members
         .group_by(it => phase.origins[it].group)
         .map((_, its) => its.size)
@@ -68,7 +66,6 @@ fn players_in(phase: Phase, draft: Draft) -> List<Player> {
       likeliest: likeliest[entrant],
       opener: pool.openers.get(entrant),
       is_first: entrant == pool.members[0],
-      pool_top,
       pool_depth,
     })
   })
@@ -81,18 +78,15 @@ data Span { first: Int, size: Int }
 data Choice { span: Span, position: Int }
 
 // The spans to try for a pool, best first. It only spreads further than it must if `may_spread`.
-fn spans_for(player: Player, group_size: Int, may_spread: Bool) -> List<Span> {
-  var spans = List<Span>()
-  for size in 1..=2 {
-    if size < player.pool_depth or (size > player.pool_depth and not may_spread) { continue }
-    spans.extend(
-      List
-        .filled_by(group_size, at => Span { first: at + 1, size })
-        .sorted_by(it => it.first < player.pool_top)
-    )
-  }
-
-  spans
+// One that leaves no room above it comes first, unless it begins where someone who's idle belongs.
+fn spans_for(player: Player, order: Order, idle: Set<Int>, may_spread: Bool) -> List<Span> {
+  ends = Set.of(order.blocks.map(block => block.first + block.members.size))
+  firsts = List
+    .filled_by(order.points.size, at => at + 1)
+    .sorted_by(first => (idle.has(first), not ends.has(first)))
+  [1, 2]
+    .filter(size => size == player.pool_depth or (size > player.pool_depth and may_spread))
+    .flat_map(size => firsts.map(first => Span { first, size }))
 }
 
 // The choices to try for a player, best first.
@@ -112,6 +106,7 @@ fn search(schedule: Schedule, phase: Phase, take draft: Draft, may_spread: Bool)
   from schedule
 
   players = players_in(phase, draft)
+  idle = draft.idle_positions()
   var chosen = Map<Entrant, Choice>(), untried = List<List<Choice>>()
   var budget = Budget(phase), readings = 0
   while budget.steps > 0 and readings < max_readings {
@@ -124,7 +119,7 @@ fn search(schedule: Schedule, phase: Phase, take draft: Draft, may_spread: Bool)
       player = players[at]
       if untried.size == at {
         spans = if player.is_first {
-          spans_for(player, draft.orders[player.group].points.size, may_spread)
+          spans_for(player, draft.orders[player.group], idle[player.group], may_spread)
         } else {
           [chosen[players[at - 1].entrant].span]
         }
