@@ -18,6 +18,8 @@ fn score_of(m: Match, name: Text) -> Int {
 fn check_group(place: Place, group: GroupTable) {
   names = group.rows.map(row => row.entrant)
   expect names.size >= 3 and place.matches.all(m => names.has(m.home) and names.has(m.away))
+  expect group.rows.map(row => (-row.points, row.position)).is_sorted()
+  expect group.rows.map(row => row.position).is_sorted()
   for row in group.rows {
     own = place.matches.filter(m => plays(m, row.entrant))
     expect row.played == own.size and row.played == row.won + row.drawn + row.lost

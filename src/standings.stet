@@ -31,6 +31,9 @@ pub fn table_of(
   win_points: WinPoints,
   stakes: Stakes,
 ) -> List<Row> {
+  // Nobody is above an entrant with more points, whatever they went on to play for.
+  claim every at in 1..result.size { result[at - 1].points >= result[at].points }
+
   var by_member = Map.of(group.members, member => (member, Row { entrant: schedule.names[member] }))
   for id in group.games {
     game = schedule.games[id]
