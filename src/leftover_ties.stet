@@ -3,7 +3,7 @@
 import ./bracket { Bracket, NodeId, Slot, exit }
 import ./phases { Phase }
 import ./rounds { Round }
-import ./schedule { Entrant, Game, Schedule }
+import ./schedule { Entrant, Game, GameId, Schedule }
 import ./ties { Tie }
 
 // A tie that has a place. Its round is counted back from the final, as in `rounds.from_last`.
@@ -11,6 +11,7 @@ data Booking { round: Int, first_day: Int, last_day: Int }
 
 type Diary {
   bookings: Map<Entrant, List<Booking>> = Map(),
+  spare: Set<GameId>,      // The games that have no place
   seated: Set<Entrant>,    // Those who are in the bracket, or in a later group
   consoled: Set<Entrant>,  // Those who play for a lower place
 }
@@ -18,6 +19,7 @@ type Diary {
 fn Diary.book(edit self, tie: Tie, round: Int) {
   booking = Booking { round, first_day: tie.first_day(), last_day: tie.last_day() }
   for side in tie.sides { @bookings.get_or_insert(side, []).push(booking) }
+  for id in tie.game_ids { _ = @spare.swap_remove(id) }
 }
 
 // Whether the game comes after its entrants' ties in earlier rounds, and before all their others.
@@ -54,19 +56,14 @@ fn Diary.contradicts(self, winner: Entrant?, went_on: Entrant?) -> Bool {
 }
 
 // If the sum of a tie's games contradicts who played on, those that don't are still its own.
-fn Diary.find(
-  self,
-  schedule: Schedule,
-  phase: Phase,
-  tree: Bracket,
-  id: NodeId,
-  round: Int,
-) -> Tie? {
+fn Diary.find(self, schedule: Schedule, tree: Bracket, id: NodeId, round: Int) -> Tie? {
   went_on = tree.nodes[id].winner
-  fitting = phase.games.filter(
-    at => @seating(tree, id, schedule.games[at]) is not none
-      and @is_in_time(schedule.games[at], round)
-  )
+  fitting = @spare.keys()
+    .filter(
+      at => @is_in_time(schedule.games[at], round)
+        and @seating(tree, id, schedule.games[at]) is not none
+    )
+    .sorted()
   agreeing = fitting.filter(at => not @contradicts(schedule.games[at].winner(), went_on))
   (ties.combine(schedule, fitting) + ties.combine(schedule, agreeing)).first_where(
     tie => not @contradicts(tie.winner(), went_on)
@@ -112,6 +109,7 @@ pub fn fill_gaps(
 ) {
   if rounds.all(round => round.nodes.all(id => tree.nodes[id].tie is not none)) { return }
   var diary = Diary {
+    spare: Set.of(phase.games),
     seated: tree.entrants_at(exit).union(phase.qualified),
     consoled: Set.of(after.flat_map(tie => [tie.sides[0], tie.sides[1]])),
   }
@@ -127,7 +125,7 @@ pub fn fill_gaps(
   for at, round in reverse rounds {
     for id in round.nodes {
       if tree.nodes[id].tie is not none { continue }
-      tie = diary.find(schedule, phase, tree, id, at) else continue
+      tie = diary.find(schedule, tree, id, at) else continue
       diary.book(tie, at)
       diary.fill(edit phase, edit tree, id, tie)
     }

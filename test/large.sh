@@ -51,3 +51,31 @@ expect_count '"type": "tie"' 3000
 generate 'for (i = 0; i < 30000; i++) {
   play(int(i / 2), int(rand() * 200), int(rand() * 200), int(rand() * 4), int(rand() * 4))
 }'
+
+# 500 yearly tournaments of two groups of twelve, all drawn, with a match for every place. In every
+# other year a friendly leaves no order that explains them all, so the search has to give up.
+generate 'for (year = 0; year < 500; year++) {
+  day = 336 * year
+  for (turn = 0; turn < 12; turn++) for (group = 0; group < 2; group++) for (a = 0; a < 12; a++) {
+    b = (turn - a + 12) % 12
+    if (a < b) play(day + turn, 2 * a + group, 2 * b + group, 0, 0)
+  }
+  for (a = 0; a < 12; a++) play(day + 30 - a, 2 * a, 2 * (a * 5 % 12) + 1, 1, 0)
+  if (year % 2) play(day + 40, 22, 11, 1, 0)
+}'
+expect_count '"name": "23rd place"' 500
+
+# 1,024 groups, all drawn, whose winners play for the title and the rest for every other place
+generate 'for (turn = 0; turn < 4; turn++) for (group = 0; group < 1024; group++) for (a = 0; a < 4; a++) {
+  b = (turn - a + 4) % 4
+  if (a < b) play(turn, 1024 * a + group, 1024 * b + group, 0, 0)
+}
+day = 5
+for (size = 1024; size > 1; size /= 2) {
+  day += 5
+  for (first = 0; first < 4096; first += size) for (a = 0; a < size / 2; a++) {
+    play(day + (first == 0), first + a, first + size - 1 - a, 2, 1)
+  }
+}'
+expect_count '"type": "tie"' 20480
+expect_count '"type": "missing"' 0
