@@ -104,6 +104,13 @@ fn check_missing(found: Tournament, place: Place, tie: MissingTie) {
   [first, second] = tie.entrants.map(name => possible_sides(found, place, tie, name))
     else panic("a tie has two sides")
   for (a, b) in first.flat_map(a => second.map(b => (copy a, copy b))) {
+    // Only one of them can have come through a tie between the two.
+    if found.places.any(
+      it => it.next == place.id and it.matches.any(m => plays(m, a) and plays(m, b))
+    ) {
+      continue
+    }
+
     fitting = found.leftovers
       .filter(it => it.reason == :no_structure)
       .map(it => it.played)
