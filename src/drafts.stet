@@ -23,15 +23,6 @@ pub data Draft {
 
 pub fn Draft.players(self) -> Set<Entrant> { Set.of(@pools.flat_map(pool => pool.members)) }
 
-// For each group, the likeliest positions of those who aren't in a pool.
-pub fn Draft.idle_positions(self) -> List<Set<Int>> {
-  players = @players()
-  @orders.map(
-    order => Set.of(order.positions()
-      .filter_map((entrant, position) => if players.has(entrant) { none } else { position }))
-  )
-}
-
 // How many rounds from the end of a bracket each of its entrants begins.
 fn starting_rounds(phase: Phase, tree: Bracket, root: NodeId) -> Map<Entrant, Int> {
   var depths = Map.of_pairs([(root, 0)]), starts = Map<Entrant, Int>()

@@ -78,12 +78,10 @@ data Span { first: Int, size: Int }
 data Choice { span: Span, position: Int }
 
 // The spans to try for a pool, best first. It only spreads further than it must if `may_spread`.
-// One that leaves no room above it comes first, unless it begins where someone who's idle belongs.
-fn spans_for(player: Player, order: Order, idle: Set<Int>, may_spread: Bool) -> List<Span> {
+// Those that skip no position come first, and then the higher.
+fn spans_for(player: Player, order: Order, may_spread: Bool) -> List<Span> {
   ends = Set.of(order.blocks.map(block => block.first + block.members.size))
-  firsts = List
-    .filled_by(order.points.size, at => at + 1)
-    .sorted_by(first => (idle.has(first), not ends.has(first)))
+  firsts = List.filled_by(order.points.size, at => at + 1).sorted_by(first => not ends.has(first))
   [1, 2]
     .filter(size => size == player.pool_depth or (size > player.pool_depth and may_spread))
     .flat_map(size => firsts.map(first => Span { first, size }))
@@ -106,7 +104,6 @@ fn search(schedule: Schedule, phase: Phase, take draft: Draft, may_spread: Bool)
   from schedule
 
   players = players_in(phase, draft)
-  idle = draft.idle_positions()
   var chosen = Map<Entrant, Choice>(), untried = List<List<Choice>>()
   var budget = Budget(phase), readings = 0
   while budget.steps > 0 and readings < max_readings {
@@ -119,7 +116,7 @@ fn search(schedule: Schedule, phase: Phase, take draft: Draft, may_spread: Bool)
       player = players[at]
       if untried.size == at {
         spans = if player.is_first {
-          spans_for(player, draft.orders[player.group], idle[player.group], may_spread)
+          spans_for(player, draft.orders[player.group], may_spread)
         } else {
           [chosen[players[at - 1].entrant].span]
         }

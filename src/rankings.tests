@@ -96,3 +96,13 @@ test "a missing group match may have put an entrant in the final" {
     == "Group stage: ChilePeruCubaFiji?; Final: Chile>Cuba; Third place: Peru>Fiji"
   expect positions_in_links(text) == ["Chile 1", "Cuba 3", "Peru 2", "Fiji 4"]
 }
+
+test "a match is for the highest place that an order allows" {
+  // C's match with D is missing, so it's behind B, who doesn't play on. Y and Z are level.
+  groups = """
+    1 A 1-0 B, 2 A 1-0 C, 3 A 1-0 D, 4 B 0-0 C, 5 B 1-0 D
+    1 X 1-0 Y, 2 X 1-0 Z, 3 X 1-0 W, 4 Y 0-0 Z, 5 Y 1-0 W, 6 Z 1-0 W,
+    """
+  expect outline_of(groups + "8 C 1-0 Y, 9 A 1-0 X")
+    == "Group stage: ABCD? XYZW; Final: A>X; Third place: C>Y"
+}
