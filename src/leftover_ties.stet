@@ -78,10 +78,10 @@ fn Diary.seat(edit self, edit tree: Bracket, id: NodeId, side: Size, entrant: En
     return
   }
 
-  tree.nodes[feeder].winner = entrant
-  if tree.nodes[feeder].slots.find_where(slot => @may_sit(tree, slot, entrant)) is some(earlier) {
-    @seat(edit tree, feeder, earlier, entrant)
-  }
+  // It may not be there, if it came through a friendly that was taken out of the bracket.
+  earlier = tree.nodes[feeder].slots.find_where(slot => @may_sit(tree, slot, entrant))
+  tree.nodes[feeder].winner = if earlier is none { none } else { entrant }
+  if earlier is some(its_side) { @seat(edit tree, feeder, its_side, entrant) }
 }
 
 fn Diary.fill(edit self, edit phase: Phase, edit tree: Bracket, id: NodeId, tie: Tie) {

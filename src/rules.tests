@@ -205,3 +205,7 @@ test "the rules hold for damaged tournaments that play for the lower places" (se
 test "the rules hold where a winner once rested on a match that was left over" {
   check_random(each(67, 190, 1041, 38581))
 }
+
+test "the rules hold where a filled tie's entrant didn't play in the tie before it" {
+  check_random(337816622)
+}
