@@ -56,8 +56,15 @@ fn Diary.contradicts(self, winner: Entrant?, went_on: Entrant?) -> Bool {
 }
 
 // If the sum of a tie's games contradicts who played on, those that don't are still its own.
-fn Diary.find(self, schedule: Schedule, tree: Bracket, id: NodeId, round: Int) -> Tie? {
-  went_on = tree.nodes[id].winner
+fn Diary.find(
+  self,
+  schedule: Schedule,
+  phase: Phase,
+  tree: Bracket,
+  id: NodeId,
+  round: Int,
+) -> Tie? {
+  went_on = tree.who_went_on(phase, id)
   fitting = @spare.keys()
     .filter(
       at => @is_in_time(schedule.games[at], round)
@@ -125,7 +132,7 @@ pub fn fill_gaps(
   for at, round in reverse rounds {
     for id in round.nodes {
       if tree.nodes[id].tie is not none { continue }
-      tie = diary.find(schedule, tree, id, at) else continue
+      tie = diary.find(schedule, phase, tree, id, at) else continue
       diary.book(tie, at)
       diary.fill(edit phase, edit tree, id, tie)
     }

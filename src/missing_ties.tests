@@ -71,3 +71,8 @@ test "a draw fits a tie, though its replay contradicts who played on" {
   expect outline_of(quarter_finals + "5 A 1-0 C, 5 E 2-2 G, 7 E 0-1 G, 9 A 1-0 E")
     == "{first_round}; Semi-finals: A>C E~G; Final: A>E; left: EvG"
 }
+
+test "a finalist's friendly that's left over doesn't show that it won the final" {
+  expect outline_of("2 A 2-0 B, 2 C 2-2 D, 3 E 2-0 F, 3 A 1-2 Q, 6 D 1-0 A")
+    == "Semi-finals: A>B D~C; Final: D>A; left: AvQ EvF"
+}
