@@ -83,7 +83,7 @@ fn possible_sides(found: Tournament, place: Place, tie: MissingTie, known: Text?
   var names = List<Text>()
   for feeder in found.places.filter(other => other.next == place.id) {
     :tie(level) = feeder.shape else continue
-    if level.entrants.any(name => tie.entrants.has(name)) { continue }
+    if level.winner is not none or level.entrants.any(name => tie.entrants.has(name)) { continue }
     names.extend(level.entrants.filter(name => not plays_after(found, place, name, true)))
   }
 
