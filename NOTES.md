@@ -1,17 +1,12 @@
 # Notes
 
 ## Open questions
-- **What do the stored results look like?** The spec gives no format. The command reads CSV, with
-  one match on each row.
-- **Where does one tournament end?** Dates, entrants and scores don't say. A long break ends one,
-  and an optional column keeps apart those that overlap.
-- **Is it a bye, or a lost first-round match?** In a cup with no groups, both leave the same
-  results behind. It's read as a bye, unless a match for third place shows that it was played.
-- **Is it a qualifier, or a friendly?** A win over an outsider before the first round or the groups
-  is read as a preliminary or qualifying tie.
-- **Is a group of two a group?** It looks like a tie, and is shown as one.
-- **Who won a level tie?** Shoot-outs, lots and away-goal rules aren't in the results. The winner is
-  whoever played on, and a level final has no winner.
+- **Should a friendly after the groups stop another order from being used?** An order has to leave
+  no match after the groups over, so one friendly there brings back the reading by score difference,
+  which can show a false missing final. A duplicate row, or a match with an outsider during the
+  groups, doesn't count.
+- **May an order keep the winner of a group out of the title's bracket?** That would explain away
+  some ties that really are missing, as byes or as placement matches. So it isn't used for that.
 
 ## Rules that must always hold
 1. Every match appears exactly once, in a stage or among the leftovers, with its score unchanged.
@@ -20,9 +15,15 @@
 4. In a group, everyone meets everyone else equally often, counting the gaps.
 5. A tie holds matches between the same two entrants, and nobody wins it against its full scores.
 6. The order of the rows doesn't change the structure that's found.
+7. A tie is never shown as missing while its match is among the leftovers, unless that match's score
+   or date contradicts who played on.
+8. A table is in order of the points from real matches, and no missing match is ever given a result.
 
 ## Other rules
 Input
+- The results are CSV, with one match on each row.
+- A long break ends a tournament, and the optional `tournament` label keeps apart those that
+  overlap.
 - Names that differ only in case, in outer spaces or in how an accent is encoded are one entrant,
   shown as first spelled. A country that changed its name is two.
 - `home_team` and `away_team` also name those columns. Semicolons, tabs or bars may separate cells.
@@ -31,19 +32,26 @@ Input
 - A break ends a tournament even if the `tournament` label stays the same.
 
 Groups
+- A group of two is shown as a tie.
 - A group has at least three members, who meet up to four times each. More meetings make another
   group stage. Groups are numbered in the order that they began.
 - On its own, a group may have two flaws (gaps, or other matches in its midst), or more if it's
   large: a quarter of the matches in up to two legs. Beside groups of its size, having half of its
   matches is enough.
-- If results could be either a knockout or a group with gaps, they're a knockout.
-- A table is ordered by points, then by who went on, then by score difference and scores. Entrants
-  whom none of those separate share a position. The organizers' own order may have differed.
+- A table is ordered by points. Of those who are level, the ones who went on toward the title come
+  first, then those who played for a place, the higher first, and then the rest. Score difference
+  and scores settle what remains, and entrants whom nothing separates share a position.
+- The place that an entrant played for is that of its first placement tie, so everyone in "Places
+  5-8" is alike. Links give the table's positions, which may not be the organizers' own.
 - A tie straight after several groups, between two who were level on points in one of them (at two
   or three for a win), is a group play-off if only one of them plays again.
 - If a group's match is missing and the same two meet straight after the group, that match fills it.
 
 Ties and rounds
+- The winner of a level tie is whoever played on, and a level final has no winner.
+- In a cup with no groups, a lost first-round match is read as a bye, unless a match for third place
+  shows that it was played.
+- A win over an outsider before the first round or the groups is a preliminary or qualifying tie.
 - Matches in a row between the same two are one tie. Two are added up, with no away-goals rule, and
   more are decided by wins.
 - A draw and then a second match are two legs or a replay, as the rest of the round suggests.
@@ -51,6 +59,8 @@ Ties and rounds
   a missing replay looks like a shoot-out.
 - If the loser plays on in place of the winner, the tie has a missing leg or play-off where legs are
   in use. Otherwise that result is left over.
+- If only some of a tie's matches contradict who played on, the others fill its place, and those are
+  left over.
 - Nobody begins a tie until the day after their last group or tie. One that does is left over.
   Groups that share a day for an entrant have no link for that entrant.
 - An entrant who starts late has a bye in the round just before its first.
@@ -59,5 +69,3 @@ Ties and rounds
   entrants' ties. Otherwise all of them are left over.
 - A placement match is between entrants who went out in the same round, or finished in the same or
   next position in the groups. Placement stages are listed after the final, and have no gaps.
-- If both semi-finals were level, the later of the two ties after them is the final. On the same
-  day, the alphabet decides.

@@ -74,9 +74,45 @@ their own tournament's lists, from 0. What's unknown is `null`.
 
 A link joins places that its entrant really played in, so it passes over a bye or a missing tie.
 
+## Where the results allow two readings
+
+**The order of a group.** The organizers may have ranked entrants who are level on points in any
+order, and a missing group match may have had any result. If an order that these allow lets the
+matches after the groups be read with no tie missing and none left over, they're read that way.
+Otherwise they're read by points, score difference and scores. Tables and links always go by the
+known points, so an entrant with a match missing may reach the final as 3rd in its group. If several
+orders would do:
+- The title goes to the largest bracket that the top of every group could be in, and of two as
+  large, to the one with more possible group winners, and then to the one that ends later.
+- A placement match is for one place ("Third place") rather than a round ("Places 3-6"), and for as
+  high a place as it can be.
+- If two placement matches could change places, the one whose entrants are higher by points and
+  score difference is for the higher place. If the groups disagree, the later one is.
+
+The search for an order has a limit on its work, since there can be far too many to try. It can give
+up where a large group has lost many matches and plays for every place. In simulated groups of 10 to
+14 with 8 matches lost, it did so about 4 times in 1,000. The reading is then by score difference.
+
+**Level ties.** Whoever played on won, and whom each side met later shows which of them played on
+for the title or for the higher places. If every tie of a round was level, nothing may show that:
+- In the title's bracket, the side that leads to the later final went on. So after two level
+  semi-finals, the later tie is the final. On the same day, the alphabet decides.
+- In a placement round, no winners are named, and the next ties are listed in the same round. After
+  such a round of four ties or more, later ones may be misnamed or left over.
+
+**Others.**
+- A bye or a lost first-round match, in a cup with no groups: a bye, unless a match for third place
+  shows that it was played.
+- A qualifier or a friendly, won against an outsider before the first round or the groups: a
+  qualifier.
+- A group of two or a tie: a tie.
+- A knockout or a group with gaps: a knockout.
+
+NOTES.md has the finer rules.
+
 ## How far to trust it
 
-The structure is inferred, and some results allow two readings. NOTES.md says which one is chosen.
+The structure is inferred, so it can be wrong.
 Swiss systems, double elimination and groups that carry results over aren't recognized, and come out
 as partial structures with leftovers. Friendlies between a tournament's own entrants can be taken
 for part of it, so give them their own `tournament` label if you can.
@@ -86,6 +122,8 @@ for part of it, so give them their own `tournament` label if you can.
   its date, entrants and score unchanged. No other match is.
 - Every link names an entrant who played in both places, and whose matches in the first are all on
   earlier days than its matches in the second.
+- The function that makes a table never puts an entrant above one with more points. Counting the
+  points is only tested.
 - The rule that judges a tie never goes against the winner by the scores unless it reports a match
   as missing. It gives a level or incomplete tie only to the side that played on. Adding up the
   scores, and finding who played on, are only tested.
@@ -93,8 +131,9 @@ for part of it, so give them their own `tournament` label if you can.
 **Only tested:**
 - Reading the CSV, and writing the report as text or JSON.
 - That the structure is the true one and no link is left out. The tests use simulated tournaments,
-  the same with a match lost or a friendly added, and the first four World Cups.
+  the same with a match lost or a friendly added, and the first four World Cups. Some of the
+  simulated ones play for every place, with level entrants ranked at random and many shoot-outs.
 - That each place is in one stage, that tables count only real matches, that a group's matches and
-  gaps make everyone meet equally often, that a missing tie has no matches, and that the order of
-  the rows doesn't matter. These also run on random and damaged results.
+  gaps make everyone meet equally often, that a missing tie has no matches and no leftover that fits
+  it, and that the order of the rows doesn't matter. These also run on random and damaged results.
 - That it finishes without a crash. Indexes and sums are checked at run time.

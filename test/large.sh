@@ -66,9 +66,11 @@ generate 'for (year = 0; year < 500; year++) {
 expect_count '"name": "23rd place"' 500
 
 # 1,024 groups, all drawn, whose winners play for the title and the rest for every other place
-generate 'for (turn = 0; turn < 4; turn++) for (group = 0; group < 1024; group++) for (a = 0; a < 4; a++) {
-  b = (turn - a + 4) % 4
-  if (a < b) play(turn, 1024 * a + group, 1024 * b + group, 0, 0)
+generate 'for (turn = 0; turn < 4; turn++) for (group = 0; group < 1024; group++) {
+  for (a = 0; a < 4; a++) {
+    b = (turn - a + 4) % 4
+    if (a < b) play(turn, 1024 * a + group, 1024 * b + group, 0, 0)
+  }
 }
 day = 5
 for (size = 1024; size > 1; size /= 2) {
