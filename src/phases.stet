@@ -1,6 +1,5 @@
 // Divides a tournament at its group stages. The ties before, between and after them are separate
 // knockouts, which are called phases here.
-import arrays
 import ./groups { Group }
 import ./schedule { Entrant, Game, GameId, Schedule }
 import ./standings { WinPoints }
@@ -99,10 +98,8 @@ pub fn divide(schedule: Schedule, stages: [List<Group>], win_points: WinPoints) 
   var phases = List.filled(stages.size + 1, Phase { win_points })
   for at, stage in stages {
     phases[at + 1].origins = origins_in(schedule, stage, win_points)
-    phases[at + 1].gaps = stage.map(
-      group => standings.gaps_of(schedule, group)
-        .map(gap => arrays.map(gap.between, name => schedule.numbers[name]))
-    )
+    phases[at + 1].gaps = stage.map(group => standings.gaps_of(schedule, group)
+      .map(gap => [schedule.numbers[gap.between[0]], schedule.numbers[gap.between[1]]]))
     last = stage.flat_map(group => group.games).max() else panic("a group has games")
     phases[at + 1].groups_end = schedule.games[last].day
   }
