@@ -89,6 +89,9 @@ orders would do:
 - If two placement matches could change places, the one whose entrants are higher by points and
   score difference is for the higher place. If the groups disagree, the later one is.
 
+An order that keeps the winner of a group out of the title's bracket isn't used to explain away a
+missing tie.
+
 The search for an order has a limit on its work, since there can be far too many to try. It can give
 up where a large group has lost many matches and plays for every place. In simulated groups of 10 to
 14 with 8 matches lost, it did so about 4 times in 1,000. The reading is then by score difference.
