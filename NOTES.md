@@ -38,6 +38,8 @@ Groups
 - On its own, a group may have two flaws (gaps, or other matches in its midst), or more if it's
   large: a quarter of the matches in up to two legs. Beside groups of its size, having half of its
   matches is enough.
+- In a group of more than ten, one of the two in its first match also has to have few flaws of its
+  own: at most two, plus three eighths of its matches in up to two legs.
 - A table is ordered by points. Of those who are level, the ones who went on toward the title come
   first, then those who played for a place, the higher first, and then the rest. Score difference
   and scores settle what remains, and entrants whom nothing separates share a position.

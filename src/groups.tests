@@ -1,3 +1,4 @@
+import random
 import ./helpers { results }
 
 // Describes each group as its members, its legs and its number of games, as in "ABC x1 3".
@@ -67,4 +68,18 @@ test "a knockout isn't a group" {
 
 test "second legs don't say who won a semi-final" {
   expect groups_in("1 A 5-0 B, 1 C 5-0 D, 4 B 1-0 A, 4 D 0-1 C, 7 B 1-0 D, 8 A 1-0 C") == ""
+}
+
+test "a large group is found in any order, with gaps and friendlies from its start" (seed: u32) {
+  var rng = random.new(seed), pairs = List<(Int, Int)>()
+  (size, legs) = (small_group + 1 + rng.below(14), 1 + rng.below(max_legs))
+  for a in 0..size {
+    for b in 0..a { pairs.grow_by(legs, (a, b)) }
+  }
+
+  rng.shuffle(edit pairs)
+  pairs.truncate(pairs.size - 3)
+  friendlies = "0 {pairs[0].0} 1-0 P, 0 {pairs[0].1} 1-0 Q"
+  rows = List.filled_by(pairs.size, day => "{day} {pairs[day].0} 1-0 {pairs[day].1}")
+  expect groups_in((rows + [friendlies]).join(",")).ends_with(" x{legs} {pairs.size}")
 }

@@ -1,6 +1,10 @@
 #!/bin/sh
-# Runs the built program on large inputs, and checks that each match comes out exactly once.
+# Runs the built program on large inputs, and checks that each match comes out exactly once, and
+# in good time.
 set -eu
+
+# The most seconds of processor time that one input may take. None needs more than about three.
+cpu_seconds=20
 
 # Writes CSV from an awk program that calls play(day, home, away, home_score, away_score).
 generate() {
@@ -9,7 +13,8 @@ generate() {
         1 + day % 28, home, away, home_score, away_score
     }
     BEGIN { srand(1); print "date,home,away,home_score,away_score"; '"$1"' }' > in.csv
-  "$PROGRAM" --json in.csv > out.json
+  (ulimit -t "$cpu_seconds"; exec "$PROGRAM" --json in.csv > out.json) ||
+    { echo "it failed, or took over $cpu_seconds seconds, on: $1"; exit 1; }
   seq 2 "$(wc -l < in.csv)" > expected
   sed -n 's/^ *"line": \([0-9]*\),$/\1/p' out.json | sort -n | cmp - expected
 }
@@ -51,6 +56,21 @@ expect_count '"type": "tie"' 3000
 generate 'for (i = 0; i < 30000; i++) {
   play(int(i / 2), int(rand() * 200), int(rand() * 200), int(rand() * 4), int(rand() * 4))
 }'
+
+# So many friendlies that nearly everyone meets, as they would in one huge group
+for entrants in 100 200; do
+  generate 'n = '"$entrants"'; for (i = 0; i < 45000; i++) {
+    play(int(i / 3), int(rand() * n), int(rand() * n), int(rand() * 4), int(rand() * 4))
+  }'
+done
+
+# A true group of 200, with a tenth of its matches lost
+generate 'for (day = 0; day < 200; day++) for (a = 0; a < 200; a++) {
+  b = (day - a + 200) % 200
+  if (a < b && (day == 0 || rand() >= 0.1)) play(day, a, b, int(rand() * 4), int(rand() * 4))
+}'
+expect_count '"type": "group"' 1
+expect_count '"reason"' 0
 
 # 500 yearly tournaments of two groups of twelve, all drawn, with a match for every place. In every
 # other year a friendly leaves no order that explains them all, so the search has to give up.
