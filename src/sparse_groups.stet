@@ -10,15 +10,16 @@ fn usual_size(stage: [Group]) -> Size {
   stage.map(group => group.members.size).sorted()[stage.size / 2]
 }
 
-fn clusters_beside(schedule: Schedule, stage: [Group], loose: [GameId]) -> List<Cluster> {
+fn clusters_beside(schedule: Schedule, stage: [Group], loose: Set<GameId>) -> List<Cluster> {
   days = stage.flat_map(group => group.games.map(id => schedule.games[id].day)).sorted()
-  (first_day, last_day) = (days[0] - stagger_days, days[days.size - 1] + stagger_days)
+  first = schedule.games.partition_point(game => game.day < days[0] - stagger_days)
+  end = schedule.games.partition_point(game => game.day <= days[days.size - 1] + stagger_days)
   usual = usual_size(stage)
   settled =
     Set.of(stage.filter(group => group.members.size >= usual).flat_map(group => group.members))
-  games = loose.filter(id => {
+  games = List.filled_by(end - first, at => GameId(first + at)).filter(id => {
     game = schedule.games[id]
-    first_day <= game.day <= last_day and not settled.has(game.home) and not settled.has(game.away)
+    loose.has(id) and not settled.has(game.home) and not settled.has(game.away)
   })
 
   var linked = graph.UnionFind.new(), clusters = Map<Size, Cluster>()
@@ -71,9 +72,10 @@ fn belongs(schedule: Schedule, group: Group, stage: [Group]) -> Bool {
 
 // Adds the sparse groups to each stage, and gives a short group the member that it lacks.
 pub fn complete(schedule: Schedule, take stages: List<List<Group>>) -> List<List<Group>> {
+  var loose = Set.of(groups.games_outside(schedule, stages))
   for at in 0..stages.size {
     known = copy stages[at]
-    for cluster in clusters_beside(schedule, known, groups.games_outside(schedule, stages)) {
+    for cluster in clusters_beside(schedule, known, loose) {
       if cluster.groups.size > 1 { continue }
       short = cluster.groups.first()
       group = as_group(schedule, cluster, known[short else 0].legs)
@@ -86,6 +88,8 @@ pub fn complete(schedule: Schedule, take stages: List<List<Group>>) -> List<List
       }
     }
 
+    loose.extend(known.flat_map(group => group.games))
+    for id in stages[at].flat_map(group => group.games) { _ = loose.swap_remove(id) }
     stages[at].sort_by(group => group.games[0])
   }
 

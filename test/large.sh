@@ -64,6 +64,11 @@ for entrants in 100 200; do
   }'
 done
 
+# Friendlies among five, which make thousands of group stages
+generate 'for (i = 0; i < 150000; i++) {
+  play(int(i / 3), int(rand() * 5), int(rand() * 5), int(rand() * 4), int(rand() * 4))
+}'
+
 # A true group of 200, with a tenth of its matches lost
 generate 'for (day = 0; day < 200; day++) for (a = 0; a < 200; a++) {
   b = (day - a + 200) % 200
