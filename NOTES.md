@@ -50,7 +50,8 @@ Groups
 - If a group's match is missing and the same two meet straight after the group, that match fills it.
 
 Ties and rounds
-- The winner of a level tie is whoever played on, and a level final has no winner.
+- The winner of a level tie is whoever played on, and a level final has no winner. Only a match in a
+  later place shows who played on. A leftover or a missing tie doesn't.
 - In a cup with no groups, a lost first-round match is read as a bye, unless a match for third place
   shows that it was played.
 - A win over an outsider before the first round or the groups is a preliminary or qualifying tie.

@@ -165,11 +165,15 @@ pub fn Knockout.has_missing_tie(self) -> Bool {
 
 pub fn Knockout.has_byes(self) -> Bool { @rounds.any(round => not round.byes.is_empty()) }
 
+// The ties that have a place after the play-offs, for the title or for the lower places.
+fn Knockout.main_ties(self) -> List<Tie> {
+  @ties_at(@tree.tree_at(bracket.exit))
+    + @placements.flat_map(round => round.map(it => @phase.ties[it.tie]))
+}
+
 // The games after the groups that it has no place for.
 pub fn Knockout.leftovers(self) -> List<Game> {
-  placed = @ties_at(@tree.tree_at(bracket.exit))
-    + @play_offs.map(it => it.tie)
-    + @placements.flat_map(round => round.map(it => @phase.ties[it.tie]))
+  placed = @main_ties() + @play_offs.map(it => it.tie)
   used = Set.of(placed.flat_map(tie => tie.game_ids))
   @phase.games
     .filter(id => not used.has(id))
@@ -193,16 +197,20 @@ pub fn Knockout.stakes(self) -> Stakes {
   found
 }
 
+// Each play-off, with the side that's seen to go on from it. Being in a missing tie isn't enough.
+fn Knockout.settled_play_offs(self) -> List<(Tie, Entrant?)> {
+  if @play_offs.is_empty() { return [] }
+  contenders = @contenders()
+  seen = Set.of(@main_ties().flat_map(tie => [tie.sides[0], tie.sides[1]])).union(@phase.qualified)
+  @play_offs.map(it => {
+    is_shown = contenders.has(@schedule.names[it.went_on]) and seen.has(it.went_on)
+    (it.tie, if is_shown { some(it.went_on) } else { none })
+  })
+}
+
 pub fn Knockout.add_to(self, edit plan: Plan) {
   if not @is_credible() { return }
-  contenders = @contenders()
-  settled = @play_offs.map(
-    it => (
-      it.tie,
-      if contenders.has(@schedule.names[it.went_on]) { some(it.went_on) } else { none },
-    )
-  )
-  @add_side_stage(edit plan, "Group play-off", :play_off, settled)
+  @add_side_stage(edit plan, "Group play-off", :play_off, @settled_play_offs())
   @add_rounds(edit plan)
   for round in @placements {
     played = round.map(it => (@phase.ties[it.tie], it.went_on))

@@ -14,3 +14,10 @@ test "a tie that's played alongside others is part of their round" {
   expect outline_of(groups + "9 B 0-1 C, 9 X 1-0 A, 12 X 1-0 C")
     == "Group stage: ABC XYZ; Semi-finals: X>A C>B; Final: X>C"
 }
+
+test "a place in a missing tie doesn't show who won a level play-off, but a later match does" {
+  text = groups + "7 B 0-0 C, 8 C 1-0 Q, 9 A 1-0 P, 10 A 1-0 Y, 14 A 1-0 X,"
+  expect outline_of(text)
+    .ends_with("Group play-off: B=C; Semi-finals: A>Y X?C; Final: A>X; left: CvQ AvP")
+  expect outline_of(text + "14 C 1-0 Y").contains("Group play-off: C~B; Semi-finals: A>Y X?C;")
+}

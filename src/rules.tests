@@ -209,3 +209,7 @@ test "the rules hold where a winner once rested on a match that was left over" {
 test "the rules hold where a filled tie's entrant didn't play in the tie before it" {
   check_random(337816622)
 }
+
+test "the rules hold where a play-off's winner was seen later only in a missing tie" {
+  check_random(each(1526535, 2012262, 2040912))
+}
