@@ -81,5 +81,12 @@ pub fn outline(found: Tournament) -> Text {
 
 pub fn outline_of(text: Str) -> Text { outline(tournament_in(text)) }
 
+// The best place that can be won from a stage of this name.
+pub fn best_place_in(stage: Str) -> Int {
+  if stage == "Third place" { return 3 }
+  if not stage.starts_with("Places") and not stage.ends_with("place") { return 1 }
+  stage.split_in(ascii_set_where(c => not c.is_digit())).filter_map(part => part.to_int())[0]
+}
+
 // A, B and C finish in that order, and so do X, Y and Z. The last game is on day 6.
 pub const two_groups = "1 A 1-0 B, 2 X 1-0 Y, 3 A 1-0 C, 4 X 1-0 Z, 5 B 1-0 C, 6 Y 1-0 Z,"

@@ -1,3 +1,4 @@
+import ./helpers { best_place_in }
 import ./matches { Match }
 import ./simulated { Design, Simulation }
 
@@ -110,13 +111,6 @@ test "they show who went on for each lower place too, unless a whole round is le
   if truth.level_rounds.any(stage => stage.starts_with("Places")) { return }
   [found] = recover(truth.played, Rules {}).tournaments else panic("it's one tournament")
   expect agrees(found, truth)
-}
-
-// The best place that can be won from a stage of this name.
-fn best_place_in(stage: Str) -> Int {
-  if stage == "Third place" { return 3 }
-  if not stage.starts_with("Places") and not stage.ends_with("place") { return 1 }
-  stage.split_in(ascii_set_where(c => not c.is_digit())).filter_map(part => part.to_int())[0]
 }
 
 // The best place that each entrant played for. Those who didn't play after the groups have none.

@@ -3,10 +3,10 @@
 import json
 import random
 import ./display
-import ./helpers { on_day }
+import ./helpers { best_place_in, on_day }
 import ./matches { Match }
 import ./recovery
-import ./report { GroupTable, MissingTie, Place, TieResult, Tournament }
+import ./report { GroupTable, Leftover, MissingTie, Place, TieResult, Tournament }
 import ./simulated { Simulation }
 
 fn plays(m: Match, name: Text) -> Bool { m.home == name or m.away == name }
@@ -67,6 +67,12 @@ fn misses_next_groups(found: Tournament, place: Place, left: Match) -> Bool {
     and not played.any(m => plays(m, left.home) or plays(m, left.away))
 }
 
+// A match from before the last groups began can't be in a round after them.
+fn precedes_last_groups(found: Tournament, place: Place, left: Match) -> Bool {
+  last = found.stages[..place.stage].last_where(stage => stage.kind == :groups) else return false
+  last.places.all(id => found.places[id].matches.all(m => left.date < m.date))
+}
+
 // Whether it plays in a later stage, either for a lower place or else for the title.
 fn plays_after(found: Tournament, place: Place, name: Text, for_a_place: Bool) -> Bool {
   found.places.any(
@@ -76,18 +82,56 @@ fn plays_after(found: Tournament, place: Place, name: Text, for_a_place: Bool) -
   )
 }
 
-// Who may have been on one side of a missing tie. An unknown one came through a level tie before
-// it.
-fn possible_sides(found: Tournament, place: Place, tie: MissingTie, known: Text?) -> List<Text> {
-  if known is some(name) { return [name] }
-  var names = List<Text>()
-  for feeder in found.places.filter(other => other.next == place.id) {
-    :tie(level) = feeder.shape else continue
-    if level.winner is not none or level.entrants.any(name => tie.entrants.has(name)) { continue }
-    names.extend(level.entrants.filter(name => not plays_after(found, place, name, true)))
+// Everyone who's named in a place, whether or not it has matches.
+fn named_in(place: Place) -> List<Text> {
+  match place.shape {
+    :group(group) => group.rows.map(row => row.entrant)
+    :tie(tie) => tie.entrants.map(name => name)
+    :missing(tie) => tie.entrants.filter_map(name => name)
   }
+}
 
-  names
+// Whether it goes on to play for a lower place than anyone who reached this round could.
+fn is_out_before(found: Tournament, place: Place, name: Text) -> Bool {
+  later = found.stages[place.stage..]
+  field = 1 + later.filter(it => it.kind == :knockout).sum(it => it.places.size)
+  first = later.first_where(
+    it => it.kind == :placement and it.places.any(id => named_in(found.places[id]).has(name))
+  ) else return false
+  best_place_in(first.name) > field
+}
+
+// Those who have a leftover, and haven't been in a bracket or a later group since the last groups.
+fn outsiders(found: Tournament, place: Place) -> List<Text> {
+  start = found.stages[..place.stage].find_last_where(it => it.kind is :groups | :play_off) else -1
+  inside = found.places
+    .filter(it => it.stage > start and found.stages[it.stage].kind != :placement)
+    .flat_map(it => named_in(it))
+  found.leftovers
+    .flat_map(it => [copy it.played.home, copy it.played.away])
+    .filter(name => not inside.has(name))
+}
+
+// Who may have come through a place in a bracket.
+fn survivors(found: Tournament, place: Place) -> List<Text> {
+  match place.shape {
+    :group(_) => panic("a group isn't in a bracket")
+    :tie(tie) => if tie.winner is some(winner) { [winner] } else { named_in(place) }
+    :missing(tie) => possible_sides(found, place, tie).flat_map(side => side)
+  }
+}
+
+// Who may have been on each side of a missing tie. An unknown entrant came through a place that the
+// other side didn't, or else began here.
+fn possible_sides(found: Tournament, place: Place, tie: MissingTie) -> List<List<Text>> {
+  var feeders = found.places.filter(
+    it => it.next == place.id and not named_in(it).any(name => tie.entrants.has(name))
+  )
+  tie.entrants.map(known => {
+    if known is some(name) { return [name] }
+    names = feeders.pop().map(feeder => survivors(found, feeder)) else outsiders(found, place)
+    names.filter(name => not is_out_before(found, place, name))
+  })
 }
 
 // Whether its loser played on for the title, or its winner only for a lower place.
@@ -98,27 +142,27 @@ fn contradicts_later_play(found: Tournament, place: Place, m: Match) -> Bool {
     or (plays_after(found, place, winner, true) and not plays_after(found, place, winner, false))
 }
 
-// A leftover match may only fit a missing tie if its score or its date rules it out.
+// The leftovers that fit a missing tie, and that neither their scores nor their dates rule out.
+fn hidden_matches(found: Tournament, place: Place, tie: MissingTie) -> List<Match> {
+  [first, second] = possible_sides(found, place, tie) else panic("a tie has two sides")
+  found.leftovers.filter(it => it.reason == :no_structure).map(it => it.played).filter(m => {
+    ((first.has(m.home) and second.has(m.away)) or (first.has(m.away) and second.has(m.home)))
+      and is_in_time_for(found, place, m)
+      and not contradicts_later_play(found, place, m)
+      and not misses_next_groups(found, place, m)
+      and not precedes_last_groups(found, place, m)
+  })
+}
+
+// Whether it leads to a tie that was played, and names neither of that tie's entrants.
+fn names_no_winner(found: Tournament, place: Place) -> Bool {
+  next = found.places[place.next else return false]
+  next.shape is :tie(tie) and not named_in(place).any(name => tie.entrants.has(name))
+}
+
 fn check_missing(found: Tournament, place: Place, tie: MissingTie) {
   expect place.matches.is_empty()
-  [first, second] = tie.entrants.map(name => possible_sides(found, place, tie, name))
-    else panic("a tie has two sides")
-  for (a, b) in first.flat_map(a => second.map(b => (copy a, copy b))) {
-    // Only one of them can have come through a tie between the two.
-    if found.places.any(
-      it => it.next == place.id and it.matches.any(m => plays(m, a) and plays(m, b))
-    ) {
-      continue
-    }
-
-    fitting = found.leftovers
-      .filter(it => it.reason == :no_structure)
-      .map(it => it.played)
-      .filter(m => a != b and plays(m, a) and plays(m, b) and is_in_time_for(found, place, m))
-    expect fitting.all(
-      m => contradicts_later_play(found, place, m) or misses_next_groups(found, place, m)
-    )
-  }
+  expect not names_no_winner(found, place) and hidden_matches(found, place, tie) == []
 }
 
 fn check_tournament(found: Tournament) {
@@ -212,4 +256,42 @@ test "the rules hold where a filled tie's entrant didn't play in the tie before 
 
 test "the rules hold where a play-off's winner was seen later only in a missing tie" {
   check_random(each(1526535, 2012262, 2040912))
+}
+
+test "the rules hold where a leftover from before the groups is between a missing tie's entrants" {
+  check_random(each(599695, 1707099, 2051129))
+}
+
+// Breaks rule 7 on purpose: shows a tie as missing, and leaves its matches over.
+fn hide_tie(take found: Tournament, id: Size, tie: MissingTie) -> Tournament {
+  for played in replace(edit found.places[id].matches, []) {
+    found.leftovers.push(Leftover { reason: :no_structure, played })
+  }
+
+  found.places[id].shape = :missing(tie)
+
+  // Nothing then shows who won a level tie before it.
+  for edit feeder in found.places {
+    if feeder.next == id and edit feeder.shape is :tie(level) and level.decided_by == :later_play {
+      level.winner = none
+    }
+  }
+
+  found
+}
+
+test "the check catches any played tie that's shown as missing, whoever it names" (seed: u32) {
+  truth = if seed % 2 == 0 { Simulation(seed) } else { Simulation.with_places(seed) }
+  [found] = recovery.recover(truth.played, recovery.Rules {}).tournaments else panic("it's one")
+  for place in found.places.filter(it => found.stages[it.stage].kind == :knockout) {
+    :tie(played) = place.shape else panic("no match was lost")
+    (a, b) = (some(copy played.entrants[0]), some(copy played.entrants[1]))
+    names: List<[Text?; 2]> = [[a, b], [a, none], [none, b], [none, none]]
+    for entrants in names {
+      tie = MissingTie { entrants, is_pairing_guessed: false }
+      broken = hide_tie(found, place.id, tie)
+      gap = broken.places[place.id]
+      expect names_no_winner(broken, gap) or not hidden_matches(broken, gap, tie).is_empty()
+    }
+  }
 }
