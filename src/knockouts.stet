@@ -171,10 +171,11 @@ fn Knockout.main_ties(self) -> List<Tie> {
     + @placements.flat_map(round => round.map(it => @phase.ties[it.tie]))
 }
 
+pub fn Knockout.placed_ties(self) -> List<Tie> { @main_ties() + @play_offs.map(it => it.tie) }
+
 // The games after the groups that it has no place for.
 pub fn Knockout.leftovers(self) -> List<Game> {
-  placed = @main_ties() + @play_offs.map(it => it.tie)
-  used = Set.of(placed.flat_map(tie => tie.game_ids))
+  used = Set.of(@placed_ties().flat_map(tie => tie.game_ids))
   @phase.games
     .filter(id => not used.has(id))
     .map(id => @schedule.games[id])

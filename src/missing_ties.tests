@@ -76,3 +76,8 @@ test "a finalist's friendly that's left over doesn't show that it won the final"
   expect outline_of("2 A 2-0 B, 2 C 2-2 D, 3 E 2-0 F, 3 A 1-2 Q, 6 D 1-0 A")
     == "Semi-finals: A>B D~C; Final: D>A; left: AvQ EvF"
 }
+
+test "friendlies from before the groups don't keep an entrant out of a missing tie" {
+  text = two_groups + "-1 P 1-0 Q, 9 A 1-0 Y, 9 X 1-0 P, 10 Q 1-0 P, 12 A 1-0 X"
+  expect outline_of(text).ends_with("Semi-finals: A>Y X>P; Final: A>X; left: PvQ QvP")
+}

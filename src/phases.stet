@@ -68,8 +68,22 @@ fn phase_of(game: Game, starts: [Int], spans: [Map<Size, Span>]) -> Size? {
   if fits { at } else { none }
 }
 
-fn is_free(busy_until: Map<Entrant, Int>, game: Game) -> Bool {
-  not [game.home, game.away].any(side => busy_until.get(side) is some(day) and day >= game.day)
+// The last day of each entrant's ties in earlier phases. A tie can run on past the start of a group
+// stage, into the time of the next phase.
+pub type BusyDays { until: Map<Entrant, Int> = Map() }
+
+pub fn BusyDays.new() -> BusyDays { BusyDays {} }
+
+pub fn BusyDays.add(edit self, played: [Tie]) {
+  for tie in played {
+    for side in tie.sides {
+      @until[side] = max(tie.last_day(), @until.get(side) else tie.last_day())
+    }
+  }
+}
+
+pub fn BusyDays.allow(self, game: Game) -> Bool {
+  not [game.home, game.away].any(side => @until.get(side) is some(day) and day >= game.day)
 }
 
 fn origins_in(schedule: Schedule, stage: [Group], win_points: WinPoints) -> Map<Entrant, Origin> {
@@ -126,16 +140,10 @@ pub fn divide(schedule: Schedule, stages: [List<Group>], win_points: WinPoints) 
     }
   }
 
-  // A tie can also run on past the start of a group stage, into the time of the next phase.
-  var busy_until = Map<Entrant, Int>()
+  var busy = BusyDays()
   for edit phase in phases {
-    phase.ties.retain(tie => is_free(busy_until, tie.games[0]))
-    phase.games.retain(id => is_free(busy_until, schedule.games[id]))
-    for tie in phase.ties {
-      for side in tie.sides {
-        busy_until[side] = max(tie.last_day(), busy_until.get(side) else tie.last_day())
-      }
-    }
+    phase.ties.retain(tie => busy.allow(tie.games[0]))
+    busy.add(phase.ties)
   }
 
   phases

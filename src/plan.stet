@@ -40,11 +40,16 @@ pub fn make(schedule: Schedule, win_points: WinPoints) -> Plan {
   }
 
   stages = sparse_groups.complete(schedule, groups.find_stages(schedule))
-  var group_count = 0
-  all_phases = phases.divide(schedule, stages, win_points)
-  Knockout(schedule, all_phases[0]).add_to(edit plan)
+  var all_phases = phases.divide(schedule, stages, win_points)
+  var knockout = Knockout(schedule, all_phases[0]), busy = phases.BusyDays(), group_count = 0
+  knockout.add_to(edit plan)
   for at, stage in stages {
-    knockout = rankings.read_knockout(schedule, all_phases[at + 1])
+    // Only a tie that got a place keeps its entrants from filling a missing one later.
+    busy.add(knockout.placed_ties())
+    edit phase = all_phases[at + 1]
+    phase.games.retain(id => busy.allow(schedule.games[id]))
+
+    knockout = rankings.read_knockout(schedule, phase)
     stakes = knockout.stakes()
     plan.add_stage(if stages.size == 1 { "Group stage" } else { "Group stage {at + 1}" }, :groups)
     for group in stage {

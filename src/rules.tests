@@ -262,6 +262,10 @@ test "the rules hold where a leftover from before the groups is between a missin
   check_random(each(599695, 1707099, 2051129))
 }
 
+test "the rules hold where a tie that was left over ran on past the groups" {
+  check_random(each(893334, 1075438, 2263523, 2321788))
+}
+
 // Breaks rule 7 on purpose: shows a tie as missing, and leaves its matches over.
 fn hide_tie(take found: Tournament, id: Size, tie: MissingTie) -> Tournament {
   for played in replace(edit found.places[id].matches, []) {
