@@ -118,7 +118,8 @@ NOTES.md has the finer rules.
 The structure is inferred, so it can be wrong.
 Swiss systems, double elimination and groups that carry results over aren't recognized, and come out
 as partial structures with leftovers. Friendlies between a tournament's own entrants can be taken
-for part of it, so give them their own `tournament` label if you can.
+for part of it, so give them their own `tournament` label if you can. If two entrants from one group meet
+again in a second group stage, a match that's lost from their first group can blur the two stages.
 
 **Proved,** for every list of matches on which the inference finishes:
 - Every match that was read is in the report exactly once, in a place or among the leftovers, with

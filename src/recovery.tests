@@ -22,11 +22,10 @@ fn gap_count(found: Tournament) -> Int {
   })
 }
 
-test "a complete tournament is recovered exactly" (seed: u32) {
-  truth = Simulation(seed)
+fn check_exact(truth: Simulation, gaps: Int = 0, extra_byes: Int = 0) {
   [found] = recover(truth.played, Rules {}).tournaments else panic("it's one tournament")
-  expect agrees(found, truth) and gap_count(found) == 0
-  expect found.stages.sum(stage => stage.byes.size) == truth.byes
+  expect agrees(found, truth) and gap_count(found) == gaps
+  expect found.stages.sum(stage => stage.byes.size) == truth.byes + extra_byes
 
   // Each visit to a place has a link, apart from an entrant's first.
   var visits = Set<(Text, Int)>(), entrants = Set<Text>()
@@ -36,6 +35,59 @@ test "a complete tournament is recovered exactly" (seed: u32) {
   }
 
   expect found.links.size == visits.size - entrants.size
+}
+
+test "a complete tournament is recovered exactly" (seed: u32) { check_exact(Simulation(seed)) }
+
+fn pair_in(m: Match) -> List<Text> { [m.home, m.away].sorted() }
+
+// Whether a match is between two from one group, who were level at two or three points for a win.
+fn is_between_equals(truth: Simulation, m: Match) -> Bool {
+  in_groups = truth.played.filter(it => truth.truths[it.line].stage == "Group stage")
+  records = [m.home, m.away].map(name => in_groups.filter_map(it => {
+    lead = Int(it.home_score) - it.away_score
+    if it.home == name { lead } else if it.away == name { -lead } else { none }
+  }))
+
+  in_groups.any(it => pair_in(it) == pair_in(m)) and [2, 3].any(win => {
+    points = records.map(leads => win * leads.count(it => it > 0) + leads.count(it => it == 0))
+    points[0] == points[1]
+  })
+}
+
+// A third can meet its own group's winner. If they were level, and no other tie has begun, NOTES.md
+// makes that a play-off. Returns how many ties are like that.
+fn rename_play_offs(edit truth: Simulation) -> Int {
+  later = truth.played.filter(m => truth.truths[m.line].stage != "Group stage")
+  ordinary = later.first_where(m => not is_between_equals(truth, m)) else panic("groups meet")
+  early = later
+    .group_by(m => truth.truths[m.line].place)
+    .values()
+    .filter(tie => tie.all(m => m.date < ordinary.date))
+  for m in early.flat_map(tie => tie) { truth.truths[m.line].stage = "Group play-off" }
+  early.size
+}
+
+fn check_best_thirds(seed: Int) {
+  var truth = Simulation.with_best_thirds(seed)
+  count = rename_play_offs(edit truth)
+
+  // Only a rare bye is shown as a missing tie.
+  if 4 * count < truth.design.field {
+    check_exact(truth, gaps: count)
+  } else {
+    check_exact(truth, extra_byes: count)
+  }
+}
+
+test "so is one where the best third-placed entrants go on" (seed: u32) { check_best_thirds(seed) }
+
+test "a first tie between a group's winner and a third who was level with it is a play-off" {
+  check_best_thirds(each(703, 3394, 19406))
+}
+
+test "so is one with a second group stage" (seed: u32) {
+  check_exact(Simulation.with_second_groups(seed))
 }
 
 // Whether the other results can show where a lost match was. They can't in a cup with byes, where
@@ -62,6 +114,26 @@ test "without any one match before the final, the rest stay where they were" {
     expect agrees(found, truth) and gap_count(found) <= 1
     if must_show_gap(truth, lost) { expect gap_count(found) == 1 }
   }
+}
+
+fn check_lost_group_match(seed: Int) {
+  truth = Simulation.with_second_groups(seed)
+  in_groups = truth.played.filter(m => truth.truths[m.line].stage.starts_with("Group stage"))
+  lost = in_groups[seed % in_groups.size]
+
+  // Where a group's entrants meet again in the next groups, a match can be taken for the wrong one
+  // of the two stages. README.md gives that limit. A rematch in the knockout can fill a gap too.
+  meetings = in_groups.group_by(m => pair_in(m)).values()
+  if meetings.any(its => its.size > truth.design.group_legs) { return }
+  if truth.played.count(m => pair_in(m) == pair_in(lost)) > truth.design.group_legs { return }
+
+  [found] = recover(truth.played.filter(m => m != lost), Rules {}).tournaments
+    else panic("it's one tournament")
+  expect agrees(found, truth) and gap_count(found) == 1
+}
+
+test "a match that's lost from the first or the second groups is the only gap" (seed: u32) {
+  check_lost_group_match(seed)
 }
 
 test "a friendly between two outsiders changes nothing else" {

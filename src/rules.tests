@@ -246,6 +246,14 @@ test "the rules hold for damaged tournaments that play for the lower places" (se
   check_damaged(seed, Simulation.with_places(seed).played)
 }
 
+test "the rules hold for damaged tournaments where the best thirds go on" (seed: u32) {
+  check_damaged(seed, Simulation.with_best_thirds(seed).played)
+}
+
+test "the rules hold for damaged tournaments with a second group stage" (seed: u32) {
+  check_damaged(seed, Simulation.with_second_groups(seed).played)
+}
+
 test "the rules hold where a winner once rested on a match that was left over" {
   check_random(each(67, 190, 1041, 38581))
 }

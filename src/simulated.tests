@@ -7,7 +7,7 @@ import ./ordinals { ordinal }
 pub type Decider = shoot_out | replay | two_legs
 
 pub data Design {
-  group_count: Int,  // 0, 1, 2, 4 or 8
+  group_count: Int,  // In the first group stage
   group_size: Int,
   group_legs: Int,
   field: Int,  // How many are in the knockout
@@ -30,10 +30,11 @@ pub type Simulation {
   pub level_rounds: Set<Text> = Set(),  // The stages in which every tie was level
   day: Int = 1,
   place_count: Int = 0,
+  points: Map<Text, Int> = Map(),  // From the latest groups
 }
 
 fn Simulation.play(edit self, home: Str, away: Str, truth: Truth) -> Int {
-  (home_score, away_score) = if @design.is_one_sided and truth.stage == "Group stage" {
+  (home_score, away_score) = if @design.is_one_sided and truth.stage.starts_with("Group stage") {
     (Int(home < away), Int(away < home))
   } else {
     (@rng.below(@design.top_score + 1), @rng.below(@design.top_score + 1))
@@ -53,13 +54,20 @@ fn Simulation.play(edit self, home: Str, away: Str, truth: Truth) -> Int {
   home_score - away_score
 }
 
-// Returns each group's entrants from first to last. Those level on points are in a random order.
-fn Simulation.play_groups(edit self) -> List<List<Text>> {
-  size = @design.group_size
-  var tables = List.filled_by(
+fn Simulation.draw_groups(edit self) -> List<List<Text>> {
+  List.filled_by(
     @design.group_count,
-    group => List.filled_by(size, at => "{@rng.below(100)}-{group}-{at}"),
+    group => List.filled_by(@design.group_size, at => "{@rng.below(100)}-{group}-{at}"),
   )
+}
+
+// Returns each group's entrants from first to last. Those level on points are in a random order.
+fn Simulation.play_groups(
+  edit self,
+  stage: Str,
+  take tables: List<List<Text>>,
+) -> List<List<Text>> {
+  size = tables.first()?.size else @design.group_size
   var points = Map<Text, Int>()
 
   // Members whose numbers have the same sum can all play on one day.
@@ -68,7 +76,7 @@ fn Simulation.play_groups(edit self) -> List<List<Text>> {
       for a in 0..size {
         b = (turn - a).floor_mod(size)
         if if turn < size { a >= b } else { a <= b } { continue }
-        lead = @play(names[a], names[b], Truth { stage: "Group stage", place: group })
+        lead = @play(names[a], names[b], Truth { stage, place: @place_count + group })
         points.get_or_insert(names[a], 0) += if lead > 0 { 3 } else { Int(lead == 0) }
         points.get_or_insert(names[b], 0) += if lead < 0 { 3 } else { Int(lead == 0) }
       }
@@ -77,12 +85,13 @@ fn Simulation.play_groups(edit self) -> List<List<Text>> {
     @day += 3
   }
 
-  @place_count = tables.size
+  @place_count += tables.size
   for edit names in tables {
     @rng.shuffle(edit names)
     names.sort_by(name => -points[name])
   }
 
+  @points = points
   tables
 }
 
@@ -146,28 +155,86 @@ fn Simulation.play_knockout(edit self, take seeds: List<Text>) {
   }
 }
 
-pub fn Simulation.new(seed: Int) -> Simulation {
-  var rng = random.new(seed)
-  group_count = [0, 0, 1, 2, 4, 8][rng.below(6)]
-  design = Design {
+// The groups' winners, then their runners-up, and so on down to this position.
+fn top_of(tables: [List<Text>], depth: Int) -> List<Text> {
+  List.filled_by(depth, at => tables.map(names => names[at])).flat_map(names => names)
+}
+
+// With no field, it's a cup of any size.
+fn random_design(edit rng: random.Rng, group_count: Int, field: Int?) -> Design {
+  Design {
     group_count,
     group_size: 3 + rng.below(4),
     group_legs: 1 + rng.below(2),
-    field: if group_count == 0 { 3 + rng.below(30) } else { group_count * 2 },
+    field: field else (3 + rng.below(30)),
     decider: Decider.all[rng.below(3)],
     has_third_place: rng.chance(0.5),
     is_one_a_day: rng.chance(0.5),
   }
+}
 
+pub fn Simulation.new(seed: Int) -> Simulation {
+  var rng = random.new(seed)
+  group_count = [0, 0, 1, 2, 4, 8][rng.below(6)]
+  design =
+    random_design(edit rng, group_count, if group_count == 0 { none } else { group_count * 2 })
   var simulation = Simulation { rng, design }
-  tables = simulation.play_groups()
+  drawn = simulation.draw_groups()
+  tables = simulation.play_groups("Group stage", drawn)
   simulation.play_knockout(
     if group_count == 0 {
       List.filled_by(design.field, at => "{rng.below(100)}-{at}")
     } else {
-      tables.map(names => names[0]) + tables.map(names => names[1])
+      top_of(tables, 2)
     }
   )
+  simulation
+}
+
+// Groups whose top two go on, with the best of the third-placed to fill the bracket.
+pub fn Simulation.with_best_thirds(seed: Int) -> Simulation {
+  var rng = random.new(seed)
+  (group_count, field) = [(3, 8), (6, 16), (7, 16), (12, 32)][rng.below(4)]
+  design = random_design(edit rng, group_count, field)
+  var simulation = Simulation { rng, design }
+  drawn = simulation.draw_groups()
+  tables = simulation.play_groups("Group stage", drawn)
+  thirds = tables.map(names => names[2]).sorted_by(name => -simulation.points[name])
+  simulation.play_knockout(top_of(tables, 2) + thirds[..field - 2 * group_count])
+  simulation
+}
+
+// The first groups lead to more groups, as in the World Cups of 1950, 1974 and 1982. Each row has
+// how many groups there are and how many go on from each, for the first stage and then the second.
+const two_stage_formats: List<(Int, Int, Int, Int)> = [
+  (4, 1, 1, 0),
+  (2, 2, 1, 2),
+  (3, 2, 1, 0),
+  (4, 2, 2, 1),
+  (4, 2, 2, 2),
+  (6, 2, 4, 1),
+  (8, 2, 4, 2),
+]
+
+pub fn Simulation.with_second_groups(seed: Int) -> Simulation {
+  var rng = random.new(seed)
+  (group_count, depth, second_count, second_depth) =
+    two_stage_formats[rng.below(two_stage_formats.size)]
+  design = random_design(edit rng, group_count, second_count * second_depth)
+  var simulation = Simulation { rng, design }
+  drawn = simulation.draw_groups()
+  first_tables = simulation.play_groups("Group stage 1", drawn)
+
+  // Two from one group only meet again if there's just one group to go to.
+  var redrawn = List.filled(second_count, List<Text>())
+  for group, names in first_tables {
+    for at in 0..depth {
+      redrawn[(group * depth + at) % second_count].push(names[(group + at) % depth])
+    }
+  }
+
+  tables = simulation.play_groups("Group stage 2", redrawn)
+  if second_depth > 0 { simulation.play_knockout(top_of(tables, second_depth)) }
   simulation
 }
 
@@ -230,7 +297,8 @@ pub fn Simulation.with_places(seed: Int, is_one_sided: Bool = false) -> Simulati
   }
 
   var simulation = Simulation { rng, design }
-  tables = simulation.play_groups()
+  drawn = simulation.draw_groups()
+  tables = simulation.play_groups("Group stage", drawn)
   simulation.play_for_places(
     if tables.is_empty() {
       [Pool { first: 1, entrants: List.filled_by(design.field, at => "{rng.below(100)}-{at}") }]
