@@ -73,6 +73,11 @@ pub fn judge(tie: Tie, went_on: Entrant?, is_round_two_legged: Bool) -> Verdict 
   // Level or partial scores are never made into a win. It goes only to someone who played on.
   claim if result.is_unfinished or tie.winner() is none { result.winner == went_on }
 
+  // A game is only missing from a lone leg, or where the side that was behind played on.
+  claim if result.is_unfinished and tie.games.size != 1 {
+    tie.winner() is not none and went_on is not none and went_on != tie.winner()
+  }
+
   by_scores = tie.winner()
   is_unfinished = (is_round_two_legged and tie.games.size == 1)
     or (by_scores is not none and went_on is not none and went_on != by_scores)

@@ -9,10 +9,11 @@ import ./phases { Phase }
 import ./placements { Placement }
 import ./plan { Plan }
 import ./play_offs { PlayOff }
-import ./report { Gap, MissingTie, Shape, StageKind, TieResult }
+import ./report { MissingTie, StageKind }
 import ./rounds { Round }
 import ./runs
 import ./schedule { Entrant, Game, Schedule }
+import ./shapes { Side, Sketch, TieSketch }
 import ./standings { Stakes }
 import ./ties { Tie }
 
@@ -42,17 +43,9 @@ fn Knockout.names_of(self, to_go: Size) -> (Text, Text) {
   (name, "{name} tie")
 }
 
-fn Knockout.tie_result(self, tie: Tie, went_on: Entrant?, is_two_legged: Bool) -> TieResult {
-  verdict = formats.judge(tie, went_on, is_two_legged)
-  entrants: [Text; 2] = [@schedule.names[tie.sides[0]], @schedule.names[tie.sides[1]]]
-  TieResult {
-    entrants,
-    format: formats.format_of(tie, is_two_legged, verdict.is_unfinished),
-    totals: [tie.total_of(tie.sides[0]), tie.total_of(tie.sides[1])],
-    winner: verdict.winner.map(entrant => copy @schedule.names[entrant]),
-    decided_by: verdict.basis,
-    gaps: if verdict.is_unfinished { [Gap { between: entrants }] } else { [] },
-  }
+fn sketch_of(tie: Tie, went_on: Entrant?, is_round_two_legged: Bool) -> Sketch {
+  side = went_on.map(it => Side(tie.sides.find(it) else panic("whoever went on played in the tie")))
+  :tie(TieSketch { went_on: side, is_round_two_legged })
 }
 
 // With several ties missing from a round, only the dates hint at who met whom.
@@ -85,10 +78,10 @@ fn Knockout.add_rounds(self, edit plan: Plan) {
     for at, id in round.nodes {
       name = numbered(tie_name, at, round.nodes.size)
       place_of[id] = if @tree.tie_at(@phase, id) is some(tie) {
-        result = @tie_result(tie, @tree.who_went_on(@phase, id), is_two_legged)
-        plan.add_place(name, Shape.tie(result), tie.game_ids)
+        sketch = sketch_of(tie, @tree.who_went_on(@phase, id), is_two_legged)
+        plan.add_place(name, sketch, tie.game_ids)
       } else {
-        plan.add_place(name, Shape.missing(@missing_tie(id, round)), [])
+        plan.add_place(name, Sketch.missing(@missing_tie(id, round)), [])
       }
 
       for feeder in @tree.feeders_of(id) { plan.places[place_of[feeder]].next = place_of[id] }
@@ -112,7 +105,7 @@ fn Knockout.add_side_stage(
   )
   for at, (tie, went_on) in played {
     tie_name = if played.size == 1 { name } else { "{name} tie {at + 1}" }
-    _ = plan.add_place(tie_name, Shape.tie(@tie_result(tie, went_on, is_two_legged)), tie.game_ids)
+    _ = plan.add_place(tie_name, sketch_of(tie, went_on, is_two_legged), tie.game_ids)
   }
 }
 

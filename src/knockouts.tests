@@ -1,4 +1,5 @@
 import ./helpers { outline_of, tournament_in, two_groups }
+import ./report { TieResult }
 
 test "rounds are named back from the final" {
   text = "1 A 1-0 B, 1 C 1-0 D, 2 E 1-0 F, 2 G 1-1 H, 5 A 1-0 E, 5 C 0-1 H, 9 H 2-2 A"

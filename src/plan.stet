@@ -1,21 +1,25 @@
 // Works out one tournament's stages and places, and says where each match belongs.
 //
-// Nothing here is trusted to keep the matches whole. src/recovery.stet files them.
+// Nothing here is trusted to keep the matches whole. src/recovery.stet files them, and then
+// works out each place's results from the matches that it was given.
 import ./groups
 import ./knockouts { Knockout }
 import ./phases
 import ./rankings
-import ./report { GroupTable, Place, PlaceId, Reason, Shape, Stage, StageKind }
+import ./report { GroupTable, PlaceId, Reason, Stage, StageId, StageKind }
 import ./schedule { GameId, Schedule }
+import ./shapes { Sketch }
 import ./sparse_groups
 import ./standings { WinPoints }
 
 pub type Home = place(PlaceId) | leftover(Reason)
 
+pub data PlannedPlace { stage: StageId, name: Text, sketch: Sketch, next: PlaceId? = none }
+
 pub data Plan {
   stages: List<Stage> = [],
-  places: List<Place> = [],  // These have no matches yet.
-  homes: List<Home>,         // There's one for each match.
+  places: List<PlannedPlace> = [],
+  homes: List<Home>,  // There's one for each match.
 }
 
 pub fn Plan.add_stage(edit self, name: Str, kind: StageKind, take byes: List<Text> = []) {
@@ -23,11 +27,11 @@ pub fn Plan.add_stage(edit self, name: Str, kind: StageKind, take byes: List<Tex
 }
 
 // Adds a place to the latest stage.
-pub fn Plan.add_place(edit self, name: Str, take shape: Shape, games: [GameId]) -> PlaceId {
+pub fn Plan.add_place(edit self, name: Str, take sketch: Sketch, games: [GameId]) -> PlaceId {
   (id, stage) = (@places.size, @stages.size - 1)
   for game in games { @homes[game] = :place(id) }
   @stages[stage].places.push(id)
-  @places.push(Place { id, stage, name, shape })
+  @places.push(PlannedPlace { stage, name, sketch })
   id
 }
 
@@ -54,13 +58,13 @@ pub fn make(schedule: Schedule, win_points: WinPoints) -> Plan {
     plan.add_stage(if stages.size == 1 { "Group stage" } else { "Group stage {at + 1}" }, :groups)
     for group in stage {
       group_count += 1
-      shape = Shape.group(GroupTable {
+      sketch = Sketch.group(GroupTable {
         legs: group.legs,
         rows: standings.table_of(schedule, group, win_points, stakes),
         gaps: standings.gaps_of(schedule, group),
       })
 
-      _ = plan.add_place("Group {group_count}", shape, group.games)
+      _ = plan.add_place("Group {group_count}", sketch, group.games)
     }
 
     knockout.add_to(edit plan)

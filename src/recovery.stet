@@ -2,9 +2,11 @@
 import ./editions { BreakDays }
 import ./links { are_sound }
 import ./matches { Match }
-import ./plan { Home }
+import ./plan { Plan, PlannedPlace }
+import ./promises
 import ./report { Leftover, Place, Report, Tournament, times_filed }
 import ./schedule { Schedule }
+import ./shapes
 import ./standings { WinPoints }
 
 // This is longer than a season's winter break, and shorter than the wait for a yearly event.
@@ -23,26 +25,42 @@ fn name_of(first: Match, last: Match) -> Text {
   "{first.tournament else "Tournament"} {years}"
 }
 
+data Filing { by_place: List<List<Match>>, leftovers: List<Leftover> }
+
+spec fn Filing.times_filed(self, wanted: Match) -> Int {
+  @by_place.sum(pile => pile.count(it => it == wanted))
+    + @leftovers.count(it => it.played == wanted)
+}
+
 // Puts each match where the plan says. However wrong a plan is, it can't lose or repeat a match.
-fn file_matches(played: [Match], homes: [Home], edit places: List<Place>) -> List<Leftover> {
-  require places.all(place => place.matches.is_empty())
-  claim every m: Match {
-    times_filed(places, result, m) == played.count(it => it == m)
-  }
+fn file_matches(played: [Match], proposed: Plan) -> Filing {
+  claim result.by_place.size == proposed.places.size
+  claim every m: Match { result.times_filed(m) == played.count(it => it == m) }
 
-  var leftovers = List<Leftover>()
+  var filing = Filing { by_place: List.filled(proposed.places.size, List<Match>()), leftovers: [] }
   for at, next in played {
-    invariant every m: Match {
-      times_filed(places, leftovers, m) == played[..at].count(it => it == m)
-    }
+    invariant every m: Match { filing.times_filed(m) == played[..at].count(it => it == m) }
 
-    match homes[at] {
-      :place(id) => places[id].matches.push(next)
-      :leftover(reason) => leftovers.push(Leftover { reason, played: next })
+    match proposed.homes[at] {
+      :place(id) => filing.by_place[id].push(next)
+      :leftover(reason) => filing.leftovers.push(Leftover { reason, played: next })
     }
   }
 
-  leftovers
+  filing
+}
+
+fn fill_places(planned: [PlannedPlace], take by_place: List<List<Match>>) -> List<Place> {
+  claim result.map(place => place.matches) == old by_place
+  claim every place in result { promises.is_true_to_its_matches(place) }
+
+  var places = List<Place>()
+  for id, matches in take by_place {
+    PlannedPlace { stage, name, sketch, next } = planned[id]
+    places.push(Place { id, stage, name, shape: shapes.shape_of(sketch, matches), matches, next })
+  }
+
+  places
 }
 
 fn recover_edition(played: [Match], rules: Rules) -> Tournament {
@@ -51,17 +69,19 @@ fn recover_edition(played: [Match], rules: Rules) -> Tournament {
   }
 
   claim are_sound(result.places, result.links)
+  claim every place in result.places { promises.is_true_to_its_matches(place) }
 
-  var proposed = plan.make(Schedule(played), rules.win_points)
-  leftovers = file_matches(played, proposed.homes, edit proposed.places)
+  proposed = plan.make(Schedule(played), rules.win_points)
+  Filing { by_place, leftovers } = file_matches(played, proposed)
+  places = fill_places(proposed.places, by_place)
   (first, last) = (played[0], played[played.size - 1])
   Tournament {
     name: name_of(first, last),
     first_date: first.date,
     last_date: last.date,
     stages: proposed.stages,
-    links: links.trace_all(proposed.places),
-    places: proposed.places,
+    links: links.trace_all(places),
+    places,
     leftovers,
   }
 }
@@ -75,6 +95,11 @@ pub fn recover(played: [Match], rules: Rules) -> Report {
 
   // Every link points forward in time, and names someone who played in both places.
   claim every tournament in result.tournaments { are_sound(tournament.places, tournament.links) }
+
+  // What each place says is true of the matches that it holds.
+  claim every tournament in result.tournaments {
+    every place in tournament.places { promises.is_true_to_its_matches(place) }
+  }
 
   parts = editions.split(copy played, rules.break_days)
   var tournaments = List<Tournament>()

@@ -1,0 +1,76 @@
+// What the report promises about its places, worded from the rules in NOTES.md. `recovery.recover`
+// is proved to keep these. They only read the report, and share no code with what makes it.
+import ./matches { Match }
+import ./report { Gap, Place, TieResult }
+
+pub spec fn is_between(m: Match, a: Text, b: Text) -> Bool {
+  (m.home == a and m.away == b) or (m.home == b and m.away == a)
+}
+
+pub spec fn scored_in(m: Match, name: Text) -> Int {
+  if m.home == name { m.home_score } else if m.away == name { m.away_score } else { 0 }
+}
+
+pub spec fn conceded_in(m: Match, name: Text) -> Int {
+  if m.home == name { m.away_score } else if m.away == name { m.home_score } else { 0 }
+}
+
+pub spec fn total_scored(played: [Match], name: Text) -> Int { played.sum(m => scored_in(m, name)) }
+
+pub spec fn wins(played: [Match], name: Text) -> Int {
+  played.count(m => scored_in(m, name) > conceded_in(m, name))
+}
+
+// One or two matches are added up, and more are decided by wins.
+pub spec fn is_ahead(played: [Match], name: Text, other: Text) -> Bool {
+  if played.size <= 2 {
+    total_scored(played, name) > total_scored(played, other)
+  } else {
+    wins(played, name) > wins(played, other)
+  }
+}
+
+// Rule 5. A tie's matches are between its two entrants, and its totals are theirs.
+pub spec fn holds_own_matches(tie: TieResult, played: [Match]) -> Bool {
+  (a, b) = (tie.entrants[0], tie.entrants[1])
+  a != b
+    and played.size > 0
+    and (every m in played { is_between(m, a, b) })
+    and tie.totals[0] == total_scored(played, a)
+    and tie.totals[1] == total_scored(played, b)
+}
+
+// Rule 5. With no gap, whoever is ahead wins, and no other tie is said to be won by its scores.
+pub spec fn goes_by_scores(tie: TieResult, played: [Match]) -> Bool {
+  (a, b) = (tie.entrants[0], tie.entrants[1])
+  if tie.gaps.is_empty() and (is_ahead(played, a, b) or is_ahead(played, b, a)) {
+    tie.decided_by == :scores and tie.winner == if is_ahead(played, a, b) { a } else { b }
+  } else if tie.winner is some(winner) {
+    tie.decided_by == :later_play and (winner == a or winner == b)
+  } else {
+    tie.decided_by == :unknown
+  }
+}
+
+// A tie has at most one gap, for a lone leg or because the side that was behind went on.
+pub spec fn has_reason_for_gap(tie: TieResult, played: [Match]) -> Bool {
+  (a, b) = (tie.entrants[0], tie.entrants[1])
+  tie.gaps.is_empty()
+    or (tie.gaps.size == 1
+      and tie.gaps[0].between == tie.entrants
+      and (played.size == 1
+        or (tie.winner == a and is_ahead(played, b, a))
+        or (tie.winner == b and is_ahead(played, a, b))))
+}
+
+pub spec fn is_true_tie(tie: TieResult, played: [Match]) -> Bool {
+  holds_own_matches(tie, played) and goes_by_scores(tie, played) and has_reason_for_gap(tie, played)
+}
+
+// What a place says is true of the matches that it holds.
+pub spec fn is_true_to_its_matches(place: Place) -> Bool {
+  match place.shape {
+    :tie(tie) => is_true_tie(tie, place.matches)
+    :group(_) | :missing(_) => true
+  }
+}
