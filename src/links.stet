@@ -1,10 +1,6 @@
 // Advancement links, which say where each participant came from.
-import ./matches { Match }
+import ./promises { plays_in }
 import ./report { Finish, Link, Place, PlaceId }
-
-spec fn plays_in(played: Match, entrant: Text) -> Bool {
-  played.home == entrant or played.away == entrant
-}
 
 // The entrant played in both places, and finished in one before it began in the other.
 pub spec fn can_link(places: [Place], entrant: Text, from: PlaceId, to: PlaceId) -> Bool {

@@ -89,7 +89,8 @@ pub fn BusyDays.allow(self, game: Game) -> Bool {
 fn origins_in(schedule: Schedule, stage: [Group], win_points: WinPoints) -> Map<Entrant, Origin> {
   var origins = Map<Entrant, Origin>()
   for at, group in stage {
-    rows = standings.table_of(schedule, group, win_points, Map())
+    (members, played) = (schedule.names_of(group.members), schedule.matches_at(group.games))
+    rows = standings.table_of(members, played, win_points, Map())
     for row in rows {
       unplayed = group.legs * (rows.size - 1) - row.played
       origins[schedule.numbers[row.entrant]] = Origin {

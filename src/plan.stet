@@ -6,9 +6,9 @@ import ./groups
 import ./knockouts { Knockout }
 import ./phases
 import ./rankings
-import ./report { GroupTable, PlaceId, Reason, Stage, StageId, StageKind }
+import ./report { PlaceId, Reason, Stage, StageId, StageKind }
 import ./schedule { GameId, Schedule }
-import ./shapes { Sketch }
+import ./shapes { GroupSketch, Sketch }
 import ./sparse_groups
 import ./standings { WinPoints }
 
@@ -58,9 +58,11 @@ pub fn make(schedule: Schedule, win_points: WinPoints) -> Plan {
     plan.add_stage(if stages.size == 1 { "Group stage" } else { "Group stage {at + 1}" }, :groups)
     for group in stage {
       group_count += 1
-      sketch = Sketch.group(GroupTable {
+      members = schedule.names_of(group.members)
+      sketch = Sketch.group(GroupSketch {
         legs: group.legs,
-        rows: standings.table_of(schedule, group, win_points, stakes),
+        stakes: Map.of_pairs(members.filter_map(name => (copy name, try stakes.get(name)))),
+        members,
         gaps: standings.gaps_of(schedule, group),
       })
 

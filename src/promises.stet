@@ -1,7 +1,7 @@
 // What the report promises about its places, worded from the rules in NOTES.md. `recovery.recover`
 // is proved to keep these. They only read the report, and share no code with what makes it.
 import ./matches { Match }
-import ./report { Gap, Place, TieResult }
+import ./report { Place, Row, TieResult }
 
 pub spec fn is_between(m: Match, a: Text, b: Text) -> Bool {
   (m.home == a and m.away == b) or (m.home == b and m.away == a)
@@ -19,6 +19,49 @@ pub spec fn total_scored(played: [Match], name: Text) -> Int { played.sum(m => s
 
 pub spec fn wins(played: [Match], name: Text) -> Int {
   played.count(m => scored_in(m, name) > conceded_in(m, name))
+}
+
+pub spec fn plays_in(m: Match, name: Text) -> Bool { m.home == name or m.away == name }
+
+// Rules 3 and 8. A row counts its entrant's results in these matches, and nothing else.
+pub spec fn counts_only(row: Row, played: [Match], win_points: Int) -> Bool {
+  name = row.entrant
+  row.played == played.count(m => plays_in(m, name))
+    and row.won == wins(played, name)
+    and row.drawn == played.count(m => plays_in(m, name) and m.home_score == m.away_score)
+    and row.lost == row.played - row.won - row.drawn
+    and row.scored == total_scored(played, name)
+    and row.conceded == played.sum(m => conceded_in(m, name))
+    and row.points == win_points * row.won + row.drawn
+}
+
+// A position counts from 1, unless it's shared with the row above, which then has the same points.
+pub spec fn has_fair_position(rows: [Row], at: Int) -> Bool {
+  rows[at].position == at + 1
+    or (at > 0
+      and rows[at].position == rows[at - 1].position
+      and rows[at].points == rows[at - 1].points)
+}
+
+// Rule 8. Nobody is above an entrant with more points.
+pub spec fn is_ranked(rows: [Row]) -> Bool {
+  (every at in 1..rows.size { rows[at - 1].points >= rows[at].points })
+    and every at in 0..rows.size { has_fair_position(rows, at) }
+}
+
+pub spec fn has_row(rows: [Row], name: Text) -> Bool {
+  any row in rows { row.entrant == name }
+}
+
+pub spec fn is_true_table(rows: [Row], played: [Match], win_points: Int) -> Bool {
+  (every a in 0..rows.size {
+    every b in 0..a { rows[a].entrant != rows[b].entrant }
+  })
+    and (every m in played {
+      m.home != m.away and has_row(rows, m.home) and has_row(rows, m.away)
+    })
+    and (every row in rows { counts_only(row, played, win_points) })
+    and is_ranked(rows)
 }
 
 // One or two matches are added up, and more are decided by wins.
@@ -68,9 +111,10 @@ pub spec fn is_true_tie(tie: TieResult, played: [Match]) -> Bool {
 }
 
 // What a place says is true of the matches that it holds.
-pub spec fn is_true_to_its_matches(place: Place) -> Bool {
+pub spec fn is_true_to_its_matches(place: Place, win_points: Int) -> Bool {
   match place.shape {
     :tie(tie) => is_true_tie(tie, place.matches)
-    :group(_) | :missing(_) => true
+    :group(group) => is_true_table(group.rows, place.matches, win_points)
+    :missing(_) => true
   }
 }

@@ -50,14 +50,25 @@ fn file_matches(played: [Match], proposed: Plan) -> Filing {
   filing
 }
 
-fn fill_places(planned: [PlannedPlace], take by_place: List<List<Match>>) -> List<Place> {
+fn fill_places(
+  planned: [PlannedPlace],
+  take by_place: List<List<Match>>,
+  win_points: WinPoints,
+) -> List<Place> {
   claim result.map(place => place.matches) == old by_place
-  claim every place in result { promises.is_true_to_its_matches(place) }
+  claim every place in result { promises.is_true_to_its_matches(place, win_points) }
 
   var places = List<Place>()
   for id, matches in take by_place {
     PlannedPlace { stage, name, sketch, next } = planned[id]
-    places.push(Place { id, stage, name, shape: shapes.shape_of(sketch, matches), matches, next })
+    places.push(Place {
+      id,
+      stage,
+      name,
+      shape: shapes.shape_of(sketch, matches, win_points),
+      matches,
+      next,
+    })
   }
 
   places
@@ -69,11 +80,11 @@ fn recover_edition(played: [Match], rules: Rules) -> Tournament {
   }
 
   claim are_sound(result.places, result.links)
-  claim every place in result.places { promises.is_true_to_its_matches(place) }
+  claim every place in result.places { promises.is_true_to_its_matches(place, rules.win_points) }
 
   proposed = plan.make(Schedule(played), rules.win_points)
   Filing { by_place, leftovers } = file_matches(played, proposed)
-  places = fill_places(proposed.places, by_place)
+  places = fill_places(proposed.places, by_place, rules.win_points)
   (first, last) = (played[0], played[played.size - 1])
   Tournament {
     name: name_of(first, last),
@@ -98,7 +109,7 @@ pub fn recover(played: [Match], rules: Rules) -> Report {
 
   // What each place says is true of the matches that it holds.
   claim every tournament in result.tournaments {
-    every place in tournament.places { promises.is_true_to_its_matches(place) }
+    every place in tournament.places { promises.is_true_to_its_matches(place, rules.win_points) }
   }
 
   parts = editions.split(copy played, rules.break_days)

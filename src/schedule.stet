@@ -27,6 +27,7 @@ pub fn Game.winner(self) -> Entrant? {
 pub fn Game.pair(self) -> (Entrant, Entrant) { (min(@home, @away), max(@home, @away)) }
 
 pub data Schedule {
+  played: [Match],
   names: List<Text> = [],
   numbers: Map<Text, Entrant> = Map(),
   games: List<Game> = [],                 // There's one for each match, at the same position.
@@ -36,7 +37,7 @@ pub data Schedule {
 
 // The matches have to be in order of their dates.
 pub fn Schedule.new(played: [Match]) -> Schedule {
-  var found = Schedule {}
+  var found = Schedule { played }
   var seen = Set<(Int, Entrant, Entrant, Int, Int)>()
   for id, m in played {
     for name in [m.home, m.away] {
@@ -69,6 +70,12 @@ pub fn Schedule.new(played: [Match]) -> Schedule {
 
   found
 }
+
+pub fn Schedule.names_of(self, entrants: [Entrant]) -> Set<Text> {
+  Set.of(entrants.map(entrant => copy @names[entrant]))
+}
+
+pub fn Schedule.matches_at(self, ids: [GameId]) -> List<Match> { ids.map(id => copy @played[id]) }
 
 // The entrant's games, beginning with `first` or the next one after it.
 pub fn Schedule.games_from(self, entrant: Entrant, first: GameId) -> [GameId] {

@@ -5,9 +5,12 @@ import ./matches { Match }
 import ./promises
 import ./report { Gap, GroupTable, MissingTie, Shape, TieResult }
 import ./schedule { Game }
+import ./standings { Stakes, WinPoints }
 import ./ties { Tie }
 
-pub type Sketch = group(GroupTable) | tie(TieSketch) | missing(MissingTie)
+pub type Sketch = group(GroupSketch) | tie(TieSketch) | missing(MissingTie)
+
+pub data GroupSketch { members: Set<Text>, legs: Size, stakes: Stakes, gaps: List<Gap> }
 
 pub type Side = Size where it <= 1  // The host of a tie's first match is 0, and the visitor is 1.
 
@@ -58,11 +61,20 @@ fn tie_result(sketch: TieSketch, played: [Match]) -> TieResult {
   }
 }
 
-pub fn shape_of(sketch: Sketch, played: [Match]) -> Shape {
+fn group_table(sketch: GroupSketch, played: [Match], win_points: WinPoints) -> GroupTable {
+  GroupTable {
+    legs: sketch.legs,
+    rows: standings.table_of(sketch.members, played, win_points, sketch.stakes),
+    gaps: sketch.gaps,
+  }
+}
+
+pub fn shape_of(sketch: Sketch, played: [Match], win_points: WinPoints) -> Shape {
+  claim if result is :group(group) { promises.is_true_table(group.rows, played, win_points) }
   claim if result is :tie(tie) { promises.is_true_tie(tie, played) }
 
   match sketch {
-    :group(group) => :group(group)
+    :group(group) => :group(group_table(group, played, win_points))
     :tie(tie) => :tie(tie_result(tie, played))
     :missing(tie) => :missing(tie)
   }

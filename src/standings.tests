@@ -1,17 +1,20 @@
 import ./groups
 import ./helpers { results }
 
+fn table_in(text: Str, win_points: WinPoints, stakes: [(Text, Int)] = []) -> List<Row> {
+  played = results(text)
+  members = Set.of(played.flat_map(m => [copy m.home, copy m.away]))
+  table_of(members, played, win_points, Map.of_pairs(stakes))
+}
+
 fn order_in(text: Str, win_points: WinPoints, stakes: [(Text, Int)] = []) -> Text {
-  schedule = Schedule(results(text))
-  group = groups.find(schedule)[0]
-  table_of(schedule, group, win_points, Map.of_pairs(stakes))
+  table_in(text, win_points, stakes)
     .map(row => "{row.position} {row.entrant} {row.points}")
     .join(", ")
 }
 
 test "a row adds up its entrant's results" {
-  schedule = Schedule(results("1 A 3-1 B, 2 C 2-2 A, 3 B 1-0 C"))
-  expect table_of(schedule, groups.find(schedule)[0], 3, Map())[0] == Row {
+  expect table_in("1 A 3-1 B, 2 C 2-2 A, 3 B 1-0 C", 3)[0] == Row {
     position: 1,
     entrant: "A",
     played: 2,
