@@ -107,14 +107,19 @@ fn origins_in(schedule: Schedule, stage: [Group], win_points: WinPoints) -> Map<
   origins
 }
 
+fn gaps_in(schedule: Schedule, group: Group) -> List<[Entrant; 2]> {
+  if group.missing_count() == 0 { return [] }
+  standings.gaps_of(schedule.names_of(group.members), schedule.matches_at(group.games), group.legs)
+    .map(gap => [schedule.numbers[gap.between[0]], schedule.numbers[gap.between[1]]])
+}
+
 // Returns one more phase than there are group stages. A tie that's played while one of its entrants
 // is busy in a group isn't in any of them.
 pub fn divide(schedule: Schedule, stages: [List<Group>], win_points: WinPoints) -> List<Phase> {
   var phases = List.filled(stages.size + 1, Phase { win_points })
   for at, stage in stages {
     phases[at + 1].origins = origins_in(schedule, stage, win_points)
-    phases[at + 1].gaps = stage.map(group => standings.gaps_of(schedule, group)
-      .map(gap => [schedule.numbers[gap.between[0]], schedule.numbers[gap.between[1]]]))
+    phases[at + 1].gaps = stage.map(group => gaps_in(schedule, group))
     last = stage.flat_map(group => group.games).max() else panic("a group has games")
     phases[at + 1].groups_end = schedule.games[last].day
   }

@@ -63,7 +63,6 @@ pub fn make(schedule: Schedule, win_points: WinPoints) -> Plan {
         legs: group.legs,
         stakes: Map.of_pairs(members.filter_map(name => (copy name, try stakes.get(name)))),
         members,
-        gaps: standings.gaps_of(schedule, group),
       })
 
       _ = plan.add_place("Group {group_count}", sketch, group.games)

@@ -1,7 +1,7 @@
 // What the report promises about its places, worded from the rules in NOTES.md. `recovery.recover`
 // is proved to keep these. They only read the report, and share no code with what makes it.
 import ./matches { Match }
-import ./report { Place, Row, TieResult }
+import ./report { Gap, GroupTable, Place, Row, TieResult }
 
 pub spec fn is_between(m: Match, a: Text, b: Text) -> Bool {
   (m.home == a and m.away == b) or (m.home == b and m.away == a)
@@ -64,6 +64,32 @@ pub spec fn is_true_table(rows: [Row], played: [Match], win_points: Int) -> Bool
     and is_ranked(rows)
 }
 
+pub spec fn joins(gap: Gap, a: Text, b: Text) -> Bool {
+  (gap.between[0] == a and gap.between[1] == b) or (gap.between[0] == b and gap.between[1] == a)
+}
+
+pub spec fn meetings(played: [Match], gaps: [Gap], a: Text, b: Text) -> Int {
+  played.count(m => is_between(m, a, b)) + gaps.count(gap => joins(gap, a, b))
+}
+
+// Rule 4. Every two in a group meet once for each leg, counting the gaps, which are all theirs.
+pub spec fn meets_equally(group: GroupTable, played: [Match]) -> Bool {
+  (every gap in group.gaps {
+    gap.between[0] != gap.between[1]
+      and has_row(group.rows, gap.between[0])
+      and has_row(group.rows, gap.between[1])
+  })
+    and every a in group.rows {
+      every b in group.rows {
+        a.entrant == b.entrant or meetings(played, group.gaps, a.entrant, b.entrant) == group.legs
+      }
+    }
+}
+
+pub spec fn is_true_group(group: GroupTable, played: [Match], win_points: Int) -> Bool {
+  is_true_table(group.rows, played, win_points) and meets_equally(group, played)
+}
+
 // One or two matches are added up, and more are decided by wins.
 pub spec fn is_ahead(played: [Match], name: Text, other: Text) -> Bool {
   if played.size <= 2 {
@@ -114,7 +140,7 @@ pub spec fn is_true_tie(tie: TieResult, played: [Match]) -> Bool {
 pub spec fn is_true_to_its_matches(place: Place, win_points: Int) -> Bool {
   match place.shape {
     :tie(tie) => is_true_tie(tie, place.matches)
-    :group(group) => is_true_table(group.rows, place.matches, win_points)
+    :group(group) => is_true_group(group, place.matches, win_points)
     :missing(_) => true
   }
 }

@@ -10,7 +10,7 @@ import ./ties { Tie }
 
 pub type Sketch = group(GroupSketch) | tie(TieSketch) | missing(MissingTie)
 
-pub data GroupSketch { members: Set<Text>, legs: Size, stakes: Stakes, gaps: List<Gap> }
+pub data GroupSketch { members: Set<Text>, legs: Size, stakes: Stakes }
 
 pub type Side = Size where it <= 1  // The host of a tie's first match is 0, and the visitor is 1.
 
@@ -62,15 +62,17 @@ fn tie_result(sketch: TieSketch, played: [Match]) -> TieResult {
 }
 
 fn group_table(sketch: GroupSketch, played: [Match], win_points: WinPoints) -> GroupTable {
+  claim promises.is_true_group(result, played, win_points)
+
   GroupTable {
     legs: sketch.legs,
     rows: standings.table_of(sketch.members, played, win_points, sketch.stakes),
-    gaps: sketch.gaps,
+    gaps: standings.gaps_of(sketch.members, played, sketch.legs),
   }
 }
 
 pub fn shape_of(sketch: Sketch, played: [Match], win_points: WinPoints) -> Shape {
-  claim if result is :group(group) { promises.is_true_table(group.rows, played, win_points) }
+  claim if result is :group(group) { promises.is_true_group(group, played, win_points) }
   claim if result is :tie(tie) { promises.is_true_tie(tie, played) }
 
   match sketch {

@@ -1,9 +1,7 @@
 // A group's table and its gaps.
-import ./groups { Group }
 import ./matches { Match }
 import ./promises
 import ./report { Gap, Row }
-import ./schedule { Entrant, Schedule }
 
 pub type WinPoints = u8 where it >= 1
 
@@ -81,15 +79,92 @@ fn order_of(row: Row, stakes: Stakes) -> (Int, Int, Int, Int) {
   (-row.points, stake, row.conceded - row.scored, -row.scored)
 }
 
-// Returns a gap for each time that two members should have met, and didn't.
-pub fn gaps_of(schedule: Schedule, group: Group) -> List<Gap> {
-  var meetings = Map<(Entrant, Entrant), Int>(), gaps = List<Gap>()
-  for id in group.games { meetings.increment(schedule.games[id].pair()) }
-  for at, a in group.members {
-    for b in group.members[at + 1..] {
-      for _ in (meetings.get((min(a, b), max(a, b))) else 0)..group.legs {
-        gaps.push(Gap { between: [schedule.names[a], schedule.names[b]] })
+// How often each two entrants met, by their names in order.
+fn count_meetings(played: [Match]) -> Map<(Text, Text), Int> {
+  claim every a: Text {
+    every b: Text {
+      if a < b {
+        (result.get((a, b)) else 0) == played.count(m => promises.is_between(m, a, b))
       }
+    }
+  }
+
+  var meetings = Map<(Text, Text), Int>()
+  for m in played { meetings.increment(in_order(m.home, m.away)) }
+  meetings
+}
+
+fn in_order(a: Text, b: Text) -> (Text, Text) {
+  if a < b { (a, b) } else { (b, a) }
+}
+
+spec fn gaps_between(gaps: [Gap], a: Text, b: Text) -> Int {
+  gaps.count(gap => promises.joins(gap, a, b))
+}
+
+spec fn are_among(gaps: [Gap], members: Set<Text>) -> Bool {
+  every gap in gaps {
+    gap.between[0] != gap.between[1] and members.has(gap.between[0]) and members.has(gap.between[1])
+  }
+}
+
+fn add_gaps(edit gaps: List<Gap>, a: Text, b: Text, count: Size) {
+  claim every gap in gaps {
+    (old gaps).has(gap) or (gap.between[0] == a and gap.between[1] == b)
+  }
+
+  claim every x: Text {
+    every y: Text {
+      gaps_between(gaps, x, y)
+        == gaps_between(old gaps, x, y)
+          + if (x == a and y == b) or (x == b and y == a) { count } else { 0 }
+    }
+  }
+
+  for _ in 0..count { gaps.push(Gap { between: [a, b] }) }
+}
+
+// The pairs of names before (`at`, `other`) have all of their gaps, and the rest have none yet.
+spec fn is_done_to(
+  names: [Text],
+  played: [Match],
+  legs: Int,
+  gaps: [Gap],
+  at: Int,
+  other: Int,
+) -> Bool {
+  every i in 0..names.size {
+    every j in i + 1..names.size {
+      if i < at or (i == at and j < other) {
+        promises.meetings(played, gaps, names[i], names[j]) == legs
+      } else {
+        gaps_between(gaps, names[i], names[j]) == 0
+      }
+    }
+  }
+}
+
+// Returns a gap for each time that two members should have met, and didn't.
+pub fn gaps_of(members: Set<Text>, played: [Match], legs: Size) -> List<Gap> {
+  claim are_among(result, members)
+  claim every a in members {
+    every b in members { a == b or promises.meetings(played, result, a, b) == legs }
+  }
+
+  (names, meetings) = (members.keys(), count_meetings(played))
+  var gaps = List<Gap>()
+  for at, a in names {
+    invariant are_among(gaps, members) and is_done_to(names, played, legs, gaps, at, 0)
+
+    for other in at + 1..names.size {
+      invariant are_among(gaps, members) and is_done_to(names, played, legs, gaps, at, other)
+
+      b = names[other]
+      met = meetings.get(in_order(a, b)) else 0
+      prove a != b and members.has(a) and members.has(b)
+      prove met == played.count(m => promises.is_between(m, a, b))
+      if met > legs { panic("nobody in a group meets more than once a leg") }
+      add_gaps(edit gaps, a, b, legs - met)
     }
   }
 

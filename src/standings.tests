@@ -1,4 +1,3 @@
-import ./groups
 import ./helpers { results }
 
 fn table_in(text: Str, win_points: WinPoints, stakes: [(Text, Int)] = []) -> List<Row> {
@@ -43,7 +42,7 @@ test "entrants who are level on points" {
 
 test "a missing game is a gap, and earns nothing" {
   text = "1 A 1-0 B, 1 C 1-0 D, 2 A 1-0 C, 3 A 1-0 D, 3 B 1-0 C"
-  schedule = Schedule(results(text))
-  expect gaps_of(schedule, groups.find(schedule)[0]) == [Gap { between: ["B", "D"] }]
+  members: List<Text> = ["A", "B", "C", "D"]
+  expect gaps_of(Set.of(members), results(text), 1) == [Gap { between: ["B", "D"] }]
   expect order_in(text, 3) == "1 A 9, 2 B 3, 3 C 3, 4 D 0"
 }
