@@ -84,7 +84,7 @@ fn Knockout.add_rounds(self, edit plan: Plan) {
         plan.add_place(name, Sketch.missing(@missing_tie(id, round)), [])
       }
 
-      for feeder in @tree.feeders_of(id) { plan.places[place_of[feeder]].next = place_of[id] }
+      for feeder in @tree.feeders_of(id) { plan.join(place_of[feeder], place_of[id]) }
     }
   }
 }

@@ -16,11 +16,24 @@ pub type Home = place(PlaceId) | leftover(Reason)
 
 pub data PlannedPlace { stage: StageId, name: Text, sketch: Sketch, next: PlaceId? = none }
 
-pub data Plan {
-  stages: List<Stage> = [],
-  places: List<PlannedPlace> = [],
-  homes: List<Home>,  // There's one for each match.
+pub type Plan {
+  pub readonly stages: List<Stage> = [],
+  pub readonly places: List<PlannedPlace> = [],
+  pub readonly homes: List<Home>,  // There's one for each match.
 }
+  // No match is sent to a missing tie.
+  claim every home in @homes {
+    if home is :place(id) { id < @places.size and @places[id].sketch is not :missing(_) }
+  }
+
+  // Each place is listed once, by its own stage alone.
+  claim every id, place in @places {
+    place.stage < @stages.size and @stages[place.stage].places.count(it => it == id) == 1
+  }
+
+  claim every at, stage in @stages {
+    every id in stage.places { id < @places.size and @places[id].stage == at }
+  }
 
 pub fn Plan.add_stage(edit self, name: Str, kind: StageKind, take byes: List<Text> = []) {
   @stages.push(Stage { name, kind, byes })
@@ -28,12 +41,17 @@ pub fn Plan.add_stage(edit self, name: Str, kind: StageKind, take byes: List<Tex
 
 // Adds a place to the latest stage.
 pub fn Plan.add_place(edit self, name: Str, take sketch: Sketch, games: [GameId]) -> PlaceId {
+  proved require sketch is not :missing(_) or games.is_empty()
+
   (id, stage) = (@places.size, @stages.size - 1)
   for game in games { @homes[game] = :place(id) }
   @stages[stage].places.push(id)
   @places.push(PlannedPlace { stage, name, sketch })
   id
 }
+
+// Draws a bracket's line from one place to the next.
+pub fn Plan.join(edit self, feeder: PlaceId, next: PlaceId) { @places[feeder].next = next }
 
 pub fn make(schedule: Schedule, win_points: WinPoints) -> Plan {
   var plan = Plan {

@@ -1,7 +1,7 @@
 // What the report promises about its places, worded from the rules in NOTES.md. `recovery.recover`
 // is proved to keep these. They only read the report, and share no code with what makes it.
 import ./matches { Match }
-import ./report { Gap, GroupTable, Place, Row, TieResult }
+import ./report { Gap, GroupTable, Place, Row, Stage, TieResult }
 
 pub spec fn is_between(m: Match, a: Text, b: Text) -> Bool {
   (m.home == a and m.away == b) or (m.home == b and m.away == a)
@@ -141,6 +141,18 @@ pub spec fn is_true_to_its_matches(place: Place, win_points: Int) -> Bool {
   match place.shape {
     :tie(tie) => is_true_tie(tie, place.matches)
     :group(group) => is_true_group(group, place.matches, win_points)
-    :missing(_) => true
+    :missing(_) => place.matches.is_empty()  // Rule 3
   }
+}
+
+// Rule 1. Each place is listed once, by its own stage alone, so whoever draws the stages draws it.
+pub spec fn lists_each_place_once(stages: [Stage], places: [Place]) -> Bool {
+  (every id, place in places {
+    place.id == id
+      and place.stage < stages.size
+      and stages[place.stage].places.count(it => it == id) == 1
+  })
+    and every at, stage in stages {
+      every id in stage.places { id < places.size and places[id].stage == at }
+    }
 }

@@ -35,6 +35,10 @@ spec fn Filing.times_filed(self, wanted: Match) -> Int {
 // Puts each match where the plan says. However wrong a plan is, it can't lose or repeat a match.
 fn file_matches(played: [Match], proposed: Plan) -> Filing {
   claim result.by_place.size == proposed.places.size
+  claim every id, place in proposed.places {
+    if place.sketch is :missing(_) { result.by_place[id].is_empty() }
+  }
+
   claim every m: Match { result.times_filed(m) == played.count(it => it == m) }
 
   var filing = Filing { by_place: List.filled(proposed.places.size, List<Match>()), leftovers: [] }
@@ -55,6 +59,12 @@ fn fill_places(
   take by_place: List<List<Match>>,
   win_points: WinPoints,
 ) -> List<Place> {
+  proved require by_place.size == planned.size
+  proved require every id, place in planned {
+    if place.sketch is :missing(_) { by_place[id].is_empty() }
+  }
+
+  claim every id, place in result { place.id == id and place.stage == planned[id].stage }
   claim result.map(place => place.matches) == old by_place
   claim every place in result { promises.is_true_to_its_matches(place, win_points) }
 
@@ -80,6 +90,7 @@ fn recover_edition(played: [Match], rules: Rules) -> Tournament {
   }
 
   claim are_sound(result.places, result.links)
+  claim promises.lists_each_place_once(result.stages, result.places)
   claim every place in result.places { promises.is_true_to_its_matches(place, rules.win_points) }
 
   proposed = plan.make(Schedule(played), rules.win_points)
@@ -102,6 +113,11 @@ pub fn recover(played: [Match], rules: Rules) -> Report {
   claim every m: Match {
     result.tournaments.sum(it => times_filed(it.places, it.leftovers, m))
       == played.count(it => it == m)
+  }
+
+  // Each place, and so each of its matches, is in exactly one stage.
+  claim every tournament in result.tournaments {
+    promises.lists_each_place_once(tournament.stages, tournament.places)
   }
 
   // Every link points forward in time, and names someone who played in both places.

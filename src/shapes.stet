@@ -72,6 +72,7 @@ fn group_table(sketch: GroupSketch, played: [Match], win_points: WinPoints) -> G
 }
 
 pub fn shape_of(sketch: Sketch, played: [Match], win_points: WinPoints) -> Shape {
+  claim (result is :missing(_)) == (sketch is :missing(_))
   claim if result is :group(group) { promises.is_true_group(group, played, win_points) }
   claim if result is :tie(tie) { promises.is_true_tie(tie, played) }
 
