@@ -15,14 +15,32 @@ pub spec fn can_link(places: [Place], entrant: Text, from: PlaceId, to: PlaceId)
     }
 }
 
+// The link says what the place that it comes from says of the entrant.
+spec fn reports_finish(link: Link, place: Place) -> Bool {
+  match place.shape {
+    :group(group) => link.finish == :group_position and any row in group.rows {
+      row.entrant == link.entrant and link.position == row.position
+    }
+    :tie(tie) => link.position is none
+      and link.finish != :group_position
+      and (link.finish == :winner) == (tie.winner == link.entrant)
+      and (link.finish == :undecided) == (tie.winner is none)
+    :missing(_) => false
+  }
+}
+
 pub spec fn are_sound(places: [Place], links: [Link]) -> Bool {
-  every link in links { can_link(places, link.entrant, link.from, link.to) }
+  every link in links {
+    can_link(places, link.entrant, link.from, link.to) and reports_finish(link, places[link.from])
+  }
 }
 
 fn finish_in(place: Place, entrant: Text) -> (Finish, Int?) {
   match place.shape {
-    :group(group) =>
-      (:group_position, group.rows.first_where(row => row.entrant == entrant)?.position)
+    :group(group) => {
+      row = group.rows.first_where(it => it.entrant == entrant) else panic("it played in the group")
+      (:group_position, row.position)
+    }
     :missing(_) => panic("nobody played in a missing tie")
     :tie(tie) => {
       winner = tie.winner else return (:undecided, none)
@@ -35,7 +53,10 @@ fn link_between(places: [Place], entrant: Text, from: PlaceId, to: PlaceId) -> L
   require from < places.size, to < places.size
   claim (result is not none) == can_link(places, entrant, from, to)
   claim if result is some(link) {
-    link.entrant == entrant and link.from == from and link.to == to
+    link.entrant == entrant
+      and link.from == from
+      and link.to == to
+      and reports_finish(link, places[from])
   }
 
   earlier = places[from].matches.filter(m => m.home == entrant or m.away == entrant)

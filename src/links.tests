@@ -18,6 +18,14 @@ test "each entrant is traced from place to place" {
   ]
 }
 
+test "a link says who lost, and when the results don't say" {
+  text = "1 A 1-0 B, 1 C 1-0 D, 4 B 1-0 D, 5 A 1-0 C"
+  expect links_in(text).has("B loser Semi-final 1 > Third place")
+  expect links_in(
+    two_groups.replace("5 B 1-0 C", "5 B 0-0 C") + "7 B 0-0 C, 10 A 1-0 X, 11 C 1-0 Y"
+  ).has("C undecided Group play-off > Third place")
+}
+
 test "of those who are level on points, the one who went on is placed first" {
   text = "1 A 5-0 B, 3 B 1-0 C, 5 C 1-0 A, 1 X 1-0 Y, 3 X 1-0 Z, 5 Y 1-0 Z, 9 B 1-0 X"
   expect outline_of(text) == "Group stage: BAC XYZ; Final: B>X"

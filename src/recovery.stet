@@ -120,7 +120,8 @@ pub fn recover(played: [Match], rules: Rules) -> Report {
     promises.lists_each_place_once(tournament.stages, tournament.places)
   }
 
-  // Every link points forward in time, and names someone who played in both places.
+  // Every link points forward in time, names someone who played in both places, and says how it
+  // finished in the first.
   claim every tournament in result.tournaments { are_sound(tournament.places, tournament.links) }
 
   // What each place says is true of the matches that it holds.
