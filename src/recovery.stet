@@ -1,6 +1,6 @@
 // Turns a flat list of matches into the report.
 import ./editions { BreakDays }
-import ./links { are_sound }
+import ./links { are_complete, are_sound }
 import ./matches { Match }
 import ./plan { Plan, PlannedPlace }
 import ./promises
@@ -90,6 +90,7 @@ fn recover_edition(played: [Match], rules: Rules) -> Tournament {
   }
 
   claim are_sound(result.places, result.links)
+  claim are_complete(result.places, result.links)
   claim promises.lists_each_place_once(result.stages, result.places)
   claim every place in result.places { promises.is_true_to_its_matches(place, rules.win_points) }
 
@@ -120,9 +121,12 @@ pub fn recover(played: [Match], rules: Rules) -> Report {
     promises.lists_each_place_once(tournament.stages, tournament.places)
   }
 
-  // Every link points forward in time, names someone who played in both places, and says how it
-  // finished in the first.
+  // Every link points forward in time, names someone who played in both places and began in no
+  // other between them, and says how it finished in the first.
   claim every tournament in result.tournaments { are_sound(tournament.places, tournament.links) }
+
+  // Whoever went straight from one place to another has a link.
+  claim every tournament in result.tournaments { are_complete(tournament.places, tournament.links) }
 
   // What each place says is true of the matches that it holds.
   claim every tournament in result.tournaments {
