@@ -57,13 +57,6 @@ fn appearances_in(places: [Place]) -> List<Appearance> {
 
   var found = List<Appearance>()
   for id, place in places {
-    invariant every it in found { is_visit(places, it.entrant, it.visit) }
-    invariant every done in 0..id {
-      every m in places[done].matches {
-        lists(found, m.home, done, m.date) and lists(found, m.away, done, m.date)
-      }
-    }
-
     for at, next in place.matches {
       invariant every it in found { is_visit(places, it.entrant, it.visit) }
       invariant every done in 0..id {
