@@ -81,6 +81,14 @@ pub fn outline(found: Tournament) -> Text {
 
 pub fn outline_of(text: Str) -> Text { outline(tournament_in(text)) }
 
+pub fn gap_count(found: Tournament) -> Int {
+  found.places.sum(place => match place.shape {
+    :group(group) => group.gaps.size
+    :tie(tie) => tie.gaps.size
+    :missing(_) => 1
+  })
+}
+
 // The best place that can be won from a stage of this name.
 pub fn best_place_in(stage: Str) -> Int {
   if stage == "Third place" { return 3 }

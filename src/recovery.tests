@@ -1,4 +1,4 @@
-import ./helpers { best_place_in }
+import ./helpers { best_place_in, gap_count }
 import ./matches { Match }
 import ./simulated { Design, Simulation }
 
@@ -11,14 +11,6 @@ fn agrees(found: Tournament, truth: Simulation) -> Bool {
     seen.add(expected.place)
       and expected.stage == found.stages[place.stage].name
       and place.matches.all(m => truth.truths[m.line] == expected)
-  })
-}
-
-fn gap_count(found: Tournament) -> Int {
-  found.places.sum(place => match place.shape {
-    :group(group) => group.gaps.size
-    :tie(tie) => tie.gaps.size
-    :missing(_) => 1
   })
 }
 

@@ -2,11 +2,12 @@
 // from the rules, and call none of the inference.
 import json
 import random
+import time
 import ./display
-import ./helpers { best_place_in, on_day }
+import ./helpers { best_place_in, gap_count, on_day }
 import ./matches { Match }
 import ./recovery
-import ./report { GroupTable, Leftover, MissingTie, Place, TieResult, Tournament }
+import ./report { GroupTable, Leftover, MissingTie, Place, Report, TieResult, Tournament }
 import ./simulated { Simulation }
 
 fn plays(m: Match, name: Text) -> Bool { m.home == name or m.away == name }
@@ -186,6 +187,18 @@ fn check_tournament(found: Tournament) {
   }
 }
 
+// The proofs end at the report, so this follows each match and gap on to what's written.
+fn check_output(played: [Match], found: Report) {
+  expect json.decode<Report>(json.encode(found)) == found
+
+  lines = display.to_text(found).lines().map(line => line.words().map(word => "{word}"))
+  written = lines.filter(words => words.size >= 4 and time.Date.parse(words[0]) is not none)
+  expect written.map(words => words[..4].join(" ")).sorted()
+    == played.map(m => "{m.date} {m.home} {m.home_score}-{m.away_score} {m.away}").sorted()
+  expect lines.count(words => words.has("(missing)") or words.has("missing,"))
+    == found.tournaments.sum(it => gap_count(it))
+}
+
 fn check(played: [Match], edit rng: random.Rng) {
   found = recovery.recover(played, recovery.Rules {})
   filed = found.tournaments.flat_map(
@@ -193,7 +206,7 @@ fn check(played: [Match], edit rng: random.Rng) {
   )
   expect filed.sorted_by(m => m.line) == played.sorted_by(m => m.line)
   for tournament in found.tournaments { check_tournament(tournament) }
-  expect not display.to_text(found).is_empty()
+  check_output(played, found)
 
   // Identical rows could change places, so this leaves out the line numbers.
   var shuffled = played.map(m => Match { ..m, line: 0 })
