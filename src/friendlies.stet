@@ -26,6 +26,9 @@ fn is_extra_round(tree: Bracket, phase: Phase, dates: Calendar, id: NodeId, side
     return false
   }
 
+  // A missing tie may have the outsider, who won by the scores, though the other side played again.
+  if slots[side].entrant is not none and slots[side].entrant != regular.entrant { return false }
+
   if not phase.origins.is_empty() { return true }
   round_day = dates.day_before(id, 1, :earlier) else panic("the tie itself is in that round")
   previous = tree.nodes[regular.feeder else return false]

@@ -122,12 +122,17 @@ fn survivors(found: Tournament, place: Place) -> List<Text> {
   }
 }
 
+// The places that lead to a missing tie, and name neither of its entrants.
+fn unclaimed_feeders(found: Tournament, place: Place, tie: MissingTie) -> List<Place> {
+  found.places.filter(
+    it => it.next == place.id and not named_in(it).any(name => tie.entrants.has(name))
+  )
+}
+
 // Who may have been on each side of a missing tie. An unknown entrant came through a place that the
 // other side didn't, or else began here.
 fn possible_sides(found: Tournament, place: Place, tie: MissingTie) -> List<List<Text>> {
-  var feeders = found.places.filter(
-    it => it.next == place.id and not named_in(it).any(name => tie.entrants.has(name))
-  )
+  var feeders = unclaimed_feeders(found, place, tie)
   tie.entrants.map(known => {
     if known is some(name) { return [name] }
     names = feeders.pop().map(feeder => survivors(found, feeder)) else outsiders(found, place)
@@ -164,6 +169,9 @@ fn names_no_winner(found: Tournament, place: Place) -> Bool {
 fn check_missing(found: Tournament, place: Place, tie: MissingTie) {
   expect place.matches.is_empty()
   expect not names_no_winner(found, place) and hidden_matches(found, place, tie) == []
+
+  // A place that leads here has to have one of its entrants, or be where an unknown one came from.
+  expect unclaimed_feeders(found, place, tie).size <= tie.entrants.count(name => name is none)
 }
 
 fn check_tournament(found: Tournament) {
@@ -217,8 +225,19 @@ fn check(played: [Match], edit rng: random.Rng) {
 
 fn check_random(seed: Int) {
   var rng = random.new(seed)
-  (entrants, days) = (2 + rng.below(14), 1 + rng.below(60))
-  played = List.filled_by(rng.below(40), line => Match {
+  (entrants, days, count) = (2 + rng.below(14), 1 + rng.below(60), rng.below(40))
+  check_drawn(edit rng, entrants, days, count)
+}
+
+// Everyone plays several times a day, so that groups and ties overlap.
+fn check_crowded(seed: Int) {
+  var rng = random.new(seed)
+  (entrants, days, count) = (4 + rng.below(20), 2 + rng.below(14), 20 + rng.below(60))
+  check_drawn(edit rng, entrants, days, count)
+}
+
+fn check_drawn(edit rng: random.Rng, entrants: Int, days: Int, count: Int) {
+  played = List.filled_by(count, line => Match {
     line,
     date: on_day(rng.below(days)),
     home: "{rng.below(entrants)}",
@@ -250,6 +269,10 @@ fn check_damaged(seed: Int, take played: List<Match>) {
 }
 
 test "the rules hold for random results" (seed: u32) { check_random(seed) }
+
+test "the rules hold for random results that are crowded into a few days" (seed: u32) {
+  check_crowded(seed)
+}
 
 test "the rules hold for damaged tournaments" (seed: u32) {
   check_damaged(seed, Simulation(seed).played)
@@ -285,6 +308,10 @@ test "the rules hold where a leftover from before the groups is between a missin
 
 test "the rules hold where a tie that was left over ran on past the groups" {
   check_random(each(893334, 1075438, 2263523, 2321788))
+}
+
+test "the rules hold where a missing tie's entrant came through what looked like a friendly" {
+  check_crowded(each(136572, 279914, 356198, 430019, 1421528))
 }
 
 // Breaks rule 7 on purpose: shows a tie as missing, and leaves its matches over.
