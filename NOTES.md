@@ -7,10 +7,10 @@
   groups, doesn't count.
 - **May an order keep the winner of a group out of the title's bracket?** That would explain away
   some ties that really are missing, as byes or as placement matches. So it isn't used for that.
-- **Should a first knockout tie between two who were level in one group always be a play-off?** Where
-  the best thirds go on, a third can meet its group's winner. If no other tie has begun, that's read
-  as a play-off, and their tie in the bracket as missing. A real play-off and a lost tie look the
-  same. It affects about 1 in 1,000 simulated tournaments of that format.
+- **Should a first knockout tie between two who were level in one group always be a play-off?**
+  Where the best thirds go on, a third can meet its group's winner. If no other tie has begun,
+  that's read as a play-off, and their tie in the bracket as missing. A real play-off and a lost tie
+  look the same. It affects about 1 in 1,000 simulated tournaments of that format.
 
 ## Rules that must always hold
 1. Every match appears exactly once, in a stage or among the leftovers, with its score unchanged.
@@ -70,6 +70,7 @@ Ties and rounds
   left over.
 - Nobody begins a tie until the day after their last group or tie. One that does is left over.
   Groups that share a day for an entrant have no link for that entrant.
+- A match from before the last groups began never fills a missing tie after them.
 - An entrant who starts late has a bye in the round just before its first.
 - After groups, a rare bye is shown as a missing tie if someone who finished as high had to play.
 - Without groups, a bracket needs more than one match, and has to explain at least half of its

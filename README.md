@@ -115,29 +115,56 @@ NOTES.md has the finer rules.
 
 ## How far to trust it
 
-The structure is inferred, so it can be wrong.
-Swiss systems, double elimination and groups that carry results over aren't recognized, and come out
-as partial structures with leftovers. Friendlies between a tournament's own entrants can be taken
-for part of it, so give them their own `tournament` label if you can. If two entrants from one group meet
-again in a second group stage, a match that's lost from their first group can blur the two stages.
+The structure is inferred, so it can be wrong. Swiss systems, double elimination and groups that
+carry results over aren't recognized, and come out as partial structures with leftovers. Friendlies
+between a tournament's own entrants can be taken for part of it, so give them their own `tournament`
+label if you can. If two entrants from one group meet again in a second group stage, a match that's
+lost from their first group can blur the two stages.
 
-**Proved,** for every list of matches on which the inference finishes:
-- Every match that was read is in the report exactly once, in a place or among the leftovers, with
-  its date, entrants and score unchanged. No other match is.
-- Every link names an entrant who played in both places, and whose matches in the first are all on
-  earlier days than its matches in the second.
-- The function that makes a table never puts an entrant above one with more points. Counting the
-  points is only tested.
-- The rule that judges a tie never goes against the winner by the scores unless it reports a match
-  as missing. It gives a level or incomplete tie only to the side that played on. Adding up the
-  scores, and finding who played on, are only tested.
+**Proved** of the report that's made from the rows that were read, for every list of matches on
+which the program finishes. The claims are on `recover` in src/recovery.stet, and their terms are in
+src/promises.stet and src/links.stet.
+- Every match is in the report exactly once, in a place or among the leftovers, with its date,
+  entrants and score unchanged. No other match is. Each place is listed once, by its own stage.
+- A missing tie has no matches.
+- A table has one row for each entrant. Every count and the points in a row come from the group's
+  listed matches alone, and nobody is above an entrant with more points or shares a position with
+  one.
+- A group's matches and gaps make every two of its entrants meet once for each leg. That no two have
+  too many matches is checked on every call.
+- A tie's totals are those of its listed matches. If it has no gap, whoever is ahead in them wins,
+  by the sum of one or two matches and by wins in more. No other tie is said to be won by its
+  scores, and a winner is always one of the two entrants. A tie has a gap only if it has a single
+  match, or if its winner was behind.
+- A link names an entrant who played in both places, whose matches in the first are all on earlier
+  days than its matches in the second, and who began in no other place on a day between its first
+  days in the two. Its `finish` and `position` are what the first place says of that entrant.
+- No link is left out. If an entrant's matches in one place are all before those in another, and it
+  began in no third place from its first day in the one to its first day in the other, they're
+  linked.
+
+**Checked on every call,** so that a mistake in the inference would stop the program with exit code
+101, before it wrote anything:
+- A tie has a match, and its matches are all between its two entrants, who differ.
+- A group's matches are each between two of its entrants, and no two meet more often than it has
+  legs.
+- Indexes and sums are in range.
 
 **Only tested:**
+- That the structure is the true one. A report that left every match over would meet the claims
+  above. The tests use simulated cups and groups, with a match lost or a friendly added too, and the
+  first four World Cups. Other simulated ones have a second group stage, send on the best
+  third-placed entrants, or play for every place, with level entrants ranked at random and many
+  shoot-outs.
+- That whoever wins a level or unfinished tie did play on. Also a tie's `format`, who is named in a
+  missing tie, the byes, a place's `next`, and the order of entrants who are level on points.
+- That no leftover fits a missing tie, on random and damaged results. That check is itself tested,
+  by hiding each tie of a simulated bracket.
+- That the order of the rows doesn't matter.
 - Reading the CSV, and writing the report as text or JSON.
-- That the structure is the true one and no link is left out. The tests use simulated tournaments,
-  the same with a match lost or a friendly added, and the first four World Cups. Some of the
-  simulated ones play for every place, with level entrants ranked at random and many shoot-outs.
-- That each place is in one stage, that tables count only real matches, that a group's matches and
-  gaps make everyone meet equally often, that a missing tie has no matches and no leftover that fits
-  it, and that the order of the rows doesn't matter. These also run on random and damaged results.
-- That it finishes without a crash. Indexes and sums are checked at run time.
+- That it finishes without a crash, and in good time. test/large.sh allows 20 seconds of processor
+  time for each of its inputs, of up to 150,000 rows, and none needs more than about three.
+
+Decades of friendlies with no break are the slowest input: 45,000 rows take about 1 second among 200
+entrants, and about 10 among 20 to 50. A group that has lost too many matches to be recognized is
+slow too, at 7 seconds for two legs among 100 with three in ten lost.
