@@ -82,6 +82,10 @@ test "so is one with a second group stage" (seed: u32) {
   check_exact(Simulation.with_second_groups(seed))
 }
 
+test "so is one where those who are out play a group" (seed: u32) {
+  check_exact(Simulation.with_placement_group(seed))
+}
+
 // Whether the other results can show where a lost match was. They can't in a cup with byes, where
 // its loser may have no other match, or after a single group, where the final can stand in for it.
 fn leaves_a_trace(design: Design) -> Bool {

@@ -290,6 +290,10 @@ test "the rules hold for damaged tournaments with a second group stage" (seed: u
   check_damaged(seed, Simulation.with_second_groups(seed).played)
 }
 
+test "the rules hold for damaged tournaments with a placement group" (seed: u32) {
+  check_damaged(seed, Simulation.with_placement_group(seed).played)
+}
+
 test "the rules hold where a winner once rested on a match that was left over" {
   check_random(each(67, 190, 1041, 38581))
 }

@@ -238,6 +238,35 @@ pub fn Simulation.with_second_groups(seed: Int) -> Simulation {
   simulation
 }
 
+// Some who are out play a group, while the others play for the title. They came last in the groups,
+// or lost in the first round.
+pub fn Simulation.with_placement_group(seed: Int) -> Simulation {
+  var rng = random.new(seed)
+  group_count = [0, 4, 8][rng.below(3)]
+  design = random_design(edit rng, group_count, max(8, 2 * group_count))
+  var simulation = Simulation { rng, design }
+  drawn = simulation.draw_groups()
+  tables = simulation.play_groups("Group stage", drawn)
+  var seeds = top_of(tables, 2), out = tables.map(names => names[names.size - 1])
+  if tables.is_empty() {
+    seeds = List.filled_by(design.field, at => "{rng.below(100)}-{at}")
+  }
+
+  if tables.is_empty() or rng.chance(0.5) {
+    pairs = List.filled_by(seeds.size / 2, at => (copy seeds[at], copy seeds[seeds.size - 1 - at]))
+    outcomes = simulation.play_round(round_name(seeds.size), pairs, design.decider)
+    seeds = outcomes.map(outcome => outcome.0)
+    out = outcomes.map(outcome => outcome.1)
+  }
+
+  start = simulation.day
+  simulation.day += rng.below(5)
+  simulation.play_knockout(seeds)
+  simulation.day = start + rng.below(20)
+  _ = simulation.play_groups("Placement groups", [out])
+  simulation
+}
+
 // Entrants who play each other for the places from `first` on, in the order of their seeding.
 data Pool { first: Int, entrants: List<Text> }
 
