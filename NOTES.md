@@ -77,3 +77,7 @@ Ties and rounds
   entrants' ties. Otherwise all of them are left over.
 - A placement match is between entrants who went out in the same round, or finished in the same or
   next position in the groups. Placement stages are listed after the final, and have no gaps.
+- The last groups are "Placement groups" if others play a bracket for the title, and their members
+  are all out: each lost a tie in it, or stayed behind in a group that it didn't win outright. They
+  are listed last, don't say which places were at stake, and don't affect the earlier tables.
+  Their members' other matches from then on are left over.

@@ -72,6 +72,7 @@ their own tournament's lists, from 0. What's unknown is `null`.
 | link | `entrant`, `from`, `to`, `finish` in the place it left (`winner`, `loser`, `undecided` or `group_position`), `position` |
 | leftover | `reason` (`duplicate`, `same_entrant` or `no_structure`), `match` |
 
+A `placement` stage holds ties, or else groups for those who are out, such as a relegation round.
 A link joins places that its entrant really played in, so it passes over a bye or a missing tie.
 
 ## Where the results allow two readings

@@ -152,6 +152,24 @@ fn Knockout.contenders(self) -> Set<Text> {
   )
 }
 
+// Everyone in the bracket, unless there's no credible one.
+pub fn Knockout.title_entrants(self) -> Set<Entrant> {
+  if @is_credible() { @tree.entrants_at(bracket.exit) } else { Set() }
+}
+
+// Those who went out of the bracket before its last round, in a tie that was played.
+pub fn Knockout.beaten_before_final(self) -> Set<Entrant> {
+  var beaten = Set<Entrant>()
+  for to_go in 1..@rounds.size {
+    for id in @rounds[to_go].nodes {
+      tie = @tree.tie_at(@phase, id) else continue
+      if @tree.nodes[id].winner is some(winner) { beaten.add(tie.opponent_of(winner)) }
+    }
+  }
+
+  beaten
+}
+
 pub fn Knockout.has_missing_tie(self) -> Bool {
   @rounds.any(round => round.nodes.any(id => @tree.nodes[id].tie is none))
 }

@@ -10,3 +10,23 @@ test "a relegation group doesn't take the place of the title's bracket" {
   expect outline_of(three_groups + knockout + relegation)
     == "Group stage: ABC PQR XYZ; Semi-finals: A>Y X>P; Final: A>X; Placement groups: CZR"
 }
+
+test "nor are two semi-finals and two finals another group beside it" {
+  fours = two_groups + "7 A 1-0 D, 7 X 1-0 W, 8 B 1-0 D, 8 Y 1-0 W, 9 C 1-0 D, 9 Z 1-0 W,"
+  lower = "11 C 1-0 W, 11 Z 1-0 D, 13 C 1-0 Z, 13 D 1-0 W, 15 C 1-0 D, 15 Z 1-0 W,"
+  expect outline_of(fours + lower + "11 A 1-0 Y, 11 X 1-0 B, 14 B 1-0 Y, 15 A 1-0 X")
+    == "Group stage: ABCD XYZW; Semi-finals: A>Y X>B; Final: A>X; Third place: B>Y; "
+      + "Placement groups: CZDW"
+}
+
+const runners_up = "7 B 1-0 Y, 8 B 1-0 Q, 9 Y 1-0 Q,"
+
+test "a group whose winner joins the bracket is a group stage" {
+  expect outline_of(three_groups + runners_up + "11 A 1-0 B, 11 X 1-0 P, 13 A 1-0 X")
+    .starts_with("Group stage 1: ABC PQR XYZ; Group stage 2: BYQ;")
+}
+
+test "so is one beside the winners' group, though that has a gap" {
+  expect outline_of(three_groups + runners_up + "7 A 1-0 X, 8 A 1-0 P")
+    == "Group stage 1: ABC PQR XYZ; Group stage 2: APX? BYQ"
+}

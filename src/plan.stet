@@ -2,15 +2,16 @@
 //
 // Nothing here is trusted to keep the matches whole. src/recovery.stet files them, and then
 // works out each place's results from the matches that it was given.
-import ./groups
+import ./groups { Group }
 import ./knockouts { Knockout }
 import ./phases
+import ./placement_groups
 import ./rankings
 import ./report { PlaceId, Reason, Stage, StageId, StageKind }
 import ./schedule { GameId, Schedule }
 import ./shapes { GroupSketch, Sketch }
 import ./sparse_groups
-import ./standings { WinPoints }
+import ./standings { Stakes, WinPoints }
 
 pub type Home = place(PlaceId) | leftover(Reason)
 
@@ -53,7 +54,27 @@ pub fn Plan.add_place(edit self, name: Str, take sketch: Sketch, games: [GameId]
 // Draws a bracket's line from one place to the next.
 pub fn Plan.join(edit self, feeder: PlaceId, next: PlaceId) { @places[feeder].next = next }
 
-pub fn make(schedule: Schedule, win_points: WinPoints) -> Plan {
+// Adds groups to the latest stage. They're numbered through the whole tournament.
+fn Plan.add_groups(edit self, schedule: Schedule, stage: [Group], stakes: Stakes, before: Int) {
+  for at, group in stage {
+    members = schedule.names_of(group.members)
+    sketch = Sketch.group(GroupSketch {
+      legs: group.legs,
+      stakes: Map.of_pairs(members.filter_map(name => (copy name, try stakes.get(name)))),
+      members,
+    })
+
+    _ = @add_place("Group {before + at + 1}", sketch, group.games)
+  }
+}
+
+pub fn make(whole: Schedule, win_points: WinPoints) -> Plan {
+  var found = groups.find_stages(whole), for_places = List<Group>()
+  if placement_groups.come_last(whole, found, win_points) {
+    for_places = found.remove(found.size - 1)
+  }
+
+  schedule = placement_groups.schedule_beside(whole, for_places)
   var plan = Plan {
     homes: List.filled_by(
       schedule.games.size,
@@ -61,7 +82,7 @@ pub fn make(schedule: Schedule, win_points: WinPoints) -> Plan {
     ),
   }
 
-  stages = sparse_groups.complete(schedule, groups.find_stages(schedule))
+  stages = sparse_groups.complete(schedule, found)
   var all_phases = phases.divide(schedule, stages, win_points)
   var knockout = Knockout(schedule, all_phases[0]), busy = phases.BusyDays(), group_count = 0
   knockout.add_to(edit plan)
@@ -72,21 +93,15 @@ pub fn make(schedule: Schedule, win_points: WinPoints) -> Plan {
     phase.games.retain(id => busy.allow(schedule.games[id]))
 
     knockout = rankings.read_knockout(schedule, phase)
-    stakes = knockout.stakes()
     plan.add_stage(if stages.size == 1 { "Group stage" } else { "Group stage {at + 1}" }, :groups)
-    for group in stage {
-      group_count += 1
-      members = schedule.names_of(group.members)
-      sketch = Sketch.group(GroupSketch {
-        legs: group.legs,
-        stakes: Map.of_pairs(members.filter_map(name => (copy name, try stakes.get(name)))),
-        members,
-      })
-
-      _ = plan.add_place("Group {group_count}", sketch, group.games)
-    }
-
+    plan.add_groups(schedule, stage, knockout.stakes(), group_count)
+    group_count += stage.size
     knockout.add_to(edit plan)
+  }
+
+  if not for_places.is_empty() {
+    plan.add_stage("Placement groups", :placement)
+    plan.add_groups(schedule, for_places, Map(), group_count)
   }
 
   plan

@@ -81,3 +81,12 @@ pub fn Schedule.matches_at(self, ids: [GameId]) -> List<Match> { ids.map(id => c
 pub fn Schedule.games_from(self, entrant: Entrant, first: GameId) -> [GameId] {
   @games_of[entrant][@games_of[entrant].partition_point(id => id < first)..]
 }
+
+// The same schedule, with these games kept out of every search.
+pub fn Schedule.without(take self, ids: Set<GameId>) -> Schedule {
+  from self
+
+  for id in ids { @rejected[id] = :no_structure }
+  for edit own in @games_of { own.retain(id => not ids.has(id)) }
+  self
+}
