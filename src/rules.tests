@@ -318,6 +318,24 @@ test "the rules hold where a missing tie's entrant came through what looked like
   check_crowded(each(136572, 279914, 356198, 430019, 1421528))
 }
 
+// The report on these rows, apart from how names are spelled and which line each match is on.
+fn structure_in(rows: [Text]) -> Text {
+  played = matches.from_csv("date,home,away,home_score,away_score,tournament\n" + rows.join("\n"))
+  json.encode(recovery.recover(played.map(m => Match { ..m, line: 0 }), recovery.Rules {}))
+    .lower_ascii()
+}
+
+test "which spelling of a name comes first doesn't choose the final" {
+  rows: List<Text> = [
+    "2000-06-01,chile,Cuba,1,1,",
+    "2000-06-01,Fiji,Peru,1,1,",
+    "2000-06-05,Cuba,Peru,1,0,",
+    "2000-06-05,Chile,Fiji,1,0,",
+  ]
+
+  expect structure_in(rows) == structure_in(rows.reversed())
+}
+
 // Breaks rule 7 on purpose: shows a tie as missing, and leaves its matches over.
 fn hide_tie(take found: Tournament, id: Size, tie: MissingTie) -> Tournament {
   for played in replace(edit found.places[id].matches, []) {
