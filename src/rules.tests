@@ -336,6 +336,27 @@ test "which spelling of a name comes first doesn't choose the final" {
   expect structure_in(rows) == structure_in(rows.reversed())
 }
 
+// Each name gets one of a few first letters, so that its case would change the order of the bytes.
+fn in_either_case(name: Str, edit rng: random.Rng) -> Text {
+  letters = if rng.chance(0.5) { "abcde" } else { "ABCDE" }
+  "{Char(letters[name.bytes.sum(byte => Int(byte)) % 5])}{name}"
+}
+
+test "the order of the rows doesn't matter, however they spell the names" (seed: u32) {
+  var rng = random.new(seed), rows = List<Text>()
+  for label in ["1", "2"] {
+    for m in Simulation.with_places(rng.below(1_000_000)).played {
+      if rng.chance(0.05) { continue }
+      names = [m.home, m.away].map(name => in_either_case(name, edit rng)).join(",")
+      rows.push("{m.date},{names},{m.home_score},{m.away_score},{in_either_case(label, edit rng)}")
+    }
+  }
+
+  before = structure_in(rows)
+  rng.shuffle(edit rows)
+  expect structure_in(rows) == before
+}
+
 // Breaks rule 7 on purpose: shows a tie as missing, and leaves its matches over.
 fn hide_tie(take found: Tournament, id: Size, tie: MissingTie) -> Tournament {
   for played in replace(edit found.places[id].matches, []) {
