@@ -1,5 +1,6 @@
 // Divides decades of matches into single tournaments.
 import time
+import unicode { name_key }
 import ./matches { Match }
 
 pub type BreakDays = Int where it >= 1
@@ -11,14 +12,22 @@ fn continues(previous: Match, next: Match, break_days: BreakDays) -> Bool {
 }
 
 // Returns each tournament's matches by date, with the earliest tournament first. The order comes
-// from what the rows say, so that shuffling them can't change what's inferred from it.
+// from what the rows say, so that shuffling them can't change what's inferred from it. A name's
+// spelling does depend on which row is first, so its key is what's compared.
 pub fn split(take played: List<Match>, break_days: BreakDays) -> List<List<Match>> {
   claim every m: Match {
     result.sum(edition => edition.count(it => it == m)) == (old played).count(it => it == m)
   }
 
   played.sort_by(
-    m => (m.tournament else "", m.date, m.home[..], m.away[..], m.home_score, m.away_score)
+    m => (
+      name_key(m.tournament else ""),
+      m.date,
+      name_key(m.home),
+      name_key(m.away),
+      m.home_score,
+      m.away_score,
+    )
   )
 
   var editions = List<List<Match>>(), current = List<Match>()

@@ -1,4 +1,5 @@
 // A group's table and its gaps.
+import unicode
 import ./matches { Match }
 import ./promises
 import ./report { Gap, Row }
@@ -62,7 +63,7 @@ pub fn table_of(
   claim every name: Text { promises.has_row(result, name) == members.has(name) }
 
   var rows = tally(members, played, win_points).values()
-  rows.sort_by(row => (order_of(row, stakes), row.entrant[..]))
+  rows.sort_by(row => (order_of(row, stakes), unicode.name_key(row.entrant)))
   for at in 0..rows.size {
     invariant every next in 1..rows.size { rows[next - 1].points >= rows[next].points }
     invariant every done in 0..at { promises.has_fair_position(rows, done) }
