@@ -55,3 +55,8 @@ test "if a whole round is level, only a side that plays on alone is known to hav
   expect outline_of(text) == "{cup_outline}; Places 5-8: B~D H~F; 5th place: B>H"
   expect outline_of(text + "7 D 1-0 F") == "{cup_outline}; Places 5-8: B=D F=H D>F B>H"
 }
+
+test "a replayed final doesn't make a placement match lack a second leg" {
+  expect outline_of(two_groups + "8 B 1-1 Z, 8 Y 1-0 C, 10 Z 0-1 B, 12 A 1-1 X, 14 X 1-0 A")
+    == "Group stage: ABC XYZ; Final: X>A; Places 3-6: B>Z Y>C"
+}
