@@ -148,13 +148,11 @@ test "a friendly between two outsiders changes nothing else" {
     == Tournament { ..plain, leftovers: [Leftover { reason: :no_structure, played: friendly }] }
 }
 
-// Whether there's no gap and no leftover. A replayed final can make two legs look like the custom,
-// and a lone match in a placement round then seems to lack one.
-fn is_whole(found: Tournament, truth: Simulation) -> Bool {
+// Whether no tie has a gap, and nothing is left over.
+fn is_whole(found: Tournament) -> Bool {
   found.leftovers.is_empty() and found.places.all(place => match place.shape {
     :group(_) => true
     :tie(tie) => tie.gaps.is_empty()
-      or (truth.design.decider == :replay and found.stages[place.stage].kind == :placement)
     :missing(_) => false
   })
 }
@@ -171,7 +169,7 @@ fn title_agrees(found: Tournament, truth: Simulation) -> Bool {
 test "however many ties are level, the later matches show who went on for the title" (seed: u32) {
   truth = Simulation.with_places(seed, is_one_sided: true)
   [found] = recover(truth.played, Rules {}).tournaments else panic("it's one tournament")
-  expect title_agrees(found, truth) and is_whole(found, truth)
+  expect title_agrees(found, truth) and is_whole(found)
 }
 
 test "they show who went on for each lower place too, unless a whole round is level" (seed: u32) {
@@ -217,7 +215,7 @@ fn goes_by_points(
 // Checks that the reading is the true one, or else differs only in which of the sets of entrants
 // who played each other was ranked above which. Returns what each entrant is read as playing for.
 fn check_places(found: Tournament, truth: Simulation, played: [Match]) -> Map<Text, Int> {
-  expect is_whole(found, truth)
+  expect is_whole(found)
   stage_names = Map.of_pairs(
     found.places.flat_map(
       place => place.matches.map(m => (m.line, copy found.stages[place.stage].name))
