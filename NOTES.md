@@ -76,7 +76,7 @@ Ties and rounds
 - Without groups, a bracket needs more than one match, and has to explain at least half of its
   entrants' ties. Otherwise all of them are left over.
 - A placement match is between entrants who went out in the same round, or finished in the same or
-  next position in the groups. Placement stages are listed after the final, and have no gaps.
+  next position in the groups. Placement stages are listed after the final, and have no missing ties.
 - The last groups are "Placement groups" if others play a bracket for the title, and their members
   are all out: each lost a tie in it, or stayed behind in a group that it didn't win outright. They
   are listed last, don't say which places were at stake, and don't affect the earlier tables.

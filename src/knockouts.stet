@@ -99,9 +99,10 @@ fn Knockout.add_side_stage(
 ) {
   if played.is_empty() { return }
   plan.add_stage(name, kind)
+  round = played.map(it => it.0)
   is_two_legged = formats.is_two_legged(
-    played.map(it => it.0),
-    formats.favor_two_legs(@ties_at(@tree.tree_at(bracket.exit))),
+    round,
+    formats.favor_two_legs(@ties_at(@tree.tree_at(bracket.exit)) + round),
   )
   for at, (tie, went_on) in played {
     tie_name = if played.size == 1 { name } else { "{name} tie {at + 1}" }
