@@ -35,6 +35,16 @@ test "every bad row is reported" {
   ]
 }
 
+test "a row with too few cells doesn't hide the bad rows after it" {
+  expect problems_in(header + "1930-07-13,A,B\n1930-07-14,,B,1,0\n")
+    == ["line 2: the row has 3 cells, but the header has 5", "line 3: home is blank"]
+}
+
+test "columns that are ignored may share a name" {
+  expect from_csv("date,home,city,away,city,home_score,away_score\n1930-07-13,A,X,B,Y,1,0\n").size
+    == 1
+}
+
 test "input that isn't a table of results is refused" {
   expect problems_in("date,home,away\n")
     == ["the first line must name the columns, and it lacks home_score, away_score"]
