@@ -45,6 +45,35 @@ test "columns that are ignored may share a name" {
     == 1
 }
 
+type RowKind = good | blank | bad_score | too_short | too_long
+type Ignored = note | city | unnamed
+
+test "each row is read, skipped as blank or listed as bad, whatever else the file has" (
+  kinds: List<RowKind>,
+  ignored: List<Ignored>,
+) {
+  names = ignored.map(it => if it == :unnamed { "," } else { "{it.name}," }).join("")
+  others = "x,".repeat(ignored.size)
+  input = names
+    + header
+    + kinds
+      .map(kind => match kind {
+        :good => "{others}1930-07-13,A,B,1,0\n"
+        :blank => " \n"
+        :bad_score => "{others}1930-07-13,A,B,1,x\n"
+        :too_short => "{others}1930-07-13,A,B,1\n"
+        :too_long => "{others}1930-07-13,A,B,1,0,0\n"
+      })
+      .join("")
+
+  lines = List.filled_by(kinds.size, at => at + 2)
+  bad = lines.filter(line => kinds[line - 2] is not :good | :blank)
+  expect problems_in(input).map(problem => "{problem.cut(':').0}") == bad.map(line => "line {line}")
+  if bad.is_empty() {
+    expect from_csv(input).map(m => Int(m.line)) == lines.filter(line => kinds[line - 2] == :good)
+  }
+}
+
 test "input that isn't a table of results is refused" {
   expect problems_in("date,home,away\n")
     == ["the first line must name the columns, and it lacks home_score, away_score"]
