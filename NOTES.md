@@ -31,6 +31,7 @@ Input
 - Names that differ only in case, in outer spaces or in how an accent is encoded are one entrant,
   shown as first spelled. A country that changed its name is two.
 - `home_team` and `away_team` also name those columns. Semicolons, tabs or bars may separate cells.
+- A misplaced quote ends the reading, so bad rows after it aren't listed.
 - A row with a blank score is a bad row. A score is a whole number from 0 to 4,294,967,295.
 - A second row with the same date, entrants and result is left over as a duplicate.
 - A break ends a tournament even if the `tournament` label stays the same.

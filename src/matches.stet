@@ -19,7 +19,7 @@ pub Match is Json { skip tournament }
 // Everything that's wrong with an input, so that it can be mended in one go.
 pub data Unreadable { problems: List<Text> }
 
-type BadCell { problem: Text }
+type BadRow { problem: Text }
 
 const required_columns: List<Text> = ["date", "home", "away", "home_score", "away_score"]
 
@@ -39,29 +39,41 @@ fn Spellings.settle(edit self, name: Str) -> Text {
   @by_key.get_or_insert(unicode.name_key(name), name)
 }
 
-fn cell(row: csv.Reader, column: Str) -> Text { unicode.trim(row.get(column) else "") }
+// One row's cells, and the names of their columns.
+data Row { line: Size, cells: [Text], columns: [Text] }
 
-fn read_date(row: csv.Reader) -> time.Date {
-  text = cell(row, "date")
-  time.Date.parse(text)
-    else fail BadCell { problem: "date is \"{text}\", but must be a real day such as 1930-07-13" }
+// The cell is blank if there's no such column.
+fn cell(row: Row, column: Str) -> Text {
+  unicode.trim(row.cells[row.columns.find_where(name => name == column) else return ""])
 }
 
-fn read_name(row: csv.Reader, column: Str) -> Text {
+fn read_date(row: Row) -> time.Date {
+  text = cell(row, "date")
+  time.Date.parse(text)
+    else fail BadRow { problem: "date is \"{text}\", but must be a real day such as 1930-07-13" }
+}
+
+fn read_name(row: Row, column: Str) -> Text {
   name = cell(row, column)
-  if name.is_empty() { fail BadCell { problem: "{column} is blank" } }
+  if name.is_empty() { fail BadRow { problem: "{column} is blank" } }
   name
 }
 
-fn read_score(row: csv.Reader, column: Str) -> u32 {
+fn read_score(row: Row, column: Str) -> u32 {
   text = cell(row, column)
   if text.to_u64() is some(number) and u32.of(number) is some(score) { return score }
-  fail BadCell {
+  fail BadRow {
     problem: "{column} is \"{text}\", but must be a whole number from 0 to {u32.max_value()}",
   }
 }
 
-fn read_match(row: csv.Reader, edit entrants: Spellings, edit tournaments: Spellings) -> Match {
+fn read_match(row: Row, edit entrants: Spellings, edit tournaments: Spellings) -> Match {
+  if row.cells.size != row.columns.size {
+    fail BadRow {
+      problem: "the row has {row.cells.size.with_noun("cell", "cells")}, but the header has {row.columns.size}",
+    }
+  }
+
   label = cell(row, "tournament")
   Match {
     line: row.line,
@@ -74,18 +86,30 @@ fn read_match(row: csv.Reader, edit entrants: Spellings, edit tournaments: Spell
   }
 }
 
-fn read_rows(text: Str, edit problems: List<Text>) -> List<Match> {
-  var row = csv.named_reader(text, csv.guess_separator(text))
-  row.rename_columns(column_name)
-  absent = required_columns.filter(column => not row.names.has(column))
+fn header_problem(columns: [Text]) -> Text? {
+  absent = required_columns.filter(column => not columns.has(column))
   if not absent.is_empty() {
-    problems.push("the first line must name the columns, and it lacks {absent.join(", ")}")
+    return "the first line must name the columns, and it lacks {absent.join(", ")}"
+  }
+
+  used = required_columns + ["tournament"]
+  repeated = try used.first_where(column => columns.count(it => it == column) > 1)
+  "the first line names two columns {repeated}"
+}
+
+// A named reader would stop at the first row of the wrong length, or at any repeated heading.
+fn read_rows(text: Str, edit problems: List<Text>) -> List<Match> {
+  var reader = csv.reader(text, csv.guess_separator(text))
+  columns: List<Text> = if reader.next() { reader.row.map(it => column_name(it)) } else { [] }
+  if header_problem(columns) is some(problem) {
+    problems.push(problem)
     return []
   }
 
   var matches = List<Match>(), entrants = Spellings {}, tournaments = Spellings {}
-  while row.next() {
-    if row.row.all(each_cell => each_cell.is_blank()) { continue }
+  while reader.next() {
+    if reader.row.all(each_cell => each_cell.is_blank()) { continue }
+    row = Row { line: reader.line, cells: reader.row, columns }
     found = read_match(row, edit entrants, edit tournaments) catch e {
       problems.push("line {row.line}: {e.problem}")
       continue

@@ -77,6 +77,7 @@ test "each row is read, skipped as blank or listed as bad, whatever else the fil
 test "input that isn't a table of results is refused" {
   expect problems_in("date,home,away\n")
     == ["the first line must name the columns, and it lacks home_score, away_score"]
+  expect problems_in("Home Team," + header) == ["the first line names two columns home"]
   expect problems_in("").size == 1
   expect problems_in([0xff]) == ["the input isn't UTF-8"]
   expect problems_in(header + "1930-07-13,A,B,1\n")[0].contains("line 2")
