@@ -23,3 +23,9 @@ test "the groups' winners may have byes" {
     "1 A 1-0 B, 2 A 1-0 C, 3 B 1-0 C, 4 A 1-0 D, 2 B 1-0 D, 1 C 1-0 D, 7 C 1-0 B, 9 A 1-0 C"
   ) == "Group stage: ABCD; Semi-finals: C>B bye A; Final: A>C"
 }
+
+test "a lone group's winner may have lost a missing semi-final" {
+  group = "1 A 1-0 B, 1 C 1-0 D, 3 A 1-0 C, 3 B 1-0 D, 5 A 1-0 D, 5 B 1-0 C,"
+  expect outline_of(group + "8 B 1-0 C, 10 A 1-0 C, 11 B 1-0 D")
+    == "Group stage: ABCD; Semi-finals: B>C D?A; Final: B>D; Third place: A>C"
+}
