@@ -112,6 +112,26 @@ test "without any one match before the final, the rest stay where they were" {
   }
 }
 
+fn recover_without(truth: Simulation, lost: Match) -> Tournament {
+  [found] = recover(truth.played.filter(m => m != lost), Rules {}).tournaments
+    else panic("it's one tournament")
+  found
+}
+
+test "after a single group, a tie that's lost before the final leaves the rest where they were" {
+  truth = Simulation.with_rematches(each(0..150))
+  if truth.design.group_count > 1 { return }
+  for lost in truth.played {
+    if truth.truths[lost.line].stage is not "Quarter-finals" | "Semi-finals" { continue }
+    found = recover_without(truth, lost)
+
+    // Only the group's winner could have earned a bye in its place.
+    byes = found.stages.flat_map(stage => stage.byes)
+    expect agrees(found, truth) and gap_count(found) + byes.size == 1
+    expect byes.all(name => name == tables_in(found)[0][0].entrant)
+  }
+}
+
 fn check_lost_group_match(seed: Int) {
   truth = Simulation.with_second_groups(seed)
   in_groups = truth.played.filter(m => truth.truths[m.line].stage.starts_with("Group stage"))
@@ -123,8 +143,7 @@ fn check_lost_group_match(seed: Int) {
   if meetings.any(its => its.size > truth.design.group_legs) { return }
   if truth.played.count(m => pair_in(m) == pair_in(lost)) > truth.design.group_legs { return }
 
-  [found] = recover(truth.played.filter(m => m != lost), Rules {}).tournaments
-    else panic("it's one tournament")
+  found = recover_without(truth, lost)
   expect agrees(found, truth) and gap_count(found) == 1
 }
 

@@ -191,6 +191,25 @@ pub fn Simulation.new(seed: Int) -> Simulation {
   simulation
 }
 
+// One group whose top four or eight go on, or two whose top three do, with byes for their winners.
+// The groups go to form, and the knockout has single matches.
+pub fn Simulation.with_rematches(seed: Int) -> Simulation {
+  var rng = random.new(seed)
+  (group_count, depth) = [(1, 4), (1, 8), (2, 3)][rng.below(3)]
+  design = Design {
+    ..random_design(edit rng, group_count, group_count * depth),
+    group_size: max(depth, 4) + rng.below(3),
+    decider: :shoot_out,
+    is_one_sided: true,
+  }
+
+  var simulation = Simulation { rng, design }
+  drawn = simulation.draw_groups()
+  tables = simulation.play_groups("Group stage", drawn)
+  simulation.play_knockout(top_of(tables, depth))
+  simulation
+}
+
 // Groups whose top two go on, with the best of the third-placed to fill the bracket.
 pub fn Simulation.with_best_thirds(seed: Int) -> Simulation {
   var rng = random.new(seed)
