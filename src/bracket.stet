@@ -96,10 +96,20 @@ fn Bracket.group_winners_at(self, phase: Phase, root: NodeId) -> Int {
   @entrants_at(root).count(entrant => phase.origins.get(entrant)?.may_have_won == true)
 }
 
-// The final is the tie that a group's winner could reach, with the most ties leading to it.
+// Whether a node could be the final. A group's winner has to be able to reach it. But a lone
+// group's winner may have gone out in a missing tie, so there its runner-up can vouch for several
+// rounds.
+fn Bracket.could_be_final(self, phase: Phase, root: NodeId) -> Bool {
+  if phase.origins.is_empty() or @group_winners_at(phase, root) > 0 { return true }
+  @nodes[root].height > 1
+    and phase.has_single_group()
+    and @entrants_at(root).any(entrant => phase.origins.get(entrant)?.position == 2)
+}
+
+// Of those that could be, the final is the one with the most ties leading to it.
 fn Bracket.find_final(self, phase: Phase, roots: [NodeId]) -> NodeId? {
   roots
-    .filter(root => phase.origins.is_empty() or @group_winners_at(phase, root) > 0)
+    .filter(root => @could_be_final(phase, root))
     .max_by(root => (@tree_at(root).size, @group_winners_at(phase, root), root))
 }
 

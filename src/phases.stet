@@ -30,6 +30,9 @@ pub data Phase {
 // Whether it ends the tournament, and so has a final.
 pub fn Phase.is_closing(self) -> Bool { @qualified.is_empty() }
 
+// Whether at most one group comes before it.
+pub fn Phase.has_single_group(self) -> Bool { @origins.all((_, origin) => origin.group == 0) }
+
 // Its time begins with the group stage, so it also has outsiders' games from during the groups.
 pub fn Phase.is_after_groups(self, game: Game) -> Bool {
   game.day > @groups_end or (@origins.has(game.home) and @origins.has(game.away))

@@ -28,7 +28,7 @@ fn survivor_of(phase: Phase, id: TieId) -> Entrant? {
 // Takes the play-offs out of the phase. They come before any other tie that follows the groups.
 pub fn take_from(edit phase: Phase) -> List<PlayOff> {
   // After a single group, such a tie is a semi-final.
-  if phase.origins.all((_, origin) => origin.group == 0) { return [] }
+  if phase.has_single_group() { return [] }
 
   var found = Map<TieId, PlayOff>()
   for id, tie in phase.ties {
