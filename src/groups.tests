@@ -52,6 +52,16 @@ test "a rematch in the final doesn't fill a gap" {
     == "ABCD x1 5"
 }
 
+test "nor do the playoffs become a second leg, if one of them is the first meeting that's known" {
+  playoffs = "8 A 1-0 D, 8 B 1-0 C, 10 C 1-0 D, 11 A 1-0 B"
+  expect groups_in(four.trim_prefix("1 A 1-0 B,") + playoffs) == "ABCD x1 5"
+}
+
+test "nor does a semi-final fill a gap, if one side had a bye" {
+  five = four.trim_prefix("1 A 1-0 B,") + "2 A 1-0 E, 4 B 1-0 E, 6 C 1-0 E, 7 D 1-0 E,"
+  expect groups_in(five + "8 X 1-0 Y, 9 B 1-0 X, 11 A 1-0 B") == "ABCDE x1 9"
+}
+
 test "a friendly doesn't spoil a group" {
   expect groups_in(four + "{each(0..7)} {each("A", "D")} 2-2 Q") == "ABCD x1 6"
   expect groups_in("1 A 1-0 B, 2 A 1-0 Q, 3 A 1-0 C, 4 B 1-0 C") == "ABC x1 3"
