@@ -132,6 +132,18 @@ test "after a single group, a tie that's lost before the final leaves the rest w
   }
 }
 
+test "a rematch in the knockout isn't counted in the group, unless it comes straight after it" {
+  truth = Simulation.with_rematches(each(0..150))
+  later = truth.played.filter(m => truth.truths[m.line].stage != "Group stage")
+  for at, rematch in later {
+    if not later[..at].any(m => pair_in(m).any(name => pair_in(rematch).has(name))) { continue }
+    lost = truth.played.first_where(m => pair_in(m) == pair_in(rematch)) else panic("they met")
+    if later.has(lost) { continue }
+    found = recover_without(truth, lost)
+    expect agrees(found, truth) and gap_count(found) == 1
+  }
+}
+
 fn check_lost_group_match(seed: Int) {
   truth = Simulation.with_second_groups(seed)
   in_groups = truth.played.filter(m => truth.truths[m.line].stage.starts_with("Group stage"))
