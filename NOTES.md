@@ -53,6 +53,9 @@ Groups
 - A tie straight after several groups, between two who were level on points in one of them (at two
   or three for a win), is a group play-off if only one of them plays again.
 - If a group's match is missing and the same two meet straight after the group, that match fills it.
+  In a group of four or more it doesn't if one of them first won or drew another match after the
+  group, except against an outsider. So a friendly like that, just before a group's last match and
+  after all its others, puts that match out of the group.
 
 Ties and rounds
 - The winner of a level tie is whoever played on, and a level final has no winner. Only a match in a

@@ -144,6 +144,15 @@ fn games_ahead(schedule: Schedule, members: [Entrant], seed: GameId) -> List<Gam
   games
 }
 
+// Whether an entrant could have reached the game `next` by way of the game `id`, in a knockout
+// after a group that ended with `last`. A friendly against an outsider is no such way.
+fn could_lead_to(schedule: Schedule, last: GameId, id: GameId, next: GameId) -> Bool {
+  (game, later) = (schedule.games[id], schedule.games[next])
+  schedule.games[last].day < game.day
+    and [game.home, game.away].all(entrant => schedule.games_of[entrant].size > 1)
+    and (game.winner().map(it => it == later.home or it == later.away) else true)
+}
+
 // Fills the group with the first meetings of each pair. It ends where its merit is highest, so that
 // a later rematch doesn't stand in for a missing game.
 fn fill(schedule: Schedule, is_taken: [Bool], ahead: [GameId], take group: Group) -> Candidate {
@@ -165,9 +174,16 @@ fn fill(schedule: Schedule, is_taken: [Bool], ahead: [GameId], take group: Group
     if not is_fixture { continue }
     meetings.increment(game.pair())
     group.games.push(id)
-    if group.games.size - interruptions.size >= best.0 - best.1 {
-      best = (group.games.size, interruptions.size)
-    }
+
+    // A game that only makes up for an interruption is kept, unless the two look like a knockout.
+    // A group of three is too small to do without it.
+    gain = group.games.size - interruptions.size - (best.0 - best.1)
+    if gain < 0 { continue }
+    is_rematch = gain == 0
+      and group.members.size > 3
+      and group.games.get(best.0 - 1) is some(last)
+      and interruptions.keys()[best.1..].all(other => could_lead_to(schedule, last, other, id))
+    if not is_rematch { best = (group.games.size, interruptions.size) }
   }
 
   group.games.truncate(best.0)
@@ -231,8 +247,13 @@ fn last_leg(schedule: Schedule, group: Group) -> List<GameId> {
 fn is_disguised_knockout(schedule: Schedule, candidate: Candidate) -> Bool {
   group = candidate.group
   if group.missing_count() > 0 {
-    games = last_leg(schedule, group)
-    return 4 <= games.size <= group.members.size and could_be_knockout(schedule, games)
+    rematches = last_leg(schedule, group)
+    start = rematches.first() else return false
+
+    // If a group's game was lost, the same two seem to meet in the knockout for the first time.
+    return [rematches, group.games.filter(id => id >= start)].any(
+      games => 4 <= games.size <= group.members.size and could_be_knockout(schedule, games)
+    )
   }
 
   if group.games.size != 3 { return false }
