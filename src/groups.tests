@@ -37,6 +37,11 @@ test "a double group is found without any one of its games" {
   expect groups_in(rows.join(",")) == "ABCD x2 11"
 }
 
+test "a group with a gap isn't given up for three of its members who met first" {
+  text = "1 A 1-0 B, 2 A 1-0 C, 3 B 1-0 C, 4 A 1-0 D, 5 B 1-0 E, 6 C 1-0 D, 7 A 1-0 E, 8 B 1-0 D,"
+  expect groups_in(text + "9 C 1-0 E") == "ABCDE x1 9"
+}
+
 test "playoffs aren't a second leg" {
   expect groups_in(four + "8 A 1-0 D, 8 B 1-0 C, 10 C 1-0 D, 11 A 1-0 B") == "ABCD x1 6"
   expect groups_in(four + "8 A 1-0 B, 9 A 1-0 C, 10 B 1-0 C") == "ABCD x1 6, ABC x1 3"
