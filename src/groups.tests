@@ -98,3 +98,16 @@ test "a large group is found in any order, with gaps and friendlies from its sta
   rows = List.filled_by(pairs.size, day => "{day} {pairs[day].0} 1-0 {pairs[day].1}")
   expect groups_in((rows + [friendlies]).join(",")).ends_with(" x{legs} {pairs.size}")
 }
+
+test "a small group is found in any order, without any one of its games" (seed: u32) {
+  var rng = random.new(seed), pairs = List<(Int, Int)>()
+  (size, legs) = (5 + rng.below(small_group - 4), 1 + rng.below(2))
+  for a in 0..size {
+    for b in 0..a { pairs.grow_by(legs, (a, b)) }
+  }
+
+  rng.shuffle(edit pairs)
+  pairs.truncate(pairs.size - 1)
+  rows = List.filled_by(pairs.size, day => "{day} {pairs[day].0} 1-0 {pairs[day].1}")
+  expect groups_in(rows.join(",")) == "{"0123456789"[..size]} x{legs} {pairs.size}"
+}
