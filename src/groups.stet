@@ -23,6 +23,9 @@ data Candidate { group: Group, interruptions: List<GameId> }
 
 fn Candidate.flaws(self) -> Int { @group.missing_count() + @interruptions.size }
 
+// Two groups and the playoffs between them have more flaws than this, if they're read as one.
+fn Candidate.is_nearly_flawless(self) -> Bool { 8 * @flaws() <= @group.games.size }
+
 fn Candidate.merit(self) -> Int {
   @group.games.size - @group.missing_count() - 2 * @interruptions.size
 }
@@ -297,9 +300,9 @@ fn group_starting_at(
     }
   }
 
-  // A flawless group isn't given up for a much larger one that needs excuses.
+  // A flawless group isn't given up for a much larger one that needs many excuses.
   if candidates.filter(it => it.flaws() == 0).map(it => it.group.members.size).max() is some(size) {
-    candidates.retain(it => it.flaws() == 0 or it.group.members.size <= size + 1)
+    candidates.retain(it => it.is_nearly_flawless() or it.group.members.size <= size + 1)
   }
 
   candidates.max_by(it => (it.merit(), -it.flaws()))?.group
