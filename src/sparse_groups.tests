@@ -20,3 +20,14 @@ test "outsiders who play at the same time aren't a group" {
   expect outline_of(two_groups + "2 P 1-0 Q, 4 P 1-0 R, 9 A 1-0 X")
     == "Group stage: ABC XYZ; Final: A>X; left: PvQ PvR"
 }
+
+test "in 1954 West Germany and Turkey met in their group, and again in a play-off" {
+  text = """
+    17 FRG 4-1 TUR, 17 HUN 9-0 KOR, 20 HUN 8-3 FRG, 20 TUR 7-0 KOR, 23 FRG 7-2 TUR
+    16 YUG 1-0 FRA, 16 BRA 5-0 MEX, 19 FRA 3-2 MEX, 19 BRA 1-1 YUG
+    27 HUN 4-2 BRA, 27 FRG 2-0 YUG, 34 FRG 3-2 HUN
+    """
+  expect outline_of(text)
+    == "Group stage: BRAYUGFRAMEX?? HUNFRGTURKOR??; Group play-off: FRG>TUR; "
+      + "Semi-finals: FRG>YUG HUN>BRA; Final: FRG>HUN"
+}
