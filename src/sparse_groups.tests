@@ -1,4 +1,4 @@
-import ./helpers { outline_of, two_groups }
+import ./helpers { outline_of, tournament_in, two_groups }
 
 test "a group of three with a gap is known by the group beside it" {
   expect outline_of(two_groups.replace("5 B 1-0 C,", "") + "9 A 1-0 X")
@@ -30,4 +30,17 @@ test "in 1954 West Germany and Turkey met in their group, and again in a play-of
   expect outline_of(text)
     == "Group stage: BRAYUGFRAMEX?? HUNFRGTURKOR??; Group play-off: FRG>TUR; "
       + "Semi-finals: FRG>YUG HUN>BRA; Final: FRG>HUN"
+}
+
+test "whatever its scores and its gaps, a group counts its own match and not a later rematch" {
+  var rows: List<Text> = ["1 A B", "1 C D", "4 A C", "4 B D", "7 A D", "7 B C"]
+  for _ in 0..each(0..=2) { _ = rows.remove(each(0..rows.size)) }
+  rematch = "12" + rows[each(0..rows.size)][1..]
+  scores = List.filled_by(4, _ => each("1-0", "0-0", "0-1")) + ["1-0", "1-0"]
+  own = List.filled_by(rows.size, at => "{rows[at][..3]} {scores[at]} {rows[at][4..]},").join("")
+  others = "1 W 1-0 X, 1 Y 1-0 Z, 4 W 1-0 Y, 4 X 1-0 Z, 7 W 1-0 Z, 7 X 1-0 Y,"
+  found = tournament_in(own + others + "{rematch[..4]} 1-0 {rematch[5..]}, 20 A 1-0 W")
+  group = found.places.first_where(it => it.shape is :group(_) and it.matches.any(m => m.line == 2))
+  expect group.map(it => it.matches.map(m => Int(m.line)).sorted())
+    == List.filled_by(rows.size, at => at + 2)
 }
