@@ -308,18 +308,35 @@ fn group_starting_at(
   candidates.max_by(it => (it.merit(), -it.flaws()))?.group
 }
 
+// A group with gaps that looks like a knockout is passed over, and may then be found from its
+// second game, with a later rematch in place of the first. This puts the first one back.
+fn with_first_meeting(schedule: Schedule, is_taken: [Bool], take group: Group) -> Group {
+  (home, away) = schedule.games[group.games[group.games.size - 1]].pair()
+  first = schedule.game_before(home, group.games[0]) else return group
+  if group.missing_count() > 0
+      and not is_taken[first]
+      and schedule.game_before(away, group.games[0]) == first {
+    _ = group.games.pop()
+    group.games.insert(0, first)
+  }
+
+  group
+}
+
 // Returns the groups in the order that they began. No game is in two of them.
 pub fn find(schedule: Schedule) -> List<Group> {
   var is_taken = List.filled_by(schedule.games.size, id => schedule.rejected.has(id))
   var found = List<Group>(), veterans = Set<Entrant>()
   for seed in 0..schedule.games.size {
     if is_taken[seed] { continue }
-    group = group_starting_at(schedule, is_taken, veterans, seed) else continue
+    best = group_starting_at(schedule, is_taken, veterans, seed) else continue
+    group = with_first_meeting(schedule, is_taken, best)
     for id in group.games { is_taken[id] = true }
     veterans.extend(group.members)
     found.push(group)
   }
 
+  found.sort_by(group => group.games[0])
   found
 }
 

@@ -90,3 +90,8 @@ pub fn Schedule.without(take self, ids: Set<GameId>) -> Schedule {
   for edit own in @games_of { own.retain(id => not ids.has(id)) }
   self
 }
+
+// The entrant's last game before `next`, if it has one.
+pub fn Schedule.game_before(self, entrant: Entrant, next: GameId) -> GameId? {
+  @games_of[entrant].get(@games_of[entrant].partition_point(id => id < next) - 1)
+}
