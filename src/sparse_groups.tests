@@ -6,6 +6,16 @@ test "a group of three with a gap is known by the group beside it" {
   expect outline_of(two_groups.replace("1 A 1-0 B,", "")) == "Group stage: XYZ ABC?"
 }
 
+const fours = """
+  1 E 1-0 F, 1 G 1-0 H, 3 E 1-0 G, 3 F 1-0 H, 6 E 1-0 H, 6 F 1-0 G
+  1 P 1-0 Q, 1 R 1-0 S, 3 P 1-0 R, 3 Q 1-0 S, 6 P 1-0 S, 6 Q 1-0 R,
+  """
+
+test "so it is beside larger groups too, though the knockout follows at once" {
+  text = fours + two_groups.replace("5 B 1-0 C,", "") + "8 A 1-0 X, 8 E 1-0 P, 11 A 1-0 E"
+  expect outline_of(text) == "Group stage: ABC? EFGH PQRS XYZ; Semi-finals: A>X E>P; Final: A>E"
+}
+
 test "so is a group of four with any two gaps" {
   var rows = "1 A 1-0 B, 1 C 1-0 D, 4 A 1-0 C, 4 B 1-0 D, 7 A 1-0 D, 7 B 1-0 C".split(',').list()
   _ = rows.remove(each(0..6))
