@@ -1,4 +1,4 @@
-import ./helpers { outline_of, tournament_in, two_groups }
+import ./helpers { gap_count, outline_of, tournament_in, two_groups }
 
 test "a group of three with a gap is known by the group beside it" {
   expect outline_of(two_groups.replace("5 B 1-0 C,", "") + "9 A 1-0 X")
@@ -14,6 +14,18 @@ const fours = """
 test "so it is beside larger groups too, though the knockout follows at once" {
   text = fours + two_groups.replace("5 B 1-0 C,", "") + "8 A 1-0 X, 8 E 1-0 P, 11 A 1-0 E"
   expect outline_of(text) == "Group stage: ABC? EFGH PQRS XYZ; Semi-finals: A>X E>P; Final: A>E"
+}
+
+test "whichever games two groups of three lose, and whoever meets after them, and when" {
+  var rows = two_groups.split(',').list()
+  (first, second) = (each(0, 2, 4), each(1, 3, 5))
+  for at in [first, second].sorted().reversed().first_items(each(1, 2)) { _ = rows.remove(at) }
+  (a, b, c) = each(("X", "E", "K"), ("E", "X", "K"), ("K", "X", "E"))
+  day = each(7..=11)
+  knockout = "{day} A 1-0 {a}, {day} {b} 1-0 {c}, 14 A 1-0 {b}"
+  found = tournament_in(fours + "1 K 1-0 L, 3 K 1-0 M, 5 L 1-0 M," + rows.join(",") + knockout)
+  expect found.stages.map(stage => stage.places.size) == [5, 2, 1] and found.leftovers.is_empty()
+  expect gap_count(found) == 7 - rows.size
 }
 
 test "so is a group of four with any two gaps" {
