@@ -10,10 +10,16 @@ fn usual_size(stage: [Group]) -> Size {
   stage.map(group => group.members.size).sorted()[stage.size / 2]
 }
 
-fn clusters_beside(schedule: Schedule, stage: [Group], loose: Set<GameId>) -> List<Cluster> {
+// This looks at the stage's days, and `extra_days` more.
+fn clusters_beside(
+  schedule: Schedule,
+  stage: [Group],
+  loose: Set<GameId>,
+  extra_days: Int,
+) -> List<Cluster> {
   days = stage.flat_map(group => group.games.map(id => schedule.games[id].day)).sorted()
   first = schedule.games.partition_point(game => game.day < days[0] - stagger_days)
-  end = schedule.games.partition_point(game => game.day <= days[days.size - 1] + stagger_days)
+  end = schedule.games.partition_point(game => game.day <= days[days.size - 1] + extra_days)
   usual = usual_size(stage)
   settled =
     Set.of(stage.filter(group => group.members.size >= usual).flat_map(group => group.members))
@@ -70,27 +76,40 @@ fn belongs(schedule: Schedule, group: Group, stage: [Group]) -> Bool {
       or not stage.any(other => sends_someone_on(schedule, other)))
 }
 
+fn complete_stage(
+  schedule: Schedule,
+  edit stage: List<Group>,
+  edit loose: Set<GameId>,
+  extra_days: Int,
+) {
+  known = copy stage
+  for cluster in clusters_beside(schedule, known, loose, extra_days) {
+    if cluster.groups.size > 1 or (extra_days == 0 and not cluster.groups.is_empty()) { continue }
+    short = cluster.groups.first()
+    group = as_group(schedule, cluster, known[short else 0].legs)
+    if not belongs(schedule, group, known) { continue }
+    match short {
+      some(position) => if group.members.size > known[position].members.size {
+        stage[position] = group
+      }
+      none => stage.push(group)
+    }
+  }
+
+  loose.extend(known.flat_map(group => group.games))
+  for id in stage.flat_map(group => group.games) { _ = loose.swap_remove(id) }
+  stage.sort_by(group => group.games[0])
+}
+
 // Adds the sparse groups to each stage, and gives a short group the member that it lacks.
 pub fn complete(schedule: Schedule, take stages: List<List<Group>>) -> List<List<Group>> {
   var loose = Set.of(groups.games_outside(schedule, stages))
-  for at in 0..stages.size {
-    known = copy stages[at]
-    for cluster in clusters_beside(schedule, known, loose) {
-      if cluster.groups.size > 1 { continue }
-      short = cluster.groups.first()
-      group = as_group(schedule, cluster, known[short else 0].legs)
-      if not belongs(schedule, group, known) { continue }
-      match short {
-        some(position) => if group.members.size > known[position].members.size {
-          stages[at][position] = group
-        }
-        none => stages[at].push(group)
-      }
+  for edit stage in stages {
+    // A sparse group may end after the others. But those days may also hold the next round, which
+    // joins it to another group, so a second try leaves them out. That one only adds whole groups.
+    for extra_days in [stagger_days, 0] {
+      complete_stage(schedule, edit stage, edit loose, extra_days)
     }
-
-    loose.extend(known.flat_map(group => group.games))
-    for id in stages[at].flat_map(group => group.games) { _ = loose.swap_remove(id) }
-    stages[at].sort_by(group => group.games[0])
   }
 
   stages
