@@ -64,9 +64,16 @@ fn tie_result(sketch: TieSketch, played: [Match]) -> TieResult {
 fn group_table(sketch: GroupSketch, played: [Match], win_points: WinPoints) -> GroupTable {
   claim promises.is_true_group(result, played, win_points)
 
+  rows = standings.table_of(sketch.members, played, win_points, sketch.stakes)
+
+  // The gaps are worked out for the members, and the rows are for no others.
+  prove every row in rows { sketch.members.has(row.entrant) } by {
+    prove promises.has_row(rows, row.entrant)
+  }
+
   GroupTable {
     legs: sketch.legs,
-    rows: standings.table_of(sketch.members, played, win_points, sketch.stakes),
+    rows,
     gaps: standings.gaps_of(sketch.members, played, sketch.legs),
   }
 }
