@@ -67,9 +67,7 @@ fn group_table(sketch: GroupSketch, played: [Match], win_points: WinPoints) -> G
   rows = standings.table_of(sketch.members, played, win_points, sketch.stakes)
 
   // The gaps are worked out for the members, and the rows are for no others.
-  prove every row in rows { sketch.members.has(row.entrant) } by {
-    prove promises.has_row(rows, row.entrant)
-  }
+  prove every row in rows { sketch.members.has(row.entrant) }
 
   GroupTable {
     legs: sketch.legs,
