@@ -41,7 +41,9 @@ pub fn come_last(schedule: Schedule, stages: [List<Group>], win_points: WinPoint
   last = stages.last() else return false
   members = Set.of(last.flat_map(group => group.members))
   rest = schedule_beside(schedule, last)
-  earlier = sparse_groups.complete(rest, copy stages[..stages.size - 1])
+
+  // Only the stage just before matters here, and there can be thousands.
+  earlier = sparse_groups.complete(rest, copy stages[..stages.size - 1].last_items(1))
   phase = phases.divide(rest, earlier, win_points)[earlier.size]
   knockout = rankings.read_knockout(rest, phase)
   (title, beaten) = (knockout.title_entrants(), knockout.beaten_before_final())
