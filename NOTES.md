@@ -4,13 +4,28 @@
 - **Should a friendly after the groups stop another order from being used?** An order has to leave
   no match after the groups over, so one friendly there brings back the reading by score difference,
   which can show a false missing final. A duplicate row, or a match with an outsider during the
-  groups, doesn't count.
+  groups, doesn't count. Nor is an order used that leaves a tie missing, so if the final is lost
+  and a semi-finalist went on by a tie-break, a semi-final can be named as the final.
 - **May an order keep the winner of a group out of the title's bracket?** That would explain away
   some ties that really are missing, as byes or as placement matches. So it isn't used for that.
 - **Should a first knockout tie between two who were level in one group always be a play-off?**
   Where the best thirds go on, a third can meet its group's winner. If no other tie has begun,
   that's read as a play-off, and their tie in the bracket as missing. A real play-off and a lost tie
   look the same. It affects about 1 in 1,000 simulated tournaments of that format.
+- **Should the first tie after a group fill that group's gap, if it's between the same two?** It
+  does, since a postponed match looks the same. The table then counts a semi-final, which is shown
+  as missing or as a bye. With one group of four and semi-finals, that's 1 lost group match in 3.
+- **May an entrant play two rounds on one day?** No, since a link has to point forward in time and
+  the rows have no hours. So a final on the day of the semi-finals is shown as missing, with its
+  match left over. With a match for third place after groups, the four can be read as a group.
+- **Are two rows with the same date and entrants, but other scores, one match?** They're read as two
+  legs, as in a double-header. If one is a mistyped copy, the wrong side can win on aggregate, and
+  the other semi-final is said to lack a leg.
+- **Is a tie between two who were level at the top of a group a play-off, if both play on?** It isn't
+  read as one. It's left over, or taken for a semi-final beside a missing one, or it makes a false
+  group of three with their later matches.
+- **Does every tournament have a final?** That's assumed. So in a qualifying competition, play-offs
+  between runners-up are named as places, and two between winners lead to a missing final.
 
 ## Rules that must always hold
 1. Every match appears exactly once, in a stage or among the leftovers, with its score unchanged.

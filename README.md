@@ -120,7 +120,9 @@ The structure is inferred, so it can be wrong. Swiss systems, double elimination
 carry results over aren't recognized, and come out as partial structures with leftovers. Friendlies
 between a tournament's own entrants can be taken for part of it, so give them their own `tournament`
 label if you can. If two entrants from one group meet again in a second group stage, a match that's
-lost from their first group can blur the two stages.
+lost from their first group can blur the two stages. Groups in which not everyone was meant to meet,
+as in 1954, are shown with gaps, or may be taken for a knockout. NOTES.md's open questions have more
+cases, such as two rounds on one day.
 
 **Proved** of the report that's made from the rows that were read, for every list of matches on
 which the program finishes. The claims are on `recover` in src/recovery.stet, and their terms are in
@@ -154,11 +156,14 @@ src/promises.stet and src/links.stet.
 **Only tested:**
 - That the structure is the true one. A report that left every match over would meet the claims
   above. The tests use simulated cups and groups, with a match lost or a friendly added too, and the
-  first four World Cups. Other simulated ones have a second group stage, send on the best
-  third-placed entrants, or play for every place, with level entrants ranked at random and many
-  shoot-outs.
+  first four World Cups. Other simulated ones have a second group stage or a placement group, send on
+  the best third-placed entrants, or play for every place, with level entrants ranked at random and
+  many shoot-outs.
+- That a gap is for a match that was really played, that a leftover's reason is right, and where one
+  tournament ends and the next begins.
 - That whoever wins a level or unfinished tie did play on. Also a tie's `format`, who is named in a
-  missing tie, the byes, a place's `next`, and the order of entrants who are level on points.
+  missing tie, the byes, a place's `next`, and the order of entrants who are level on points. Nor
+  is it proved that no link is listed twice.
 - That no leftover fits a missing tie, on random and damaged results. That check is itself tested,
   by hiding each tie of a simulated bracket.
 - That the order of the rows doesn't matter.
