@@ -29,3 +29,26 @@ test "a lone group's winner may have lost a missing semi-final" {
   expect outline_of(group + "8 B 1-0 C, 10 A 1-0 C, 11 B 1-0 D")
     == "Group stage: ABCD; Semi-finals: B>C D?A; Final: B>D; Third place: A>C"
 }
+
+// Chile, Cuba, Peru and Fiji finish in that order, and so do Ghana, Iran, Laos and Mali.
+const groups_of_four = """
+  1 Chile 2-0 Cuba, 1 Peru 1-0 Fiji, 3 Chile 1-0 Peru, 3 Cuba 2-0 Fiji, 5 Chile 3-0 Fiji
+  5 Cuba 2-1 Peru, 2 Ghana 2-0 Iran, 2 Laos 1-0 Mali, 4 Ghana 1-0 Laos, 4 Iran 2-0 Mali
+  6 Ghana 3-0 Mali, 6 Iran 2-1 Laos,
+  """
+const tables = "Group stage: ChileCubaPeruFiji GhanaIranLaosMali"
+
+// Six went on, and Cuba's semi-final against Ghana is lost.
+const six = "9 Cuba 2-0 Laos, 9 Iran 1-0 Peru, 12 Chile 2-1 Iran, 16 Chile 3-1 Cuba,"
+
+test "a group's winner who plays for third place lost the missing semi-final" {
+  expect outline_of(groups_of_four + six + "15 Ghana 1-0 Iran")
+    == "{tables}; Quarter-finals: Iran>Peru Cuba>Laos bye Chile bye Ghana; "
+      + "Semi-finals: Chile>Iran Cuba?Ghana; Final: Chile>Cuba; Third place: Ghana>Iran"
+}
+
+test "a quarter-final's winner has no bye to the final, though nothing shows whom it beat" {
+  expect outline_of(groups_of_four + six)
+    == "{tables}; Quarter-finals: Iran>Peru Cuba>Laos bye Chile; "
+      + "Semi-finals: Chile>Iran Cuba?_; Final: Chile>Cuba"
+}
