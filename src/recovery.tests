@@ -132,6 +132,43 @@ test "after a single group, a tie that's lost before the final leaves the rest w
   }
 }
 
+// Loses every match of a tie, and checks that it's the only gap, in its true round, and that the
+// rest stay where they were. Returns who is named in it.
+fn check_lost_tie(truth: Simulation, lost: Match) -> List<Text> {
+  played = truth.played.filter(m => truth.truths[m.line] != truth.truths[lost.line])
+  [found] = recover(played, Rules {}).tournaments else panic("it's one tournament")
+  expect agrees(found, truth) and gap_count(found) == 1
+  gap = found.places.first_where(place => place.matches.is_empty()) else panic("a tie is missing")
+  expect found.stages[gap.stage].name == truth.truths[lost.line].stage
+  expect found.links.all(link => link.from != gap.id and link.to != gap.id)
+  :missing(tie) = gap.shape else panic("it has no matches")
+  tie.entrants.filter_map(name => name).sorted()
+}
+
+test "after groups, a tie that's lost between the first round and the final is never a bye" {
+  truth = Simulation.with_byes(each(0..100))
+  later = truth.played.filter(m => truth.truths[m.line].stage != "Group stage")
+  first_round = truth.truths[later[0].line].stage
+  for lost in later {
+    stage = truth.truths[lost.line].stage
+    if stage is "Final" | "Third place" or stage == first_round { continue }
+
+    // Its entrants are known by their other ties.
+    others = later.filter(m => truth.truths[m.line] != truth.truths[lost.line])
+    known = pair_in(lost).filter(name => others.any(m => pair_in(m).has(name)))
+
+    // A round is only named by its size if all who were in it are known.
+    var expected = copy truth
+    for edit it in expected.truths {
+      if known.size < 2 and it.stage == first_round and first_round.starts_with("Round of") {
+        it.stage = "Round 1"
+      }
+    }
+
+    expect check_lost_tie(expected, lost) == known
+  }
+}
+
 test "a rematch in the knockout isn't counted in the group, unless it comes straight after it" {
   truth = Simulation.with_rematches(each(0..150))
   later = truth.played.filter(m => truth.truths[m.line].stage != "Group stage")

@@ -210,6 +210,25 @@ pub fn Simulation.with_rematches(seed: Int) -> Simulation {
   simulation
 }
 
+// The best in the groups skip the first round. The groups go to form, and ties are hardly ever
+// level.
+pub fn Simulation.with_byes(seed: Int) -> Simulation {
+  var rng = random.new(seed)
+  (group_count, depth) = [(1, 6), (2, 3), (2, 3), (2, 6), (4, 3), (8, 3)][rng.below(6)]
+  design = Design {
+    ..random_design(edit rng, group_count, group_count * depth),
+    group_size: max(depth, 4) + rng.below(2),
+    top_score: 1_000_000,
+    is_one_sided: true,
+  }
+
+  var simulation = Simulation { rng, design }
+  drawn = simulation.draw_groups()
+  tables = simulation.play_groups("Group stage", drawn)
+  simulation.play_knockout(top_of(tables, depth))
+  simulation
+}
+
 // Groups whose top two go on, with the best of the third-placed to fill the bracket.
 pub fn Simulation.with_best_thirds(seed: Int) -> Simulation {
   var rng = random.new(seed)
