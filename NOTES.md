@@ -92,6 +92,9 @@ Ties and rounds
 - A match from before the last groups began never fills a missing tie after them.
 - An entrant who starts late has a bye in the round just before its first.
 - After groups, a rare bye is shown as a missing tie if someone who finished as high had to play.
+  For an entrant who has already played a tie, any such bye is. One who could have won its group
+  may have been ranked above the others in it, though not above one who skipped a round that it
+  played.
 - After groups, the title's bracket needs someone who could have won a group. After a single group,
   its runner-up will do, in a bracket of more than one round.
 - Without groups, a bracket needs more than one match, and has to explain at least half of its

@@ -18,6 +18,9 @@ pub data Node {
   parent: NodeId? = none,
 }
 
+// One side of one node.
+pub data Seat { node: NodeId, side: Size }
+
 // The first node stands for the way out of the phase. It's fed by the final, or by every tie whose
 // winner went on to a group. Nodes that don't lead to it aren't part of the bracket.
 pub const exit: NodeId = 0
@@ -27,6 +30,8 @@ pub data Bracket { nodes: List<Node> }
 pub fn Bracket.tie_at(self, phase: Phase, id: NodeId) -> read Tie? {
   phase.ties[try @nodes[id].tie]
 }
+
+pub fn Bracket.slot_at(self, seat: Seat) -> Slot { @nodes[seat.node].slots[seat.side] }
 
 pub fn Bracket.height_of(self, id: NodeId?) -> Int { @nodes[id else return 0].height }
 

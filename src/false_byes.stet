@@ -1,9 +1,9 @@
-// Finds missing ties that nothing feeds, as in the first round. They cut off no orphan, and only
-// look like byes, so it takes other evidence to tell that they were played.
-import ./bracket { Bracket, Node, Slot, exit }
-import ./missing_ties { Seat }
+// Finds missing ties whose losers hadn't played before, as in the first round. They cut off no
+// orphan, and only look like byes, so it takes other evidence to tell that they were played.
+import ./bracket { Bracket, Node, Seat, Slot, exit }
+import ./missing_ties
 import ./phases { Phase }
-import ./rounds { Round }
+import ./rounds { Bye, Round }
 import ./runs { Role }
 import ./schedule { Entrant }
 
@@ -23,15 +23,15 @@ fn entrants_in(tree: Bracket, round: Round) -> List<Entrant> {
   round.nodes.flat_map(id => tree.nodes[id].slots.filter_map(slot => slot.entrant))
 }
 
-fn replace_bye(edit tree: Bracket, phase: Phase, seat: Seat, round: Round, opponent: Entrant?) {
-  day = tree.nodes[round.nodes[0]].day
-  missing_ties.insert(edit tree, phase, seat, Slot { entrant: opponent }, day)
+fn replace_bye(edit tree: Bracket, phase: Phase, bye: Bye, round: Round, opponent: Entrant?) {
+  day = bye.day else tree.nodes[round.nodes[0]].day
+  missing_ties.insert(edit tree, phase, bye.seat, Slot { entrant: opponent }, day)
 }
 
 // Someone who meets a beaten semi-finalist, and isn't in the bracket, lost the other semi-final.
 fn find_semi_final(edit tree: Bracket, phase: Phase, roles: [Role]) {
   [final, semi_finals, ..] = rounds.from_last(tree) else return
-  [seat] = unfed_seats(tree, final) else return
+  [bye] = semi_finals.byes else return
   finalists = entrants_in(tree, final)
   loser =
     entrants_in(tree, semi_finals).first_where(entrant => not finalists.has(entrant)) else return
@@ -40,7 +40,7 @@ fn find_semi_final(edit tree: Bracket, phase: Phase, roles: [Role]) {
     if roles[id] is not :consolation or not tie.sides.has(loser) { continue }
     other = tie.opponent_of(loser)
     if not inside.has(other) and (phase.origins.is_empty() or phase.origins.has(other)) {
-      return replace_bye(edit tree, phase, seat, semi_finals, other)
+      return replace_bye(edit tree, phase, bye, semi_finals, other)
     }
   }
 }
@@ -79,9 +79,34 @@ fn find_unearned(edit tree: Bracket, phase: Phase) {
   seats = unfed_seats(tree, second)
   if seats.size > 1 and seats.size >= first.nodes.size { return }
   players = entrants_in(tree, first)
-  for seat in seats {
-    entrant = tree.nodes[seat.node].slots[seat.side].entrant else continue
-    if is_matched(phase, entrant, players) { replace_bye(edit tree, phase, seat, first, none) }
+  for bye in first.byes {
+    if is_matched(phase, bye.entrant, players) { replace_bye(edit tree, phase, bye, first, none) }
+  }
+}
+
+// Whether one of `others` has as many points in the entrant's own group.
+fn is_equaled(phase: Phase, entrant: Entrant, others: [Entrant]) -> Bool {
+  own = phase.origins.get(entrant) else return false
+  others.any(
+    other => phase.origins.get(other) is some(theirs)
+      and theirs.group == own.group
+      and theirs.points >= own.points
+  )
+}
+
+// Once an entrant has played a tie, an unearned bye is a missing tie however many there are. And no
+// tie-break put it above someone who only begins in this round.
+fn find_skipped(edit tree: Bracket, phase: Phase) {
+  if phase.origins.is_empty() { return }
+  for round in reverse rounds.from_last(tree) {
+    players = entrants_in(tree, round)
+    seeds = unfed_seats(tree, round).filter_map(seat => tree.slot_at(seat).entrant)
+    for bye in round.byes {
+      if tree.slot_at(bye.seat).feeder is none { continue }
+      if is_matched(phase, bye.entrant, players) or is_equaled(phase, bye.entrant, seeds) {
+        replace_bye(edit tree, phase, bye, round, none)
+      }
+    }
   }
 }
 
@@ -91,5 +116,6 @@ pub fn replace_with_gaps(edit tree: Bracket, phase: Phase, roles: [Role]) {
     find_semi_final(edit tree, phase, roles)
   }
 
+  find_skipped(edit tree, phase)
   find_unearned(edit tree, phase)
 }

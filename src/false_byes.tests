@@ -52,3 +52,17 @@ test "a quarter-final's winner has no bye to the final, though nothing shows who
     == "{tables}; Quarter-finals: Iran>Peru Cuba>Laos bye Chile; "
       + "Semi-finals: Chile>Iran Cuba?_; Final: Chile>Cuba"
 }
+
+test "nor has one who was level with its group's winner, whichever has the better scores" {
+  level = groups_of_four
+    .replace("Chile 2-0 Cuba", "Chile 0-0 Cuba")
+    .replace("Cuba 2-0 Fiji", each("Cuba 2-0 Fiji", "Cuba 9-0 Fiji"))
+  expect outline_of(
+    level + six.replace("Iran 1-0 Peru", "Iran 0-1 Peru").replace("2-1 Iran", "2-1 Peru")
+  ).ends_with("Cuba>Laos bye Chile; Semi-finals: Chile>Peru Cuba?_; Final: Chile>Cuba")
+}
+
+test "the best of three who won their first ties may have a bye" {
+  expect outline_of(two_groups + "8 A 1-0 Z, 8 X 0-1 C, 8 B 1-0 Y, 12 B 1-0 C, 16 A 1-0 B")
+    .ends_with("Quarter-finals: A>Z B>Y C>X; Semi-finals: B>C bye A; Final: A>B")
+}

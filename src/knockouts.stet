@@ -72,7 +72,7 @@ fn Knockout.add_rounds(self, edit plan: Plan) {
   var place_of = Map<NodeId, Size>()
   for to_go, round in reverse @rounds {
     (round_name, tie_name) = @names_of(to_go)
-    plan.add_stage(round_name, :knockout, round.byes.map(entrant => @schedule.names[entrant]))
+    plan.add_stage(round_name, :knockout, round.byes.map(bye => @schedule.names[bye.entrant]))
     played = @ties_at(round.nodes)
     is_two_legged = formats.is_two_legged(played, are_two_legs_customary)
     for at, id in round.nodes {

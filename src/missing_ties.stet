@@ -2,19 +2,16 @@
 //
 // A missing tie leaves two traces. Its loser won a round and then vanished, which cuts off an
 // "orphan" tree, and its winner seems to have skipped a round.
-import ./bracket { Bracket, Node, NodeId, Slot, exit }
+import ./bracket { Bracket, Node, NodeId, Seat, Slot, exit }
 import ./calendar { Calendar }
 import ./phases { Phase }
 import ./rounds
 import ./runs { Role }
 import ./schedule { Entrant }
 
-// One side of one node.
-pub data Seat { node: NodeId, side: Size }
-
 // Puts a missing tie between a seat and whatever fed it. `other` is that tie's other side.
 pub fn insert(edit tree: Bracket, phase: Phase, seat: Seat, other: Slot, day: Int) {
-  slot = tree.nodes[seat.node].slots[seat.side]
+  slot = tree.slot_at(seat)
 
   // The seat's entrant only won the missing tie if it's seen to play again.
   winner = if tree.is_seen_at(phase, seat.node, slot.entrant) { slot.entrant } else { none }
@@ -71,7 +68,7 @@ fn Survey.is_beside_final(self, orphan: NodeId, final: NodeId) -> Bool {
       .all(side => finalists.any(origin => origin.group == @phase.origins.get(side)?.group))
 }
 
-fn Survey.feeder_of(self, seat: Seat) -> NodeId? { @tree.nodes[seat.node].slots[seat.side].feeder }
+fn Survey.feeder_of(self, seat: Seat) -> NodeId? { @tree.slot_at(seat).feeder }
 
 // The tallest of the node's other feeders, which is in the round that the missing tie would be.
 fn Survey.rival_of(self, seat: Seat) -> NodeId? {

@@ -1,8 +1,14 @@
 // Divides a bracket into rounds, counting back from its end, and finds the byes.
-import ./bracket { Bracket, NodeId }
+import ./bracket { Bracket, NodeId, Seat }
 import ./schedule { Entrant }
 
-pub data Round { nodes: List<NodeId> = [], byes: List<Entrant> = [] }
+pub data Bye {
+  entrant: Entrant,
+  seat: Seat,  // Where it plays next
+  day: Int?,   // When the round was played in its part of the draw, if any tie there shows that
+}
+
+pub data Round { nodes: List<NodeId> = [], byes: List<Bye> = [] }
 
 // The day of each round before a node, latest first, as seen along the longest path to it.
 pub fn days_before(tree: Bracket, id: NodeId) -> List<Int> {
@@ -31,7 +37,7 @@ pub fn from_last(tree: Bracket) -> List<Round> {
     before = feeding_round[id]
     if id != bracket.exit { rounds[before - 1].nodes.push(id) }
     round_days = days_before(tree, id)
-    for slot in tree.nodes[id].slots {
+    for side, slot in tree.nodes[id].slots {
       var byes = min(1, rounds.size - before)  // A late starter has one, just before it begins.
       if slot.feeder is some(feeder) {
         byes = rounds_sat_out(tree, feeder, round_days)
@@ -39,7 +45,10 @@ pub fn from_last(tree: Bracket) -> List<Round> {
       }
 
       entrant = slot.entrant else continue
-      for round in before..before + byes { rounds[round].byes.push(entrant) }
+      seat = Seat { node: id, side }
+      for at in 0..byes {
+        rounds[before + at].byes.push(Bye { entrant, seat, day: round_days.get(at) })
+      }
     }
   }
 
