@@ -66,3 +66,29 @@ test "the best of three who won their first ties may have a bye" {
   expect outline_of(two_groups + "8 A 1-0 Z, 8 X 0-1 C, 8 B 1-0 Y, 12 B 1-0 C, 16 A 1-0 B")
     .ends_with("Quarter-finals: A>Z B>Y C>X; Semi-finals: B>C bye A; Final: A>B")
 }
+
+// Eight played for every place, and Ghana's quarter-final against Fiji is lost.
+const eight = """
+  9 Chile 2-0 Mali, 9 Iran 1-0 Peru, 9 Cuba 2-1 Laos, 12 Laos 2-0 Fiji
+  13 Chile 1-0 Iran, 13 Cuba 0-2 Ghana, 16 Iran 1-0 Cuba, 17 Chile 2-1 Ghana,
+  """
+const lower_places = "12 Mali 0-1 Peru, 15 Mali 1-2 Fiji, 15 Peru 3-0 Laos,"
+const played_quarter_finals = "Quarter-finals: Chile>Mali Iran>Peru Cuba>Laos"
+const last_rounds = "Semi-finals: Chile>Iran Ghana>Cuba; Final: Chile>Ghana"
+
+const every_place = "{played_quarter_finals} Ghana?Fiji; {last_rounds}; "
+  + "Places 5-8: Laos>Fiji Peru>Mali; Third place: Iran>Cuba; 5th place: Peru>Laos; "
+  + "7th place: Fiji>Mali"
+
+test "whoever joins the beaten quarter-finalists lost the missing quarter-final" {
+  expect outline_of(groups_of_four + eight + lower_places) == "{tables}; {every_place}"
+}
+
+test "that shows a missing quarter-final in a cup with no groups too" {
+  expect outline_of(eight + lower_places) == every_place
+}
+
+test "a lone friendly against one beaten quarter-finalist doesn't" {
+  expect outline_of(eight)
+    == "{played_quarter_finals} bye Ghana; {last_rounds}; Third place: Iran>Cuba; left: LaosvFiji"
+}
