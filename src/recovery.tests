@@ -169,6 +169,15 @@ test "after groups, a tie that's lost between the first round and the final is n
   }
 }
 
+test "if every round's losers play for places, any lost tie is shown with both of its entrants" {
+  truth = Simulation.with_losers_playing_on(each(0..60))
+  for lost in truth.played {
+    stage = truth.truths[lost.line].stage
+    if stage is "Group stage" | "Final" or best_place_in(stage) > 1 { continue }
+    expect check_lost_tie(truth, lost) == pair_in(lost)
+  }
+}
+
 test "a rematch in the knockout isn't counted in the group, unless it comes straight after it" {
   truth = Simulation.with_rematches(each(0..150))
   later = truth.played.filter(m => truth.truths[m.line].stage != "Group stage")

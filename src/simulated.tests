@@ -13,8 +13,9 @@ pub data Design {
   field: Int,  // How many are in the knockout
   decider: Decider,
   has_third_place: Bool,
-  is_one_a_day: Bool,          // Otherwise a round's matches share a day.
-  top_score: Int = 3,          // The lower it is, the more matches are drawn.
+  has_lower_places: Bool = false,  // Whether the losers before the semi-finals play on too
+  is_one_a_day: Bool,  // Otherwise a round's matches share a day.
+  top_score: Int = 3,  // The lower it is, the more matches are drawn.
   is_one_sided: Bool = false,  // Whether each group goes to form, so that nobody is level on points
 }
 
@@ -151,6 +152,10 @@ fn Simulation.play_knockout(edit self, take seeds: List<Text>) {
     outcomes = @play_round(round_name(size), pairs, @design.decider)
     seeds = seeds[..byes] + outcomes.map(outcome => outcome.0)
     losers = outcomes.map(outcome => outcome.1)
+    if size > 4 and @design.has_lower_places {
+      @play_for_places([Pool { first: seeds.size + 1, entrants: losers }])
+    }
+
     size /= 2
   }
 }
@@ -226,6 +231,45 @@ pub fn Simulation.with_byes(seed: Int) -> Simulation {
   drawn = simulation.draw_groups()
   tables = simulation.play_groups("Group stage", drawn)
   simulation.play_knockout(top_of(tables, depth))
+  simulation
+}
+
+// The losers of every round play for places. Any groups go to form, and no tie is level. Where
+// there are byes, the first round has four ties or eight.
+pub fn Simulation.with_losers_playing_on(seed: Int) -> Simulation {
+  var rng = random.new(seed)
+  (group_count, field) = [
+    (0, 8),
+    (0, 16),
+    (0, 32),
+    (1, 8),
+    (2, 8),
+    (4, 8),
+    (4, 16),
+    (2, 12),
+    (4, 12),
+    (8, 24),
+  ][seed % 10]
+  depth = field / max(group_count, 1)
+  design = Design {
+    ..random_design(edit rng, group_count, field),
+    group_size: max(depth, 4) + rng.below(2),
+    has_third_place: true,
+    has_lower_places: true,
+    top_score: 1_000_000,
+    is_one_sided: true,
+  }
+
+  var simulation = Simulation { rng, design }
+  drawn = simulation.draw_groups()
+  tables = simulation.play_groups("Group stage", drawn)
+  simulation.play_knockout(
+    if group_count == 0 {
+      List.filled_by(field, at => "{rng.below(100)}-{at}")
+    } else {
+      top_of(tables, depth)
+    }
+  )
   simulation
 }
 
