@@ -75,8 +75,13 @@ Groups
 Ties and rounds
 - The winner of a level tie is whoever played on, and a level final has no winner. Only a match in a
   later place shows who played on. A leftover or a missing tie doesn't.
-- In a cup with no groups, a lost first-round match is read as a bye, unless a match for third place
-  shows that it was played.
+- If each loser of a round next meets another of them, but for one who meets an entrant from outside
+  the bracket, that entrant lost the round's missing tie. After groups, it has to be from a group.
+  Beside an outsider who meets several of the losers, one who meets just one played a friendly.
+- That missing tie takes the place of the round's only bye. If there are several, or the round has
+  one played tie and comes before the semi-finals, just one bye has to be unearned, and not for an
+  entrant who could have won its group. Otherwise the newcomer's matches are left over.
+- In a cup with no groups, any other lost match whose loser hadn't played before is read as a bye.
 - A win over an outsider before the first round or the groups is a preliminary or qualifying tie.
 - Matches in a row between the same two are one tie. Two are added up, with no away-goals rule, and
   more are decided by wins.
@@ -85,6 +90,8 @@ Ties and rounds
   a missing replay looks like a shoot-out.
 - If the loser plays on in place of the winner, the tie has a missing leg or play-off where legs are
   in use. Otherwise that result is left over.
+- A loser who wins its next tie, and then meets someone who is unbeaten and has another tie, is
+  taken to be still in.
 - If only some of a tie's matches contradict who played on, the others fill its place, and those are
   left over.
 - Nobody begins a tie until the day after their last group or tie. One that does is left over.

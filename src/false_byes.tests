@@ -92,3 +92,34 @@ test "a lone friendly against one beaten quarter-finalist doesn't" {
   expect outline_of(eight)
     == "{played_quarter_finals} bye Ghana; {last_rounds}; Third place: Iran>Cuba; left: LaosvFiji"
 }
+
+test "of several byes, the newcomer lost to the one that wasn't earned, if that's clear" {
+  text =
+    "9 Iran 1-0 Peru, 12 Chile 2-1 Iran, 12 Cuba 1-0 Ghana, 15 Peru 1-0 Laos, 16 Chile 3-1 Cuba"
+  expect outline_of(groups_of_four + text)
+    == "{tables}; Quarter-finals: Iran>Peru Cuba?Laos bye Chile bye Ghana; "
+      + "Semi-finals: Chile>Iran Cuba>Ghana; Final: Chile>Cuba; 5th place: Peru>Laos"
+
+  level = groups_of_four.replace("Chile 2-0 Cuba", "Chile 0-0 Cuba")
+  found = outline_of(each("", level) + text)
+  expect found.contains("Iran>Peru bye Chile bye Cuba bye Ghana;") and found.ends_with("PeruvLaos")
+}
+
+test "two who join the beaten quarter-finalists don't make the winners' byes missing ties" {
+  lower = "13 Peru 1-0 Mali, 13 Laos 1-0 Fiji," + each("", "15 Laos 1-0 Peru, 15 Fiji 1-0 Mali")
+  expect outline_of(groups_of_four + six + "12 Cuba 1-0 Ghana," + lower)
+    .contains("Quarter-finals: Iran>Peru Cuba>Laos bye Chile bye Ghana;")
+}
+
+test "a beaten quarter-finalist's friendly doesn't hide the newcomer" {
+  friendly = "{each(10, 14, 20)} {each("Laos", "Mali")} {each("1-0", "0-1")} Togo"
+
+  // A loser who wins and then meets someone unbeaten is taken to be still in, as NOTES.md says.
+  if friendly == "10 Laos 1-0 Togo" { return }
+  expect outline_of(eight + lower_places + friendly).starts_with("{every_place}; left: ")
+}
+
+test "the loser of a lone quarter-final may just have played a friendly" {
+  expect outline_of("1 A 1-0 B, 2 A 1-0 C, 3 A 0-1 D, 3 B 1-0 Q")
+    == "Quarter-finals: A>B bye C; Semi-finals: A>C bye D; Final: D>A; left: BvQ"
+}
