@@ -123,3 +123,14 @@ test "the loser of a lone quarter-final may just have played a friendly" {
   expect outline_of("1 A 1-0 B, 2 A 1-0 C, 3 A 0-1 D, 3 B 1-0 Q")
     == "Quarter-finals: A>B bye C; Semi-finals: A>C bye D; Final: D>A; left: BvQ"
 }
+
+test "a shoot-out's loser didn't go on, though it later meets the newcomer, who looks unbeaten" {
+  text = (eight + lower_places)
+    .replace("Cuba 2-1 Laos", "Cuba 1-1 Laos")
+    .replace("12 Laos 2-0 Fiji", "14 Laos 2-0 Fiji")
+  expect outline_of(each("", groups_of_four) + text).ends_with(
+    every_place
+      .replace("Cuba>Laos", "Cuba~Laos")
+      .replace("Laos>Fiji Peru>Mali", "Peru>Mali Laos>Fiji")
+  )
+}
