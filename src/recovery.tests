@@ -178,6 +178,27 @@ test "if every round's losers play for places, any lost tie is shown with both o
   }
 }
 
+test "so it is if another tie of its round was level, however late the losers play" {
+  var truth = Simulation.with_losers_playing_on(each(0..40))
+  if truth.design.field > 16 or truth.design.decider == :two_legs { return }
+  delay = each(0, 15, 30, 100)
+  for edit m in truth.played {
+    if best_place_in(truth.truths[m.line].stage) > 3 {
+      m.date = m.date.plus_days(delay) else panic("the day is in the calendar")
+    }
+  }
+
+  later = truth.played.filter(m => truth.truths[m.line].stage != "Group stage")
+  round = later.filter(m => truth.truths[m.line].stage == truth.truths[later[0].line].stage)
+  for level in round {
+    var changed = copy truth
+    changed.played[level.line].away_score = level.home_score
+    for lost in round.filter(m => m != level) {
+      expect check_lost_tie(changed, lost) == pair_in(lost)
+    }
+  }
+}
+
 test "a rematch in the knockout isn't counted in the group, unless it comes straight after it" {
   truth = Simulation.with_rematches(each(0..150))
   later = truth.played.filter(m => truth.truths[m.line].stage != "Group stage")
