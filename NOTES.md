@@ -81,6 +81,8 @@ Ties and rounds
 - That missing tie takes the place of the round's only bye. If there are several, or the round has
   one played tie and comes before the semi-finals, just one bye has to be unearned, and not for an
   entrant who could have won its group. Otherwise the newcomer's matches are left over.
+- Someone who has only met beaten sides so far may have lost a missing tie. A level tie's loser who
+  met it is told from its winner that way only if nothing is then left over.
 - In a cup with no groups, any other lost match whose loser hadn't played before is read as a bye.
 - A win over an outsider before the first round or the groups is a preliminary or qualifying tie.
 - Matches in a row between the same two are one tie. Two are added up, with no away-goals rule, and

@@ -121,9 +121,13 @@ fn Knockout.is_credible(self) -> Bool {
     and 2 * explained >= @phase.ties.count(tie => tie.sides.any(side => entrants.has(side)))
 }
 
-pub fn Knockout.new(schedule: Schedule, take phase: Phase) -> Knockout {
+pub fn Knockout.new(
+  schedule: Schedule,
+  take phase: Phase,
+  doubts_newcomers: Bool = false,
+) -> Knockout {
   its_play_offs = play_offs.take_from(edit phase)
-  roles = runs.roles_in(phase)
+  roles = runs.roles_in(phase, doubts_newcomers)
   var tree = bracket.build(phase, roles)
   missing_ties.join_orphans(edit tree, phase, roles)
   friendlies.remove_between_rounds(edit tree, phase)

@@ -3,7 +3,6 @@
 // Nothing here is trusted to keep the matches whole. src/recovery.stet files them, and then
 // works out each place's results from the matches that it was given.
 import ./groups { Group }
-import ./knockouts { Knockout }
 import ./phases
 import ./placement_groups
 import ./rankings
@@ -84,7 +83,9 @@ pub fn make(whole: Schedule, win_points: WinPoints) -> Plan {
 
   stages = sparse_groups.complete(schedule, found)
   var all_phases = phases.divide(schedule, stages, win_points)
-  var knockout = Knockout(schedule, all_phases[0]), busy = phases.BusyDays(), group_count = 0
+  var knockout = rankings.read_knockout(schedule, all_phases[0])
+  var busy = phases.BusyDays()
+  var group_count = 0
   knockout.add_to(edit plan)
   for at, stage in stages {
     // Only a tie that got a place keeps its entrants from filling a missing one later.

@@ -144,13 +144,10 @@ fn search(schedule: Schedule, phase: Phase, take draft: Draft, may_spread: Bool)
   none
 }
 
-// Reads the phase in such an order if there is one, and otherwise by score difference.
-pub fn read_knockout(schedule: Schedule, phase: Phase) -> Knockout {
-  usual = Knockout(schedule, phase)
-  if phase.origins.is_empty() or (usual.is_complete() and usual.stakes().all((_, it) => it == 1)) {
-    return usual
-  }
+fn read_in_best_order(schedule: Schedule, phase: Phase) -> Knockout? {
+  from schedule
 
+  if phase.origins.is_empty() { return none }
   promising =
     drafts.all_for(phase).first_items(max_drafts).filter(it => is_promising(schedule, phase, it))
   for may_spread in [false, true] {
@@ -159,5 +156,20 @@ pub fn read_knockout(schedule: Schedule, phase: Phase) -> Knockout {
     }
   }
 
-  usual
+  none
+}
+
+// Reads the phase in such an order if there is one, and otherwise by score difference.
+pub fn read_knockout(schedule: Schedule, phase: Phase) -> Knockout {
+  usual = Knockout(schedule, phase)
+  if usual.is_complete() and usual.stakes().all((_, it) => it == 1) { return usual }
+  if read_in_best_order(schedule, phase) is some(found) { return found }
+  if usual.leftovers().is_empty() or phase.ties.all(tie => tie.winner() is not none) {
+    return usual
+  }
+
+  // A missing tie's loser looks unbeaten, so a level tie's loser who met it may seem to have gone
+  // on.
+  wary = Knockout(schedule, phase, doubts_newcomers: true)
+  if wary.has_missing_tie() and wary.leftovers().is_empty() { wary } else { usual }
 }

@@ -15,6 +15,7 @@ type Tracker {
   paths: Map<Entrant, List<TieId>>,  // Each entrant's ties, in order
   has_two_legs: Bool,                // Whether any of the ties surely has two
   is_lone_leg: List<Bool>,
+  doubts_newcomers: Bool,
   ahead: Map<(TieId, Entrant), Prospect> = Map(),
   roles: List<Role> = [],
   last_won: Map<Entrant, TieId> = Map(),
@@ -42,12 +43,15 @@ fn Tracker.reach(self, entrant: Entrant, id: TieId) -> Int {
     else id
 }
 
-// Whether the entrant's opponent in this tie may only look unbeaten, having lost a shoot-out.
+// Whether the entrant's opponent in this tie may only look unbeaten, having lost a shoot-out or a
+// missing tie.
 fn Tracker.is_doubtful(self, entrant: Entrant, reach: Int) -> Bool {
   tie = @phase.ties.get(reach) else return false
-  @paths[tie.opponent_of(entrant)].any(
-    earlier => earlier < reach and @phase.ties[earlier].winner() is none
-  )
+  opponent = tie.opponent_of(entrant)
+  earlier = @paths[opponent][..@paths[opponent].partition_point(id => id < reach)]
+  earlier.any(id => @phase.ties[id].winner() is none)
+    or (@doubts_newcomers
+      and earlier.all(id => @is_beaten_before(@phase.ties[id].opponent_of(opponent), id)))
 }
 
 // The scores don't show a shoot-out or a drawing of lots, but later ties show who went through.
@@ -138,8 +142,9 @@ fn Tracker.follow(edit self, id: TieId) -> Role {
   :contested(winner)
 }
 
-// Returns a role for each of the phase's ties.
-pub fn roles_in(phase: Phase) -> List<Role> {
+// Returns a role for each of the phase's ties. With `doubts_newcomers`, someone who has only met
+// beaten sides so far may have lost a missing tie.
+pub fn roles_in(phase: Phase, doubts_newcomers: Bool = false) -> List<Role> {
   var paths = Map<Entrant, List<TieId>>()
   for id, tie in phase.ties {
     for side in tie.sides { paths.get_or_insert(side, []).push(id) }
@@ -148,6 +153,7 @@ pub fn roles_in(phase: Phase) -> List<Role> {
   var tracker = Tracker {
     phase,
     paths,
+    doubts_newcomers,
     is_lone_leg: formats.lone_legs(phase.ties),
     has_two_legs: phase.ties.any(tie => formats.is_surely_two_legged(tie)),
   }
