@@ -30,3 +30,10 @@ test "so is one beside the winners' group, though that has a gap" {
   expect outline_of(three_groups + runners_up + "7 A 1-0 X, 8 A 1-0 P")
     == "Group stage 1: ABC PQR XYZ; Group stage 2: APX? BYQ"
 }
+
+test "whoever joins a round's losers in a group lost that round's missing tie" {
+  cup = "1 A 1-0 B, 1 C 1-0 D, 1 E 1-0 F, 5 A 1-0 C, 5 E 1-0 G, 9 A 1-0 E,"
+  lower = "4 B 1-0 D, 4 F 1-0 H, 6 B 1-0 F, 6 D 1-0 H, 8 B 1-0 H, 8 D 1-0 F"
+  expect outline_of(cup + lower)
+    == "Quarter-finals: A>B C>D E>F G?H; Semi-finals: A>C E>G; Final: A>E; Placement groups: BDFH"
+}
