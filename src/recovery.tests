@@ -199,6 +199,16 @@ test "so it is if another tie of its round was level, however late the losers pl
   }
 }
 
+test "so it is if the first round's losers play a group" {
+  truth = Simulation.with_placement_group(each(0..100))
+  lower = truth.played.filter(m => truth.truths[m.line].stage == "Placement groups")
+  later = truth.played.filter(m => truth.truths[m.line].stage != "Group stage")
+  for lost in later.filter(m => truth.truths[m.line].stage == truth.truths[later[0].line].stage) {
+    if not lower.any(m => pair_in(m).any(name => pair_in(lost).has(name))) { continue }
+    expect check_lost_tie(truth, lost) == pair_in(lost)
+  }
+}
+
 test "a rematch in the knockout isn't counted in the group, unless it comes straight after it" {
   truth = Simulation.with_rematches(each(0..150))
   later = truth.played.filter(m => truth.truths[m.line].stage != "Group stage")
