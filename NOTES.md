@@ -78,6 +78,7 @@ Ties and rounds
 - If each loser of a round next meets another of them, but for one who meets an entrant from outside
   the bracket, that entrant lost the round's missing tie. After groups, it has to be from a group.
   Beside an outsider who meets several of the losers, one who meets just one played a friendly.
+  The same goes for the one other member of the placement groups that a round's losers are all in.
 - That missing tie takes the place of the round's only bye. If there are several, or the round has
   one played tie and comes before the semi-finals, just one bye has to be unearned, and not for an
   entrant who could have won its group. Otherwise the newcomer's matches are left over.

@@ -10,20 +10,24 @@ data Meeting { day: Int, opponent: Entrant }
 
 pub type Consolations {
   meetings: Map<Entrant, List<Meeting>> = Map(),  // Each entrant's ties in which a side was out
+  groups: List<List<Entrant>>,                    // The members of each placement group
   outside: Set<Entrant> = Set(),                  // Those who could have lost a missing tie
 }
 
 pub fn Consolations.new(phase: Phase, roles: [Role], tree: Bracket) -> Consolations {
-  var found = Consolations {}
-  inside = tree.entrants_at(exit)
+  var found = Consolations { groups: phase.placement_groups }
   for id, tie in phase.ties {
     if roles[id] is not :consolation { continue }
     for side in tie.sides {
       meeting = Meeting { day: tie.first_day(), opponent: tie.opponent_of(side) }
       found.meetings.get_or_insert(side, []).push(meeting)
-      if not inside.has(side) and (phase.origins.is_empty() or phase.origins.has(side)) {
-        _ = found.outside.add(side)
-      }
+    }
+  }
+
+  inside = tree.entrants_at(exit)
+  for entrant in found.meetings.keys() + found.groups.flat_map(members => members) {
+    if not inside.has(entrant) and (phase.origins.is_empty() or phase.origins.has(entrant)) {
+      _ = found.outside.add(entrant)
     }
   }
 
@@ -47,10 +51,8 @@ fn Consolations.opponents_after(self, tree: Bracket, round: Round) -> Map<Entran
   found
 }
 
-// Returns the newcomer, if each of the round's losers next meets another of them, but for one who
-// meets it.
-pub fn Consolations.newcomer_after(self, tree: Bracket, round: Round) -> Entrant? {
-  losers = @opponents_after(tree, round)
+// Returns the newcomer, if each of the losers next meets another of them, but for one who meets it.
+fn Consolations.newcomer_in_ties(self, losers: Map<Entrant, List<Entrant>>) -> Entrant? {
   var losers_met = Map<Entrant, Int>()
   for _, opponents in losers {
     for opponent in Set.of(opponents) {
@@ -67,4 +69,18 @@ pub fn Consolations.newcomer_after(self, tree: Bracket, round: Round) -> Entrant
   }
 
   if newcomers is [newcomer] { newcomer } else { none }
+}
+
+// Returns the newcomer, if the losers are all in placement groups, and it's the only other there.
+fn Consolations.newcomer_in_groups(self, losers: Set<Entrant>) -> Entrant? {
+  members =
+    @groups.filter(members => members.any(it => losers.has(it))).flat_map(members => members)
+  [newcomer] = members.filter(it => not losers.has(it)) else return none
+  if members.size == losers.size + 1 and @outside.has(newcomer) { newcomer } else { none }
+}
+
+// The one entrant from outside the bracket with whom all of a round's losers play for places.
+pub fn Consolations.newcomer_after(self, tree: Bracket, round: Round) -> Entrant? {
+  losers = @opponents_after(tree, round)
+  @newcomer_in_ties(losers) else @newcomer_in_groups(Set.of(losers.keys()))
 }

@@ -162,13 +162,14 @@ pub fn Knockout.title_entrants(self) -> Set<Entrant> {
   if @is_credible() { @tree.entrants_at(bracket.exit) } else { Set() }
 }
 
-// Those who went out of the bracket before its last round, in a tie that was played.
+// Those who went out of the bracket before its last round.
 pub fn Knockout.beaten_before_final(self) -> Set<Entrant> {
   var beaten = Set<Entrant>()
   for to_go in 1..@rounds.size {
     for id in @rounds[to_go].nodes {
-      tie = @tree.tie_at(@phase, id) else continue
-      if @tree.nodes[id].winner is some(winner) { beaten.add(tie.opponent_of(winner)) }
+      node = @tree.nodes[id]
+      winner = node.winner else continue
+      beaten.extend(node.slots.filter_map(slot => slot.entrant).filter(it => it != winner))
     }
   }
 

@@ -18,11 +18,12 @@ pub data Origin {
 }
 
 pub data Phase {
-  ties: List<Tie> = [],                   // These are in the order that they began.
-  games: List<GameId> = [],               // Every game that its date allows here, in a tie or not
+  ties: List<Tie> = [],  // These are in the order that they began.
+  games: List<GameId> = [],  // Every game that its date allows here, in a tie or not
   origins: Map<Entrant, Origin> = Map(),  // The entrants of the group stage before it
-  qualified: Set<Entrant> = Set(),        // The entrants of the group stages after it
-  gaps: List<List<[Entrant; 2]>> = [],    // The missing games of each group before it
+  qualified: Set<Entrant> = Set(),  // The entrants of the group stages after it
+  gaps: List<List<[Entrant; 2]>> = [],  // The missing games of each group before it
+  placement_groups: List<List<Entrant>> = [],  // The members of any that are played beside it
   win_points: WinPoints,
   groups_end: Int = 0,  // The last day of the group stage before it
 }
@@ -118,8 +119,14 @@ fn gaps_in(schedule: Schedule, group: Group) -> List<[Entrant; 2]> {
 
 // Returns one more phase than there are group stages. A tie that's played while one of its entrants
 // is busy in a group isn't in any of them.
-pub fn divide(schedule: Schedule, stages: [List<Group>], win_points: WinPoints) -> List<Phase> {
+pub fn divide(
+  schedule: Schedule,
+  stages: [List<Group>],
+  for_places: [Group],
+  win_points: WinPoints,
+) -> List<Phase> {
   var phases = List.filled(stages.size + 1, Phase { win_points })
+  phases[stages.size].placement_groups = for_places.map(group => group.members)
   for at, stage in stages {
     phases[at + 1].origins = origins_in(schedule, stage, win_points)
     phases[at + 1].gaps = stage.map(group => gaps_in(schedule, group))

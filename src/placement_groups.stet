@@ -44,7 +44,7 @@ pub fn come_last(schedule: Schedule, stages: [List<Group>], win_points: WinPoint
 
   // Only the stage just before matters here, and there can be thousands.
   earlier = sparse_groups.complete(rest, copy stages[..stages.size - 1].last_items(1))
-  phase = phases.divide(rest, earlier, win_points)[earlier.size]
+  phase = phases.divide(rest, earlier, last, win_points)[earlier.size]
   knockout = rankings.read_knockout(rest, phase)
   (title, beaten) = (knockout.title_entrants(), knockout.beaten_before_final())
   are_out = members.all(member => if title.has(member) {

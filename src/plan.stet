@@ -82,7 +82,7 @@ pub fn make(whole: Schedule, win_points: WinPoints) -> Plan {
   }
 
   stages = sparse_groups.complete(schedule, found)
-  var all_phases = phases.divide(schedule, stages, win_points)
+  var all_phases = phases.divide(schedule, stages, for_places, win_points)
   var knockout = rankings.read_knockout(schedule, all_phases[0])
   var busy = phases.BusyDays()
   var group_count = 0
