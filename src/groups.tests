@@ -1,5 +1,5 @@
 import random
-import ./helpers { results }
+import ./helpers { outline_of, results }
 
 // Describes each group as its members, its legs and its number of games, as in "ABC x1 3".
 fn groups_in(text: Str) -> Text {
@@ -110,4 +110,22 @@ test "a small group is found in any order, without any one of its games" (seed: 
   pairs.truncate(pairs.size - 1)
   rows = List.filled_by(pairs.size, day => "{day} {pairs[day].0} 1-0 {pairs[day].1}")
   expect groups_in(rows.join(",")) == "{"0123456789"[..size]} x{legs} {pairs.size}"
+}
+
+test "a final doesn't fill a gap, once third place has been played for" {
+  text = """
+    1 Peru 1-0 Fiji, 3 Chile 1-0 Peru, 3 Cuba 2-0 Fiji, 5 Chile 3-0 Fiji, 5 Cuba 2-1 Peru
+    8 Peru 2-0 Fiji, 9 Chile 1-3 Cuba
+    """
+  expect outline_of(text)
+    == "Group stage: ChileCubaPeruFiji?; Final: Cuba>Chile; Third place: Peru>Fiji"
+}
+
+test "nor does a semi-final, on the day of the other" {
+  text = """
+    1 Chile 2-0 Cuba, 1 Peru 1-0 Fiji, 3 Chile 1-0 Peru, 3 Cuba 2-0 Fiji, 5 Chile 3-0 Fiji
+    8 Chile 2-0 Fiji, 8 Cuba 0-1 Peru, 11 Chile 2-1 Peru
+    """
+  expect outline_of(text)
+    == "Group stage: ChileCubaPeruFiji?; Semi-finals: Chile>Fiji Peru>Cuba; Final: Chile>Peru"
 }
