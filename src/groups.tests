@@ -129,3 +129,48 @@ test "nor does a semi-final, on the day of the other" {
   expect outline_of(text)
     == "Group stage: ChileCubaPeruFiji?; Semi-finals: Chile>Fiji Peru>Cuba; Final: Chile>Peru"
 }
+
+// The games of a group of "0123…" that's played one a day from day 1, apart from one of 0
+// against 1.
+fn all_but_one(size: Int, legs: Int, edit rng: random.Rng) -> List<Text> {
+  var rows = List<Text>()
+  for leg in 0..legs {
+    var pairs = List<(Int, Int)>()
+    for b in 0..size {
+      for a in 0..b {
+        if leg > 0 or b > 1 { pairs.push((a, b)) }
+      }
+    }
+
+    rng.shuffle(edit pairs)
+    for (a, b) in pairs {
+      rows.push("{rows.size + 1} {a} {rng.below(3)}-{rng.below(3)} {b}")
+    }
+  }
+
+  rows
+}
+
+test "a late match fills its gap, unless two others had an extra meeting since all the rest" (
+  seed: u32,
+) {
+  var rng = random.new(seed)
+  size = 4 + rng.below(5)
+  rows = all_but_one(size, 1 + rng.below(2), edit rng)
+  (last, late, extra) = (rows.size, rows.size + rng.below(4), rows.size + rng.below(5))
+
+  // The extra meeting is between any two others, and its score is like no other.
+  a = 2 + rng.below(size - 3)
+  meeting = "{extra} {a} 5-0 {a + 1 + rng.below(size - 1 - a)}"
+  schedule =
+    Schedule(results((rows + ["{late} 0 1-0 1", meeting]).join(",")).sorted_by(m => m.date))
+  [group] = find(schedule) else panic("there's one group")
+  expect group.members.size == size
+  expect group.games.size == rows.size + Int(not (last < extra <= late))
+}
+
+test "a duplicate row isn't an extra meeting, and nor is one with an outsider or a first one" {
+  postponed = four.replace("1 A 1-0 B", "9 A 1-0 B")
+  expect groups_in(postponed + each("5 B 1-0 C", "8 C 1-0 Q", "8 P 1-0 Q")) == "ABCD x1 6"
+  expect groups_in(postponed.replace("1 C 1-0 D", "8 C 1-0 D, 8 C 1-0 D")) == "ABCD x1 6"
+}

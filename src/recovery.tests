@@ -221,6 +221,21 @@ test "a rematch in the knockout isn't counted in the group, unless it comes stra
   }
 }
 
+test "nor is it counted once two others of its group have met again" {
+  truth = Simulation.with_rematches(each(0..150))
+  later = truth.played.filter(m => truth.truths[m.line].stage != "Group stage")
+  if truth.design.group_count > 1 { return }
+  for rematch in later {
+    has_begun = later.any(
+      m => m.date <= rematch.date and not pair_in(m).any(name => pair_in(rematch).has(name))
+    )
+    if not has_begun { continue }
+    lost = truth.played.first_where(m => pair_in(m) == pair_in(rematch)) else panic("they met")
+    found = recover_without(truth, lost)
+    expect agrees(found, truth) and gap_count(found) == 1
+  }
+}
+
 fn check_lost_group_match(seed: Int) {
   truth = Simulation.with_second_groups(seed)
   in_groups = truth.played.filter(m => truth.truths[m.line].stage.starts_with("Group stage"))
