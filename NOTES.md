@@ -12,9 +12,6 @@
   Where the best thirds go on, a third can meet its group's winner. If no other tie has begun,
   that's read as a play-off, and their tie in the bracket as missing. A real play-off and a lost tie
   look the same. It affects about 1 in 1,000 simulated tournaments of that format.
-- **Should the first tie after a group fill that group's gap, if it's between the same two?** It
-  does, since a postponed match looks the same. The table then counts a semi-final, which is shown
-  as missing or as a bye. With one group of four and semi-finals, that's 1 lost group match in 3.
 - **May an entrant play two rounds on one day?** No, since a link has to point forward in time and
   the rows have no hours. So a final on the day of the semi-finals is shown as missing, with its
   match left over. With a match for third place after groups, the four can be read as a group.
@@ -71,6 +68,10 @@ Groups
   In a group of four or more it doesn't if one of them first won or drew another match after the
   group, except against an outsider. So a friendly like that, just before a group's last match and
   after all its others, puts that match out of the group.
+- Nor, in a group of four or more, does a match that comes after all of the group's others fill its
+  gap, if two other members had an extra meeting on that day or before, and after all of those
+  others. That's a meeting beyond the group's legs, and not a duplicate row. "After" means on a
+  later day. If that leaves another such match last, the rule applies to it in turn.
 
 Ties and rounds
 - The winner of a level tie is whoever played on, and a level final has no winner. Only a match in a

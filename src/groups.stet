@@ -323,6 +323,34 @@ fn with_first_meeting(schedule: Schedule, is_taken: [Bool], take group: Group) -
   group
 }
 
+// Whether two members have met more often than the group has legs, by this game of theirs.
+fn is_extra_meeting(schedule: Schedule, group: Group, id: GameId) -> Bool {
+  (a, b) = schedule.games[id].pair()
+  meetings = schedule.games_between(a, group.games[0], id + 1)
+    .count(other => schedule.games[other].pair() == (a, b))
+  meetings > group.legs
+}
+
+// Whether the group was plainly over before its last game. Two other members had an extra meeting
+// on that day or before, and on a later day than all the rest.
+fn was_over_before_last(schedule: Schedule, group: Group) -> Bool {
+  [previous, last] = group.games.last_items(2).map(id => schedule.games[id]) else return false
+  others = group.members.filter(member => member != last.home and member != last.away)
+  (first, end) = (schedule.first_after(previous.day), schedule.first_after(last.day))
+  others.any(
+    member => schedule.games_between(member, first, end).any(
+      id => others.has(schedule.games[id].opponent_of(member))
+        and is_extra_meeting(schedule, group, id)
+    )
+  )
+}
+
+// Leaves out a game of the next round that only stood in for a missing one.
+pub fn without_stand_ins(schedule: Schedule, take group: Group) -> Group {
+  while was_over_before_last(schedule, group) { _ = group.games.pop() }
+  group
+}
+
 // Returns the groups in the order that they began. No game is in two of them.
 pub fn find(schedule: Schedule) -> List<Group> {
   var is_taken = List.filled_by(schedule.games.size, id => schedule.rejected.has(id))
@@ -330,7 +358,7 @@ pub fn find(schedule: Schedule) -> List<Group> {
   for seed in 0..schedule.games.size {
     if is_taken[seed] { continue }
     best = group_starting_at(schedule, is_taken, veterans, seed) else continue
-    group = with_first_meeting(schedule, is_taken, best)
+    group = without_stand_ins(schedule, with_first_meeting(schedule, is_taken, best))
     for id in group.games { is_taken[id] = true }
     veterans.extend(group.members)
     found.push(group)

@@ -82,6 +82,17 @@ pub fn Schedule.games_from(self, entrant: Entrant, first: GameId) -> [GameId] {
   @games_of[entrant][@games_of[entrant].partition_point(id => id < first)..]
 }
 
+// The entrant's games from `first` on, and before `end`.
+pub fn Schedule.games_between(self, entrant: Entrant, first: GameId, end: GameId) -> [GameId] {
+  later = @games_from(entrant, first)
+  later[..later.partition_point(id => id < end)]
+}
+
+// Where the games of later days than this one begin.
+pub fn Schedule.first_after(self, day: Int) -> GameId {
+  @games.partition_point(game => game.day <= day)
+}
+
 // The same schedule, with these games kept out of every search.
 pub fn Schedule.without(take self, ids: Set<GameId>) -> Schedule {
   from self

@@ -59,7 +59,11 @@ fn as_group(schedule: Schedule, cluster: Cluster, legs: Size) -> Group {
     if meetings[pair] <= legs { games.push(id) }
   }
 
-  Group { members: cluster.members.keys().sorted(), games, legs }
+  groups.without_stand_ins(schedule, Group {
+    members: cluster.members.keys().sorted(),
+    games,
+    legs,
+  })
 }
 
 fn sends_someone_on(schedule: Schedule, group: Group) -> Bool {

@@ -68,7 +68,7 @@ test "whatever its scores and its gaps, a group counts its own match and not a l
 }
 
 test "nor does a sparse group count a first meeting that follows two others' extra one" {
-  own = "1 A 1-0 C, 3 C 1-0 D, 4 B 1-0 D,"
+  own = "1 A 1-0 C, 3 C 1-0 D, 4 B 1-0 {each("C", "D")},"
   expect outline_of(fours + own + "7 C 1-0 D, {each(7, 8)} A 1-0 B, 12 A 1-0 E")
     .starts_with("Group stage: ABCD??? EFGH PQRS;")
 }
