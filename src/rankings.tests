@@ -54,10 +54,18 @@ test "if no order explains every match, a final is still missing" {
     == "Group stage: ChilePeruCubaFiji; Semi-finals: Chile>Fiji Peru>Cuba; Final: Chile?Peru"
 }
 
-test "so it is if a friendly after the groups is left over in any order" {
+test "so it is if a friendly between two of the group's members is left over in any order" {
   text = level_group + "8 Peru 2-0 Fiji, 9 Chile 3-1 Cuba,"
-  expect outline_of(text + "7 P 1-0 Q").ends_with("Final: Chile?Peru; left: PvQ")
-  expect outline_of(text + each("4 P 1-0 Q", "9 Chile 3-1 Cuba")).contains("Final: Chile>Cuba;")
+  expect outline_of(text + "20 Cuba 1-0 Fiji").contains("Final: Chile?Peru;")
+  expect outline_of(text + each("4 P 1-0 Q", "7 P 1-0 Q", "9 Chile 3-1 Cuba"))
+    .contains("Final: Chile>Cuba;")
+}
+
+test "friendlies with outsiders after the tournament don't bring back a missing final" {
+  text = level_group + "8 Peru 2-0 Fiji, 9 Chile 3-1 Cuba, 20 Fiji 0-1 Togo, 22 Oman 2-1 Mali"
+  expect outline_of(text)
+    == "Group stage: ChileCubaPeruFiji; Final: Chile>Cuba; Third place: Peru>Fiji; "
+      + "left: FijivTogo OmanvMali"
 }
 
 // B and C are level, and so are Y and Z. B has the better score difference.
