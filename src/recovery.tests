@@ -271,6 +271,27 @@ test "a friendly between two outsiders changes nothing else" {
     == Tournament { ..plain, leftovers: [Leftover { reason: :no_structure, played: friendly }] }
 }
 
+test "nor does anyone's friendly with an outsider afterward, however the groups were ranked" {
+  truth = Simulation.with_places(each(0..100))
+  if truth.design.group_count == 0 or truth.design.group_count > 2 { return }
+  [plain] = recover(truth.played, Rules {}).tournaments else panic("it's one tournament")
+  date = plain.last_date.plus_days(20) else panic("the day is in the calendar")
+  (home_score, away_score) = each((1, 0), (0, 0), (0, 1))
+  for home in tables_in(plain).flat_map(rows => rows.map(row => row.entrant)) + ["P"] {
+    friendly = Match {
+      line: truth.played.size,
+      date,
+      home,
+      away: "Q",
+      home_score: u32(home_score),
+      away_score: u32(away_score),
+    }
+
+    [found] = recover(truth.played + [friendly], Rules {}).tournaments else panic("it's one")
+    expect helpers.outline(found) == "{helpers.outline(plain)}; left: {home}vQ"
+  }
+}
+
 // Whether no tie has a gap, and nothing is left over.
 fn is_whole(found: Tournament) -> Bool {
   found.leftovers.is_empty() and found.places.all(place => match place.shape {
