@@ -1,11 +1,6 @@
 # Notes
 
 ## Open questions
-- **Should a friendly after the groups stop another order from being used?** An order has to leave
-  no match after the groups over, so one friendly there brings back the reading by score difference,
-  which can show a false missing final. A duplicate row, or a match with an outsider during the
-  groups, doesn't count. Nor is an order used that leaves a tie missing, so if the final is lost
-  and a semi-finalist went on by a tie-break, a semi-final can be named as the final.
 - **May an order keep the winner of a group out of the title's bracket?** That would explain away
   some ties that really are missing, as byes or as placement matches. So it isn't used for that.
 - **Should a first knockout tie between two who were level in one group always be a play-off?**
@@ -60,6 +55,8 @@ Groups
 - A table is ordered by points. Of those who are level, the ones who went on toward the title come
   first, then those who played for a place, the higher first, and then the rest. Score difference
   and scores settle what remains, and entrants whom nothing separates share a position.
+- Another order of the groups isn't used if it leaves a tie missing, or leaves over a match between
+  two who were in any of the tournament's groups. Other leftovers and duplicate rows don't stop it.
 - The place that an entrant played for is that of its first placement tie, so everyone in "Places
   5-8" is alike. Links give the table's positions, which may not be the organizers' own.
 - A tie straight after several groups, between two who were level on points in one of them (at two
@@ -106,6 +103,8 @@ Ties and rounds
   For an entrant who has already played a tie, any such bye is. One who could have won its group
   may have been ranked above the others in it, though not above one who skipped a round that it
   played.
+- After the last groups, an outsider's only match is a friendly if it's more than three days after
+  all the other ties. It doesn't show who went on.
 - After groups, the title's bracket needs someone who could have won a group. After a single group,
   its runner-up will do, in a bracket of more than one round.
 - Without groups, a bracket needs more than one match, and has to explain at least half of its

@@ -199,7 +199,15 @@ pub fn Knockout.leftovers(self) -> List<Game> {
     .filter(game => @phase.is_after_groups(game))
 }
 
-pub fn Knockout.is_complete(self) -> Bool { not @has_missing_tie() and @leftovers().is_empty() }
+// The leftovers that count against this reading. After groups, one with an entrant who was in no
+// group is just a friendly.
+pub fn Knockout.unexplained(self) -> List<Game> {
+  @leftovers().filter(
+    game => @phase.origins.is_empty() or [game.home, game.away].all(it => @phase.grouped.has(it))
+  )
+}
+
+pub fn Knockout.is_complete(self) -> Bool { not @has_missing_tie() and @unexplained().is_empty() }
 
 // An entrant's first placement tie says what it played for, and the wider bands come first.
 pub fn Knockout.stakes(self) -> Stakes {

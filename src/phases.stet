@@ -1,7 +1,7 @@
 // Divides a tournament at its group stages. The ties before, between and after them are separate
 // knockouts, which are called phases here.
 import ./groups { Group }
-import ./schedule { Entrant, Game, GameId, Schedule }
+import ./schedule { Entrant, Game, GameId, Schedule, stagger_days }
 import ./standings { WinPoints }
 import ./ties { Tie }
 
@@ -22,6 +22,7 @@ pub data Phase {
   games: List<GameId> = [],  // Every game that its date allows here, in a tie or not
   origins: Map<Entrant, Origin> = Map(),  // The entrants of the group stage before it
   qualified: Set<Entrant> = Set(),  // The entrants of the group stages after it
+  grouped: Set<Entrant>,  // The entrants of every group stage
   gaps: List<List<[Entrant; 2]>> = [],  // The missing games of each group before it
   placement_groups: List<List<Entrant>> = [],  // The members of any that are played beside it
   win_points: WinPoints,
@@ -117,6 +118,19 @@ fn gaps_in(schedule: Schedule, group: Group) -> List<[Entrant; 2]> {
     .map(gap => [schedule.numbers[gap.between[0]], schedule.numbers[gap.between[1]]])
 }
 
+// Takes out the games against one-time outsiders that come when the other ties are over. They would
+// make a bracket look larger, or a level tie's loser seem to have gone on.
+fn Phase.drop_late_friendlies(edit self) {
+  var played = Map<Entrant, Int>()
+  for tie in @ties {
+    for side in tie.sides { played.get_or_insert(side, 0) += tie.games.size }
+  }
+
+  others = @ties.filter(tie => tie.sides.all(side => played[side] > 1 or @grouped.has(side)))
+  end = others.map(tie => tie.last_day()).max() else return
+  @ties.retain(tie => tie.first_day() <= end + stagger_days)
+}
+
 // Returns one more phase than there are group stages. A tie that's played while one of its entrants
 // is busy in a group isn't in any of them.
 pub fn divide(
@@ -125,7 +139,8 @@ pub fn divide(
   for_places: [Group],
   win_points: WinPoints,
 ) -> List<Phase> {
-  var phases = List.filled(stages.size + 1, Phase { win_points })
+  grouped = Set.of(stages.flat_map(stage => stage.flat_map(group => group.members)))
+  var phases = List.filled(stages.size + 1, Phase { grouped, win_points })
   phases[stages.size].placement_groups = for_places.map(group => group.members)
   for at, stage in stages {
     phases[at + 1].origins = origins_in(schedule, stage, win_points)
@@ -162,5 +177,6 @@ pub fn divide(
     busy.add(phase.ties)
   }
 
+  if not stages.is_empty() { phases[stages.size].drop_late_friendlies() }
   phases
 }

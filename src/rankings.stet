@@ -1,5 +1,5 @@
 // The organizers may have ranked level entrants in any order. This searches for one in which the
-// matches after the groups can be read with no tie missing and none left over.
+// matches after the groups can be read with no tie missing and none left over between members.
 //
 // The search only proposes orders. Each is judged by reading the knockout with its positions.
 import ./drafts { Draft }
@@ -8,8 +8,8 @@ import ./orders { Block, Budget, Order }
 import ./phases { Phase }
 import ./schedule { Entrant, Schedule }
 
-// An order that's proposed seldom fails unless all would, as they do if a friendly is among the
-// matches. So only the likeliest few are read.
+// An order that's proposed seldom fails unless all would, as they do if two members play a
+// friendly. So only the likeliest few are read.
 const max_drafts = 3
 const max_readings = 4
 
@@ -33,7 +33,7 @@ fn is_promising(schedule: Schedule, phase: Phase, draft: Draft) -> Bool {
   players = draft.players()
   not knockout.has_missing_tie()
     and (draft.is_led or not knockout.has_byes())
-    and knockout.leftovers().all(game => players.has(game.home) and players.has(game.away))
+    and knockout.unexplained().all(game => players.has(game.home) and players.has(game.away))
 }
 
 // A pool's member, whose position is to be chosen.
@@ -164,12 +164,12 @@ pub fn read_knockout(schedule: Schedule, phase: Phase) -> Knockout {
   usual = Knockout(schedule, phase)
   if usual.is_complete() and usual.stakes().all((_, it) => it == 1) { return usual }
   if read_in_best_order(schedule, phase) is some(found) { return found }
-  if usual.leftovers().is_empty() or phase.ties.all(tie => tie.winner() is not none) {
+  if usual.unexplained().is_empty() or phase.ties.all(tie => tie.winner() is not none) {
     return usual
   }
 
   // A missing tie's loser looks unbeaten, so a level tie's loser who met it may seem to have gone
   // on.
   wary = Knockout(schedule, phase, doubts_newcomers: true)
-  if wary.has_missing_tie() and wary.leftovers().is_empty() { wary } else { usual }
+  if wary.has_missing_tie() and wary.unexplained().is_empty() { wary } else { usual }
 }

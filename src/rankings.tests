@@ -114,3 +114,16 @@ test "a match is for the highest place that an order allows" {
   expect outline_of(groups + "8 C 1-0 Y, 9 A 1-0 X")
     == "Group stage: ABCD? XYZW; Final: A>X; Third place: C>Y"
 }
+
+test "nor does one between the group and the final" {
+  text = level_group + "6 {each("Chile", "Cuba", "Peru", "Fiji")} {each("1-0", "0-0", "0-1")} Togo,"
+  expect outline_of(text + "8 Peru 2-0 Fiji, 9 Chile 3-1 Cuba")
+    .contains("Final: Chile>Cuba; Third place: Peru>Fiji; left: ")
+}
+
+test "those who went out in an earlier group stage are members too" {
+  first = "-9 Chile 1-0 A, -8 Cuba 1-0 A, -7 Chile 1-0 Cuba, -9 Peru 1-0 B, -8 Fiji 1-0 B,"
+  text = first + "-7 Peru 1-0 Fiji," + level_group + "8 Peru 2-0 Fiji, 9 Chile 3-1 Cuba,"
+  expect outline_of(text + "20 A 1-0 B").contains("Final: Chile?Peru;")
+  expect outline_of(text + "20 A 1-0 Togo").contains("Final: Chile>Cuba;")
+}
