@@ -60,3 +60,8 @@ test "a replayed final doesn't make a placement match lack a second leg" {
   expect outline_of(two_groups + "8 B 1-1 Z, 8 Y 1-0 C, 10 Z 0-1 B, 12 A 1-1 X, 14 X 1-0 A")
     == "Group stage: ABC XYZ; Final: X>A; Places 3-6: B>Z Y>C"
 }
+
+test "a missing tie's unknown loser isn't counted again among those who went out in the groups" {
+  expect outline_of(two_groups + "9 A 1-0 Y, 11 C 1-0 Z, 12 A 1-0 X")
+    == "Group stage: ABC XYZ; Semi-finals: A>Y X?_; Final: A>X; 5th place: C>Z"
+}
