@@ -209,6 +209,23 @@ test "so it is if the first round's losers play a group" {
   }
 }
 
+test "a lost tie whose loser plays no other doesn't change what the lower places are" {
+  var truth = Simulation.with_places(each(0..300), is_one_sided: true)
+  if truth.design.group_count < 2 or not truth.level_rounds.is_empty() { return }
+  later = truth.played.filter(m => truth.truths[m.line].stage != "Group stage")
+  first =
+    later.first_where(m => best_place_in(truth.truths[m.line].stage) == 1) else panic("one is")
+  round = truth.truths[first.line].stage
+  if round == "Final" { return }
+
+  // Only those who went out in the groups play for places.
+  field = Set.of(later.filter(m => truth.truths[m.line].stage == round).flat_map(m => pair_in(m)))
+  truth.played.retain(m => not (2 <= best_place_in(truth.truths[m.line].stage) <= field.size))
+  for lost in later.filter(m => truth.truths[m.line].stage == round) {
+    expect check_lost_tie(truth, lost).size == 1
+  }
+}
+
 test "a rematch in the knockout isn't counted in the group, unless it comes straight after it" {
   truth = Simulation.with_rematches(each(0..150))
   later = truth.played.filter(m => truth.truths[m.line].stage != "Group stage")
