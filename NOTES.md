@@ -111,6 +111,8 @@ Ties and rounds
   entrants' ties. Otherwise all of them are left over.
 - A placement match is between entrants who went out in the same round, or finished in the same or
   next position in the groups. Placement stages are listed after the final, and have no missing ties.
+- In numbering the places, a missing tie's unknown loser is taken to be someone from the groups who
+  played no other tie, and finished as high as one of the bracket did. It isn't named.
 - The last groups are "Placement groups" if others play a bracket for the title, and their members
   are all out: each lost a tie in it, or stayed behind in a group that it didn't win outright. They
   are listed last, don't say which places were at stake, and don't affect the earlier tables.

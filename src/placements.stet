@@ -1,5 +1,5 @@
 // Finds placement matches, which are played by entrants who went out at the same point.
-import ./bracket { Bracket }
+import ./bracket { Bracket, exit }
 import ./company
 import ./ordinals { ordinal }
 import ./phases { Phase, TieId }
@@ -30,6 +30,22 @@ data Standing {
   after: TieId?,  // The entrant's last tie, or none if it comes straight from a group
 }
 
+// Those who went out in the groups, by their positions there. A missing tie's unknown loser has a
+// place in the bracket already, and is taken to be the best of those who weren't seen again.
+fn out_in_groups(phase: Phase, tree: Bracket) -> List<Entrant> {
+  inside = tree.entrants_at(exit)
+  var out = phase.origins.keys().filter(entrant => not inside.has(entrant))
+  out.sort_by(entrant => phase.origins[entrant].position)
+
+  unknown = tree.tree_at(exit)
+    .sum(id => tree.nodes[id].slots.count(slot => slot.entrant is none and slot.feeder is none))
+  lowest = inside.filter_map(entrant => phase.origins.get(entrant)?.position).max() else 0
+  seen = Set.of(phase.ties.flat_map(tie => [tie.sides[0], tie.sides[1]]))
+  unseen = out.filter(it => not seen.has(it) and phase.origins[it].position <= lowest)
+  losers = Set.of(unseen.first_items(unknown))
+  out.filter(entrant => not losers.has(entrant))
+}
+
 fn standings_after_bracket(phase: Phase, tree: Bracket, rounds: [Round]) -> Map<Entrant, Standing> {
   var last_ties = Map<Entrant, TieId>(), bands = Map<Entrant, Band>(), first = 2
   for to_go, round in rounds {
@@ -48,11 +64,9 @@ fn standings_after_bracket(phase: Phase, tree: Bracket, rounds: [Round]) -> Map<
     first += round.nodes.size
   }
 
-  // Those who went out in the groups come next, by their positions there.
+  // Those who went out in the groups come next.
   if rounds.is_empty() { first = 1 }
-  var by_position = phase.origins.keys().filter(entrant => not bands.has(entrant))
-  by_position.sort_by(entrant => phase.origins[entrant].position)
-  for equals in by_position.chunks_by(entrant => phase.origins[entrant].position) {
+  for equals in out_in_groups(phase, tree).chunks_by(entrant => phase.origins[entrant].position) {
     for entrant in equals { bands[entrant] = Band { first, size: equals.size } }
     first += equals.size
   }
