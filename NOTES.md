@@ -1,28 +1,16 @@
 # Notes
 
 ## Open questions
-- **May an order keep the winner of a group out of the title's bracket?** That would explain away
-  some ties that really are missing, as byes or as placement matches. So it isn't used for that.
-- **Should a first knockout tie between two who were level in one group always be a play-off?**
-  Where the best thirds go on, a third can meet its group's winner. If no other tie has begun,
-  that's read as a play-off, and their tie in the bracket as missing. A real play-off and a lost tie
-  look the same. It affects about 1 in 1,000 simulated tournaments of that format.
-- **May an entrant play two rounds on one day?** No, since a link has to point forward in time and
-  the rows have no hours. So a final on the day of the semi-finals is shown as missing, with its
-  match left over. With a match for third place after groups, the four can be read as a group.
-- **Are two rows with the same date and entrants, but other scores, one match?** They're read as two
-  legs, as in a double-header. If one is a mistyped copy, the wrong side can win on aggregate, and
-  the other semi-final is said to lack a leg.
-- **Is a tie between two who were level at the top of a group a play-off, if both play on?** It isn't
-  read as one. It's left over, or taken for a semi-final beside a missing one, or it makes a false
-  group of three with their later matches.
-- **Does every tournament have a final?** That's assumed. So in a qualifying competition, play-offs
-  between runners-up are named as places, and two between winners lead to a missing final.
+- **May one group's winner have a real bye after a tie, while another's plays on?** Say that six
+  play three ties, and the best winner goes straight to the final. If someone who finished as high
+  plays the semi-final, the bye is shown as a missing tie against "?", though no row is lost. It
+  looks just like a lost semi-final, so the rule against such byes was put first.
 
 ## Rules that must always hold
 1. Every match appears exactly once, in a stage or among the leftovers, with its score unchanged.
 2. An advancement link points forward in time, and names someone who played in both places.
-3. A missing match is shown as a gap. It never gets a score, and never counts in a table.
+3. A missing match is shown as a gap. It never gets a score, and never counts in a table. No link
+   leads into or out of a missing tie, whoever it names. A table counts only its own group's matches.
 4. In a group, everyone meets everyone else equally often, counting the gaps.
 5. A tie holds matches between the same two entrants, and nobody wins it against its full scores.
 6. The order of the rows doesn't change the structure that's found.
@@ -40,7 +28,8 @@ Input
 - `home_team` and `away_team` also name those columns. Semicolons, tabs or bars may separate cells.
 - A misplaced quote ends the reading, so bad rows after it aren't listed.
 - A row with a blank score is a bad row. A score is a whole number from 0 to 4,294,967,295.
-- A second row with the same date, entrants and result is left over as a duplicate.
+- A second row with the same date, entrants and result is left over as a duplicate. With other
+  scores, the two are read as legs, as in a double-header.
 - A break ends a tournament even if the `tournament` label stays the same.
 
 Groups
@@ -57,10 +46,12 @@ Groups
   and scores settle what remains, and entrants whom nothing separates share a position.
 - Another order of the groups isn't used if it leaves a tie missing, or leaves over a match between
   two who were in any of the tournament's groups. Other leftovers and duplicate rows don't stop it.
+- No order keeps the winner of a group out of the title's bracket to explain away a missing tie.
 - The place that an entrant played for is that of its first placement tie, so everyone in "Places
   5-8" is alike. Links give the table's positions, which may not be the organizers' own.
 - A tie straight after several groups, between two who were level on points in one of them (at two
-  or three for a win), is a group play-off if only one of them plays again.
+  or three for a win), is a group play-off if only one of them plays again, and no other tie has
+  begun. That holds where the best thirds go on too. If both play on, it isn't a play-off.
 - If a group's match is missing and the same two meet straight after the group, that match fills it.
   In a group of four or more it doesn't if one of them first won or drew another match after the
   group, except against an outsider. So a friendly like that, just before a group's last match and
@@ -71,6 +62,7 @@ Groups
   later day. If that leaves another such match last, the rule applies to it in turn.
 
 Ties and rounds
+- Every tournament that ends with ties is taken to have a final.
 - The winner of a level tie is whoever played on, and a level final has no winner. Only a match in a
   later place shows who played on. A leftover or a missing tie doesn't.
 - If each loser of a round next meets another of them, but for one who meets an entrant from outside
@@ -80,8 +72,8 @@ Ties and rounds
 - That missing tie takes the place of the round's only bye. If there are several, or the round has
   one played tie and comes before the semi-finals, just one bye has to be unearned, and not for an
   entrant who could have won its group. Otherwise the newcomer's matches are left over.
-- Someone who has only met beaten sides so far may have lost a missing tie. A level tie's loser who
-  met it is told from its winner that way only if nothing is then left over.
+- Someone who has only met beaten sides so far may have lost a missing tie, so meeting it needn't
+  show who won a level tie. That reading is only used if it leaves nothing over.
 - In a cup with no groups, any other lost match whose loser hadn't played before is read as a bye.
 - A win over an outsider before the first round or the groups is a preliminary or qualifying tie.
 - Matches in a row between the same two are one tie. Two are added up, with no away-goals rule, and
@@ -95,7 +87,8 @@ Ties and rounds
   taken to be still in.
 - If only some of a tie's matches contradict who played on, the others fill its place, and those are
   left over.
-- Nobody begins a tie until the day after their last group or tie. One that does is left over.
+- Nobody begins a tie until the day after their last group or tie. One that does is left over,
+  so nobody plays two rounds on one day.
   Groups that share a day for an entrant have no link for that entrant.
 - A match from before the last groups began never fills a missing tie after them.
 - An entrant who starts late has a bye in the round just before its first.

@@ -80,18 +80,15 @@ A link joins places that its entrant really played in, so it passes over a bye o
 **The order of a group.** The organizers may have ranked entrants who are level on points in any
 order, and a missing group match may have had any result. If an order that these allow lets the
 matches after the groups be read with no tie missing and none left over, they're read that way.
-Otherwise they're read by points, score difference and scores. Tables and links always go by the
-known points, so an entrant with a match missing may reach the final as 3rd in its group. If several
-orders would do:
+Otherwise they're read by points, score difference and scores. A leftover with an entrant who was in
+no group doesn't count against an order. Tables and links always go by the known points, so an
+entrant with a match missing may reach the final as 3rd in its group. If several orders would do:
 - The title goes to the largest bracket that the top of every group could be in, and of two as
   large, to the one with more possible group winners, and then to the one that ends later.
 - A placement match is for one place ("Third place") rather than a round ("Places 3-6"), and for as
   high a place as it can be.
 - If two placement matches could change places, the one whose entrants are higher by points and
   score difference is for the higher place. If the groups disagree, the later one is.
-
-An order that keeps the winner of a group out of the title's bracket isn't used to explain away a
-missing tie.
 
 The search for an order has a limit on its work, since there can be far too many to try. It can give
 up where a large group has lost many matches and plays for every place. In simulated groups of 10 to
@@ -105,8 +102,11 @@ for the title or for the higher places. If every tie of a round was level, nothi
   such a round of four ties or more, later ones may be misnamed or left over.
 
 **Others.**
-- A bye or a lost first-round match, in a cup with no groups: a bye, unless a match for third place
-  shows that it was played.
+- A bye or a lost tie: a lost tie, if all of the round's other losers play for places and one entrant
+  joins them from outside the bracket. That entrant is named as its loser, if it's clear which tie
+  was lost. Failing that, in a cup with no groups, it's a bye.
+- After groups, a bye or a lost tie for someone who has already played a tie: a lost tie, if someone
+  who finished as high had to play in that round.
 - A qualifier or a friendly, won against an outsider before the first round or the groups: a
   qualifier.
 - A group of two or a tie: a tie.
@@ -121,15 +121,38 @@ carry results over aren't recognized, and come out as partial structures with le
 between a tournament's own entrants can be taken for part of it, so give them their own `tournament`
 label if you can. If two entrants from one group meet again in a second group stage, a match that's
 lost from their first group can blur the two stages. Groups in which not everyone was meant to meet,
-as in 1954, are shown with gaps, or may be taken for a knockout. NOTES.md's open questions have more
-cases, such as two rounds on one day.
+as in 1954, are shown with gaps, or may be taken for a knockout.
+
+It has these limits too:
+- If a group's match is lost and the same two meet straight after the group, that match is counted
+  in the table as a postponed one, unless the group has four or more and two other members had an
+  extra meeting on that day or before, and after all of the group's other matches.
+- A friendly between two of the groups' members stops another order from being used, which can show
+  a false missing final.
+- An order that leaves a tie missing isn't used either, so with the final lost and a tie-break in a
+  group, a semi-final can be named as the final.
+- An order that keeps the winner of a group out of the title's bracket isn't used to explain away a
+  missing tie.
+- A first knockout tie between two who were level in one group is read as a play-off if no other tie
+  has begun, so where the best thirds go on, a played tie can be shown as missing.
+- A play-off between two who were level at the top of a group isn't recognized if both play on.
+- Nobody plays two rounds on one day, so a final on the day of the semi-finals is shown as missing,
+  with its match left over.
+- Two rows with the same date and entrants but other scores are read as two legs, so a mistyped copy
+  can give the tie to the wrong side.
+- Every tournament is taken to have a final, so a qualifying competition's play-offs are named as
+  places or lead to a missing final.
+- A lost tie can spoil a format with a repechage group.
+- Where a round has one real bye, a loser's friendly just before its placement matches can make that
+  bye a missing tie.
+- An outsider who plays two friendlies or more can be taken for an entrant.
 
 **Proved** of the report that's made from the rows that were read, for every list of matches on
 which the program finishes. The claims are on `recover` in src/recovery.stet, and their terms are in
 src/promises.stet and src/links.stet.
 - Every match is in the report exactly once, in a place or among the leftovers, with its date,
   entrants and score unchanged. No other match is. Each place is listed once, by its own stage.
-- A missing tie has no matches.
+- A missing tie has no matches, so no link leads into it or out of it.
 - A table has one row for each entrant. Every count and the points in a row come from the group's
   listed matches alone, and nobody is above an entrant with more points or shares a position with
   one.
@@ -157,8 +180,9 @@ src/promises.stet and src/links.stet.
 - That the structure is the true one. A report that left every match over would meet the claims
   above. The tests use simulated cups and groups, with a match lost or a friendly added too, and the
   first four World Cups. Other simulated ones have a second group stage or a placement group, send on
-  the best third-placed entrants, or play for every place, with level entrants ranked at random and
-  many shoot-outs.
+  the best third-placed entrants, give byes, or play for every place, with level entrants ranked at
+  random and many shoot-outs.
+- That a match in a group's table is the group's own, and not a later one between the same two.
 - That a gap is for a match that was really played, that a leftover's reason is right, and where one
   tournament ends and the next begins.
 - That whoever wins a level or unfinished tie did play on. Also a tie's `format`, who is named in a

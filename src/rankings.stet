@@ -159,7 +159,8 @@ fn read_in_best_order(schedule: Schedule, phase: Phase) -> Knockout? {
   none
 }
 
-// Reads the phase in such an order if there is one, and otherwise by score difference.
+// Reads the phase in such an order if there is one, and otherwise by score difference. If that
+// leaves matches over, it tries doubting the newcomers.
 pub fn read_knockout(schedule: Schedule, phase: Phase) -> Knockout {
   usual = Knockout(schedule, phase)
   if usual.is_complete() and usual.stakes().all((_, it) => it == 1) { return usual }
@@ -168,8 +169,7 @@ pub fn read_knockout(schedule: Schedule, phase: Phase) -> Knockout {
     return usual
   }
 
-  // A missing tie's loser looks unbeaten, so a level tie's loser who met it may seem to have gone
-  // on.
+  // A missing tie's loser looks unbeaten, so a level tie's loser who met it may seem to have won.
   wary = Knockout(schedule, phase, doubts_newcomers: true)
   if wary.has_missing_tie() and wary.unexplained().is_empty() { wary } else { usual }
 }
