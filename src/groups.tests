@@ -159,11 +159,12 @@ test "a late match fills its gap, unless two others had an extra meeting since a
   rows = all_but_one(size, 1 + rng.below(2), edit rng)
   (last, late, extra) = (rows.size, rows.size + rng.below(4), rows.size + rng.below(5))
 
-  // The extra meeting is between any two others, and its score is like no other.
+  // The extra meeting is between any two others. Neither score is like any other, so that neither
+  // row is a duplicate.
   a = 2 + rng.below(size - 3)
   meeting = "{extra} {a} 5-0 {a + 1 + rng.below(size - 1 - a)}"
   schedule =
-    Schedule(results((rows + ["{late} 0 1-0 1", meeting]).join(",")).sorted_by(m => m.date))
+    Schedule(results((rows + ["{late} 0 4-0 1", meeting]).join(",")).sorted_by(m => m.date))
   [group] = find(schedule) else panic("there's one group")
   expect group.members.size == size
   expect group.games.size == rows.size + Int(not (last < extra <= late))
