@@ -134,3 +134,13 @@ test "a shoot-out's loser didn't go on, though it later meets the newcomer, who 
       .replace("Laos>Fiji Peru>Mali", "Peru>Mali Laos>Fiji")
   )
 }
+
+test "a missing tie's loser keeps its name, though it played no earlier round either" {
+  text = """
+    8 Chile 1-0 Mali, 8 Cuba 1-0 Laos, 8 Ghana 1-0 Fiji
+    12 Chile 1-0 Cuba, 15 Cuba 1-0 Iran, 16 Chile 1-0 Ghana
+    """
+  expect outline_of(groups_of_four + text).ends_with(
+    "bye Iran; Semi-finals: Chile>Cuba Ghana?Iran; Final: Chile>Ghana; Third place: Cuba>Iran"
+  )
+}

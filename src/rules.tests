@@ -318,6 +318,10 @@ test "the rules hold where a missing tie's entrant came through what looked like
   check_crowded(each(136572, 279914, 356198, 430019, 1421528))
 }
 
+test "the rules hold where a missing tie's loser seemed to have an unearned bye before it" {
+  check_damaged(2000, Simulation.with_places(2000).played)
+}
+
 // The report on these rows, apart from how names are spelled and which line each match is on.
 fn structure_in(rows: [Text]) -> Text {
   played = matches.from_csv("date,home,away,home_score,away_score,tournament\n" + rows.join("\n"))
