@@ -95,7 +95,7 @@ Ties and rounds
 - After groups, a rare bye is shown as a missing tie if someone who finished as high had to play.
   For an entrant who has already played a tie, any such bye is. One who could have won its group
   may have been ranked above the others in it, though not above one who skipped a round that it
-  played.
+  played. Someone who is only known as a missing tie's loser keeps its bye before that tie.
 - After the last groups, an outsider's only match is a friendly if it's more than three days after
   all the other ties. It doesn't show who went on.
 - After groups, the title's bracket needs someone who could have won a group. After a single group,

@@ -85,7 +85,12 @@ fn find_unearned(edit tree: Bracket, phase: Phase) {
   [second, first] = rounds.from_last(tree).last_items(2) else return
   seats = unfed_seats(tree, second)
   if seats.size > 1 and seats.size >= first.nodes.size { return }
-  for bye in unearned_byes(tree, phase, first) { replace_bye(edit tree, phase, bye, first, none) }
+  for bye in unearned_byes(tree, phase, first) {
+    // A missing tie's loser keeps its bye. Nothing would show that it won a tie before that one.
+    if tree.is_seen_at(phase, bye.seat.node, bye.entrant) {
+      replace_bye(edit tree, phase, bye, first, none)
+    }
+  }
 }
 
 // Once an entrant has played a tie, an unearned bye is a missing tie however many there are.
