@@ -1,10 +1,9 @@
 # Notes
 
 ## Open questions
-- **May one group's winner have a real bye after a tie, while another's plays on?** Say that six
-  play three ties, and the best winner goes straight to the final. If someone who finished as high
-  plays the semi-final, the bye is shown as a missing tie against "?", though no row is lost. It
-  looks just like a lost semi-final, so the rule against such byes was put first.
+- **Should one wrong note cancel several right ones?** Notes that can each be followed, but not
+  together, are taken to contradict each other, and none of them is followed. So a wrong `final`
+  can cancel the winners that are noted for two level semi-finals. No side wins by having more notes.
 
 ## Rules that must always hold
 1. Every match appears exactly once, in a stage or among the leftovers, with its score unchanged.
@@ -13,10 +12,12 @@
    leads into or out of a missing tie, whoever it names. A table counts only its own group's matches.
 4. In a group, everyone meets everyone else equally often, counting the gaps.
 5. A tie holds matches between the same two entrants, and nobody wins it against its full scores.
-6. The order of the rows doesn't change the structure that's found.
+6. The order of the rows doesn't change the structure that's found, or which notes are followed.
 7. A tie is never shown as missing while its match is among the leftovers, unless that match's score
-   or date contradicts who played on.
+   or date contradicts who played on, or it's noted as a friendly.
 8. A table is in order of the points from real matches, and no missing match is ever given a result.
+9. Every note is either true of the report or listed as not followed, and never both.
+10. A note never changes or invents a score.
 
 ## Other rules
 Input
@@ -63,8 +64,8 @@ Groups
 
 Ties and rounds
 - Every tournament that ends with ties is taken to have a final.
-- The winner of a level tie is whoever played on, and a level final has no winner. Only a match in a
-  later place shows who played on. A leftover or a missing tie doesn't.
+- Without a note, the winner of a level tie is whoever played on, and a level final has no winner.
+  Only a match in a later place shows who played on. A leftover or a missing tie doesn't.
 - If each loser of a round next meets another of them, but for one who meets an entrant from outside
   the bracket, that entrant lost the round's missing tie. After groups, it has to be from a group.
   Beside an outsider who meets several of the losers, one who meets just one played a friendly.
@@ -96,6 +97,8 @@ Ties and rounds
   For an entrant who has already played a tie, any such bye is. One who could have won its group
   may have been ranked above the others in it, though not above one who skipped a round that it
   played. Someone who is only known as a missing tie's loser keeps its bye before that tie.
+- That holds for a real bye after a tie too. If six play three ties, and the best winner goes straight
+  to the final while someone who finished as high plays on, the bye is a missing tie against "?".
 - After the last groups, an outsider's only match is a friendly if it's more than three days after
   all the other ties. It doesn't show who went on.
 - After groups, the title's bracket needs someone who could have won a group. After a single group,
@@ -110,3 +113,26 @@ Ties and rounds
   are all out: each lost a tie in it, or stayed behind in a group that it didn't win outright. They
   are listed last, don't say which places were at stake, and don't affect the earlier tables.
   Their members' other matches from then on are left over.
+
+The organizers' notes
+- `known_winner` settles a tie that's level or has a gap, and the rounds are read as if scores had.
+  On a row that's in no tie it changes nothing, and is true only if the row's score says the same.
+- `known_stage` leaves a `friendly` over, puts a `knockout` match in a tie of any kind, and makes a
+  tie the `final` or the one for `third place`. Any other stage or winner makes a bad row.
+- A note on one row of a tie is enough, and duplicate rows share their notes. Of a friendly's copies,
+  the first is left over as a friendly and the rest as duplicates.
+- A friendly still counts toward tournaments' dates and breaks, and toward a name's first spelling.
+- A note isn't followed against a tie's full scores or a rule that must always hold. Except for
+  `friendly`, it isn't followed if that would leave more matches over. It's then read as blank.
+- Scores are full if the tie has no gap without the note. So no note opens a gap to let the side that
+  was behind win.
+- Notes that contradict each other are all read as blank: two winners of one tie, two finals, two
+  ties for third place, one tie as both, or a friendly whose copy has another stage. So are any two
+  that can each be followed, but not together. One that comes true anyway isn't listed.
+- Stages that are all true without being followed change nothing.
+- A noted `final` or `third place` is its entrants' last tie. Their later matches are left over.
+- A finalist doesn't play for third place, and nor does the winner of a semi-final.
+- With the final lost, a noted `third place` names the other sides of its entrants' semi-finals in
+  it. With no semi-finals, it names the best two others in one group, or the best other in each of
+  two. Otherwise the finalists are "?".
+- A `knockout` match between two who are out is for the places that either could have finished in.
