@@ -4,6 +4,15 @@ import json { Json }
 import time
 import unicode
 
+pub type Venue = home | away
+
+pub table KnownStage | label: Str {
+  friendly           | "friendly"
+  knockout           | "knockout"
+  final              | "final"
+  third_place        | "third place"
+}
+
 pub data Match {
   line: Size,  // This is the match's line in the input, which also tells identical rows apart.
   date: time.Date,
@@ -12,9 +21,11 @@ pub data Match {
   home_score: u32,
   away_score: u32,
   tournament: Text? = none,
+  known_winner: Venue? = none,  // The organizers' note of which side won the whole tie
+  known_stage: KnownStage? = none,
 }
 
-pub Match is Json { skip tournament }
+pub Match is Json { skip tournament, known_winner, known_stage }
 
 // Everything that's wrong with an input, so that it can be mended in one go.
 pub data Unreadable { problems: List<Text> }
@@ -22,6 +33,7 @@ pub data Unreadable { problems: List<Text> }
 type BadRow { problem: Text }
 
 const required_columns: List<Text> = ["date", "home", "away", "home_score", "away_score"]
+const optional_columns: List<Text> = ["tournament", "known_winner", "known_stage"]
 
 fn column_name(heading: Str) -> Text {
   name = heading.trim().lower_ascii().replace(" ", "_")
@@ -67,6 +79,27 @@ fn read_score(row: Row, column: Str) -> u32 {
   }
 }
 
+fn read_known_winner(row: Row) -> Venue? {
+  name = cell(row, "known_winner")
+  if name.is_empty() { return none }
+  key = unicode.name_key(name)
+  if key == unicode.name_key(cell(row, "home")) { return :home }
+  if key == unicode.name_key(cell(row, "away")) { return :away }
+  fail BadRow { problem: "known_winner is \"{name}\", but must be one of the row's two entrants" }
+}
+
+fn read_known_stage(row: Row) -> KnownStage? {
+  text = cell(row, "known_stage")
+  if text.is_empty() { return none }
+  if KnownStage.all.first_where(it => it.label == text.lower_ascii()) is some(stage) {
+    return stage
+  }
+
+  fail BadRow {
+    problem: "known_stage is \"{text}\", but must be friendly, knockout, final or third place",
+  }
+}
+
 fn read_match(row: Row, edit entrants: Spellings, edit tournaments: Spellings) -> Match {
   if row.cells.size != row.columns.size {
     fail BadRow {
@@ -83,6 +116,8 @@ fn read_match(row: Row, edit entrants: Spellings, edit tournaments: Spellings) -
     home_score: read_score(row, "home_score"),
     away_score: read_score(row, "away_score"),
     tournament: if label.is_empty() { none } else { tournaments.settle(label) },
+    known_winner: read_known_winner(row),
+    known_stage: read_known_stage(row),
   }
 }
 
@@ -92,7 +127,7 @@ fn header_problem(columns: [Text]) -> Text? {
     return "the first line must name the columns, and it lacks {absent.join(", ")}"
   }
 
-  used = required_columns + ["tournament"]
+  used = required_columns + optional_columns
   repeated = try used.first_where(column => columns.count(it => it == column) > 1)
   "the first line names two columns {repeated}"
 }

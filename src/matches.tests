@@ -92,3 +92,26 @@ test "damaged input is read or refused" (position: u16, new_byte: u8?) {
     return
   }
 }
+
+const noted_header = "date,home,away,home_score,away_score,Known Winner,known_stage\n"
+
+test "a note's case and outer spaces don't matter, and a blank cell is no note" {
+  rows = "2000-01-01,A,Perú,1,1, PERU\u{301} , Third PLACE \n2000-01-02,A,B,1,1,a,\n"
+    + "2000-01-03,A,B,1,1, ,friendly\n"
+  [first, second, third] = from_csv(noted_header + rows) else panic("three rows")
+  expect first.known_winner == :away and first.known_stage == :third_place and first.away == "Perú"
+  expect second.known_winner == :home and second.known_stage is none
+  expect third.known_winner is none and third.known_stage == :friendly
+}
+
+test "another winner or stage makes a bad row" {
+  rows = "2000-01-01,A,B,1,1,C,\n2000-01-01,C,D,1,0,,semi\n2000-01-05,A,C,1,0,,third_place\n"
+  expect problems_in(noted_header + rows) == [
+    `line 2: known_winner is "C", but must be one of the row's two entrants`,
+    `line 3: known_stage is "semi", but must be friendly, knockout, final or third place`,
+    `line 4: known_stage is "third_place", but must be friendly, knockout, final or third place`,
+  ]
+
+  expect problems_in("known_stage," + noted_header)
+    == ["the first line names two columns known_stage"]
+}
