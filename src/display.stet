@@ -5,7 +5,7 @@ import ./matches { Match }
 import ./ordinals { ordinal }
 import ./report {
   Gap, GroupTable, Leftover, Link, MissingTie, Place, PlaceId, Report, Row, Stage, TieResult,
-  Tournament,
+  Tournament, Unfollowed,
 }
 
 fn indented(text: Str) -> Text { text.lines().map(line => "  {line}\n").join("") }
@@ -107,11 +107,17 @@ fn leftovers_text(leftovers: [Leftover]) -> Text {
   "\nLeftovers\n" + indented(unicode.format_table(rows, []))
 }
 
+fn unfollowed_text(notes: [Unfollowed]) -> Text {
+  lines = notes.map(note => safe_line("line {note.line}: {note.column.name} is {note.value}"))
+  "\nNotes not followed\n" + indented(lines.join(""))
+}
+
 fn tournament_text(tournament: Tournament) -> Text {
   var text =
     safe_line("== {tournament.name} ({tournament.first_date} to {tournament.last_date}) ==")
   for stage in tournament.stages { text += stage_text(tournament, stage) }
   if not tournament.leftovers.is_empty() { text += leftovers_text(tournament.leftovers) }
+  if not tournament.unfollowed.is_empty() { text += unfollowed_text(tournament.unfollowed) }
   text
 }
 

@@ -1,18 +1,20 @@
 // Short ways to write results in tests.
 import time
-import ./matches { Match }
+import ./matches { KnownStage, Match }
 import ./recovery
 import ./report { Place, Tournament }
 import ./schedule { Schedule }
 import ./ties { Tie }
 
 // Reads results such as "1 A 2-0 B, 4 B 1-1 C", where each begins with its day, counted from the
-// start of 2000.
+// start of 2000. Notes come last, as in "9 A 1-1 C C third_place".
 pub fn results(text: Str) -> List<Match> {
   var played = List<Match>()
   for row in text.split_in(ascii_set(",\n")) {
     if row.is_blank() { continue }
-    [day, home, score, away] = row.words().list() else panic("a result has four words")
+    words = row.words().list()
+    [day, home, score, away, ..] = words else panic("a result has four words")
+    notes = words[4..]
     (home_score, some(away_score)) = score.cut('-') else panic("a score has a dash")
     played.push(Match {
       line: played.size + 2,
@@ -21,6 +23,8 @@ pub fn results(text: Str) -> List<Match> {
       away,
       home_score: u32(number(home_score)),
       away_score: u32(number(away_score)),
+      known_winner: if notes.has(home) { :home } else if notes.has(away) { :away } else { none },
+      known_stage: notes.filter_map(word => KnownStage.from_name(word)).first(),
     })
   }
 
@@ -74,6 +78,10 @@ pub fn outline(found: Tournament) -> Text {
 
   if not found.leftovers.is_empty() {
     parts.push("left: " + found.leftovers.map(it => "{it.played.home}v{it.played.away}").join(" "))
+  }
+
+  if not found.unfollowed.is_empty() {
+    parts.push("unfollowed: " + found.unfollowed.map(it => "{it.line} {it.value}").join(", "))
   }
 
   parts.join("; ")

@@ -115,6 +115,19 @@ test "a name can't control the terminal" with scenarios {
   })
 }
 
+test "notes that aren't followed come after the leftovers, and the exit code is 0" with scenarios {
+  input =
+    header.trim() + ",known_stage,known_winner\n2000-01-01,A\u{1b},A\u{1b},1,1,Final,a\u{1b}\n"
+  with_tool(() => {
+    result = run_command("", input: input)
+    expect result.exit_code == 0 and not result.stdout.contains("\u{1b}")
+    [blank, heading, winner, stage] = result.stdout.lines()[4..] else panic("four lines follow")
+    expect blank == "" and heading == "Notes not followed"
+    expect winner.starts_with("  line 2: known_winner is A")
+    expect stage == "  line 2: known_stage is final"
+  })
+}
+
 const example: [u8] = embed "../examples/cup.csv"
 
 test "the JSON has every field that README.md lists, with null for what's unknown" with scenarios {
@@ -132,6 +145,7 @@ test "the JSON has every field that README.md lists, with null for what's unknow
       `{"entrant":"Iran","from":1,"to":4,"finish":"group_position","position":1}`,
       `{"entrant":"Chile","from":2,"to":4,"finish":"winner","position":null}`,
       `"leftovers":[{"reason":"no_structure","match":{"line":6,`,
+      `"away_score":2}}],"unfollowed":[]}]}`,
     ] {
       expect compact.contains(part)
     }

@@ -27,6 +27,12 @@ pub data Match {
 
 pub Match is Json { skip tournament, known_winner, known_stage }
 
+pub fn Match.entrant_at(self, venue: Venue) -> Text {
+  if venue == :home { @home } else { @away }
+}
+
+pub fn Match.has_note(self) -> Bool { @known_winner is not none or @known_stage is not none }
+
 // Everything that's wrong with an input, so that it can be mended in one go.
 pub data Unreadable { problems: List<Text> }
 

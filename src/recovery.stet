@@ -8,6 +8,7 @@ import ./report { Leftover, Place, Report, Tournament, times_filed }
 import ./schedule { Schedule }
 import ./shapes
 import ./standings { WinPoints }
+import ./unfollowed
 
 // This is longer than a season's winter break, and shorter than the wait for a yearly event.
 pub const default_break_days = 150
@@ -104,6 +105,7 @@ fn recover_edition(played: [Match], rules: Rules) -> Tournament {
     last_date: last.date,
     stages: proposed.stages,
     links: links.trace_all(places),
+    unfollowed: unfollowed.find(played, places),
     places,
     leftovers,
   }

@@ -15,6 +15,7 @@ pub data Tournament {
   places: List<Place>,
   links: List<Link>,
   leftovers: List<Leftover>,
+  unfollowed: List<Unfollowed>,
 }
 
 pub type StageId = Size  // A position in Tournament.stages
@@ -102,6 +103,11 @@ pub table Reason | explanation: Str {
   same_entrant   | "has one entrant on both sides"
   no_structure   | "fits no group or round"
 }
+
+// One of the organizers' notes that isn't true of the report.
+pub data Unfollowed { line: Size, column: NoteColumn, value: Text }
+
+pub type NoteColumn = known_winner | known_stage
 
 // How many times a match appears in these places and leftovers.
 pub spec fn times_filed(places: [Place], leftovers: [Leftover], wanted: Match) -> Int {
