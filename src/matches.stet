@@ -33,6 +33,19 @@ pub fn Match.entrant_at(self, venue: Venue) -> Text {
 
 pub fn Match.has_note(self) -> Bool { @known_winner is not none or @known_stage is not none }
 
+// Duplicate rows have the same key, whichever way round they're written.
+pub data MatchKey { date: time.Date, first: (Text, u32), second: (Text, u32) }
+
+pub fn Match.key(self) -> MatchKey {
+  home = (copy @home, @home_score)
+  away = (copy @away, @away_score)
+  if @home < @away or (@home == @away and @home_score < @away_score) {
+    MatchKey { date: @date, first: home, second: away }
+  } else {
+    MatchKey { date: @date, first: away, second: home }
+  }
+}
+
 // Everything that's wrong with an input, so that it can be mended in one go.
 pub data Unreadable { problems: List<Text> }
 

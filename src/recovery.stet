@@ -2,6 +2,7 @@
 import ./editions { BreakDays }
 import ./links { are_complete, are_sound }
 import ./matches { Match }
+import ./notes
 import ./plan { Plan, PlannedPlace }
 import ./promises
 import ./report { Leftover, Place, Report, Tournament, times_filed }
@@ -95,7 +96,7 @@ fn recover_edition(played: [Match], rules: Rules) -> Tournament {
   claim promises.lists_each_place_once(result.stages, result.places)
   claim every place in result.places { promises.is_true_to_its_matches(place, rules.win_points) }
 
-  proposed = plan.make(Schedule(played), rules.win_points)
+  proposed = plan.make(Schedule(played, notes.friendlies_in(played)), rules.win_points)
   Filing { by_place, leftovers } = file_matches(played, proposed)
   places = fill_places(proposed.places, by_place, rules.win_points)
   (first, last) = (played[0], played[played.size - 1])
@@ -105,7 +106,7 @@ fn recover_edition(played: [Match], rules: Rules) -> Tournament {
     last_date: last.date,
     stages: proposed.stages,
     links: links.trace_all(places),
-    unfollowed: unfollowed.find(played, places),
+    unfollowed: unfollowed.find(played, places, leftovers),
     places,
     leftovers,
   }

@@ -101,6 +101,7 @@ pub Leftover is Json { played as "match" }
 pub table Reason | explanation: Str {
   duplicate      | "repeats another row"
   same_entrant   | "has one entrant on both sides"
+  friendly       | "is noted as a friendly"
   no_structure   | "fits no group or round"
 }
 

@@ -35,18 +35,28 @@ pub data Schedule {
   games_of: List<List<GameId>> = [],      // Each entrant's other games, in order
 }
 
+fn Schedule.enter(edit self, m: Match) {
+  for name in [m.home, m.away] {
+    if @numbers.has(name) { continue }
+    @numbers[name] = @names.size
+    @names.push(name)
+    @games_of.push([])
+  }
+}
+
 // The matches have to be in order of their dates.
-pub fn Schedule.new(played: [Match]) -> Schedule {
+pub fn Schedule.new(played: [Match], friendlies: Set<GameId> = Set()) -> Schedule {
   var found = Schedule { played }
+
+  // The entrants' numbers break ties in the searches, so a friendly mustn't affect their order.
+  for id, m in played {
+    if not friendlies.has(id) { found.enter(m) }
+  }
+
+  for id in friendlies { found.enter(played[id]) }
+
   var seen = Set<(Int, Entrant, Entrant, Int, Int)>()
   for id, m in played {
-    for name in [m.home, m.away] {
-      if found.numbers.has(name) { continue }
-      found.numbers[name] = found.names.size
-      found.names.push(name)
-      found.games_of.push([])
-    }
-
     game = Game {
       day: m.date.day_number(),
       home: found.numbers[m.home],
@@ -59,9 +69,11 @@ pub fn Schedule.new(played: [Match]) -> Schedule {
 
     (a, b) = game.pair()
     if a == b {
-      found.rejected[id] = :same_entrant
+      found.rejected[id] = if friendlies.has(id) { :friendly } else { :same_entrant }
     } else if not seen.add((game.day, a, b, game.score_of(a), game.score_of(b))) {
       found.rejected[id] = :duplicate
+    } else if friendlies.has(id) {
+      found.rejected[id] = :friendly
     } else {
       found.games_of[a].push(id)
       found.games_of[b].push(id)
