@@ -68,26 +68,36 @@ pub data Verdict { winner: Entrant?, basis: Basis, is_unfinished: Bool }
 // `went_on` is the side that's seen to play on from the tie, if either is.
 pub fn judge(tie: Tie, went_on: Entrant?, is_round_two_legged: Bool) -> Verdict {
   // Nobody wins against the scores, unless a game is shown as missing.
-  claim if not result.is_unfinished and tie.winner() is not none { result.winner == tie.winner() }
+  claim if not result.is_unfinished and tie.leader() is not none { result.winner == tie.leader() }
 
-  // Level or partial scores are never made into a win. It goes only to someone who played on.
-  claim if result.is_unfinished or tie.winner() is none { result.winner == went_on }
+  // Level or partial scores are never made into a win. It goes only to someone who played on, or
+  // failing that to the winner that's noted.
+  claim if result.is_unfinished or tie.leader() is none {
+    result.winner == (went_on else tie.noted_winner)
+  }
 
   // A game is only missing from a lone leg, or where the side that was behind played on.
   claim if result.is_unfinished and tie.games.size != 1 {
-    tie.winner() is not none and went_on is not none and went_on != tie.winner()
+    tie.leader() is not none and went_on is not none and went_on != tie.leader()
   }
 
-  by_scores = tie.winner()
+  by_scores = tie.leader()
   is_unfinished = (is_round_two_legged and tie.games.size == 1)
     or (by_scores is not none and went_on is not none and went_on != by_scores)
   if by_scores is not none and not is_unfinished {
     return Verdict { winner: by_scores, basis: :scores, is_unfinished }
   }
 
+  winner = went_on else tie.noted_winner
   Verdict {
-    winner: went_on,
-    basis: if went_on is none { :unknown } else { :later_play },
+    winner,
+    basis: if winner is none {
+      :unknown
+    } else if winner == tie.noted_winner {
+      :note
+    } else {
+      :later_play
+    },
     is_unfinished,
   }
 }

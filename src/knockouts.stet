@@ -13,7 +13,7 @@ import ./report { MissingTie, StageKind }
 import ./rounds { Round }
 import ./runs
 import ./schedule { Entrant, Game, Schedule }
-import ./shapes { Side, Sketch, TieSketch }
+import ./shapes { Sketch }
 import ./standings { Stakes }
 import ./ties { Tie }
 
@@ -41,11 +41,6 @@ fn Knockout.names_of(self, to_go: Size) -> (Text, Text) {
   field = 2 * (@rounds[to_go].nodes.size + @rounds[to_go].byes.size)
   name = if 2.checked_pow(to_go + 1) == field { "Round of {field}" } else { "Round {number}" }
   (name, "{name} tie")
-}
-
-fn sketch_of(tie: Tie, went_on: Entrant?, is_round_two_legged: Bool) -> Sketch {
-  side = went_on.map(it => Side(tie.sides.find(it) else panic("whoever went on played in the tie")))
-  :tie(TieSketch { went_on: side, is_round_two_legged })
 }
 
 // With several ties missing from a round, only the dates hint at who met whom.
@@ -78,8 +73,7 @@ fn Knockout.add_rounds(self, edit plan: Plan) {
     for at, id in round.nodes {
       name = numbered(tie_name, at, round.nodes.size)
       place_of[id] = if @tree.tie_at(@phase, id) is some(tie) {
-        sketch = sketch_of(tie, @tree.who_went_on(@phase, id), is_two_legged)
-        plan.add_place(name, sketch, tie.game_ids)
+        plan.add_tie(name, tie, @tree.who_went_on(@phase, id), is_two_legged)
       } else {
         plan.add_place(name, Sketch.missing(@missing_tie(id, round)), [])
       }
@@ -106,7 +100,7 @@ fn Knockout.add_side_stage(
   )
   for at, (tie, went_on) in played {
     tie_name = if played.size == 1 { name } else { "{name} tie {at + 1}" }
-    _ = plan.add_place(tie_name, sketch_of(tie, went_on, is_two_legged), tie.game_ids)
+    _ = plan.add_tie(tie_name, tie, went_on, is_two_legged)
   }
 }
 

@@ -1,6 +1,17 @@
 // Gathers the organizers' notes from a tournament's rows. Duplicate rows share theirs.
 import ./matches { Match }
-import ./schedule { GameId }
+import ./schedule { Entrant, GameId, Schedule }
+
+pub type Says = winner(Entrant)
+
+fn Says.rank(self) -> Int {
+  match self {
+    :winner(entrant) => entrant
+  }
+}
+
+// A duplicate's note is given to the game that it repeats.
+pub data Note { game: GameId, says: Says }
 
 // Every copy of a match that's noted as a friendly, unless another copy is noted as a tie.
 pub fn friendlies_in(played: [Match]) -> Set<GameId> {
@@ -15,5 +26,22 @@ pub fn friendlies_in(played: [Match]) -> Set<GameId> {
     if agreed.has(m.key()) { _ = found.add(id) }
   }
 
+  found
+}
+
+// The notes on games that could be in a tie, once each, in an order that the rows' doesn't affect.
+pub fn gather(schedule: Schedule) -> List<Note> {
+  var found = List<Note>()
+  for id, m in schedule.played {
+    game = schedule.repeats.get(id) else id
+    if schedule.rejected.has(game) { continue }
+    if m.known_winner is some(venue) {
+      winner = if venue == :home { schedule.games[id].home } else { schedule.games[id].away }
+      found.push(Note { game, says: :winner(winner) })
+    }
+  }
+
+  found.sort_by(note => (note.game, note.says.rank()))
+  found.dedup()
   found
 }

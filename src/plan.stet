@@ -2,19 +2,34 @@
 //
 // Nothing here is trusted to keep the matches whole. src/recovery.stet files them, and then
 // works out each place's results from the matches that it was given.
+import ./formats { Verdict }
 import ./groups { Group }
 import ./phases
 import ./placement_groups
 import ./rankings
 import ./report { PlaceId, Reason, Stage, StageId, StageKind }
-import ./schedule { GameId, Schedule }
-import ./shapes { GroupSketch, Sketch }
+import ./schedule { Entrant, GameId, Schedule }
+import ./shapes { GroupSketch, Side, Sketch, TieSketch }
 import ./sparse_groups
 import ./standings { Stakes, WinPoints }
+import ./ties { Tie }
 
 pub type Home = place(PlaceId) | leftover(Reason)
 
-pub data PlannedPlace { stage: StageId, name: Text, sketch: Sketch, next: PlaceId? = none }
+// How a played tie ended, for judging the notes by.
+pub data Ending {
+  first_game: GameId,
+  verdict: Verdict,
+  is_against_scores: Bool,  // Whether it only has a gap because the side that was behind went on
+}
+
+pub data PlannedPlace {
+  stage: StageId,
+  name: Text,
+  sketch: Sketch,
+  next: PlaceId? = none,
+  ending: Ending? = none,
+}
 
 pub type Plan {
   pub readonly stages: List<Stage> = [],
@@ -50,6 +65,34 @@ pub fn Plan.add_place(edit self, name: Str, take sketch: Sketch, games: [GameId]
   id
 }
 
+fn side_in(tie: Tie, entrant: Entrant?) -> Side? {
+  entrant.map(it => Side(tie.sides.find(it) else panic("a tie's winner played in it")))
+}
+
+pub fn Plan.add_tie(
+  edit self,
+  name: Str,
+  tie: Tie,
+  went_on: Entrant?,
+  is_round_two_legged: Bool,
+) -> PlaceId {
+  sketch = TieSketch {
+    went_on: side_in(tie, went_on),
+    is_round_two_legged,
+    noted_winner: side_in(tie, tie.noted_winner),
+  }
+
+  id = @add_place(name, :tie(sketch), tie.game_ids)
+  verdict = formats.judge(tie, went_on, is_round_two_legged)
+  @places[id].ending = Ending {
+    first_game: tie.game_ids[0],
+    verdict,
+    is_against_scores: verdict.is_unfinished and not (is_round_two_legged and tie.games.size == 1),
+  }
+
+  id
+}
+
 // Draws a bracket's line from one place to the next.
 pub fn Plan.join(edit self, feeder: PlaceId, next: PlaceId) { @places[feeder].next = next }
 
@@ -67,8 +110,9 @@ fn Plan.add_groups(edit self, schedule: Schedule, stage: [Group], stakes: Stakes
   }
 }
 
-pub fn make(whole: Schedule, win_points: WinPoints) -> Plan {
-  var found = groups.find_stages(whole), for_places = List<Group>()
+// `found` is the groups of each stage, which don't have to be searched for again for each note.
+pub fn make(whole: Schedule, take found: List<List<Group>>, win_points: WinPoints) -> Plan {
+  var for_places = List<Group>()
   if placement_groups.come_last(whole, found, win_points) {
     for_places = found.remove(found.size - 1)
   }

@@ -115,7 +115,7 @@ pub spec fn goes_by_scores(tie: TieResult, played: [Match]) -> Bool {
   if tie.gaps.is_empty() and (is_ahead(played, a, b) or is_ahead(played, b, a)) {
     tie.decided_by == :scores and tie.winner == if is_ahead(played, a, b) { a } else { b }
   } else if tie.winner is some(winner) {
-    tie.decided_by == :later_play and (winner == a or winner == b)
+    tie.decided_by is :note | :later_play and (winner == a or winner == b)
   } else {
     tie.decided_by == :unknown
   }

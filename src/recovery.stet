@@ -1,12 +1,11 @@
 // Turns a flat list of matches into the report.
 import ./editions { BreakDays }
+import ./following
 import ./links { are_complete, are_sound }
 import ./matches { Match }
-import ./notes
 import ./plan { Plan, PlannedPlace }
 import ./promises
 import ./report { Leftover, Place, Report, Tournament, times_filed }
-import ./schedule { Schedule }
 import ./shapes
 import ./standings { WinPoints }
 import ./unfollowed
@@ -72,7 +71,7 @@ fn fill_places(
 
   var places = List<Place>()
   for id, matches in take by_place {
-    PlannedPlace { stage, name, sketch, next } = planned[id]
+    PlannedPlace { stage, name, sketch, next, .. } = planned[id]
     places.push(Place {
       id,
       stage,
@@ -96,7 +95,7 @@ fn recover_edition(played: [Match], rules: Rules) -> Tournament {
   claim promises.lists_each_place_once(result.stages, result.places)
   claim every place in result.places { promises.is_true_to_its_matches(place, rules.win_points) }
 
-  proposed = plan.make(Schedule(played, notes.friendlies_in(played)), rules.win_points)
+  proposed = following.plan_for(played, rules.win_points)
   Filing { by_place, leftovers } = file_matches(played, proposed)
   places = fill_places(proposed.places, by_place, rules.win_points)
   (first, last) = (played[0], played[played.size - 1])

@@ -150,11 +150,17 @@ pub fn roles_in(phase: Phase, doubts_newcomers: Bool = false) -> List<Role> {
     for side in tie.sides { paths.get_or_insert(side, []).push(id) }
   }
 
+  // A note settles a lone leg, as a second one would.
+  var is_lone_leg = formats.lone_legs(phase.ties)
+  for id, tie in phase.ties {
+    if tie.noted_winner is not none { is_lone_leg[id] = false }
+  }
+
   var tracker = Tracker {
     phase,
     paths,
     doubts_newcomers,
-    is_lone_leg: formats.lone_legs(phase.ties),
+    is_lone_leg,
     has_two_legs: phase.ties.any(tie => formats.is_surely_two_legged(tie)),
   }
 

@@ -30,9 +30,11 @@ pub data Schedule {
   played: [Match],
   names: List<Text> = [],
   numbers: Map<Text, Entrant> = Map(),
-  games: List<Game> = [],                 // There's one for each match, at the same position.
-  rejected: Map<GameId, Reason> = Map(),  // These games can't be part of any structure.
-  games_of: List<List<GameId>> = [],      // Each entrant's other games, in order
+  games: List<Game> = [],                       // There's one for each match, at the same position.
+  rejected: Map<GameId, Reason> = Map(),        // These games can't be part of any structure.
+  games_of: List<List<GameId>> = [],            // Each entrant's other games, in order
+  repeats: Map<GameId, GameId> = Map(),         // The game that each duplicate repeats
+  noted_winners: Map<GameId, Entrant> = Map(),  // The notes that the searches are to follow
 }
 
 fn Schedule.enter(edit self, m: Match) {
@@ -55,7 +57,7 @@ pub fn Schedule.new(played: [Match], friendlies: Set<GameId> = Set()) -> Schedul
 
   for id in friendlies { found.enter(played[id]) }
 
-  var seen = Set<(Int, Entrant, Entrant, Int, Int)>()
+  var seen = Map<(Int, Entrant, Entrant, Int, Int), GameId>()
   for id, m in played {
     game = Game {
       day: m.date.day_number(),
@@ -68,9 +70,11 @@ pub fn Schedule.new(played: [Match], friendlies: Set<GameId> = Set()) -> Schedul
     found.games.push(game)
 
     (a, b) = game.pair()
+    first = seen.get_or_insert((game.day, a, b, game.score_of(a), game.score_of(b)), id)
     if a == b {
       found.rejected[id] = if friendlies.has(id) { :friendly } else { :same_entrant }
-    } else if not seen.add((game.day, a, b, game.score_of(a), game.score_of(b))) {
+    } else if first != id {
+      found.repeats[id] = first
       found.rejected[id] = :duplicate
     } else if friendlies.has(id) {
       found.rejected[id] = :friendly

@@ -14,7 +14,7 @@ pub data GroupSketch { members: Set<Text>, legs: Size, stakes: Stakes }
 
 pub type Side = Size where it <= 1  // The host of a tie's first match is 0, and the visitor is 1.
 
-pub data TieSketch { went_on: Side?, is_round_two_legged: Bool }
+pub data TieSketch { went_on: Side?, is_round_two_legged: Bool, noted_winner: Side? = none }
 
 fn game_between_sides(m: Match, host: Text) -> Game {
   Game {
@@ -48,7 +48,7 @@ fn tie_result(sketch: TieSketch, played: [Match]) -> TieResult {
 
   first = played.first() else panic("a tie has a match")
   (a, b) = (first.home, first.away)
-  tie = as_tie(played, a, b)
+  tie = Tie { ..as_tie(played, a, b), noted_winner: sketch.noted_winner }
   verdict = formats.judge(tie, sketch.went_on, sketch.is_round_two_legged)
   entrants: [Text; 2] = [a, b]
   TieResult {

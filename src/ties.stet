@@ -6,6 +6,7 @@ pub data Tie {
   sides: [Entrant; 2],  // The first game's host comes first.
   game_ids: List<GameId>,
   games: List<Game>,
+  noted_winner: Entrant? = none,
 } where not games.is_empty()
 
 pub fn Tie.first_day(self) -> Int { @games[0].day }
@@ -20,12 +21,15 @@ pub fn Tie.wins_of(self, entrant: Entrant) -> Int { @games.count(game => game.wi
 
 // The winner by the scores alone. One or two games are added up, and more are decided by wins,
 // which covers replays, a play-off after two legs, and a best-of series.
-pub fn Tie.winner(self) -> Entrant? {
+pub fn Tie.leader(self) -> Entrant? {
   (a, b) = (@sides[0], @sides[1])
   lead = if @games.size <= 2 { @total_of(a) - @total_of(b) } else { @wins_of(a) - @wins_of(b) }
   if lead == 0 { return none }
   if lead > 0 { a } else { b }
 }
+
+// A note is only given to a tie that's level or has a gap, and then counts as scores would.
+pub fn Tie.winner(self) -> Entrant? { @noted_winner else @leader() }
 
 // Whether one more game could have changed the winner: a second leg, or a play-off after one win
 // each.
@@ -57,6 +61,9 @@ pub fn combine(schedule: Schedule, game_ids: [GameId]) -> List<Tie> {
       latest[game.pair()] = found.size
       found.push(Tie { sides: [game.home, game.away], game_ids: [id], games: [game] })
     }
+
+    edit tie = found[latest[game.pair()]]
+    tie.noted_winner = schedule.noted_winners.get(id) else tie.noted_winner
   }
 
   found

@@ -1,0 +1,57 @@
+// Chooses which of the organizers' notes to follow. The inference only tries to follow a note, so
+// each is judged by reading the tournament with it.
+import ./groups
+import ./matches { Match }
+import ./notes { Note }
+import ./plan { Plan }
+import ./readings { Reader, Reading }
+import ./schedule { Schedule }
+import ./standings { WinPoints }
+
+// The notes that are followed so far, and the reading that they give.
+type Choice { reader: read Reader, kept: List<Note> = [], reading: Reading }
+
+// Whether a reading follows these notes, and does no harm that the one before it didn't.
+fn is_acceptable(trial: Reading, tried: [Note], before: Reading) -> Bool {
+  tried.all(note => trial.follows(note))
+    and trial.left_over.size <= before.left_over.size
+    and not trial.overturns(before)
+}
+
+// Keeps all of the batch if it can, and otherwise what it can of each half.
+fn Choice.admit(edit self, batch: [Note]) {
+  tried = @kept + batch
+  trial = @reader.read_with(tried)
+  if is_acceptable(trial, tried, @reading) {
+    @kept = tried
+    @reading = trial
+  } else if batch.size > 1 {
+    @admit(batch[..batch.size / 2])
+    @admit(batch[batch.size / 2..])
+  }
+}
+
+// One note can make way for another, so this goes on until no more are kept.
+fn choose(reader: Reader, offered: [Note]) -> Choice {
+  from reader
+
+  var choice = Choice { reader, reading: reader.plain }
+  loop {
+    kept = Set.of(choice.kept)
+    batch = choice.reading.open_to(reader.schedule, offered).filter(note => not kept.has(note))
+    if not batch.is_empty() { choice.admit(batch) }
+    if choice.kept.size == kept.size { return choice }
+  }
+}
+
+// The matches have to be in order of their dates.
+pub fn plan_for(played: [Match], win_points: WinPoints) -> Plan {
+  schedule = Schedule(played, notes.friendlies_in(played))
+  offered = notes.gather(schedule)
+  if offered.is_empty() {
+    return plan.make(schedule, groups.find_stages(schedule), win_points)
+  }
+
+  reader = Reader(schedule, offered, win_points)
+  choose(reader, offered).reading.plan
+}

@@ -1,0 +1,64 @@
+import ./helpers { outline_of, tournament_in, two_groups }
+
+test "a winner settles a level tie, wherever it is" {
+  expect outline_of("1 A 1-0 B, 1 C 1-1 D C, 4 B 0-0 D D, 5 A 2-2 C C")
+    == "Semi-finals: A>B C!D; Final: C!A; Third place: D!B"
+  expect outline_of(two_groups + "-5 C 1-1 P C, 9 A 1-1 X X")
+    == "Qualifying round: C!P; Group stage: ABC XYZ; Final: X!A"
+}
+
+test "a note on either leg is enough, and so is one on a duplicate" {
+  expect outline_of(each("1 A 2-1 B B, 8 B 1-0 A", "1 A 2-1 B, 8 B 1-0 A B")) == "Final: B!A"
+  expect outline_of("1 A 2-1 B, 8 B 1-0 A, 8 A 0-1 B A") == "Final: A!B; left: BvA"
+}
+
+test "it can show which later tie is the final" {
+  expect outline_of("1 A 1-1 B A, 1 C 0-0 D, 5 A 2-0 C, 6 B 1-0 D")
+    == "Semi-finals: A!B C~D; Final: A>C; Third place: B>D"
+}
+
+test "it names who was in a missing final" {
+  expect outline_of("1 A 1-1 B A, 1 C 1-0 D, 5 B 1-0 D")
+    == "Semi-finals: C>D A!B; Final: C?A; Third place: B>D"
+}
+
+const two_legs = "1 C 1-0 D, 8 D 0-1 C,"
+
+test "it settles a tie with a gap, which stays" {
+  score = each("1-0", "0-0", "0-3")
+  expect outline_of(two_legs + "1 A {score} B A, 20 A 1-0 C") == "Semi-finals: A!B? C>D; Final: A>C"
+  expect outline_of(two_legs + "1 A {score} B A, 20 A 1-0 C, 21 B 1-0 D")
+    == "Semi-finals: A!B? C>D; Final: A>C; Third place: B>D"
+  expect outline_of(two_legs + "1 A {score} B A, 21 B 1-0 D")
+    == "Semi-finals: C>D A!B?; Final: C?A; Third place: B>D"
+  expect outline_of(two_legs + "1 A 1-0 B A, 8 B 5-0 A, 20 A 1-0 C")
+    == "Semi-finals: A!B? C>D; Final: A>C"
+}
+
+test "it isn't followed against full scores, even if the rest would fit" {
+  expect outline_of("1 A 1-0 B B, 1 C 1-0 D D, 5 A 1-0 C, 8 C 0-1 A, 9 B 1-0 D")
+    == "Semi-finals: A>B C>D; Final: A>C; Third place: B>D; unfollowed: 2 B, 3 D"
+}
+
+test "nor if it would leave more matches over, and the other notes still count" {
+  expect outline_of("1 A 1-1 B B, 1 C 1-0 D, 5 A 1-1 C C")
+    == "Semi-finals: A~B C>D; Final: C!A; unfollowed: 2 B"
+}
+
+test "two winners of one tie are both read as blank" {
+  expect outline_of("1 A 2-1 B A, 8 B 1-0 A B") == "Final: A=B; unfollowed: 2 A, 3 B"
+  expect outline_of("1 A 1-1 B A, 1 A 1-1 B B, 1 C 1-0 D, 5 A 1-0 C")
+    == "Semi-finals: A~B C>D; Final: A>C; left: AvB; unfollowed: 3 B"
+}
+
+test "a level match that stays left over has no winner" {
+  expect outline_of(two_groups + "9 A 1-0 X, 9 P 1-1 Q P")
+    == "Group stage: ABC XYZ; Final: A>X; left: PvQ; unfollowed: 9 P"
+}
+
+test "links say who won and who lost, and the totals stay" {
+  found = tournament_in("1 A 1-1 B A, 1 C 0-0 D C, 5 A 2-0 C, 6 B 1-0 D")
+  expect found.links.map(it => "{it.entrant} {it.finish}")
+    == ["A winner", "C winner", "B loser", "D loser"]
+  expect found.places[0].shape is :tie(tie) and tie.totals == [1, 1]
+}

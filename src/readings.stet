@@ -1,0 +1,114 @@
+// Reads a tournament with some of its notes, and tells what came of them.
+import ./formats
+import ./groups { Group }
+import ./notes { Note }
+import ./plan { Ending, Plan }
+import ./report { PlaceId }
+import ./schedule { Entrant, GameId, Schedule }
+import ./standings { WinPoints }
+import ./ties
+
+pub data Reading {
+  plan: Plan,
+  left_over: List<GameId>,  // The games that fit no structure
+  disputed: Set<PlaceId>,   // The places for which two winners are noted
+}
+
+fn place_of(found: Plan, game: GameId) -> PlaceId? {
+  if found.homes[game] is :place(id) { id } else { none }
+}
+
+fn Reading.new(take found: Plan, all_notes: [Note]) -> Reading {
+  var winners = Map<PlaceId, Entrant>(), disputed = Set<PlaceId>()
+  for note in all_notes {
+    place = place_of(found, note.game) else continue
+    :winner(winner) = note.says
+    if winners.get_or_insert(place, winner) != winner { _ = disputed.add(place) }
+  }
+
+  left_over = List
+    .filled_by(found.homes.size, id => GameId(id))
+    .filter(id => found.homes[id] == :leftover(:no_structure))
+  Reading { plan: found, left_over, disputed }
+}
+
+// How the game's tie ended, if it's in one.
+fn Reading.ending_of(self, game: GameId) -> Ending? {
+  @plan.places[try place_of(@plan, game)].ending
+}
+
+fn Reading.is_disputed(self, game: GameId) -> Bool {
+  @disputed.has(place_of(@plan, game) else return false)
+}
+
+pub fn Reading.follows(self, note: Note) -> Bool {
+  ending = @ending_of(note.game) else return false
+  match note.says {
+    :winner(winner) => ending.verdict.winner == winner and not @is_disputed(note.game)
+  }
+}
+
+// Whether a tie that full scores decided in `other` goes to its loser here.
+pub fn Reading.overturns(self, other: Reading) -> Bool {
+  @plan.places.any(place => {
+    ending = place.ending else return false
+    ending.is_against_scores and other.ending_of(ending.first_game)?.verdict.basis == :scores
+  })
+}
+
+// The games outside the groups whose ties may not be decided: level ones, and lone legs.
+fn Reading.undecided(self, schedule: Schedule) -> Map<GameId, Entrant?> {
+  games = List
+    .filled_by(@plan.homes.size, id => GameId(id))
+    .filter(id => @plan.homes[id] == :leftover(:no_structure) or @ending_of(id) is not none)
+  found = ties.combine(schedule, games)
+  var leaders = Map<GameId, Entrant?>()
+  for at, is_lone_leg in formats.lone_legs(found) {
+    leader = found[at].leader()
+    if leader is not none and not is_lone_leg { continue }
+    for id in found[at].game_ids { leaders[id] = leader }
+  }
+
+  leaders
+}
+
+// The notes that are worth trying. A winner is only for a tie that's level or has a gap, though a
+// lone leg may only be seen to have one once it's in its true round.
+pub fn Reading.open_to(self, schedule: Schedule, offered: [Note]) -> List<Note> {
+  leaders = @undecided(schedule)
+  offered.filter(note => {
+    :winner(winner) = note.says
+    if @is_disputed(note.game) { return false }
+    if @ending_of(note.game) is some(ending) and ending.verdict.basis != :scores { return true }
+    leaders.get(note.game) is some(leader) and leader != winner
+  })
+}
+
+pub type Reader {
+  pub readonly schedule: Schedule,
+  pub readonly all_notes: List<Note>,
+  pub readonly plain: Reading,  // With none of them
+  stages: List<List<Group>>,    // The groups, which no winner affects
+  win_points: WinPoints,
+}
+
+pub fn Reader.new(
+  take schedule: Schedule,
+  take all_notes: List<Note>,
+  win_points: WinPoints,
+) -> Reader {
+  stages = groups.find_stages(schedule)
+  plain = Reading(plan.make(schedule, stages, win_points), all_notes)
+  Reader { schedule, all_notes, plain, stages, win_points }
+}
+
+pub fn Reader.read_with(self, chosen: [Note]) -> Reading {
+  var schedule = copy @schedule
+  for note in chosen {
+    match note.says {
+      :winner(winner) => schedule.noted_winners[note.game] = winner
+    }
+  }
+
+  Reading(plan.make(schedule, @stages, @win_points), @all_notes)
+}
