@@ -31,6 +31,11 @@ pub fn Bracket.tie_at(self, phase: Phase, id: NodeId) -> read Tie? {
   phase.ties[try @nodes[id].tie]
 }
 
+// Whether a note says that one of the ties up to this node is no friendly.
+pub fn Bracket.is_vouched_for(self, phase: Phase, root: NodeId) -> Bool {
+  @tree_at(root).any(id => @tie_at(phase, id)?.is_vouched_for() == true)
+}
+
 pub fn Bracket.slot_at(self, seat: Seat) -> Slot { @nodes[seat.node].slots[seat.side] }
 
 pub fn Bracket.height_of(self, id: NodeId?) -> Int { @nodes[id else return 0].height }
@@ -115,7 +120,14 @@ fn Bracket.could_be_final(self, phase: Phase, root: NodeId) -> Bool {
 fn Bracket.find_final(self, phase: Phase, roots: [NodeId]) -> NodeId? {
   roots
     .filter(root => @could_be_final(phase, root))
-    .max_by(root => (@tree_at(root).size, @group_winners_at(phase, root), root))
+    .max_by(
+      root => (
+        @tree_at(root).size,
+        @group_winners_at(phase, root),
+        @is_vouched_for(phase, root),
+        root,
+      )
+    )
 }
 
 pub fn build(phase: Phase, roles: [Role]) -> Bracket {

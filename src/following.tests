@@ -62,3 +62,46 @@ test "links say who won and who lost, and the totals stay" {
     == ["A winner", "C winner", "B loser", "D loser"]
   expect found.places[0].shape is :tie(tie) and tie.totals == [1, 1]
 }
+
+// A, B, C and D finish in that order. The last game is on day 5, and A v B is still to be played.
+const group = "1 C 1-0 D, 3 A 1-0 C, 3 B 2-0 D, 5 A 3-0 D, 5 B 2-1 C,"
+
+test "a knockout match doesn't fill a group's gap" {
+  expect outline_of(group + "9 A 1-3 B") == "Group stage: BACD"
+  expect outline_of(group + "9 A 1-3 B knockout") == "Group stage: ABCD?; Final: B>A"
+  expect outline_of(group + "9 A 1-1 B B knockout") == "Group stage: ABCD?; Final: B!A"
+}
+
+test "nor that of a group that's only known by those beside it" {
+  text = "1 A 1-0 B, 2 X 1-0 Y, 3 A 1-0 C, 4 X 1-0 Z, 5 B 1-0 C, 7 Y 1-0 Z knockout, 9 A 1-0 X"
+  expect outline_of(text) == "Group stage: ABC XYZ?; Final: A>X; Places 3-6: Y>Z"
+}
+
+test "a knockout match isn't taken for a friendly" {
+  expect outline_of("1 A 1-0 B knockout") == "Final: A>B"
+  expect outline_of("1 A 1-0 B knockout, 1 C 1-0 D knockout") == "Semi-finals: C>D A>B; Final: C?A"
+  expect outline_of("1 A 1-0 B, 1 C 1-0 D, 5 A 1-0 C, 9 A 0-1 Q knockout")
+    == "Quarter-finals: A>B C>D; Semi-finals: A>C bye Q; Final: Q>A"
+  expect outline_of(two_groups + "9 A 1-0 X, 20 A 0-1 Q knockout")
+    == "Group stage: ABC XYZ; Semi-finals: A>X bye Q; Final: Q>A"
+}
+
+test "it's kept in place of another match on its day" {
+  expect outline_of("1 A 1-0 B, 1 C 1-0 D, 5 A 1-0 B2, 5 B2 1-0 D, 5 C 1-0 A knockout")
+    == "Semi-finals: C>D A>B; Final: C>A; left: AvB2 B2vD"
+}
+
+const cup = "1 A 1-0 B, 1 C 1-0 D, 2 E 1-0 F, 2 G 1-0 H, 10 A 1-0 C, 10 E 1-0 G, 20 A 1-0 E,"
+const cup_outline = "Quarter-finals: A>B C>D E>F G>H; Semi-finals: A>C E>G; Final: A>E"
+
+test "between two who are out, it's for the places that either could have had" {
+  expect outline_of(cup + "25 B 1-0 D knockout") == "{cup_outline}; Places 5-8: B>D"
+  expect outline_of(cup + "25 B 1-0 G knockout") == "{cup_outline}; Places 3-8: B>G"
+}
+
+test "it isn't followed where no tie can be" {
+  expect outline_of(cup + "25 P 1-0 Q knockout")
+    == "{cup_outline}; left: PvQ; unfollowed: 9 knockout"
+  expect outline_of(group.replace("3 A 1-0 C", "3 A 1-0 C knockout") + "1 A 1-0 B")
+    == "Group stage: ABCD; unfollowed: 3 knockout"
+}

@@ -7,7 +7,7 @@ import ./phases { Phase }
 // If one side of this tie appears from nowhere, returns the position of the other.
 fn regular_side(tree: Bracket, phase: Phase, id: NodeId) -> Size? {
   node = tree.nodes[id]
-  if node.tie is none { return none }
+  if (try tree.tie_at(phase, id)).is_vouched_for() { return none }
   is_outsider = node.slots.map(
     slot => slot.feeder is none and not phase.origins.has(slot.entrant else return false)
   )

@@ -353,7 +353,10 @@ pub fn without_stand_ins(schedule: Schedule, take group: Group) -> Group {
 
 // Returns the groups in the order that they began. No game is in two of them.
 pub fn find(schedule: Schedule) -> List<Group> {
-  var is_taken = List.filled_by(schedule.games.size, id => schedule.rejected.has(id))
+  var is_taken = List.filled_by(
+    schedule.games.size,
+    id => schedule.rejected.has(id) or schedule.noted_stages.has(id),
+  )
   var found = List<Group>(), veterans = Set<Entrant>()
   for seed in 0..schedule.games.size {
     if is_taken[seed] { continue }

@@ -104,10 +104,12 @@ fn Knockout.add_side_stage(
   }
 }
 
-// With no groups to vouch for it, a bracket needs more than one match. It also has to explain at
-// least half of its entrants' ties, since any list of results has a few chains of winners in it.
+// With no groups or note to vouch for it, a bracket needs more than one match. It also has to
+// explain at least half of its entrants' ties, since any list of results has a few chains of
+// winners in it.
 fn Knockout.is_credible(self) -> Bool {
   if not @phase.is_closing() or not @phase.origins.is_empty() { return true }
+  if @placed_ties().any(tie => tie.is_vouched_for()) { return true }
   played = @ties_at(@tree.tree_at(bracket.exit))
   entrants = @tree.entrants_at(bracket.exit)
   explained = played.size + @placements.sum(round => round.size)

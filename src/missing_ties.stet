@@ -52,6 +52,7 @@ fn Survey.loser_who_met(self, ours: NodeId, theirs: NodeId) -> Entrant? {
 // Whether something shows that an orphan is more than a friendly that was played at the same time.
 fn Survey.is_attested(self, orphan: NodeId, neighbor: NodeId?) -> Bool {
   if @tree.nodes[orphan].height >= 2 or not @phase.origins.is_empty() { return true }
+  if @tree.is_vouched_for(@phase, orphan) { return true }
   other = neighbor else return false
   [orphan, other].all(id => @tree.tie_at(@phase, id) is some(tie) and tie.games.size >= 2)
     or @loser_who_met(orphan, other) is not none

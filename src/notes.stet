@@ -1,11 +1,12 @@
 // Gathers the organizers' notes from a tournament's rows. Duplicate rows share theirs.
-import ./matches { Match }
+import ./matches { KnownStage, Match }
 import ./schedule { Entrant, GameId, Schedule }
 
-pub type Says = winner(Entrant)
+pub type Says = winner(Entrant) | stage(KnownStage)
 
 fn Says.rank(self) -> Int {
   match self {
+    :stage(stage) => -1 - Int(stage)
     :winner(entrant) => entrant
   }
 }
@@ -29,6 +30,13 @@ pub fn friendlies_in(played: [Match]) -> Set<GameId> {
   found
 }
 
+// Leaves out the stages that contradict each other, whatever the results are.
+fn without_rival_stages(found: [Note]) -> List<Note> {
+  // A friendly that's still in the schedule has a copy with another stage.
+  disputed = Set.of(found.filter(note => note.says == :stage(:friendly)).map(note => note.game))
+  found.filter(note => note.says is :winner(_) or not disputed.has(note.game))
+}
+
 // The notes on games that could be in a tie, once each, in an order that the rows' doesn't affect.
 pub fn gather(schedule: Schedule) -> List<Note> {
   var found = List<Note>()
@@ -39,9 +47,11 @@ pub fn gather(schedule: Schedule) -> List<Note> {
       winner = if venue == :home { schedule.games[id].home } else { schedule.games[id].away }
       found.push(Note { game, says: :winner(winner) })
     }
+
+    if m.known_stage is some(stage) { found.push(Note { game, says: :stage(stage) }) }
   }
 
   found.sort_by(note => (note.game, note.says.rank()))
   found.dedup()
-  found
+  without_rival_stages(found)
 }

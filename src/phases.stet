@@ -126,7 +126,9 @@ fn Phase.drop_late_friendlies(edit self) {
     for side in tie.sides { played.get_or_insert(side, 0) += tie.games.size }
   }
 
-  others = @ties.filter(tie => tie.sides.all(side => played[side] > 1 or @grouped.has(side)))
+  others = @ties.filter(
+    tie => tie.is_vouched_for() or tie.sides.all(side => played[side] > 1 or @grouped.has(side))
+  )
   end = others.map(tie => tie.last_day()).max() else return
   @ties.retain(tie => tie.first_day() <= end + stagger_days)
 }

@@ -14,6 +14,11 @@ fn Band.end(self) -> Int { @first + @size }
 
 fn Band.contains(self, other: Band) -> Bool { @first <= other.first and other.end() <= @end() }
 
+fn Band.joined_to(self, other: Band) -> Band {
+  first = min(@first, other.first)
+  Band { first, size: max(@end(), other.end()) - first }
+}
+
 fn Band.upper_half(self) -> Band { Band { first: @first, size: @size - @size / 2 } }
 
 fn Band.lower_half(self) -> Band { Band { first: @upper_half().end(), size: @size / 2 } }
@@ -106,7 +111,8 @@ fn follow_losers(phase: Phase, roles: [Role], tree: Bracket, rounds: [Round]) ->
   for id in between_losers {
     tie = phase.ties[id]
     (a, b) = (standings[tie.sides[0]], standings[tie.sides[1]])
-    band = band_at_stake(a, b, not rounds.is_empty()) else continue
+    spanned = if tie.is_vouched_for() { some(a.band.joined_to(b.band)) } else { none }
+    band = (band_at_stake(a, b, not rounds.is_empty()) else spanned) else continue
     if band.size < 2 or band.first < 3 { continue }
 
     for side in tie.sides {
@@ -125,11 +131,11 @@ fn follow_losers(phase: Phase, roles: [Role], tree: Bracket, rounds: [Round]) ->
   found
 }
 
-// Two entrants who are out may also just play a friendly. So either everyone in the band takes
-// part, or at least half do and they begin no later than the final.
+// Two entrants who are out may also just play a friendly. So without a note, either everyone in
+// the band takes part, or at least half do and they begin no later than the final.
 fn is_organized(phase: Phase, round: [Placement], final_day: Int?) -> Bool {
   size = round[0].band.size
-  if round.size >= size / 2 { return true }
+  if round.size >= size / 2 or round.any(it => phase.ties[it.tie].is_vouched_for()) { return true }
   4 * round.size >= size and final_day is some(day) and phase.ties[round[0].tie].first_day() <= day
 }
 

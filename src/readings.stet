@@ -1,6 +1,7 @@
 // Reads a tournament with some of its notes, and tells what came of them.
 import ./formats
 import ./groups { Group }
+import ./matches { KnownStage }
 import ./notes { Note }
 import ./plan { Ending, Plan }
 import ./report { PlaceId }
@@ -22,7 +23,7 @@ fn Reading.new(take found: Plan, all_notes: [Note]) -> Reading {
   var winners = Map<PlaceId, Entrant>(), disputed = Set<PlaceId>()
   for note in all_notes {
     place = place_of(found, note.game) else continue
-    :winner(winner) = note.says
+    :winner(winner) = note.says else continue
     if winners.get_or_insert(place, winner) != winner { _ = disputed.add(place) }
   }
 
@@ -42,9 +43,14 @@ fn Reading.is_disputed(self, game: GameId) -> Bool {
 }
 
 pub fn Reading.follows(self, note: Note) -> Bool {
-  ending = @ending_of(note.game) else return false
+  place = @plan.places[place_of(@plan, note.game) else return false]
+  ending = place.ending else return false
   match note.says {
     :winner(winner) => ending.verdict.winner == winner and not @is_disputed(note.game)
+    :stage(:friendly) => false
+    :stage(:knockout) => true
+    :stage(:final) => place.name == "Final"
+    :stage(:third_place) => place.name == "Third place"
   }
 }
 
@@ -77,7 +83,7 @@ fn Reading.undecided(self, schedule: Schedule) -> Map<GameId, Entrant?> {
 pub fn Reading.open_to(self, schedule: Schedule, offered: [Note]) -> List<Note> {
   leaders = @undecided(schedule)
   offered.filter(note => {
-    :winner(winner) = note.says
+    :winner(winner) = note.says else return true
     if @is_disputed(note.game) { return false }
     if @ending_of(note.game) is some(ending) and ending.verdict.basis != :scores { return true }
     leaders.get(note.game) is some(leader) and leader != winner
@@ -88,7 +94,7 @@ pub type Reader {
   pub readonly schedule: Schedule,
   pub readonly all_notes: List<Note>,
   pub readonly plain: Reading,  // With none of them
-  stages: List<List<Group>>,    // The groups, which no winner affects
+  stages: List<List<Group>>,    // The groups, unless a note takes a game out of one
   win_points: WinPoints,
 }
 
@@ -102,13 +108,28 @@ pub fn Reader.new(
   Reader { schedule, all_notes, plain, stages, win_points }
 }
 
+// The stages are only used if the reading with just the winners doesn't follow every note, so
+// stages that are true already change nothing.
 pub fn Reader.read_with(self, chosen: [Note]) -> Reading {
-  var schedule = copy @schedule
+  var schedule = copy @schedule, stages = Map<GameId, KnownStage>()
   for note in chosen {
     match note.says {
       :winner(winner) => schedule.noted_winners[note.game] = winner
+      :stage(stage) => if stage != :knockout or not stages.has(note.game) {
+        stages[note.game] = stage
+      }
     }
   }
 
-  Reading(plan.make(schedule, @stages, @win_points), @all_notes)
+  first = if schedule.noted_winners.is_empty() {
+    copy @plain
+  } else {
+    Reading(plan.make(schedule, @stages, @win_points), @all_notes)
+  }
+
+  if stages.is_empty() or chosen.all(note => first.follows(note)) { return first }
+  is_in_group = @stages.any(stage => stage.any(group => group.games.any(id => stages.has(id))))
+  schedule.noted_stages = stages
+  found = if is_in_group { groups.find_stages(schedule) } else { copy @stages }
+  Reading(plan.make(schedule, found, @win_points), @all_notes)
 }

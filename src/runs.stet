@@ -71,7 +71,8 @@ fn Tracker.plays_after(self, entrant: Entrant, id: TieId) -> Bool {
 }
 
 fn Tracker.is_outsider(self, entrant: Entrant) -> Bool {
-  @paths[entrant].size == 1
+  @paths[entrant] is [only]
+    and not @phase.ties[only].is_vouched_for()
     and not @phase.origins.has(entrant)
     and not @phase.qualified.has(entrant)
 }
@@ -103,9 +104,17 @@ fn Tracker.reprieve(edit self, entrant: Entrant) {
   @roles[lost] = if is_unfinished { :contested(entrant) } else { :stray }
 }
 
-// Whether this tie is against an outsider, and overlaps a next one that has a better claim.
+// Whether this tie overlaps a next one that has a better claim, as any has if this one is against
+// an outsider.
 fn Tracker.gives_way(self, id: TieId) -> Bool {
   tie = @phase.ties[id]
+  if not tie.is_vouched_for() and tie.sides.any(side => {
+    next = @phase.ties[@later_ties(side, id).first() else return false]
+    next.is_vouched_for() and next.first_day() <= tie.last_day()
+  }) {
+    return true
+  }
+
   [regular] = tie.sides.filter(side => not @is_outsider(side)) else return false
   next = @phase.ties[@later_ties(regular, id).first() else return false]
   next.first_day() <= tie.last_day()

@@ -1,5 +1,5 @@
 // One tournament's matches, with numbers in place of names and dates, for the searches to work on.
-import ./matches { Match }
+import ./matches { KnownStage, Match }
 import ./report { Reason }
 
 pub type Entrant = Size  // A position in Schedule.names
@@ -30,11 +30,14 @@ pub data Schedule {
   played: [Match],
   names: List<Text> = [],
   numbers: Map<Text, Entrant> = Map(),
-  games: List<Game> = [],                       // There's one for each match, at the same position.
-  rejected: Map<GameId, Reason> = Map(),        // These games can't be part of any structure.
-  games_of: List<List<GameId>> = [],            // Each entrant's other games, in order
-  repeats: Map<GameId, GameId> = Map(),         // The game that each duplicate repeats
-  noted_winners: Map<GameId, Entrant> = Map(),  // The notes that the searches are to follow
+  games: List<Game> = [],                 // There's one for each match, at the same position.
+  rejected: Map<GameId, Reason> = Map(),  // These games can't be part of any structure.
+  games_of: List<List<GameId>> = [],      // Each entrant's other games, in order
+  repeats: Map<GameId, GameId> = Map(),   // The game that each duplicate repeats
+
+  // The notes that the searches are to follow
+  noted_stages: Map<GameId, KnownStage> = Map(),
+  noted_winners: Map<GameId, Entrant> = Map(),
 }
 
 fn Schedule.enter(edit self, m: Match) {

@@ -107,7 +107,8 @@ fn complete_stage(
 
 // Adds the sparse groups to each stage, and gives a short group the member that it lacks.
 pub fn complete(schedule: Schedule, take stages: List<List<Group>>) -> List<List<Group>> {
-  var loose = Set.of(groups.games_outside(schedule, stages))
+  var loose =
+    Set.of(groups.games_outside(schedule, stages).filter(id => not schedule.noted_stages.has(id)))
   for edit stage in stages {
     // A sparse group may end after the others. But those days may also hold the next round, which
     // joins it to another group, so a second try leaves them out. That one only adds whole groups.

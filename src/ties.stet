@@ -1,4 +1,5 @@
 // Combines legs and replays into ties.
+import ./matches { KnownStage }
 import ./schedule { Entrant, Game, GameId, Schedule }
 
 // One or more games in a row between the same two entrants.
@@ -7,6 +8,7 @@ pub data Tie {
   game_ids: List<GameId>,
   games: List<Game>,
   noted_winner: Entrant? = none,
+  noted_stage: KnownStage? = none,
 } where not games.is_empty()
 
 pub fn Tie.first_day(self) -> Int { @games[0].day }
@@ -30,6 +32,9 @@ pub fn Tie.leader(self) -> Entrant? {
 
 // A note is only given to a tie that's level or has a gap, and then counts as scores would.
 pub fn Tie.winner(self) -> Entrant? { @noted_winner else @leader() }
+
+// Whether the organizers say that it's a tie, and so no friendly.
+pub fn Tie.is_vouched_for(self) -> Bool { @noted_stage is not none }
 
 // Whether one more game could have changed the winner: a second leg, or a play-off after one win
 // each.
@@ -64,6 +69,9 @@ pub fn combine(schedule: Schedule, game_ids: [GameId]) -> List<Tie> {
 
     edit tie = found[latest[game.pair()]]
     tie.noted_winner = schedule.noted_winners.get(id) else tie.noted_winner
+    if schedule.noted_stages.get(id) is some(stage) and tie.noted_stage is none | some(:knockout) {
+      tie.noted_stage = stage
+    }
   }
 
   found
