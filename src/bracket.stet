@@ -116,8 +116,13 @@ fn Bracket.could_be_final(self, phase: Phase, root: NodeId) -> Bool {
     and @entrants_at(root).any(entrant => phase.origins.get(entrant)?.position == 2)
 }
 
-// Of those that could be, the final is the one with the most ties leading to it.
+pub fn Bracket.is_noted_final(self, phase: Phase, id: NodeId) -> Bool {
+  @tie_at(phase, id)?.noted_stage == :final
+}
+
+// Unless one is noted, the final is the one that could be with the most ties leading to it.
 fn Bracket.find_final(self, phase: Phase, roots: [NodeId]) -> NodeId? {
+  if roots.first_where(root => @is_noted_final(phase, root)) is some(noted) { return noted }
   roots
     .filter(root => @could_be_final(phase, root))
     .max_by(

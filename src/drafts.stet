@@ -118,9 +118,10 @@ pub fn all_for(take phase: Phase) -> List<Draft> {
 
   tree = bracket.build(phase, runs.roles_in(phase))
   group_count = Set.of(origins.map((_, origin) => origin.group)).size
+  has_noted_final = phase.noted(:final) is not none
   rivals = tree.roots().filter(root => {
     groups = tree.entrants_at(root).filter_map(entrant => origins.get(entrant)?.group)
-    phase.is_closing() and Set.of(groups).size == group_count
+    phase.is_closing() and not has_noted_final and Set.of(groups).size == group_count
   })
 
   var found: List<Draft> = [Draft(phase, starting_rounds(phase, tree, exit))]

@@ -105,3 +105,43 @@ test "it isn't followed where no tie can be" {
   expect outline_of(group.replace("3 A 1-0 C", "3 A 1-0 C knockout") + "1 A 1-0 B")
     == "Group stage: ABCD; unfollowed: 3 knockout"
 }
+
+test "a noted final doesn't fill a group's gap" {
+  expect outline_of(group + "9 A 1-3 B final") == "Group stage: ABCD?; Final: B>A"
+}
+
+test "it shows who won the level ties before it" {
+  expect outline_of("1 A 1-1 B, 1 C 0-0 D, 5 A 2-0 C final, 6 B 1-0 D")
+    == "Semi-finals: A~B C~D; Final: A>C; Third place: B>D"
+}
+
+test "it isn't a semi-final, however it looks" {
+  expect outline_of(two_groups + "9 A 1-0 Y, 9 B 1-0 X")
+    == "Group stage: ABC XYZ; Semi-finals: B>X A>Y; Final: B?A"
+  expect outline_of(two_groups + "9 A 1-0 Y final, 9 B 1-0 X")
+    == "Group stage: ABC XYZ; Final: A>Y; Third place: B>X"
+}
+
+test "it isn't followed if later ties would be left over" {
+  expect outline_of(cup.replace("10 A 1-0 C", "10 A 1-0 C final"))
+    == "{cup_outline}; unfollowed: 6 final"
+  expect outline_of(cup + "19 C 1-0 G final")
+    == "{cup_outline}; Third place: C>G; unfollowed: 9 final"
+}
+
+test "nor if it would open a gap for a side that lost on full scores" {
+  expect outline_of("1 A 3-0 B, 8 B 1-0 A, 1 C 3-0 D, 8 D 1-0 C, 20 B 1-0 D final")
+    == "Semi-finals: C>D A>B; Final: C?A; Third place: B>D; unfollowed: 6 final"
+}
+
+test "two finals are both read as blank, but two legs are one" {
+  expect outline_of("1 A 1-1 B, 1 C 0-0 D, 5 A 2-0 C final, 6 B 1-0 D final")
+    == "Semi-finals: B~A D~C; Final: B>D; Third place: A>C; unfollowed: 4 final"
+  expect outline_of("1 A 1-1 B, 1 C 0-0 D, 4 A 2-0 C final, 5 C 1-0 A final, 6 B 1-0 D")
+    == "Semi-finals: A~B C~D; Final: A>C; Third place: B>D"
+}
+
+test "so are a final and a third place for one tie" {
+  expect outline_of(group + "9 A 1-3 B final, 9 A 1-3 B third_place")
+    == "Group stage: BACD; left: AvB; unfollowed: 7 final, 8 third place"
+}

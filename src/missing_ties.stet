@@ -136,6 +136,7 @@ fn Survey.find_seat(self, orphan: NodeId, has_peer: Bool) -> (Seat, Evidence)? {
     if @deadline(node) <= tie.last_day() { continue }
     for side in 0..@tree.nodes[node].slots.size {
       seat = Seat { node, side }
+      if @feeder_of(seat) is some(feeder) and @tree.is_noted_final(@phase, feeder) { continue }
       if @evidence(seat, orphan, has_peer) is some(evidence) { seats.push((seat, evidence)) }
     }
   }

@@ -1,6 +1,8 @@
 // Gathers the organizers' notes from a tournament's rows. Duplicate rows share theirs.
+import ./groups
 import ./matches { KnownStage, Match }
 import ./schedule { Entrant, GameId, Schedule }
+import ./ties
 
 pub type Says = winner(Entrant) | stage(KnownStage)
 
@@ -30,11 +32,35 @@ pub fn friendlies_in(played: [Match]) -> Set<GameId> {
   found
 }
 
+// Numbers each run of games between the same two, which is the most that one tie could have.
+fn runs_in(schedule: Schedule) -> Map<GameId, Size> {
+  var found = Map<GameId, Size>()
+  for at, tie in ties.combine(schedule, groups.games_outside(schedule, [])) {
+    for id in tie.game_ids { found[id] = at }
+  }
+
+  found
+}
+
+fn games_noted(found: [Note], stage: KnownStage) -> List<GameId> {
+  found.filter(note => note.says == :stage(stage)).map(note => note.game)
+}
+
 // Leaves out the stages that contradict each other, whatever the results are.
-fn without_rival_stages(found: [Note]) -> List<Note> {
+fn without_rival_stages(schedule: Schedule, found: [Note]) -> List<Note> {
   // A friendly that's still in the schedule has a copy with another stage.
-  disputed = Set.of(found.filter(note => note.says == :stage(:friendly)).map(note => note.game))
-  found.filter(note => note.says is :winner(_) or not disputed.has(note.game))
+  disputed = Set.of(games_noted(found, :friendly))
+  (finals, thirds) = (games_noted(found, :final), games_noted(found, :third_place))
+  runs = if finals.size + thirds.size > 1 { runs_in(schedule) } else { Map() }
+  (final_runs, third_runs) =
+    (Set.of(finals.filter_map(id => runs.get(id))), Set.of(thirds.filter_map(id => runs.get(id))))
+  are_one_tie = final_runs.has_any(third_runs)
+  found.filter(note => {
+    :stage(stage) = note.says else return true
+    if stage == :final and (final_runs.size > 1 or are_one_tie) { return false }
+    if stage == :third_place and (third_runs.size > 1 or are_one_tie) { return false }
+    not disputed.has(note.game)
+  })
 }
 
 // The notes on games that could be in a tie, once each, in an order that the rows' doesn't affect.
@@ -53,5 +79,5 @@ pub fn gather(schedule: Schedule) -> List<Note> {
 
   found.sort_by(note => (note.game, note.says.rank()))
   found.dedup()
-  without_rival_stages(found)
+  without_rival_stages(schedule, found)
 }

@@ -1,6 +1,7 @@
 // Divides a tournament at its group stages. The ties before, between and after them are separate
 // knockouts, which are called phases here.
 import ./groups { Group }
+import ./matches { KnownStage }
 import ./schedule { Entrant, Game, GameId, Schedule, stagger_days }
 import ./standings { WinPoints }
 import ./ties { Tie }
@@ -31,6 +32,11 @@ pub data Phase {
 
 // Whether it ends the tournament, and so has a final.
 pub fn Phase.is_closing(self) -> Bool { @qualified.is_empty() }
+
+// The tie that's noted as the final, or as the one for third place.
+pub fn Phase.noted(self, stage: KnownStage) -> TieId? {
+  if @is_closing() { @ties.find_where(tie => tie.noted_stage == stage) } else { none }
+}
 
 // Whether at most one group comes before it.
 pub fn Phase.has_single_group(self) -> Bool { @origins.all((_, origin) => origin.group == 0) }

@@ -14,6 +14,7 @@ fn are_level(a: Origin, b: Origin) -> Bool {
 // Returns the side that went on, if the tie is between level entrants and puts the other out.
 fn survivor_of(phase: Phase, id: TieId) -> Entrant? {
   tie = phase.ties[id]
+  if tie.is_noted_last() { return none }
   if not are_level(try phase.origins.get(tie.sides[0]), try phase.origins.get(tie.sides[1])) {
     return none
   }

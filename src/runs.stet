@@ -21,6 +21,7 @@ type Tracker {
   last_won: Map<Entrant, TieId> = Map(),
   out_at: Map<Entrant, TieId> = Map(),
   busy_until: Map<Entrant, Int> = Map(),
+  finished: Set<Entrant> = Set(),  // Those who have played a tie that's noted as their last
 }
 
 fn Tracker.later_ties(self, entrant: Entrant, id: TieId) -> [TieId] {
@@ -34,10 +35,15 @@ fn Tracker.is_beaten_before(self, entrant: Entrant, id: TieId) -> Bool {
   })
 }
 
-// How far an entrant got after this tie: to the next groups, or else to its last tie against an
-// unbeaten opponent. A final comes after the match for third place, so the later one is the better.
+// How far an entrant got after this tie: to the next groups or the noted final, or else to its last
+// tie against an unbeaten opponent. A final comes after the match for third place, so the later one
+// is the better.
 fn Tracker.reach(self, entrant: Entrant, id: TieId) -> Int {
   if @phase.qualified.has(entrant) { return @phase.ties.size }
+  if @later_ties(entrant, id).any(later => @phase.ties[later].noted_stage == :final) {
+    return @phase.ties.size
+  }
+
   @later_ties(entrant, id)
       .last_where(later => not @is_beaten_before(@phase.ties[later].opponent_of(entrant), later))
     else id
@@ -129,8 +135,9 @@ fn Tracker.follow(edit self, id: TieId) -> Role {
     return :stray
   }
 
-  if @gives_way(id) { return :stray }
+  if tie.sides.any(side => @finished.has(side)) or @gives_way(id) { return :stray }
   for side in tie.sides { @busy_until[side] = tie.last_day() }
+  if tie.is_noted_last() { @finished.extend(tie.sides) }
   if tie.sides.filter(side => @out_at.has(side)) is [beaten]
       and (@takes_winners_place(beaten, id) or @comes_back(beaten, id)) {
     @reprieve(beaten)

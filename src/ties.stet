@@ -36,6 +36,9 @@ pub fn Tie.winner(self) -> Entrant? { @noted_winner else @leader() }
 // Whether the organizers say that it's a tie, and so no friendly.
 pub fn Tie.is_vouched_for(self) -> Bool { @noted_stage is not none }
 
+// Whether it's noted as the final or for third place, after which its sides have no other tie.
+pub fn Tie.is_noted_last(self) -> Bool { @noted_stage is some(:final | :third_place) }
+
 // Whether one more game could have changed the winner: a second leg, or a play-off after one win
 // each.
 pub fn Tie.could_be_unfinished(self) -> Bool {
