@@ -4,6 +4,7 @@ import ./false_byes
 import ./formats
 import ./friendlies
 import ./leftover_ties
+import ./lost_finals
 import ./missing_ties
 import ./phases { Phase }
 import ./placements { Placement }
@@ -125,9 +126,11 @@ pub fn Knockout.new(
   its_play_offs = play_offs.take_from(edit phase)
   roles = runs.roles_in(phase, doubts_newcomers)
   var tree = bracket.build(phase, roles)
+  lost_finals.add_after_semi_finals(edit tree, phase)
   missing_ties.join_orphans(edit tree, phase, roles)
   friendlies.remove_between_rounds(edit tree, phase)
   friendlies.remove_after_final(edit tree, phase)
+  lost_finals.add_after_groups(edit tree, phase)
   false_byes.replace_with_gaps(edit tree, phase, roles)
   its_rounds = rounds.from_last(tree)
   its_placements = placements.find(phase, roles, tree, its_rounds)

@@ -6,6 +6,7 @@ import ./phases { Phase, TieId }
 import ./rounds { Round }
 import ./runs { Role }
 import ./schedule { Entrant }
+import ./ties { Tie }
 
 // The final positions that someone can still finish in, such as 5th to 8th.
 pub data Band { first: Int, size: Int }
@@ -76,6 +77,11 @@ fn standings_after_bracket(phase: Phase, tree: Bracket, rounds: [Round]) -> Map<
     first += equals.size
   }
 
+  // A note puts its two entrants in the tournament, even if they have no other match.
+  if phase.noted(:third_place) is some(id) {
+    for side in phase.ties[id].sides { _ = bands.get_or_insert(side, third_place) }
+  }
+
   Map.of_pairs(
     bands.map((entrant, band) => (entrant, Standing { band, after: last_ties.get(entrant) }))
   )
@@ -97,6 +103,16 @@ fn band_at_stake(a: Standing, b: Standing, has_final: Bool) -> Band? {
   }
 }
 
+const third_place = Band { first: 3, size: 2 }
+
+// A note gives a tie a band wherever its sides went out, unless one is a finalist.
+fn band_of(tie: Tie, a: Standing, b: Standing, has_final: Bool) -> Band? {
+  if not tie.is_vouched_for() { return band_at_stake(a, b, has_final) }
+  either = a.band.joined_to(b.band)
+  if tie.noted_stage == :third_place and either.first >= 3 { return third_place }
+  band_at_stake(a, b, has_final) else either
+}
+
 fn follow_losers(phase: Phase, roles: [Role], tree: Bracket, rounds: [Round]) -> List<Placement> {
   var standings = standings_after_bracket(phase, tree, rounds), found = List<Placement>()
   between_losers = List
@@ -107,13 +123,14 @@ fn follow_losers(phase: Phase, roles: [Role], tree: Bracket, rounds: [Round]) ->
           side => standings.get(side) is some(it) and (it.after else -1) < id
         )
     )
+  noted_third = phase.noted(:third_place)
   winners = company.winners(phase, between_losers)
   for id in between_losers {
     tie = phase.ties[id]
     (a, b) = (standings[tie.sides[0]], standings[tie.sides[1]])
-    spanned = if tie.is_vouched_for() { some(a.band.joined_to(b.band)) } else { none }
-    band = (band_at_stake(a, b, not rounds.is_empty()) else spanned) else continue
+    band = band_of(tie, a, b, not rounds.is_empty()) else continue
     if band.size < 2 or band.first < 3 { continue }
+    if band == third_place and noted_third is some(noted) and noted != id { continue }
 
     for side in tie.sides {
       standings[side] = match winners.get(id) {

@@ -46,7 +46,7 @@ pub fn find(
   var best = Map<TieId, Prospect>(), steps = List<(TieId, Entrant, TieId)>()
   var latest = Map<Entrant, TieId>(), beaten = Set<Entrant>(), met_beaten = Set<Entrant>()
   for id, tie in phase.ties {
-    if tie.sides.any(side => beaten.has(side)) {
+    if tie.sides.any(side => beaten.has(side)) or tie.noted_stage == :third_place {
       met_beaten.extend(tie.sides)
     } else {
       arrivals = tie.sides.map(side => Arrival {

@@ -46,12 +46,15 @@ data Player {
   pool_depth: Int,  // The most members that it has from one group
 }
 
-// The pools go from the highest to the lowest. Of two that are alike, the later is the higher.
+// The pools go from the highest to the lowest. Of two that are alike, the later is the higher. One
+// that's noted as playing for third place is above them all.
 fn players_in(phase: Phase, draft: Draft) -> List<Player> {
   likeliest =
     Map.of_pairs(draft.orders.flat_map(order => order.positions().map((it, at) => (it, at))))
+  noted = phase.noted(:third_place).map(id => phase.ties[id].sides[0])
   pools = draft.pools.sorted_by(pool => {
-    (F64(pool.members.sum(it => likeliest[it])) / F64(pool.members.size), -pool.last_tie)
+    mean = F64(pool.members.sum(it => likeliest[it])) / F64(pool.members.size)
+    (not pool.members.any(it => it == noted), mean, -pool.last_tie)
   })
 
   pools.flat_map(pool => {

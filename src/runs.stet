@@ -44,9 +44,10 @@ fn Tracker.reach(self, entrant: Entrant, id: TieId) -> Int {
     return @phase.ties.size
   }
 
-  @later_ties(entrant, id)
-      .last_where(later => not @is_beaten_before(@phase.ties[later].opponent_of(entrant), later))
-    else id
+  @later_ties(entrant, id).last_where(
+    later => @phase.ties[later].noted_stage != :third_place
+      and not @is_beaten_before(@phase.ties[later].opponent_of(entrant), later)
+  ) else id
 }
 
 // Whether the entrant's opponent in this tie may only look unbeaten, having lost a shoot-out or a
@@ -138,6 +139,7 @@ fn Tracker.follow(edit self, id: TieId) -> Role {
   if tie.sides.any(side => @finished.has(side)) or @gives_way(id) { return :stray }
   for side in tie.sides { @busy_until[side] = tie.last_day() }
   if tie.is_noted_last() { @finished.extend(tie.sides) }
+  if tie.noted_stage == :third_place { return :consolation }
   if tie.sides.filter(side => @out_at.has(side)) is [beaten]
       and (@takes_winners_place(beaten, id) or @comes_back(beaten, id)) {
     @reprieve(beaten)
