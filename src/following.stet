@@ -44,6 +44,36 @@ fn choose(reader: Reader, offered: [Note]) -> Choice {
   }
 }
 
+// Whether these notes could be followed if there were no others.
+fn stand_alone(reader: Reader, tried: [Note]) -> Bool {
+  is_acceptable(reader.read_with(tried), tried, reader.plain)
+}
+
+// Those of `others` that can be followed, but not together with this note.
+fn rivals_of(reader: Reader, note: Note, others: [Note]) -> List<Note> {
+  if others.is_empty() or stand_alone(reader, others + [note]) { return [] }
+  if others.size == 1 {
+    return if stand_alone(reader, others) { copy others } else { [] }
+  }
+
+  rivals_of(reader, note, others[..others.size / 2])
+    + rivals_of(reader, note, others[others.size / 2..])
+}
+
+// The notes that contradict each other. Of any two, one is among those that weren't kept.
+fn contradictions(reader: Reader, kept: [Note]) -> Set<Note> {
+  in_use = Set.of(kept)
+  crowded_out = reader.plain.open_to(reader.schedule, reader.all_notes)
+    .filter(note => not in_use.has(note) and stand_alone(reader, [note]))
+  var found = Set<Note>()
+  for at, note in crowded_out {
+    rivals = rivals_of(reader, note, kept + crowded_out[..at])
+    if not rivals.is_empty() { found.extend(rivals + [note]) }
+  }
+
+  found
+}
+
 // The matches have to be in order of their dates.
 pub fn plan_for(played: [Match], win_points: WinPoints) -> Plan {
   schedule = Schedule(played, notes.friendlies_in(played))
@@ -53,5 +83,13 @@ pub fn plan_for(played: [Match], win_points: WinPoints) -> Plan {
   }
 
   reader = Reader(schedule, offered, win_points)
-  choose(reader, offered).reading.plan
+  var choice = choose(reader, offered)
+  if choice.kept.size < offered.size {
+    blank = contradictions(reader, choice.kept)
+    if not blank.is_empty() {
+      choice = choose(reader, offered.filter(note => not blank.has(note)))
+    }
+  }
+
+  choice.reading.plan
 }

@@ -145,3 +145,30 @@ test "so are a final and a third place for one tie" {
   expect outline_of(group + "9 A 1-3 B final, 9 A 1-3 B third_place")
     == "Group stage: BACD; left: AvB; unfollowed: 7 final, 8 third place"
 }
+
+const level_cup = "1 A 1-1 B, 1 C 0-0 D, 5 A 2-0 C, 6 B 1-0 D"
+const level_outline = "Semi-finals: B~A D~C; Final: B>D; Third place: A>C"
+
+test "winners who would then not meet are both read as blank, and only the untrue one is listed" {
+  expect outline_of(level_cup.replace("1-1 B", "1-1 B A").replace("0-0 D", "0-0 D D"))
+    == "{level_outline}; unfollowed: 2 A"
+  expect outline_of(level_cup.replace("1-1 B", "1-1 B B").replace("0-0 D", "0-0 D C"))
+    == "{level_outline}; unfollowed: 3 C"
+}
+
+test "so are a winner and a final that it wouldn't be in" {
+  expect outline_of(level_cup.replace("1-1 B", "1-1 B A") + " final")
+    == "{level_outline}; unfollowed: 2 A"
+  expect outline_of(level_cup.replace("1-1 B", "1-1 B B").replace("2-0 C", "2-0 C final"))
+    == "{level_outline}; unfollowed: 4 final"
+}
+
+test "the other notes still count beside such a pair" {
+  expect outline_of("1 A 1-1 B A, 1 C 0-0 D D, 5 A 2-2 C C, 6 B 1-1 D D")
+    == "Semi-finals: B~A D~C; Final: D!B; Third place: C!A; unfollowed: 2 A"
+}
+
+test "a note that can't be followed by itself doesn't cancel one that can" {
+  expect outline_of("1 A 1-1 B A, 1 C 0-0 D final, 5 A 2-0 C, 6 B 1-0 D")
+    == "Semi-finals: A!B C~D; Final: A>C; Third place: B>D; unfollowed: 3 final"
+}
