@@ -14,40 +14,52 @@ fn last_with(tree: Bracket, nodes: [NodeId], entrant: Entrant) -> NodeId? {
   nodes.last_where(id => tree.nodes[id].slots.any(slot => slot.entrant == entrant))
 }
 
-// The final's slot for whoever beat this entrant in a semi-final, which may be missing too.
-fn slot_beyond(edit tree: Bracket, ends: [NodeId], entrant: Entrant, day: Int) -> Slot {
-  last = last_with(tree, ends, entrant)
-  if last is some(semi_final) and tree.nodes[semi_final].winner != entrant {
-    other = tree.nodes[semi_final].slots.first_where(slot => slot.entrant != entrant)
-    return Slot { entrant: other?.entrant, feeder: semi_final }
-  }
+// The final's slot for the other side of this entrant's semi-final.
+fn slot_beyond(tree: Bracket, semi_final: NodeId, entrant: Entrant) -> Slot {
+  other = tree.nodes[semi_final].slots.first_where(slot => slot.entrant != entrant)
+  Slot { entrant: other?.entrant, feeder: semi_final }
+}
 
-  // Its opponent is known if just one other came as far as it did.
+// Adds the semi-final that an entrant lost, and returns the final's slot for it. The opponent is
+// known if just one of `spare` came as far as the entrant did.
+fn add_semi_final(edit tree: Bracket, own: Slot, spare: [NodeId], day: Int) -> Slot {
   var rival = Slot { entrant: none }
-  if ends.filter(id => id != last and tree.nodes[id].height == tree.height_of(last)) is [other] {
+  if spare.filter(id => tree.nodes[id].height == tree.height_of(own.feeder)) is [other] {
     rival = Slot { entrant: tree.nodes[other].winner, feeder: other }
   }
 
-  gap = tree.add(Node { tie: none, slots: [Slot { entrant, feeder: last }, rival], day })
-  Slot { entrant: none, feeder: gap }
+  Slot { entrant: none, feeder: tree.add(Node { tie: none, slots: [own, rival], day }) }
 }
 
 // Whoever plays for third place lost a semi-final, so that tie wasn't the final.
 pub fn add_after_semi_finals(edit tree: Bracket, phase: Phase) {
   third_place = phase.ties[phase.noted(:third_place) else return]
   if phase.noted(:final) is not none { return }
-  final = tree.feeders_of(exit).first()
   ends = (tree.roots() + tree.feeders_of(exit)).sorted()
-  semi_finals = third_place.sides.filter_map(side => {
-    last = try last_with(tree, ends, side)
-    if tree.nodes[last].winner == side { none } else { last }
+  arrivals =
+    third_place.sides.map(side => Slot { entrant: side, feeder: last_with(tree, ends, side) })
+  semi_finals = arrivals.filter_map(it => if tree.nodes[try it.feeder].winner == it.entrant {
+    none
+  } else {
+    it.feeder
   })
 
-  if semi_finals.is_empty() or (final is some(id) and not semi_finals.has(id)) { return }
-  if semi_finals is [a, b] and a == b { return }
+  if semi_finals.is_empty() or arrivals[0].feeder == arrivals[1].feeder { return }
+  if not tree.feeders_of(exit).all(final => semi_finals.has(final)) { return }
+
+  spare = ends.filter(id => arrivals.all(it => it.feeder != id))
   day = tree.nodes[semi_finals[0]].day
   var slots = List<Slot>()
-  for side in third_place.sides { slots.push(slot_beyond(edit tree, ends, side, day)) }
+  for at, own in arrivals {
+    slots.push(
+      if own.feeder is some(last) and semi_finals.has(last) {
+        slot_beyond(tree, last, third_place.sides[at])
+      } else {
+        add_semi_final(edit tree, own, spare, day)
+      }
+    )
+  }
+
   end_with_gap(edit tree, slots, third_place.first_day())
 }
 

@@ -45,3 +45,8 @@ test "it isn't followed if the true match for third place would be left over" {
   expect outline_of(two_groups + "8 C 1-0 Z third_place, 9 B 1-0 Y, 10 A 1-0 X")
     == "Group stage: ABC XYZ; Final: A>X; Third place: B>Y; 5th place: C>Z; unfollowed: 8 third place"
 }
+
+test "a played semi-final doesn't also lead to the missing one" {
+  expect outline_of("1 C 1-2 D, 5 B 0-2 A, 9 B 1-2 D third_place")
+    == "Quarter-finals: D>C bye B bye A; Semi-finals: A>B D?_; Final: A?_; Third place: D>B"
+}
