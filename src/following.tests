@@ -110,6 +110,10 @@ test "a noted final doesn't fill a group's gap" {
   expect outline_of(group + "9 A 1-3 B final") == "Group stage: ABCD?; Final: B>A"
 }
 
+test "nor that of a single group of three" {
+  expect outline_of("1 A 2-0 C, 4 C 0-1 B, 9 A 0-1 B final") == "Group stage: ABC?; Final: B>A"
+}
+
 test "it shows who won the level ties before it" {
   expect outline_of("1 A 1-1 B, 1 C 0-0 D, 5 A 2-0 C final, 6 B 1-0 D")
     == "Semi-finals: A~B C~D; Final: A>C; Third place: B>D"

@@ -308,6 +308,25 @@ fn group_starting_at(
   candidates.max_by(it => (it.merit(), -it.flaws()))?.group
 }
 
+// Two games are too few to be a group, unless the two who didn't meet go straight on to a noted
+// tie.
+fn trio_starting_at(schedule: Schedule, is_taken: [Bool], seed: GameId) -> Group? {
+  game = schedule.games[seed]
+  for both in [game.home, game.away] {
+    [_, second, ..] = schedule.games_from(both, seed) else continue
+    (a, b) = (game.opponent_of(both), schedule.games[second].opponent_of(both))
+    [_, next, ..] = schedule.games_from(a, seed) else continue
+    if a != b
+        and not is_taken[second]
+        and schedule.noted_stages.has(next)
+        and schedule.games_from(b, seed).first_items(2) == [second, next] {
+      return Group { members: [both, a, b].sorted(), games: [seed, second], legs: 1 }
+    }
+  }
+
+  none
+}
+
 // A group with gaps that looks like a knockout is passed over, and may then be found from its
 // second game, with a later rematch in place of the first. This puts the first one back.
 fn with_first_meeting(schedule: Schedule, is_taken: [Bool], take group: Group) -> Group {
@@ -360,7 +379,9 @@ pub fn find(schedule: Schedule) -> List<Group> {
   var found = List<Group>(), veterans = Set<Entrant>()
   for seed in 0..schedule.games.size {
     if is_taken[seed] { continue }
-    best = group_starting_at(schedule, is_taken, veterans, seed) else continue
+    best = (group_starting_at(schedule, is_taken, veterans, seed)
+        else trio_starting_at(schedule, is_taken, seed))
+      else continue
     group = without_stand_ins(schedule, with_first_meeting(schedule, is_taken, best))
     for id in group.games { is_taken[id] = true }
     veterans.extend(group.members)
