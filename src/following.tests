@@ -126,6 +126,11 @@ test "it isn't a semi-final, however it looks" {
     == "Group stage: ABC XYZ; Final: A>Y; Third place: B>X"
 }
 
+test "a finalist's defeat in a friendly didn't put it out" {
+  expect outline_of(two_groups + "9 B 1-0 Y, 11 Z 1-0 A, 13 A 0-1 X final")
+    == "Group stage: ABC XYZ; Final: X>A; Third place: B>Y; left: ZvA"
+}
+
 test "it isn't followed if later ties would be left over" {
   expect outline_of(cup.replace("10 A 1-0 C", "10 A 1-0 C final"))
     == "{cup_outline}; unfollowed: 6 final"

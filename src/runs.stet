@@ -140,6 +140,10 @@ fn Tracker.follow(edit self, id: TieId) -> Role {
   for side in tie.sides { @busy_until[side] = tie.last_day() }
   if tie.is_noted_last() { @finished.extend(tie.sides) }
   if tie.noted_stage == :third_place { return :consolation }
+  if tie.noted_stage == :final {
+    for side in tie.sides { @reprieve(side) }
+  }
+
   if tie.sides.filter(side => @out_at.has(side)) is [beaten]
       and (@takes_winners_place(beaten, id) or @comes_back(beaten, id)) {
     @reprieve(beaten)
