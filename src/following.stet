@@ -31,6 +31,21 @@ fn Choice.admit(edit self, batch: [Note]) {
   }
 }
 
+// Drops each note without which fewer matches are left over. Another's gain may have hidden that.
+fn Choice.drop_harmful(edit self) {
+  if @kept.size < 2 or @reading.left_over == @reader.plain.left_over { return }
+  for note in copy @kept {
+    if @reading.left_over.is_empty() { return }
+    rest = @kept.filter(other => other != note)
+    trial = @reader.read_with(rest)
+    if trial.left_over.size < @reading.left_over.size
+        and is_acceptable(trial, rest, @reader.plain) {
+      @kept = rest
+      @reading = trial
+    }
+  }
+}
+
 // One note can make way for another, so this goes on until no more are kept.
 fn choose(reader: Reader, offered: [Note]) -> Choice {
   from reader
@@ -91,5 +106,6 @@ pub fn plan_for(played: [Match], win_points: WinPoints) -> Plan {
     }
   }
 
+  choice.drop_harmful()
   choice.reading.plan
 }

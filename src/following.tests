@@ -181,3 +181,8 @@ test "a note that can't be followed by itself doesn't cancel one that can" {
   expect outline_of("1 A 1-1 B A, 1 C 0-0 D final, 5 A 2-0 C, 6 B 1-0 D")
     == "Semi-finals: A!B C~D; Final: A>C; Third place: B>D; unfollowed: 3 final"
 }
+
+test "a note that leaves a match over isn't hidden by one that places another" {
+  expect outline_of("1 A 1-0 B final, 7 A 1-0 C, 8 P 1-0 Q third_place")
+    == "Semi-finals: A>B bye C; Final: A>C; Third place: P>Q; unfollowed: 2 final"
+}
