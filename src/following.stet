@@ -10,10 +10,14 @@ import ./standings { WinPoints }
 
 // Notes that are all true take one reading. But thousands of wrong ones could take one each, so a
 // search has only so many.
-type Search { reader: read Reader, readings_left: Int }
+type Search {
+  reader: read Reader,
+  plain: read Reading,  // With no notes
+  readings_left: Int,
+}
 
-fn Search.new(reader: Reader) -> Search {
-  Search { reader, readings_left: 30 + 5000 / reader.schedule.games.size }
+fn Search.new(reader: Reader, plain: Reading) -> Search {
+  Search { reader, plain, readings_left: 12 + 5000 / reader.schedule.games.size }
 }
 
 fn Search.try_with(edit self, tried: [Note]) -> Reading? {
@@ -73,34 +77,49 @@ fn Choice.admit(edit self, edit search: Search, batch: [Note]) {
 }
 
 // Drops each note without which fewer matches are left over. Another's gain may have hidden that.
-fn Choice.drop_harmful(edit self, reader: Reader) {
-  if @kept.size < 2 or @reading.left_over == reader.plain.left_over { return }
-  var search = Search(reader)
+fn Choice.drop_harmful(edit self, reader: Reader, plain: Reading) {
+  if @kept.size < 2 or @reading.left_over == plain.left_over { return }
+  var search = Search(reader, plain)
   for note in notes_near(reader.schedule, @kept, @reading.left_over) {
     if @reading.left_over.is_empty() { return }
     rest = all_but(@kept, [note])
     trial = search.try_with(rest) else return
-    if trial.left_over.size < @reading.left_over.size and is_acceptable(trial, rest, reader.plain) {
+    if trial.left_over.size < @reading.left_over.size and is_acceptable(trial, rest, plain) {
       @kept = rest
       @reading = trial
     }
   }
 }
 
+// A bracket that's broken in thousands of places is slow to read, so of the notes that would change
+// a reading, only this many are tried at once.
+const max_batch = 64
+
 // One note can make way for another, so this goes on until no more are kept.
-fn choose(reader: Reader, offered: [Note]) -> Choice {
-  var search = Search(reader), choice = Choice { reading: reader.plain }
+fn Choice.add_from(edit self, reader: Reader, plain: Reading, offered: [Note]) {
+  var search = Search(reader, plain)
   loop {
-    count = choice.kept.size
-    batch = choice.reading.open_to(reader.schedule, all_but(offered, choice.kept))
-    if not batch.is_empty() { choice.admit(edit search, batch) }
-    if choice.kept.size == count { return choice }
+    count = @kept.size
+    open = @reading.open_to(reader.schedule, all_but(offered, @kept))
+    denied = open.filter(note => @reading.denies(note))
+    if denied.size < open.size { @admit(edit search, all_but(open, denied)) }
+    for batch in denied.chunks(max_batch) { @admit(edit search, batch) }
+    if @kept.size == count { return }
   }
+}
+
+// Whether no other note could change the reading, and those that it has can't have done any harm.
+fn Choice.is_settled(self, reader: Reader) -> Bool {
+  is_flawless = @reading.left_over.is_empty() and not @reading.goes_against_scores()
+  (@kept.is_empty() or is_flawless)
+    and @kept.all(note => @reading.follows(note))
+    and @reading.open_to(reader.schedule, all_but(reader.all_notes, @kept))
+      .all(note => note.says is :stage(_) and @reading.follows(note))
 }
 
 // Whether these notes could be followed if there were no others.
 fn Search.stand_alone(edit self, tried: [Note]) -> Bool {
-  is_acceptable(@try_with(tried) else return false, tried, @reader.plain)
+  is_acceptable(@try_with(tried) else return false, tried, @plain)
 }
 
 // Those of `others` that can be followed, but not together with this note.
@@ -115,9 +134,9 @@ fn Search.rivals_of(edit self, note: Note, others: [Note]) -> List<Note> {
 }
 
 // The notes that contradict each other. Of any two, one is among those that weren't kept.
-fn contradictions(reader: Reader, kept: [Note]) -> List<Note> {
-  var search = Search(reader), viable = copy kept, found = List<Note>()
-  for note in reader.plain.open_to(reader.schedule, all_but(reader.all_notes, kept)) {
+fn contradictions(reader: Reader, plain: Reading, kept: [Note]) -> List<Note> {
+  var search = Search(reader, plain), viable = copy kept, found = List<Note>()
+  for note in plain.open_to(reader.schedule, all_but(reader.all_notes, kept)) {
     if not search.stand_alone([note]) { continue }
     rivals = search.rivals_of(note, viable)
     if not rivals.is_empty() { found.extend(rivals + [note]) }
@@ -136,9 +155,19 @@ pub fn plan_for(played: [Match], win_points: WinPoints) -> Plan {
   }
 
   reader = Reader(schedule, offered, win_points)
-  var choice = choose(reader, offered)
-  blank = contradictions(reader, choice.kept)
-  if not blank.is_empty() { choice = choose(reader, all_but(offered, blank)) }
-  choice.drop_harmful(reader)
+  likely = reader.likely_winners()
+  var choice = Choice { reading: reader.read_with(likely), kept: likely }
+  if choice.is_settled(reader) { return choice.reading.plan }
+
+  plain = if choice.kept.is_empty() { copy choice.reading } else { reader.read_with([]) }
+  if not is_acceptable(choice.reading, choice.kept, plain) { choice = Choice { reading: plain } }
+  choice.add_from(reader, plain, offered)
+  blank = contradictions(reader, plain, choice.kept)
+  if not blank.is_empty() {
+    choice = Choice { reading: plain }
+    choice.add_from(reader, plain, all_but(offered, blank))
+  }
+
+  choice.drop_harmful(reader, plain)
   choice.reading.plan
 }

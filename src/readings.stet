@@ -54,6 +54,17 @@ pub fn Reading.follows(self, note: Note) -> Bool {
   }
 }
 
+// Whether any tie only has a gap because the side that was behind went on.
+pub fn Reading.goes_against_scores(self) -> Bool {
+  @plan.places.any(place => place.ending?.is_against_scores == true)
+}
+
+// Whether the game's tie went to another side than the one that's noted, or is in another stage.
+pub fn Reading.denies(self, note: Note) -> Bool {
+  not @follows(note)
+    and (note.says is :stage(_) or @ending_of(note.game)?.verdict.basis != :unknown)
+}
+
 // Whether a tie that full scores decided in `other` goes to its loser here.
 pub fn Reading.overturns(self, other: Reading) -> Bool {
   @plan.places.any(place => {
@@ -62,8 +73,14 @@ pub fn Reading.overturns(self, other: Reading) -> Bool {
   })
 }
 
-// The games outside the groups whose ties may not be decided: level ones, and lone legs.
-fn Reading.undecided(self, schedule: Schedule) -> Map<GameId, Entrant?> {
+// The games outside the groups whose ties may not be decided: level ones, and lone legs, unless
+// both sides are noted as winning.
+fn Reading.undecided(self, schedule: Schedule, offered: [Note]) -> Map<GameId, Entrant?> {
+  var winners = Map<GameId, List<Entrant>>()
+  for note in offered {
+    if note.says is :winner(winner) { winners.get_or_insert(note.game, []).push(winner) }
+  }
+
   games = List
     .filled_by(@plan.homes.size, id => GameId(id))
     .filter(id => @plan.homes[id] == :leftover(:no_structure) or @ending_of(id) is not none)
@@ -72,6 +89,7 @@ fn Reading.undecided(self, schedule: Schedule) -> Map<GameId, Entrant?> {
   for at, is_lone_leg in formats.lone_legs(found) {
     leader = found[at].leader()
     if leader is not none and not is_lone_leg { continue }
+    if Set.of(found[at].game_ids.flat_map(id => winners.get(id) else [])).size > 1 { continue }
     for id in found[at].game_ids { leaders[id] = leader }
   }
 
@@ -81,7 +99,7 @@ fn Reading.undecided(self, schedule: Schedule) -> Map<GameId, Entrant?> {
 // The notes that are worth trying. A winner is only for a tie that's level or has a gap, though a
 // lone leg may only be seen to have one once it's in its true round.
 pub fn Reading.open_to(self, schedule: Schedule, offered: [Note]) -> List<Note> {
-  leaders = @undecided(schedule)
+  leaders = @undecided(schedule, offered)
   offered.filter(note => {
     :winner(winner) = note.says else return true
     if @is_disputed(note.game) { return false }
@@ -93,8 +111,7 @@ pub fn Reading.open_to(self, schedule: Schedule, offered: [Note]) -> List<Note> 
 pub type Reader {
   pub readonly schedule: Schedule,
   pub readonly all_notes: List<Note>,
-  pub readonly plain: Reading,  // With none of them
-  stages: List<List<Group>>,    // The groups, unless a note takes a game out of one
+  stages: List<List<Group>>,  // The groups, unless a note takes a game out of one
   win_points: WinPoints,
 }
 
@@ -103,9 +120,23 @@ pub fn Reader.new(
   take all_notes: List<Note>,
   win_points: WinPoints,
 ) -> Reader {
-  stages = groups.find_stages(schedule)
-  plain = Reading(plan.make(schedule, stages, win_points), all_notes)
-  Reader { schedule, all_notes, plain, stages, win_points }
+  Reader { stages: groups.find_stages(schedule), schedule, all_notes, win_points }
+}
+
+// The winners that are noted for level ties, unless the other side alone plays again. This takes no
+// reading to find.
+pub fn Reader.likely_winners(self) -> List<Note> {
+  var likely = Set<Note>()
+  for tie in ties.combine(@schedule, groups.games_outside(@schedule, @stages)) {
+    if tie.leader() is not none { continue }
+    after = tie.game_ids[tie.game_ids.size - 1] + 1
+    playing_on = tie.sides.filter(side => not @schedule.games_from(side, after).is_empty())
+    for winner in if playing_on.size == 1 { playing_on } else { copy tie.sides[..] } {
+      likely.extend(tie.game_ids.map(game => Note { game, says: :winner(winner) }))
+    }
+  }
+
+  @all_notes.filter(note => likely.has(note))
 }
 
 // The stages are only used if the reading with just the winners doesn't follow every note, so
@@ -121,12 +152,7 @@ pub fn Reader.read_with(self, chosen: [Note]) -> Reading {
     }
   }
 
-  first = if schedule.noted_winners.is_empty() {
-    copy @plain
-  } else {
-    Reading(plan.make(schedule, @stages, @win_points), @all_notes)
-  }
-
+  first = Reading(plan.make(schedule, @stages, @win_points), @all_notes)
   if stages.is_empty() or chosen.all(note => first.follows(note)) { return first }
   is_in_group = @stages.any(stage => stage.any(group => group.games.any(id => stages.has(id))))
   schedule.noted_stages = stages
