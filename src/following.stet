@@ -78,7 +78,7 @@ fn Choice.admit(edit self, edit search: Search, batch: [Note]) {
 
 // Drops each note without which fewer matches are left over. Another's gain may have hidden that.
 fn Choice.drop_harmful(edit self, reader: Reader, plain: Reading) {
-  if @kept.size < 2 or @reading.left_over == plain.left_over { return }
+  if @kept.size < 2 or @reading.plan.homes == plain.plan.homes { return }
   var search = Search(reader, plain)
   for note in notes_near(reader.schedule, @kept, @reading.left_over) {
     if @reading.left_over.is_empty() { return }

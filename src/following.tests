@@ -186,3 +186,16 @@ test "a note that leaves a match over isn't hidden by one that places another" {
   expect outline_of("1 A 1-0 B final, 7 A 1-0 C, 8 P 1-0 Q third_place")
     == "Semi-finals: A>B bye C; Final: A>C; Third place: P>Q; unfollowed: 2 final"
 }
+
+test "nor by one that makes up for it exactly" {
+  groups = "0 B 0-1 A, 3 C 0-0 B, 3 Z 0-0 Y, 6 C 1-1 A knockout, 6 Z 0-1 X,"
+  ties = "9 C 0-1 Y, 9 Z 1-1 B knockout, 15 A 1-0 Z, 15 X 1-0 Y knockout, 21 Z 0-0 Y, 27 A 1-1 X"
+  found = tournament_in(groups + ties)
+  expect found.leftovers.is_empty() and found.unfollowed.map(it => Int(it.line)) == [5]
+}
+
+test "a group's match isn't made a tie by a gap that lets its loser go on" {
+  groups = "0 A 0-2 B, 0 Z 2-3 Y, 3 C 2-3 A, 3 X 3-0 Z, 6 C 2-1 B knockout, 6 X 3-0 Y,"
+  expect outline_of(groups + "9 A 2-2 X, 15 B 0-3 Y third_place")
+    == "Group stage: ABC XYZ; Final: A=X; Third place: Y>B; unfollowed: 6 knockout"
+}

@@ -65,11 +65,11 @@ pub fn Reading.denies(self, note: Note) -> Bool {
     and (note.says is :stage(_) or @ending_of(note.game)?.verdict.basis != :unknown)
 }
 
-// Whether a tie that full scores decided in `other` goes to its loser here.
+// Whether a gap lets the side that was behind win a tie here, and `other` has no such gap.
 pub fn Reading.overturns(self, other: Reading) -> Bool {
   @plan.places.any(place => {
     ending = place.ending else return false
-    ending.is_against_scores and other.ending_of(ending.first_game)?.verdict.basis == :scores
+    ending.is_against_scores and other.ending_of(ending.first_game)?.verdict.is_unfinished != true
   })
 }
 
