@@ -114,6 +114,11 @@ test "nor that of a single group of three" {
   expect outline_of("1 A 2-0 C, 4 C 0-1 B, 9 A 0-1 B final") == "Group stage: ABC?; Final: B>A"
 }
 
+test "nor does its second leg, if only the first has the note" {
+  expect outline_of("1 A 2-0 C, 4 C 0-1 B, 9 A 0-1 B final, 12 B 0-0 A")
+    == "Group stage: ABC?; Final: B>A"
+}
+
 test "it shows who won the level ties before it" {
   expect outline_of("1 A 1-1 B, 1 C 0-0 D, 5 A 2-0 C final, 6 B 1-0 D")
     == "Semi-finals: A~B C~D; Final: A>C; Third place: B>D"

@@ -154,6 +154,16 @@ pub fn Reader.read_with(self, chosen: [Note]) -> Reading {
 
   first = Reading(plan.make(schedule, @stages, @win_points), @all_notes)
   if stages.is_empty() or chosen.all(note => first.follows(note)) { return first }
+
+  // A note on one row is enough, so its tie's later games can't fill a group's gap either.
+  for id in stages.keys() {
+    var last = id
+    while schedule.rematch_of(last) is some(next) and not stages.has(next) {
+      stages[next] = :knockout
+      last = next
+    }
+  }
+
   is_in_group = @stages.any(stage => stage.any(group => group.games.any(id => stages.has(id))))
   schedule.noted_stages = stages
   found = if is_in_group { groups.find_stages(schedule) } else { copy @stages }

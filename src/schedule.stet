@@ -121,6 +121,12 @@ pub fn Schedule.without(take self, ids: Set<GameId>) -> Schedule {
   self
 }
 
+// The next game of both of this one's entrants, if they meet again straight away.
+pub fn Schedule.rematch_of(self, id: GameId) -> GameId? {
+  next = try @games_from(@games[id].home, id + 1).first()
+  if @games_from(@games[id].away, id + 1).first() == next { next } else { none }
+}
+
 // The entrant's last game before `next`, if it has one.
 pub fn Schedule.game_before(self, entrant: Entrant, next: GameId) -> GameId? {
   @games_of[entrant].get(@games_of[entrant].partition_point(id => id < next) - 1)
