@@ -3,6 +3,7 @@
 import ./bracket { Bracket, Node, NodeId, Slot, exit }
 import ./phases { Phase }
 import ./schedule { Entrant }
+import ./ties { Tie }
 
 fn end_with_gap(edit tree: Bracket, take slots: List<Slot>, day: Int) {
   final = tree.add(Node { tie: none, slots, day })
@@ -63,10 +64,20 @@ pub fn add_after_semi_finals(edit tree: Bracket, phase: Phase) {
   end_with_gap(edit tree, slots, third_place.first_day())
 }
 
+// Whether it's noted as a tie, and is between the third and the fourth of a single group.
+fn is_third_against_fourth(phase: Phase, tie: Tie) -> Bool {
+  tie.is_vouched_for()
+    and phase.is_closing()
+    and phase.has_single_group()
+    and tie.sides.filter_map(side => phase.origins.get(side)?.position).sorted() == [3, 4]
+}
+
 // With no semi-finals, it was between the best two others in one group, or the best in each of two.
 pub fn add_after_groups(edit tree: Bracket, phase: Phase) {
-  third_place = phase.ties[phase.noted(:third_place) else return]
   if not tree.nodes[exit].slots.is_empty() { return }
+  id = phase.noted(:third_place)
+    else phase.ties.find_where(tie => is_third_against_fourth(phase, tie))
+  third_place = phase.ties[id else return]
   tables = phase.origins.keys()
     .filter(entrant => not third_place.sides.has(entrant))
     .sorted_by(entrant => (phase.origins[entrant].group, phase.origins[entrant].position))

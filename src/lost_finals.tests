@@ -11,6 +11,11 @@ test "a noted third place shows that the final is missing, after a single group 
   expect outline_of("9 C 0-1 D third_place") == "Final: _?_; Third place: D>C"
 }
 
+test "so does a knockout match between a single group's third and fourth" {
+  expect outline_of(group + "9 C 0-1 D knockout")
+    == "Group stage: ABCD; Final: A?B; Third place: D>C"
+}
+
 test "the finalists are whoever its entrants met in the semi-finals" {
   expect outline_of("1 A 1-1 B, 1 C 1-1 D, 5 B 1-0 D third_place")
     == "Semi-finals: A=B C=D; Final: A?C; Third place: B>D"
