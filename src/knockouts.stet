@@ -136,7 +136,8 @@ pub fn Knockout.new(
   its_placements = placements.find(phase, roles, tree, its_rounds)
   before = its_play_offs.map(it => it.tie)
   after = its_placements.flat_map(round => round.map(it => phase.ties[it.tie]))
-  leftover_ties.fill_gaps(schedule, edit phase, edit tree, its_rounds, before, after)
+  noted = placements.noted_places(phase, its_placements)
+  leftover_ties.fill_gaps(schedule, edit phase, edit tree, its_rounds, before, after, noted)
   Knockout {
     schedule,
     play_offs: its_play_offs,

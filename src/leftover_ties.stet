@@ -11,9 +11,10 @@ data Booking { round: Int, first_day: Int, last_day: Int }
 
 type Diary {
   bookings: Map<Entrant, List<Booking>> = Map(),
-  spare: Set<GameId>,      // The games that have no place
-  seated: Set<Entrant>,    // Those who are in the bracket, or in a later group
-  consoled: Set<Entrant>,  // Those who play for a lower place
+  spare: Set<GameId>,         // The games that have no place
+  seated: Set<Entrant>,       // Those who are in the bracket, or in a later group
+  consoled: Set<Entrant>,     // Those who play for a lower place
+  out: Set<Entrant> = Set(),  // Those of them who can't have reached the round that's being filled
 }
 
 fn Diary.book(edit self, tie: Tie, round: Int) {
@@ -36,7 +37,7 @@ fn Diary.is_in_time(self, game: Game, round: Int) -> Bool {
 // An unknown entrant may be anyone who could have come through the slot's feeder.
 fn Diary.may_sit(self, tree: Bracket, slot: Slot, entrant: Entrant) -> Bool {
   if slot.entrant is not none { return slot.entrant == entrant }
-  if @consoled.has(entrant) { return false }
+  if @out.has(entrant) { return false }
   feeder = slot.feeder else return not @seated.has(entrant)
   tree.nodes[feeder].slots.any(earlier => @may_sit(tree, earlier, entrant))
 }
@@ -105,7 +106,9 @@ fn Diary.fill(edit self, edit phase: Phase, edit tree: Bracket, id: NodeId, tie:
 }
 
 // Adds each tie that it finds to the end of the phase's, so this comes after all that needs them in
-// order. `before` are the group play-offs, and `after` the ties for the lower places.
+// order. `before` are the group play-offs, and `after` the ties for the lower places. A note can
+// have someone play for a higher place than its other ties earned, and `noted_places` gives that
+// place.
 pub fn fill_gaps(
   schedule: Schedule,
   edit phase: Phase,
@@ -113,6 +116,7 @@ pub fn fill_gaps(
   rounds: [Round],
   before: [Tie],
   after: [Tie],
+  noted_places: Map<Entrant, Int>,
 ) {
   if rounds.all(round => round.nodes.all(id => tree.nodes[id].tie is not none)) { return }
   var diary = Diary {
@@ -129,7 +133,14 @@ pub fn fill_gaps(
     }
   }
 
+  var field = 1 + rounds.sum(round => round.nodes.size)  // How many reached the round
   for at, round in reverse rounds {
+    if round.nodes.any(id => tree.nodes[id].tie is none) {
+      diary.out =
+        diary.consoled.filter(it => not (noted_places.get(it) is some(place) and place <= field))
+    }
+
+    field -= round.nodes.size
     for id in round.nodes {
       if tree.nodes[id].tie is not none { continue }
       tie = diary.find(schedule, phase, tree, id, at) else continue

@@ -176,3 +176,17 @@ pub fn find(phase: Phase, roles: [Role], tree: Bracket, rounds: [Round]) -> List
     .sorted_by(round => (-round[0].band.size, round[0].band.first))
   found.map(round => round.map(it => Placement { ..it, went_on: who_went_up(phase, it, found) }))
 }
+
+// The best place that each entrant plays for in a tie that a note vouches for.
+pub fn noted_places(phase: Phase, found: [List<Placement>]) -> Map<Entrant, Int> {
+  var places = Map<Entrant, Int>()
+  for round in found {
+    for placement in round.filter(it => phase.ties[it.tie].is_vouched_for()) {
+      for side in phase.ties[placement.tie].sides {
+        places[side] = min(placement.band.first, places.get(side) else placement.band.first)
+      }
+    }
+  }
+
+  places
+}

@@ -5,7 +5,7 @@ import random
 import time
 import ./display
 import ./helpers { best_place_in, gap_count, on_day }
-import ./matches { Match }
+import ./matches { KnownStage, Match }
 import ./recovery
 import ./report { GroupTable, Leftover, MissingTie, Place, Report, TieResult, Tournament }
 import ./simulated { Simulation }
@@ -34,6 +34,22 @@ fn check_group(place: Place, group: GroupTable) {
   }
 }
 
+fn is_copy(a: Match, b: Match) -> Bool {
+  a.date == b.date
+    and [(a.home, a.home_score), (a.away, a.away_score)].sorted()
+      == [(b.home, b.home_score), (b.away, b.away_score)].sorted()
+}
+
+fn noted_winner(m: Match) -> Text? {
+  m.known_winner.map(venue => if venue == :home { copy m.home } else { copy m.away })
+}
+
+// The winners that are noted on a place's rows, or on their duplicates.
+fn noted_winners(found: Tournament, place: Place) -> Set<Text> {
+  copies = found.leftovers.map(it => it.played).filter(m => place.matches.any(it => is_copy(it, m)))
+  Set.of((place.matches + copies).filter_map(m => noted_winner(m)))
+}
+
 fn check_tie(found: Tournament, place: Place, tie: TieResult) {
   expect not place.matches.is_empty()
   expect place.matches.all(m => plays(m, tie.entrants[0]) and plays(m, tie.entrants[1]))
@@ -45,7 +61,11 @@ fn check_tie(found: Tournament, place: Place, tie: TieResult) {
     expect lead > 0 and tie.gaps.is_empty()
   } else {
     expect lead == 0 or not tie.gaps.is_empty()
-    expect found.links.any(link => link.from == place.id and link.entrant == winner)
+    if tie.decided_by == :note {
+      expect noted_winners(found, place) == Set.of([winner])
+    } else {
+      expect found.links.any(link => link.from == place.id and link.entrant == winner)
+    }
   }
 }
 
@@ -197,7 +217,12 @@ fn check_tournament(found: Tournament) {
 
 // The proofs end at the report, so this follows each match and gap on to what's written.
 fn check_output(played: [Match], found: Report) {
-  expect json.decode<Report>(json.encode(found)) == found
+  // The JSON leaves out a row's notes.
+  if played.any(m => m.known_winner is not none or m.known_stage is not none) {
+    expect json.encode(json.decode<Report>(json.encode(found))) == json.encode(found)
+  } else {
+    expect json.decode<Report>(json.encode(found)) == found
+  }
 
   lines = display.to_text(found).lines().map(line => line.words().map(word => "{word}"))
   written = lines.filter(words => words.size >= 4 and time.Date.parse(words[0]) is not none)
@@ -216,11 +241,21 @@ fn check(played: [Match], edit rng: random.Rng) {
   for tournament in found.tournaments { check_tournament(tournament) }
   check_output(played, found)
 
-  // Identical rows could change places, so this leaves out the line numbers.
-  var shuffled = played.map(m => Match { ..m, line: 0 })
-  before = json.encode(recovery.recover(shuffled, recovery.Rules {}))
+  var shuffled = copy played
   rng.shuffle(edit shuffled)
-  expect json.encode(recovery.recover(shuffled, recovery.Rules {})) == before
+  expect without_lines(shuffled) == without_lines(played)
+  expect recovery.recover(shuffled, recovery.Rules {}).tournaments.map(it => it.unfollowed)
+    == found.tournaments.map(it => it.unfollowed)
+}
+
+// Identical rows could change places, so this leaves out the line numbers.
+fn without_lines(played: [Match]) -> Text {
+  var found = recovery.recover(played.map(m => Match { ..m, line: 0 }), recovery.Rules {})
+  for edit tournament in found.tournaments {
+    tournament.unfollowed.sort_by(it => (it.column.name, it.value[..]))
+  }
+
+  json.encode(found)
 }
 
 fn check_random(seed: Int) {
@@ -237,7 +272,12 @@ fn check_crowded(seed: Int) {
 }
 
 fn check_drawn(edit rng: random.Rng, entrants: Int, days: Int, count: Int) {
-  played = List.filled_by(count, line => Match {
+  played = draw_results(edit rng, entrants, days, count)
+  check(played, edit rng)
+}
+
+fn draw_results(edit rng: random.Rng, entrants: Int, days: Int, count: Int) -> List<Match> {
+  List.filled_by(count, line => Match {
     line,
     date: on_day(rng.below(days)),
     home: "{rng.below(entrants)}",
@@ -245,13 +285,10 @@ fn check_drawn(edit rng: random.Rng, entrants: Int, days: Int, count: Int) {
     home_score: u32(rng.below(3)),
     away_score: u32(rng.below(3)),
   })
-
-  check(played, edit rng)
 }
 
-fn check_damaged(seed: Int, take played: List<Match>) {
-  var rng = random.new(seed)
-  for _ in 0..1 + rng.below(8) {
+fn damage(edit played: List<Match>, times: Int, edit rng: random.Rng) {
+  for _ in 0..times {
     // Most of a tournament's matches can be in its groups, so this favors the last ones.
     at = played.size - 1 - rng.below(1 + rng.below(played.size))
     other = copy played[rng.below(played.size)]
@@ -265,6 +302,12 @@ fn check_damaged(seed: Int, take played: List<Match>) {
   }
 
   for at in 0..played.size { played[at].line = at }
+}
+
+fn check_damaged(seed: Int, take played: List<Match>) {
+  var rng = random.new(seed)
+  times = 1 + rng.below(8)
+  damage(edit played, times, edit rng)
   check(played, edit rng)
 }
 
@@ -393,4 +436,88 @@ test "the check catches any played tie that's shown as missing, whoever it names
       expect names_no_winner(broken, gap) or not hidden_matches(broken, gap, tie).is_empty()
     }
   }
+}
+
+// Adds notes at random, most of them near the end, and some on duplicates of their rows.
+fn add_notes(edit played: List<Match>, edit rng: random.Rng) {
+  if played.is_empty() { return }
+  for _ in 0..1 + rng.below(1 + rng.below(20)) {
+    var at = played.size - 1 - rng.below(1 + rng.below(played.size))
+    if rng.chance(0.15) {
+      played.push(Match { ..played[at], line: played.size, known_winner: none, known_stage: none })
+      at = played.size - 1
+    }
+
+    if rng.chance(0.5) {
+      played[at].known_winner = if rng.chance(0.5) { :home } else { :away }
+    } else {
+      played[at].known_stage = KnownStage.all[rng.below(4)]
+    }
+  }
+}
+
+fn unplaced_count(found: Tournament) -> Int {
+  found.leftovers.count(it => it.reason == :no_structure)
+}
+
+fn check_noted(take played: List<Match>, edit rng: random.Rng) {
+  add_notes(edit played, edit rng)
+  check(played, edit rng)
+
+  // The same rows, with only the friendlies that no copy contradicts
+  friendlies = played.map(m => {
+    stages = Set.of(played.filter(it => is_copy(it, m)).filter_map(it => it.known_stage))
+    is_friendly = stages.keys() == [:friendly]
+    Match { ..m, known_winner: none, known_stage: if is_friendly { :friendly } else { none } }
+  })
+
+  plain = recovery.recover(friendlies, recovery.Rules {}).tournaments
+  for at, found in recovery.recover(played, recovery.Rules {}).tournaments {
+    expect unplaced_count(found) <= unplaced_count(plain[at])
+    expect found.leftovers.filter(it => it.reason != :no_structure).map(it => it.played.line)
+      == plain[at].leftovers.filter(it => it.reason != :no_structure).map(it => it.played.line)
+
+    // A tie of several matches that scores decided keeps its winner.
+    for place in plain[at].places.filter(it => it.matches.size > 1) {
+      :tie(before) = place.shape else continue
+      lines = place.matches.map(m => m.line)
+      same = found.places.first_where(it => it.matches.map(m => m.line) == lines) else continue
+      if before.decided_by == :scores {
+        expect same.shape is :tie(after) and after.winner == before.winner
+      }
+    }
+  }
+}
+
+fn check_noted_tournament(seed: Int) {
+  var rng = random.new(seed)
+  var played = match seed % 4 {
+    0 => Simulation(seed).played
+    1 => Simulation.with_places(seed).played
+    2 => Simulation.with_rematches(seed).played
+    else => Simulation.with_placement_group(seed).played
+  }
+
+  times = rng.below(4)
+  damage(edit played, times, edit rng)
+  check_noted(played, edit rng)
+}
+
+fn check_noted_results(seed: Int) {
+  var rng = random.new(seed)
+  (entrants, days, count) = (2 + rng.below(14), 1 + rng.below(60), rng.below(30))
+  played = draw_results(edit rng, entrants, days, count)
+  check_noted(played, edit rng)
+}
+
+test "the rules hold for damaged tournaments with random notes" (seed: u32) {
+  set_time_limit(120s)
+  check_noted_tournament(seed)
+}
+
+test "the rules hold for random results with random notes" (seed: u32) { check_noted_results(seed) }
+
+test "the rules hold where a note has someone play for a higher place than its ties earned" {
+  check_noted_results(3241)
+  check_noted_tournament(4073)
 }
