@@ -139,8 +139,8 @@ pub fn Reader.likely_winners(self) -> List<Note> {
   @all_notes.filter(note => likely.has(note))
 }
 
-// The stages are only used if the reading with just the winners doesn't follow every note, so
-// stages that are true already change nothing.
+// The stages are only used if one isn't true of the reading with just the winners, so stages that
+// are true already change nothing.
 pub fn Reader.read_with(self, chosen: [Note]) -> Reading {
   var schedule = copy @schedule, stages = Map<GameId, KnownStage>()
   for note in chosen {
@@ -153,7 +153,7 @@ pub fn Reader.read_with(self, chosen: [Note]) -> Reading {
   }
 
   first = Reading(plan.make(schedule, @stages, @win_points), @all_notes)
-  if stages.is_empty() or chosen.all(note => first.follows(note)) { return first }
+  if chosen.all(note => note.says is :winner(_) or first.follows(note)) { return first }
 
   // A note on one row is enough, so its tie's later games can't fill a group's gap either.
   for id in stages.keys() {
