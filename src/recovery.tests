@@ -441,3 +441,64 @@ test "a missing group match may have had any result" (seed: u32) {
     )
   }
 }
+
+// Whether every tie has its true winner.
+fn winners_agree(found: Tournament, truth: Simulation) -> Bool {
+  found.places.all(place => {
+    :tie(tie) = place.shape else return true
+    tie.winner == truth.winners[truth.truths[place.matches[0].line].place]
+  })
+}
+
+fn recover_noted(truth: Simulation, played: [Match]) -> Tournament {
+  [found] = recover(played.map(m => truth.with_notes(m)), Rules {}).tournaments
+    else panic("it's one tournament")
+  expect found.unfollowed.is_empty() and winners_agree(found, truth)
+  found
+}
+
+test "true notes on every row are all followed, and give every tie its winner" (seed: u32) {
+  truth = match seed % 3 {
+    0 => Simulation(seed)
+    1 => Simulation.with_places(seed, is_one_sided: true)
+    else => Simulation.with_placement_group(seed)
+  }
+
+  expect agrees(recover_noted(truth, truth.played), truth)
+}
+
+test "with them, no rematch fills a group's gap, even straight after the group" {
+  truth = Simulation.with_rematches(each(0..60))
+  for rematch in truth.played.filter(m => truth.truths[m.line].stage != "Group stage") {
+    lost = truth.played.first_where(m => pair_in(m) == pair_in(rematch)) else panic("they met")
+    if truth.truths[lost.line].stage != "Group stage" { continue }
+    found = recover_noted(truth, truth.played.filter(m => m != lost))
+    expect agrees(found, truth) and gap_count(found) == 1
+  }
+}
+
+test "and a lost final is shown with both of its entrants, if third place was played for" {
+  truth = Simulation(each(0..300))
+  if not truth.truths.any(it => it.stage == "Third place") { return }
+  final = truth.played.filter(m => truth.truths[m.line].stage == "Final")
+  found = recover_noted(truth, truth.played.filter(m => not final.has(m)))
+  expect agrees(found, truth) and gap_count(found) == 1
+  expect found.places.any(
+    place => place.name == "Final"
+      and place.shape is :missing(tie)
+      and tie.entrants.filter_map(name => name).sorted() == pair_in(final[0])
+  )
+}
+
+test "one note for a side that lost on full scores changes nothing, beside true ones" (seed: u32) {
+  truth = Simulation(seed)
+  right = recover_noted(truth, truth.played)
+  decided = right.places.filter(it => it.shape is :tie(tie) and tie.decided_by == :scores)
+  if decided.is_empty() { return }
+  line = decided[seed % decided.size].matches[0].line
+  var played = truth.played.map(m => truth.with_notes(m))
+  played[line].known_winner = if played[line].known_winner == :home { :away } else { :home }
+  [found] = recover(played, Rules {}).tournaments else panic("it's one tournament")
+  expect found.unfollowed.map(it => (it.line, it.column.name)) == [(line, "known_winner")]
+  expect found.places.map(it => it.shape) == right.places.map(it => it.shape)
+}

@@ -29,6 +29,7 @@ pub type Simulation {
   pub truths: List<Truth> = [],  // There's one for each match, whose line is its position here.
   pub byes: Int = 0,
   pub level_rounds: Set<Text> = Set(),  // The stages in which every tie was level
+  pub winners: Map<Int, Text> = Map(),  // Who won each tie, by its place
   day: Int = 1,
   place_count: Int = 0,
   points: Map<Text, Int> = Map(),  // From the latest groups
@@ -119,10 +120,32 @@ fn Simulation.play_round(
 
   @day += 3
   if leads.all(lead => lead == 0) { _ = @level_rounds.add(stage) }
-  List.filled_by(pairs.size, at => {
+  outcomes = List.filled_by(pairs.size, at => {
     (a, b) = pairs[at]
     if leads[at] > 0 or (leads[at] == 0 and @rng.chance(0.5)) { (a, b) } else { (b, a) }
   })
+
+  for at, (winner, _) in outcomes { @winners[first_place + at] = winner }
+  outcomes
+}
+
+// The match with all that its organizers could note on it.
+pub fn Simulation.with_notes(self, m: Match) -> Match {
+  truth = @truths[m.line]
+  winner = @winners.get(truth.place) else {
+    if m.home_score == m.away_score { return m }
+    return Match { ..m, known_winner: if m.home_score > m.away_score { :home } else { :away } }
+  }
+
+  Match {
+    ..m,
+    known_winner: if winner == m.home { :home } else { :away },
+    known_stage: match truth.stage {
+      "Final" => :final
+      "Third place" => :third_place
+      else => :knockout
+    },
+  }
 }
 
 fn round_name(field: Int) -> Text {

@@ -6,17 +6,20 @@ set -eu
 # The most seconds of processor time that one input may take. None needs more than about three.
 cpu_seconds=20
 
-# Writes CSV from an awk program that calls play(day, home, away, home_score, away_score).
+# Writes CSV from an awk program that calls play(day, home, away, home_score, away_score), with a
+# known winner and stage after those if it has any.
 generate() {
-  awk 'function play(day, home, away, home_score, away_score) {
-      printf "%04d-%02d-%02d,%s,%s,%d,%d\n", 1000 + int(day / 336), 1 + int(day % 336 / 28),
-        1 + day % 28, home, away, home_score, away_score
+  awk 'function play(day, home, away, home_score, away_score, winner, stage) {
+      printf "%04d-%02d-%02d,%s,%s,%d,%d,%s,%s\n", 1000 + int(day / 336), 1 + int(day % 336 / 28),
+        1 + day % 28, home, away, home_score, away_score, winner, stage
     }
-    BEGIN { srand(1); print "date,home,away,home_score,away_score"; '"$1"' }' > in.csv
+    BEGIN {
+      srand(1); print "date,home,away,home_score,away_score,known_winner,known_stage"; '"$1"'
+    }' > in.csv
   (ulimit -t "$cpu_seconds"; exec "$PROGRAM" --json in.csv > out.json) ||
     { echo "it failed, or took over $cpu_seconds seconds, on: $1"; exit 1; }
   seq 2 "$(wc -l < in.csv)" > expected
-  sed -n 's/^ *"line": \([0-9]*\),$/\1/p' out.json | sort -n | cmp - expected
+  grep -B1 '^ *"date":' out.json | sed -n 's/^ *"line": \([0-9]*\),$/\1/p' | sort -n | cmp - expected
 }
 
 expect_count() {
@@ -106,3 +109,40 @@ for (size = 1024; size > 1; size /= 2) {
 }'
 expect_count '"type": "tie"' 20480
 expect_count '"type": "missing"' 0
+
+# The 500 yearly tournaments again, with true notes on every row, and every tie level
+generate 'for (year = 0; year < 500; year++) {
+  day = 336 * year
+  for (turn = 0; turn < 4; turn++) for (group = 0; group < 8; group++) for (a = 0; a < 4; a++) {
+    b = (turn - a + 4) % 4
+    if (a < b) play(day + turn, 8 * a + group, 8 * b + group, 1, 0, 8 * a + group)
+  }
+  for (size = 16; size > 1; size /= 2) {
+    day += 5
+    for (a = 0; a < size / 2; a++) {
+      play(day, a, size - 1 - a, 1, 1, a, size == 2 ? "final" : "knockout")
+    }
+  }
+}'
+expect_count '"decided_by": "note"' 7500
+expect_count '"unfollowed": []' 500
+
+# The cup of 32,768 again, likewise
+generate 'for (size = 32768; size > 1; size /= 2) {
+  day += 5
+  for (a = 0; a < size / 2; a++) play(day, a, size - 1 - a, 1, 1, a, size == 2 ? "final" : "knockout")
+}'
+expect_count '"decided_by": "note"' 32767
+expect_count '"unfollowed": []' 1
+
+# A cup of 4,096 with every tie level, and a note for the loser in a third of the first round
+generate 'for (size = 4096; size > 1; size /= 2) {
+  day += 5
+  for (a = 0; a < size / 2; a++) {
+    winner = size == 4096 && a % 3 == 0 ? size - 1 - a : a
+    play(day, a, size - 1 - a, 1, 1, winner, size == 2 ? "final" : "knockout")
+  }
+}'
+expect_count '"decided_by": "note"' 3412
+expect_count '"column": "known_winner"' 683
+expect_count '"reason"' 0
