@@ -1,7 +1,9 @@
 // What the report promises about its places, worded from the rules in NOTES.md. `recovery.recover`
 // is proved to keep these. They only read the report, and share no code with what makes it.
-import ./matches { Match }
-import ./report { Gap, GroupTable, Place, Row, Stage, TieResult }
+import ./matches { KnownStage, Match }
+import ./report {
+  Gap, GroupTable, Leftover, Place, Row, Stage, TieResult, Tournament, Unfollowed, times_filed,
+}
 
 pub spec fn is_between(m: Match, a: Text, b: Text) -> Bool {
   (m.home == a and m.away == b) or (m.home == b and m.away == a)
@@ -155,4 +157,76 @@ pub spec fn lists_each_place_once(stages: [Stage], places: [Place]) -> Bool {
     and every at, stage in stages {
       every id in stage.places { id < places.size and places[id].stage == at }
     }
+}
+
+// The two rows are one match, whichever way round it's written.
+pub spec fn is_copy(a: Match, b: Match) -> Bool {
+  a.date == b.date
+    and ((a.home == b.home
+        and a.away == b.away
+        and a.home_score == b.home_score
+        and a.away_score == b.away_score)
+      or (a.home == b.away
+        and a.away == b.home
+        and a.home_score == b.away_score
+        and a.away_score == b.home_score))
+}
+
+pub spec fn is_tie_with(place: Place, m: Match) -> Bool {
+  place.shape is :tie(_) and any own in place.matches { is_copy(own, m) }
+}
+
+pub spec fn is_won_by(place: Place, name: Text) -> Bool {
+  place.shape is :tie(tie) and tie.winner == name
+}
+
+// The entrant won the match's tie, or if it's in none, the match itself.
+pub spec fn is_true_winner(places: [Place], m: Match, name: Text) -> Bool {
+  if any place in places { is_tie_with(place, m) } {
+    any place in places { is_tie_with(place, m) and is_won_by(place, name) }
+  } else {
+    (m.home == name and m.home_score > m.away_score)
+      or (m.away == name and m.away_score > m.home_score)
+  }
+}
+
+pub spec fn is_true_stage(
+  places: [Place],
+  leftovers: [Leftover],
+  m: Match,
+  stage: KnownStage,
+) -> Bool {
+  match stage {
+    :friendly => any left in leftovers { left.reason == :friendly and is_copy(left.played, m) }
+    :knockout => any place in places { is_tie_with(place, m) }
+    :final => any place in places { is_tie_with(place, m) and place.name == "Final" }
+    :third_place => any place in places { is_tie_with(place, m) and place.name == "Third place" }
+  }
+}
+
+// The entry gives one of this row's notes, which isn't true of the report.
+pub spec fn is_untrue_note(
+  places: [Place],
+  leftovers: [Leftover],
+  m: Match,
+  entry: Unfollowed,
+) -> Bool {
+  entry.line == m.line and match entry.column {
+    :known_winner => m.known_winner is some(venue)
+      and entry.value == (if venue == :home { m.home } else { m.away })
+      and not is_true_winner(places, m, entry.value)
+    :known_stage => m.known_stage is some(stage)
+      and entry.value == stage.label
+      and not is_true_stage(places, leftovers, m, stage)
+  }
+}
+
+// Rule 9. What's listed as not followed is just the untrue notes of the tournament's rows.
+pub spec fn lists_untrue_notes(found: Tournament) -> Bool {
+  every entry: Unfollowed {
+    found.unfollowed.has(entry) == any m: Match {
+      times_filed(found.places, found.leftovers, m) > 0
+        and is_untrue_note(found.places, found.leftovers, m, entry)
+    }
+  }
 }

@@ -90,6 +90,7 @@ fn recover_edition(played: [Match], rules: Rules) -> Tournament {
     times_filed(result.places, result.leftovers, m) == played.count(it => it == m)
   }
 
+  claim promises.lists_untrue_notes(result)
   claim are_sound(result.places, result.links)
   claim are_complete(result.places, result.links)
   claim promises.lists_each_place_once(result.stages, result.places)
@@ -134,6 +135,9 @@ pub fn recover(played: [Match], rules: Rules) -> Report {
   claim every tournament in result.tournaments {
     every place in tournament.places { promises.is_true_to_its_matches(place, rules.win_points) }
   }
+
+  // Every note is either true of the report or listed as not followed, and never both.
+  claim every tournament in result.tournaments { promises.lists_untrue_notes(tournament) }
 
   parts = editions.split(copy played, rules.break_days)
   var tournaments = List<Tournament>()
