@@ -4,19 +4,12 @@ import ./matches { KnownStage, Match, MatchKey }
 import ./promises { is_copy, is_tie_with, is_true_stage, is_untrue_note, is_won_by }
 import ./report { Leftover, Place, Unfollowed }
 
-proof fn keys_tell_copies() {
-  claim every a: Match {
-    every b: Match { (a.key() == b.key()) == is_copy(a, b) }
-  }
-}
-
 // The keys of the matches in the ties that are wanted.
 fn keys_in(places: [Place], is_wanted: fn(Place) -> Bool) -> Set<MatchKey> {
   claim every m: Match {
     result.has(m.key()) == any place in places { is_tie_with(place, m) and is_wanted(place) }
   }
 
-  proof keys_tell_copies()
   var keys = Set<MatchKey>()
   for id, place in places {
     invariant every m: Match {
@@ -38,7 +31,6 @@ fn winners_in(places: [Place]) -> Set<(MatchKey, Text)> {
     }
   }
 
-  proof keys_tell_copies()
   var winners = Set<(MatchKey, Text)>()
   for id, place in places {
     invariant every m: Match {
@@ -62,7 +54,6 @@ fn friendlies_in(leftovers: [Leftover]) -> Set<MatchKey> {
       == any left in leftovers { left.reason == :friendly and is_copy(left.played, m) }
   }
 
-  proof keys_tell_copies()
   Set.of(leftovers.filter(left => left.reason == :friendly).map(left => left.played.key()))
 }
 
