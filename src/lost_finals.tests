@@ -55,3 +55,9 @@ test "a played semi-final doesn't also lead to the missing one" {
   expect outline_of("1 C 1-2 D, 5 B 0-2 A, 9 B 1-2 D third_place")
     == "Quarter-finals: D>C bye B bye A; Semi-finals: A>B D?_; Final: A?_; Third place: D>B"
 }
+
+test "a match for a lower place doesn't push the semi-finals back a round" {
+  groups = "0 C 1-2 B, 0 X 3-0 Y, 3 A 2-3 C, 3 Z 2-3 X, 6 A 2-1 B, 6 Z 0-3 Y,"
+  expect outline_of(groups + "9 C 3-0 Z, 15 B 1-3 Y, 15 X 1-3 A, 27 B 2-3 X third_place")
+    == "Group stage: ABC XYZ; Semi-finals: Y>B A>X; Final: Y?A; Third place: X>B; 5th place: C>Z"
+}

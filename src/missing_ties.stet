@@ -4,7 +4,7 @@
 // "orphan" tree, and its winner seems to have skipped a round.
 import ./bracket { Bracket, Node, NodeId, Seat, Slot, exit }
 import ./calendar { Calendar }
-import ./phases { Phase }
+import ./phases { Phase, TieId }
 import ./rounds
 import ./runs { Role }
 import ./schedule { Entrant }
@@ -25,6 +25,7 @@ type Survey {
   tree: read Bracket,
   calendar: Calendar,
   consolations: read Set<(Entrant, Entrant)>,  // The pairs who met when one of them was out
+  noted_third_place: TieId?,
 }
 
 fn Survey.sides_of(self, id: NodeId) -> List<Entrant> {
@@ -127,6 +128,20 @@ fn Survey.evidence(self, seat: Seat, orphan: NodeId, has_peer: Bool) -> Evidence
   if @lacks_round(seat, orphan, has_peer) { :missing_round } else { none }
 }
 
+// Whether someone went out here, and is noted as playing for third place.
+fn Survey.is_noted_semi_final(self, id: NodeId) -> Bool {
+  third_place = @phase.ties[@noted_third_place else return false]
+  @sides_of(id).any(side => third_place.sides.has(side) and @tree.nodes[id].winner != side)
+}
+
+// Whether the notes show that a node is the final or a semi-final, so no tie can be put after it.
+fn Survey.is_pinned(self, id: NodeId) -> Bool {
+  @tree.is_noted_final(@phase, id)
+    or @is_noted_semi_final(id)
+    or (@noted_third_place is not none
+      and @tree.feeders_of(id).any(feeder => @is_noted_semi_final(feeder)))
+}
+
 // Of the seats with the best evidence, returns the one whose feeder is nearest to the orphan in
 // time.
 fn Survey.find_seat(self, orphan: NodeId, has_peer: Bool) -> (Seat, Evidence)? {
@@ -136,7 +151,7 @@ fn Survey.find_seat(self, orphan: NodeId, has_peer: Bool) -> (Seat, Evidence)? {
     if @deadline(node) <= tie.last_day() { continue }
     for side in 0..@tree.nodes[node].slots.size {
       seat = Seat { node, side }
-      if @feeder_of(seat) is some(feeder) and @tree.is_noted_final(@phase, feeder) { continue }
+      if @feeder_of(seat) is some(feeder) and @is_pinned(feeder) { continue }
       if @evidence(seat, orphan, has_peer) is some(evidence) { seats.push((seat, evidence)) }
     }
   }
@@ -162,12 +177,19 @@ pub fn join_orphans(edit tree: Bracket, phase: Phase, roles: [Role]) {
     if roles[id] is :consolation { consolations.add(tie.games[0].pair()) }
   }
 
-  orphans = Survey { phase, tree, calendar: Calendar(tree), consolations }.orphans()
-    .sorted_by(id => -tree.nodes[id].height)
+  noted_third_place = phase.noted(:third_place)
+  orphans = Survey {
+    phase,
+    tree,
+    calendar: Calendar(tree),
+    consolations,
+    noted_third_place,
+  }.orphans().sorted_by(id => -tree.nodes[id].height)
+
   for orphan in orphans {
     height = tree.nodes[orphan].height
     has_peer = orphans.count(other => tree.nodes[other].height == height) >= 2
-    survey = Survey { phase, tree, calendar: Calendar(tree), consolations }
+    survey = Survey { phase, tree, calendar: Calendar(tree), consolations, noted_third_place }
     (seat, evidence) = survey.find_seat(orphan, has_peer) else continue
     rival = if evidence == :missing_round { none } else { survey.rival_of(seat) }
     day = rival.map(id => tree.nodes[id].day) else (tree.nodes[orphan].day + 1)
