@@ -124,15 +124,20 @@ The organizers' notes
 - A friendly still counts toward tournaments' dates and breaks, and toward a name's first spelling.
 - A note isn't followed against a tie's full scores or a rule that must always hold. Except for
   `friendly`, it isn't followed if that would leave more matches over. It's then read as blank.
-- Scores are full if the tie has no gap without the note. So no note opens a gap to let the side that
-  was behind win.
+- Scores are full unless the tie has a gap without the note, or is a lone leg in a round that has
+  two. No note opens any other gap to let the side that was behind win.
 - Notes that contradict each other are all read as blank: two winners of one tie, two finals, two
   ties for third place, one tie as both, or a friendly whose copy has another stage. So are any two
   that can each be followed, but not together. One that comes true anyway isn't listed.
 - Stages that are all true without being followed change nothing.
 - A noted `final` or `third place` is its entrants' last tie. Their later matches are left over.
-- A finalist doesn't play for third place, and nor does the winner of a semi-final.
+- A finalist doesn't play for third place, and nor does the winner of a semi-final. Any other two may.
 - With the final lost, a noted `third place` names the other sides of its entrants' semi-finals in
   it. With no semi-finals, it names the best two others in one group, or the best other in each of
   two. Otherwise the finalists are "?".
 - A `knockout` match between two who are out is for the places that either could have finished in.
+  Between a single group's third and fourth, it shows a lost final as `third place` does.
+- A noted tie is a bracket by itself, if nothing else is. Any match that the same two play straight
+  after a noted one is kept out of the groups too.
+- Two matches among three make a group with a gap, if the two who didn't meet go straight on to a
+  tie whose note takes it out of that group.

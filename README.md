@@ -41,7 +41,8 @@ The first example ends like this:
 
 The input is CSV in UTF-8, from a file or standard input, in any order. Its header names the columns
 `date` (as 1962-06-01), `home`, `away`, `home_score` and `away_score`. An optional `tournament` column
-keeps apart competitions that overlap, and other columns are ignored.
+keeps apart competitions that overlap, `known_winner` and `known_stage` hold the organizers' notes,
+and other columns are ignored.
 
 | Option | Meaning |
 |-|-|
@@ -49,9 +50,64 @@ keeps apart competitions that overlap, and other columns are ignored.
 | `--break-days N` | More than N days without a match ends a tournament. The default is 150. |
 | `--win-points N` | A win in a group earns N points, and a draw one. The default is 3. |
 
-It exits with 0 even if there are gaps or leftovers. It exits with 1 for bad rows, which it lists
-without writing any output, with 2 for a wrong option or a file that it can't read, and with 3 if
-the output couldn't be written.
+It exits with 0 even if there are gaps, leftovers or notes that aren't followed. It exits with 1 for
+bad rows, which it lists without writing any output, with 2 for a wrong option or a file that it
+can't read, and with 3 if the output couldn't be written.
+
+## Correcting it with notes
+
+After two level semi-finals, it guesses that the later match is the final. So without its one note,
+this file makes Peru the champion:
+
+    date,home,away,home_score,away_score,known_winner
+    1980-06-01,Chile,Peru,1,1,Chile
+    1980-06-01,Ghana,Togo,0,0,
+    1980-06-05,Chile,Ghana,2,0,
+    1980-06-06,Peru,Togo,1,0,
+
+With the note, the rest is inferred around it, and Peru v Togo is for third place:
+
+    Semi-finals
+      Semi-final 1: Chile won, as noted
+        1980-06-01  Chile  1-1  Peru
+      Semi-final 2: Ghana went on
+        1980-06-01  Ghana  0-0  Togo
+
+    Final
+      Final: Chile won
+        Chile  <- winner of Semi-final 1
+        Ghana  <- winner of Semi-final 2
+        1980-06-05  Chile  2-0  Ghana
+
+| Column | Note | Meaning |
+|-|-|-|
+| `known_winner` | one of the row's entrants | It won the whole tie. This settles a tie that's level or has a gap. |
+| `known_stage` | `friendly` | The match is left over, and the rest is read without it. |
+| | `knockout` | The match is in a tie of any kind, so it doesn't fill a group's gap. |
+| | `final` | Its tie is the Final. |
+| | `third place` | Its tie is for third place. If the final's row is lost, the final is shown as missing. |
+
+A blank cell is no note, case and outer spaces don't matter, and anything else makes a bad row. A
+note on one row of a tie is enough, and duplicate rows share their notes.
+
+A note isn't followed against a tie's full scores or a rule in NOTES.md that must always hold, or if
+another note contradicts it. Except for `friendly`, it isn't followed if that would leave more
+matches over. Each note that isn't true of the report is listed under "Notes not followed".
+
+**What notes can't correct:**
+- A score, a date or a lost row. If a final's second leg is lost, nothing shows a gap, so the first
+  leg counts as full scores and its winner stays.
+- Who is in a group, a group's order or its points. No note says that a match belongs to a group.
+- A bye, or who is named in a missing tie, or which round or lower place a `knockout` match is for.
+- A format that isn't recognized, or where a tournament ends. Use `tournament` or `--break-days`.
+- A stray friendly, by notes on other rows. A true `final` isn't followed if the friendly would then
+  be left over and wasn't before, so note the friendly itself.
+- A `knockout` match that leads nowhere, such as one between two outsiders. It's listed.
+- A wrong note that fits. `knockout` on a group's last match may be followed, and leave a gap there.
+
+Wrong notes are sorted out by reading a tournament again. That has a limit, of 12 readings for each
+step of the search, and 5,000 more divided by the number of matches. So among dozens of wrong notes
+in one tournament, a right one may not get its turn. It's then listed, unless it's true anyway.
 
 ## The JSON
 
@@ -60,22 +116,25 @@ their own tournament's lists, from 0. What's unknown is `null`.
 
 | Object | Fields |
 |-|-|
-| tournament | `name`, `first_date`, `last_date`, `stages`, `places`, `links`, `leftovers` |
+| tournament | `name`, `first_date`, `last_date`, `stages`, `places`, `links`, `leftovers`, `unfollowed` |
 | stage | `name`, `kind` (`groups`, `play_off`, `knockout` or `placement`), `places` in the order to draw them, `byes` |
 | place | `id`, `stage`, `name`, `shape`, `matches`, and `next`, the place that a bracket's line leads to |
 | shape of `type` `group` | `legs`, `rows` (the table), `gaps` |
-| shape of `type` `tie` | `entrants`, `format` (`single`, `replayed`, `two_legs`, `two_legs_and_play_off` or `series`), `totals`, `winner`, `decided_by` (`scores`, `later_play` or `unknown`), `gaps` |
+| shape of `type` `tie` | `entrants`, `format` (`single`, `replayed`, `two_legs`, `two_legs_and_play_off` or `series`), `totals`, `winner`, `decided_by` (`scores`, `note`, `later_play` or `unknown`), `gaps` |
 | shape of `type` `missing` | `entrants`, `is_pairing_guessed`. This is a gap in a bracket, and has no matches |
 | row | `position`, `entrant`, `played`, `won`, `drawn`, `lost`, `scored`, `conceded`, `points` |
 | gap | `between`, the two entrants |
 | match | `line` in the input, `date`, `home`, `away`, `home_score`, `away_score` |
 | link | `entrant`, `from`, `to`, `finish` in the place it left (`winner`, `loser`, `undecided` or `group_position`), `position` |
-| leftover | `reason` (`duplicate`, `same_entrant` or `no_structure`), `match` |
+| leftover | `reason` (`duplicate`, `same_entrant`, `friendly` or `no_structure`), `match` |
+| unfollowed | `line`, `column` (`known_winner` or `known_stage`), `value` |
 
 A `placement` stage holds ties, or else groups for those who are out, such as a relegation round.
 A link joins places that its entrant really played in, so it passes over a bye or a missing tie.
 
 ## Where the results allow two readings
+
+These are its guesses where no note says otherwise.
 
 **The order of a group.** The organizers may have ranked entrants who are level on points in any
 order, and a missing group match may have had any result. If an order that these allow lets the
@@ -118,10 +177,10 @@ NOTES.md has the finer rules.
 
 The structure is inferred, so it can be wrong. Swiss systems, double elimination and groups that
 carry results over aren't recognized, and come out as partial structures with leftovers. Friendlies
-between a tournament's own entrants can be taken for part of it, so give them their own `tournament`
-label if you can. If two entrants from one group meet again in a second group stage, a match that's
-lost from their first group can blur the two stages. Groups in which not everyone was meant to meet,
-as in 1954, are shown with gaps, or may be taken for a knockout.
+between a tournament's own entrants can be taken for part of it, so note each as a `friendly` if you
+can. If two entrants from one group meet again in a second group stage, a match that's lost from
+their first group can blur the two stages. Groups in which not everyone was meant to meet, as in
+1954, are shown with gaps, or may be taken for a knockout.
 
 It has these limits too:
 - If a group's match is lost and the same two meet straight after the group, that match is counted
@@ -145,6 +204,8 @@ It has these limits too:
 - A lost tie can spoil a format with a repechage group.
 - Where a round has one real bye, a loser's friendly just before its placement matches can make that
   bye a missing tie.
+- After groups, a real bye for someone who has already played a tie is shown as a missing tie against
+  "?", if someone who finished as high had to play in that round. It looks just like a lost tie.
 - An outsider who plays two friendlies or more can be taken for an entrant.
 
 **Proved** of the report that's made from the rows that were read, for every list of matches on
@@ -168,6 +229,9 @@ src/promises.stet and src/links.stet.
 - No link is left out. If an entrant's matches in one place are all before those in another, and it
   began in no third place from its first day in the one to its first day in the other, they're
   linked.
+- A row's note is listed as not followed if it isn't true of the report, and nothing else is listed.
+  A winner is true if it won the tie that holds the row or a duplicate of it, or failing any, the
+  match itself.
 
 **Checked on every call,** so that a mistake in the inference would stop the program with exit code
 101, before it wrote anything:
@@ -185,12 +249,15 @@ src/promises.stet and src/links.stet.
 - That a match in a group's table is the group's own, and not a later one between the same two.
 - That a gap is for a match that was really played, that a leftover's reason is right, and where one
   tournament ends and the next begins.
-- That whoever wins a level or unfinished tie did play on. Also a tie's `format`, who is named in a
-  missing tie, the byes, a place's `next`, and the order of entrants who are level on points. Nor
-  is it proved that no link is listed twice.
+- That whoever wins a level or unfinished tie did play on, or is noted as its winner. Also a tie's
+  `format`, who is named in a missing tie, the byes, a place's `next`, and the order of entrants who
+  are level on points. Nor is it proved that no link is listed twice.
+- Which notes are followed. A report that followed none, and listed the untrue ones, would meet the
+  claims above. So it's only tested that true notes are followed, that no note leaves more matches
+  over or opens a gap to overturn a score, and that the list is in order, with no repeats.
 - That no leftover fits a missing tie, on random and damaged results. That check is itself tested,
   by hiding each tie of a simulated bracket.
-- That the order of the rows doesn't matter.
+- That the order of the rows doesn't matter, to the structure or to which notes are followed.
 - Reading the CSV, and writing the report as text or JSON.
 - That it finishes without a crash, and in good time. test/large.sh allows 20 seconds of processor
   time for each of its inputs, of up to 150,000 rows, and none needs more than about three.
@@ -198,3 +265,8 @@ src/promises.stet and src/links.stet.
 Decades of friendlies with no break are the slowest input: 45,000 rows take about 1 second among 200
 entrants, and about 10 among 20 to 50. A group that has lost too many matches to be recognized is
 slow too, at 7 seconds for two legs among 100 with three in ten lost.
+
+True notes on every row add little time. A tournament is read twice or more if it has a noted winner
+and also a leftover or a tie with a gap, or if a note corrects its stages. Wrong notes are slower:
+with random ones on every row, 500 tournaments of 63 matches take 10 seconds in place of 0.2, and
+500 of 144 matches that play for every place take a minute and a half.
