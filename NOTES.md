@@ -2,8 +2,8 @@
 
 ## Open questions
 - **Should one wrong note cancel several right ones?** Notes that can each be followed, but not
-  together, are taken to contradict each other, and none of them is followed. So a wrong `final`
-  can cancel the winners that are noted for two level semi-finals. No side wins by having more notes.
+  together, are taken to contradict each other, and none of them is followed. So a wrong `final` can
+  cancel the winners that are noted for two level semi-finals. No side wins by having more notes.
 
 ## Rules that must always hold
 1. Every match appears exactly once, in a stage or among the leftovers, with its score unchanged.
@@ -97,8 +97,9 @@ Ties and rounds
   For an entrant who has already played a tie, any such bye is. One who could have won its group
   may have been ranked above the others in it, though not above one who skipped a round that it
   played. Someone who is only known as a missing tie's loser keeps its bye before that tie.
-- That holds for a real bye after a tie too. If six play three ties, and the best winner goes straight
-  to the final while someone who finished as high plays on, the bye is a missing tie against "?".
+- That holds for a real bye after a tie too. If six play three ties, and the best winner goes
+  straight to the final while someone who finished as high plays on, the bye is a missing tie
+  against "?".
 - After the last groups, an outsider's only match is a friendly if it's more than three days after
   all the other ties. It doesn't show who went on.
 - After groups, the title's bracket needs someone who could have won a group. After a single group,
@@ -106,7 +107,8 @@ Ties and rounds
 - Without groups, a bracket needs more than one match, and has to explain at least half of its
   entrants' ties. Otherwise all of them are left over.
 - A placement match is between entrants who went out in the same round, or finished in the same or
-  next position in the groups. Placement stages are listed after the final, and have no missing ties.
+  next position in the groups. Placement stages are listed after the final, and have no missing
+  ties.
 - In numbering the places, a missing tie's unknown loser is taken to be someone from the groups who
   played no other tie, and finished as high as one of the bracket did. It isn't named.
 - The last groups are "Placement groups" if others play a bracket for the title, and their members
@@ -119,8 +121,8 @@ The organizers' notes
   On a row that's in no tie it changes nothing, and is true only if the row's score says the same.
 - `known_stage` leaves a `friendly` over, puts a `knockout` match in a tie of any kind, and makes a
   tie the `final` or the one for `third place`. Any other stage or winner makes a bad row.
-- A note on one row of a tie is enough, and duplicate rows share their notes. Of a friendly's copies,
-  the first is left over as a friendly and the rest as duplicates.
+- A note on one row of a tie is enough, and duplicate rows share their notes. Of a friendly's
+  copies, the first is left over as a friendly and the rest as duplicates.
 - A friendly still counts toward tournaments' dates and breaks, and toward a name's first spelling.
 - A note isn't followed against a tie's full scores or a rule that must always hold. Except for
   `friendly`, it isn't followed if that would leave more matches over. It's then read as blank.
@@ -131,7 +133,8 @@ The organizers' notes
   that can each be followed, but not together. One that comes true anyway isn't listed.
 - Stages that are all true without being followed change nothing.
 - A noted `final` or `third place` is its entrants' last tie. Their later matches are left over.
-- A finalist doesn't play for third place, and nor does the winner of a semi-final. Any other two may.
+- A finalist doesn't play for third place, and nor does the winner of a semi-final. Any other two
+  may.
 - With the final lost, a noted `third place` names the other sides of its entrants' semi-finals in
   it. With no semi-finals, it names the best two others in one group, or the best other in each of
   two. Otherwise the finalists are "?".

@@ -19,7 +19,8 @@ generate() {
   (ulimit -t "$cpu_seconds"; exec "$PROGRAM" --json in.csv > out.json) ||
     { echo "it failed, or took over $cpu_seconds seconds, on: $1"; exit 1; }
   seq 2 "$(wc -l < in.csv)" > expected
-  grep -B1 '^ *"date":' out.json | sed -n 's/^ *"line": \([0-9]*\),$/\1/p' | sort -n | cmp - expected
+  grep -B1 '^ *"date":' out.json | sed -n 's/^ *"line": \([0-9]*\),$/\1/p' |
+    sort -n | cmp - expected
 }
 
 expect_count() {
@@ -130,7 +131,9 @@ expect_count '"unfollowed": []' 500
 # The cup of 32,768 again, likewise
 generate 'for (size = 32768; size > 1; size /= 2) {
   day += 5
-  for (a = 0; a < size / 2; a++) play(day, a, size - 1 - a, 1, 1, a, size == 2 ? "final" : "knockout")
+  for (a = 0; a < size / 2; a++) {
+    play(day, a, size - 1 - a, 1, 1, a, size == 2 ? "final" : "knockout")
+  }
 }'
 expect_count '"decided_by": "note"' 32767
 expect_count '"unfollowed": []' 1
