@@ -1,9 +1,11 @@
 # Notes
 
 ## Open questions
-- **Should one wrong note cancel several right ones?** Notes that can each be followed, but not
-  together, are taken to contradict each other, and none of them is followed. So a wrong `final` can
-  cancel the winners that are noted for two level semi-finals. No side wins by having more notes.
+- **Should away goals beat a lead on aggregate?** The ticket gives the tie to whoever has more after
+  doubling, and that can be the side that scored fewer. After Chile 1-0 Peru and Peru 4-2 Chile,
+  Peru leads 4-3, but doubling makes it 5-4 to Chile. Rule 5 says that nobody wins against a tie's
+  full scores, and the ticket doesn't lift it. So Peru still wins, and away goals only settle a tie
+  that's level on aggregate. To let Chile win, rule 5 would need an exception.
 
 ## Rules that must always hold
 1. Every match appears exactly once, in a stage or among the leftovers, with its score unchanged.
@@ -18,6 +20,7 @@
 8. A table is in order of the points from real matches, and no missing match is ever given a result.
 9. Every note is either true of the report or listed as not followed, and never both.
 10. A note never changes or invents a score.
+11. `--away-goals` never changes a score or a total, or moves a match to another place.
 
 ## Other rules
 Input
@@ -64,8 +67,9 @@ Groups
 
 Ties and rounds
 - Every tournament that ends with ties is taken to have a final.
-- Without a note, the winner of a level tie is whoever played on, and a level final has no winner.
-  Only a match in a later place shows who played on. A leftover or a missing tie doesn't.
+- Without a note or away goals, the winner of a level tie is whoever played on, and a level final
+  has no winner. Only a match in a later place shows who played on. A leftover or a missing tie
+  doesn't.
 - If each loser of a round next meets another of them, but for one who meets an entrant from outside
   the bracket, that entrant lost the round's missing tie. After groups, it has to be from a group.
   Beside an outsider who meets several of the losers, one who meets just one played a friendly.
@@ -77,8 +81,7 @@ Ties and rounds
   show who won a level tie. That reading is only used if it leaves nothing over.
 - In a cup with no groups, any other lost match whose loser hadn't played before is read as a bye.
 - A win over an outsider before the first round or the groups is a preliminary or qualifying tie.
-- Matches in a row between the same two are one tie. Two are added up, with no away-goals rule, and
-  more are decided by wins.
+- Matches in a row between the same two are one tie. Two are added up, and more are decided by wins.
 - A draw and then a second match are two legs or a replay, as the rest of the round suggests.
 - A lone match in a round that mostly has two legs has a gap. A lone draw elsewhere has none, since
   a missing replay looks like a shoot-out.
@@ -116,6 +119,16 @@ Ties and rounds
   are listed last, don't say which places were at stake, and don't affect the earlier tables.
   Their members' other matches from then on are left over.
 
+Away goals
+- `--away-goals` applies to any tie that's shown as two legs, with both played and each side at home
+  once. If it's level on aggregate, whoever has more with away goals counted double wins it.
+- That replaces "went on" for the same side. A tie stays as it is if it's "won, as noted", or if the
+  other side "went on".
+- The rounds aren't read again, and the same notes are followed. A note that wasn't followed is no
+  longer listed if away goals make it true.
+- Where a duplicate row has the sides the other way round, the row that's shown in the tie says who
+  was at home.
+
 The organizers' notes
 - `known_winner` settles a tie that's level or has a gap, and the rounds are read as if scores had.
   On a row that's in no tie it changes nothing, and is true only if the row's score says the same.
@@ -130,7 +143,8 @@ The organizers' notes
   two. No note opens any other gap to let the side that was behind win.
 - Notes that contradict each other are all read as blank: two winners of one tie, two finals, two
   ties for third place, one tie as both, or a friendly whose copy has another stage. So are any two
-  that can each be followed, but not together. One that comes true anyway isn't listed.
+  that can each be followed, but not together, so one wrong note can cancel several right ones. No
+  side wins by having more notes. One that comes true anyway isn't listed.
 - Stages that are all true without being followed change nothing.
 - A noted `final` or `third place` is its entrants' last tie. Their later matches are left over.
 - A finalist doesn't play for third place, and nor does the winner of a semi-final. Any other two
