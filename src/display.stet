@@ -47,6 +47,7 @@ fn group_text(place: Place, group: GroupTable, arrivals: Str) -> Text {
 fn verdict(tie: TieResult) -> Text {
   winner = tie.winner else return "the results don't say who won"
   if tie.decided_by == :note { return "{winner} won, as noted" }
+  if tie.decided_by == :away_goals { return "{winner} won on away goals" }
   if tie.decided_by == :later_play { return "{winner} went on" }
   if tie.format != :two_legs { return "{winner} won" }
   "{winner} won {max(tie.totals[0], tie.totals[1])}-{min(tie.totals[0], tie.totals[1])} on aggregate"

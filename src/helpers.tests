@@ -49,8 +49,9 @@ pub fn tournament_in(text: Str) -> Tournament {
   found
 }
 
-// A group is its table's order. A tie is "A>B" if A won, "A!B" if it won as noted, "A~B" if it went
-// on, and otherwise "A=B". A gap is a "?", and an unknown entrant is a "_".
+// A group is its table's order. A tie is "A>B" if A won, "A^B" if it won on away goals, "A!B" if it
+// won as noted, "A~B" if it went on, and otherwise "A=B". A gap is a "?", and an unknown entrant is
+// a "_".
 fn place_outline(place: Place) -> Text {
   match place.shape {
     :group(group) => group.rows.map(row => row.entrant).join("") + "?".repeat(group.gaps.size)
@@ -59,6 +60,7 @@ fn place_outline(place: Place) -> Text {
       names = tie.entrants.sorted_by(name => tie.winner != name)
       sign = match tie.decided_by {
         :scores => ">"
+        :away_goals => "^"
         :note => "!"
         :later_play => "~"
         :unknown => "="

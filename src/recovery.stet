@@ -1,4 +1,5 @@
 // Turns a flat list of matches into the report.
+import ./away_goals
 import ./editions { BreakDays }
 import ./following
 import ./links { are_complete, are_sound }
@@ -18,6 +19,7 @@ pub const default_win_points = 3
 pub data Rules {
   break_days: BreakDays = default_break_days,
   win_points: WinPoints = default_win_points,
+  away_goals: Bool = false,
 }
 
 fn name_of(first: Match, last: Match) -> Text {
@@ -98,7 +100,11 @@ fn recover_edition(played: [Match], rules: Rules) -> Tournament {
 
   proposed = following.plan_for(played, rules.win_points)
   Filing { by_place, leftovers } = file_matches(played, proposed)
-  places = fill_places(proposed.places, by_place, rules.win_points)
+  var places = fill_places(proposed.places, by_place, rules.win_points)
+  if rules.away_goals {
+    for edit place in places { away_goals.settle(edit place) }
+  }
+
   (first, last) = (played[0], played[played.size - 1])
   Tournament {
     name: name_of(first, last),

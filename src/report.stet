@@ -69,7 +69,7 @@ pub TieResult is Json { writes_null = true }
 // A position in a bracket that has no match in the results. An entrant is none if it's unknown.
 pub data MissingTie { entrants: [Text?; 2], is_pairing_guessed: Bool }
 
-pub type Basis = scores | note | later_play | unknown
+pub type Basis = scores | away_goals | note | later_play | unknown
 
 pub table Format        | label: Str {
   single                | "one match"

@@ -1,0 +1,25 @@
+// Settles home-and-away ties by away goals. It works on finished places, so that it can't change
+// how the rounds are read.
+import ./matches { Match }
+import ./report { Place, TieResult }
+
+// Who wins with away goals counted double, if the tie is level after a leg at each side's home.
+// Doubling could also favor a side that's behind, but nobody wins against a tie's full scores.
+fn winner_of(tie: TieResult, played: [Match]) -> Text? {
+  [first, second] = played else return none
+  if tie.format != :two_legs or first.home == second.home { return none }
+  if tie.totals[0] != tie.totals[1] or first.away_score == second.away_score { return none }
+  if first.away_score > second.away_score { first.away } else { second.away }
+}
+
+pub fn settle(edit place: Place) {
+  if edit place.shape is :tie(tie) {
+    winner = winner_of(tie, place.matches) else return
+
+    // Not every year used the rule, so it gives way to a note, and to the other side's going on.
+    if tie.winner is none or (tie.decided_by == :later_play and tie.winner == winner) {
+      tie.winner = winner
+      tie.decided_by = :away_goals
+    }
+  }
+}
