@@ -17,6 +17,7 @@ data Options {
   json: Bool,                                           // write JSON, for a site to draw from
   break_days: BreakDays = recovery.default_break_days,  // a break of over N days ends a tournament
   win_points: WinPoints = recovery.default_win_points,  // a win in a group earns N points
+  away_goals: Bool,                                     // away goals count double in a level tie
 }
 
 Options is cli.Cli { file as "FILE" }
@@ -33,7 +34,12 @@ fn main() -> u8 {
     return 1
   }
 
-  rules = recovery.Rules { break_days: options.break_days, win_points: options.win_points }
+  rules = recovery.Rules {
+    break_days: options.break_days,
+    win_points: options.win_points,
+    away_goals: options.away_goals,
+  }
+
   found = recovery.recover(played, rules)
   output = if options.json {
     json.pretty(json.encode(found)) + "\n"
