@@ -70,3 +70,9 @@ test "a duplicate row isn't a third match" {
   expect outline(with_away_goals(semi_finals + "15 A 2-1 B, 22 B 1-0 A, 22 B 1-0 A"))
     == "Semi-finals: A>C B>D; Final: B^A; left: BvA"
 }
+
+test "the rounds aren't read again, so a semi-final's winner may play for third place" {
+  text = "1 A 2-0 C, 8 C 0-0 A, 1 B 0-0 D, 8 D 1-1 B, 15 B 2-0 C"
+  expect outline_of(text) == "Semi-finals: B=D A>C; Final: _?A; Third place: B>C"
+  expect outline(with_away_goals(text)) == "Semi-finals: B^D A>C; Final: _?A; Third place: B>C"
+}

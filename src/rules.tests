@@ -7,7 +7,9 @@ import ./display
 import ./helpers { best_place_in, gap_count, on_day }
 import ./matches { KnownStage, Match }
 import ./recovery
-import ./report { GroupTable, Leftover, MissingTie, Place, Report, TieResult, Tournament }
+import ./report {
+  GroupTable, Leftover, MissingTie, Place, Report, TieResult, Tournament, Unfollowed,
+}
 import ./simulated { Simulation }
 
 fn plays(m: Match, name: Text) -> Bool { m.home == name or m.away == name }
@@ -59,6 +61,8 @@ fn check_tie(found: Tournament, place: Place, tie: TieResult) {
   lead = if leads.size <= 2 { leads.sum() } else { leads.sum(it => it.sign()) }
   if tie.decided_by == :scores {
     expect lead > 0 and tie.gaps.is_empty()
+  } else if tie.decided_by == :away_goals {
+    expect lead == 0 and tie.gaps.is_empty()
   } else {
     expect lead == 0 or not tie.gaps.is_empty()
     if tie.decided_by == :note {
@@ -232,6 +236,47 @@ fn check_output(played: [Match], found: Report) {
     == found.tournaments.sum(it => gap_count(it))
 }
 
+// Who wins a place on away goals, going by what it says without the option.
+fn away_goals_winner(place: Place) -> Text? {
+  :tie(tie) = place.shape else return none
+  hosts = place.matches.map(m => m.home)
+  if tie.format != :two_legs or hosts.sorted() != tie.entrants.sorted() { return none }
+  doubled = tie.entrants.map(
+    name => place.matches.sum(m => score_of(m, name) * (if m.away == name { 2 } else { 1 }))
+  )
+  if doubled[0] == doubled[1] or tie.decided_by is :scores | :note { return none }
+  winner = tie.entrants[if doubled[0] > doubled[1] { 0 } else { 1 }]
+  if tie.winner is none or tie.winner == winner { winner } else { none }
+}
+
+// What a tournament should be with the option, given what it is without.
+fn with_away_goals(take found: Tournament) -> Tournament {
+  for edit place in found.places {
+    expect not (place.shape is :tie(plain) and plain.decided_by == :away_goals)
+    winner = away_goals_winner(place) else continue
+    :tie(tie) = place.shape else panic("only a tie has a winner")
+    place.shape = :tie(TieResult { ..tie, winner, decided_by: :away_goals })
+    for edit link in found.links {
+      if link.from == place.id {
+        link.finish = if link.entrant == winner { :winner } else { :loser }
+      }
+    }
+
+    noted = (place.matches + found.leftovers.map(it => it.played))
+      .filter(m => place.matches.any(it => is_copy(it, m)))
+      .map(m => Unfollowed { line: m.line, column: :known_winner, value: winner })
+    found.unfollowed.retain(note => not noted.has(note))
+  }
+
+  found
+}
+
+fn check_away_goals(played: [Match], plain: Report) {
+  found = recovery.recover(played, recovery.Rules { away_goals: true })
+  expect found.tournaments == plain.tournaments.map(it => with_away_goals(it))
+  for tournament in found.tournaments { check_tournament(tournament) }
+}
+
 fn check(played: [Match], edit rng: random.Rng) {
   found = recovery.recover(played, recovery.Rules {})
   filed = found.tournaments.flat_map(
@@ -240,6 +285,7 @@ fn check(played: [Match], edit rng: random.Rng) {
   expect filed.sorted_by(m => m.line) == played.sorted_by(m => m.line)
   for tournament in found.tournaments { check_tournament(tournament) }
   check_output(played, found)
+  check_away_goals(played, found)
 
   var shuffled = copy played
   rng.shuffle(edit shuffled)
