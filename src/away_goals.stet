@@ -1,6 +1,7 @@
 // Settles home-and-away ties by away goals. It works on finished places, so that it can't change
 // how the rounds are read.
 import ./matches { Match }
+import ./promises
 import ./report { Place, TieResult }
 
 // Who wins with away goals counted double, if the tie is level after a leg at each side's home.
@@ -13,6 +14,15 @@ fn winner_of(tie: TieResult, played: [Match]) -> Text? {
 }
 
 pub fn settle(edit place: Place) {
+  claim promises.only_gains_a_winner(old place, place)
+  claim if old place.shape is :tie(was)
+      and promises.is_true_tie(was, place.matches)
+      and was.decided_by != :away_goals {
+    place.shape is :tie(now)
+      and promises.is_true_tie(now, place.matches)
+      and promises.goes_by_away_goals(place)
+  }
+
   if edit place.shape is :tie(tie) {
     winner = winner_of(tie, place.matches) else return
 

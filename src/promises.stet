@@ -117,7 +117,7 @@ pub spec fn goes_by_scores(tie: TieResult, played: [Match]) -> Bool {
   if tie.gaps.is_empty() and (is_ahead(played, a, b) or is_ahead(played, b, a)) {
     tie.decided_by == :scores and tie.winner == if is_ahead(played, a, b) { a } else { b }
   } else if tie.winner is some(winner) {
-    tie.decided_by is :note | :later_play and (winner == a or winner == b)
+    tie.decided_by is :away_goals | :note | :later_play and (winner == a or winner == b)
   } else {
     tie.decided_by == :unknown
   }
@@ -145,6 +145,51 @@ pub spec fn is_true_to_its_matches(place: Place, win_points: Int) -> Bool {
     :group(group) => is_true_group(group, place.matches, win_points)
     :missing(_) => place.matches.is_empty()  // Rule 3
   }
+}
+
+pub spec fn doubled_total(played: [Match], name: Text) -> Int {
+  played.sum(m => if m.away == name { 2 * scored_in(m, name) } else { scored_in(m, name) })
+}
+
+// The tie is shown as two legs, both played and one at each side's home. It's level on aggregate,
+// and this entrant has more with away goals counted double.
+pub spec fn leads_on_away_goals(tie: TieResult, played: [Match], name: Text) -> Bool {
+  (a, b) = (tie.entrants[0], tie.entrants[1])
+  tie.format == :two_legs
+    and tie.gaps.is_empty()
+    and played.size == 2
+    and played[0].home != played[1].home
+    and total_scored(played, a) == total_scored(played, b)
+    and ((name == a and doubled_total(played, a) > doubled_total(played, b))
+      or (name == b and doubled_total(played, b) > doubled_total(played, a)))
+}
+
+pub spec fn is_won_on_away_goals(place: Place) -> Bool {
+  place.shape is :tie(tie) and tie.decided_by == :away_goals
+}
+
+// Whoever leads on away goals wins by them, unless a winner is noted or the other side went on.
+// Nobody else does.
+pub spec fn goes_by_away_goals(place: Place) -> Bool {
+  :tie(tie) = place.shape else return true
+  if tie.winner is some(winner) and leads_on_away_goals(tie, place.matches, winner) {
+    tie.decided_by is :away_goals | :note
+  } else if any name in tie.entrants { leads_on_away_goals(tie, place.matches, name) } {
+    tie.decided_by is :later_play | :note
+  } else {
+    tie.decided_by != :away_goals
+  }
+}
+
+// Rule 11. The place is as it was, unless away goals now decide a tie that had no winner, or whose
+// winner is the same and only went on.
+pub spec fn only_gains_a_winner(before: Place, after: Place) -> Bool {
+  after == before
+    or (after == Place { ..before, shape: after.shape }
+      and before.shape is :tie(was)
+      and after.shape is :tie(now)
+      and now == TieResult { ..was, winner: now.winner, decided_by: :away_goals }
+      and (was.winner is none or (was.winner == now.winner and was.decided_by == :later_play)))
 }
 
 // Rule 1. Each place is listed once, by its own stage alone, so whoever draws the stages draws it.

@@ -70,6 +70,7 @@ fn fill_places(
   claim every id, place in result { place.id == id and place.stage == planned[id].stage }
   claim result.map(place => place.matches) == old by_place
   claim every place in result { promises.is_true_to_its_matches(place, win_points) }
+  claim every place in result { not promises.is_won_on_away_goals(place) }
 
   var places = List<Place>()
   for id, matches in take by_place {
@@ -97,6 +98,13 @@ fn recover_edition(played: [Match], rules: Rules) -> Tournament {
   claim are_complete(result.places, result.links)
   claim promises.lists_each_place_once(result.stages, result.places)
   claim every place in result.places { promises.is_true_to_its_matches(place, rules.win_points) }
+  claim every place in result.places {
+    if rules.away_goals {
+      promises.goes_by_away_goals(place)
+    } else {
+      not promises.is_won_on_away_goals(place)
+    }
+  }
 
   proposed = following.plan_for(played, rules.win_points)
   Filing { by_place, leftovers } = file_matches(played, proposed)
@@ -140,6 +148,17 @@ pub fn recover(played: [Match], rules: Rules) -> Report {
   // What each place says is true of the matches that it holds.
   claim every tournament in result.tournaments {
     every place in tournament.places { promises.is_true_to_its_matches(place, rules.win_points) }
+  }
+
+  // Away goals decide just the ties that they should, and none without the option.
+  claim every tournament in result.tournaments {
+    every place in tournament.places {
+      if rules.away_goals {
+        promises.goes_by_away_goals(place)
+      } else {
+        not promises.is_won_on_away_goals(place)
+      }
+    }
   }
 
   // Every note is either true of the report or listed as not followed, and never both.

@@ -44,7 +44,7 @@ fn as_tie(played: [Match], a: Text, b: Text) -> Tie {
 }
 
 fn tie_result(sketch: TieSketch, played: [Match]) -> TieResult {
-  claim promises.is_true_tie(result, played)
+  claim promises.is_true_tie(result, played) and result.decided_by != :away_goals
 
   first = played.first() else panic("a tie has a match")
   (a, b) = (first.home, first.away)
@@ -79,7 +79,9 @@ fn group_table(sketch: GroupSketch, played: [Match], win_points: WinPoints) -> G
 pub fn shape_of(sketch: Sketch, played: [Match], win_points: WinPoints) -> Shape {
   claim (result is :missing(_)) == (sketch is :missing(_))
   claim if result is :group(group) { promises.is_true_group(group, played, win_points) }
-  claim if result is :tie(tie) { promises.is_true_tie(tie, played) }
+  claim if result is :tie(tie) {
+    promises.is_true_tie(tie, played) and tie.decided_by != :away_goals
+  }
 
   match sketch {
     :group(group) => :group(group_table(group, played, win_points))
