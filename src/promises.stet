@@ -192,6 +192,14 @@ pub spec fn only_gains_a_winner(before: Place, after: Place) -> Bool {
       and (was.winner is none or (was.winner == now.winner and was.decided_by == :later_play)))
 }
 
+// Rule 11. The tournament has the same stages and leftovers, and its places only gain winners.
+pub spec fn only_gains_winners(before: Tournament, after: Tournament) -> Bool {
+  after.stages == before.stages
+    and after.leftovers == before.leftovers
+    and after.places.size == before.places.size
+    and every id, place in before.places { only_gains_a_winner(place, after.places[id]) }
+}
+
 // Rule 1. Each place is listed once, by its own stage alone, so whoever draws the stages draws it.
 pub spec fn lists_each_place_once(stages: [Stage], places: [Place]) -> Bool {
   (every id, place in places {

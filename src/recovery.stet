@@ -6,7 +6,7 @@ import ./links { are_complete, are_sound }
 import ./matches { Match }
 import ./plan { Plan, PlannedPlace }
 import ./promises
-import ./report { Leftover, Place, Report, Tournament, times_filed }
+import ./report { Leftover, Place, Report, Stage, Tournament, times_filed }
 import ./shapes
 import ./standings { WinPoints }
 import ./unfollowed
@@ -88,6 +88,24 @@ fn fill_places(
   places
 }
 
+// Where each match belongs, which away goals have no say in.
+data Layout { stages: List<Stage>, places: List<Place>, leftovers: List<Leftover> }
+
+fn lay_out(played: [Match], win_points: WinPoints) -> Layout {
+  proposed = following.plan_for(played, win_points)
+  Filing { by_place, leftovers } = file_matches(played, proposed)
+  places = fill_places(proposed.places, by_place, win_points)
+  Layout { stages: proposed.stages, places, leftovers }
+}
+
+spec fn keeps_layout(found: Tournament, layout: Layout, rules: Rules) -> Bool {
+  found.stages == layout.stages
+    and found.leftovers == layout.leftovers
+    and found.places.size == layout.places.size
+    and (rules.away_goals or found.places == layout.places)
+    and every id, place in layout.places { promises.only_gains_a_winner(place, found.places[id]) }
+}
+
 fn recover_edition(played: [Match], rules: Rules) -> Tournament {
   claim every m: Match {
     times_filed(result.places, result.leftovers, m) == played.count(it => it == m)
@@ -106,9 +124,10 @@ fn recover_edition(played: [Match], rules: Rules) -> Tournament {
     }
   }
 
-  proposed = following.plan_for(played, rules.win_points)
-  Filing { by_place, leftovers } = file_matches(played, proposed)
-  var places = fill_places(proposed.places, by_place, rules.win_points)
+  claim keeps_layout(result, lay_out(played, rules.win_points), rules)
+
+  Layout { stages, places: plain, leftovers } = lay_out(played, rules.win_points)
+  var places = plain
   if rules.away_goals {
     for edit place in places { away_goals.settle(edit place) }
   }
@@ -118,11 +137,21 @@ fn recover_edition(played: [Match], rules: Rules) -> Tournament {
     name: name_of(first, last),
     first_date: first.date,
     last_date: last.date,
-    stages: proposed.stages,
+    stages,
     links: links.trace_all(places),
     unfollowed: unfollowed.find(played, places, leftovers),
     places,
     leftovers,
+  }
+}
+
+// Rule 11, for the matches of any one tournament.
+pub proof fn away_goals_move_nothing(played: [Match], rules: Rules) {
+  require not rules.away_goals
+  claim if recover_edition(played, rules) returns before {
+    if recover_edition(played, Rules { ..rules, away_goals: true }) returns after {
+      promises.only_gains_winners(before, after)
+    }
   }
 }
 
