@@ -7,7 +7,7 @@ set -eu
 cpu_seconds=20
 
 # Writes CSV from an awk program that calls play(day, home, away, home_score, away_score), with a
-# known winner and stage after those if it has any.
+# known winner and stage after those if it has any. Further arguments are options for the program.
 generate() {
   awk 'function play(day, home, away, home_score, away_score, winner, stage) {
       printf "%04d-%02d-%02d,%s,%s,%d,%d,%s,%s\n", 1000 + int(day / 336), 1 + int(day % 336 / 28),
@@ -16,8 +16,10 @@ generate() {
     BEGIN {
       srand(1); print "date,home,away,home_score,away_score,known_winner,known_stage"; '"$1"'
     }' > in.csv
-  (ulimit -t "$cpu_seconds"; exec "$PROGRAM" --json in.csv > out.json) ||
-    { echo "it failed, or took over $cpu_seconds seconds, on: $1"; exit 1; }
+  recipe=$1
+  shift
+  (ulimit -t "$cpu_seconds"; exec "$PROGRAM" --json "$@" in.csv > out.json) ||
+    { echo "it failed, or took over $cpu_seconds seconds, on: $recipe"; exit 1; }
   seq 2 "$(wc -l < in.csv)" > expected
   grep -B1 '^ *"date":' out.json | sed -n 's/^ *"line": \([0-9]*\),$/\1/p' |
     sort -n | cmp - expected
@@ -149,3 +151,14 @@ generate 'for (size = 4096; size > 1; size /= 2) {
 expect_count '"decided_by": "note"' 3412
 expect_count '"column": "known_winner"' 683
 expect_count '"reason"' 0
+
+# The cup of 32,768 over two legs, with every tie level and won on away goals
+generate 'for (size = 32768; size > 1; size /= 2) {
+  day += 10
+  for (a = 0; a < size / 2; a++) {
+    play(day, a, size - 1 - a, 1, 0)
+    play(day + 5, size - 1 - a, a, 2, 1)
+  }
+}' --away-goals
+expect_count '"decided_by": "away_goals"' 32767
+expect_count '"finish": "winner"' 32766
