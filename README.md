@@ -49,10 +49,31 @@ and other columns are ignored.
 | `--json` | Write JSON. |
 | `--break-days N` | More than N days without a match ends a tournament. The default is 150. |
 | `--win-points N` | A win in a group earns N points, and a draw one. The default is 3. |
+| `--away-goals` | Away goals count double in a home-and-away tie that's level on aggregate. |
 
 It exits with 0 even if there are gaps, leftovers or notes that aren't followed. It exits with 1 for
 bad rows, which it lists without writing any output, with 2 for a wrong option or a file that it
 can't read, and with 3 if the output couldn't be written.
+
+## Away goals
+
+`--away-goals` applies to a tie that's shown as two legs, with both played and each side at home
+once. If it's level on aggregate, whoever has more with away goals counted double wins it. Scores and
+totals still show the real goals:
+
+    Final (two legs): Chile won on away goals
+      Peru   <- winner of Semi-final 1
+      Chile  <- winner of Semi-final 2
+      1975-05-07  Peru   2-1  Chile
+      1975-05-21  Chile  1-0  Peru
+
+- That replaces "went on" for the same side. Not every year used the rule, so a tie stays as it is if
+  the other side "went on", or if it's "won, as noted".
+- A side that's ahead on aggregate still wins, even if doubling would put the other ahead.
+- The rounds aren't read again. Stages, places, missing ties and leftovers are as without the option.
+  So away goals don't show which match is the final after two level semi-finals, or name anyone in a
+  missing tie, and a semi-final's winner on away goals may be shown playing for third place. Use a
+  note to correct the rounds.
 
 ## Correcting it with notes
 
@@ -105,6 +126,10 @@ matches over. Each note that isn't true of the report is listed under "Notes not
 - A `knockout` match that leads nowhere, such as one between two outsiders. It's listed.
 - A wrong note that fits. `knockout` on a group's last match may be followed, and leave a gap there.
 
+Notes that can each be followed, but not together, are all read as blank, and no side wins by having
+more notes. So one wrong note can cancel several right ones. A wrong `final`, for example, can cancel
+the winners that are noted for two level semi-finals.
+
 Wrong notes are sorted out by reading a tournament again. That has a limit, of 12 readings for each
 step of the search, and 5,000 more divided by the number of matches. So among dozens of wrong notes
 in one tournament, a right one may not get its turn. It's then listed, unless it's true anyway.
@@ -120,7 +145,7 @@ their own tournament's lists, from 0. What's unknown is `null`.
 | stage | `name`, `kind` (`groups`, `play_off`, `knockout` or `placement`), `places` in the order to draw them, `byes` |
 | place | `id`, `stage`, `name`, `shape`, `matches`, and `next`, the place that a bracket's line leads to |
 | shape of `type` `group` | `legs`, `rows` (the table), `gaps` |
-| shape of `type` `tie` | `entrants`, `format` (`single`, `replayed`, `two_legs`, `two_legs_and_play_off` or `series`), `totals`, `winner`, `decided_by` (`scores`, `note`, `later_play` or `unknown`), `gaps` |
+| shape of `type` `tie` | `entrants`, `format` (`single`, `replayed`, `two_legs`, `two_legs_and_play_off` or `series`), `totals`, `winner`, `decided_by` (`scores`, `away_goals`, `note`, `later_play` or `unknown`), `gaps` |
 | shape of `type` `missing` | `entrants`, `is_pairing_guessed`. This is a gap in a bracket, and has no matches |
 | row | `position`, `entrant`, `played`, `won`, `drawn`, `lost`, `scored`, `conceded`, `points` |
 | gap | `between`, the two entrants |
@@ -223,6 +248,12 @@ src/promises.stet and src/links.stet.
   by the sum of one or two matches and by wins in more. No other tie is said to be won by its
   scores, and a winner is always one of the two entrants. A tie has a gap only if it has a single
   match, or if its winner was behind.
+- With `--away-goals`, a level tie that's shown as two legs, one at each side's home, goes to whoever
+  has more after doubling, unless it's shown as won by a note or by the other side's going on. No
+  other tie is won on away goals, and none is without the option.
+- Given one tournament's matches, `--away-goals` changes no stage or leftover, and nothing in a place
+  but a tie's winner and what decided it. It never changes a winner that's named without it, or
+  replaces "won, as noted". That claim is `away_goals_move_nothing`, beside `recover`.
 - A link names an entrant who played in both places, whose matches in the first are all on earlier
   days than its matches in the second, and who began in no other place on a day between its first
   days in the two. Its `finish` and `position` are what the first place says of that entrant.
@@ -249,9 +280,10 @@ src/promises.stet and src/links.stet.
 - That a match in a group's table is the group's own, and not a later one between the same two.
 - That a gap is for a match that was really played, that a leftover's reason is right, and where one
   tournament ends and the next begins.
-- That whoever wins a level or unfinished tie did play on, or is noted as its winner. Also a tie's
-  `format`, who is named in a missing tie, the byes, a place's `next`, and the order of entrants who
-  are level on points. Nor is it proved that no link is listed twice.
+- That whoever wins a level or unfinished tie, other than on away goals, did play on, or is noted as
+  its winner. Also a tie's `format`, who is named in a missing tie, the byes, a place's `next`, and
+  the order of entrants who are level on points. Nor is it proved that no link is listed twice.
+- That `--away-goals` doesn't change where tournaments begin and end.
 - Which notes are followed. A report that followed none, and listed the untrue ones, would meet the
   claims above. So it's only tested that true notes are followed, that no note leaves more matches
   over or opens a gap to overturn a score, and that the list is in order, with no repeats.
