@@ -147,8 +147,8 @@ The organizers' notes
   side wins by having more notes. One that comes true anyway isn't listed.
 - Stages that are all true without being followed change nothing.
 - A noted `final` or `third place` is its entrants' last tie. Their later matches are left over.
-- A finalist doesn't play for third place, and nor does the winner of a semi-final. Any other two
-  may.
+- A finalist doesn't play for third place, and nor does the winner of a semi-final, unless only away
+  goals make it the winner. Any other two may.
 - With the final lost, a noted `third place` names the other sides of its entrants' semi-finals in
   it. With no semi-finals, it names the best two others in one group, or the best other in each of
   two. Otherwise the finalists are "?".
