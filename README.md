@@ -233,36 +233,38 @@ It has these limits too:
   "?", if someone who finished as high had to play in that round. It looks just like a lost tie.
 - An outsider who plays two friendlies or more can be taken for an entrant.
 
-**Proved** of the report that's made from the rows that were read, for every list of matches on
-which the program finishes. The claims are on `recover` in src/recovery.stet, and their terms are in
-src/promises.stet and src/links.stet.
-- Every match is in the report exactly once, in a place or among the leftovers, with its date,
-  entrants and score unchanged. No other match is. Each place is listed once, by its own stage.
+**Proved,** for any list of matches on which the program finishes. The proofs show that the report
+keeps every match, and that its tables, totals and links agree with those matches. They don't show
+that it found the true rounds or the true champion.
+- Every match is in the report exactly once, in a place (a group or a tie) or among the leftovers,
+  with its date, entrants and score unchanged. No match is invented. Each place is in one stage.
 - A missing tie has no matches, so no link leads into it or out of it.
-- A table has one row for each entrant. Every count and the points in a row come from the group's
-  listed matches alone, and nobody is above an entrant with more points or shares a position with
-  one.
-- A group's matches and gaps make every two of its entrants meet once for each leg. That no two have
-  too many matches is checked on every call.
-- A tie's totals are those of its listed matches. If it has no gap, whoever is ahead in them wins,
-  by the sum of one or two matches and by wins in more. No other tie is said to be won by its
-  scores, and a winner is always one of the two entrants. A tie has a gap only if it has a single
-  match, or if its winner was behind.
+- A table has one row for each entrant, counted from the matches that are listed in that group. It's
+  in order of points, and those who share a position have the same points.
+- In a group, every two entrants meet once for each leg, counting the gaps. That no two have too many
+  matches is checked on every call.
+- A tie's totals are those of its listed matches, and any winner is one of its two entrants.
+- In a tie with no gap, whoever is ahead wins: on aggregate over one or two matches, and by wins over
+  more. No other tie is said to be won by its scores.
+- A tie has a gap only if it has a single match, or if it's given to the side that's behind. So the
+  proofs do let that side win, with a match shown as missing.
 - With `--away-goals`, a level tie that's shown as two legs, one at each side's home, goes to whoever
-  has more after doubling, unless it's shown as won by a note or by the other side's going on. No
-  other tie is won on away goals, and none is without the option.
-- Given one tournament's matches, `--away-goals` changes no stage or leftover, and nothing in a place
-  but a tie's winner and what decided it. It never changes a winner that's named without it, or
-  replaces "won, as noted". That claim is `away_goals_move_nothing`, beside `recover`.
-- A link names an entrant who played in both places, whose matches in the first are all on earlier
-  days than its matches in the second, and who began in no other place on a day between its first
-  days in the two. Its `finish` and `position` are what the first place says of that entrant.
-- No link is left out. If an entrant's matches in one place are all before those in another, and it
-  began in no third place from its first day in the one to its first day in the other, they're
-  linked.
-- A row's note is listed as not followed if it isn't true of the report, and nothing else is listed.
-  A winner is true if it won the tie that holds the row or a duplicate of it, or failing any, the
-  match itself.
+  scored more away, unless it's "won, as noted" or the other side "went on". No other tie is won on
+  away goals, and none is without the option.
+- Within a tournament, `--away-goals` changes no stage, leftover, match or total. It only names a
+  winner for a tie that had none, or turns "went on" into "won on away goals" for the same side.
+- A link names an entrant who played in both places, and finished in the first on an earlier day than
+  it began in the second. It skips no place that the entrant began on a day in between. Its `finish`
+  and `position` are what the first place says of that entrant.
+- Whoever goes straight from one place to the next in a tournament has a link, if the dates make that
+  order clear. They don't if it played in both on one day, or began a third place on the same day as
+  either.
+- A note is listed as not followed exactly when it isn't true of the report. A `known_winner` is true
+  if that entrant won the row's tie, or for a row that's in no tie, the match itself. A duplicate row
+  counts as the row that it repeats.
+
+The claims are `away_goals_move_nothing` and those on `recover`, in src/recovery.stet. Their terms are
+in src/promises.stet and src/links.stet.
 
 **Checked on every call,** so that a mistake in the inference would stop the program with exit code
 101, before it wrote anything:
@@ -271,18 +273,19 @@ src/promises.stet and src/links.stet.
   legs.
 - Indexes and sums are in range.
 
-**Only tested:**
-- That the structure is the true one. A report that left every match over would meet the claims
-  above. The tests use simulated cups and groups, with a match lost or a friendly added too, and the
-  first four World Cups. Other simulated ones have a second group stage or a placement group, send on
-  the best third-placed entrants, give byes, or play for every place, with level entrants ranked at
-  random and many shoot-outs.
+**Only tested,** and REVIEWS.md has inputs on which some of these fail:
+- That the structure is the true one, including which tie is the final. A report that left every
+  match over would meet the claims above. The tests use simulated cups and groups, with a match lost
+  or a friendly added too, and the first four World Cups. Other simulated ones have a second group
+  stage or a placement group, send on the best third-placed entrants, give byes, or play for every
+  place, with level entrants ranked at random and many shoot-outs.
 - That a match in a group's table is the group's own, and not a later one between the same two.
 - That a gap is for a match that was really played, that a leftover's reason is right, and where one
   tournament ends and the next begins.
-- That whoever wins a level or unfinished tie, other than on away goals, did play on, or is noted as
-  its winner. Also a tie's `format`, who is named in a missing tie, the byes, a place's `next`, and
-  the order of entrants who are level on points. Nor is it proved that no link is listed twice.
+- That a side which "went on" really did, and that one which "won, as noted" has such a note.
+- That the bracket fits together: that a tie's winner, and not its loser, is in the next round, who is
+  named in a missing tie, the byes, and a place's `next`.
+- A tie's `format`, the order of entrants who are level on points, and that no link is listed twice.
 - That `--away-goals` doesn't change where tournaments begin and end.
 - Which notes are followed. A report that followed none, and listed the untrue ones, would meet the
   claims above. So it's only tested that true notes are followed, that no note leaves more matches
