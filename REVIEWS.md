@@ -128,3 +128,166 @@ These follow README.md or NOTES.md, but each can mislead a site's readers. I saw
 - **Two stray quotes in an ignored column,** one opening a cell and one ending the next row, make the
   two rows one. That's valid CSV, but a match is lost with no warning. Should a cell over two lines be
   refused?
+
+## 2027-01-09, a second review, at 13d52dc
+
+The code is as it was at 3d173b6, so the five bugs above are still open. These are other ones.
+
+**Tried,** on the built program, about 1,400 simulated formats and schedules with known answers:
+best-of series, replays, rounds that differ in format, stepladders, Page play-offs, challenge rounds,
+odd byes, split leagues, groups of uneven size, up to six legs and postponed matches. About 500 of
+them were also run with a row lost. About 630 were run with true notes on every tie, with every row
+twice, with rows that have one entrant on both sides, and with noted friendlies, and those last three
+never changed a structure. I also tried tournaments that overlap, tables with two points for a win,
+odd names, dates and line ends, a file cut at each byte, links, pipes, and ladders, tours and leagues
+of up to 93,000 rows. Nothing crashed.
+
+Each input below has the header `date,home,away,home_score,away_score`, and needs no option. Each run
+exits with 0.
+
+### Bug 6. One lost match in a group of three, beside a group of four, gives the wrong champion
+
+    1980-06-01,Chile,Peru,2,0
+    1980-06-01,Ghana,Togo,2,0
+    1980-06-01,Fiji,Laos,2,0
+    1980-06-04,Chile,Ghana,2,0
+    1980-06-04,Peru,Togo,2,0
+    1980-06-07,Chile,Togo,2,0
+    1980-06-07,Peru,Ghana,2,0
+    1980-06-07,Iran,Fiji,1,1
+    1980-06-12,Chile,Fiji,0,1
+    1980-06-12,Iran,Peru,1,0
+    1980-06-15,Chile,Peru,1,0
+    1980-06-16,Iran,Fiji,1,0
+
+**Right:** as with the lost row `1980-06-04,Iran,Laos,3,0`, two groups, two semi-finals, Chile third
+and Iran champion, with Iran v Laos as a gap. Even if that group isn't found, all four knockout
+matches are there, and Chile and Peru both lost theirs on 12 June.
+
+**Did:** "Final: Chile won", which is the match for third place. Both semi-finals, the real final and
+the small group's matches are left over, and no gap is shown. With other scores, a group match
+becomes a quarter-final. All 600 simulated losses from such a group gave a wrong structure, and 21 a
+wrong champion or none.
+
+### Bug 7. A complete group of three takes its semi-final and final into the table
+
+    1980-06-01,Chile,Peru,2,0
+    1980-06-03,Peru,Ghana,2,1
+    1980-06-05,Ghana,Chile,0,1
+    1980-06-10,Peru,Ghana,1,0
+    1980-06-14,Chile,Peru,0,1
+
+**Right:** Chile wins the group, the second beats the third, and Peru wins the final. That explains
+every row with no gap. README.md says "A knockout or a group with gaps: a knockout", and rule 3 says
+that a table counts only its own group's matches.
+
+**Did:** one group of two legs, with Peru top on 9 points, an invented missing match Chile v Ghana,
+and no final. It happened in all 500 simulated tournaments with one to three legs and these two single
+matches. A `final` note corrects it.
+
+### Bug 8. A lost play-off shows the played final as missing, if there's a match for third place
+
+    1980-06-01,Chile,Peru,2,0
+    1980-06-01,Ghana,Togo,2,0
+    1980-06-08,Peru,Chile,1,0
+    1980-06-08,Togo,Ghana,0,1
+    1980-06-21,Chile,Togo,1,0
+    1980-06-22,Peru,Ghana,1,0
+
+**Right:** Chile and Peru won a leg each, and their play-off is lost. Peru went on and won the final,
+and Chile is third. NOTES.md says that where the loser plays on in the winner's place, the tie has a
+missing leg or play-off. The program reads it so without the row for third place.
+
+**Did:** "Chile won 2-1 on aggregate" and "Final: missing, Ghana v Chile", with the real final and the
+match for third place left over. `known_winner` Peru on the first row isn't followed. A `final` note
+gives the right champion, but leaves the first leg over and shows a leg as missing. In best-of-three
+semi-finals that went to three matches, 117 of 594 lost rows cost the cup its champion.
+
+### Bug 9. A semi-final's lost second leg leaves the whole knockout over
+
+    1980-06-01,Chile,Peru,2,0
+    1980-06-01,Ghana,Togo,2,0
+    1980-06-04,Chile,Ghana,2,0
+    1980-06-04,Peru,Togo,2,0
+    1980-06-07,Chile,Togo,2,0
+    1980-06-07,Peru,Ghana,2,0
+    1980-06-14,Ghana,Peru,1,0
+    1980-06-28,Peru,Chile,2,0
+    1980-07-05,Chile,Peru,1,0
+
+**Right:** Peru went on from a semi-final with a missing leg, by the same rule as in bug 8, and won
+the two-leg final against the group's winner. The lost row is `1980-06-21,Peru,Ghana,3,0`.
+
+**Did:** only the group. The last three rows are left over, so there's no final and no gap, though
+the top two met home and away. `known_winner` Peru on the lone leg isn't followed.
+
+The rule fails in a plain cup too, if the other ties' first legs are drawn:
+
+    1980-06-01,Peru,Chile,0,1
+    1980-06-01,Ghana,Togo,2,2
+    1980-06-08,Togo,Ghana,0,1
+    1980-06-15,Peru,Ghana,0,0
+    1980-06-22,Ghana,Peru,1,0
+
+**Right:** "Peru went on" with a missing leg, as it says if Ghana's first leg is 2-1. **Did:** Peru has
+a bye and its match with Chile is left over, though both other ties are shown as "two legs".
+
+### Bug 10. Soon after a qualifier, one lost match drops an entrant from its group
+
+    1980-06-01,Peru,Iran,1,0
+    1980-06-04,Cuba,Mali,0,0
+    1980-06-04,Ghana,Chile,0,4
+    1980-06-04,Fiji,Togo,3,1
+    1980-06-04,Oman,Peru,1,1
+    1980-06-07,Cuba,Chile,0,2
+    1980-06-07,Mali,Ghana,1,2
+    1980-06-07,Oman,Togo,0,2
+    1980-06-10,Chile,Mali,1,3
+    1980-06-10,Cuba,Ghana,0,4
+    1980-06-10,Oman,Fiji,1,1
+    1980-06-10,Togo,Peru,0,2
+    1980-06-13,Chile,Fiji,3,4
+    1980-06-13,Peru,Ghana,0,3
+    1980-06-16,Fiji,Ghana,1,2
+
+**Right:** a qualifier, two groups of four with Peru v Fiji as a gap, semi-finals and a final. That
+group has five of its six matches, and NOTES.md says that half is enough beside a group of its size.
+It's right without the first row, or if that's a month earlier.
+
+**Did:** a group of three without Fiji, and no gap. Oman 1-1 Fiji becomes a quarter-final with three
+byes beside it, and Fiji 3-1 Togo is left over.
+
+### Bug 11. A group whose pairs each meet five times in a row has matches left over
+
+The input is 15 rows, each 1-0, one a day: Chile v Peru on 1 to 5 June 1980, Chile v Ghana on 8 to 12
+June, and Peru v Ghana on 15 to 19 June.
+
+**Right:** all 15 matches in groups, since everyone met equally often. NOTES.md says that more than
+four meetings make another group stage.
+
+**Did:** each pair's fifth match is left over, and isn't in any table. With other scores, one of them
+becomes a "Final" and names a champion. It's right if the pairs take turns.
+
+### For the owner to decide
+
+I saw each of these too.
+- **One `--win-points` covers all the decades in a file.** Where the organizers gave two points for a
+  win, the default of 3 can change the bracket as well as the table. In 3,000 complete simulated
+  tournaments of groups, a final and a match for third place, 161 got a wrong champion or none. All
+  were right with `--win-points 2`. Should either ranking be allowed, as it is for play-offs?
+- **Two cups that overlap, with no `tournament` label, become one,** even with no entrant in common.
+  Two cups of four came out as one of eight with a missing final. With hundreds it's also slow: 500
+  of 16 matches each (8,000 rows) took 103 seconds and showed 33,813 missing ties, against 0.2 seconds
+  with labels. Should README.md warn of that?
+- **A challenge round is left over as a friendly.** If a cup's winner then loses to the holder, who
+  plays no other match, the challenger is shown as champion. It's the same in a cup of five for an
+  entrant with two byes. A `final` note corrects it. Should README.md give that limit?
+- **Page play-offs** (first v second, third v fourth, then a second chance) were misread in every
+  simulation, even with true notes on every tie. Without notes, about half of those with single matches
+  got a wrong champion or none. README.md only names double elimination. Should it name these?
+- **A best-of-three that's won 2-0 is shown as two legs,** as in "won 165-150 on aggregate". Is that
+  wording acceptable?
+- **A misspelled heading drops its notes in silence.** Under `known-winner`, README.md's example makes
+  Peru the champion and lists no note. Should an unknown column that begins with `known` be refused?
+- **"Türkiye" and "TÜRKİYE" are two entrants,** and so are "Costa Rica" with a plain space and with a
+  no-break one, which look the same in the report. Should each pair be one?
