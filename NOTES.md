@@ -1,11 +1,7 @@
 # Notes
 
 ## Open questions
-- **Should away goals beat a lead on aggregate?** The ticket gives the tie to whoever has more after
-  doubling, and that can be the side that scored fewer. After Chile 1-0 Peru and Peru 4-2 Chile,
-  Peru leads 4-3, but doubling makes it 5-4 to Chile. Rule 5 says that nobody wins against a tie's
-  full scores, and the ticket doesn't lift it. So Peru still wins, and away goals only settle a tie
-  that's level on aggregate. To let Chile win, rule 5 would need an exception.
+None.
 
 ## Rules that must always hold
 1. Every match appears exactly once, in a stage or among the leftovers, with its score unchanged.
@@ -121,7 +117,8 @@ Ties and rounds
 
 Away goals
 - `--away-goals` applies to any tie that's shown as two legs, with both played and each side at home
-  once. If it's level on aggregate, whoever has more with away goals counted double wins it.
+  once. If it's level on aggregate, whoever has more with away goals counted double wins it. Away
+  goals never beat a lead on aggregate.
 - That replaces "went on" for the same side. A tie stays as it is if it's "won, as noted", or if the
   other side "went on".
 - The rounds aren't read again, and the same notes are followed. A note that wasn't followed is no
