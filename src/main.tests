@@ -736,3 +736,39 @@ test "the JSON says what away goals decided, and its links name the winner" with
       == expected.join("")
   })
 }
+
+test "single semi-finals go to their winners, just before a final of two legs" with scenarios {
+  input = header + """
+    1980-06-01,Chile,Peru,4,0
+    1980-06-01,Ghana,Togo,2,0
+    1980-06-04,Chile,Ghana,2,0
+    1980-06-07,Peru,Togo,1,0
+    1980-06-08,Ghana,Chile,0,1
+    """
+  output = """
+    == Tournament 1980 (1980-06-01 to 1980-06-08) ==
+
+    Semi-finals
+      Semi-final 1: Chile won
+        1980-06-01  Chile  4-0  Peru
+      Semi-final 2: Ghana won
+        1980-06-01  Ghana  2-0  Togo
+
+    Final
+      Final (two legs): Chile won 3-0 on aggregate
+        Chile  <- winner of Semi-final 1
+        Ghana  <- winner of Semi-final 2
+        1980-06-04  Chile  2-0  Ghana
+        1980-06-08  Ghana  0-1  Chile
+
+    Third place
+      Third place: Peru won
+        Peru  <- loser of Semi-final 1
+        Togo  <- loser of Semi-final 2
+        1980-06-07  Peru  1-0  Togo
+
+    """
+  with_tool(() => {
+    expect run_command("", input: input) == CommandResult { stdout: output }
+  })
+}
