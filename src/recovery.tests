@@ -86,6 +86,33 @@ test "so is one where those who are out play a group" (seed: u32) {
   check_exact(Simulation.with_placement_group(seed))
 }
 
+test "so is one whose rounds differ in their legs, whatever their days" (seed: u32) {
+  check_exact(Simulation.with_mixed_rounds(seed, top_score: 1_000_000))
+}
+
+fn check_no_invented_leg(seed: Int) {
+  truth = Simulation.with_mixed_rounds(seed, top_score: 3)
+  [found] = recover(truth.played, Rules {}).tournaments else panic("it's one tournament")
+  for place in found.places {
+    :tie(tie) = place.shape else continue
+
+    // After a placement round that's all level, the next ties are listed in it, whatever their
+    // legs.
+    if found.stages[place.stage].kind == :knockout { expect tie.gaps.is_empty() }
+    if tie.winner is some(winner) {
+      expect tie.totals[Int(winner == tie.entrants[1])] == max(tie.totals[0], tie.totals[1])
+    }
+  }
+}
+
+test "with shoot-outs too, no leg is invented to send a loser on" (seed: u32) {
+  check_no_invented_leg(seed)
+}
+
+test "nor does a round of 16 lose the ties that end just before two legs for places" {
+  check_exact(Simulation.with_mixed_rounds(1839562256, top_score: 1_000_000))
+}
+
 // Whether the other results can show where a lost match was. They can't in a cup with byes, where
 // its loser may have no other match, or after a single group, where the final can stand in for it.
 fn leaves_a_trace(design: Design) -> Bool {

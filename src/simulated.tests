@@ -381,22 +381,25 @@ fn Pool.stage(self) -> Text {
   if @first == 3 { "Third place" } else { "{ordinal(@first)} place" }
 }
 
+// Plays a pool's next round, and returns its winners and its losers.
+fn Simulation.divide(edit self, pool: Pool, decider: Decider) -> [Pool; 2] {
+  size = pool.entrants.size
+  pairs =
+    List.filled_by(size / 2, at => (copy pool.entrants[at], copy pool.entrants[size - 1 - at]))
+  outcomes = @play_round(pool.stage(), pairs, decider)
+  [
+    Pool { first: pool.first, entrants: outcomes.map(outcome => outcome.0) },
+    Pool { first: pool.first + size / 2, entrants: outcomes.map(outcome => outcome.1) },
+  ]
+}
+
 // Each round divides a pool into its winners and its losers, until everyone has a place. The lower
 // places are played for first, so the final is the last match.
 fn Simulation.play_for_places(edit self, take pools: List<Pool>) {
   while pools.map(pool => pool.entrants.size).max() is some(size) and size >= 2 {
     playing = pools.filter(pool => pool.entrants.size == size).sorted_by(pool => -pool.first)
     pools.retain(pool => pool.entrants.size < size)
-    for pool in playing {
-      pairs =
-        List.filled_by(size / 2, at => (copy pool.entrants[at], copy pool.entrants[size - 1 - at]))
-      outcomes = @play_round(pool.stage(), pairs, @design.decider)
-      pools.push(Pool { first: pool.first, entrants: outcomes.map(outcome => outcome.0) })
-      pools.push(Pool {
-        first: pool.first + size / 2,
-        entrants: outcomes.map(outcome => outcome.1),
-      })
-    }
+    for pool in playing { pools.extend(@divide(pool, @design.decider)) }
   }
 }
 
@@ -440,5 +443,44 @@ pub fn Simulation.with_places(seed: Int, is_one_sided: Bool = false) -> Simulati
       simulation.pools_after(tables)
     }
   )
+  simulation
+}
+
+fn Simulation.last_day(self) -> Int {
+  @played.map(m => m.date.day_number() - on_day(0).day_number()).max() else 0
+}
+
+// A cup in which each round has its own number of legs, and may begin the day after the last. The
+// matches for places come before, between or after those for the title. Any groups go to form.
+pub fn Simulation.with_mixed_rounds(seed: Int, top_score: Int) -> Simulation {
+  var rng = random.new(seed)
+  (group_count, field) = [(0, 4), (0, 4), (0, 8), (0, 16), (2, 4), (4, 8)][rng.below(6)]
+  design = Design {
+    ..random_design(edit rng, group_count, field),
+    has_third_place: true,
+    has_lower_places: rng.chance(0.5),
+    top_score,
+    is_one_sided: true,
+  }
+
+  var simulation = Simulation { rng, design }
+  drawn = simulation.draw_groups()
+  tables = simulation.play_groups("Group stage", drawn)
+  entrants = if tables.is_empty() {
+    List.filled_by(field, at => "{rng.below(100)}-{at}")
+  } else {
+    top_of(tables, 2)
+  }
+
+  var pools: List<Pool> = [Pool { first: 1, entrants }]
+  while pools[0].entrants.size >= 2 {
+    end = simulation.last_day()
+    pools = pools.flat_map(pool => {
+      simulation.day = end + 1 + simulation.rng.below(if pool.first == 1 { 4 } else { 10 })
+      decider: Decider = if simulation.rng.chance(0.5) { :two_legs } else { :shoot_out }
+      simulation.divide(pool, decider).filter(it => it.first <= 3 or design.has_lower_places)
+    })
+  }
+
   simulation
 }
