@@ -1,7 +1,12 @@
 # Notes
 
 ## Open questions
-None.
+- **Is a cup complete, if it looks just like one that lost a leg?** Say that one semi-final is drawn
+  twice, once at each ground, the other is a single match, and both pairs play on. The draws may be
+  a replay and a shoot-out, or two legs beside a lost one. They're read as two legs, as they were
+  before rule 12, so the later tie is the final unless only the earlier has two legs. That can send
+  the single match's loser on. Reading them as a replay would give some cups that did lose a leg the
+  wrong champion.
 
 ## Rules that must always hold
 1. Every match appears exactly once, in a stage or among the leftovers, with its score unchanged.
@@ -17,6 +22,7 @@ None.
 9. Every note is either true of the report or listed as not followed, and never both.
 10. A note never changes or invents a score.
 11. `--away-goals` never changes a score or a total, or moves a match to another place.
+12. A complete cup never gets an invented leg that sends a loser on.
 
 ## Other rules
 Input
@@ -81,6 +87,8 @@ Ties and rounds
 - A draw and then a second match are two legs or a replay, as the rest of the round suggests.
 - A lone match in a round that mostly has two legs has a gap. A lone draw elsewhere has none, since
   a missing replay looks like a shoot-out.
+- A single match that's only near another tie's two legs goes to its winner, if the rounds then have
+  fewer gaps and leftovers. With as many, the reading whose final has more matches is used.
 - If the loser plays on in place of the winner, the tie has a missing leg or play-off where legs are
   in use. Otherwise that result is left over.
 - A loser who wins its next tie, and then meets someone who is unbeaten and has another tie, is

@@ -209,6 +209,23 @@ pub fn Knockout.unexplained(self) -> List<Game> {
 
 pub fn Knockout.is_complete(self) -> Bool { not @has_missing_tie() and @unexplained().is_empty() }
 
+// How much it has to excuse: the leftovers that count, and the bracket's missing ties and legs. A
+// missing leg counts twice if no tie of its round suggests two.
+pub fn Knockout.flaws(self) -> Int {
+  @unexplained().size + @rounds.sum(round => {
+    may_have_legs = formats.is_two_legged(@ties_at(round.nodes), are_two_legs_customary: true)
+    round.nodes.sum(id => {
+      tie = @tree.tie_at(@phase, id) else return 1
+      verdict = formats.judge(tie, @tree.who_went_on(@phase, id), may_have_legs)
+      if not verdict.is_unfinished { 0 } else if may_have_legs { 1 } else { 2 }
+    })
+  })
+}
+
+pub fn Knockout.games_in_last_round(self) -> Int {
+  @ties_at(@tree.feeders_of(bracket.exit)).sum(tie => tie.games.size)
+}
+
 // An entrant's first placement tie says what it played for, and the wider bands come first.
 pub fn Knockout.stakes(self) -> Stakes {
   var found = Map.of(@contenders().keys(), name => (copy name, 1))

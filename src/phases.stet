@@ -27,7 +27,8 @@ pub data Phase {
   gaps: List<List<[Entrant; 2]>> = [],  // The missing games of each group before it
   placement_groups: List<List<Entrant>> = [],  // The members of any that are played beside it
   win_points: WinPoints,
-  groups_end: Int = 0,  // The last day of the group stage before it
+  groups_end: Int = 0,              // The last day of the group stage before it
+  may_have_lone_legs: Bool = true,  // Whether a single game near a tie's two legs may have lost one
 }
 
 // Whether it ends the tournament, and so has a final.

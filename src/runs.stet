@@ -175,7 +175,7 @@ pub fn roles_in(phase: Phase, doubts_newcomers: Bool = false) -> List<Role> {
   // A note settles a lone leg, as a second one would.
   var is_lone_leg = formats.lone_legs(phase.ties)
   for id, tie in phase.ties {
-    if tie.noted_winner is not none { is_lone_leg[id] = false }
+    if tie.noted_winner is not none or not phase.may_have_lone_legs { is_lone_leg[id] = false }
   }
 
   var tracker = Tracker {
