@@ -772,3 +772,117 @@ test "single semi-finals go to their winners, just before a final of two legs" w
     expect run_command("", input: input) == CommandResult { stdout: output }
   })
 }
+
+test "a level tie's loser doesn't reach the final by a later friendly" with scenarios {
+  input = header + """
+    1980-06-01,Chile,Peru,1,1
+    1980-06-02,Ghana,Togo,2,0
+    1980-06-06,Chile,Ghana,2,0
+    1980-07-20,Peru,Laos,0,1
+    """
+  output = """
+    == Tournament 1980 (1980-06-01 to 1980-07-20) ==
+
+    Semi-finals
+      Semi-final 1: Chile went on
+        1980-06-01  Chile  1-1  Peru
+      Semi-final 2: Ghana won
+        1980-06-02  Ghana  2-0  Togo
+
+    Final
+      Final: Chile won
+        Chile  <- winner of Semi-final 1
+        Ghana  <- winner of Semi-final 2
+        1980-06-06  Chile  2-0  Ghana
+
+    Leftovers
+      1980-07-20  Peru  0-1  Laos  (line 5 fits no group or round)
+
+    """
+  with_tool(() => {
+    expect run_command("", input: input) == CommandResult { stdout: output }
+  })
+}
+
+test "nor does its friendly show the played final as missing" with scenarios {
+  input = header + """
+    1980-06-01,Iran,Chile,1,2
+    1980-06-01,Fiji,Ghana,0,1
+    1980-06-04,Chile,Iran,3,1
+    1980-06-04,Ghana,Fiji,1,1
+    1980-06-10,Chile,Peru,0,0
+    1980-06-11,Ghana,Togo,2,1
+    1980-06-13,Peru,Chile,1,1
+    1980-06-14,Togo,Ghana,0,1
+    1980-06-19,Chile,Ghana,2,0
+    1980-06-22,Ghana,Chile,0,1
+    1980-07-20,Peru,Laos,1,0
+    """
+  output = """
+    == Tournament 1980 (1980-06-01 to 1980-07-20) ==
+
+    Quarter-finals
+      Quarter-final 1 (two legs): Chile won 5-2 on aggregate
+        1980-06-01  Iran   1-2  Chile
+        1980-06-04  Chile  3-1  Iran
+      Quarter-final 2 (two legs): Ghana won 2-1 on aggregate
+        1980-06-01  Fiji   0-1  Ghana
+        1980-06-04  Ghana  1-1  Fiji
+      Byes: Peru, Togo
+
+    Semi-finals
+      Semi-final 1 (two legs): Chile went on
+        Chile  <- winner of Quarter-final 1
+        1980-06-10  Chile  0-0  Peru
+        1980-06-13  Peru   1-1  Chile
+      Semi-final 2 (two legs): Ghana won 3-1 on aggregate
+        Ghana  <- winner of Quarter-final 2
+        1980-06-11  Ghana  2-1  Togo
+        1980-06-14  Togo   0-1  Ghana
+
+    Final
+      Final (two legs): Chile won 3-0 on aggregate
+        Chile  <- winner of Semi-final 1
+        Ghana  <- winner of Semi-final 2
+        1980-06-19  Chile  2-0  Ghana
+        1980-06-22  Ghana  0-1  Chile
+
+    Leftovers
+      1980-07-20  Peru  1-0  Laos  (line 12 fits no group or round)
+
+    """
+  with_tool(() => {
+    expect run_command("", input: input) == CommandResult { stdout: output }
+  })
+}
+
+test "an unbeaten side may still meet a newcomer in the final" with scenarios {
+  input = header + """
+    1981-06-01,Chile,Peru,1,1
+    1981-06-08,Peru,Ghana,2,0
+    1981-06-15,Peru,Laos,0,1
+    """
+  output = """
+    == Tournament 1981 (1981-06-01 to 1981-06-15) ==
+
+    Quarter-finals
+      Quarter-final: Peru went on
+        1981-06-01  Chile  1-1  Peru
+      Byes: Ghana
+
+    Semi-finals
+      Semi-final: Peru won
+        Peru  <- winner of Quarter-final
+        1981-06-08  Peru  2-0  Ghana
+      Byes: Laos
+
+    Final
+      Final: Laos won
+        Peru  <- winner of Semi-final
+        1981-06-15  Peru  0-1  Laos
+
+    """
+  with_tool(() => {
+    expect run_command("", input: input) == CommandResult { stdout: output }
+  })
+}
