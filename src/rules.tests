@@ -567,3 +567,63 @@ test "the rules hold where a note has someone play for a higher place than its t
   check_noted_results(3241)
   check_noted_tournament(4073)
 }
+
+fn shows_losing(found: Tournament, name: Text) -> Bool {
+  found.places.any(
+    place => place.shape is :tie(tie)
+      and tie.entrants.has(name)
+      and tie.winner is some(winner)
+      and winner != name
+  )
+}
+
+// Rule 13. Adds up to three matches in turn, each between a side that's shown losing a tie and a
+// newcomer, and some with a duplicate row. Each has to be left over, and change nothing else.
+fn check_later_friendlies(take played: List<Match>, edit rng: random.Rng) {
+  for turn in 0..3 {
+    [before] = recovery.recover(played, recovery.Rules {}).tournaments else return
+    beaten = played.flat_map(m => [copy m.home, copy m.away]).filter(it => shows_losing(before, it))
+    var sides: [Text; 2] = [rng.choice(beaten) else return, "newcomer-{turn}"]
+    rng.shuffle(edit sides)
+    friendly = Match {
+      line: played.size,
+      date: before.last_date.plus_days(4 + rng.below(1 + rng.below(100)))
+        else panic("the day is in the calendar"),
+      home: sides[0],
+      away: sides[1],
+      home_score: u32(rng.below(2)),
+      away_score: u32(rng.below(2)),
+    }
+
+    var added: List<Leftover> = [Leftover { reason: :no_structure, played: friendly }]
+    if rng.chance(0.2) {
+      added.push(Leftover {
+        reason: :duplicate,
+        played: Match { ..friendly, line: played.size + 1 },
+      })
+    }
+
+    played.extend(added.map(it => it.played))
+    expect recovery.recover(played, recovery.Rules {}).tournaments
+      == [Tournament { ..before, last_date: friendly.date, leftovers: before.leftovers + added }]
+    check(played, edit rng)
+  }
+}
+
+test "a beaten side's later friendly changes nothing else, whatever came before it" (seed: u32) {
+  set_time_limit(120s)
+  var rng = random.new(seed)
+  (entrants, count) = (2 + rng.below(10), 1 + rng.below(12))
+  var played = match seed % 5 {
+    0 => Simulation(seed).played
+    1 => Simulation.with_places(seed).played
+    2 => Simulation.with_placement_group(seed).played
+    3 => Simulation.with_mixed_rounds(seed, top_score: 1).played
+    else => draw_results(edit rng, entrants, 30, count)
+  }
+
+  times = rng.below(3)
+  damage(edit played, times, edit rng)
+  if rng.chance(0.3) { add_notes(edit played, edit rng) }
+  check_later_friendlies(played, edit rng)
+}
