@@ -7,6 +7,8 @@
   before rule 12, so the later tie is the final unless only the earlier has two legs. That can send
   the single match's loser on. Reading them as a replay would give some cups that did lose a leg the
   wrong champion.
+- **Is a missing tie's loser "shown losing a tie", for rule 13?** It isn't taken to be, since a
+  missing tie has no result. So its late friendly can still change the rounds.
 
 ## Rules that must always hold
 1. Every match appears exactly once, in a stage or among the leftovers, with its score unchanged.
@@ -23,6 +25,7 @@
 10. A note never changes or invents a score.
 11. `--away-goals` never changes a score or a total, or moves a match to another place.
 12. A complete cup never gets an invented leg that sends a loser on.
+13. A beaten side's late friendly, as "Ties and rounds" defines it, changes no stage, winner or link.
 
 ## Other rules
 Input
@@ -107,6 +110,11 @@ Ties and rounds
 - That holds for a real bye after a tie too. If six play three ties, and the best winner goes
   straight to the final while someone who finished as high plays on, the bye is a missing tie
   against "?".
+- A tournament's last match is a late friendly if it's more than three days after all the others,
+  is one side's only match, and without it the other side is shown losing a tie. It's left over, and
+  the rest reads exactly as without it, so the match before it may be one too. Duplicates, noted
+  friendlies and rows with one entrant on both sides don't count as matches here, and nor does a tie
+  count that's only lost on away goals.
 - After the last groups, an outsider's only match is a friendly if it's more than three days after
   all the other ties. It doesn't show who went on.
 - After groups, the title's bracket needs someone who could have won a group. After a single group,
@@ -144,6 +152,8 @@ The organizers' notes
 - A friendly still counts toward tournaments' dates and breaks, and toward a name's first spelling.
 - A note isn't followed against a tie's full scores or a rule that must always hold. Except for
   `friendly`, it isn't followed if that would leave more matches over. It's then read as blank.
+- A `known_stage` on a late friendly can make it a tie, and a `known_winner` there can't. The notes
+  on earlier rows are judged without it, so they can decide whether it's left over.
 - Scores are full unless the tie has a gap without the note, or is a lone leg in a round that has
   two. No note opens any other gap to let the side that was behind win.
 - Notes that contradict each other are all read as blank: two winners of one tie, two finals, two

@@ -1,7 +1,6 @@
 // Chooses which of the organizers' notes to follow. The inference only tries to follow a note, so
 // each is judged by reading the tournament with it.
 import ./groups
-import ./matches { Match }
 import ./notes { Note }
 import ./plan { Plan }
 import ./readings { Reader, Reading }
@@ -27,7 +26,7 @@ fn Search.try_with(edit self, tried: [Note]) -> Reading? {
 }
 
 // Whether a reading follows these notes, and does no harm that the one before it didn't.
-fn is_acceptable(trial: Reading, tried: [Note], before: Reading) -> Bool {
+pub fn is_acceptable(trial: Reading, tried: [Note], before: Reading) -> Bool {
   tried.all(note => trial.follows(note))
     and trial.left_over.size <= before.left_over.size
     and not trial.overturns(before)
@@ -146,9 +145,7 @@ fn contradictions(reader: Reader, plain: Reading, kept: [Note]) -> List<Note> {
   found
 }
 
-// The matches have to be in order of their dates.
-pub fn plan_for(played: [Match], win_points: WinPoints) -> Plan {
-  schedule = Schedule(played, notes.friendlies_in(played))
+pub fn plan_for(schedule: Schedule, win_points: WinPoints) -> Plan {
   offered = notes.gather(schedule)
   if offered.is_empty() {
     return plan.make(schedule, groups.find_stages(schedule), win_points)

@@ -93,6 +93,9 @@ pub fn Plan.add_tie(
   id
 }
 
+// Adds a match after the last, which is in no place.
+pub fn Plan.leave_over(edit self, reason: Reason) { @homes.push(:leftover(reason)) }
+
 // Draws a bracket's line from one place to the next.
 pub fn Plan.join(edit self, feeder: PlaceId, next: PlaceId) { @places[feeder].next = next }
 

@@ -19,7 +19,7 @@ fn place_of(found: Plan, game: GameId) -> PlaceId? {
   if found.homes[game] is :place(id) { id } else { none }
 }
 
-fn Reading.new(take found: Plan, all_notes: [Note]) -> Reading {
+pub fn Reading.new(take found: Plan, all_notes: [Note]) -> Reading {
   var winners = Map<PlaceId, Entrant>(), disputed = Set<PlaceId>()
   for note in all_notes {
     place = place_of(found, note.game) else continue

@@ -506,6 +506,34 @@ fn unplaced_count(found: Tournament) -> Int {
   found.leftovers.count(it => it.reason == :no_structure)
 }
 
+fn shows_losing(found: Tournament, name: Text) -> Bool {
+  found.places.any(
+    place => place.shape is :tie(tie)
+      and tie.entrants.has(name)
+      and tie.winner is some(winner)
+      and winner != name
+  )
+}
+
+// Whether a side meets a newcomer more than three days after all the rest, and the notes change
+// whether it's shown losing a tie before that. Rule 13 then decides what's left over.
+fn notes_decide_late_match(noted: [Match], plain: [Match], found: Tournament) -> Bool {
+  unplaced = found.leftovers.filter(it => it.reason == :no_structure).map(it => it.played)
+  var rest = (found.places.flat_map(place => place.matches) + unplaced).sorted_by(m => m.date)
+  while rest.pop() is some(last) and rest.last() is some(previous) {
+    if time.days_between(previous.date, last.date) <= 3 { break }
+    [regular] = [last.home, last.away].filter(name => rest.any(m => plays(m, name))) else break
+    is_beaten = [noted, plain].map(rows => {
+      before = recovery.recover(rows.filter(m => m.date < last.date), recovery.Rules {})
+      before.tournaments.any(it => shows_losing(it, regular))
+    })
+
+    if is_beaten[0] != is_beaten[1] { return true }
+  }
+
+  false
+}
+
 fn check_noted(take played: List<Match>, edit rng: random.Rng) {
   add_notes(edit played, edit rng)
   check(played, edit rng)
@@ -520,6 +548,7 @@ fn check_noted(take played: List<Match>, edit rng: random.Rng) {
   plain = recovery.recover(friendlies, recovery.Rules {}).tournaments
   for at, found in recovery.recover(played, recovery.Rules {}).tournaments {
     expect unplaced_count(found) <= unplaced_count(plain[at])
+      or notes_decide_late_match(played, friendlies, found)
     expect found.leftovers.filter(it => it.reason != :no_structure).map(it => it.played.line)
       == plain[at].leftovers.filter(it => it.reason != :no_structure).map(it => it.played.line)
 
@@ -568,15 +597,6 @@ test "the rules hold where a note has someone play for a higher place than its t
   check_noted_tournament(4073)
 }
 
-fn shows_losing(found: Tournament, name: Text) -> Bool {
-  found.places.any(
-    place => place.shape is :tie(tie)
-      and tie.entrants.has(name)
-      and tie.winner is some(winner)
-      and winner != name
-  )
-}
-
 // Rule 13. Adds up to three matches in turn, each between a side that's shown losing a tie and a
 // newcomer, and some with a duplicate row. Each has to be left over, and change nothing else.
 fn check_later_friendlies(take played: List<Match>, edit rng: random.Rng) {
@@ -604,8 +624,15 @@ fn check_later_friendlies(take played: List<Match>, edit rng: random.Rng) {
     }
 
     played.extend(added.map(it => it.played))
-    expect recovery.recover(played, recovery.Rules {}).tournaments
-      == [Tournament { ..before, last_date: friendly.date, leftovers: before.leftovers + added }]
+    years = Set.of([before.first_date.year, friendly.date.year]).map(year => "{year}").join("-")
+    expect recovery.recover(played, recovery.Rules {}).tournaments == [
+      Tournament {
+        ..before,
+        name: "Tournament {years}",
+        last_date: friendly.date,
+        leftovers: before.leftovers + added,
+      },
+    ]
     check(played, edit rng)
   }
 }

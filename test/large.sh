@@ -58,6 +58,16 @@ expect_count '"type": "tie"' 32767
 generate 'for (day = 1; day <= 3000; day++) play(day, 0, day, 1, 0)'
 expect_count '"type": "tie"' 3000
 
+# The same with a week between them, so that any could be a late friendly, and some of them drawn
+generate 'for (week = 1; week <= 3000; week++) play(7 * week, 0, week, 1, week % 2)'
+expect_count '"type": "tie"' 3000
+
+# A cup of four, and 30,000 late friendlies by a side that lost in it
+generate 'play(0, "a", "b", 1, 1); play(1, "c", "d", 2, 0); play(5, "a", "c", 2, 0)
+for (week = 2; week <= 30001; week++) play(7 * week, "b", week, 1, 0)'
+expect_count '"type": "tie"' 3
+expect_count '"reason"' 30000
+
 # Decades of friendlies with no break
 generate 'for (i = 0; i < 30000; i++) {
   play(int(i / 2), int(rand() * 200), int(rand() * 200), int(rand() * 4), int(rand() * 4))
