@@ -886,3 +886,73 @@ test "an unbeaten side may still meet a newcomer in the final" with scenarios {
     expect run_command("", input: input) == CommandResult { stdout: output }
   })
 }
+
+test "a group of three doesn't take its semi-final and final into its table" with scenarios {
+  input = header + """
+    1980-06-01,Chile,Peru,2,0
+    1980-06-03,Peru,Ghana,2,1
+    1980-06-05,Ghana,Chile,0,1
+    1980-06-10,Peru,Ghana,1,0
+    1980-06-14,Chile,Peru,0,1
+    """
+  output = """
+    == Tournament 1980 (1980-06-01 to 1980-06-14) ==
+
+    Group stage
+      Group 1
+                  P  W  D  L  Score  Pts
+        1  Chile  2  2  0  0    3-0    6
+        2  Peru   2  1  0  1    2-3    3
+        3  Ghana  2  0  0  2    1-3    0
+        1980-06-01  Chile  2-0  Peru
+        1980-06-03  Peru   2-1  Ghana
+        1980-06-05  Ghana  0-1  Chile
+
+    Semi-finals
+      Semi-final: Peru won
+        Peru   <- 2nd in Group 1
+        Ghana  <- 3rd in Group 1
+        1980-06-10  Peru  1-0  Ghana
+      Byes: Chile
+
+    Final
+      Final: Peru won
+        Chile  <- 1st in Group 1
+        Peru   <- winner of Semi-final
+        1980-06-14  Chile  0-1  Peru
+
+    """
+  with_tool(() => {
+    expect run_command("", input: input) == CommandResult { stdout: output }
+  })
+}
+
+test "it does take in two matches that can't be those" with scenarios {
+  input = header + """
+    1980-06-01,Chile,Peru,2,0
+    1980-06-03,Peru,Ghana,2,1
+    1980-06-05,Ghana,Chile,0,1
+    1980-06-10,Peru,Ghana,0,1
+    1980-06-14,Chile,Peru,0,1
+    """
+  output = """
+    == Tournament 1980 (1980-06-01 to 1980-06-14) ==
+
+    Group stage
+      Group 1
+                  P  W  D  L  Score  Pts
+        1  Chile  3  2  0  1    3-1    6
+        2  Peru   4  2  0  2    3-4    6
+        3  Ghana  3  1  0  2    2-3    3
+        1980-06-01  Chile  2-0  Peru
+        1980-06-03  Peru   2-1  Ghana
+        1980-06-05  Ghana  0-1  Chile
+        1980-06-10  Peru   0-1  Ghana
+        1980-06-14  Chile  0-1  Peru
+        (missing)   Chile  v    Ghana
+
+    """
+  with_tool(() => {
+    expect run_command("", input: input) == CommandResult { stdout: output }
+  })
+}
