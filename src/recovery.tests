@@ -1,3 +1,4 @@
+import random
 import ./helpers { best_place_in, gap_count }
 import ./matches { Match }
 import ./simulated { Design, Simulation }
@@ -111,6 +112,49 @@ test "with shoot-outs too, no leg is invented to send a loser on" (seed: u32) {
 
 test "nor does a round of 16 lose the ties that end just before two legs for places" {
   check_exact(Simulation.with_mixed_rounds(1839562256, top_score: 1_000_000))
+}
+
+// Plays a group of three in any order, and then two more matches between any different pairs.
+test "two matches after a group of three are a knockout just if they could be one" (seed: u32) {
+  var rng = random.new(seed), names: List<Text> = ["A", "B", "C"], pairs = List<[Text; 2]>()
+  (legs, win_points) = (1 + rng.below(4), u8(2 + rng.below(2)))
+  for _ in 0..legs { pairs.extend([["A", "B"], ["A", "C"], ["B", "C"]]) }
+  rng.shuffle(edit pairs)
+  rng.shuffle(edit names)
+  [bye, regular, other] = names else panic("there are three")
+  pairs.extend([[regular, other], [regular, bye]])
+
+  var played = List<Match>(), day = 0, points = Map.of(names, name => (copy name, 0))
+  for line, pair in pairs {
+    (host, scores) = (rng.below(2), [u32(rng.below(3)), u32(rng.below(3))])
+    day += 1 + rng.below(6)
+    played.push(Match {
+      line,
+      date: helpers.on_day(day),
+      home: pair[host],
+      away: pair[1 - host],
+      home_score: scores[0],
+      away_score: scores[1],
+    })
+
+    if line >= 3 * legs { continue }
+    for side in 0..2 {
+      lead = Int(scores[side]) - scores[1 - side]
+      points[pair[(host + side) % 2]] += if lead > 0 { win_points } else { Int(lead == 0) }
+    }
+  }
+
+  [found] = recover(played, Rules { win_points }).tournaments else panic("it's one tournament")
+  shown = found.places.map(place => "{place.name} {place.matches.size}").join(", ")
+  semi_final = played[3 * legs]
+  lead = Int(semi_final.home_score) - semi_final.away_score
+  has_won = if semi_final.home == regular { lead > 0 } else { lead < 0 }
+  if has_won and points.all((_, own) => own <= points[bye]) {
+    expect shown == "Group 1 {3 * legs}, Semi-final 1, Final 1" and gap_count(found) == 0
+    expect found.stages[1].byes == [bye]
+  } else if legs < 4 {
+    expect shown == "Group 1 {played.size}" and gap_count(found) == 1
+  }
 }
 
 // Whether the other results can show where a lost match was. They can't in a cup with byes, where
