@@ -69,6 +69,10 @@ Groups
   gap, if two other members had an extra meeting on that day or before, and after all of those
   others. That's a meeting beyond the group's legs, and not a duplicate row. "After" means on a
   later day. If that leaves another such match last, the rule applies to it in turn.
+- If a tournament's only group has three members and is complete, and just two matches follow it on
+  two later days, they're a semi-final and a final when second meets third and the winner by score
+  then meets first. Those level on points may be in any order. Any other match after the group, even
+  between outsiders, stops that, unless it's a noted or a late friendly.
 
 Ties and rounds
 - Every tournament that ends with ties is taken to have a final.

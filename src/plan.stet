@@ -13,6 +13,7 @@ import ./shapes { GroupSketch, Side, Sketch, TieSketch }
 import ./sparse_groups
 import ./standings { Stakes, WinPoints }
 import ./ties { Tie }
+import ./trios
 
 pub type Home = place(PlaceId) | leftover(Reason)
 
@@ -128,7 +129,11 @@ pub fn make(whole: Schedule, take found: List<List<Group>>, win_points: WinPoint
     ),
   }
 
-  stages = sparse_groups.complete(schedule, found)
+  var stages = sparse_groups.complete(schedule, found)
+  if for_places.is_empty() and stages is [[_]] {
+    trios.release_knockout(schedule, edit stages[0][0], win_points)
+  }
+
   var all_phases = phases.divide(schedule, stages, for_places, win_points)
   var knockout = rankings.read_knockout(schedule, all_phases[0])
   var busy = phases.BusyDays()
