@@ -343,6 +343,18 @@ test "a match that's lost from the first or the second groups is the only gap" (
   check_lost_group_match(seed)
 }
 
+test "so is one that's lost from a group of three, beside groups of four" (seed: u32) {
+  truth = Simulation.with_uneven_groups(seed)
+  in_groups = truth.played.filter(m => truth.truths[m.line].stage == "Group stage")
+  threes = in_groups.group_by(m => truth.truths[m.line].place).values().filter(it => it.size == 3)
+  for lost in threes.flat_map(its => its) {
+    // A rematch in the knockout can fill a gap, as README.md says.
+    if truth.played.count(m => pair_in(m) == pair_in(lost)) > 1 { continue }
+    found = recover_without(truth, lost)
+    expect agrees(found, truth) and gap_count(found) == 1
+  }
+}
+
 test "a friendly between two outsiders changes nothing else" {
   truth = Simulation(each(0..300))
   friendly = Match {

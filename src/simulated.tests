@@ -296,6 +296,27 @@ pub fn Simulation.with_losers_playing_on(seed: Int) -> Simulation {
   simulation
 }
 
+// Groups of four and of three that begin on one day, and whose top one or two go on.
+pub fn Simulation.with_uneven_groups(seed: Int) -> Simulation {
+  var rng = random.new(seed)
+  (fours, threes) = [(1, 1), (1, 1), (3, 1), (2, 2)][rng.below(4)]
+  depth = 1 + rng.below(2)
+  design = Design {
+    ..random_design(edit rng, fours + threes, (fours + threes) * depth),
+    group_size: 4,
+    group_legs: 1,
+    is_one_a_day: false,
+  }
+
+  var simulation = Simulation { rng, design }
+  drawn = simulation.draw_groups()
+  small = simulation.play_groups("Group stage", drawn[fours..].map(names => copy names[..3]))
+  simulation.day = 1
+  large = simulation.play_groups("Group stage", copy drawn[..fours])
+  simulation.play_knockout(top_of(large + small, depth))
+  simulation
+}
+
 // Groups whose top two go on, with the best of the third-placed to fill the bracket.
 pub fn Simulation.with_best_thirds(seed: Int) -> Simulation {
   var rng = random.new(seed)
