@@ -73,6 +73,11 @@ Groups
   two later days, they're a semi-final and a final when second meets third and the winner by score
   then meets first. Those level on points may be in any order. Any other match after the group, even
   between outsiders, stops that, unless it's a noted or a late friendly.
+- Two matches among three entrants who are in no other group are a group with a gap, if the first is
+  on one of the days from a group of four's first match to its last, and one of the three then plays
+  a tie against one of its members. That tie has to get a place. From that group's first day to the
+  second match, the three may meet nobody else who is in no group, and the two in the second match
+  may play no other between that group's last day and it.
 
 Ties and rounds
 - Every tournament that ends with ties is taken to have a final.

@@ -114,24 +114,17 @@ fn Plan.add_groups(edit self, schedule: Schedule, stage: [Group], stakes: Stakes
   }
 }
 
-// `found` is the groups of each stage, which don't have to be searched for again for each note.
-pub fn make(whole: Schedule, take found: List<List<Group>>, win_points: WinPoints) -> Plan {
-  var for_places = List<Group>()
-  if placement_groups.come_last(whole, found, win_points) {
-    for_places = found.remove(found.size - 1)
-  }
-
-  schedule = placement_groups.schedule_beside(whole, for_places)
+fn around_groups(
+  schedule: Schedule,
+  stages: [List<Group>],
+  for_places: [Group],
+  win_points: WinPoints,
+) -> Plan {
   var plan = Plan {
     homes: List.filled_by(
       schedule.games.size,
       id => Home.leftover(schedule.rejected.get(id) else :no_structure),
     ),
-  }
-
-  var stages = sparse_groups.complete(schedule, found)
-  if for_places.is_empty() and stages is [[_]] {
-    trios.release_knockout(schedule, edit stages[0][0], win_points)
   }
 
   var all_phases = phases.divide(schedule, stages, for_places, win_points)
@@ -158,4 +151,28 @@ pub fn make(whole: Schedule, take found: List<List<Group>>, win_points: WinPoint
   }
 
   plan
+}
+
+// `found` is the groups of each stage, which don't have to be searched for again for each note.
+pub fn make(whole: Schedule, take found: List<List<Group>>, win_points: WinPoints) -> Plan {
+  var for_places = List<Group>()
+  if placement_groups.come_last(whole, found, win_points) {
+    for_places = found.remove(found.size - 1)
+  }
+
+  schedule = placement_groups.schedule_beside(whole, for_places)
+  var stages = sparse_groups.complete(schedule, found)
+  if for_places.is_empty() and stages is [[_]] {
+    trios.release_knockout(schedule, edit stages[0][0], win_points)
+  }
+
+  // Two games are only a group if one of their entrants goes on to a tie, which takes a plan to
+  // see.
+  var sparse = trios.beside_fours(schedule, stages, for_places)
+  loop {
+    plan = around_groups(schedule, trios.added_to(stages, sparse), for_places, win_points)
+    count = sparse.size
+    sparse.retain(trio => trio.crossings.any(id => plan.homes[id] is :place(_)))
+    if sparse.size == count { return plan }
+  }
 }

@@ -1,6 +1,6 @@
 // A group of three has too few games to be known by them alone, so this goes by the ties after it.
 import ./groups { Group }
-import ./schedule { Schedule }
+import ./schedule { Entrant, GameId, Schedule }
 import ./standings { WinPoints }
 
 // A semi-final and a final among a group's three members look like one more leg with a gap. This
@@ -28,4 +28,98 @@ pub fn release_knockout(schedule: Schedule, edit group: Group, win_points: WinPo
     group.games.truncate(group.games.size - 2)
     group.legs -= 1
   }
+}
+
+// Two games among three entrants who are in no other group, which began during a group of four.
+pub data Trio {
+  group: Group,
+  stage: Size,
+  crossings: List<GameId> = [],  // Their later games against members of such a group
+}
+
+// When a group of four was under way.
+data Four { stage: Size, first_day: Int, last_day: Int }
+
+// The groups of four that each entrant is in.
+fn fours_in(schedule: Schedule, stages: [List<Group>]) -> Map<Entrant, List<Four>> {
+  var found = Map<Entrant, List<Four>>()
+  for stage, its_groups in stages {
+    for group in its_groups {
+      if group.members.size != 4 { continue }
+      days = group.games.map(id => schedule.games[id].day)
+      four = Four { stage, first_day: days[0], last_day: days[days.size - 1] }
+      for member in group.members { found.get_or_insert(member, []).push(four) }
+    }
+  }
+
+  found
+}
+
+// The group that an entrant's first games make, from the start of a group of four on. `apart` has
+// only the games between those who are in no group.
+fn trio_during(apart: Schedule, four: Four, entrant: Entrant) -> Group? {
+  start = apart.first_after(four.first_day - 1)
+  opener = apart.games[try apart.games_from(entrant, start).first()]
+  for both in [opener.home, opener.away] {
+    [first, second, ..] = apart.games_from(both, start) else continue
+    (a, b) = (apart.games[first].opponent_of(both), apart.games[second].opponent_of(both))
+    are_all_they_played = apart.games_between(a, start, second + 1) == [first]
+      and apart.games_between(b, start, second + 1) == [second]
+    if are_all_they_played
+        and [both, a, b].has(entrant)
+        and apart.games[first].day <= four.last_day
+        and not [first, second].any(id => apart.noted_stages.has(id)) {
+      return Group { members: [both, a, b].sorted(), games: [first, second], legs: 1 }
+    }
+  }
+
+  none
+}
+
+// Whether either side of this game has played another since the group of four ended, which makes it
+// a rematch in the knockout.
+fn has_moved_on(schedule: Schedule, four: Four, id: GameId) -> Bool {
+  (home, away) = schedule.games[id].pair()
+  [home, away].any(
+    side => schedule.game_before(side, id) is some(other)
+      and schedule.games[other].day > four.last_day
+  )
+}
+
+// Each trio that goes on to meet a member of the group of four. No entrant is in two of them.
+pub fn beside_fours(schedule: Schedule, stages: [List<Group>], for_places: [Group]) -> List<Trio> {
+  fours = fours_in(schedule, stages)
+  all_groups = stages.flat_map(stage => stage) + for_places
+  grouped = Set.of(all_groups.flat_map(group => group.members))
+  if fours.is_empty() or grouped.size == schedule.names.size { return [] }
+
+  apart = schedule.without(Set.of(grouped.keys().flat_map(member => schedule.games_of[member])))
+  var found = List<Trio>(), trio_of = Map<Entrant, Size>()
+  for id in groups.games_outside(schedule, stages) {
+    game = schedule.games[id]
+    [entrant] = [game.home, game.away].filter(side => not grouped.has(side)) else continue
+    for four in fours.get(game.opponent_of(entrant)) else continue {
+      group = trio_during(apart, four, entrant) else continue
+      second = group.games[1]
+      if game.day <= schedule.games[second].day or has_moved_on(schedule, four, second) { continue }
+      if not group.members.any(member => trio_of.has(member)) {
+        for member in group.members { trio_of[member] = found.size }
+        found.push(Trio { group, stage: four.stage })
+      }
+
+      if trio_of.get(entrant) is some(at) { found[at].crossings.push(id) }
+    }
+  }
+
+  found
+}
+
+pub fn added_to(known: [List<Group>], found: [Trio]) -> List<List<Group>> {
+  var stages = copy known
+  for trio in found {
+    edit stage = stages[trio.stage]
+    stage.insert(stage.partition_point(group => group.games[0] < trio.group.games[0]), trio.group)
+  }
+
+  stages
 }

@@ -21,3 +21,34 @@ test "so they do if the group before them isn't complete" {
   expect outline_of("1 A 2-0 B, 3 A 2-1 C, 5 C 0-1 A, 10 B 1-0 C, 14 A 0-1 B")
     == "Group stage: ABC?"
 }
+
+// W, X, Y and Z finish in that order, on days 1 to 7.
+const four = "1 W 1-0 X, 1 Y 1-0 Z, 4 W 1-0 Y, 4 X 1-0 Z, 7 W 1-0 Z, 7 X 1-0 Y,"
+
+fn is_found_beside_four(text: Str) -> Bool { outline_of(four + text).contains(" ABC?") }
+
+test "two matches are a group just if they begin while a group of four is under way" {
+  day = each(0..=8)
+  expect is_found_beside_four("{day} A 2-0 C, 12 B 1-0 C, 20 A 1-0 W") == (1 <= day <= 7)
+}
+
+test "one of the three has to go on to a tie against one of its members" {
+  after = each("", "12 A 1-0 Q, 20 A 1-0 R", "5 A 1-0 W", "12 A 1-0 W friendly")
+  expect not is_found_beside_four("1 A 2-0 C, 4 B 1-0 C, 15 W 1-0 X," + after)
+}
+
+test "a match against a member that would still be left over is no tie" {
+  expect outline_of(four + "1 A 2-0 C, 4 B 1-0 C, 12 W 1-0 Z, 12 X 1-0 Y, 15 W 1-0 X, 30 C 1-0 Z")
+    == "Group stage: WXYZ; Semi-finals: W>Z X>Y; Final: W>X; left: AvC BvC CvZ"
+}
+
+test "a qualifier before them doesn't hide them" {
+  expect outline_of(four + "-5 A 1-0 Q, 1 A 2-0 C, 4 B 1-0 C, 12 A 1-0 W")
+    == "Qualifying round: A>Q; Group stage: ABC? WXYZ; Final: A>W"
+}
+
+test "a rematch in the knockout isn't the second of them" {
+  expect not is_found_beside_four(
+    "0 A 2-0 B, 4 A 1-0 C, 10 A 1-0 X, 10 B 1-0 Y, 14 A 1-0 B, 18 A 1-0 W"
+  )
+}
