@@ -1024,3 +1024,42 @@ test "a group of three that lost a match is found beside a group of four" with s
     expect run_command("", input: input) == CommandResult { stdout: output }
   })
 }
+
+test "a lost play-off is shown as missing, beside a match for third place" with scenarios {
+  input = header + """
+    1980-06-01,Chile,Peru,2,0
+    1980-06-01,Ghana,Togo,2,0
+    1980-06-08,Peru,Chile,1,0
+    1980-06-08,Togo,Ghana,0,1
+    1980-06-21,Chile,Togo,1,0
+    1980-06-22,Peru,Ghana,1,0
+    """
+  output = """
+    == Tournament 1980 (1980-06-01 to 1980-06-22) ==
+
+    Semi-finals
+      Semi-final 1 (two legs and a play-off): Peru went on
+        1980-06-01  Chile  2-0  Peru
+        1980-06-08  Peru   1-0  Chile
+        (missing)   Chile  v    Peru
+      Semi-final 2 (two legs): Ghana won 3-0 on aggregate
+        1980-06-01  Ghana  2-0  Togo
+        1980-06-08  Togo   0-1  Ghana
+
+    Final
+      Final: Peru won
+        Peru   <- winner of Semi-final 1
+        Ghana  <- winner of Semi-final 2
+        1980-06-22  Peru  1-0  Ghana
+
+    Third place
+      Third place: Chile won
+        Chile  <- loser of Semi-final 1
+        Togo   <- loser of Semi-final 2
+        1980-06-21  Chile  1-0  Togo
+
+    """
+  with_tool(() => {
+    expect run_command("", input: input) == CommandResult { stdout: output }
+  })
+}
