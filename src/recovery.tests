@@ -533,6 +533,25 @@ fn winners_agree(found: Tournament, truth: Simulation) -> Bool {
   })
 }
 
+test "a best of three that lost a row goes to its winner, whoever else plays on" (seed: u32) {
+  truth = Simulation.with_play_offs(seed)
+  for tie in truth.played.group_by(m => truth.truths[m.line].place).values() {
+    stage = truth.truths[tie[0].line].stage
+    if tie.size != 3 or stage is "Group stage" | "Final" or best_place_in(stage) > 1 { continue }
+    winner = truth.winners[truth.truths[tie[0].line].place]
+    for lost in tie {
+      found = recover_without(truth, lost)
+      expect agrees(found, truth) and winners_agree(found, truth)
+
+      // Nothing shows the loss if the winner is ahead without it.
+      lead = tie
+        .filter(m => m != lost)
+        .sum(m => (Int(m.home_score) - m.away_score) * (if m.home == winner { 1 } else { -1 }))
+      expect gap_count(found) == Int(lead < 0)
+    }
+  }
+}
+
 fn recover_noted(truth: Simulation, played: [Match]) -> Tournament {
   [found] = recover(played.map(m => truth.with_notes(m)), Rules {}).tournaments
     else panic("it's one tournament")

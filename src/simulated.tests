@@ -4,7 +4,7 @@ import ./helpers { on_day }
 import ./matches { Match }
 import ./ordinals { ordinal }
 
-pub type Decider = shoot_out | replay | two_legs
+pub type Decider = shoot_out | replay | two_legs | best_of_three
 
 pub data Design {
   group_count: Int,  // In the first group stage
@@ -38,6 +38,8 @@ pub type Simulation {
 fn Simulation.play(edit self, home: Str, away: Str, truth: Truth) -> Int {
   (home_score, away_score) = if @design.is_one_sided and truth.stage.starts_with("Group stage") {
     (Int(home < away), Int(away < home))
+  } else if @design.decider == :best_of_three {
+    (2 * @rng.below(@design.top_score), 2 * @rng.below(@design.top_score) + 1)  // Never a draw
   } else {
     (@rng.below(@design.top_score + 1), @rng.below(@design.top_score + 1))
   }
@@ -112,13 +114,26 @@ fn Simulation.play_round(
   }
 
   @day += 3
+  var is_split = List.filled(pairs.size, false)  // Whether each side has won a match
   for at, (a, b) in pairs {
-    if decider == :two_legs or (decider == :replay and leads[at] == 0) {
-      leads[at] -= @play(b, a, Truth { stage, place: first_place + at })
+    if decider is :two_legs | :best_of_three or (decider == :replay and leads[at] == 0) {
+      second = @play(b, a, Truth { stage, place: first_place + at })
+      is_split[at] = second.sign() * leads[at].sign() > 0
+      leads[at] -= second
     }
   }
 
   @day += 3
+  if decider == :best_of_three {
+    for at, (a, b) in pairs {
+      if is_split[at] {
+        leads[at] = @play(a, b, Truth { stage, place: first_place + at })
+      }
+    }
+
+    @day += 3
+  }
+
   if leads.all(lead => lead == 0) { _ = @level_rounds.add(stage) }
   outcomes = List.filled_by(pairs.size, at => {
     (a, b) = pairs[at]
@@ -291,6 +306,31 @@ pub fn Simulation.with_losers_playing_on(seed: Int) -> Simulation {
       List.filled_by(field, at => "{rng.below(100)}-{at}")
     } else {
       top_of(tables, depth)
+    }
+  )
+  simulation
+}
+
+// Each round is the best of three matches, and the losers may play on. Any groups go to form.
+pub fn Simulation.with_play_offs(seed: Int) -> Simulation {
+  var rng = random.new(seed)
+  (group_count, field) = [(0, 4), (0, 8), (0, 16), (2, 4), (4, 8)][rng.below(5)]
+  design = Design {
+    ..random_design(edit rng, group_count, field),
+    decider: :best_of_three,
+    has_lower_places: rng.chance(0.5),
+    top_score: 1_000_000,
+    is_one_sided: true,
+  }
+
+  var simulation = Simulation { rng, design }
+  drawn = simulation.draw_groups()
+  tables = simulation.play_groups("Group stage", drawn)
+  simulation.play_knockout(
+    if group_count == 0 {
+      List.filled_by(field, at => "{rng.below(100)}-{at}")
+    } else {
+      top_of(tables, 2)
     }
   )
   simulation
