@@ -103,6 +103,9 @@ Ties and rounds
   fewer gaps and leftovers. With as many, the reading whose final has more matches is used.
 - If the loser plays on in place of the winner, the tie has a missing leg or play-off where legs are
   in use. Otherwise that result is left over.
+- Two legs with a win each also have a missing play-off if the side that's ahead then meets only
+  beaten sides, and the other next meets an unbeaten one that has played a tie. If two ties could
+  each have lost one, the side that leads to the later final went on, as after level ties.
 - A loser who wins its next tie, and then meets someone who is unbeaten and has another tie, is
   taken to be still in.
 - If only some of a tie's matches contradict who played on, the others fill its place, and those are

@@ -40,7 +40,7 @@ fn ending_with(final: TieId, a: Arrival, b: Arrival) -> Prospect {
 // For each side of each tie, the best bracket that it could have gone on to from there, if any.
 pub fn find(
   phase: Phase,
-  is_lone_leg: [Bool],
+  may_lack_game: [Bool],
   is_outsider: fn(Entrant) -> Bool,
 ) -> Map<(TieId, Entrant), Prospect> {
   var best = Map<TieId, Prospect>(), steps = List<(TieId, Entrant, TieId)>()
@@ -62,7 +62,9 @@ pub fn find(
       }
     }
 
-    if not is_lone_leg[id] and tie.winner() is some(winner) { beaten.add(tie.opponent_of(winner)) }
+    if not may_lack_game[id] and tie.winner() is some(winner) {
+      beaten.add(tie.opponent_of(winner))
+    }
   }
 
   for (from, _, to) in reverse steps { best[from] = max(best[from], best[to]) }

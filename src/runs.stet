@@ -14,7 +14,7 @@ type Tracker {
   phase: read Phase,
   paths: Map<Entrant, List<TieId>>,  // Each entrant's ties, in order
   has_two_legs: Bool,                // Whether any of the ties surely has two
-  is_lone_leg: List<Bool>,
+  may_lack_game: List<Bool>,         // For each tie, whether later play outweighs its scores
   doubts_newcomers: Bool,
   ahead: Map<(TieId, Entrant), Prospect> = Map(),
   roles: List<Role> = [],
@@ -31,7 +31,7 @@ fn Tracker.later_ties(self, entrant: Entrant, id: TieId) -> [TieId] {
 fn Tracker.is_beaten_before(self, entrant: Entrant, id: TieId) -> Bool {
   @out_at.has(entrant) or @paths[entrant].any(earlier => {
     tie = @phase.ties[earlier]
-    earlier < id and not @is_lone_leg[earlier] and tie.winner() == tie.opponent_of(entrant)
+    earlier < id and not @may_lack_game[earlier] and tie.winner() == tie.opponent_of(entrant)
   })
 }
 
@@ -82,6 +82,24 @@ fn Tracker.is_outsider(self, entrant: Entrant) -> Bool {
     and not @phase.ties[only].is_vouched_for()
     and not @phase.origins.has(entrant)
     and not @phase.qualified.has(entrant)
+}
+
+// Whether the sides won a leg each, and then the one that's ahead only met beaten sides, while the
+// other met someone who had come through a tie. Its play-off must have been lost.
+fn Tracker.lacks_play_off(self, id: TieId) -> Bool {
+  tie = @phase.ties[id]
+  if tie.games.size != 2 or not tie.could_be_unfinished() or tie.noted_winner is not none {
+    return false
+  }
+
+  leader = tie.leader() else return false
+  trailer = tie.opponent_of(leader)
+  next = @later_ties(trailer, id).first() else return false
+  opponent = @phase.ties[next].opponent_of(trailer)
+  @plays_after(leader, id)
+    and @reach(leader, id) == id
+    and @paths[opponent][0] < next
+    and not @is_beaten_before(opponent, next)
 }
 
 // Whether an entrant who seemed to be out is still in, because it plays the tie `id` in place of
@@ -151,7 +169,7 @@ fn Tracker.follow(edit self, id: TieId) -> Role {
 
   if tie.sides.any(side => @out_at.has(side)) { return :consolation }
 
-  winner = if @is_lone_leg[id] {
+  winner = if @may_lack_game[id] {
     @who_went_on(id) else tie.winner()
   } else {
     tie.winner() else @who_went_on(id)
@@ -182,11 +200,14 @@ pub fn roles_in(phase: Phase, doubts_newcomers: Bool = false) -> List<Role> {
     phase,
     paths,
     doubts_newcomers,
-    is_lone_leg,
+    may_lack_game: is_lone_leg,
     has_two_legs: phase.ties.any(tie => formats.is_surely_two_legged(tie)),
   }
 
-  tracker.ahead = prospects.find(phase, tracker.is_lone_leg, side => tracker.is_outsider(side))
+  // If two ties could each have lost a play-off, they're both read as level ones are.
+  tracker.may_lack_game =
+    List.filled_by(phase.ties.size, id => tracker.may_lack_game[id] or tracker.lacks_play_off(id))
+  tracker.ahead = prospects.find(phase, tracker.may_lack_game, side => tracker.is_outsider(side))
   for id in 0..phase.ties.size {
     role = tracker.follow(id)
     tracker.roles.push(role)

@@ -70,3 +70,23 @@ test "three shoot-outs don't make a later match for fifth place the final" {
     """
   expect outline_of(text).ends_with("Final: A>E; Places 5-8: B>D F>H; 5th place: B>F")
 }
+
+test "if either semi-final could have lost a play-off, the later tie is the final" {
+  semi_finals = "1 A 2-0 B, 1 C 2-0 D, 8 B 1-0 A, 8 D 1-0 C,"
+  expect outline_of(semi_finals + "21 A 1-0 D, 22 B 1-0 C")
+    == "Semi-finals: B~A? C>D; Final: B>C; Third place: A>D"
+  expect outline_of(semi_finals + "22 A 1-0 D, 21 B 1-0 C")
+    == "Semi-finals: A>B D~C?; Final: A>D; Third place: B>C"
+}
+
+test "no play-off is lost if the scores explain the later ties, whichever comes last" {
+  other = each("1 C 2-0 D, 8 D 1-0 C,", "1 C 1-0 D, 8 D 1-0 C,")
+  found = outline_of("1 A 2-0 B, 8 B 1-0 A, 21 A 1-0 C, {each(20, 22)} B 1-0 D," + other)
+  expect found.ends_with("Final: A>C; Third place: B>D") and not found.contains("?")
+}
+
+test "nor because both finalists go on to play friendlies" {
+  cup = "1 A 1-0 B, 1 C 1-0 D, 10 A 2-0 C, 14 C 1-0 A,"
+  expect outline_of(cup + "20 A 1-0 B, 21 C 1-0 Q")
+    == "Semi-finals: A>B C>D; Final: A>C; left: AvB CvQ"
+}
