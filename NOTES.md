@@ -3,10 +3,11 @@
 ## Open questions
 - **Is a cup complete, if it looks just like one that lost a leg?** Say that one semi-final is drawn
   twice, once at each ground, the other is a single match, and both pairs play on. The draws may be
-  a replay and a shoot-out, or two legs beside a lost one. They're read as two legs, as they were
-  before rule 12, so the later tie is the final unless only the earlier has two legs. That can send
-  the single match's loser on. Reading them as a replay would give some cups that did lose a leg the
-  wrong champion.
+  a replay and a shoot-out, or two legs beside a lost one. If any tie surely has two legs, so do
+  these, and the later tie after them is the final unless the earlier has more matches. That can
+  send the single match's loser on, against rule 12 if it was a replay. Reading a replay would give
+  some cups that did lose a leg the wrong champion. The same doubt arises for a single match that's
+  played early, on the days of an earlier round's two legs.
 - **Is a missing tie's loser "shown losing a tie", for rule 13?** It isn't taken to be, since a
   missing tie has no result. So its late friendly can still change the rounds.
 
@@ -25,7 +26,7 @@
 10. A note never changes or invents a score.
 11. `--away-goals` never changes a score or a total, or moves a match to another place.
 12. A complete cup never gets an invented leg that sends a loser on.
-13. A beaten side's late friendly, as "Ties and rounds" defines it, changes no stage, winner or link.
+13. A beaten side's late friendly, as it's defined below, changes no stage, winner or link.
 
 ## Other rules
 Input

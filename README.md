@@ -119,6 +119,7 @@ matches over. Each note that isn't true of the report is listed under "Notes not
 - A score, a date or a lost row. If a final's second leg is lost, nothing shows a gap, so the first
   leg counts as full scores and its winner stays.
 - Who is in a group, a group's order or its points. No note says that a match belongs to a group.
+- Which semi-final lost its play-off, if either could have.
 - A bye, or who is named in a missing tie, or which round or lower place a `knockout` match is for.
 - A format that isn't recognized, or where a tournament ends. Use `tournament` or `--break-days`.
 - A stray friendly, by notes on other rows. A true `final` isn't followed if the friendly would then
@@ -191,21 +192,31 @@ for the title or for the higher places. If every tie of a round was level, nothi
   was lost. Failing that, in a cup with no groups, it's a bye.
 - After groups, a bye or a lost tie for someone who has already played a tie: a lost tie, if someone
   who finished as high had to play in that round.
+- A lost leg or a single match, just before or after a round of two legs: a single match, if the
+  rounds then have fewer gaps and leftovers.
+- Which of two semi-finals lost its play-off, if each has a win for either side: whichever makes the
+  later tie the final.
+- A tie or a friendly, for a newcomer's only match, more than three days after all the others: a
+  friendly, if without it the other side is shown losing a tie. The rest then reads exactly as
+  without it. A `known_stage` can make it a tie.
 - A qualifier or a friendly, won against an outsider before the first round or the groups: a
   qualifier.
 - A group of two or a tie: a tie.
-- A knockout or a group with gaps: a knockout.
+- A knockout or a group with gaps: a knockout. That includes just two matches after a tournament's
+  only group of three, if second meets third and the winner by score then meets first.
+- Two matches among three who are in no other group: a group with a gap, if they begin while a group
+  of four is under way, and one of the three then plays a tie against one of its members.
 
 NOTES.md has the finer rules.
 
 ## How far to trust it
 
-The structure is inferred, so it can be wrong. Swiss systems, double elimination and groups that
-carry results over aren't recognized, and come out as partial structures with leftovers. Friendlies
-between a tournament's own entrants can be taken for part of it, so note each as a `friendly` if you
-can. If two entrants from one group meet again in a second group stage, a match that's lost from
-their first group can blur the two stages. Groups in which not everyone was meant to meet, as in
-1954, are shown with gaps, or may be taken for a knockout.
+The structure is inferred, so it can be wrong. Swiss systems, double elimination, Page play-offs and
+groups that carry results over aren't recognized, and come out as partial structures with leftovers.
+Friendlies between a tournament's own entrants can be taken for part of it, so note each as a
+`friendly` if you can. If two entrants from one group meet again in a second group stage, a match
+that's lost from their first group can blur the two stages. Groups in which not everyone was meant
+to meet, as in 1954, are shown with gaps, or may be taken for a knockout.
 
 It has these limits too:
 - If a group's match is lost and the same two meet straight after the group, that match is counted
@@ -231,7 +242,37 @@ It has these limits too:
   bye a missing tie.
 - After groups, a real bye for someone who has already played a tie is shown as a missing tie against
   "?", if someone who finished as high had to play in that round. It looks just like a lost tie.
-- An outsider who plays two friendlies or more can be taken for an entrant.
+- An outsider who plays two friendlies or more can be taken for an entrant. So can one who plays a
+  late friendly against a side that only went out in a missing tie.
+- A late match for third place is left over as a friendly, if one side's only other match is lost.
+  So is a challenge round against a holder who plays no other match, and the challenger is then
+  shown as champion. A `known_stage` corrects either.
+- A group match that's misdated into the knockout can make played ties show as missing.
+- A lone group of three that lost a match of its last leg can look like a shorter group, a
+  semi-final and a final, and is then shown so.
+- One lost match can drop an entrant from a group of four, soon after a qualifier or beside a group
+  of three, and make one of its matches a tie. A group of three that lost one isn't found if its
+  first known match is before the group of four beside it begins.
+- A group whose pairs each meet five times in a row has matches left over, or an invented final.
+- A semi-final that's drawn once at each ground can be read as two legs though it was replayed. The
+  other semi-final then gets a missing leg, and may go to its loser. So may a single match that's
+  played early, on the days of an earlier round's two legs.
+- A semi-final's lost second leg can turn into a bye, or leave the whole knockout over.
+- If a final's second leg is lost, the first leg's winner is the champion, and no gap is shown.
+- A lost play-off isn't seen if the other semi-final is level, and third place is played for. The
+  final and that match can then change places. Nothing in a report says that a champion is a guess.
+- A best-of-three that's won 2-0 is shown as two legs, won on aggregate.
+- A qualifying tie is left over if its second leg is after another group's first match.
+- With a `third place` note, one entrant can be shown both losing in a round and with a bye in it.
+
+The file itself can mislead it:
+- Cups that are no more than 150 days apart are read as one, and so are cups that overlap, even with
+  no entrant in common. Hundreds of those are slow too. Use `tournament` or `--break-days`.
+- One `--win-points` covers the whole file. Where it isn't what the organizers gave, the bracket and
+  the champion can be wrong, as well as the table.
+- A misspelled heading, such as `known-winner`, is ignored with all of its notes.
+- Two stray quotes can join two rows into one, which loses a match with no warning.
+- "Türkiye" and "TÜRKİYE" are two entrants, and so is a name with a plain space and a no-break one.
 
 **Proved,** for any list of matches on which the program finishes. The proofs show that the report
 keeps every match, and that its tables, totals and links agree with those matches. They don't show
@@ -278,7 +319,10 @@ in src/promises.stet and src/links.stet.
   match over would meet the claims above. The tests use simulated cups and groups, with a match lost
   or a friendly added too, and the first four World Cups. Other simulated ones have a second group
   stage or a placement group, send on the best third-placed entrants, give byes, or play for every
-  place, with level entrants ranked at random and many shoot-outs.
+  place, with level entrants ranked at random and many shoot-outs. Others have rounds that differ in
+  their legs, best-of-three ties, a lone group of three, or groups of three and four side by side.
+- That a complete cup gets no invented leg that sends a loser on, and that a beaten side's late
+  friendly changes nothing else.
 - That a match in a group's table is the group's own, and not a later one between the same two.
 - That a gap is for a match that was really played, that a leftover's reason is right, and where one
   tournament ends and the next begins.
@@ -299,7 +343,9 @@ in src/promises.stet and src/links.stet.
 
 Decades of friendlies with no break are the slowest input: 45,000 rows take about 1 second among 200
 entrants, and about 10 among 20 to 50. A group that has lost too many matches to be recognized is
-slow too, at 7 seconds for two legs among 100 with three in ten lost.
+slow too, at 7 seconds for two legs among 100 with three in ten lost. So is a side that loses a match
+which is left over, and then beats one newcomer a week, since each could be a late friendly: 500 of
+them take a second, and 2,000 take 40.
 
 True notes on every row add little time. A tournament is read twice or more if it has a noted winner
 and also a leftover or a tie with a gap, or if a note corrects its stages. Wrong notes are slower:

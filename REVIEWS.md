@@ -1,5 +1,8 @@
 # Reviews
 
+Bugs 1 to 4 and 6 to 8 have since been fixed. The other bugs and the questions stand, and README.md
+gives them as limits.
+
 ## 2027-01-09, at 3d173b6
 
 **Tried,** on the built program: real tournaments (the World Cups of 1958 and 1982, Euro 1968 and

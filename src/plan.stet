@@ -114,6 +114,7 @@ fn Plan.add_groups(edit self, schedule: Schedule, stage: [Group], stakes: Stakes
   }
 }
 
+// Reads the knockouts before, between and after these groups, and adds every stage in order.
 fn around_groups(
   schedule: Schedule,
   stages: [List<Group>],
@@ -166,8 +167,7 @@ pub fn make(whole: Schedule, take found: List<List<Group>>, win_points: WinPoint
     trios.release_knockout(schedule, edit stages[0][0], win_points)
   }
 
-  // Two games are only a group if one of their entrants goes on to a tie, which takes a plan to
-  // see.
+  // Two games are only a group if one of the three goes on to a tie, which it takes a plan to see.
   var sparse = trios.beside_fours(schedule, stages, for_places)
   loop {
     plan = around_groups(schedule, trios.added_to(stages, sparse), for_places, win_points)
