@@ -160,54 +160,13 @@ A link joins places that its entrant really played in, so it passes over a bye o
 
 ## Where the results allow two readings
 
-These are its guesses where no note says otherwise.
+It guesses, by the rules in NOTES.md, where no note says otherwise.
 
-**The order of a group.** The organizers may have ranked entrants who are level on points in any
-order, and a missing group match may have had any result. If an order that these allow lets the
-matches after the groups be read with no tie missing and none left over, they're read that way.
-Otherwise they're read by points, score difference and scores. A leftover with an entrant who was in
-no group doesn't count against an order. Tables and links always go by the known points, so an
-entrant with a match missing may reach the final as 3rd in its group. If several orders would do:
-- The title goes to the largest bracket that the top of every group could be in, and of two as
-  large, to the one with more possible group winners, and then to the one that ends later.
-- A placement match is for one place ("Third place") rather than a round ("Places 3-6"), and for as
-  high a place as it can be.
-- If two placement matches could change places, the one whose entrants are higher by points and
-  score difference is for the higher place. If the groups disagree, the later one is.
-
-The search for an order has a limit on its work, since there can be far too many to try. It can give
-up where a large group has lost many matches and plays for every place. In simulated groups of 10 to
-14 with 8 matches lost, it did so about 4 times in 1,000. The reading is then by score difference.
-
-**Level ties.** Whoever played on won, and whom each side met later shows which of them played on
-for the title or for the higher places. If every tie of a round was level, nothing may show that:
-- In the title's bracket, the side that leads to the later final went on. So after two level
-  semi-finals, the later tie is the final. On the same day, the alphabet decides.
-- In a placement round, no winners are named, and the next ties are listed in the same round. After
-  such a round of four ties or more, later ones may be misnamed or left over.
-
-**Others.**
-- A bye or a lost tie: a lost tie, if all of the round's other losers play for places and one entrant
-  joins them from outside the bracket. That entrant is named as its loser, if it's clear which tie
-  was lost. Failing that, in a cup with no groups, it's a bye.
-- After groups, a bye or a lost tie for someone who has already played a tie: a lost tie, if someone
-  who finished as high had to play in that round.
-- A lost leg or a single match, just before or after a round of two legs: a single match, if the
-  rounds then have fewer gaps and leftovers.
-- Which of two semi-finals lost its play-off, if each has a win for either side: whichever makes the
-  later tie the final.
-- A tie or a friendly, for a newcomer's only match, more than three days after all the others: a
-  friendly, if without it the other side is shown losing a tie. The rest then reads exactly as
-  without it. A `known_stage` can make it a tie.
-- A qualifier or a friendly, won against an outsider before the first round or the groups: a
-  qualifier.
-- A group of two or a tie: a tie.
-- A knockout or a group with gaps: a knockout. That includes just two matches after a tournament's
-  only group of three, if second meets third and the winner by score then meets first.
-- Two matches among three who are in no other group: a group with a gap, if they begin while a group
-  of four is under way, and one of the three then plays a tie against one of its members.
-
-NOTES.md has the finer rules.
+The search for a group's order has a limit on its work, since there can be far too many to try. It
+can give up where a large group has lost many matches and plays for every place. In simulated groups
+of 10 to 14 with 8 matches lost, it did so about 4 times in 1,000. The reading is then by score
+difference. After a placement round of four ties or more that were all level, later ones may be
+misnamed or left over.
 
 ## How far to trust it
 
