@@ -1,12 +1,7 @@
 // These tests run the real main on a simulated machine.
 import server/scenarios { CommandResult, run_command }
+import ./command { check_json, check_output, compact, header, with_tool }
 import ./report { Report }
-
-const header = "date,home,away,home_score,away_score\n"
-
-fn with_tool(scene: fn()) {
-  scenarios.run(main, autostart: false, files: [("in", header + "2000-01-01,A,B,1,0\n")], scene)
-}
 
 test "it reads a file or standard input" with scenarios {
   with_tool(() => {
@@ -54,29 +49,28 @@ test "a group is drawn with its table and its gaps" with scenarios {
     2000-01-07,Peru,Cuba,1,1
     2000-01-07,Peru,Cuba,1,1
     """
-  with_tool(() => {
-    expect run_command("--win-points 2", input: input).stdout == """
-      == Tournament 2000 (2000-01-01 to 2000-01-07) ==
+  output = """
+    == Tournament 2000 (2000-01-01 to 2000-01-07) ==
 
-      Group stage
-        Group 1
-                    P  W  D  L  Score  Pts
-          1  Chile  3  2  0  1    5-1    4
-          2  Cuba   3  1  2  0    3-2    4
-          3  Peru   2  0  1  1    1-3    1
-          4  Fiji   2  0  1  1    1-4    1
-          2000-01-01  Chile  2-0  Peru
-          2000-01-01  Cuba   1-1  Fiji
-          2000-01-04  Chile  0-1  Cuba
-          2000-01-07  Fiji   0-3  Chile
-          2000-01-07  Peru   1-1  Cuba
-          (missing)   Peru   v    Fiji
+    Group stage
+      Group 1
+                  P  W  D  L  Score  Pts
+        1  Chile  3  2  0  1    5-1    4
+        2  Cuba   3  1  2  0    3-2    4
+        3  Peru   2  0  1  1    1-3    1
+        4  Fiji   2  0  1  1    1-4    1
+        2000-01-01  Chile  2-0  Peru
+        2000-01-01  Cuba   1-1  Fiji
+        2000-01-04  Chile  0-1  Cuba
+        2000-01-07  Fiji   0-3  Chile
+        2000-01-07  Peru   1-1  Cuba
+        (missing)   Peru   v    Fiji
 
-      Leftovers
-        2000-01-07  Peru  1-1  Cuba  (line 7 repeats another row)
+    Leftovers
+      2000-01-07  Peru  1-1  Cuba  (line 7 repeats another row)
 
-      """
-  })
+    """
+  check_output(input, output, options: "--win-points 2")
 }
 
 test "a tie is drawn with where its entrants came from" with scenarios {
@@ -85,23 +79,22 @@ test "a tie is drawn with where its entrants came from" with scenarios {
     2000-01-08,Peru,Cuba,1,0
     2000-01-15,Cuba,Peru,3,1
     """
-  with_tool(() => {
-    expect run_command("", input: input).stdout == """
-      == Tournament 2000 (2000-01-01 to 2000-01-15) ==
+  output = """
+    == Tournament 2000 (2000-01-01 to 2000-01-15) ==
 
-      Semi-finals
-        Semi-final: Peru went on
-          2000-01-01  Chile  2-2  Peru
-        Byes: Cuba
+    Semi-finals
+      Semi-final: Peru went on
+        2000-01-01  Chile  2-2  Peru
+      Byes: Cuba
 
-      Final
-        Final (two legs): Cuba won 3-2 on aggregate
-          Peru  <- winner of Semi-final
-          2000-01-08  Peru  1-0  Cuba
-          2000-01-15  Cuba  3-1  Peru
+    Final
+      Final (two legs): Cuba won 3-2 on aggregate
+        Peru  <- winner of Semi-final
+        2000-01-08  Peru  1-0  Cuba
+        2000-01-15  Cuba  3-1  Peru
 
-      """
-  })
+    """
+  check_output(input, output)
 }
 
 test "a name can't control the terminal" with scenarios {
@@ -132,8 +125,7 @@ const example: [u8] = embed "../examples/cup.csv"
 
 test "the JSON has every field that README.md lists, with null for what's unknown" with scenarios {
   with_tool(() => {
-    output = run_command("--json", input: example.utf8_lossy()).stdout
-    compact = output.lines().map(line => line.trim()).join("").replace(`": `, `":`)
+    output = compact(run_command("--json", input: example.utf8_lossy()).stdout)
     for part in [
       `{"tournaments":[{"name":"Tournament 1962","first_date":"1962-06-01","last_date":"1962-06-15",`,
       `{"name":"Semi-finals","kind":"knockout","places":[2,3],"byes":[]}`,
@@ -147,7 +139,7 @@ test "the JSON has every field that README.md lists, with null for what's unknow
       `"leftovers":[{"reason":"no_structure","match":{"line":6,`,
       `"away_score":2}}],"unfollowed":[]}]}`,
     ] {
-      expect compact.contains(part)
+      expect output.contains(part)
     }
   })
 }
@@ -189,9 +181,7 @@ test "a noted winner settles a level final" with scenarios {
         1976-06-19  Netherlands  3-2  Yugoslavia
 
     """
-  with_tool(() => {
-    expect run_command("", input: input) == CommandResult { stdout: output }
-  })
+  check_output(input, output)
 }
 
 test "noted winners show which later tie is the final" with scenarios {
@@ -224,9 +214,7 @@ test "noted winners show which later tie is the final" with scenarios {
         1980-06-06  Peru  1-0  Togo
 
     """
-  with_tool(() => {
-    expect run_command("", input: input) == CommandResult { stdout: output }
-  })
+  check_output(input, output)
 }
 
 test "a match that's noted as a tie leaves its group's gap" with scenarios {
@@ -303,9 +291,7 @@ test "a match that's noted as a tie leaves its group's gap" with scenarios {
         2000-06-12  Chile  2-1  Peru
 
     """
-  with_tool(() => {
-    expect run_command("", input: input) == CommandResult { stdout: output }
-  })
+  check_output(input, output)
 }
 
 test "a noted friendly is left over, and counts toward the dates" with scenarios {
@@ -378,9 +364,7 @@ test "a noted friendly is left over, and counts toward the dates" with scenarios
       2004-06-30  Ghana  0-3  Chile  (line 14 is noted as a friendly)
 
     """
-  with_tool(() => {
-    expect run_command("", input: input) == CommandResult { stdout: output }
-  })
+  check_output(input, output)
 }
 
 test "a noted third place shows that the final is missing" with scenarios {
@@ -421,9 +405,7 @@ test "a noted third place shows that the final is missing" with scenarios {
         1984-06-10  Fiji  0-1  Iran
 
     """
-  with_tool(() => {
-    expect run_command("", input: input) == CommandResult { stdout: output }
-  })
+  check_output(input, output)
 }
 
 test "wrong notes are listed, and the others still count" with scenarios {
@@ -479,9 +461,7 @@ test "wrong notes are listed, and the others still count" with scenarios {
       line 10: known_winner is Peru
 
     """
-  with_tool(() => {
-    expect run_command("", input: input) == CommandResult { stdout: output }
-  })
+  check_output(input, output)
 }
 
 test "a winner or a stage that can't be right makes a bad row" with scenarios {
@@ -533,11 +513,7 @@ test "the JSON says what a note decided, and which notes weren't followed" with 
     `"unfollowed":[{"line":3,"column":"known_winner","value":"Fiji"}]}]}`,
   ]
 
-  with_tool(() => {
-    output = run_command("--json", input: input).stdout
-    expect output.lines().map(line => line.trim()).join("").replace(`": `, `":`)
-      == expected.join("")
-  })
+  check_json(input, expected)
 }
 
 test "--away-goals settles a level final, which has no winner without it" with scenarios {
@@ -569,12 +545,8 @@ test "--away-goals settles a level final, which has no winner without it" with s
         1975-05-21  Chile  1-0  Peru
 
     """
-  with_tool(() => {
-    expect run_command("--away-goals", input: input) == CommandResult { stdout: output }
-    expect run_command("", input: input) == CommandResult {
-      stdout: output.replace("Chile won on away goals", "the results don't say who won"),
-    }
-  })
+  check_output(input, output, options: "--away-goals")
+  check_output(input, output.replace("Chile won on away goals", "the results don't say who won"))
 }
 
 test "--away-goals doesn't overrule the side that went on" with scenarios {
@@ -606,9 +578,7 @@ test "--away-goals doesn't overrule the side that went on" with scenarios {
         1976-05-19  Laos   2-1  Ghana
 
     """
-  with_tool(() => {
-    expect run_command("--away-goals", input: input) == CommandResult { stdout: output }
-  })
+  check_output(input, output, options: "--away-goals")
 }
 
 test "--away-goals doesn't overrule a note" with scenarios {
@@ -640,9 +610,7 @@ test "--away-goals doesn't overrule a note" with scenarios {
         1975-05-21  Chile  1-0  Peru
 
     """
-  with_tool(() => {
-    expect run_command("--away-goals", input: input) == CommandResult { stdout: output }
-  })
+  check_output(input, output, options: "--away-goals")
 }
 
 test "--away-goals leaves a replay alone, and two legs at one home" with scenarios {
@@ -693,9 +661,7 @@ test "--away-goals leaves a replay alone, and two legs at one home" with scenari
         1977-06-11  Laos   0-0  Ghana
 
     """
-  with_tool(() => {
-    expect run_command("--away-goals", input: input) == CommandResult { stdout: output }
-  })
+  check_output(input, output, options: "--away-goals")
 }
 
 test "the JSON says what away goals decided, and its links name the winner" with scenarios {
@@ -730,11 +696,7 @@ test "the JSON says what away goals decided, and its links name the winner" with
     `"leftovers":[],"unfollowed":[]}]}`,
   ]
 
-  with_tool(() => {
-    output = run_command("--json --away-goals", input: input).stdout
-    expect output.lines().map(line => line.trim()).join("").replace(`": `, `":`)
-      == expected.join("")
-  })
+  check_json(input, expected, options: "--away-goals")
 }
 
 test "single semi-finals go to their winners, just before a final of two legs" with scenarios {
@@ -768,9 +730,7 @@ test "single semi-finals go to their winners, just before a final of two legs" w
         1980-06-07  Peru  1-0  Togo
 
     """
-  with_tool(() => {
-    expect run_command("", input: input) == CommandResult { stdout: output }
-  })
+  check_output(input, output)
 }
 
 test "a level tie's loser doesn't reach the final by a later friendly" with scenarios {
@@ -799,9 +759,7 @@ test "a level tie's loser doesn't reach the final by a later friendly" with scen
       1980-07-20  Peru  0-1  Laos  (line 5 fits no group or round)
 
     """
-  with_tool(() => {
-    expect run_command("", input: input) == CommandResult { stdout: output }
-  })
+  check_output(input, output)
 }
 
 test "nor does its friendly show the played final as missing" with scenarios {
@@ -851,9 +809,7 @@ test "nor does its friendly show the played final as missing" with scenarios {
       1980-07-20  Peru  1-0  Laos  (line 12 fits no group or round)
 
     """
-  with_tool(() => {
-    expect run_command("", input: input) == CommandResult { stdout: output }
-  })
+  check_output(input, output)
 }
 
 test "an unbeaten side may still meet a newcomer in the final" with scenarios {
@@ -882,9 +838,7 @@ test "an unbeaten side may still meet a newcomer in the final" with scenarios {
         1981-06-15  Peru  0-1  Laos
 
     """
-  with_tool(() => {
-    expect run_command("", input: input) == CommandResult { stdout: output }
-  })
+  check_output(input, output)
 }
 
 test "a group of three doesn't take its semi-final and final into its table" with scenarios {
@@ -922,9 +876,7 @@ test "a group of three doesn't take its semi-final and final into its table" wit
         1980-06-14  Chile  0-1  Peru
 
     """
-  with_tool(() => {
-    expect run_command("", input: input) == CommandResult { stdout: output }
-  })
+  check_output(input, output)
 }
 
 test "it does take in two matches that can't be those" with scenarios {
@@ -952,9 +904,7 @@ test "it does take in two matches that can't be those" with scenarios {
         (missing)   Chile  v    Ghana
 
     """
-  with_tool(() => {
-    expect run_command("", input: input) == CommandResult { stdout: output }
-  })
+  check_output(input, output)
 }
 
 test "a group of three that lost a match is found beside a group of four" with scenarios {
@@ -1020,9 +970,7 @@ test "a group of three that lost a match is found beside a group of four" with s
         1980-06-15  Chile  1-0  Peru
 
     """
-  with_tool(() => {
-    expect run_command("", input: input) == CommandResult { stdout: output }
-  })
+  check_output(input, output)
 }
 
 test "a lost play-off is shown as missing, beside a match for third place" with scenarios {
@@ -1059,7 +1007,5 @@ test "a lost play-off is shown as missing, beside a match for third place" with 
         1980-06-21  Chile  1-0  Togo
 
     """
-  with_tool(() => {
-    expect run_command("", input: input) == CommandResult { stdout: output }
-  })
+  check_output(input, output)
 }
