@@ -1,9 +1,9 @@
-// These tests run the real main on a simulated machine.
+// The command's input, options, exit codes and JSON. What it finds is tested in end_to_end/.
 import server/scenarios { CommandResult, run_command }
-import ./command { check_json, check_output, compact, header, with_tool }
+import ./command { compact, header, with_tool }
 import ./report { Report }
 
-test "it reads a file or standard input" with scenarios {
+test "the command reads a file or standard input" with scenarios {
   with_tool(() => {
     expect run_command("in").stdout == """
       == Tournament 2000 (2000-01-01 to 2000-01-01) ==
@@ -38,63 +38,6 @@ test "--break-days says where tournaments end" with scenarios {
     expect run_command("--json --break-days 2", input: input).stdout.count(`"first_date"`) == 2
     expect run_command("--break-days 0", input: input).exit_code == 2
   })
-}
-
-test "a group is drawn with its table and its gaps" with scenarios {
-  input = header + """
-    2000-01-01,Chile,Peru,2,0
-    2000-01-01,Cuba,Fiji,1,1
-    2000-01-04,Chile,Cuba,0,1
-    2000-01-07,Fiji,Chile,0,3
-    2000-01-07,Peru,Cuba,1,1
-    2000-01-07,Peru,Cuba,1,1
-    """
-  output = """
-    == Tournament 2000 (2000-01-01 to 2000-01-07) ==
-
-    Group stage
-      Group 1
-                  P  W  D  L  Score  Pts
-        1  Chile  3  2  0  1    5-1    4
-        2  Cuba   3  1  2  0    3-2    4
-        3  Peru   2  0  1  1    1-3    1
-        4  Fiji   2  0  1  1    1-4    1
-        2000-01-01  Chile  2-0  Peru
-        2000-01-01  Cuba   1-1  Fiji
-        2000-01-04  Chile  0-1  Cuba
-        2000-01-07  Fiji   0-3  Chile
-        2000-01-07  Peru   1-1  Cuba
-        (missing)   Peru   v    Fiji
-
-    Leftovers
-      2000-01-07  Peru  1-1  Cuba  (line 7 repeats another row)
-
-    """
-  check_output(input, output, options: "--win-points 2")
-}
-
-test "a tie is drawn with where its entrants came from" with scenarios {
-  input = header + """
-    2000-01-01,Chile,Peru,2,2
-    2000-01-08,Peru,Cuba,1,0
-    2000-01-15,Cuba,Peru,3,1
-    """
-  output = """
-    == Tournament 2000 (2000-01-01 to 2000-01-15) ==
-
-    Semi-finals
-      Semi-final: Peru went on
-        2000-01-01  Chile  2-2  Peru
-      Byes: Cuba
-
-    Final
-      Final (two legs): Cuba won 3-2 on aggregate
-        Peru  <- winner of Semi-final
-        2000-01-08  Peru  1-0  Cuba
-        2000-01-15  Cuba  3-1  Peru
-
-    """
-  check_output(input, output)
 }
 
 test "a name can't control the terminal" with scenarios {
@@ -136,207 +79,4 @@ test "the JSON says exactly what was found" with scenarios {
   with_tool(() => {
     expect json.decode<Report>(run_command("--json", input: example.utf8_lossy()).stdout) == found
   })
-}
-
-test "single semi-finals go to their winners, just before a final of two legs" with scenarios {
-  input = header + """
-    1980-06-01,Chile,Peru,4,0
-    1980-06-01,Ghana,Togo,2,0
-    1980-06-04,Chile,Ghana,2,0
-    1980-06-07,Peru,Togo,1,0
-    1980-06-08,Ghana,Chile,0,1
-    """
-  output = """
-    == Tournament 1980 (1980-06-01 to 1980-06-08) ==
-
-    Semi-finals
-      Semi-final 1: Chile won
-        1980-06-01  Chile  4-0  Peru
-      Semi-final 2: Ghana won
-        1980-06-01  Ghana  2-0  Togo
-
-    Final
-      Final (two legs): Chile won 3-0 on aggregate
-        Chile  <- winner of Semi-final 1
-        Ghana  <- winner of Semi-final 2
-        1980-06-04  Chile  2-0  Ghana
-        1980-06-08  Ghana  0-1  Chile
-
-    Third place
-      Third place: Peru won
-        Peru  <- loser of Semi-final 1
-        Togo  <- loser of Semi-final 2
-        1980-06-07  Peru  1-0  Togo
-
-    """
-  check_output(input, output)
-}
-
-test "a group of three doesn't take its semi-final and final into its table" with scenarios {
-  input = header + """
-    1980-06-01,Chile,Peru,2,0
-    1980-06-03,Peru,Ghana,2,1
-    1980-06-05,Ghana,Chile,0,1
-    1980-06-10,Peru,Ghana,1,0
-    1980-06-14,Chile,Peru,0,1
-    """
-  output = """
-    == Tournament 1980 (1980-06-01 to 1980-06-14) ==
-
-    Group stage
-      Group 1
-                  P  W  D  L  Score  Pts
-        1  Chile  2  2  0  0    3-0    6
-        2  Peru   2  1  0  1    2-3    3
-        3  Ghana  2  0  0  2    1-3    0
-        1980-06-01  Chile  2-0  Peru
-        1980-06-03  Peru   2-1  Ghana
-        1980-06-05  Ghana  0-1  Chile
-
-    Semi-finals
-      Semi-final: Peru won
-        Peru   <- 2nd in Group 1
-        Ghana  <- 3rd in Group 1
-        1980-06-10  Peru  1-0  Ghana
-      Byes: Chile
-
-    Final
-      Final: Peru won
-        Chile  <- 1st in Group 1
-        Peru   <- winner of Semi-final
-        1980-06-14  Chile  0-1  Peru
-
-    """
-  check_output(input, output)
-}
-
-test "it does take in two matches that can't be those" with scenarios {
-  input = header + """
-    1980-06-01,Chile,Peru,2,0
-    1980-06-03,Peru,Ghana,2,1
-    1980-06-05,Ghana,Chile,0,1
-    1980-06-10,Peru,Ghana,0,1
-    1980-06-14,Chile,Peru,0,1
-    """
-  output = """
-    == Tournament 1980 (1980-06-01 to 1980-06-14) ==
-
-    Group stage
-      Group 1
-                  P  W  D  L  Score  Pts
-        1  Chile  3  2  0  1    3-1    6
-        2  Peru   4  2  0  2    3-4    6
-        3  Ghana  3  1  0  2    2-3    3
-        1980-06-01  Chile  2-0  Peru
-        1980-06-03  Peru   2-1  Ghana
-        1980-06-05  Ghana  0-1  Chile
-        1980-06-10  Peru   0-1  Ghana
-        1980-06-14  Chile  0-1  Peru
-        (missing)   Chile  v    Ghana
-
-    """
-  check_output(input, output)
-}
-
-test "a group of three that lost a match is found beside a group of four" with scenarios {
-  input = header + """
-    1980-06-01,Chile,Peru,2,0
-    1980-06-01,Ghana,Togo,2,0
-    1980-06-01,Fiji,Laos,2,0
-    1980-06-04,Chile,Ghana,2,0
-    1980-06-04,Peru,Togo,2,0
-    1980-06-07,Chile,Togo,2,0
-    1980-06-07,Peru,Ghana,2,0
-    1980-06-07,Iran,Fiji,1,1
-    1980-06-12,Chile,Fiji,0,1
-    1980-06-12,Iran,Peru,1,0
-    1980-06-15,Chile,Peru,1,0
-    1980-06-16,Iran,Fiji,1,0
-    """
-  output = """
-    == Tournament 1980 (1980-06-01 to 1980-06-16) ==
-
-    Group stage
-      Group 1
-                  P  W  D  L  Score  Pts
-        1  Chile  3  3  0  0    6-0    9
-        2  Peru   3  2  0  1    4-2    6
-        3  Ghana  3  1  0  2    2-4    3
-        4  Togo   3  0  0  3    0-6    0
-        1980-06-01  Chile  2-0  Peru
-        1980-06-01  Ghana  2-0  Togo
-        1980-06-04  Chile  2-0  Ghana
-        1980-06-04  Peru   2-0  Togo
-        1980-06-07  Chile  2-0  Togo
-        1980-06-07  Peru   2-0  Ghana
-      Group 2
-                 P  W  D  L  Score  Pts
-        1  Fiji  2  1  1  0    3-1    4
-        2  Iran  1  0  1  0    1-1    1
-        3  Laos  1  0  0  1    0-2    0
-        1980-06-01  Fiji  2-0  Laos
-        1980-06-07  Iran  1-1  Fiji
-        (missing)   Laos  v    Iran
-
-    Semi-finals
-      Semi-final 1: Iran won
-        Peru  <- 2nd in Group 1
-        Iran  <- 2nd in Group 2
-        1980-06-12  Iran  1-0  Peru
-      Semi-final 2: Fiji won
-        Chile  <- 1st in Group 1
-        Fiji   <- 1st in Group 2
-        1980-06-12  Chile  0-1  Fiji
-
-    Final
-      Final: Iran won
-        Iran  <- winner of Semi-final 1
-        Fiji  <- winner of Semi-final 2
-        1980-06-16  Iran  1-0  Fiji
-
-    Third place
-      Third place: Chile won
-        Peru   <- loser of Semi-final 1
-        Chile  <- loser of Semi-final 2
-        1980-06-15  Chile  1-0  Peru
-
-    """
-  check_output(input, output)
-}
-
-test "a lost play-off is shown as missing, beside a match for third place" with scenarios {
-  input = header + """
-    1980-06-01,Chile,Peru,2,0
-    1980-06-01,Ghana,Togo,2,0
-    1980-06-08,Peru,Chile,1,0
-    1980-06-08,Togo,Ghana,0,1
-    1980-06-21,Chile,Togo,1,0
-    1980-06-22,Peru,Ghana,1,0
-    """
-  output = """
-    == Tournament 1980 (1980-06-01 to 1980-06-22) ==
-
-    Semi-finals
-      Semi-final 1 (two legs and a play-off): Peru went on
-        1980-06-01  Chile  2-0  Peru
-        1980-06-08  Peru   1-0  Chile
-        (missing)   Chile  v    Peru
-      Semi-final 2 (two legs): Ghana won 3-0 on aggregate
-        1980-06-01  Ghana  2-0  Togo
-        1980-06-08  Togo   0-1  Ghana
-
-    Final
-      Final: Peru won
-        Peru   <- winner of Semi-final 1
-        Ghana  <- winner of Semi-final 2
-        1980-06-22  Peru  1-0  Ghana
-
-    Third place
-      Third place: Chile won
-        Chile  <- loser of Semi-final 1
-        Togo   <- loser of Semi-final 2
-        1980-06-21  Chile  1-0  Togo
-
-    """
-  check_output(input, output)
 }
