@@ -1,6 +1,6 @@
 // The command's input, options, exit codes and JSON. What it finds is tested in end_to_end/.
 import server/scenarios { CommandResult, run_command }
-import ./command { compact, header, with_tool }
+import ./command { check_output, compact, header, with_tool }
 import ./report { Report }
 
 test "the command reads a file or standard input" with scenarios {
@@ -38,6 +38,93 @@ test "--break-days says where tournaments end" with scenarios {
     expect run_command("--json --break-days 2", input: input).stdout.count(`"first_date"`) == 2
     expect run_command("--break-days 0", input: input).exit_code == 2
   })
+}
+
+test "labels keep tournaments apart, and a break ends one under the same label" with scenarios {
+  input = """
+    tournament,date,home,away,home_score,away_score
+    Youth Cup,1985-12-29,Peru,Chile,1,0
+    Senior Cup,1985-12-28,Chile,Peru,2,0
+    Senior Cup,1985-12-28,Ghana,Togo,0,1
+    youth cup,1985-12-29,Togo,Ghana,0,3
+    Senior Cup,1986-01-17,Chile,Togo,1,0
+    Youth Cup,1986-01-02,Peru,Ghana,1,2
+    Youth Cup,1986-01-23,Ghana,Peru,4,0
+    """
+  output = """
+    == Senior Cup 1985-1986 (1985-12-28 to 1986-01-17) ==
+
+    Semi-finals
+      Semi-final 1: Chile won
+        1985-12-28  Chile  2-0  Peru
+      Semi-final 2: Togo won
+        1985-12-28  Ghana  0-1  Togo
+
+    Final
+      Final: Chile won
+        Chile  <- winner of Semi-final 1
+        Togo   <- winner of Semi-final 2
+        1986-01-17  Chile  1-0  Togo
+
+    == Youth Cup 1985-1986 (1985-12-29 to 1986-01-02) ==
+
+    Semi-finals
+      Semi-final 1: Peru won
+        1985-12-29  Peru  1-0  Chile
+      Semi-final 2: Ghana won
+        1985-12-29  Togo  0-3  Ghana
+
+    Final
+      Final: Ghana won
+        Peru   <- winner of Semi-final 1
+        Ghana  <- winner of Semi-final 2
+        1986-01-02  Peru  1-2  Ghana
+
+    == Youth Cup 1986 (1986-01-23 to 1986-01-23) ==
+
+    Leftovers
+      1986-01-23  Ghana  4-0  Peru  (line 8 fits no group or round)
+
+    """
+  check_output(input, output, options: "--break-days 20")
+}
+
+test "other separators and headings are read, and rows that can't count are left over"
+    with scenarios {
+  input = """
+    Date;Home Team;Away Team;Home Score;Away Score;City
+    1962-06-01;Chile;Peru;1;0;Arica
+    1962-06-01;Ghana;Togo;0;0;Lima
+    1962-06-04; CHILE ;Ghana;1;1;Arica
+    1962-06-04;Peru;Togo;2;0;Lima
+    1962-06-04;Togo;peru;0;2;Lima
+    1962-06-05;Togo;Togo;1;0;Lima
+    1962-06-07;Togo;Chile;0;3;Arica
+    1962-06-07;Peru;Ghana;1;1;Lima
+    """
+  output = """
+    == Tournament 1962 (1962-06-01 to 1962-06-07) ==
+
+    Group stage
+      Group 1
+                  P  W  D  L  Score  Pts
+        1  Chile  3  2  1  0    5-1    5
+        2  Peru   3  1  1  1    3-2    3
+        3  Ghana  3  0  3  0    2-2    3
+        4  Togo   3  0  1  2    0-5    1
+        1962-06-01  Chile  1-0  Peru
+        1962-06-01  Ghana  0-0  Togo
+        1962-06-04  Chile  1-1  Ghana
+        1962-06-04  Peru   2-0  Togo
+        1962-06-07  Peru   1-1  Ghana
+        1962-06-07  Togo   0-3  Chile
+
+    Leftovers
+      1962-06-04  Togo  0-2  Peru  (line 6 repeats another row)
+      1962-06-05  Togo  1-0  Togo  (line 7 has one entrant on both sides)
+
+    """
+  check_output(input, output, options: "--win-points 2")
 }
 
 test "a name can't control the terminal" with scenarios {

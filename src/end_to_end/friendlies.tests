@@ -111,6 +111,111 @@ test "an unbeaten side may still meet a newcomer in the final" with scenarios {
   check_output(input, output)
 }
 
+test "late friendlies are left over, after a group's final and after a cup" with scenarios {
+  input = header + """
+    1980-06-01,Chile,Peru,1,0
+    1980-06-04,Chile,Ghana,2,0
+    1980-06-07,Peru,Ghana,1,0
+    1980-06-12,Chile,Peru,2,1
+    1980-06-20,Chile,Laos,0,1
+    1984-06-01,Chile,Peru,1,1
+    1984-06-02,Ghana,Togo,2,0
+    1984-06-06,Chile,Ghana,2,0
+    1984-06-20,Peru,Laos,0,1
+    1984-07-04,Ghana,Fiji,1,0
+    """
+  output = """
+    == Tournament 1980 (1980-06-01 to 1980-06-20) ==
+
+    Group stage
+      Group 1
+                  P  W  D  L  Score  Pts
+        1  Chile  2  2  0  0    3-0    6
+        2  Peru   2  1  0  1    1-1    3
+        3  Ghana  2  0  0  2    0-3    0
+        1980-06-01  Chile  1-0  Peru
+        1980-06-04  Chile  2-0  Ghana
+        1980-06-07  Peru   1-0  Ghana
+
+    Final
+      Final: Chile won
+        Chile  <- 1st in Group 1
+        Peru   <- 2nd in Group 1
+        1980-06-12  Chile  2-1  Peru
+
+    Leftovers
+      1980-06-20  Chile  0-1  Laos  (line 6 fits no group or round)
+
+    == Tournament 1984 (1984-06-01 to 1984-07-04) ==
+
+    Semi-finals
+      Semi-final 1: Chile went on
+        1984-06-01  Chile  1-1  Peru
+      Semi-final 2: Ghana won
+        1984-06-02  Ghana  2-0  Togo
+
+    Final
+      Final: Chile won
+        Chile  <- winner of Semi-final 1
+        Ghana  <- winner of Semi-final 2
+        1984-06-06  Chile  2-0  Ghana
+
+    Leftovers
+      1984-06-20  Peru   0-1  Laos  (line 10 fits no group or round)
+      1984-07-04  Ghana  1-0  Fiji  (line 11 fits no group or round)
+
+    """
+  check_output(input, output)
+}
+
+test "a noted winner can make a later match a late friendly, and a noted stage a tie"
+    with scenarios {
+  input = """
+    date,home,away,home_score,away_score,known_winner,known_stage
+    1980-06-01,Chile,Peru,2,0,,
+    1980-06-05,Chile,Ghana,1,1,Ghana,
+    1980-06-20,Chile,Laos,1,0,,
+    1984-06-01,Chile,Peru,2,0,,
+    1984-06-05,Chile,Ghana,1,0,,
+    1984-06-10,Peru,Togo,1,0,,third place
+    """
+  output = """
+    == Tournament 1980 (1980-06-01 to 1980-06-20) ==
+
+    Semi-finals
+      Semi-final: Chile won
+        1980-06-01  Chile  2-0  Peru
+      Byes: Ghana
+
+    Final
+      Final: Ghana won, as noted
+        Chile  <- winner of Semi-final
+        1980-06-05  Chile  1-1  Ghana
+
+    Leftovers
+      1980-06-20  Chile  1-0  Laos  (line 4 fits no group or round)
+
+    == Tournament 1984 (1984-06-01 to 1984-06-10) ==
+
+    Semi-finals
+      Semi-final 1: Chile won
+        1984-06-01  Chile  2-0  Peru
+      Semi-final 2: missing, Ghana v Togo
+
+    Final
+      Final: Chile won
+        Chile  <- winner of Semi-final 1
+        1984-06-05  Chile  1-0  Ghana
+
+    Third place
+      Third place: Peru won
+        Peru  <- loser of Semi-final 1
+        1984-06-10  Peru  1-0  Togo
+
+    """
+  check_output(input, output)
+}
+
 test "a noted friendly is left over, and counts toward the dates" with scenarios {
   input = """
     date,home,away,home_score,away_score,known_stage

@@ -35,6 +35,202 @@ test "a group is drawn with its table and its gaps" with scenarios {
   check_output(input, output, options: "--win-points 2")
 }
 
+test "a qualifier leads to one group stage, and that to another" with scenarios {
+  input = header + """
+    1974-05-01,Chile,Laos,2,0
+    1974-06-01,Chile,Peru,1,0
+    1974-06-01,Ghana,Togo,1,0
+    1974-06-01,Iran,Fiji,1,0
+    1974-06-04,Chile,Cuba,2,0
+    1974-06-04,Ghana,Mali,2,0
+    1974-06-04,Iran,Oman,2,0
+    1974-06-07,Peru,Cuba,1,0
+    1974-06-07,Togo,Mali,1,0
+    1974-06-07,Fiji,Oman,1,0
+    1974-06-12,Chile,Ghana,0,1
+    1974-06-15,Chile,Iran,2,0
+    1974-06-18,Ghana,Iran,1,1
+    """
+  output = """
+    == Tournament 1974 (1974-05-01 to 1974-06-18) ==
+
+    Qualifying round
+      Qualifying round tie: Chile won
+        1974-05-01  Chile  2-0  Laos
+
+    Group stage 1
+      Group 1
+        Chile  <- winner of Qualifying round tie
+                  P  W  D  L  Score  Pts
+        1  Chile  2  2  0  0    3-0    6
+        2  Peru   2  1  0  1    1-1    3
+        3  Cuba   2  0  0  2    0-3    0
+        1974-06-01  Chile  1-0  Peru
+        1974-06-04  Chile  2-0  Cuba
+        1974-06-07  Peru   1-0  Cuba
+      Group 2
+                  P  W  D  L  Score  Pts
+        1  Ghana  2  2  0  0    3-0    6
+        2  Togo   2  1  0  1    1-1    3
+        3  Mali   2  0  0  2    0-3    0
+        1974-06-01  Ghana  1-0  Togo
+        1974-06-04  Ghana  2-0  Mali
+        1974-06-07  Togo   1-0  Mali
+      Group 3
+                 P  W  D  L  Score  Pts
+        1  Iran  2  2  0  0    3-0    6
+        2  Fiji  2  1  0  1    1-1    3
+        3  Oman  2  0  0  2    0-3    0
+        1974-06-01  Iran  1-0  Fiji
+        1974-06-04  Iran  2-0  Oman
+        1974-06-07  Fiji  1-0  Oman
+
+    Group stage 2
+      Group 4
+        Chile  <- 1st in Group 1
+        Ghana  <- 1st in Group 2
+        Iran   <- 1st in Group 3
+                  P  W  D  L  Score  Pts
+        1  Ghana  2  1  1  0    2-1    4
+        2  Chile  2  1  0  1    2-1    3
+        3  Iran   2  0  1  1    1-3    1
+        1974-06-12  Chile  0-1  Ghana
+        1974-06-15  Chile  2-0  Iran
+        1974-06-18  Ghana  1-1  Iran
+
+    """
+  check_output(input, output)
+}
+
+test "a play-off settles a group before the semi-finals" with scenarios {
+  input = header + """
+    1958-06-01,Chile,Peru,1,0
+    1958-06-01,Ghana,Togo,1,0
+    1958-06-04,Chile,Cuba,2,0
+    1958-06-04,Ghana,Mali,2,0
+    1958-06-07,Peru,Cuba,0,0
+    1958-06-07,Togo,Mali,1,0
+    1958-06-09,Cuba,Peru,2,1
+    1958-06-12,Chile,Togo,1,1
+    1958-06-12,Ghana,Cuba,3,0
+    1958-06-14,Chile,Togo,2,0
+    1958-06-18,Chile,Ghana,0,1
+    """
+  output = """
+    == Tournament 1958 (1958-06-01 to 1958-06-18) ==
+
+    Group stage
+      Group 1
+                  P  W  D  L  Score  Pts
+        1  Chile  2  2  0  0    3-0    6
+        2  Cuba   2  0  1  1    0-2    1
+        3  Peru   2  0  1  1    0-1    1
+        1958-06-01  Chile  1-0  Peru
+        1958-06-04  Chile  2-0  Cuba
+        1958-06-07  Peru   0-0  Cuba
+      Group 2
+                  P  W  D  L  Score  Pts
+        1  Ghana  2  2  0  0    3-0    6
+        2  Togo   2  1  0  1    1-1    3
+        3  Mali   2  0  0  2    0-3    0
+        1958-06-01  Ghana  1-0  Togo
+        1958-06-04  Ghana  2-0  Mali
+        1958-06-07  Togo   1-0  Mali
+
+    Group play-off
+      Group play-off: Cuba won
+        Peru  <- 3rd in Group 1
+        Cuba  <- 2nd in Group 1
+        1958-06-09  Cuba  2-1  Peru
+
+    Semi-finals
+      Semi-final 1 (replayed): Chile won
+        Chile  <- 1st in Group 1
+        Togo   <- 2nd in Group 2
+        1958-06-12  Chile  1-1  Togo
+        1958-06-14  Chile  2-0  Togo
+      Semi-final 2: Ghana won
+        Ghana  <- 1st in Group 2
+        Cuba   <- winner of Group play-off
+        1958-06-12  Ghana  3-0  Cuba
+
+    Final
+      Final: Ghana won
+        Chile  <- winner of Semi-final 1
+        Ghana  <- winner of Semi-final 2
+        1958-06-18  Chile  0-1  Ghana
+
+    """
+  check_output(input, output)
+}
+
+test "the beaten quarter-finalists may play a placement group" with scenarios {
+  input = header + """
+    1990-06-01,Chile,Peru,2,0
+    1990-06-01,Ghana,Togo,2,0
+    1990-06-01,Iran,Fiji,2,0
+    1990-06-01,Cuba,Mali,2,0
+    1990-06-05,Chile,Ghana,1,0
+    1990-06-05,Iran,Cuba,1,0
+    1990-06-05,Peru,Togo,1,0
+    1990-06-05,Fiji,Mali,1,0
+    1990-06-07,Peru,Fiji,2,0
+    1990-06-07,Togo,Mali,1,0
+    1990-06-09,Peru,Mali,3,0
+    1990-06-09,Togo,Fiji,2,0
+    1990-06-10,Chile,Iran,0,1
+    """
+  output = """
+    == Tournament 1990 (1990-06-01 to 1990-06-10) ==
+
+    Quarter-finals
+      Quarter-final 1: Chile won
+        1990-06-01  Chile  2-0  Peru
+      Quarter-final 2: Ghana won
+        1990-06-01  Ghana  2-0  Togo
+      Quarter-final 3: Iran won
+        1990-06-01  Iran  2-0  Fiji
+      Quarter-final 4: Cuba won
+        1990-06-01  Cuba  2-0  Mali
+
+    Semi-finals
+      Semi-final 1: Chile won
+        Chile  <- winner of Quarter-final 1
+        Ghana  <- winner of Quarter-final 2
+        1990-06-05  Chile  1-0  Ghana
+      Semi-final 2: Iran won
+        Iran  <- winner of Quarter-final 3
+        Cuba  <- winner of Quarter-final 4
+        1990-06-05  Iran  1-0  Cuba
+
+    Final
+      Final: Iran won
+        Chile  <- winner of Semi-final 1
+        Iran   <- winner of Semi-final 2
+        1990-06-10  Chile  0-1  Iran
+
+    Placement groups
+      Group 1
+        Peru  <- loser of Quarter-final 1
+        Togo  <- loser of Quarter-final 2
+        Fiji  <- loser of Quarter-final 3
+        Mali  <- loser of Quarter-final 4
+                 P  W  D  L  Score  Pts
+        1  Peru  3  3  0  0    6-0    9
+        2  Togo  3  2  0  1    3-1    6
+        3  Fiji  3  1  0  2    1-4    3
+        4  Mali  3  0  0  3    0-5    0
+        1990-06-05  Fiji  1-0  Mali
+        1990-06-05  Peru  1-0  Togo
+        1990-06-07  Peru  2-0  Fiji
+        1990-06-07  Togo  1-0  Mali
+        1990-06-09  Peru  3-0  Mali
+        1990-06-09  Togo  2-0  Fiji
+
+    """
+  check_output(input, output)
+}
+
 test "a group of three doesn't take its semi-final and final into its table" with scenarios {
   input = header + """
     1980-06-01,Chile,Peru,2,0

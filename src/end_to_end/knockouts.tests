@@ -26,6 +26,41 @@ test "a tie is drawn with where its entrants came from" with scenarios {
   check_output(input, output)
 }
 
+test "three matches are two legs and a play-off, or a series" with scenarios {
+  input = header + """
+    1970-06-01,Chile,Peru,2,0
+    1970-06-01,Ghana,Togo,2,0
+    1970-06-08,Peru,Chile,1,0
+    1970-06-08,Togo,Ghana,0,1
+    1970-06-11,Chile,Peru,0,1
+    1970-06-20,Peru,Ghana,1,0
+    1970-06-22,Peru,Ghana,0,2
+    1970-06-24,Ghana,Peru,0,1
+    """
+  output = """
+    == Tournament 1970 (1970-06-01 to 1970-06-24) ==
+
+    Semi-finals
+      Semi-final 1 (two legs and a play-off): Peru won
+        1970-06-01  Chile  2-0  Peru
+        1970-06-08  Peru   1-0  Chile
+        1970-06-11  Chile  0-1  Peru
+      Semi-final 2 (two legs): Ghana won 3-0 on aggregate
+        1970-06-01  Ghana  2-0  Togo
+        1970-06-08  Togo   0-1  Ghana
+
+    Final
+      Final (a series): Peru won
+        Peru   <- winner of Semi-final 1
+        Ghana  <- winner of Semi-final 2
+        1970-06-20  Peru   1-0  Ghana
+        1970-06-22  Peru   0-2  Ghana
+        1970-06-24  Ghana  0-1  Peru
+
+    """
+  check_output(input, output)
+}
+
 test "single semi-finals go to their winners, just before a final of two legs" with scenarios {
   input = header + """
     1980-06-01,Chile,Peru,4,0
