@@ -1,4 +1,4 @@
-import ./helpers { outline_of, two_groups }
+import ./helpers { group_of_four, outline_of, two_groups }
 
 test "a match for third place shows that a semi-final is missing" {
   expect outline_of("1 A 1-0 B, 4 B 1-0 D, 5 A 1-0 C")
@@ -25,8 +25,7 @@ test "the groups' winners may have byes" {
 }
 
 test "a lone group's winner may have lost a missing semi-final" {
-  group = "1 A 1-0 B, 1 C 1-0 D, 3 A 1-0 C, 3 B 1-0 D, 5 A 1-0 D, 5 B 1-0 C,"
-  expect outline_of(group + "8 B 1-0 C, 10 A 1-0 C, 11 B 1-0 D")
+  expect outline_of(group_of_four + "8 B 1-0 C, 10 A 1-0 C, 11 B 1-0 D")
     == "Group stage: ABCD; Semi-finals: B>C D?A; Final: B>D; Third place: A>C"
 }
 

@@ -1,4 +1,4 @@
-import ./helpers { outline_of, tournament_in, two_groups }
+import ./helpers { cup_of_eight, outline_of, outline_of_eight, tournament_in, two_groups }
 
 test "a winner settles a level tie, wherever it is" {
   expect outline_of("1 A 1-0 B, 1 C 1-1 D C, 4 B 0-0 D D, 5 A 2-2 C C")
@@ -91,17 +91,14 @@ test "it's kept in place of another match on its day" {
     == "Semi-finals: C>D A>B; Final: C>A; left: AvB2 B2vD"
 }
 
-const cup = "1 A 1-0 B, 1 C 1-0 D, 2 E 1-0 F, 2 G 1-0 H, 10 A 1-0 C, 10 E 1-0 G, 20 A 1-0 E,"
-const cup_outline = "Quarter-finals: A>B C>D E>F G>H; Semi-finals: A>C E>G; Final: A>E"
-
 test "between two who are out, it's for the places that either could have had" {
-  expect outline_of(cup + "25 B 1-0 D knockout") == "{cup_outline}; Places 5-8: B>D"
-  expect outline_of(cup + "25 B 1-0 G knockout") == "{cup_outline}; Places 3-8: B>G"
+  expect outline_of(cup_of_eight + "25 B 1-0 D knockout") == "{outline_of_eight}; Places 5-8: B>D"
+  expect outline_of(cup_of_eight + "25 B 1-0 G knockout") == "{outline_of_eight}; Places 3-8: B>G"
 }
 
 test "it isn't followed where no tie can be" {
-  expect outline_of(cup + "25 P 1-0 Q knockout")
-    == "{cup_outline}; left: PvQ; unfollowed: 9 knockout"
+  expect outline_of(cup_of_eight + "25 P 1-0 Q knockout")
+    == "{outline_of_eight}; left: PvQ; unfollowed: 9 knockout"
   expect outline_of(group.replace("3 A 1-0 C", "3 A 1-0 C knockout") + "1 A 1-0 B")
     == "Group stage: ABCD; unfollowed: 3 knockout"
 }
@@ -137,10 +134,10 @@ test "a finalist's defeat in a friendly didn't put it out" {
 }
 
 test "it isn't followed if later ties would be left over" {
-  expect outline_of(cup.replace("10 A 1-0 C", "10 A 1-0 C final"))
-    == "{cup_outline}; unfollowed: 6 final"
-  expect outline_of(cup + "19 C 1-0 G final")
-    == "{cup_outline}; Third place: C>G; unfollowed: 9 final"
+  expect outline_of(cup_of_eight.replace("10 A 1-0 C", "10 A 1-0 C final"))
+    == "{outline_of_eight}; unfollowed: 6 final"
+  expect outline_of(cup_of_eight + "19 C 1-0 G final")
+    == "{outline_of_eight}; Third place: C>G; unfollowed: 9 final"
 }
 
 test "nor if it would open a gap for a side that lost on full scores" {

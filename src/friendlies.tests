@@ -1,12 +1,9 @@
-import ./helpers { outline_of, two_groups }
-
-const cup = "1 A 1-0 B, 1 C 1-0 D, 2 E 1-0 F, 2 G 1-0 H, 10 A 1-0 C, 10 E 1-0 G, 20 A 1-0 E,"
-const cup_outline = "Quarter-finals: A>B C>D E>F G>H; Semi-finals: A>C E>G; Final: A>E"
+import ./helpers { cup_of_eight, outline_of, outline_of_eight, two_groups }
 
 test "a friendly against an outsider is left over, whenever it's played and however it ends" {
   friendly = "{each(6, 15, 30)} {each("A", "E", "C", "B")} {each("1-0", "0-0", "0-1")} Q"
-  found = outline_of(cup + friendly)
-  expect found.starts_with("{cup_outline}; left: ") and found.ends_with("vQ")
+  found = outline_of(cup_of_eight + friendly)
+  expect found.starts_with("{outline_of_eight}; left: ") and found.ends_with("vQ")
 }
 
 test "so is one after the groups" {
@@ -17,7 +14,7 @@ test "so is one after the groups" {
 }
 
 test "someone who loses a friendly and plays on was never out" {
-  expect outline_of(cup + "-5 A 0-1 H") == "{cup_outline}; left: AvH"
+  expect outline_of(cup_of_eight + "-5 A 0-1 H") == "{outline_of_eight}; left: AvH"
 }
 
 test "a friendly between two legs doesn't part them" {
@@ -36,5 +33,5 @@ test "a season of friendlies isn't a bracket" {
 }
 
 test "a friendly gives way to a tie on the same day" {
-  expect outline_of(cup + "10 A 1-0 Ab") == "{cup_outline}; left: AvAb"
+  expect outline_of(cup_of_eight + "10 A 1-0 Ab") == "{outline_of_eight}; left: AvAb"
 }

@@ -1,5 +1,5 @@
 import random
-import ./helpers { outline_of, results }
+import ./helpers { group_of_four, outline_of, results, two_groups }
 
 // Describes each group as its members, its legs and its number of games, as in "ABC x1 3".
 fn groups_in(text: Str) -> Text {
@@ -12,26 +12,24 @@ fn groups_in(text: Str) -> Text {
     .join(", ")
 }
 
-const four = "1 A 1-0 B, 1 C 1-0 D, 3 A 1-0 C, 3 B 1-0 D, 5 A 1-0 D, 5 B 1-0 C,"
 const return_games = "11 B 1-0 A, 11 D 1-0 C, 13 C 1-0 A, 13 D 1-0 B, 15 D 1-0 A, 15 C 1-0 B,"
-const two_threes = "1 A 1-0 B, 2 X 1-0 Y, 3 A 1-0 C, 4 X 1-0 Z, 5 B 1-0 C, 6 Y 1-0 Z,"
 
 test "everyone meets once or twice" {
-  expect groups_in(four) == "ABCD x1 6"
-  expect groups_in(four + return_games) == "ABCD x2 12"
-  expect groups_in(two_threes) == "ABC x1 3, XYZ x1 3"
+  expect groups_in(group_of_four) == "ABCD x1 6"
+  expect groups_in(group_of_four + return_games) == "ABCD x2 12"
+  expect groups_in(two_groups) == "ABC x1 3, XYZ x1 3"
   expect groups_in("1 A 1-0 B, 2 B 1-0 A, 3 A 1-0 C, 4 C 1-0 A, 5 B 1-0 C, 6 C 1-0 B") == "ABC x2 6"
 }
 
 test "a group is found without any one of its games" {
   in_turn = "1 A 1-0 B, 2 A 1-0 C, 3 A 1-0 D, 4 B 1-0 C, 5 B 1-0 D, 6 C 1-0 D"
-  var rows = each(four, in_turn).split(',').list()
+  var rows = each(group_of_four, in_turn).split(',').list()
   _ = rows.remove(each(0..6))
   expect groups_in(rows.join(",")) == "ABCD x1 5"
 }
 
 test "a double group is found without any one of its games" {
-  text = four + return_games
+  text = group_of_four + return_games
   var rows = text.split(',').list()
   _ = rows.remove(each(0..12))
   expect groups_in(rows.join(",")) == "ABCD x2 11"
@@ -43,32 +41,32 @@ test "a group with a gap isn't given up for three of its members who met first" 
 }
 
 test "playoffs aren't a second leg" {
-  expect groups_in(four + "8 A 1-0 D, 8 B 1-0 C, 10 C 1-0 D, 11 A 1-0 B") == "ABCD x1 6"
-  expect groups_in(four + "8 A 1-0 B, 9 A 1-0 C, 10 B 1-0 C") == "ABCD x1 6, ABC x1 3"
+  expect groups_in(group_of_four + "8 A 1-0 D, 8 B 1-0 C, 10 C 1-0 D, 11 A 1-0 B") == "ABCD x1 6"
+  expect groups_in(group_of_four + "8 A 1-0 B, 9 A 1-0 C, 10 B 1-0 C") == "ABCD x1 6, ABC x1 3"
 }
 
 test "playoffs don't merge two groups" {
   playoffs = "8 B 1-0 Z, 8 Y 1-0 C, 10 A 1-0 Y, 10 X 1-0 B, 11 C 1-0 Z, 12 B 1-0 Y, 13 A 1-0 X"
-  expect groups_in(two_threes + playoffs) == "ABC x1 3, XYZ x1 3"
+  expect groups_in(two_groups + playoffs) == "ABC x1 3, XYZ x1 3"
 }
 
 test "a rematch in the final doesn't fill a gap" {
-  expect groups_in(four.trim_prefix("1 A 1-0 B,") + "8 A 1-0 X, 8 B 1-0 Y, 11 A 1-0 B")
+  expect groups_in(group_of_four.trim_prefix("1 A 1-0 B,") + "8 A 1-0 X, 8 B 1-0 Y, 11 A 1-0 B")
     == "ABCD x1 5"
 }
 
 test "nor do the playoffs become a second leg, if one of them is the first meeting that's known" {
   playoffs = "8 A 1-0 D, 8 B 1-0 C, 10 C 1-0 D, 11 A 1-0 B"
-  expect groups_in(four.trim_prefix("1 A 1-0 B,") + playoffs) == "ABCD x1 5"
+  expect groups_in(group_of_four.trim_prefix("1 A 1-0 B,") + playoffs) == "ABCD x1 5"
 }
 
 test "nor does a semi-final fill a gap, if one side had a bye" {
-  five = four.trim_prefix("1 A 1-0 B,") + "2 A 1-0 E, 4 B 1-0 E, 6 C 1-0 E, 7 D 1-0 E,"
+  five = group_of_four.trim_prefix("1 A 1-0 B,") + "2 A 1-0 E, 4 B 1-0 E, 6 C 1-0 E, 7 D 1-0 E,"
   expect groups_in(five + "8 X 1-0 Y, 9 B 1-0 X, 11 A 1-0 B") == "ABCDE x1 9"
 }
 
 test "a friendly doesn't spoil a group" {
-  expect groups_in(four + "{each(0..7)} {each("A", "D")} 2-2 Q") == "ABCD x1 6"
+  expect groups_in(group_of_four + "{each(0..7)} {each("A", "D")} 2-2 Q") == "ABCD x1 6"
   expect groups_in("1 A 1-0 B, 2 A 1-0 Q, 3 A 1-0 C, 4 B 1-0 C") == "ABC x1 3"
 }
 
@@ -171,7 +169,7 @@ test "a late match fills its gap, unless two others had an extra meeting since a
 }
 
 test "a duplicate row isn't an extra meeting, and nor is one with an outsider or a first one" {
-  postponed = four.replace("1 A 1-0 B", "9 A 1-0 B")
+  postponed = group_of_four.replace("1 A 1-0 B", "9 A 1-0 B")
   expect groups_in(postponed + each("5 B 1-0 C", "8 C 1-0 Q", "8 P 1-0 Q")) == "ABCD x1 6"
   expect groups_in(postponed.replace("1 C 1-0 D", "8 C 1-0 D, 8 C 1-0 D")) == "ABCD x1 6"
 }

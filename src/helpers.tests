@@ -109,3 +109,12 @@ pub fn best_place_in(stage: Str) -> Int {
 
 // A, B and C finish in that order, and so do X, Y and Z. The last game is on day 6.
 pub const two_groups = "1 A 1-0 B, 2 X 1-0 Y, 3 A 1-0 C, 4 X 1-0 Z, 5 B 1-0 C, 6 Y 1-0 Z,"
+
+// A, B, C and D finish in that order. The last games are on day 5.
+pub const group_of_four = "1 A 1-0 B, 1 C 1-0 D, 3 A 1-0 C, 3 B 1-0 D, 5 A 1-0 D, 5 B 1-0 C,"
+
+// A beats E in the final on day 20, ten days after the semi-finals.
+pub const cup_of_eight =
+  "1 A 1-0 B, 1 C 1-0 D, 2 E 1-0 F, 2 G 1-0 H, 10 A 1-0 C, 10 E 1-0 G, 20 A 1-0 E,"
+
+pub const outline_of_eight = "Quarter-finals: A>B C>D E>F G>H; Semi-finals: A>C E>G; Final: A>E"

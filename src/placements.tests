@@ -1,18 +1,17 @@
-import ./helpers { outline_of, tournament_in, two_groups }
+import ./helpers { group_of_four, outline_of, outline_of_eight, tournament_in, two_groups }
 
 const cup = "1 A 1-0 B, 1 C 1-0 D, 1 E 1-0 F, 1 G 1-0 H, 5 A 1-0 C, 5 E 1-0 G, 9 A 1-0 E,"
-const cup_outline = "Quarter-finals: A>B C>D E>F G>H; Semi-finals: A>C E>G; Final: A>E"
 
 test "the losers of the semi-finals play for third place" {
   text = cup + "{each(8..=10)} C 0-1 G"
-  expect outline_of(text) == "{cup_outline}; Third place: G>C"
+  expect outline_of(text) == "{outline_of_eight}; Third place: G>C"
   expect tournament_in(text).links.filter(link => link.finish == :loser).map(link => link.entrant)
     == ["C", "G"]
 }
 
 test "the losers of earlier rounds play for lower places" {
   expect outline_of(cup + "4 B 1-0 D, 4 F 1-1 H, 7 D 1-0 F, 8 B 1-0 H")
-    == "{cup_outline}; Places 5-8: B>D H~F; 5th place: B>H; 7th place: D>F"
+    == "{outline_of_eight}; Places 5-8: B>D H~F; 5th place: B>H; 7th place: D>F"
 }
 
 test "equal finishers in the groups play for places" {
@@ -21,16 +20,15 @@ test "equal finishers in the groups play for places" {
 }
 
 test "third plays fourth after a single group" {
-  group = "1 A 1-0 B, 1 C 1-0 D, 3 A 1-0 C, 3 B 1-0 D, 5 A 1-0 D, 5 B 1-0 C,"
-  expect outline_of(group + "8 A 1-0 B, 9 C 0-1 D")
+  expect outline_of(group_of_four + "8 A 1-0 B, 9 C 0-1 D")
     == "Group stage: ABCD; Final: A>B; Third place: D>C"
-  expect outline_of(group + "9 C 0-1 D") == "Group stage: ABCD; left: CvD"
+  expect outline_of(group_of_four + "9 C 0-1 D") == "Group stage: ABCD; left: CvD"
 }
 
 test "other matches between losers are left over" {
-  expect outline_of(cup + "8 B 1-0 G") == "{cup_outline}; left: BvG"
-  expect outline_of(cup + "30 B 1-0 F") == "{cup_outline}; left: BvF"
-  expect outline_of(cup + "30 E 1-0 C") == "{cup_outline}; left: EvC"
+  expect outline_of(cup + "8 B 1-0 G") == "{outline_of_eight}; left: BvG"
+  expect outline_of(cup + "30 B 1-0 F") == "{outline_of_eight}; left: BvF"
+  expect outline_of(cup + "30 E 1-0 C") == "{outline_of_eight}; left: EvC"
 }
 
 test "runners-up who missed the semi-finals aren't another half of the draw" {
@@ -52,8 +50,8 @@ test "two shoot-outs in a round for the lower places, whose winners then meet" {
 
 test "if a whole round is level, only a side that plays on alone is known to have won" {
   text = cup + "4 B 0-0 D, 4 F 1-1 H, 8 B 1-0 H,"
-  expect outline_of(text) == "{cup_outline}; Places 5-8: B~D H~F; 5th place: B>H"
-  expect outline_of(text + "7 D 1-0 F") == "{cup_outline}; Places 5-8: B=D F=H D>F B>H"
+  expect outline_of(text) == "{outline_of_eight}; Places 5-8: B~D H~F; 5th place: B>H"
+  expect outline_of(text + "7 D 1-0 F") == "{outline_of_eight}; Places 5-8: B=D F=H D>F B>H"
 }
 
 test "a replayed final doesn't make a placement match lack a second leg" {
