@@ -6,7 +6,7 @@ test "a friendly against an outsider is left over, whenever it's played and howe
   expect found.starts_with("{outline_of_eight}; left: ") and found.ends_with("vQ")
 }
 
-test "so is one after the groups" {
+test "a friendly against an outsider is left over after the groups too" {
   friendly = "{each(8, 11, 20)} {each("A", "X", "C")} {each("1-0", "0-0", "0-1")} Q"
   found = outline_of(two_groups + "9 A 1-0 Y, 9 X 1-0 B, 13 A 1-0 X," + friendly)
   expect found.starts_with("Group stage: ABC XYZ; Semi-finals: A>Y X>B; Final: A>X; left: ")

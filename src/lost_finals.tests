@@ -11,42 +11,42 @@ test "a noted third place shows that the final is missing, after a single group 
   expect outline_of("9 C 0-1 D third_place") == "Final: _?_; Third place: D>C"
 }
 
-test "so does a knockout match between a single group's third and fourth" {
+test "a noted knockout match between a single group's third and fourth shows a missing final" {
   expect outline_of(group + "9 C 0-1 D knockout")
     == "Group stage: ABCD; Final: A?B; Third place: D>C"
 }
 
-test "the finalists are whoever its entrants met in the semi-finals" {
+test "a missing final names whoever those who play for third place met in the semi-finals" {
   expect outline_of("1 A 1-1 B, 1 C 1-1 D, 5 B 1-0 D third_place")
     == "Semi-finals: A=B C=D; Final: A?C; Third place: B>D"
 }
 
-test "a semi-final may be missing too" {
+test "a noted third place may show that a semi-final is missing as well as the final" {
   expect outline_of("1 A 1-0 B, 5 B 1-0 D third_place")
     == "Semi-finals: A>B D?_; Final: A?_; Third place: B>D"
   expect outline_of("1 A 1-0 E, 1 B 1-0 F, 1 C 1-0 G, 1 D 1-0 H, 5 A 1-0 B, 9 B 1-0 D third_place")
     == "Quarter-finals: A>E B>F D>H C>G; Semi-finals: A>B D?C; Final: A?_; Third place: B>D"
 }
 
-test "it shows that the other tie is the final" {
+test "a noted third place shows that the other tie is the final" {
   expect outline_of("1 A 1-1 B, 1 C 0-0 D, 5 A 2-0 C, 6 B 1-0 D third_place")
     == "Semi-finals: A~B C~D; Final: A>C; Third place: B>D"
   expect outline_of(two_groups + "9 A 1-0 Y, 9 B 1-0 X third_place")
     == "Group stage: ABC XYZ; Final: A>Y; Third place: B>X"
 }
 
-test "it settles the order of those who were level" {
+test "a noted third place settles the order of those who were level" {
   level = "1 A 1-1 B, 1 C 1-1 D, 3 A 1-1 C, 3 B 1-1 D, 5 A 1-1 D, 5 B 1-1 C,"
   expect outline_of(level + "8 C 1-0 D, 9 A 1-0 B third_place")
     == "Group stage: CDAB; Final: C>D; Third place: A>B"
 }
 
-test "the winners of the semi-finals don't play for third place" {
+test "the winners of the semi-finals don't play for third place, even with a note" {
   expect outline_of("1 A 1-0 B, 1 C 1-0 D, 5 A 1-0 C third_place")
     == "Semi-finals: A>B C>D; Final: A>C; unfollowed: 4 third place"
 }
 
-test "it isn't followed if the true match for third place would be left over" {
+test "a noted third place isn't followed if the true one would be left over" {
   expect outline_of(two_groups + "8 C 1-0 Z third_place, 9 B 1-0 Y, 10 A 1-0 X")
     == "Group stage: ABC XYZ; Final: A>X; Third place: B>Y; 5th place: C>Z; unfollowed: 8 third place"
 }

@@ -8,18 +8,18 @@ fn reasons_in(text: Str) -> List<Reason> { tournament_in(text).leftovers.map(it 
 
 const semi_finals = "1 A 1-0 B, 1 C 1-0 D, 4 B 1-0 D,"
 
-test "a friendly is left over, even beside a gap between the same two" {
+test "a noted friendly is left over, even beside a gap between the same two" {
   expect outline_of(semi_finals + "9 C 0-3 A friendly")
     == "Semi-finals: C>D A>B; Final: C?A; Third place: B>D; left: CvA"
   expect outline_of("1 A 1-0 B, 1 C 1-0 D, 2 A 1-0 C, 2 B 1-0 D, 3 A 1-0 D, 3 B 1-0 C friendly")
     == "Group stage: ABCD?; left: BvC"
 }
 
-test "it's followed however many matches that leaves over" {
+test "a friendly's note is followed however many matches that leaves over" {
   expect outline_of("1 A 1-0 B, 1 C 1-0 D, 5 A 1-0 C friendly") == "left: AvB CvD AvC"
 }
 
-test "it still counts toward a tournament's dates and breaks" {
+test "a noted friendly still counts toward a tournament's dates and breaks" {
   found = tournament_in("1 A 1-0 B, 120 P 1-0 Q friendly, 240 B 1-0 A, 380 P 1-0 Q friendly")
   expect found.name == "Tournament 2000-2001" and found.places[0].matches.size == 2
 }
@@ -40,7 +40,7 @@ test "a friendly whose copy has another stage isn't followed" {
     == "Semi-finals: A>B C>D; Final: A>C; Third place: B>D; left: AvC; unfollowed: 5 friendly"
 }
 
-test "the rest is read as if friendlies weren't there" (seed: u32) {
+test "a tournament is read as if its noted friendlies weren't there" (seed: u32) {
   var rng = random.new(seed)
   all = if seed % 2 == 0 { Simulation(seed).played } else { Simulation.with_places(seed).played }
   played = all.filter(_ => rng.chance(0.9))

@@ -8,7 +8,7 @@ test "notes that are true aren't listed" {
     == cup_outline
 }
 
-test "the rest are listed by line, with a row's winner first" {
+test "untrue notes are listed by line, with a row's winner first" {
   found = tournament_in("5 A 1-0 C C third_place, 1 A 1-0 B B, 1 C 1-1 D, 4 B 1-0 D")
   expect found.unfollowed == [
     Unfollowed { line: 2, column: :known_winner, value: "C" },
@@ -17,12 +17,12 @@ test "the rest are listed by line, with a row's winner first" {
   ]
 }
 
-test "outside a tie, a winner is only true if the row's score says the same" {
+test "outside a tie, a noted winner is only true if the row's score says the same" {
   expect outline_of("1 A 1-0 B A, 2 B 1-1 C B, 3 A 1-0 C C, 9 P 0-1 Q Q, 9 R 0-1 S R")
     == "Group stage: ABC; left: PvQ RvS; unfollowed: 3 B, 4 C, 6 R"
 }
 
-test "a winner is of the whole tie, and not of the row" {
+test "a noted winner is of the whole tie, and not of the row" {
   expect outline_of("1 A 1-0 B A, 8 B 3-1 A") == "Final: B>A; unfollowed: 2 A"
   expect outline_of("1 A 1-0 B B, 8 B 3-1 A") == "Final: B>A"
 }
