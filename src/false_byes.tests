@@ -52,7 +52,7 @@ test "a quarter-final's winner has no bye to the final, though nothing shows who
       + "Semi-finals: Chile>Iran Cuba?_; Final: Chile>Cuba"
 }
 
-test "nor has one who was level with its group's winner, whichever has the better scores" {
+test "a quarter-final's winner has no bye to the final for being level with its group's winner" {
   level = groups_of_four
     .replace("Chile 2-0 Cuba", "Chile 0-0 Cuba")
     .replace("Cuba 2-0 Fiji", each("Cuba 2-0 Fiji", "Cuba 9-0 Fiji"))
@@ -83,11 +83,11 @@ test "whoever joins the beaten quarter-finalists lost the missing quarter-final"
   expect outline_of(groups_of_four + eight + lower_places) == "{tables}; {every_place}"
 }
 
-test "that shows a missing quarter-final in a cup with no groups too" {
+test "whoever joins the beaten quarter-finalists lost a missing tie in a cup with no groups too" {
   expect outline_of(eight + lower_places) == every_place
 }
 
-test "a lone friendly against one beaten quarter-finalist doesn't" {
+test "a lone friendly against one beaten quarter-finalist shows no missing tie" {
   expect outline_of(eight)
     == "{played_quarter_finals} bye Ghana; {last_rounds}; Third place: Iran>Cuba; left: LaosvFiji"
 }

@@ -16,7 +16,7 @@ test "with nothing else to go by, a change of host means two legs" {
   expect first_format("1 A 1-1 B, 5 A 1-0 B") == :replayed
 }
 
-test "ties of other lengths" {
+test "a tie of one or three matches is single, replayed, two legs and a play-off, or a series" {
   expect first_format("1 A 1-1 B") == :single
   expect first_format("1 A 1-1 B, 2 A 0-0 B, 3 A 1-0 B") == :replayed
   expect first_format("1 A 2-0 B, 2 B 1-0 A, 3 A 1-0 B") == :two_legs_and_play_off

@@ -14,7 +14,7 @@ fn groups_in(text: Str) -> Text {
 
 const return_games = "11 B 1-0 A, 11 D 1-0 C, 13 C 1-0 A, 13 D 1-0 B, 15 D 1-0 A, 15 C 1-0 B,"
 
-test "everyone meets once or twice" {
+test "a group is found where everyone meets once or twice" {
   expect groups_in(group_of_four) == "ABCD x1 6"
   expect groups_in(group_of_four + return_games) == "ABCD x2 12"
   expect groups_in(two_groups) == "ABC x1 3, XYZ x1 3"
@@ -40,29 +40,31 @@ test "a group with a gap isn't given up for three of its members who met first" 
   expect groups_in(text + "9 C 1-0 E") == "ABCDE x1 9"
 }
 
-test "playoffs aren't a second leg" {
-  expect groups_in(group_of_four + "8 A 1-0 D, 8 B 1-0 C, 10 C 1-0 D, 11 A 1-0 B") == "ABCD x1 6"
-  expect groups_in(group_of_four + "8 A 1-0 B, 9 A 1-0 C, 10 B 1-0 C") == "ABCD x1 6, ABC x1 3"
+test "a small group is found in any order, without any one of its games" (seed: u32) {
+  var rng = random.new(seed), pairs = List<(Int, Int)>()
+  (size, legs) = (5 + rng.below(small_group - 4), 1 + rng.below(2))
+  for a in 0..size {
+    for b in 0..a { pairs.grow_by(legs, (a, b)) }
+  }
+
+  rng.shuffle(edit pairs)
+  pairs.truncate(pairs.size - 1)
+  rows = List.filled_by(pairs.size, day => "{day} {pairs[day].0} 1-0 {pairs[day].1}")
+  expect groups_in(rows.join(",")) == "{"0123456789"[..size]} x{legs} {pairs.size}"
 }
 
-test "playoffs don't merge two groups" {
-  playoffs = "8 B 1-0 Z, 8 Y 1-0 C, 10 A 1-0 Y, 10 X 1-0 B, 11 C 1-0 Z, 12 B 1-0 Y, 13 A 1-0 X"
-  expect groups_in(two_groups + playoffs) == "ABC x1 3, XYZ x1 3"
-}
+test "a large group is found in any order, with gaps and friendlies from its start" (seed: u32) {
+  var rng = random.new(seed), pairs = List<(Int, Int)>()
+  (size, legs) = (small_group + 1 + rng.below(14), 1 + rng.below(max_legs))
+  for a in 0..size {
+    for b in 0..a { pairs.grow_by(legs, (a, b)) }
+  }
 
-test "a rematch in the final doesn't fill a gap" {
-  expect groups_in(group_of_four.trim_prefix("1 A 1-0 B,") + "8 A 1-0 X, 8 B 1-0 Y, 11 A 1-0 B")
-    == "ABCD x1 5"
-}
-
-test "nor do the playoffs become a second leg, if one of them is the first meeting that's known" {
-  playoffs = "8 A 1-0 D, 8 B 1-0 C, 10 C 1-0 D, 11 A 1-0 B"
-  expect groups_in(group_of_four.trim_prefix("1 A 1-0 B,") + playoffs) == "ABCD x1 5"
-}
-
-test "nor does a semi-final fill a gap, if one side had a bye" {
-  five = group_of_four.trim_prefix("1 A 1-0 B,") + "2 A 1-0 E, 4 B 1-0 E, 6 C 1-0 E, 7 D 1-0 E,"
-  expect groups_in(five + "8 X 1-0 Y, 9 B 1-0 X, 11 A 1-0 B") == "ABCDE x1 9"
+  rng.shuffle(edit pairs)
+  pairs.truncate(pairs.size - 3)
+  friendlies = "0 {pairs[0].0} 1-0 P, 0 {pairs[0].1} 1-0 Q"
+  rows = List.filled_by(pairs.size, day => "{day} {pairs[day].0} 1-0 {pairs[day].1}")
+  expect groups_in((rows + [friendlies]).join(",")).ends_with(" x{legs} {pairs.size}")
 }
 
 test "a friendly doesn't spoil a group" {
@@ -83,31 +85,29 @@ test "second legs don't say who won a semi-final" {
   expect groups_in("1 A 5-0 B, 1 C 5-0 D, 4 B 1-0 A, 4 D 0-1 C, 7 B 1-0 D, 8 A 1-0 C") == ""
 }
 
-test "a large group is found in any order, with gaps and friendlies from its start" (seed: u32) {
-  var rng = random.new(seed), pairs = List<(Int, Int)>()
-  (size, legs) = (small_group + 1 + rng.below(14), 1 + rng.below(max_legs))
-  for a in 0..size {
-    for b in 0..a { pairs.grow_by(legs, (a, b)) }
-  }
-
-  rng.shuffle(edit pairs)
-  pairs.truncate(pairs.size - 3)
-  friendlies = "0 {pairs[0].0} 1-0 P, 0 {pairs[0].1} 1-0 Q"
-  rows = List.filled_by(pairs.size, day => "{day} {pairs[day].0} 1-0 {pairs[day].1}")
-  expect groups_in((rows + [friendlies]).join(",")).ends_with(" x{legs} {pairs.size}")
+test "playoffs aren't a second leg" {
+  expect groups_in(group_of_four + "8 A 1-0 D, 8 B 1-0 C, 10 C 1-0 D, 11 A 1-0 B") == "ABCD x1 6"
+  expect groups_in(group_of_four + "8 A 1-0 B, 9 A 1-0 C, 10 B 1-0 C") == "ABCD x1 6, ABC x1 3"
 }
 
-test "a small group is found in any order, without any one of its games" (seed: u32) {
-  var rng = random.new(seed), pairs = List<(Int, Int)>()
-  (size, legs) = (5 + rng.below(small_group - 4), 1 + rng.below(2))
-  for a in 0..size {
-    for b in 0..a { pairs.grow_by(legs, (a, b)) }
-  }
+test "playoffs don't become a second leg, if one of them is the first meeting that's known" {
+  playoffs = "8 A 1-0 D, 8 B 1-0 C, 10 C 1-0 D, 11 A 1-0 B"
+  expect groups_in(group_of_four.trim_prefix("1 A 1-0 B,") + playoffs) == "ABCD x1 5"
+}
 
-  rng.shuffle(edit pairs)
-  pairs.truncate(pairs.size - 1)
-  rows = List.filled_by(pairs.size, day => "{day} {pairs[day].0} 1-0 {pairs[day].1}")
-  expect groups_in(rows.join(",")) == "{"0123456789"[..size]} x{legs} {pairs.size}"
+test "playoffs don't merge two groups" {
+  playoffs = "8 B 1-0 Z, 8 Y 1-0 C, 10 A 1-0 Y, 10 X 1-0 B, 11 C 1-0 Z, 12 B 1-0 Y, 13 A 1-0 X"
+  expect groups_in(two_groups + playoffs) == "ABC x1 3, XYZ x1 3"
+}
+
+test "a rematch in the final doesn't fill a gap" {
+  expect groups_in(group_of_four.trim_prefix("1 A 1-0 B,") + "8 A 1-0 X, 8 B 1-0 Y, 11 A 1-0 B")
+    == "ABCD x1 5"
+}
+
+test "a semi-final doesn't fill a gap, if one side had a bye" {
+  five = group_of_four.trim_prefix("1 A 1-0 B,") + "2 A 1-0 E, 4 B 1-0 E, 6 C 1-0 E, 7 D 1-0 E,"
+  expect groups_in(five + "8 X 1-0 Y, 9 B 1-0 X, 11 A 1-0 B") == "ABCDE x1 9"
 }
 
 test "a final doesn't fill a gap, once third place has been played for" {
@@ -119,7 +119,7 @@ test "a final doesn't fill a gap, once third place has been played for" {
     == "Group stage: ChileCubaPeruFiji?; Final: Cuba>Chile; Third place: Peru>Fiji"
 }
 
-test "nor does a semi-final, on the day of the other" {
+test "a semi-final doesn't fill a gap, on the day of the other" {
   text = """
     1 Chile 2-0 Cuba, 1 Peru 1-0 Fiji, 3 Chile 1-0 Peru, 3 Cuba 2-0 Fiji, 5 Chile 3-0 Fiji
     8 Chile 2-0 Fiji, 8 Cuba 0-1 Peru, 11 Chile 2-1 Peru

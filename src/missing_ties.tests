@@ -16,7 +16,7 @@ test "a link passes over a missing tie, and doesn't touch it" {
   expect found.links.any(link => link.entrant == "A" and link.from == 0 and link.to == 6)
 }
 
-test "a missing final" {
+test "the final is missing if two semi-finals lead to no match" {
   expect outline_of(quarter_finals + "5 E 1-0 G, 4 A 1-0 C")
     == "Quarter-finals: E>F G>H A>B C>D; Semi-finals: E>G A>C; Final: E?A"
   expect outline_of(two_groups + "9 A 1-0 Y, 10 X 1-0 B")

@@ -11,7 +11,7 @@ test "a relegation group doesn't take the place of the title's bracket" {
     == "Group stage: ABC PQR XYZ; Semi-finals: A>Y X>P; Final: A>X; Placement groups: CZR"
 }
 
-test "nor are two semi-finals and two finals another group beside it" {
+test "two semi-finals and two finals aren't another group beside a placement group" {
   fours = two_groups + "7 A 1-0 D, 7 X 1-0 W, 8 B 1-0 D, 8 Y 1-0 W, 9 C 1-0 D, 9 Z 1-0 W,"
   lower = "11 C 1-0 W, 11 Z 1-0 D, 13 C 1-0 Z, 13 D 1-0 W, 15 C 1-0 D, 15 Z 1-0 W,"
   expect outline_of(fours + lower + "11 A 1-0 Y, 11 X 1-0 B, 14 B 1-0 Y, 15 A 1-0 X")
@@ -26,7 +26,7 @@ test "a group whose winner joins the bracket is a group stage" {
     .starts_with("Group stage 1: ABC PQR XYZ; Group stage 2: BYQ;")
 }
 
-test "so is one beside the winners' group, though that has a gap" {
+test "the runners-up's group is a group stage beside the winners' group, though that has a gap" {
   expect outline_of(three_groups + runners_up + "7 A 1-0 X, 8 A 1-0 P")
     == "Group stage 1: ABC PQR XYZ; Group stage 2: APX? BYQ"
 }

@@ -25,7 +25,7 @@ test "third plays fourth after a single group" {
   expect outline_of(group_of_four + "9 C 0-1 D") == "Group stage: ABCD; left: CvD"
 }
 
-test "other matches between losers are left over" {
+test "a match between losers that's for no place is left over" {
   expect outline_of(cup + "8 B 1-0 G") == "{outline_of_eight}; left: BvG"
   expect outline_of(cup + "30 B 1-0 F") == "{outline_of_eight}; left: BvF"
   expect outline_of(cup + "30 E 1-0 C") == "{outline_of_eight}; left: EvC"
@@ -37,7 +37,7 @@ test "runners-up who missed the semi-finals aren't another half of the draw" {
     .ends_with("Semi-finals: A>Y X>P; Final: A>X; 5th place: B>Q")
 }
 
-test "two shoot-outs in a round for the lower places, whose winners then meet" {
+test "two shoot-outs in a round for the lower places go to the sides that then meet each other" {
   first_round = "-5 A 1-0 I, -5 B 1-0 J, -5 C 1-0 K, -5 D 1-0 L, -5 E 1-0 M, -5 F 1-0 N,"
     + "-5 G 1-0 O, -5 H 1-0 P,"
   lower = "1 I 0-0 J, 1 K 0-0 L, 1 M 1-0 N, 1 O 1-0 P, 4 I 1-0 L, 4 J 1-0 K, 4 M 1-0 O, 4 N 1-0 P,"

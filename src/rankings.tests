@@ -10,14 +10,14 @@ fn positions_in_links(text: Str) -> List<Text> {
   tournament_in(text).links.filter_map(link => "{link.entrant} {try link.position}")
 }
 
-test "the one with the worse score difference may be the one in the final" {
+test "of two who are level, the one with the worse score difference may be in the final" {
   text = level_group + "8 Peru 2-0 Fiji, 9 Chile 3-1 Cuba"
   expect outline_of(text)
     == "Group stage: ChileCubaPeruFiji; Final: Chile>Cuba; Third place: Peru>Fiji"
   expect positions_in_links(text) == ["Chile 1", "Cuba 2", "Peru 3", "Fiji 4"]
 }
 
-test "or in the semi-finals, after two groups" {
+test "after two groups, the one with the worse score difference may be in the semi-finals" {
   text = level_group + """
     2 Ghana 1-0 Iran, 2 Laos 1-0 Mali, 4 Ghana 1-0 Laos, 4 Iran 1-0 Mali
     6 Iran 1-0 Laos, 6 Mali 0-1 Ghana
@@ -40,6 +40,16 @@ test "either of two who are level may play for third place" {
     == "Group stage: ChileCubaPeruFijiMali; Final: Chile>Cuba; Third place: Peru>Fiji"
 }
 
+test "a missing group match may have put an entrant in the final" {
+  text = """
+    1 Chile 2-0 Cuba, 1 Peru 1-0 Fiji, 3 Chile 1-1 Peru, 5 Cuba 1-0 Peru, 5 Fiji 0-1 Chile
+    8 Peru 2-0 Fiji, 9 Chile 3-1 Cuba
+    """
+  expect outline_of(text)
+    == "Group stage: ChilePeruCubaFiji?; Final: Chile>Cuba; Third place: Peru>Fiji"
+  expect positions_in_links(text) == ["Chile 1", "Cuba 3", "Peru 2", "Fiji 4"]
+}
+
 test "a match is for one place, if an order allows it" {
   text = """
     1 Chile 3-0 Cuba, 1 Ghana 1-0 Iran, 3 Chile 1-0 Peru, 3 Ghana 1-0 Laos
@@ -49,16 +59,33 @@ test "a match is for one place, if an order allows it" {
     == "Group stage: ChileCubaPeru GhanaIranLaos; Final: Chile>Ghana; Third place: Cuba>Iran"
 }
 
+test "a match is for the highest place that an order allows" {
+  // C's match with D is missing, so it's behind B, who doesn't play on. Y and Z are level.
+  groups = """
+    1 A 1-0 B, 2 A 1-0 C, 3 A 1-0 D, 4 B 0-0 C, 5 B 1-0 D
+    1 X 1-0 Y, 2 X 1-0 Z, 3 X 1-0 W, 4 Y 0-0 Z, 5 Y 1-0 W, 6 Z 1-0 W,
+    """
+  expect outline_of(groups + "8 C 1-0 Y, 9 A 1-0 X")
+    == "Group stage: ABCD? XYZW; Final: A>X; Third place: C>Y"
+}
+
 test "if no order explains every match, a final is still missing" {
   expect outline_of(level_group + "8 Chile 2-0 Fiji, 8 Cuba 0-1 Peru")
     == "Group stage: ChilePeruCubaFiji; Semi-finals: Chile>Fiji Peru>Cuba; Final: Chile?Peru"
 }
 
-test "so it is if a friendly between two of the group's members is left over in any order" {
+test "a friendly between two of a group's members stops another order, and leaves a final missing" {
   text = level_group + "8 Peru 2-0 Fiji, 9 Chile 3-1 Cuba,"
   expect outline_of(text + "20 Cuba 1-0 Fiji").contains("Final: Chile?Peru;")
   expect outline_of(text + each("4 P 1-0 Q", "7 P 1-0 Q", "9 Chile 3-1 Cuba"))
     .contains("Final: Chile>Cuba;")
+}
+
+test "a friendly between two who went out in an earlier group stage stops another order too" {
+  first = "-9 Chile 1-0 A, -8 Cuba 1-0 A, -7 Chile 1-0 Cuba, -9 Peru 1-0 B, -8 Fiji 1-0 B,"
+  text = first + "-7 Peru 1-0 Fiji," + level_group + "8 Peru 2-0 Fiji, 9 Chile 3-1 Cuba,"
+  expect outline_of(text + "20 A 1-0 B").contains("Final: Chile?Peru;")
+  expect outline_of(text + "20 A 1-0 Togo").contains("Final: Chile>Cuba;")
 }
 
 test "friendlies with outsiders after the tournament don't bring back a missing final" {
@@ -66,6 +93,12 @@ test "friendlies with outsiders after the tournament don't bring back a missing 
   expect outline_of(text)
     == "Group stage: ChileCubaPeruFiji; Final: Chile>Cuba; Third place: Peru>Fiji; "
       + "left: FijivTogo OmanvMali"
+}
+
+test "a friendly with an outsider between the group and the final doesn't make the final missing" {
+  text = level_group + "6 {each("Chile", "Cuba", "Peru", "Fiji")} {each("1-0", "0-0", "0-1")} Togo,"
+  expect outline_of(text + "8 Peru 2-0 Fiji, 9 Chile 3-1 Cuba")
+    .contains("Final: Chile>Cuba; Third place: Peru>Fiji; left: ")
 }
 
 // B and C are level, and so are Y and Z. B has the better score difference.
@@ -93,37 +126,4 @@ test "a bye may have gone to either of two who are level" {
 test "an order doesn't hide a missing tie by leaving out the winner of a group" {
   expect outline_of(level_at_top + "8 A 1-0 Y, 12 A 1-0 B")
     == "Group stage: ABC XYZ; Semi-finals: A>Y B?_; Final: A>B"
-}
-
-test "a missing group match may have put an entrant in the final" {
-  text = """
-    1 Chile 2-0 Cuba, 1 Peru 1-0 Fiji, 3 Chile 1-1 Peru, 5 Cuba 1-0 Peru, 5 Fiji 0-1 Chile
-    8 Peru 2-0 Fiji, 9 Chile 3-1 Cuba
-    """
-  expect outline_of(text)
-    == "Group stage: ChilePeruCubaFiji?; Final: Chile>Cuba; Third place: Peru>Fiji"
-  expect positions_in_links(text) == ["Chile 1", "Cuba 3", "Peru 2", "Fiji 4"]
-}
-
-test "a match is for the highest place that an order allows" {
-  // C's match with D is missing, so it's behind B, who doesn't play on. Y and Z are level.
-  groups = """
-    1 A 1-0 B, 2 A 1-0 C, 3 A 1-0 D, 4 B 0-0 C, 5 B 1-0 D
-    1 X 1-0 Y, 2 X 1-0 Z, 3 X 1-0 W, 4 Y 0-0 Z, 5 Y 1-0 W, 6 Z 1-0 W,
-    """
-  expect outline_of(groups + "8 C 1-0 Y, 9 A 1-0 X")
-    == "Group stage: ABCD? XYZW; Final: A>X; Third place: C>Y"
-}
-
-test "nor does one between the group and the final" {
-  text = level_group + "6 {each("Chile", "Cuba", "Peru", "Fiji")} {each("1-0", "0-0", "0-1")} Togo,"
-  expect outline_of(text + "8 Peru 2-0 Fiji, 9 Chile 3-1 Cuba")
-    .contains("Final: Chile>Cuba; Third place: Peru>Fiji; left: ")
-}
-
-test "those who went out in an earlier group stage are members too" {
-  first = "-9 Chile 1-0 A, -8 Cuba 1-0 A, -7 Chile 1-0 Cuba, -9 Peru 1-0 B, -8 Fiji 1-0 B,"
-  text = first + "-7 Peru 1-0 Fiji," + level_group + "8 Peru 2-0 Fiji, 9 Chile 3-1 Cuba,"
-  expect outline_of(text + "20 A 1-0 B").contains("Final: Chile?Peru;")
-  expect outline_of(text + "20 A 1-0 Togo").contains("Final: Chile>Cuba;")
 }

@@ -73,21 +73,25 @@ fn check_best_thirds(seed: Int) {
   }
 }
 
-test "so is one where the best third-placed entrants go on" (seed: u32) { check_best_thirds(seed) }
+test "a tournament where the best third-placed entrants go on is recovered exactly" (seed: u32) {
+  check_best_thirds(seed)
+}
 
 test "a first tie between a group's winner and a third who was level with it is a play-off" {
   check_best_thirds(each(703, 3394, 19406))
 }
 
-test "so is one with a second group stage" (seed: u32) {
+test "a tournament with a second group stage is recovered exactly" (seed: u32) {
   check_exact(Simulation.with_second_groups(seed))
 }
 
-test "so is one where those who are out play a group" (seed: u32) {
+test "a tournament where those who are out play a group is recovered exactly" (seed: u32) {
   check_exact(Simulation.with_placement_group(seed))
 }
 
-test "so is one whose rounds differ in their legs, whatever their days" (seed: u32) {
+test "a cup whose rounds differ in their legs is recovered exactly, whatever their days" (
+  seed: u32,
+) {
   check_exact(Simulation.with_mixed_rounds(seed, top_score: 1_000_000))
 }
 
@@ -106,11 +110,13 @@ fn check_no_invented_leg(seed: Int) {
   }
 }
 
-test "with shoot-outs too, no leg is invented to send a loser on" (seed: u32) {
+test "no leg is invented to send a loser on, in a cup with shoot-outs and mixed rounds" (
+  seed: u32,
+) {
   check_no_invented_leg(seed)
 }
 
-test "nor does a round of 16 lose the ties that end just before two legs for places" {
+test "a round of 16 keeps the ties that end just before two legs for places" {
   check_exact(Simulation.with_mixed_rounds(1839562256, top_score: 1_000_000))
 }
 
@@ -249,7 +255,7 @@ test "if every round's losers play for places, any lost tie is shown with both o
   }
 }
 
-test "so it is if another tie of its round was level, however late the losers play" {
+test "a lost tie names both entrants beside a level tie, however late the losers play for places" {
   var truth = Simulation.with_losers_playing_on(each(0..40))
   if truth.design.field > 16 or truth.design.decider == :two_legs { return }
   delay = each(0, 15, 30, 100)
@@ -270,7 +276,7 @@ test "so it is if another tie of its round was level, however late the losers pl
   }
 }
 
-test "so it is if the first round's losers play a group" {
+test "a lost tie names both entrants if the first round's losers play a group" {
   truth = Simulation.with_placement_group(each(0..100))
   lower = truth.played.filter(m => truth.truths[m.line].stage == "Placement groups")
   later = truth.played.filter(m => truth.truths[m.line].stage != "Group stage")
@@ -309,7 +315,7 @@ test "a rematch in the knockout isn't counted in the group, unless it comes stra
   }
 }
 
-test "nor is it counted once two others of its group have met again" {
+test "a rematch in the knockout isn't counted in the group once two other members have met again" {
   truth = Simulation.with_rematches(each(0..150))
   later = truth.played.filter(m => truth.truths[m.line].stage != "Group stage")
   if truth.design.group_count > 1 { return }
@@ -343,7 +349,9 @@ test "a match that's lost from the first or the second groups is the only gap" (
   check_lost_group_match(seed)
 }
 
-test "so is one that's lost from a group of three, beside groups of four" (seed: u32) {
+test "a match that's lost from a group of three, beside groups of four, is the only gap" (
+  seed: u32,
+) {
   truth = Simulation.with_uneven_groups(seed)
   in_groups = truth.played.filter(m => truth.truths[m.line].stage == "Group stage")
   threes = in_groups.group_by(m => truth.truths[m.line].place).values().filter(it => it.size == 3)
@@ -371,7 +379,7 @@ test "a friendly between two outsiders changes nothing else" {
     == Tournament { ..plain, leftovers: [Leftover { reason: :no_structure, played: friendly }] }
 }
 
-test "nor does anyone's friendly with an outsider afterward, however the groups were ranked" {
+test "a later friendly with an outsider changes nothing else, however the groups were ranked" {
   truth = Simulation.with_places(each(0..100))
   if truth.design.group_count == 0 or truth.design.group_count > 2 { return }
   [plain] = recover(truth.played, Rules {}).tournaments else panic("it's one tournament")
@@ -416,7 +424,9 @@ test "however many ties are level, the later matches show who went on for the ti
   expect title_agrees(found, truth) and is_whole(found)
 }
 
-test "they show who went on for each lower place too, unless a whole round is level" (seed: u32) {
+test "later matches show who went on for each lower place, unless a whole round is level" (
+  seed: u32,
+) {
   truth = Simulation.with_places(seed, is_one_sided: true)
   if truth.level_rounds.any(stage => stage.starts_with("Places")) { return }
   [found] = recover(truth.played, Rules {}).tournaments else panic("it's one tournament")
@@ -569,7 +579,7 @@ test "true notes on every row are all followed, and give every tie its winner" (
   expect agrees(recover_noted(truth, truth.played), truth)
 }
 
-test "with them, no rematch fills a group's gap, even straight after the group" {
+test "with true notes, no rematch fills a group's gap, even straight after the group" {
   truth = Simulation.with_rematches(each(0..60))
   for rematch in truth.played.filter(m => truth.truths[m.line].stage != "Group stage") {
     lost = truth.played.first_where(m => pair_in(m) == pair_in(rematch)) else panic("they met")
@@ -579,7 +589,7 @@ test "with them, no rematch fills a group's gap, even straight after the group" 
   }
 }
 
-test "and a lost final is shown with both of its entrants, if third place was played for" {
+test "with true notes, a lost final names both of its entrants if third place was played for" {
   truth = Simulation(each(0..300))
   if not truth.truths.any(it => it.stage == "Third place") { return }
   final = truth.played.filter(m => truth.truths[m.line].stage == "Final")

@@ -468,7 +468,9 @@ fn hide_tie(take found: Tournament, id: Size, tie: MissingTie) -> Tournament {
   found
 }
 
-test "the check catches any played tie that's shown as missing, whoever it names" (seed: u32) {
+test "the check of rule 7 catches any played tie that's shown as missing, whoever it names" (
+  seed: u32,
+) {
   truth = if seed % 2 == 0 { Simulation(seed) } else { Simulation.with_places(seed) }
   [found] = recovery.recover(truth.played, recovery.Rules {}).tournaments else panic("it's one")
   for place in found.places.filter(it => found.stages[it.stage].kind == :knockout) {

@@ -42,7 +42,7 @@ test "group stages divide the ties into phases" {
   expect roles_of(text + ", 9 A 0-1 B") == "A | B"
 }
 
-test "two shoot-outs in one round, whose losers meet for fifth place" {
+test "two shoot-outs in one round are read right, though their losers meet for fifth place" {
   text = """
     1 Chile 2-0 Peru, 1 Cuba 1-1 Fiji, 1 Ghana 2-0 Mali, 1 Iran 0-0 Laos
     3 Fiji 1-0 Peru, 3 Laos 1-0 Mali, 4 Chile 1-0 Cuba, 4 Ghana 0-1 Iran
@@ -85,7 +85,7 @@ test "no play-off is lost if the scores explain the later ties, whichever comes 
   expect found.ends_with("Final: A>C; Third place: B>D") and not found.contains("?")
 }
 
-test "nor because both finalists go on to play friendlies" {
+test "no play-off is lost just because both finalists go on to play friendlies" {
   cup = "1 A 1-0 B, 1 C 1-0 D, 10 A 2-0 C, 14 C 1-0 A,"
   expect outline_of(cup + "20 A 1-0 B, 21 C 1-0 Q")
     == "Semi-finals: A>B C>D; Final: A>C; left: AvB CvQ"

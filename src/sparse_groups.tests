@@ -11,12 +11,12 @@ const fours = """
   1 P 1-0 Q, 1 R 1-0 S, 3 P 1-0 R, 3 Q 1-0 S, 6 P 1-0 S, 6 Q 1-0 R,
   """
 
-test "so it is beside larger groups too, though the knockout follows at once" {
+test "a group of three with a gap is known beside larger groups, though the knockout follows at once" {
   text = fours + two_groups.replace("5 B 1-0 C,", "") + "8 A 1-0 X, 8 E 1-0 P, 11 A 1-0 E"
   expect outline_of(text) == "Group stage: ABC? EFGH PQRS XYZ; Semi-finals: A>X E>P; Final: A>E"
 }
 
-test "whichever games two groups of three lose, and whoever meets after them, and when" {
+test "two groups of three are known whichever games they lose, and whoever meets after them" {
   var rows = two_groups.split(',').list()
   (first, second) = (each(0, 2, 4), each(1, 3, 5))
   for at in [first, second].sorted().reversed().first_items(each(1, 2)) { _ = rows.remove(at) }
@@ -28,7 +28,7 @@ test "whichever games two groups of three lose, and whoever meets after them, an
   expect gap_count(found) == 7 - rows.size
 }
 
-test "so is a group of four with any two gaps" {
+test "a group of four with any two gaps is known by the group beside it" {
   var rows = "1 A 1-0 B, 1 C 1-0 D, 4 A 1-0 C, 4 B 1-0 D, 7 A 1-0 D, 7 B 1-0 C".split(',').list()
   _ = rows.remove(each(0..6))
   _ = rows.remove(each(0..5))
@@ -41,17 +41,6 @@ test "so is a group of four with any two gaps" {
 test "outsiders who play at the same time aren't a group" {
   expect outline_of(two_groups + "2 P 1-0 Q, 4 P 1-0 R, 9 A 1-0 X")
     == "Group stage: ABC XYZ; Final: A>X; left: PvQ PvR"
-}
-
-test "in 1954 West Germany and Turkey met in their group, and again in a play-off" {
-  text = """
-    17 FRG 4-1 TUR, 17 HUN 9-0 KOR, 20 HUN 8-3 FRG, 20 TUR 7-0 KOR, 23 FRG 7-2 TUR
-    16 YUG 1-0 FRA, 16 BRA 5-0 MEX, 19 FRA 3-2 MEX, 19 BRA 1-1 YUG
-    27 HUN 4-2 BRA, 27 FRG 2-0 YUG, 34 FRG 3-2 HUN
-    """
-  expect outline_of(text)
-    == "Group stage: BRAYUGFRAMEX?? HUNFRGTURKOR??; Group play-off: FRG>TUR; "
-      + "Semi-finals: FRG>YUG HUN>BRA; Final: FRG>HUN"
 }
 
 test "whatever its scores and its gaps, a group counts its own match and not a later rematch" {
@@ -67,8 +56,19 @@ test "whatever its scores and its gaps, a group counts its own match and not a l
     == List.filled_by(rows.size, at => at + 2)
 }
 
-test "nor does a sparse group count a first meeting that follows two others' extra one" {
+test "a sparse group doesn't count a first meeting that follows two others' extra one" {
   own = "1 A 1-0 C, 3 C 1-0 D, 4 B 1-0 {each("C", "D")},"
   expect outline_of(fours + own + "7 C 1-0 D, {each(7, 8)} A 1-0 B, 12 A 1-0 E")
     .starts_with("Group stage: ABCD??? EFGH PQRS;")
+}
+
+test "in 1954 West Germany and Turkey met in their group, and again in a play-off" {
+  text = """
+    17 FRG 4-1 TUR, 17 HUN 9-0 KOR, 20 HUN 8-3 FRG, 20 TUR 7-0 KOR, 23 FRG 7-2 TUR
+    16 YUG 1-0 FRA, 16 BRA 5-0 MEX, 19 FRA 3-2 MEX, 19 BRA 1-1 YUG
+    27 HUN 4-2 BRA, 27 FRG 2-0 YUG, 34 FRG 3-2 HUN
+    """
+  expect outline_of(text)
+    == "Group stage: BRAYUGFRAMEX?? HUNFRGTURKOR??; Group play-off: FRG>TUR; "
+      + "Semi-finals: FRG>YUG HUN>BRA; Final: FRG>HUN"
 }

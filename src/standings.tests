@@ -32,7 +32,7 @@ test "the points for a win can change the order" {
   expect order_in(text, 4) == "1 B 13, 2 E 9, 3 C 5, 4 A 4, 5 D 1"
 }
 
-test "entrants who are level on points" {
+test "those who are level on points go by what they played for, and then by their scores" {
   expect order_in("1 A 1-0 B, 2 B 1-0 C, 3 C 1-0 A", 3) == "1 A 3, 1 B 3, 1 C 3"
   expect order_in("1 A 1-0 B, 2 B 2-1 C, 3 C 3-2 A", 3) == "1 C 3, 2 A 3, 3 B 3"
   expect order_in("1 A 1-0 B, 2 B 2-1 C, 3 C 3-2 A", 3, [("B", 1)]) == "1 B 3, 2 C 3, 3 A 3"
