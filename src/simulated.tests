@@ -1,4 +1,6 @@
 // Plays out random tournaments, and remembers their true structure. It uses none of the inference.
+//
+// Tests keep seeds that once found bugs, so a change here mustn't alter what any seed draws.
 import random
 import ./helpers { on_day }
 import ./matches { Match }
@@ -32,7 +34,8 @@ pub type Simulation {
   pub winners: Map<Int, Text> = Map(),  // Who won each tie, by its place
   day: Int = 1,
   place_count: Int = 0,
-  points: Map<Text, Int> = Map(),  // From the latest groups
+  tables: List<List<Text>> = [],   // The latest groups' entrants, from first to last
+  points: Map<Text, Int> = Map(),  // From the same groups
 }
 
 fn Simulation.play(edit self, home: Str, away: Str, truth: Truth) -> Int {
@@ -65,12 +68,8 @@ fn Simulation.draw_groups(edit self) -> List<List<Text>> {
   )
 }
 
-// Returns each group's entrants from first to last. Those level on points are in a random order.
-fn Simulation.play_groups(
-  edit self,
-  stage: Str,
-  take tables: List<List<Text>>,
-) -> List<List<Text>> {
+// Those who end level on points are ranked at random.
+fn Simulation.play_groups(edit self, stage: Str, take tables: List<List<Text>>) {
   size = tables.first()?.size else @design.group_size
   var points = Map<Text, Int>()
 
@@ -96,7 +95,7 @@ fn Simulation.play_groups(
   }
 
   @points = points
-  tables
+  @tables = tables
 }
 
 // Returns the winner and the loser of each tie.
@@ -216,22 +215,36 @@ fn random_design(edit rng: random.Rng, group_count: Int, field: Int?) -> Design 
   }
 }
 
+// Begins a tournament, and plays any groups that its design has. It goes on with a copy of `rng`.
+fn after_groups(rng: random.Rng, design: Design, stage: Str = "Group stage") -> Simulation {
+  var simulation = Simulation { rng, design }
+  drawn = simulation.draw_groups()
+  simulation.play_groups(stage, drawn)
+  simulation
+}
+
+// The knockout's entrants, best first: as many from the top of each group, or else new ones.
+fn Simulation.seeds(self, edit rng: random.Rng) -> List<Text> {
+  if @tables.is_empty() {
+    return List.filled_by(@design.field, at => "{rng.below(100)}-{at}")
+  }
+
+  top_of(@tables, @design.field / @tables.size)
+}
+
+fn groups_and_knockout(take rng: random.Rng, design: Design) -> Simulation {
+  var simulation = after_groups(rng, design)
+  seeds = simulation.seeds(edit rng)
+  simulation.play_knockout(seeds)
+  simulation
+}
+
 pub fn Simulation.new(seed: Int) -> Simulation {
   var rng = random.new(seed)
   group_count = [0, 0, 1, 2, 4, 8][rng.below(6)]
   design =
     random_design(edit rng, group_count, if group_count == 0 { none } else { group_count * 2 })
-  var simulation = Simulation { rng, design }
-  drawn = simulation.draw_groups()
-  tables = simulation.play_groups("Group stage", drawn)
-  simulation.play_knockout(
-    if group_count == 0 {
-      List.filled_by(design.field, at => "{rng.below(100)}-{at}")
-    } else {
-      top_of(tables, 2)
-    }
-  )
-  simulation
+  groups_and_knockout(rng, design)
 }
 
 // One group whose top four or eight go on, or two whose top three do, with byes for their winners.
@@ -246,11 +259,7 @@ pub fn Simulation.with_rematches(seed: Int) -> Simulation {
     is_one_sided: true,
   }
 
-  var simulation = Simulation { rng, design }
-  drawn = simulation.draw_groups()
-  tables = simulation.play_groups("Group stage", drawn)
-  simulation.play_knockout(top_of(tables, depth))
-  simulation
+  groups_and_knockout(rng, design)
 }
 
 // The best in the groups skip the first round. The groups go to form, and ties are hardly ever
@@ -265,11 +274,7 @@ pub fn Simulation.with_byes(seed: Int) -> Simulation {
     is_one_sided: true,
   }
 
-  var simulation = Simulation { rng, design }
-  drawn = simulation.draw_groups()
-  tables = simulation.play_groups("Group stage", drawn)
-  simulation.play_knockout(top_of(tables, depth))
-  simulation
+  groups_and_knockout(rng, design)
 }
 
 // The losers of every round play for places. Any groups go to form, and no tie is level. Where
@@ -298,17 +303,7 @@ pub fn Simulation.with_losers_playing_on(seed: Int) -> Simulation {
     is_one_sided: true,
   }
 
-  var simulation = Simulation { rng, design }
-  drawn = simulation.draw_groups()
-  tables = simulation.play_groups("Group stage", drawn)
-  simulation.play_knockout(
-    if group_count == 0 {
-      List.filled_by(field, at => "{rng.below(100)}-{at}")
-    } else {
-      top_of(tables, depth)
-    }
-  )
-  simulation
+  groups_and_knockout(rng, design)
 }
 
 // Each round is the best of three matches, and the losers may play on. Any groups go to form.
@@ -323,17 +318,7 @@ pub fn Simulation.with_play_offs(seed: Int) -> Simulation {
     is_one_sided: true,
   }
 
-  var simulation = Simulation { rng, design }
-  drawn = simulation.draw_groups()
-  tables = simulation.play_groups("Group stage", drawn)
-  simulation.play_knockout(
-    if group_count == 0 {
-      List.filled_by(field, at => "{rng.below(100)}-{at}")
-    } else {
-      top_of(tables, 2)
-    }
-  )
-  simulation
+  groups_and_knockout(rng, design)
 }
 
 // Groups of four and of three that begin on one day, and whose top one or two go on.
@@ -350,10 +335,11 @@ pub fn Simulation.with_uneven_groups(seed: Int) -> Simulation {
 
   var simulation = Simulation { rng, design }
   drawn = simulation.draw_groups()
-  small = simulation.play_groups("Group stage", drawn[fours..].map(names => copy names[..3]))
+  simulation.play_groups("Group stage", drawn[fours..].map(names => copy names[..3]))
+  small = copy simulation.tables
   simulation.day = 1
-  large = simulation.play_groups("Group stage", copy drawn[..fours])
-  simulation.play_knockout(top_of(large + small, depth))
+  simulation.play_groups("Group stage", copy drawn[..fours])
+  simulation.play_knockout(top_of(simulation.tables + small, depth))
   simulation
 }
 
@@ -362,11 +348,9 @@ pub fn Simulation.with_best_thirds(seed: Int) -> Simulation {
   var rng = random.new(seed)
   (group_count, field) = [(3, 8), (6, 16), (7, 16), (12, 32)][rng.below(4)]
   design = random_design(edit rng, group_count, field)
-  var simulation = Simulation { rng, design }
-  drawn = simulation.draw_groups()
-  tables = simulation.play_groups("Group stage", drawn)
-  thirds = tables.map(names => names[2]).sorted_by(name => -simulation.points[name])
-  simulation.play_knockout(top_of(tables, 2) + thirds[..field - 2 * group_count])
+  var simulation = after_groups(rng, design)
+  thirds = simulation.tables.map(names => names[2]).sorted_by(name => -simulation.points[name])
+  simulation.play_knockout(top_of(simulation.tables, 2) + thirds[..field - 2 * group_count])
   simulation
 }
 
@@ -387,20 +371,21 @@ pub fn Simulation.with_second_groups(seed: Int) -> Simulation {
   (group_count, depth, second_count, second_depth) =
     two_stage_formats[rng.below(two_stage_formats.size)]
   design = random_design(edit rng, group_count, second_count * second_depth)
-  var simulation = Simulation { rng, design }
-  drawn = simulation.draw_groups()
-  first_tables = simulation.play_groups("Group stage 1", drawn)
+  var simulation = after_groups(rng, design, "Group stage 1")
 
   // Two from one group only meet again if there's just one group to go to.
   var redrawn = List.filled(second_count, List<Text>())
-  for group, names in first_tables {
+  for group, names in simulation.tables {
     for at in 0..depth {
       redrawn[(group * depth + at) % second_count].push(names[(group + at) % depth])
     }
   }
 
-  tables = simulation.play_groups("Group stage 2", redrawn)
-  if second_depth > 0 { simulation.play_knockout(top_of(tables, second_depth)) }
+  simulation.play_groups("Group stage 2", redrawn)
+  if second_depth > 0 {
+    simulation.play_knockout(top_of(simulation.tables, second_depth))
+  }
+
   simulation
 }
 
@@ -410,15 +395,10 @@ pub fn Simulation.with_placement_group(seed: Int) -> Simulation {
   var rng = random.new(seed)
   group_count = [0, 4, 8][rng.below(3)]
   design = random_design(edit rng, group_count, max(8, 2 * group_count))
-  var simulation = Simulation { rng, design }
-  drawn = simulation.draw_groups()
-  tables = simulation.play_groups("Group stage", drawn)
-  var seeds = top_of(tables, 2), out = tables.map(names => names[names.size - 1])
-  if tables.is_empty() {
-    seeds = List.filled_by(design.field, at => "{rng.below(100)}-{at}")
-  }
-
-  if tables.is_empty() or rng.chance(0.5) {
+  var simulation = after_groups(rng, design)
+  var seeds = simulation.seeds(edit rng)
+  var out = simulation.tables.map(names => names[names.size - 1])
+  if group_count == 0 or rng.chance(0.5) {
     pairs = List.filled_by(seeds.size / 2, at => (copy seeds[at], copy seeds[seeds.size - 1 - at]))
     outcomes = simulation.play_round(round_name(seeds.size), pairs, design.decider)
     seeds = outcomes.map(outcome => outcome.0)
@@ -429,7 +409,7 @@ pub fn Simulation.with_placement_group(seed: Int) -> Simulation {
   simulation.day += rng.below(5)
   simulation.play_knockout(seeds)
   simulation.day = start + rng.below(20)
-  _ = simulation.play_groups("Placement groups", [out])
+  simulation.play_groups("Placement groups", [out])
   simulation
 }
 
@@ -465,14 +445,14 @@ fn Simulation.play_for_places(edit self, take pools: List<Pool>) {
 }
 
 // Each pool takes the next position or two from every group. The last few may not play on.
-fn Simulation.pools_after(edit self, tables: [List<Text>]) -> List<Pool> {
+fn Simulation.pools_after_groups(edit self) -> List<Pool> {
   var pools = List<Pool>(), taken = 0
   while pools.is_empty() or @rng.chance(0.9) {
-    depth = if tables.size == 1 { 2 } else { 1 + @rng.below(2) }
+    depth = if @tables.size == 1 { 2 } else { 1 + @rng.below(2) }
     if taken + depth > @design.group_size { break }
     var entrants = List<Text>()
-    for position in taken..taken + depth { entrants.extend(tables.map(names => names[position])) }
-    pools.push(Pool { first: taken * tables.size + 1, entrants })
+    for position in taken..taken + depth { entrants.extend(@tables.map(names => names[position])) }
+    pools.push(Pool { first: taken * @tables.size + 1, entrants })
     taken += depth
   }
 
@@ -494,14 +474,12 @@ pub fn Simulation.with_places(seed: Int, is_one_sided: Bool = false) -> Simulati
     is_one_sided,
   }
 
-  var simulation = Simulation { rng, design }
-  drawn = simulation.draw_groups()
-  tables = simulation.play_groups("Group stage", drawn)
+  var simulation = after_groups(rng, design)
   simulation.play_for_places(
-    if tables.is_empty() {
-      [Pool { first: 1, entrants: List.filled_by(design.field, at => "{rng.below(100)}-{at}") }]
+    if design.group_count == 0 {
+      [Pool { first: 1, entrants: simulation.seeds(edit rng) }]
     } else {
-      simulation.pools_after(tables)
+      simulation.pools_after_groups()
     }
   )
   simulation
@@ -524,16 +502,8 @@ pub fn Simulation.with_mixed_rounds(seed: Int, top_score: Int) -> Simulation {
     is_one_sided: true,
   }
 
-  var simulation = Simulation { rng, design }
-  drawn = simulation.draw_groups()
-  tables = simulation.play_groups("Group stage", drawn)
-  entrants = if tables.is_empty() {
-    List.filled_by(field, at => "{rng.below(100)}-{at}")
-  } else {
-    top_of(tables, 2)
-  }
-
-  var pools: List<Pool> = [Pool { first: 1, entrants }]
+  var simulation = after_groups(rng, design)
+  var pools: List<Pool> = [Pool { first: 1, entrants: simulation.seeds(edit rng) }]
   while pools[0].entrants.size >= 2 {
     end = simulation.last_day()
     pools = pools.flat_map(pool => {
