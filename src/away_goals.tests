@@ -1,11 +1,9 @@
-import ./helpers { outline, outline_of, results }
+import ./helpers { outline, outline_of, recover_one, results }
 import ./recovery
 import ./report { Tournament }
 
 fn with_away_goals(text: Str) -> Tournament {
-  [found] = recovery.recover(results(text), recovery.Rules { away_goals: true }).tournaments
-    else panic("it's one tournament")
-  found
+  recover_one(results(text), recovery.Rules { away_goals: true })
 }
 
 // Checks the outline, which has to be the same without the option.

@@ -1,7 +1,7 @@
 // Short ways to write results in tests.
 import time
 import ./matches { KnownStage, Match }
-import ./recovery
+import ./recovery { Rules }
 import ./report { Place, Tournament }
 import ./schedule { Schedule }
 import ./ties { Tie }
@@ -43,11 +43,13 @@ pub fn ties_in(text: Str) -> List<Tie> {
   ties.combine(schedule, List.filled_by(schedule.games.size, id => id))
 }
 
-pub fn tournament_in(text: Str) -> Tournament {
-  [found] =
-    recovery.recover(results(text), recovery.Rules {}).tournaments else panic("it's one tournament")
+// What's recovered from matches that are all in one tournament.
+pub fn recover_one(played: [Match], rules: Rules = Rules {}) -> Tournament {
+  [found] = recovery.recover(played, rules).tournaments else panic("it's one tournament")
   found
 }
+
+pub fn tournament_in(text: Str) -> Tournament { recover_one(results(text)) }
 
 // A group is its table's order. A tie is "A>B" if A won, "A^B" if it won on away goals, "A!B" if it
 // won as noted, "A~B" if it went on, and otherwise "A=B". A gap is a "?", and an unknown entrant is

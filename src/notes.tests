@@ -1,6 +1,5 @@
 import random
-import ./helpers { outline_of, tournament_in }
-import ./recovery
+import ./helpers { outline_of, recover_one, tournament_in }
 import ./report { Reason }
 import ./simulated { Simulation }
 
@@ -54,8 +53,8 @@ test "a tournament is read as if its noted friendlies weren't there" (seed: u32)
     known_stage: :friendly,
   })
 
-  [plain] = recovery.recover(played, recovery.Rules {}).tournaments else panic("it's one")
-  [found] = recovery.recover(friendlies + played, recovery.Rules {}).tournaments else panic("one")
+  plain = recover_one(played)
+  found = recover_one(friendlies + played)
   expect found.stages == plain.stages and found.places == plain.places
   expect found.links == plain.links and found.unfollowed.is_empty()
   expect found.leftovers.filter(it => it.played.line < all.size) == plain.leftovers

@@ -1,5 +1,5 @@
 import random
-import ./helpers { best_place_in, gap_count }
+import ./helpers { best_place_in, gap_count, recover_one }
 import ./matches { Match }
 import ./simulated { Design, Simulation }
 
@@ -8,15 +8,15 @@ fn agrees(found: Tournament, truth: Simulation) -> Bool {
   var seen = Set<Int>()
   found.leftovers.is_empty() and found.places.all(place => {
     first = place.matches.first() else return true
-    expected = truth.truths[first.line]
+    expected = truth.truth_of(first)
     seen.add(expected.place)
       and expected.stage == found.stages[place.stage].name
-      and place.matches.all(m => truth.truths[m.line] == expected)
+      and place.matches.all(m => truth.truth_of(m) == expected)
   })
 }
 
 fn check_exact(truth: Simulation, gaps: Int = 0, extra_byes: Int = 0) {
-  [found] = recover(truth.played, Rules {}).tournaments else panic("it's one tournament")
+  found = recover_one(truth.played)
   expect agrees(found, truth) and gap_count(found) == gaps
   expect found.stages.sum(stage => stage.byes.size) == truth.byes + extra_byes
 
@@ -24,7 +24,7 @@ fn check_exact(truth: Simulation, gaps: Int = 0, extra_byes: Int = 0) {
   var visits = Set<(Text, Int)>(), entrants = Set<Text>()
   for m in truth.played {
     entrants.extend([m.home, m.away])
-    for name in [m.home, m.away] { visits.add((name, truth.truths[m.line].place)) }
+    for name in [m.home, m.away] { visits.add((name, truth.place_of(m))) }
   }
 
   expect found.links.size == visits.size - entrants.size
@@ -36,7 +36,7 @@ fn pair_in(m: Match) -> List<Text> { [m.home, m.away].sorted() }
 
 // Whether a match is between two from one group, who were level at two or three points for a win.
 fn is_between_equals(truth: Simulation, m: Match) -> Bool {
-  in_groups = truth.played.filter(it => truth.truths[it.line].stage == "Group stage")
+  in_groups = truth.matches_in("Group stage")
   records = [m.home, m.away].map(name => in_groups.filter_map(it => {
     lead = Int(it.home_score) - it.away_score
     if it.home == name { lead } else if it.away == name { -lead } else { none }
@@ -51,10 +51,10 @@ fn is_between_equals(truth: Simulation, m: Match) -> Bool {
 // A third can meet its own group's winner. If they were level, and no other tie has begun, NOTES.md
 // makes that a play-off. Returns how many ties are like that.
 fn rename_play_offs(edit truth: Simulation) -> Int {
-  later = truth.played.filter(m => truth.truths[m.line].stage != "Group stage")
+  later = truth.later_matches()
   ordinary = later.first_where(m => not is_between_equals(truth, m)) else panic("groups meet")
   early = later
-    .group_by(m => truth.truths[m.line].place)
+    .group_by(m => truth.place_of(m))
     .values()
     .filter(tie => tie.all(m => m.date < ordinary.date))
   for m in early.flat_map(tie => tie) { truth.truths[m.line].stage = "Group play-off" }
@@ -97,7 +97,7 @@ test "a cup whose rounds differ in their legs is recovered exactly, whatever the
 
 fn check_no_invented_leg(seed: Int) {
   truth = Simulation.with_mixed_rounds(seed, top_score: 3)
-  [found] = recover(truth.played, Rules {}).tournaments else panic("it's one tournament")
+  found = recover_one(truth.played)
   for place in found.places {
     :tie(tie) = place.shape else continue
 
@@ -150,7 +150,7 @@ test "two matches after a group of three are a knockout just if they could be on
     }
   }
 
-  [found] = recover(played, Rules { win_points }).tournaments else panic("it's one tournament")
+  found = recover_one(played, Rules { win_points })
   shown = found.places.map(place => "{place.name} {place.matches.size}").join(", ")
   semi_final = played[3 * legs]
   lead = Int(semi_final.home_score) - semi_final.away_score
@@ -163,6 +163,16 @@ test "two matches after a group of three are a knockout just if they could be on
   }
 }
 
+fn recover_without(truth: Simulation, lost: Match) -> Tournament {
+  recover_one(truth.played.filter(m => m != lost))
+}
+
+// Checks that a lost match is the only gap, and that the rest stay where they were.
+fn check_only_gap(truth: Simulation, lost: Match) {
+  found = recover_without(truth, lost)
+  expect agrees(found, truth) and gap_count(found) == 1
+}
+
 // Whether the other results can show where a lost match was. They can't in a cup with byes, where
 // its loser may have no other match, or after a single group, where the final can stand in for it.
 fn leaves_a_trace(design: Design) -> Bool {
@@ -172,7 +182,7 @@ fn leaves_a_trace(design: Design) -> Bool {
 // Some losses look just like another format: a replay's like a shoot-out, a first-round match's
 // like a bye, and those of the last stages like a shorter tournament.
 fn must_show_gap(truth: Simulation, lost: Match) -> Bool {
-  stage = truth.truths[lost.line].stage
+  stage = truth.stage_of(lost)
   stage == "Group stage" or (truth.design.decider == :shoot_out and stage == "Semi-finals")
 }
 
@@ -181,25 +191,18 @@ test "without any one match before the final, the rest stay where they were" {
   truth = Simulation(each(0..150))
   if not leaves_a_trace(truth.design) { return }
   for lost in truth.played.first_items(10) + truth.played.last_items(30) {
-    if truth.truths[lost.line].stage == "Final" { continue }
-    [found] = recover(truth.played.filter(m => m != lost), Rules {}).tournaments
-      else panic("it's one tournament")
+    if truth.stage_of(lost) == "Final" { continue }
+    found = recover_without(truth, lost)
     expect agrees(found, truth) and gap_count(found) <= 1
     if must_show_gap(truth, lost) { expect gap_count(found) == 1 }
   }
-}
-
-fn recover_without(truth: Simulation, lost: Match) -> Tournament {
-  [found] = recover(truth.played.filter(m => m != lost), Rules {}).tournaments
-    else panic("it's one tournament")
-  found
 }
 
 test "after a single group, a tie that's lost before the final leaves the rest where they were" {
   truth = Simulation.with_rematches(each(0..150))
   if truth.design.group_count > 1 { return }
   for lost in truth.played {
-    if truth.truths[lost.line].stage is not "Quarter-finals" | "Semi-finals" { continue }
+    if truth.stage_of(lost) is not "Quarter-finals" | "Semi-finals" { continue }
     found = recover_without(truth, lost)
 
     // Only the group's winner could have earned a bye in its place.
@@ -212,11 +215,11 @@ test "after a single group, a tie that's lost before the final leaves the rest w
 // Loses every match of a tie, and checks that it's the only gap, in its true round, and that the
 // rest stay where they were. Returns who is named in it.
 fn check_lost_tie(truth: Simulation, lost: Match) -> List<Text> {
-  played = truth.played.filter(m => truth.truths[m.line] != truth.truths[lost.line])
-  [found] = recover(played, Rules {}).tournaments else panic("it's one tournament")
+  played = truth.played.filter(m => truth.truth_of(m) != truth.truth_of(lost))
+  found = recover_one(played)
   expect agrees(found, truth) and gap_count(found) == 1
   gap = found.places.first_where(place => place.matches.is_empty()) else panic("a tie is missing")
-  expect found.stages[gap.stage].name == truth.truths[lost.line].stage
+  expect found.stages[gap.stage].name == truth.stage_of(lost)
   expect found.links.all(link => link.from != gap.id and link.to != gap.id)
   :missing(tie) = gap.shape else panic("it has no matches")
   tie.entrants.filter_map(name => name).sorted()
@@ -224,14 +227,14 @@ fn check_lost_tie(truth: Simulation, lost: Match) -> List<Text> {
 
 test "after groups, a tie that's lost between the first round and the final is never a bye" {
   truth = Simulation.with_byes(each(0..100))
-  later = truth.played.filter(m => truth.truths[m.line].stage != "Group stage")
-  first_round = truth.truths[later[0].line].stage
+  later = truth.later_matches()
+  first_round = truth.first_round()
   for lost in later {
-    stage = truth.truths[lost.line].stage
+    stage = truth.stage_of(lost)
     if stage is "Final" | "Third place" or stage == first_round { continue }
 
     // Its entrants are known by their other ties.
-    others = later.filter(m => truth.truths[m.line] != truth.truths[lost.line])
+    others = later.filter(m => truth.truth_of(m) != truth.truth_of(lost))
     known = pair_in(lost).filter(name => others.any(m => pair_in(m).has(name)))
 
     // A round is only named by its size if all who were in it are known.
@@ -249,7 +252,7 @@ test "after groups, a tie that's lost between the first round and the final is n
 test "if every round's losers play for places, any lost tie is shown with both of its entrants" {
   truth = Simulation.with_losers_playing_on(each(0..60))
   for lost in truth.played {
-    stage = truth.truths[lost.line].stage
+    stage = truth.stage_of(lost)
     if stage is "Group stage" | "Final" or best_place_in(stage) > 1 { continue }
     expect check_lost_tie(truth, lost) == pair_in(lost)
   }
@@ -259,14 +262,11 @@ test "a lost tie names both entrants beside a level tie, however late the losers
   var truth = Simulation.with_losers_playing_on(each(0..40))
   if truth.design.field > 16 or truth.design.decider == :two_legs { return }
   delay = each(0, 15, 30, 100)
-  for edit m in truth.played {
-    if best_place_in(truth.truths[m.line].stage) > 3 {
-      m.date = m.date.plus_days(delay) else panic("the day is in the calendar")
-    }
+  for m in truth.played.filter(it => best_place_in(truth.stage_of(it)) > 3) {
+    truth.played[m.line].date = m.date.plus_days(delay) else panic("the day is in the calendar")
   }
 
-  later = truth.played.filter(m => truth.truths[m.line].stage != "Group stage")
-  round = later.filter(m => truth.truths[m.line].stage == truth.truths[later[0].line].stage)
+  round = truth.matches_in(truth.first_round())
   for level in round {
     var changed = copy truth
     changed.played[level.line].away_score = level.home_score
@@ -278,9 +278,8 @@ test "a lost tie names both entrants beside a level tie, however late the losers
 
 test "a lost tie names both entrants if the first round's losers play a group" {
   truth = Simulation.with_placement_group(each(0..100))
-  lower = truth.played.filter(m => truth.truths[m.line].stage == "Placement groups")
-  later = truth.played.filter(m => truth.truths[m.line].stage != "Group stage")
-  for lost in later.filter(m => truth.truths[m.line].stage == truth.truths[later[0].line].stage) {
+  lower = truth.matches_in("Placement groups")
+  for lost in truth.matches_in(truth.first_round()) {
     if not lower.any(m => pair_in(m).any(name => pair_in(lost).has(name))) { continue }
     expect check_lost_tie(truth, lost) == pair_in(lost)
   }
@@ -289,35 +288,33 @@ test "a lost tie names both entrants if the first round's losers play a group" {
 test "a lost tie whose loser plays no other doesn't change what the lower places are" {
   var truth = Simulation.with_places(each(0..300), is_one_sided: true)
   if truth.design.group_count < 2 or not truth.level_rounds.is_empty() { return }
-  later = truth.played.filter(m => truth.truths[m.line].stage != "Group stage")
-  first =
-    later.first_where(m => best_place_in(truth.truths[m.line].stage) == 1) else panic("one is")
-  round = truth.truths[first.line].stage
+  later = truth.later_matches()
+  first = later.first_where(m => best_place_in(truth.stage_of(m)) == 1) else panic("one is")
+  round = truth.stage_of(first)
   if round == "Final" { return }
 
   // Only those who went out in the groups play for places.
-  field = Set.of(later.filter(m => truth.truths[m.line].stage == round).flat_map(m => pair_in(m)))
-  truth.played.retain(m => not (2 <= best_place_in(truth.truths[m.line].stage) <= field.size))
-  for lost in later.filter(m => truth.truths[m.line].stage == round) {
+  field = Set.of(later.filter(m => truth.stage_of(m) == round).flat_map(m => pair_in(m)))
+  truth.played = truth.played.filter(m => not (2 <= best_place_in(truth.stage_of(m)) <= field.size))
+  for lost in later.filter(m => truth.stage_of(m) == round) {
     expect check_lost_tie(truth, lost).size == 1
   }
 }
 
 test "a rematch in the knockout isn't counted in the group, unless it comes straight after it" {
   truth = Simulation.with_rematches(each(0..150))
-  later = truth.played.filter(m => truth.truths[m.line].stage != "Group stage")
+  later = truth.later_matches()
   for at, rematch in later {
     if not later[..at].any(m => pair_in(m).any(name => pair_in(rematch).has(name))) { continue }
     lost = truth.played.first_where(m => pair_in(m) == pair_in(rematch)) else panic("they met")
     if later.has(lost) { continue }
-    found = recover_without(truth, lost)
-    expect agrees(found, truth) and gap_count(found) == 1
+    check_only_gap(truth, lost)
   }
 }
 
 test "a rematch in the knockout isn't counted in the group once two other members have met again" {
   truth = Simulation.with_rematches(each(0..150))
-  later = truth.played.filter(m => truth.truths[m.line].stage != "Group stage")
+  later = truth.later_matches()
   if truth.design.group_count > 1 { return }
   for rematch in later {
     has_begun = later.any(
@@ -325,14 +322,13 @@ test "a rematch in the knockout isn't counted in the group once two other member
     )
     if not has_begun { continue }
     lost = truth.played.first_where(m => pair_in(m) == pair_in(rematch)) else panic("they met")
-    found = recover_without(truth, lost)
-    expect agrees(found, truth) and gap_count(found) == 1
+    check_only_gap(truth, lost)
   }
 }
 
 fn check_lost_group_match(seed: Int) {
   truth = Simulation.with_second_groups(seed)
-  in_groups = truth.played.filter(m => truth.truths[m.line].stage.starts_with("Group stage"))
+  in_groups = truth.played.filter(m => truth.stage_of(m).starts_with("Group stage"))
   lost = in_groups[seed % in_groups.size]
 
   // Where a group's entrants meet again in the next groups, a match can be taken for the wrong one
@@ -341,8 +337,7 @@ fn check_lost_group_match(seed: Int) {
   if meetings.any(its => its.size > truth.design.group_legs) { return }
   if truth.played.count(m => pair_in(m) == pair_in(lost)) > truth.design.group_legs { return }
 
-  found = recover_without(truth, lost)
-  expect agrees(found, truth) and gap_count(found) == 1
+  check_only_gap(truth, lost)
 }
 
 test "a match that's lost from the first or the second groups is the only gap" (seed: u32) {
@@ -353,13 +348,12 @@ test "a match that's lost from a group of three, beside groups of four, is the o
   seed: u32,
 ) {
   truth = Simulation.with_uneven_groups(seed)
-  in_groups = truth.played.filter(m => truth.truths[m.line].stage == "Group stage")
-  threes = in_groups.group_by(m => truth.truths[m.line].place).values().filter(it => it.size == 3)
+  in_groups = truth.matches_in("Group stage")
+  threes = in_groups.group_by(m => truth.place_of(m)).values().filter(it => it.size == 3)
   for lost in threes.flat_map(its => its) {
     // A rematch in the knockout can fill a gap, as README.md says.
     if truth.played.count(m => pair_in(m) == pair_in(lost)) > 1 { continue }
-    found = recover_without(truth, lost)
-    expect agrees(found, truth) and gap_count(found) == 1
+    check_only_gap(truth, lost)
   }
 }
 
@@ -372,9 +366,8 @@ test "a friendly between two outsiders changes nothing else" {
     away: "Q",
   }
 
-  [plain] = recover(truth.played, Rules {}).tournaments else panic("it's one tournament")
-  [found] =
-    recover(truth.played + [friendly], Rules {}).tournaments else panic("it's one tournament")
+  plain = recover_one(truth.played)
+  found = recover_one(truth.played + [friendly])
   expect found
     == Tournament { ..plain, leftovers: [Leftover { reason: :no_structure, played: friendly }] }
 }
@@ -382,7 +375,7 @@ test "a friendly between two outsiders changes nothing else" {
 test "a later friendly with an outsider changes nothing else, however the groups were ranked" {
   truth = Simulation.with_places(each(0..100))
   if truth.design.group_count == 0 or truth.design.group_count > 2 { return }
-  [plain] = recover(truth.played, Rules {}).tournaments else panic("it's one tournament")
+  plain = recover_one(truth.played)
   date = plain.last_date.plus_days(20) else panic("the day is in the calendar")
   (home_score, away_score) = each((1, 0), (0, 0), (0, 1))
   for home in tables_in(plain).flat_map(rows => rows.map(row => row.entrant)) + ["P"] {
@@ -395,7 +388,7 @@ test "a later friendly with an outsider changes nothing else, however the groups
       away_score: u32(away_score),
     }
 
-    [found] = recover(truth.played + [friendly], Rules {}).tournaments else panic("it's one")
+    found = recover_one(truth.played + [friendly])
     expect helpers.outline(found) == "{helpers.outline(plain)}; left: {home}vQ"
   }
 }
@@ -412,7 +405,7 @@ fn is_whole(found: Tournament) -> Bool {
 // Whether the matches for the title are in their true rounds, and no others are.
 fn title_agrees(found: Tournament, truth: Simulation) -> Bool {
   found.places.all(place => place.matches.all(m => {
-    (stage, expected) = (found.stages[place.stage], truth.truths[m.line].stage)
+    (stage, expected) = (found.stages[place.stage], truth.stage_of(m))
     is_for_a_place = expected.starts_with("Places") or expected.ends_with("place")
     if is_for_a_place { stage.kind == :placement } else { stage.name == expected }
   }))
@@ -420,7 +413,7 @@ fn title_agrees(found: Tournament, truth: Simulation) -> Bool {
 
 test "however many ties are level, the later matches show who went on for the title" (seed: u32) {
   truth = Simulation.with_places(seed, is_one_sided: true)
-  [found] = recover(truth.played, Rules {}).tournaments else panic("it's one tournament")
+  found = recover_one(truth.played)
   expect title_agrees(found, truth) and is_whole(found)
 }
 
@@ -429,8 +422,7 @@ test "later matches show who went on for each lower place, unless a whole round 
 ) {
   truth = Simulation.with_places(seed, is_one_sided: true)
   if truth.level_rounds.any(stage => stage.starts_with("Places")) { return }
-  [found] = recover(truth.played, Rules {}).tournaments else panic("it's one tournament")
-  expect agrees(found, truth)
+  expect agrees(recover_one(truth.played), truth)
 }
 
 // The best place that each entrant played for. Those who didn't play after the groups have none.
@@ -476,7 +468,7 @@ fn check_places(found: Tournament, truth: Simulation, played: [Match]) -> Map<Te
     )
   )
   staked = stakes(played, m => stage_names[m.line])
-  truly = stakes(played, m => truth.truths[m.line].stage)
+  truly = stakes(played, m => truth.stage_of(m))
   if staked == truly and not truth.level_rounds.any(stage => stage.starts_with("Places")) {
     expect agrees(found, truth)
   }
@@ -504,7 +496,7 @@ fn check_places(found: Tournament, truth: Simulation, played: [Match]) -> Map<Te
 
 test "entrants who are level on points may have been ranked in any order" (seed: u32) {
   truth = Simulation.with_places(seed)
-  [found] = recover(truth.played, Rules {}).tournaments else panic("it's one tournament")
+  found = recover_one(truth.played)
   staked = check_places(found, truth, truth.played)
   expect tables_in(found).all(rows => goes_by_points(rows, staked, row => row.points))
 }
@@ -514,10 +506,10 @@ test "a missing group match may have had any result" (seed: u32) {
 
   // What's left of a smaller group can be taken for a knockout, or be filled by a later match.
   if truth.design.group_count < 2 or truth.design.group_size < 4 { return }
-  in_groups = truth.played.filter(m => truth.truths[m.line].stage == "Group stage")
+  in_groups = truth.matches_in("Group stage")
   lost = in_groups[seed % in_groups.size]
   played = truth.played.filter(m => m != lost)
-  [found] = recover(played, Rules {}).tournaments else panic("it's one tournament")
+  found = recover_one(played)
   staked = check_places(found, truth, played)
   expect found.places.sum(it => if it.shape is :group(group) { group.gaps.size } else { 0 }) == 1
 
@@ -539,16 +531,16 @@ test "a missing group match may have had any result" (seed: u32) {
 fn winners_agree(found: Tournament, truth: Simulation) -> Bool {
   found.places.all(place => {
     :tie(tie) = place.shape else return true
-    tie.winner == truth.winners[truth.truths[place.matches[0].line].place]
+    tie.winner == truth.winners[truth.place_of(place.matches[0])]
   })
 }
 
 test "a best of three that lost a row goes to its winner, whoever else plays on" (seed: u32) {
   truth = Simulation.with_play_offs(seed)
-  for tie in truth.played.group_by(m => truth.truths[m.line].place).values() {
-    stage = truth.truths[tie[0].line].stage
+  for tie in truth.played.group_by(m => truth.place_of(m)).values() {
+    stage = truth.stage_of(tie[0])
     if tie.size != 3 or stage is "Group stage" | "Final" or best_place_in(stage) > 1 { continue }
-    winner = truth.winners[truth.truths[tie[0].line].place]
+    winner = truth.winners[truth.place_of(tie[0])]
     for lost in tie {
       found = recover_without(truth, lost)
       expect agrees(found, truth) and winners_agree(found, truth)
@@ -563,8 +555,7 @@ test "a best of three that lost a row goes to its winner, whoever else plays on"
 }
 
 fn recover_noted(truth: Simulation, played: [Match]) -> Tournament {
-  [found] = recover(played.map(m => truth.with_notes(m)), Rules {}).tournaments
-    else panic("it's one tournament")
+  found = recover_one(played.map(m => truth.with_notes(m)))
   expect found.unfollowed.is_empty() and winners_agree(found, truth)
   found
 }
@@ -581,9 +572,9 @@ test "true notes on every row are all followed, and give every tie its winner" (
 
 test "with true notes, no rematch fills a group's gap, even straight after the group" {
   truth = Simulation.with_rematches(each(0..60))
-  for rematch in truth.played.filter(m => truth.truths[m.line].stage != "Group stage") {
+  for rematch in truth.later_matches() {
     lost = truth.played.first_where(m => pair_in(m) == pair_in(rematch)) else panic("they met")
-    if truth.truths[lost.line].stage != "Group stage" { continue }
+    if truth.stage_of(lost) != "Group stage" { continue }
     found = recover_noted(truth, truth.played.filter(m => m != lost))
     expect agrees(found, truth) and gap_count(found) == 1
   }
@@ -591,8 +582,8 @@ test "with true notes, no rematch fills a group's gap, even straight after the g
 
 test "with true notes, a lost final names both of its entrants if third place was played for" {
   truth = Simulation(each(0..300))
-  if not truth.truths.any(it => it.stage == "Third place") { return }
-  final = truth.played.filter(m => truth.truths[m.line].stage == "Final")
+  if truth.matches_in("Third place").is_empty() { return }
+  final = truth.matches_in("Final")
   found = recover_noted(truth, truth.played.filter(m => not final.has(m)))
   expect agrees(found, truth) and gap_count(found) == 1
   expect found.places.any(
@@ -610,7 +601,7 @@ test "one note for a side that lost on full scores changes nothing, beside true 
   line = decided[seed % decided.size].matches[0].line
   var played = truth.played.map(m => truth.with_notes(m))
   played[line].known_winner = if played[line].known_winner == :home { :away } else { :home }
-  [found] = recover(played, Rules {}).tournaments else panic("it's one tournament")
+  found = recover_one(played)
   expect found.unfollowed.map(it => (it.line, it.column.name)) == [(line, "known_winner")]
   expect found.places.map(it => it.shape) == right.places.map(it => it.shape)
 }

@@ -4,7 +4,7 @@ import json
 import random
 import time
 import ./display
-import ./helpers { best_place_in, gap_count, on_day }
+import ./helpers { best_place_in, gap_count, on_day, recover_one }
 import ./matches { KnownStage, Match }
 import ./recovery
 import ./report {
@@ -472,7 +472,7 @@ test "the check of rule 7 catches any played tie that's shown as missing, whoeve
   seed: u32,
 ) {
   truth = if seed % 2 == 0 { Simulation(seed) } else { Simulation.with_places(seed) }
-  [found] = recovery.recover(truth.played, recovery.Rules {}).tournaments else panic("it's one")
+  found = recover_one(truth.played)
   for place in found.places.filter(it => found.stages[it.stage].kind == :knockout) {
     :tie(played) = place.shape else panic("no match was lost")
     (a, b) = (some(copy played.entrants[0]), some(copy played.entrants[1]))

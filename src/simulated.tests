@@ -38,6 +38,23 @@ pub type Simulation {
   points: Map<Text, Int> = Map(),  // From the same groups
 }
 
+pub fn Simulation.truth_of(self, m: Match) -> Truth { @truths[m.line] }
+
+pub fn Simulation.stage_of(self, m: Match) -> Text { @truths[m.line].stage }
+
+pub fn Simulation.place_of(self, m: Match) -> Int { @truths[m.line].place }
+
+pub fn Simulation.matches_in(self, stage: Str) -> List<Match> {
+  @played.filter(m => @stage_of(m) == stage)
+}
+
+// The matches after a tournament's one group stage, which in a cup are all of them.
+pub fn Simulation.later_matches(self) -> List<Match> {
+  @played.filter(m => @stage_of(m) != "Group stage")
+}
+
+pub fn Simulation.first_round(self) -> Text { @stage_of(@later_matches()[0]) }
+
 fn Simulation.play(edit self, home: Str, away: Str, truth: Truth) -> Int {
   (home_score, away_score) = if @design.is_one_sided and truth.stage.starts_with("Group stage") {
     (Int(home < away), Int(away < home))
@@ -145,7 +162,7 @@ fn Simulation.play_round(
 
 // The match with all that its organizers could note on it.
 pub fn Simulation.with_notes(self, m: Match) -> Match {
-  truth = @truths[m.line]
+  truth = @truth_of(m)
   winner = @winners.get(truth.place) else {
     if m.home_score == m.away_score { return m }
     return Match { ..m, known_winner: if m.home_score > m.away_score { :home } else { :away } }

@@ -11,7 +11,7 @@ const fours = """
   1 P 1-0 Q, 1 R 1-0 S, 3 P 1-0 R, 3 Q 1-0 S, 6 P 1-0 S, 6 Q 1-0 R,
   """
 
-test "a group of three with a gap is known beside larger groups, though the knockout follows at once" {
+test "a group of three with a gap is known beside larger ones, though a knockout follows at once" {
   text = fours + two_groups.replace("5 B 1-0 C,", "") + "8 A 1-0 X, 8 E 1-0 P, 11 A 1-0 E"
   expect outline_of(text) == "Group stage: ABC? EFGH PQRS XYZ; Semi-finals: A>X E>P; Final: A>E"
 }
