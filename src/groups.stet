@@ -408,10 +408,10 @@ pub fn find_stages(schedule: Schedule) -> List<List<Group>> {
   stages
 }
 
-// The games that are neither rejected nor in one of these stages, in order.
+// The games that count and aren't in one of these stages, in order.
 pub fn games_outside(schedule: Schedule, stages: [List<Group>]) -> List<GameId> {
   inside = Set.of(stages.flat_map(stage => stage.flat_map(group => group.games)))
-  List
-    .filled_by(schedule.games.size, id => GameId(id))
-    .filter(id => not inside.has(id) and not schedule.rejected.has(id))
+  var games = schedule.counted_games()
+  games.retain(id => not inside.has(id))
+  games
 }

@@ -1,7 +1,6 @@
 // Leaves over a beaten side's match against a newcomer, days after the rest of the tournament. The
 // rest is read without it, since it would make that side seem to have played on.
 import ./following
-import ./groups
 import ./matches { KnownStage, Match }
 import ./notes { Note }
 import ./plan { Plan }
@@ -19,13 +18,13 @@ data LateGame {
 
 // The late games that the tournament ends with, from the last one back.
 fn late_games(schedule: Schedule) -> List<LateGame> {
-  var games = groups.games_outside(schedule, []), found = List<LateGame>()
+  var games = schedule.counted_games(), found = List<LateGame>()
   while games.pop() is some(id) and games.last() is some(previous) {
     game = schedule.games[id]
     if game.day <= schedule.games[previous].day + stagger_days { break }
     [regular] = [game.home, game.away].filter(side => schedule.games_of[side][0] < id) else break
     end = found.last()?.start else schedule.games.size
-    found.push(LateGame { id, regular, start: schedule.first_after(game.day - 1), end })
+    found.push(LateGame { id, regular, start: schedule.first_from(game.day), end })
   }
 
   found

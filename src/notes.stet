@@ -1,5 +1,4 @@
 // Gathers the organizers' notes from a tournament's rows. Duplicate rows share theirs.
-import ./groups
 import ./matches { KnownStage, Match }
 import ./schedule { Entrant, GameId, Schedule }
 import ./ties
@@ -35,7 +34,7 @@ pub fn friendlies_in(played: [Match]) -> Set<GameId> {
 // Numbers each run of games between the same two, which is the most that one tie could have.
 fn runs_in(schedule: Schedule) -> Map<GameId, Size> {
   var found = Map<GameId, Size>()
-  for at, tie in ties.combine(schedule, groups.games_outside(schedule, [])) {
+  for at, tie in ties.combine(schedule, schedule.counted_games()) {
     for id in tie.game_ids { found[id] = at }
   }
 

@@ -12,7 +12,7 @@ fn games_from_start(schedule: Schedule, stage: [Group]) -> Set<GameId> {
   var found = Set<GameId>(), begun = Set<Entrant>()
   for id in stage.flat_map(group => group.games) {
     game = schedule.games[id]
-    first = schedule.games.partition_point(other => other.day < game.day)
+    first = schedule.first_from(game.day)
     for member in [game.home, game.away] {
       if begun.add(member) { found.extend(schedule.games_from(member, first)) }
     }

@@ -96,6 +96,11 @@ pub fn Schedule.names_of(self, entrants: [Entrant]) -> Set<Text> {
 
 pub fn Schedule.matches_at(self, ids: [GameId]) -> List<Match> { ids.map(id => copy @played[id]) }
 
+// The games that could be part of a structure, in order.
+pub fn Schedule.counted_games(self) -> List<GameId> {
+  List.filled_by(@games.size, id => GameId(id)).filter(id => not @rejected.has(id))
+}
+
 // The entrant's games, beginning with `first` or the next one after it.
 pub fn Schedule.games_from(self, entrant: Entrant, first: GameId) -> [GameId] {
   @games_of[entrant][@games_of[entrant].partition_point(id => id < first)..]
@@ -111,6 +116,9 @@ pub fn Schedule.games_between(self, entrant: Entrant, first: GameId, end: GameId
 pub fn Schedule.first_after(self, day: Int) -> GameId {
   @games.partition_point(game => game.day <= day)
 }
+
+// Where the games of this day and later ones begin.
+pub fn Schedule.first_from(self, day: Int) -> GameId { @first_after(day - 1) }
 
 // The same schedule, with these games kept out of every search.
 pub fn Schedule.without(take self, ids: Set<GameId>) -> Schedule {

@@ -18,8 +18,8 @@ fn clusters_beside(
   extra_days: Int,
 ) -> List<Cluster> {
   days = stage.flat_map(group => group.games.map(id => schedule.games[id].day)).sorted()
-  first = schedule.games.partition_point(game => game.day < days[0] - stagger_days)
-  end = schedule.games.partition_point(game => game.day <= days[days.size - 1] + extra_days)
+  first = schedule.first_from(days[0] - stagger_days)
+  end = schedule.first_after(days[days.size - 1] + extra_days)
   usual = usual_size(stage)
   settled =
     Set.of(stage.filter(group => group.members.size >= usual).flat_map(group => group.members))

@@ -9,7 +9,7 @@ pub fn release_knockout(schedule: Schedule, edit group: Group, win_points: WinPo
   if group.members.size != 3 or group.legs == 1 or group.missing_count() != 1 { return }
   own = group.games[..group.games.size - 2]
   end = schedule.games[own[own.size - 1]].day
-  later = groups.games_outside(schedule, []).filter(id => schedule.games[id].day > end)
+  later = schedule.counted_games().filter(id => schedule.games[id].day > end)
   if later != group.games.last_items(2) { return }
 
   (semi_final, final) = (schedule.games[later[0]], schedule.games[later[1]])
@@ -58,7 +58,7 @@ fn fours_in(schedule: Schedule, stages: [List<Group>]) -> Map<Entrant, List<Four
 // The group that an entrant's first games make, from the start of a group of four on. `apart` has
 // only the games between those who are in no group.
 fn trio_during(apart: Schedule, four: Four, entrant: Entrant) -> Group? {
-  start = apart.first_after(four.first_day - 1)
+  start = apart.first_from(four.first_day)
   opener = apart.games[try apart.games_from(entrant, start).first()]
   for both in [opener.home, opener.away] {
     [first, second, ..] = apart.games_from(both, start) else continue
