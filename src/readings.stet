@@ -1,5 +1,6 @@
 // Reads a tournament with some of its notes, and tells what came of them.
 import ./formats
+import ./group_search
 import ./groups { Group }
 import ./matches { KnownStage }
 import ./notes { Note }
@@ -120,7 +121,7 @@ pub fn Reader.new(
   take all_notes: List<Note>,
   win_points: WinPoints,
 ) -> Reader {
-  Reader { stages: groups.find_stages(schedule), schedule, all_notes, win_points }
+  Reader { stages: group_search.find_stages(schedule), schedule, all_notes, win_points }
 }
 
 // The winners that are noted for level ties, unless the other side alone plays again. This takes no
@@ -166,6 +167,6 @@ pub fn Reader.read_with(self, chosen: [Note]) -> Reading {
 
   is_in_group = @stages.any(stage => stage.any(group => group.games.any(id => stages.has(id))))
   schedule.noted_stages = stages
-  found = if is_in_group { groups.find_stages(schedule) } else { copy @stages }
+  found = if is_in_group { group_search.find_stages(schedule) } else { copy @stages }
   Reading(plan.make(schedule, found, @win_points), @all_notes)
 }

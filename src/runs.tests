@@ -1,11 +1,11 @@
-import ./groups
+import ./group_search
 import ./helpers { outline_of, results }
 import ./schedule { Schedule }
 
 // For each phase, names the winner of each contested tie, and gives the other ties' roles.
 fn roles_of(text: Str) -> Text {
   schedule = Schedule(results(text).sorted_by(m => m.date))
-  phases.divide(schedule, groups.find_stages(schedule), [], 3)
+  phases.divide(schedule, group_search.find_stages(schedule), [], 3)
     .map(
       phase => roles_in(phase)
         .map(role => match role {

@@ -1,6 +1,7 @@
 // Finds groups that have too many gaps to be recognized alone, from the groups beside them.
 import graph
 import ./groups { Group }
+import ./rematches
 import ./schedule { Entrant, GameId, Schedule, stagger_days }
 
 // Entrants who are connected by games that no group has. It may take in groups that are short.
@@ -59,7 +60,7 @@ fn as_group(schedule: Schedule, cluster: Cluster, legs: Size) -> Group {
     if meetings[pair] <= legs { games.push(id) }
   }
 
-  groups.without_stand_ins(schedule, Group {
+  rematches.without_stand_ins(schedule, Group {
     members: cluster.members.keys().sorted(),
     games,
     legs,

@@ -1,7 +1,30 @@
 // A group of three has too few games to be known by them alone, so this goes by the ties after it.
+// It has three special cases:
+// - `before_noted_tie` finds one with a gap by a note, where the search finds no group.
+// - `release_knockout` takes a semi-final and a final out of one that the search found.
+// - `beside_fours` finds one with a gap by the group of four beside it.
 import ./groups { Group }
 import ./schedule { Entrant, GameId, Schedule }
 import ./standings { WinPoints }
+
+// Two games are too few to be a group, unless the two who didn't meet go straight on to a noted
+// tie.
+pub fn before_noted_tie(schedule: Schedule, is_taken: [Bool], seed: GameId) -> Group? {
+  game = schedule.games[seed]
+  for both in [game.home, game.away] {
+    [_, second, ..] = schedule.games_from(both, seed) else continue
+    (a, b) = (game.opponent_of(both), schedule.games[second].opponent_of(both))
+    [_, next, ..] = schedule.games_from(a, seed) else continue
+    if a != b
+        and not is_taken[second]
+        and schedule.noted_stages.has(next)
+        and schedule.games_from(b, seed).first_items(2) == [second, next] {
+      return Group { members: [both, a, b].sorted(), games: [seed, second], legs: 1 }
+    }
+  }
+
+  none
+}
 
 // A semi-final and a final among a group's three members look like one more leg with a gap. This
 // takes them out of a tournament's only group, if they're all that follows the rest of it.

@@ -1,5 +1,6 @@
 import random
 import ./group_members { small_group }
+import ./groups { max_legs }
 import ./helpers { group_of_four, outline_of, results, two_groups }
 
 // Describes each group as its members, its legs and its number of games, as in "ABC x1 3".
