@@ -1,5 +1,6 @@
 // Chooses which of the organizers' notes to follow. The inference only tries to follow a note, so
 // each is judged by reading the tournament with it.
+import ./assembly
 import ./group_search
 import ./notes { Note }
 import ./plan { Plan }
@@ -148,7 +149,7 @@ fn contradictions(reader: Reader, plain: Reading, kept: [Note]) -> List<Note> {
 pub fn plan_for(schedule: Schedule, win_points: WinPoints) -> Plan {
   offered = notes.gather(schedule)
   if offered.is_empty() {
-    return plan.make(schedule, group_search.find_stages(schedule), win_points)
+    return assembly.make_plan(schedule, group_search.find_stages(schedule), win_points)
   }
 
   reader = Reader(schedule, offered, win_points)

@@ -1,5 +1,5 @@
 // Finds the groups that can be recognized alone, and divides them into stages. Each game that no
-// group has taken yet is tried as the first game of one.
+// group has taken yet is tried as the first game of one. group_repairs.stet corrects them later.
 import ./group_candidates
 import ./groups { Group }
 import ./rematches

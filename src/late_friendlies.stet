@@ -78,9 +78,7 @@ pub fn plan_for(played: [Match], win_points: WinPoints) -> Plan {
       continue
     }
 
-    for id in late.start..late.end {
-      found.leave_over(schedule.rejected.get(id) else :no_structure)
-    }
+    for id in late.start..late.end { found.leave_over(schedule.reason_for(id)) }
 
     says_tie = KnownStage.all
       .map(stage => Note { game: late.id, says: :stage(stage) })

@@ -23,6 +23,8 @@ fn games_from_start(schedule: Schedule, stage: [Group]) -> Set<GameId> {
 
 // What's left for the rest of the tournament, since whoever begins in such a group is out.
 pub fn schedule_beside(schedule: Schedule, stage: [Group]) -> Schedule {
+  from schedule
+
   schedule.without(games_from_start(schedule, stage))
 }
 

@@ -1,4 +1,5 @@
 // Reads a tournament with some of its notes, and tells what came of them.
+import ./assembly
 import ./formats
 import ./group_search
 import ./groups { Group }
@@ -153,7 +154,7 @@ pub fn Reader.read_with(self, chosen: [Note]) -> Reading {
     }
   }
 
-  first = Reading(plan.make(schedule, @stages, @win_points), @all_notes)
+  first = Reading(assembly.make_plan(schedule, @stages, @win_points), @all_notes)
   if chosen.all(note => note.says is :winner(_) or first.follows(note)) { return first }
 
   // A note on one row is enough, so its tie's later games can't fill a group's gap either.
@@ -168,5 +169,5 @@ pub fn Reader.read_with(self, chosen: [Note]) -> Reading {
   is_in_group = @stages.any(stage => stage.any(group => group.games.any(id => stages.has(id))))
   schedule.noted_stages = stages
   found = if is_in_group { group_search.find_stages(schedule) } else { copy @stages }
-  Reading(plan.make(schedule, found, @win_points), @all_notes)
+  Reading(assembly.make_plan(schedule, found, @win_points), @all_notes)
 }

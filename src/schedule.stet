@@ -101,6 +101,9 @@ pub fn Schedule.counted_games(self) -> List<GameId> {
   List.filled_by(@games.size, id => GameId(id)).filter(id => not @rejected.has(id))
 }
 
+// Why this game is left over, if it is.
+pub fn Schedule.reason_for(self, id: GameId) -> Reason { @rejected.get(id) else :no_structure }
+
 // The entrant's games, beginning with `first` or the next one after it.
 pub fn Schedule.games_from(self, entrant: Entrant, first: GameId) -> [GameId] {
   @games_of[entrant][@games_of[entrant].partition_point(id => id < first)..]

@@ -2,8 +2,9 @@
 // It has three special cases:
 // - `before_noted_tie` finds one with a gap by a note, where the search finds no group.
 // - `release_knockout` takes a semi-final and a final out of one that the search found.
-// - `beside_fours` finds one with a gap by the group of four beside it.
+// - `try_beside_fours` finds one with a gap by the group of four beside it.
 import ./groups { Group }
+import ./plan { Plan }
 import ./schedule { Entrant, GameId, Schedule }
 import ./standings { WinPoints }
 
@@ -54,7 +55,7 @@ pub fn release_knockout(schedule: Schedule, edit group: Group, win_points: WinPo
 }
 
 // Two games among three entrants who are in no other group, which began during a group of four.
-pub data Trio {
+data Trio {
   group: Group,
   stage: Size,
   crossings: List<GameId> = [],  // Their later games against members of such a group
@@ -110,7 +111,7 @@ fn has_moved_on(schedule: Schedule, four: Four, id: GameId) -> Bool {
 }
 
 // Each trio that goes on to meet a member of the group of four. No entrant is in two of them.
-pub fn beside_fours(schedule: Schedule, stages: [List<Group>], for_places: [Group]) -> List<Trio> {
+fn beside_fours(schedule: Schedule, stages: [List<Group>], for_places: [Group]) -> List<Trio> {
   fours = fours_in(schedule, stages)
   all_groups = stages.flat_map(stage => stage) + for_places
   grouped = Set.of(all_groups.flat_map(group => group.members))
@@ -137,7 +138,7 @@ pub fn beside_fours(schedule: Schedule, stages: [List<Group>], for_places: [Grou
   found
 }
 
-pub fn added_to(known: [List<Group>], found: [Trio]) -> List<List<Group>> {
+fn added_to(known: [List<Group>], found: [Trio]) -> List<List<Group>> {
   var stages = copy known
   for trio in found {
     edit stage = stages[trio.stage]
@@ -145,4 +146,22 @@ pub fn added_to(known: [List<Group>], found: [Trio]) -> List<List<Group>> {
   }
 
   stages
+}
+
+// Returns the plan that `plan_around` makes of the stages, with any such trios among them. Two
+// games are only a group if one of the three goes on to a tie, which it takes a plan to see. So
+// each trio that doesn't is dropped, and the plan is made again.
+pub fn try_beside_fours(
+  schedule: Schedule,
+  stages: [List<Group>],
+  for_places: [Group],
+  plan_around: fn([List<Group>]) -> Plan,
+) -> Plan {
+  var on_trial = beside_fours(schedule, stages, for_places)
+  loop {
+    trial = plan_around(added_to(stages, on_trial))
+    count = on_trial.size
+    on_trial.retain(trio => trio.crossings.any(id => trial.homes[id] is :place(_)))
+    if on_trial.size == count { return trial }
+  }
 }
