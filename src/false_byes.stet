@@ -1,6 +1,6 @@
 // Finds missing ties whose losers hadn't played before, as in the first round. They cut off no
 // orphan, and only look like byes, so it takes other evidence to tell that they were played.
-import ./bracket { Bracket, Node, Seat, Slot, exit }
+import ./bracket { Bracket, Seat, Slot }
 import ./consolations { Consolations }
 import ./missing_ties
 import ./phases { Phase }
@@ -29,23 +29,6 @@ fn has_played(tree: Bracket, bye: Bye) -> Bool { tree.slot_at(bye.seat).feeder i
 fn replace_bye(edit tree: Bracket, phase: Phase, bye: Bye, round: Round, opponent: Entrant?) {
   day = bye.day else tree.nodes[round.nodes[0]].day
   missing_ties.insert(edit tree, phase, bye.seat, Slot { entrant: opponent }, day)
-}
-
-// If two groups' runners-up met, then so did their winners.
-fn find_final(edit tree: Bracket, phase: Phase) {
-  if not tree.nodes[exit].slots.is_empty() { return }
-  [a, b] = phase.origins.keys().filter(entrant => phase.origins[entrant].position == 1) else return
-  if phase.origins[a].group == phase.origins[b].group { return }
-  third_place = phase.ties.first_where(
-    tie => tie.sides.all(side => phase.origins.get(side)?.position == 2)
-  ) else return
-  final = tree.add(Node {
-    tie: none,
-    slots: [Slot { entrant: a }, Slot { entrant: b }],
-    day: third_place.first_day(),
-  })
-
-  tree.lead_out([final])
 }
 
 // Whether one of `others` did at least as well in the groups, and so would have earned a bye too.
@@ -130,11 +113,7 @@ fn find_by_losers(edit tree: Bracket, phase: Phase, roles: [Role]) {
 }
 
 pub fn replace_with_gaps(edit tree: Bracket, phase: Phase, roles: [Role]) {
-  if phase.is_closing() {
-    find_final(edit tree, phase)
-    find_by_losers(edit tree, phase, roles)
-  }
-
+  if phase.is_closing() { find_by_losers(edit tree, phase, roles) }
   find_skipped(edit tree, phase)
   find_unearned(edit tree, phase)
 }

@@ -6,11 +6,6 @@ test "a match for third place shows that a semi-final is missing" {
   expect outline_of("1 A 1-0 B, 5 A 1-0 C") == "Semi-finals: A>B bye C; Final: A>C"
 }
 
-test "a match for third place shows that the final is missing" {
-  expect outline_of(two_groups + "9 B 1-0 Y")
-    == "Group stage: ABC XYZ; Final: A?X; Third place: B>Y"
-}
-
 test "a bye that wasn't earned in the groups is a missing tie" {
   expect outline_of(two_groups + "9 A 1-0 Y, 12 A 1-0 X")
     == "Group stage: ABC XYZ; Semi-finals: A>Y X?_; Final: A>X"

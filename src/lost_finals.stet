@@ -1,5 +1,4 @@
-// Shows the final as missing, where a tie is noted as the one for third place and no other is left
-// to be the final.
+// Shows the final as missing, where a tie is for third place and no other is left to be the final.
 import ./bracket { Bracket, Node, NodeId, Slot, exit }
 import ./phases { Phase }
 import ./schedule { Entrant }
@@ -67,17 +66,18 @@ pub fn add_after_semi_finals(edit tree: Bracket, phase: Phase) {
 // Whether it's noted as a tie, and is between the third and the fourth of a single group.
 fn is_third_against_fourth(phase: Phase, tie: Tie) -> Bool {
   tie.is_vouched_for()
-    and phase.is_closing()
     and phase.has_single_group()
     and tie.sides.filter_map(side => phase.origins.get(side)?.position).sorted() == [3, 4]
 }
 
-// With no semi-finals, it was between the best two others in one group, or the best in each of two.
-pub fn add_after_groups(edit tree: Bracket, phase: Phase) {
-  if not tree.nodes[exit].slots.is_empty() { return }
+// A final that had no semi-finals, and the day of the tie for third place that shows it.
+data LostFinal { finalists: [Entrant?; 2], day: Int }
+
+// By a note, it was between the best two others in one group, or the best in each of two.
+fn shown_by_note(phase: Phase) -> LostFinal? {
   id = phase.noted(:third_place)
     else phase.ties.find_where(tie => is_third_against_fourth(phase, tie))
-  third_place = phase.ties[id else return]
+  third_place = phase.ties[try id]
   tables = phase.origins.keys()
     .filter(entrant => not third_place.sides.has(entrant))
     .sorted_by(entrant => (phase.origins[entrant].group, phase.origins[entrant].position))
@@ -85,10 +85,27 @@ pub fn add_after_groups(edit tree: Bracket, phase: Phase) {
     .values()
   finalists: [Entrant?; 2] = match tables {
     [[first, second, ..]] => [first, second]
-    [[_]] => return  // A group of three has too few.
+    [[_]] => return none  // A group of three has too few.
     [[first, ..], [second, ..]] => [first, second]
     else => [none, none]
   }
 
-  end_with_gap(edit tree, finalists.map(entrant => Slot { entrant }), third_place.first_day())
+  LostFinal { finalists, day: third_place.first_day() }
+}
+
+// If two groups' runners-up met, then so did their winners.
+fn shown_by_runners_up(phase: Phase) -> LostFinal? {
+  [a, b] =
+    phase.origins.keys().filter(entrant => phase.origins[entrant].position == 1) else return none
+  if phase.origins[a].group == phase.origins[b].group { return none }
+  third_place =
+    try phase.ties.first_where(tie => tie.sides.all(side => phase.origins.get(side)?.position == 2))
+  LostFinal { finalists: [a, b], day: third_place.first_day() }
+}
+
+// Gives an empty bracket a missing final, if a tie for third place shows that one was played.
+pub fn add_after_groups(edit tree: Bracket, phase: Phase) {
+  if not phase.is_closing() or not tree.nodes[exit].slots.is_empty() { return }
+  lost = (shown_by_note(phase) else shown_by_runners_up(phase)) else return
+  end_with_gap(edit tree, lost.finalists.map(entrant => Slot { entrant }), lost.day)
 }

@@ -1,5 +1,10 @@
 import ./helpers { outline_of, two_groups }
 
+test "a match between two groups' runners-up shows that the final is missing" {
+  expect outline_of(two_groups + "9 B 1-0 Y")
+    == "Group stage: ABC XYZ; Final: A?X; Third place: B>Y"
+}
+
 // A, B, C and D finish in that order.
 const group = "1 A 1-0 B, 1 C 1-0 D, 3 A 1-0 C, 3 B 2-0 D, 5 A 3-0 D, 5 B 2-1 C,"
 
