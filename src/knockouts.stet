@@ -118,13 +118,9 @@ fn Knockout.is_credible(self) -> Bool {
     and 2 * explained >= @phase.ties.count(tie => tie.sides.any(side => entrants.has(side)))
 }
 
-pub fn Knockout.new(
-  schedule: Schedule,
-  take phase: Phase,
-  doubts_newcomers: Bool = false,
-) -> Knockout {
+pub fn Knockout.new(schedule: Schedule, take phase: Phase) -> Knockout {
   its_play_offs = play_offs.take_from(edit phase)
-  roles = runs.roles_in(phase, doubts_newcomers)
+  roles = runs.roles_in(phase)
   var tree = bracket.build(phase, roles)
   lost_finals.add_after_semi_finals(edit tree, phase)
   missing_ties.join_orphans(edit tree, phase, roles)

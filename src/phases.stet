@@ -18,6 +18,15 @@ pub data Origin {
   may_have_won: Bool,  // It's top, or a tie-break or a missing game could have put it there.
 }
 
+// How to read what the results leave open. knockout_search.stet tries the other ways.
+pub data Assumptions {
+  // Whether a single game near another tie's two legs may have lost one
+  may_have_lone_legs: Bool = true,
+
+  // Whether someone who has only met beaten sides so far may have lost a missing tie
+  doubts_newcomers: Bool = false,
+}
+
 pub data Phase {
   ties: List<Tie> = [],  // These are in the order that they began.
   games: List<GameId> = [],  // Every game that its date allows here, in a tie or not
@@ -27,8 +36,8 @@ pub data Phase {
   gaps: List<List<[Entrant; 2]>> = [],  // The missing games of each group before it
   placement_groups: List<List<Entrant>> = [],  // The members of any that are played beside it
   win_points: WinPoints,
-  groups_end: Int = 0,              // The last day of the group stage before it
-  may_have_lone_legs: Bool = true,  // Whether a single game near a tie's two legs may have lost one
+  groups_end: Int = 0,  // The last day of the group stage before it
+  assumed: Assumptions = Assumptions {},
 }
 
 // Whether it ends the tournament, and so has a final.

@@ -1,8 +1,8 @@
 // Finds groups for the lower places, such as a relegation round, which are played beside the
 // title's bracket. Taken for the next group stage, they would leave that bracket nowhere to lead.
 import ./groups { Group }
+import ./knockout_search
 import ./phases { Origin }
-import ./rankings
 import ./schedule { Entrant, GameId, Schedule }
 import ./sparse_groups
 import ./standings { WinPoints }
@@ -47,7 +47,7 @@ pub fn come_last(schedule: Schedule, stages: [List<Group>], win_points: WinPoint
   // Only the stage just before matters here, and there can be thousands.
   earlier = sparse_groups.complete(rest, copy stages[..stages.size - 1].last_items(1))
   phase = phases.divide(rest, earlier, last, win_points)[earlier.size]
-  knockout = rankings.read_knockout(rest, phase)
+  knockout = knockout_search.find(rest, phase)
   (title, beaten) = (knockout.title_entrants(), knockout.beaten_before_final())
   are_out = members.all(member => if title.has(member) {
     beaten.has(member)

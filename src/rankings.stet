@@ -3,7 +3,6 @@
 //
 // The search only proposes orders. Each is judged by reading the knockout with its positions.
 import ./drafts { Draft }
-import ./formats
 import ./knockouts { Knockout }
 import ./orders { Block, Budget, Order }
 import ./phases { Phase }
@@ -148,7 +147,8 @@ fn search(schedule: Schedule, phase: Phase, take draft: Draft, may_spread: Bool)
   none
 }
 
-fn read_in_best_order(schedule: Schedule, phase: Phase) -> Knockout? {
+// Reads the phase in such an order, if there is one.
+pub fn read_in_best_order(schedule: Schedule, phase: Phase) -> Knockout? {
   from schedule
 
   if phase.origins.is_empty() { return none }
@@ -161,33 +161,4 @@ fn read_in_best_order(schedule: Schedule, phase: Phase) -> Knockout? {
   }
 
   none
-}
-
-// Reads the phase in such an order if there is one, and otherwise by score difference. If that
-// leaves matches over, it tries doubting the newcomers.
-fn read_ranked(schedule: Schedule, phase: Phase) -> Knockout {
-  from schedule
-
-  usual = Knockout(schedule, phase)
-  if usual.is_complete() and usual.stakes().all((_, it) => it == 1) { return usual }
-  if read_in_best_order(schedule, phase) is some(found) { return found }
-  if usual.unexplained().is_empty() or phase.ties.all(tie => tie.winner() is not none) {
-    return usual
-  }
-
-  // A missing tie's loser looks unbeaten, so a level tie's loser who met it may seem to have won.
-  wary = Knockout(schedule, phase, doubts_newcomers: true)
-  if wary.has_missing_tie() and wary.unexplained().is_empty() { wary } else { usual }
-}
-
-// The dates alone can't tell a lone leg from a single game that's just before or after a round of
-// two legs. So if the reading has flaws, this tries taking every single game for a whole tie. If
-// that has just as many, the final is likelier to have two legs than third place is.
-pub fn read_knockout(schedule: Schedule, phase: Phase) -> Knockout {
-  found = read_ranked(schedule, phase)
-  if found.flaws() == 0 or not formats.lone_legs(phase.ties).has(true) { return found }
-  by_scores = read_ranked(schedule, Phase { ..phase, may_have_lone_legs: false })
-  is_better = (by_scores.flaws(), -by_scores.games_in_last_round())
-    < (found.flaws(), -found.games_in_last_round())
-  if is_better { by_scores } else { found }
 }

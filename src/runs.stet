@@ -15,7 +15,6 @@ type Tracker {
   paths: Map<Entrant, List<TieId>>,  // Each entrant's ties, in order
   has_two_legs: Bool,                // Whether any of the ties surely has two
   may_lack_game: List<Bool>,         // For each tie, whether later play outweighs its scores
-  doubts_newcomers: Bool,
   ahead: Map<(TieId, Entrant), Prospect> = Map(),
   roles: List<Role> = [],
   last_won: Map<Entrant, TieId> = Map(),
@@ -57,7 +56,7 @@ fn Tracker.is_doubtful(self, entrant: Entrant, reach: Int) -> Bool {
   opponent = tie.opponent_of(entrant)
   earlier = @paths[opponent][..@paths[opponent].partition_point(id => id < reach)]
   earlier.any(id => @phase.ties[id].winner() is none)
-    or (@doubts_newcomers
+    or (@phase.assumed.doubts_newcomers
       and earlier.all(id => @is_beaten_before(@phase.ties[id].opponent_of(opponent), id)))
 }
 
@@ -182,9 +181,8 @@ fn Tracker.follow(edit self, id: TieId) -> Role {
   :contested(winner)
 }
 
-// Returns a role for each of the phase's ties. With `doubts_newcomers`, someone who has only met
-// beaten sides so far may have lost a missing tie.
-pub fn roles_in(phase: Phase, doubts_newcomers: Bool = false) -> List<Role> {
+// Returns a role for each of the phase's ties.
+pub fn roles_in(phase: Phase) -> List<Role> {
   var paths = Map<Entrant, List<TieId>>()
   for id, tie in phase.ties {
     for side in tie.sides { paths.get_or_insert(side, []).push(id) }
@@ -193,13 +191,14 @@ pub fn roles_in(phase: Phase, doubts_newcomers: Bool = false) -> List<Role> {
   // A note settles a lone leg, as a second one would.
   var is_lone_leg = formats.lone_legs(phase.ties)
   for id, tie in phase.ties {
-    if tie.noted_winner is not none or not phase.may_have_lone_legs { is_lone_leg[id] = false }
+    if tie.noted_winner is not none or not phase.assumed.may_have_lone_legs {
+      is_lone_leg[id] = false
+    }
   }
 
   var tracker = Tracker {
     phase,
     paths,
-    doubts_newcomers,
     may_lack_game: is_lone_leg,
     has_two_legs: phase.ties.any(tie => formats.is_surely_two_legged(tie)),
   }
