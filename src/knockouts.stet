@@ -1,4 +1,4 @@
-// Describes one phase's knockout as named stages and places.
+// Reads one phase's knockout in one way, and describes it as named stages and places.
 import ./bracket { Bracket, NodeId }
 import ./false_byes
 import ./formats
@@ -12,7 +12,7 @@ import ./plan { Plan }
 import ./play_offs { PlayOff }
 import ./report { MissingTie, StageKind }
 import ./rounds { Round }
-import ./runs
+import ./runs { Role }
 import ./schedule { Entrant, Game, Schedule }
 import ./shapes { Sketch }
 import ./standings { Stakes }
@@ -118,18 +118,37 @@ fn Knockout.is_credible(self) -> Bool {
     and 2 * explained >= @phase.ties.count(tie => tie.sides.any(side => entrants.has(side)))
 }
 
-pub fn Knockout.new(schedule: Schedule, take phase: Phase) -> Knockout {
-  its_play_offs = play_offs.take_from(edit phase)
-  roles = runs.roles_in(phase)
+// Joins the ties into a bracket, and then corrects its shape.
+fn shaped_bracket(phase: Phase, roles: [Role]) -> Bracket {
   var tree = bracket.build(phase, roles)
+
+  // A note outranks a guess, so it places the semi-finals before either is taken for an orphan.
   lost_finals.add_after_semi_finals(edit tree, phase)
+
+  // Friendlies are told by the bracket's feeders and rounds, so it needs its orphans back first.
   missing_ties.join_orphans(edit tree, phase, roles)
   friendlies.remove_between_rounds(edit tree, phase)
   friendlies.remove_after_final(edit tree, phase)
+
+  // This is only for an empty bracket, as one may be without its friendlies.
   lost_finals.add_after_groups(edit tree, phase)
+
+  // Orphans and friendlies also make false byes, so this waits until both are dealt with.
   false_byes.replace_with_gaps(edit tree, phase, roles)
+  tree
+}
+
+pub fn Knockout.new(schedule: Schedule, take phase: Phase) -> Knockout {
+  // Play-offs go first, since taking them out renumbers the ties and changes the groups' positions.
+  its_play_offs = play_offs.take_from(edit phase)
+  roles = runs.roles_in(phase)
+  var tree = shaped_bracket(phase, roles)
+
+  // The shape is now fixed. The round in which someone went out says which places it can play for.
   its_rounds = rounds.from_last(tree)
   its_placements = placements.find(phase, roles, tree, its_rounds)
+
+  // Only now is it known which games have no place, and so may fill a missing tie.
   before = its_play_offs.map(it => it.tie)
   after = its_placements.flat_map(round => round.map(it => phase.ties[it.tie]))
   noted = placements.noted_places(phase, its_placements)
