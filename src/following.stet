@@ -1,12 +1,9 @@
 // Chooses which of the organizers' notes to follow. The inference only tries to follow a note, so
 // each is judged by reading the tournament with it.
-import ./assembly
-import ./group_search
 import ./notes { Note }
 import ./plan { Plan }
 import ./readings { Reader, Reading }
 import ./schedule { Entrant, GameId, Schedule }
-import ./standings { WinPoints }
 
 // Notes that are all true take one reading. But thousands of wrong ones could take one each, so a
 // search has only so many.
@@ -146,24 +143,19 @@ fn contradictions(reader: Reader, plain: Reading, kept: [Note]) -> List<Note> {
   found
 }
 
-pub fn plan_for(schedule: Schedule, win_points: WinPoints) -> Plan {
-  offered = notes.gather(schedule)
-  if offered.is_empty() {
-    return assembly.make_plan(schedule, group_search.find_stages(schedule), win_points)
-  }
-
-  reader = Reader(schedule, offered, win_points)
+// The plan that follows those of the reader's notes that can be followed.
+pub fn best_plan(reader: Reader) -> Plan {
   likely = reader.likely_winners()
   var choice = Choice { reading: reader.read_with(likely), kept: likely }
   if choice.is_settled(reader) { return choice.reading.plan }
 
   plain = if choice.kept.is_empty() { copy choice.reading } else { reader.read_with([]) }
   if not is_acceptable(choice.reading, choice.kept, plain) { choice = Choice { reading: plain } }
-  choice.add_from(reader, plain, offered)
+  choice.add_from(reader, plain, reader.all_notes)
   blank = contradictions(reader, plain, choice.kept)
   if not blank.is_empty() {
     choice = Choice { reading: plain }
-    choice.add_from(reader, plain, all_but(offered, blank))
+    choice.add_from(reader, plain, all_but(reader.all_notes, blank))
   }
 
   choice.drop_harmful(reader, plain)

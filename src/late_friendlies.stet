@@ -6,7 +6,6 @@ import ./notes { Note }
 import ./plan { Plan }
 import ./readings { Reading }
 import ./schedule { Entrant, GameId, Schedule, stagger_days }
-import ./standings { WinPoints }
 
 // A game that's more than a few days after all those before it, and is just one side's first.
 data LateGame {
@@ -48,11 +47,6 @@ fn LateGame.follows_defeat(self, schedule: Schedule, before: Plan) -> Bool {
   })
 }
 
-// Reads the matches as they are, whatever the last one is.
-fn read_all(played: [Match], win_points: WinPoints) -> Plan {
-  following.plan_for(Schedule(played, notes.friendlies_in(played)), win_points)
-}
-
 // A note on a late game is judged like any other, against the plan that it would have without.
 fn follow_if_acceptable(own: [Note], take noted: Plan, take plain: Plan) -> Plan {
   (trial, before) = (Reading(noted, []), Reading(plain, []))
@@ -60,21 +54,21 @@ fn follow_if_acceptable(own: [Note], take noted: Plan, take plain: Plan) -> Plan
   if is_followed { trial.plan } else { before.plan }
 }
 
-// The matches have to be in order of their dates. The reading without a late game may itself leave
-// one over, so they're added from the earliest on.
-pub fn plan_for(played: [Match], win_points: WinPoints) -> Plan {
-  schedule = Schedule(played, notes.friendlies_in(played))
+// Returns the plan that `plan_all` makes of the other matches, with the late friendlies left over.
+// The reading without a late game may itself leave one over, so they're added from the earliest on.
+pub fn leave_over(played: [Match], plan_all: fn(Schedule) -> Plan) -> Plan {
+  schedule = notes.schedule_of(played)
   var doubtful = late_games(schedule)
   offered = Set.of(if doubtful.is_empty() { [] } else { notes.gather(schedule) })
   if doubtful.find_where(late => not late.may_follow_defeat(schedule, offered)) is some(at) {
     doubtful.truncate(at)
   }
 
-  earliest = doubtful.last() else return following.plan_for(schedule, win_points)
-  var found = read_all(played[..earliest.start], win_points)
+  earliest = doubtful.last() else return plan_all(schedule)
+  var found = plan_all(notes.schedule_of(played[..earliest.start]))
   for late in reverse doubtful {
     if not late.follows_defeat(schedule, found) {
-      found = read_all(played[..late.end], win_points)
+      found = plan_all(notes.schedule_of(played[..late.end]))
       continue
     }
 
@@ -84,7 +78,7 @@ pub fn plan_for(played: [Match], win_points: WinPoints) -> Plan {
       .map(stage => Note { game: late.id, says: :stage(stage) })
       .filter(note => offered.has(note))
     if not says_tie.is_empty() {
-      found = follow_if_acceptable(says_tie, read_all(played[..late.end], win_points), found)
+      found = follow_if_acceptable(says_tie, plan_all(notes.schedule_of(played[..late.end])), found)
     }
   }
 

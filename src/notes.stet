@@ -16,7 +16,7 @@ fn Says.rank(self) -> Int {
 pub data Note { game: GameId, says: Says }
 
 // Every copy of a match that's noted as a friendly, unless another copy is noted as a tie.
-pub fn friendlies_in(played: [Match]) -> Set<GameId> {
+fn friendlies_in(played: [Match]) -> Set<GameId> {
   var agreed = Set.of(played.filter(m => m.known_stage == :friendly).map(m => m.key()))
   if agreed.is_empty() { return Set() }
   for m in played {
@@ -30,6 +30,9 @@ pub fn friendlies_in(played: [Match]) -> Set<GameId> {
 
   found
 }
+
+// The schedule of these matches, with the noted friendlies kept out of every search.
+pub fn schedule_of(played: [Match]) -> Schedule { Schedule(played, friendlies_in(played)) }
 
 // Numbers each run of games between the same two, which is the most that one tie could have.
 fn runs_in(schedule: Schedule) -> Map<GameId, Size> {

@@ -120,9 +120,10 @@ pub type Reader {
 pub fn Reader.new(
   take schedule: Schedule,
   take all_notes: List<Note>,
+  take stages: List<List<Group>>,
   win_points: WinPoints,
 ) -> Reader {
-  Reader { stages: group_search.find_stages(schedule), schedule, all_notes, win_points }
+  Reader { schedule, all_notes, stages, win_points }
 }
 
 // The winners that are noted for level ties, unless the other side alone plays again. This takes no

@@ -1,7 +1,8 @@
-// Turns a flat list of matches into the report.
+// Turns a flat list of matches into the report. inference.stet proposes each tournament's plan, and
+// what's claimed here holds whatever it proposes.
 import ./away_goals
 import ./editions { BreakDays }
-import ./late_friendlies
+import ./inference
 import ./links { are_complete, are_sound }
 import ./matches { Match }
 import ./plan { Plan, PlannedPlace }
@@ -92,7 +93,7 @@ fn fill_places(
 data Layout { stages: List<Stage>, places: List<Place>, leftovers: List<Leftover> }
 
 fn lay_out(played: [Match], win_points: WinPoints) -> Layout {
-  proposed = late_friendlies.plan_for(played, win_points)
+  proposed = inference.plan_for(played, win_points)
   Filing { by_place, leftovers } = file_matches(played, proposed)
   places = fill_places(proposed.places, by_place, win_points)
   Layout { stages: proposed.stages, places, leftovers }

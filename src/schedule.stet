@@ -51,6 +51,8 @@ fn Schedule.enter(edit self, m: Match) {
 
 // The matches have to be in order of their dates.
 pub fn Schedule.new(played: [Match], friendlies: Set<GameId> = Set()) -> Schedule {
+  from played
+
   var found = Schedule { played }
 
   // The entrants' numbers break ties in the searches, so a friendly mustn't affect their order.
