@@ -32,7 +32,7 @@ fn around_groups(
 ) -> Plan {
   var plan = Plan(schedule)
   var all_phases = phases.divide(schedule, stages, for_places, win_points)
-  var knockout = knockout_search.find(schedule, all_phases[0])
+  var knockout = knockout_search.find(schedule, edit all_phases[0])
   var busy = phases.BusyDays()
   var group_count = 0
   knockout.add_to(edit plan)
@@ -42,7 +42,7 @@ fn around_groups(
     edit phase = all_phases[at + 1]
     phase.games.retain(id => busy.allow(schedule.games[id]))
 
-    knockout = knockout_search.find(schedule, phase)
+    knockout = knockout_search.find(schedule, edit phase)
     plan.add_stage(if stages.size == 1 { "Group stage" } else { "Group stage {at + 1}" }, :groups)
     add_groups(edit plan, schedule, stage, knockout.stakes(), group_count)
     group_count += stage.size

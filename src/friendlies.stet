@@ -1,17 +1,53 @@
-// Takes friendlies out of a bracket. One against an outsider looks like an extra round, which gives
-// everyone else a bye.
-import ./bracket { Bracket, NodeId, exit }
+// Keeps friendlies against outsiders out of a knockout. One looks like an extra round, which gives
+// everyone else a bye, or makes a beaten side seem to have played on.
+//
+// Nothing marks an outsider, so each rule has its own test for one, by what's known at that point.
+// A friendly that's noted never gets this far. The rules for the others apply in this order:
+//
+// 1. `late_friendlies.leave_over` is rule 13, and comes before anything is read. It's for a beaten
+//    side's match, days after all the rest, against a newcomer who has no other in the tournament.
+// 2. `drop_stragglers` comes before the knockout after the last groups is read. It's for anyone's
+//    match, days after the other ties, against a side that `has_only_one_game`.
+// 3. `Tracker.gives_way`, in runs.stet, applies as the ties get their winners. It's for a tie that
+//    overlaps the next, against a side that `Paths.has_only_one_tie`.
+// 4. `remove_between_rounds` and then `remove_after_final` go by the bracket's shape. They're for a
+//    tie that makes an extra round, against a side that `comes_from_nowhere`.
+import ./bracket { Bracket, NodeId, Slot, exit }
 import ./calendar { Calendar }
 import ./phases { Phase }
+import ./schedule { Entrant, stagger_days }
 
-// If one side of this tie appears from nowhere, returns the position of the other.
-fn regular_side(tree: Bracket, phase: Phase, id: NodeId) -> Size? {
-  node = tree.nodes[id]
-  if (try tree.tie_at(phase, id)).is_vouched_for() { return none }
-  is_outsider = node.slots.map(
-    slot => slot.feeder is none and not phase.origins.has(slot.entrant else return false)
+// Whether it's in no group, and has just one game in the phase's ties, which `played` counts.
+fn has_only_one_game(phase: Phase, played: Map<Entrant, Int>, entrant: Entrant) -> Bool {
+  played[entrant] == 1 and not phase.grouped.has(entrant)
+}
+
+// After the last groups, takes out such a side's game if it comes when the other ties are over. It
+// would make a bracket look larger, or a level tie's loser seem to have gone on.
+pub fn drop_stragglers(edit phase: Phase) {
+  if not phase.is_closing() or phase.origins.is_empty() { return }
+  var played = Map<Entrant, Int>()
+  for tie in phase.ties {
+    for side in tie.sides { played.get_or_insert(side, 0) += tie.games.size }
+  }
+
+  others = phase.ties.filter(
+    tie => tie.is_vouched_for() or not tie.sides.any(side => has_only_one_game(phase, played, side))
   )
-  if is_outsider[0] == is_outsider[1] { none } else { is_outsider.find(false) }
+  end = others.map(tie => tie.last_day()).max() else return
+  phase.ties.retain(tie => tie.first_day() <= end + stagger_days)
+}
+
+// Whether neither an earlier tie nor a group leads a slot's entrant there.
+fn comes_from_nowhere(phase: Phase, slot: Slot) -> Bool {
+  slot.feeder is none and not phase.origins.has(slot.entrant else return false)
+}
+
+// If just one side of this tie comes from nowhere, returns the position of the other.
+fn regular_side(tree: Bracket, phase: Phase, id: NodeId) -> Size? {
+  if (try tree.tie_at(phase, id)).is_vouched_for() { return none }
+  from_nowhere = tree.nodes[id].slots.map(slot => comes_from_nowhere(phase, slot))
+  if from_nowhere[0] == from_nowhere[1] { none } else { from_nowhere.find(false) }
 }
 
 // Whether the tie that feeds one side of a node is a win over an outsider, which puts its winner a
@@ -42,6 +78,7 @@ fn bypass(edit tree: Bracket, phase: Phase, id: NodeId, side: Size) {
   tree.nodes[id].slots[side].feeder = tree.nodes[friendly].slots[regular].feeder
 }
 
+// Takes out each win over an outsider that would be an extra round.
 pub fn remove_between_rounds(edit tree: Bracket, phase: Phase) {
   dates = Calendar(tree)
 

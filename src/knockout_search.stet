@@ -2,6 +2,7 @@
 // other orders of the groups, and then doubting the newcomers. It may then do all of that again,
 // with no lone legs.
 import ./formats
+import ./friendlies
 import ./knockouts { Knockout }
 import ./phases { Phase }
 import ./rankings
@@ -47,7 +48,11 @@ fn without_lone_legs(schedule: Schedule, phase: Phase, usual: Knockout) -> Knock
   if is_better { by_scores } else { none }
 }
 
-pub fn find(schedule: Schedule, phase: Phase) -> Knockout {
+// The phase loses its stragglers first, so that no reading sees them.
+pub fn find(schedule: Schedule, edit phase: Phase) -> Knockout {
+  from schedule
+
+  friendlies.drop_stragglers(edit phase)
   usual = best_reading(schedule, phase)
   without_lone_legs(schedule, phase, usual) else usual
 }

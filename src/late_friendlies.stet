@@ -1,13 +1,17 @@
-// Leaves over a beaten side's match against a newcomer, days after the rest of the tournament. The
-// rest is read without it, since it would make that side seem to have played on.
+// Rule 13. Leaves over a beaten side's match against a newcomer, days after the rest of the
+// tournament. The rest is read without it, since it would make that side seem to have played on.
+// friendlies.stet says how this differs from the other rules about friendlies, which come later.
 import ./following
 import ./matches { KnownStage, Match }
 import ./notes { Note }
 import ./plan { Plan }
 import ./readings { Reading }
-import ./schedule { Entrant, GameId, Schedule, stagger_days }
+import ./schedule { Entrant, GameId, Schedule }
 
-// A game that's more than a few days after all those before it, and is just one side's first.
+// Rule 13's wait. A match has to be more than this many days after all the others to be late.
+const late_days = 3
+
+// A game that's more than `late_days` after all those before it, and is just one side's first.
 data LateGame {
   id: GameId,
   regular: Entrant,  // The other side
@@ -20,7 +24,7 @@ fn late_games(schedule: Schedule) -> List<LateGame> {
   var games = schedule.counted_games(), found = List<LateGame>()
   while games.pop() is some(id) and games.last() is some(previous) {
     game = schedule.games[id]
-    if game.day <= schedule.games[previous].day + stagger_days { break }
+    if game.day <= schedule.games[previous].day + late_days { break }
     [regular] = [game.home, game.away].filter(side => schedule.games_of[side][0] < id) else break
     end = found.last()?.start else schedule.games.size
     found.push(LateGame { id, regular, start: schedule.first_from(game.day), end })

@@ -2,7 +2,7 @@
 // knockouts, which are called phases here.
 import ./groups { Group }
 import ./matches { KnownStage }
-import ./schedule { Entrant, Game, GameId, Schedule, stagger_days }
+import ./schedule { Entrant, Game, GameId, Schedule }
 import ./standings { WinPoints }
 import ./ties { Tie }
 
@@ -134,21 +134,6 @@ fn gaps_in(schedule: Schedule, group: Group) -> List<[Entrant; 2]> {
     .map(gap => [schedule.numbers[gap.between[0]], schedule.numbers[gap.between[1]]])
 }
 
-// Takes out the games against one-time outsiders that come when the other ties are over. They would
-// make a bracket look larger, or a level tie's loser seem to have gone on.
-fn Phase.drop_late_friendlies(edit self) {
-  var played = Map<Entrant, Int>()
-  for tie in @ties {
-    for side in tie.sides { played.get_or_insert(side, 0) += tie.games.size }
-  }
-
-  others = @ties.filter(
-    tie => tie.is_vouched_for() or tie.sides.all(side => played[side] > 1 or @grouped.has(side))
-  )
-  end = others.map(tie => tie.last_day()).max() else return
-  @ties.retain(tie => tie.first_day() <= end + stagger_days)
-}
-
 // Returns one more phase than there are group stages. A tie that's played while one of its entrants
 // is busy in a group isn't in any of them.
 pub fn divide(
@@ -195,6 +180,5 @@ pub fn divide(
     busy.add(phase.ties)
   }
 
-  if not stages.is_empty() { phases[stages.size].drop_late_friendlies() }
   phases
 }

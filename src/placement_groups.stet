@@ -46,8 +46,9 @@ pub fn come_last(schedule: Schedule, stages: [List<Group>], win_points: WinPoint
 
   // Only the stage just before matters here, and there can be thousands.
   earlier = sparse_groups.complete(rest, copy stages[..stages.size - 1].last_items(1))
-  phase = phases.divide(rest, earlier, last, win_points)[earlier.size]
-  knockout = knockout_search.find(rest, phase)
+  var all_phases = phases.divide(rest, earlier, last, win_points)
+  edit phase = all_phases[earlier.size]
+  knockout = knockout_search.find(rest, edit phase)
   (title, beaten) = (knockout.title_entrants(), knockout.beaten_before_final())
   are_out = members.all(member => if title.has(member) {
     beaten.has(member)

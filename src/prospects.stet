@@ -17,18 +17,22 @@ pub Prospect is Ordered
 const nothing = Prospect { is_unbroken: true, rounds: 0, final: 0 }
 
 // One side of a tie, and what it has played so far.
-data Arrival { through: Prospect, has_met_beaten: Bool, is_outsider: Bool }
+data Arrival { through: Prospect, has_met_beaten: Bool, has_only_one_tie: Bool }
 
 // Whether its match with a beaten side was more than a friendly between two rounds.
 fn Arrival.was_consoled(self, other: Arrival) -> Bool {
   @has_met_beaten and (other.has_met_beaten or @through.rounds < other.through.rounds)
 }
 
-// The bracket that ends with a tie. One against an outsider may be a friendly, so it adds no round.
+// The bracket that ends with a tie. A side's only tie may be a friendly, so it adds no round.
 fn ending_with(final: TieId, a: Arrival, b: Arrival) -> Prospect {
   before = max(a.through.rounds, b.through.rounds)
   Prospect {
-    rounds: if before > 0 and (a.is_outsider or b.is_outsider) { before } else { before + 1 },
+    rounds: if before > 0 and (a.has_only_one_tie or b.has_only_one_tie) {
+      before
+    } else {
+      before + 1
+    },
     is_unbroken: a.through.is_unbroken
       and b.through.is_unbroken
       and not a.was_consoled(b)
@@ -41,7 +45,7 @@ fn ending_with(final: TieId, a: Arrival, b: Arrival) -> Prospect {
 pub fn find(
   phase: Phase,
   may_lack_game: [Bool],
-  is_outsider: fn(Entrant) -> Bool,
+  has_only_one_tie: fn(Entrant) -> Bool,
 ) -> Map<(TieId, Entrant), Prospect> {
   var best = Map<TieId, Prospect>(), steps = List<(TieId, Entrant, TieId)>()
   var latest = Map<Entrant, TieId>(), beaten = Set<Entrant>(), met_beaten = Set<Entrant>()
@@ -52,7 +56,7 @@ pub fn find(
       arrivals = tie.sides.map(side => Arrival {
         through: latest.get(side).map(from => best[from]) else nothing,
         has_met_beaten: met_beaten.has(side),
-        is_outsider: is_outsider(side),
+        has_only_one_tie: has_only_one_tie(side),
       })
 
       best[id] = ending_with(id, arrivals[0], arrivals[1])

@@ -85,8 +85,8 @@ fn Tracker.reprieve(edit self, entrant: Entrant) {
   @roles[lost] = if is_unfinished { :contested(entrant) } else { :stray }
 }
 
-// Whether this tie overlaps a next one that has a better claim, as any has if this one is against
-// an outsider.
+// Whether this tie overlaps a next one that has a better claim, as any has if this one is a side's
+// only tie, and so may be a friendly.
 fn Tracker.gives_way(self, id: TieId) -> Bool {
   tie = @phase.ties[id]
   if not tie.is_vouched_for() and tie.sides.any(side => {
