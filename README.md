@@ -1,18 +1,44 @@
 # brackets
 
-Recovers each tournament's structure from a flat list of dates, entrants and scores. It finds groups,
-combines legs and replays into ties, arranges knockout rounds with their byes and placement matches,
-and links each entrant from place to place. Missing matches become gaps, and results that fit no
-structure are listed as leftovers.
+This command is for a competition's organizers, whose old results are stored only as dates, entrants
+and scores. It works out each tournament's groups, ties, rounds and byes, and where each entrant
+came from, so that a site can draw the tables and brackets. Missing matches are shown as gaps, and
+results that fit no structure are listed as leftovers.
+
+The structure is inferred, so it can be wrong, and nothing in a report says that a champion is a
+guess. Read [Limits](#limits) before you publish one.
 
 ## Running it
 
     stet build -o tmp/brackets
-    tmp/brackets examples/cup.csv                 # for a person
-    tmp/brackets --json examples/world-cups.csv   # for a site
+    tmp/brackets examples/cup.csv
 
-The first example ends like this:
+That file has these results:
 
+    date,home,away,home_score,away_score
+    1962-06-01,Chile,Peru,2,0
+    1962-06-01,Ghana,Fiji,1,0
+    1962-06-04,Chile,Cuba,1,1
+    1962-06-04,Ghana,Iran,0,1
+    1962-06-05,Laos,Mali,2,2
+    1962-06-07,Peru,Cuba,0,1
+    1962-06-10,Chile,Ghana,1,1
+    1962-06-12,Chile,Ghana,2,1
+    1962-06-15,Chile,Iran,1,0
+
+The command writes:
+
+    == Tournament 1962 (1962-06-01 to 1962-06-15) ==
+
+    Group stage
+      Group 1
+                  P  W  D  L  Score  Pts
+        1  Chile  2  1  1  0    3-1    4
+        2  Cuba   2  1  1  0    2-1    4
+        3  Peru   2  0  0  2    0-3    0
+        1962-06-01  Chile  2-0  Peru
+        1962-06-04  Chile  1-1  Cuba
+        1962-06-07  Peru   0-1  Cuba
       Group 2
                   P  W  D  L  Score  Pts
         1  Iran   1  1  0  0    1-0    3
@@ -39,66 +65,30 @@ The first example ends like this:
     Leftovers
       1962-06-05  Laos  2-2  Mali  (line 6 fits no group or round)
 
-The input is CSV in UTF-8, from a file or standard input, in any order. Its header names the columns
-`date` (as 1962-06-01), `home`, `away`, `home_score` and `away_score`. An optional `tournament` column
-keeps apart competitions that overlap, `known_winner` and `known_stage` hold the organizers' notes,
-and other columns are ignored.
+The input is CSV in UTF-8, from a file or standard input, with one match on each row in any order.
+It needs those five columns. An optional `tournament` column keeps apart competitions that overlap,
+`known_winner` and `known_stage` hold the organizers' notes, and other columns are ignored.
 
 | Option | Meaning |
 |-|-|
-| `--json` | Write JSON. |
+| `--json` | Write JSON, for a site to draw from. |
 | `--break-days N` | More than N days without a match ends a tournament. The default is 150. |
 | `--win-points N` | A win in a group earns N points, and a draw one. The default is 3. |
-| `--away-goals` | Away goals count double in a home-and-away tie that's level on aggregate. |
-
-It exits with 0 even if there are gaps, leftovers or notes that aren't followed. It exits with 1 for
-bad rows, which it lists without writing any output, with 2 for a wrong option or a file that it
-can't read, and with 3 if the output couldn't be written.
-
-## Away goals
+| `--away-goals` | Away goals count double in a tie that's level on aggregate. |
 
 `--away-goals` applies to a tie that's shown as two legs, with both played and each side at home
-once. If it's level on aggregate, whoever has more with away goals counted double wins it. Scores and
-totals still show the real goals:
+once. It replaces "went on" for the same side, but never overrules a lead on aggregate, a noted
+winner or the other side's going on. The rounds aren't read again, so away goals never choose the
+final or name anyone in a missing tie, and a semi-final's winner may be shown playing for third
+place.
 
-    Final (two legs): Chile won on away goals
-      Peru   <- winner of Semi-final 1
-      Chile  <- winner of Semi-final 2
-      1975-05-07  Peru   2-1  Chile
-      1975-05-21  Chile  1-0  Peru
-
-- That replaces "went on" for the same side. Not every year used the rule, so a tie stays as it is if
-  the other side "went on", or if it's "won, as noted".
-- A side that's ahead on aggregate still wins, even if doubling would put the other ahead.
-- The rounds aren't read again. Stages, places, missing ties and leftovers are as without the option.
-  So away goals don't show which match is the final after two level semi-finals, or name anyone in a
-  missing tie, and a semi-final's winner on away goals may be shown playing for third place. Use a
-  note to correct the rounds.
+The command exits with 0 even if there are gaps, leftovers or notes that aren't followed. It exits
+with 1 for bad rows, which it lists without writing any output, with 2 for a wrong option or a file
+that it can't read, and with 3 if the output couldn't be written.
 
 ## Correcting it with notes
 
-After two level semi-finals, it guesses that the later match is the final. So without its one note,
-this file makes Peru the champion:
-
-    date,home,away,home_score,away_score,known_winner
-    1980-06-01,Chile,Peru,1,1,Chile
-    1980-06-01,Ghana,Togo,0,0,
-    1980-06-05,Chile,Ghana,2,0,
-    1980-06-06,Peru,Togo,1,0,
-
-With the note, the rest is inferred around it, and Peru v Togo is for third place:
-
-    Semi-finals
-      Semi-final 1: Chile won, as noted
-        1980-06-01  Chile  1-1  Peru
-      Semi-final 2: Ghana went on
-        1980-06-01  Ghana  0-0  Togo
-
-    Final
-      Final: Chile won
-        Chile  <- winner of Semi-final 1
-        Ghana  <- winner of Semi-final 2
-        1980-06-05  Chile  2-0  Ghana
+Where it guesses wrong, put what you know in a row's notes, and the rest is inferred around them.
 
 | Column | Note | Meaning |
 |-|-|-|
@@ -111,29 +101,12 @@ With the note, the rest is inferred around it, and Peru v Togo is for third plac
 A blank cell is no note, case and outer spaces don't matter, and anything else makes a bad row. A
 note on one row of a tie is enough, and duplicate rows share their notes.
 
-A note isn't followed against a tie's full scores or a rule in NOTES.md that must always hold, or if
-another note contradicts it. Except for `friendly`, it isn't followed if that would leave more
-matches over. Each note that isn't true of the report is listed under "Notes not followed".
-
-**What notes can't correct:**
-- A score, a date or a lost row. If a final's second leg is lost, nothing shows a gap, so the first
-  leg counts as full scores and its winner stays.
-- Who is in a group, a group's order or its points. No note says that a match belongs to a group.
-- Which semi-final lost its play-off, if either could have.
-- A bye, or who is named in a missing tie, or which round or lower place a `knockout` match is for.
-- A format that isn't recognized, or where a tournament ends. Use `tournament` or `--break-days`.
-- A stray friendly, by notes on other rows. A true `final` isn't followed if the friendly would then
-  be left over and wasn't before, so note the friendly itself.
-- A `knockout` match that leads nowhere, such as one between two outsiders. It's listed.
-- A wrong note that fits. `knockout` on a group's last match may be followed, and leave a gap there.
-
-Notes that can each be followed, but not together, are all read as blank, and no side wins by having
-more notes. So one wrong note can cancel several right ones. A wrong `final`, for example, can cancel
-the winners that are noted for two level semi-finals.
-
-Wrong notes are sorted out by reading a tournament again. That has a limit, of 12 readings for each
-step of the search, and 5,000 more divided by the number of matches. So among dozens of wrong notes
-in one tournament, a right one may not get its turn. It's then listed, unless it's true anyway.
+A note is read as blank if it goes against a tie's full scores or a rule in NOTES.md that must
+always hold. So is one that would leave more matches over, with two exceptions. One is `friendly`.
+The other is a note that shows a side to be beaten, so that its later match against a newcomer
+becomes a late friendly. Notes that contradict each other, or can't be followed together, are all
+read as blank, however many each side has. Each note that isn't true of the report is listed under
+"Notes not followed".
 
 ## The JSON
 
@@ -158,84 +131,115 @@ their own tournament's lists, from 0. What's unknown is `null`.
 A `placement` stage holds ties, or else groups for those who are out, such as a relegation round.
 A link joins places that its entrant really played in, so it passes over a bye or a missing tie.
 
-## Where the results allow two readings
+## Limits
 
-It guesses, by the rules in NOTES.md, where no note says otherwise.
+### Those that can give a wrong champion, or none
 
-The search for a group's order has a limit on its work, since there can be far too many to try. It
-can give up where a large group has lost many matches and plays for every place. In simulated groups
-of 10 to 14 with 8 matches lost, it did so about 4 times in 1,000. The reading is then by score
-difference. After a placement round of four ties or more that were all level, later ones may be
-misnamed or left over.
+**It may have to guess which match is the final.** Note the true one as `final`.
+- After two level semi-finals, it takes the later match, whoever away goals favor.
+- If a group's match is lost and the same two meet straight after the group, that usually counts in
+  the table. A final can vanish that way, with no gap.
+- A challenge round against a holder who plays no other match is left over as a friendly, and so is
+  a final against an entrant who only had byes.
+- A replayed semi-final that's drawn once at each ground can be read as two legs. The other then
+  gets a missing leg, and may go to its loser. So may a single match that's played on the days of an
+  earlier round's two legs.
 
-## How far to trust it
+**A friendly can be taken for part of the tournament.** Note the friendly itself, since notes on
+other rows may not be followed.
+- One between two entrants can be given a place. Between two members of the groups, it can also
+  cause a false missing final.
+- An outsider can be taken for an entrant if it plays two friendlies or more, or a late one against
+  a side that only went out in a missing tie.
+- A loser's friendly, just before its placement matches, can make a round's one real bye a missing
+  tie.
 
-The structure is inferred, so it can be wrong. Swiss systems, double elimination, Page play-offs and
-groups that carry results over aren't recognized, and come out as partial structures with leftovers.
-Friendlies between a tournament's own entrants can be taken for part of it, so note each as a
-`friendly` if you can. If two entrants from one group meet again in a second group stage, a match
-that's lost from their first group can blur the two stages. Groups in which not everyone was meant
-to meet, as in 1954, are shown with gaps, or may be taken for a knockout.
+**A lost or mistyped row can change the rounds.** Find or mend the row, since notes seldom help.
+- If a final's second leg is lost, the first leg's winner is the champion, with no gap.
+- A semi-final's lost second leg can turn into a bye, or leave the whole knockout over.
+- A semi-final's lost play-off can make the final and the match for third place change places, if
+  the other semi-final is level or could have lost one too.
+- If the final is lost and entrants were level in a group, the semi-finals can be shown as the final
+  and the match for third place.
+- A lone group of three that lost a match of its last leg can be shown as a shorter group, a
+  semi-final and a final.
+- A copy of a row with other scores is read as a second leg, and can give the tie to the wrong side.
+- Nobody plays two rounds on one day, so a final that's dated with the semi-finals leaves matches
+  over, and may be shown as missing. A group match that's misdated into the knockout can make played
+  ties missing too.
 
-It has these limits too:
-- If a group's match is lost and the same two meet straight after the group, that match is counted
-  in the table as a postponed one, unless the group has four or more and two other members had an
-  extra meeting on that day or before, and after all of the group's other matches.
-- A friendly between two of the groups' members stops another order from being used, which can show
-  a false missing final.
-- An order that leaves a tie missing isn't used either, so with the final lost and a tie-break in a
-  group, a semi-final can be named as the final.
-- An order that keeps the winner of a group out of the title's bracket isn't used to explain away a
-  missing tie.
-- A first knockout tie between two who were level in one group is read as a play-off if no other tie
-  has begun, so where the best thirds go on, a played tie can be shown as missing.
-- A play-off between two who were level at the top of a group isn't recognized if both play on.
-- Nobody plays two rounds on one day, so a final on the day of the semi-finals is shown as missing,
-  with its match left over.
-- Two rows with the same date and entrants but other scores are read as two legs, so a mistyped copy
-  can give the tie to the wrong side.
-- Every tournament is taken to have a final, so a qualifying competition's play-offs are named as
-  places or lead to a missing final.
-- A lost tie can spoil a format with a repechage group.
-- Where a round has one real bye, a loser's friendly just before its placement matches can make that
-  bye a missing tie.
-- After groups, a real bye for someone who has already played a tie is shown as a missing tie against
-  "?", if someone who finished as high had to play in that round. It looks just like a lost tie.
-- An outsider who plays two friendlies or more can be taken for an entrant. So can one who plays a
-  late friendly against a side that only went out in a missing tie.
-- A late match for third place is left over as a friendly, if one side's only other match is lost.
-  So is a challenge round against a holder who plays no other match, and the challenger is then
-  shown as champion. A `known_stage` corrects either.
-- A group match that's misdated into the knockout can make played ties show as missing.
-- A lone group of three that lost a match of its last leg can look like a shorter group, a
-  semi-final and a final, and is then shown so.
+**The file or the options can mislead it, with no warning.** Check the headings, names and quotes,
+give each cup a `tournament` label, and run years with different points separately.
+- Cups that overlap, or are no more than `--break-days` apart, are read as one, even with no entrant
+  in common.
+- One `--win-points` covers the whole file. The wrong value can change the bracket as well as the
+  table.
+- A misspelled heading, such as `known-winner`, is ignored with all of its notes.
+- Two stray quotes can join two rows into one, which loses a match.
+- "Türkiye" and "TÜRKİYE" are two entrants, and so is a name with a plain space and a no-break one.
+
+**Some formats aren't recognized.** No note corrects these, so draw them by hand.
+- Swiss systems, double elimination, Page play-offs and groups that carry results over come out as
+  partial structures with leftovers.
+- Groups in which not everyone was meant to meet, as in 1954, get gaps or are taken for a knockout.
+- A group whose pairs each meet five times in a row has matches left over, or an invented final.
+- Every tournament that ends with ties is taken to have a final, so a qualifying competition's
+  play-offs are named as places or lead to a missing final.
+
+### Those that mostly affect the earlier rounds and the lower places
+
+**A lost row can spoil a group or a placement match.** Find the row if you can.
 - One lost match can drop an entrant from a group of four, soon after a qualifier or beside a group
   of three, and make one of its matches a tie. A group of three that lost one isn't found if its
   first known match is before the group of four beside it begins.
-- A group whose pairs each meet five times in a row has matches left over, or an invented final.
-- A semi-final that's drawn once at each ground can be read as two legs though it was replayed. The
-  other semi-final then gets a missing leg, and may go to its loser. So may a single match that's
-  played early, on the days of an earlier round's two legs.
-- A semi-final's lost second leg can turn into a bye, or leave the whole knockout over.
-- If a final's second leg is lost, the first leg's winner is the champion, and no gap is shown.
-- A lost play-off isn't seen if the other semi-final is level, and third place is played for. The
-  final and that match can then change places. Nothing in a report says that a champion is a guess.
-- A best-of-three that's won 2-0 is shown as two legs, won on aggregate.
+- It can blur two group stages, if two from one group meet again in the second, and a lost tie can
+  spoil a format with a repechage group.
+- If a large group has lost many matches and plays for every place, the search for its order can
+  give up, and go by score difference. It did for about 4 in 1,000 simulated groups of 10 to 14 with
+  8 matches lost.
+- A late match for third place is left over if one side's only other match is lost. A `third place`
+  note corrects that.
+
+**Some complete results are drawn wrongly.** Correct these by hand.
+- A first knockout tie between two who were level in one group is read as a play-off if no other tie
+  has begun, so where the best thirds go on, a played tie can be shown as missing. A true play-off
+  isn't recognized if both sides play on.
+- After groups, a real bye for someone who has already played a tie is shown as a missing tie, if
+  someone who finished as high had to play in that round.
 - A qualifying tie is left over if its second leg is after another group's first match.
+- After a placement round of four ties or more that were all level, later ones may be misnamed or
+  left over.
+- A best-of-three that's won 2-0 is shown as two legs, won on aggregate.
+
+### What notes can't do
+
+Use few notes, only where you're sure, and read the list of those that weren't followed.
+- No note changes a score, a date, a group's members, order or points, a bye, a name in a missing
+  tie or where a tournament ends. None says which round or lower place a `knockout` match is for, or
+  places one that leads nowhere.
+- A wrong note that fits is followed, such as `knockout` on a group's last match.
+- One wrong note can cancel several right ones. Among dozens of wrong ones, a right one may not be
+  tried, since each step of the search has only 12 readings, and 5,000 more divided by the number of
+  matches.
 - With a `third place` note, one entrant can be shown both losing in a round and with a bye in it.
 
-The file itself can mislead it:
-- Cups that are no more than 150 days apart are read as one, and so are cups that overlap, even with
-  no entrant in common. Hundreds of those are slow too. Use `tournament` or `--break-days`.
-- One `--win-points` covers the whole file. Where it isn't what the organizers gave, the bracket and
-  the champion can be wrong, as well as the table.
-- A misspelled heading, such as `known-winner`, is ignored with all of its notes.
-- Two stray quotes can join two rows into one, which loses a match with no warning.
-- "Türkiye" and "TÜRKİYE" are two entrants, and so is a name with a plain space and a no-break one.
+### Slow inputs
 
-**Proved,** for any list of matches on which the program finishes. The proofs show that the report
-keeps every match, and that its tables, totals and links agree with those matches. They don't show
-that it found the true rounds or the true champion.
+Five hundred ordinary tournaments take well under a second. These take far longer, so label the
+tournaments, and take out stray friendlies and doubtful notes.
+
+| Input | Seconds |
+|-|-|
+| A group of 100 over two legs, with three matches in ten lost | 7 |
+| 45,000 friendlies with no break, among 20 to 50 entrants | 10 |
+| A side that loses a match which is left over, and then beats 2,000 newcomers a week apart | 40 |
+| 500 tournaments of 144 matches, with random notes on every row | 90 |
+| 500 cups of 16 matches that overlap, with no labels | 100 |
+
+## What is proved, and what is only tested
+
+**These are proved,** for any list of matches on which the program finishes. They show that the
+report agrees with the matches, and not that it found the true rounds or the true champion.
 - Every match is in the report exactly once, in a place (a group or a tie) or among the leftovers,
   with its date, entrants and score unchanged. No match is invented. Each place is in one stage.
 - A missing tie has no matches, so no link leads into it or out of it.
@@ -266,47 +270,33 @@ that it found the true rounds or the true champion.
 The claims are `away_goals_move_nothing` and those on `recover`, in src/recovery.stet. Their terms are
 in src/promises.stet and src/links.stet.
 
-**Checked on every call,** so that a mistake in the inference would stop the program with exit code
-101, before it wrote anything:
+**These are checked on every call,** so a mistake in the inference would stop the program with exit
+code 101, before it wrote anything.
 - A tie has a match, and its matches are all between its two entrants, who differ.
 - A group's matches are each between two of its entrants, and no two meet more often than it has
   legs.
 - Indexes and sums are in range.
 
-**Only tested,** and REVIEWS.md has inputs on which some of these fail:
-- That the structure is the true one, including which tie is the final. A report that left every
-  match over would meet the claims above. The tests use simulated cups and groups, with a match lost
-  or a friendly added too, and the first four World Cups. Other simulated ones have a second group
-  stage or a placement group, send on the best third-placed entrants, give byes, or play for every
-  place, with level entrants ranked at random and many shoot-outs. Others have rounds that differ in
-  their legs, best-of-three ties, a lone group of three, or groups of three and four side by side.
-- That a complete cup gets no invented leg that sends a loser on, and that a beaten side's late
-  friendly changes nothing else.
-- That a match in a group's table is the group's own, and not a later one between the same two.
-- That a gap is for a match that was really played, that a leftover's reason is right, and where one
-  tournament ends and the next begins.
-- That a side which "went on" really did, and that one which "won, as noted" has such a note.
-- That the bracket fits together: that a tie's winner, and not its loser, is in the next round, who is
-  named in a missing tie, the byes, and a place's `next`.
-- A tie's `format`, the order of entrants who are level on points, and that no link is listed twice.
-- That `--away-goals` doesn't change where tournaments begin and end.
-- Which notes are followed. A report that followed none, and listed the untrue ones, would meet the
-  claims above. So it's only tested that true notes are followed, that no note leaves more matches
-  over or opens a gap to overturn a score, and that the list is in order, with no repeats.
-- That no leftover fits a missing tie, on random and damaged results. That check is itself tested,
-  by hiding each tie of a simulated bracket.
-- That the order of the rows doesn't matter, to the structure or to which notes are followed.
-- Reading the CSV, and writing the report as text or JSON.
-- That it finishes without a crash, and in good time. test/large.sh allows 20 seconds of processor
-  time for each of its inputs, of up to 150,000 rows, and none needs more than about three.
+**Everything else is only tested,** and the limits above say where it fails.
+- A report that left every match over would meet the claims, so the true structure is only tested.
+  That covers which tie is the final, which matches are a group's own, whether a gap was really
+  played, who "went on", and how the bracket fits together, with its byes and missing ties. The
+  tests use the first four World Cups, and many simulated formats with matches lost or friendlies
+  added.
+- A report that followed no note would meet them too. Tests check that true notes are followed, that
+  "won, as noted" has such a note, and that no note opens a gap to overturn a score. They also check
+  that notes leave more matches over only by making a match a friendly, noted or late.
+- Tests check that the order of the rows doesn't matter, that no leftover fits a missing tie, that a
+  complete cup gets no invented leg that sends a loser on, and that a beaten side's late friendly
+  changes nothing else.
+- Tests cover where tournaments begin and end, with or without `--away-goals`, a tie's `format`, a
+  leftover's reason, the order of level entrants and of unfollowed notes, and that no link or note
+  is listed twice.
+- Reading the CSV, writing the report, and finishing in good time without a crash are tested too.
+  test/large.sh allows 20 seconds of processor time for each of its inputs, of up to 150,000 rows.
 
-Decades of friendlies with no break are the slowest input: 45,000 rows take about 1 second among 200
-entrants, and about 10 among 20 to 50. A group that has lost too many matches to be recognized is
-slow too, at 7 seconds for two legs among 100 with three in ten lost. So is a side that loses a match
-which is left over, and then beats one newcomer a week, since each could be a late friendly: 500 of
-them take a second, and 2,000 take 40.
+## Working on it
 
-True notes on every row add little time. A tournament is read twice or more if it has a noted winner
-and also a leftover or a tie with a gap, or if a note corrects its stages. Wrong notes are slower:
-with random ones on every row, 500 tournaments of 63 matches take 10 seconds in place of 0.2, and
-500 of 144 matches that play for every place take a minute and a half.
+NOTES.md has the rules that must always hold, and those by which the program guesses. Begin reading
+the code at src/inference.stet. To check a change, run `stet prove --thorough`, and then
+`stet test --thorough --scripts`.

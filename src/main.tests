@@ -139,6 +139,22 @@ test "a name can't control the terminal" with scenarios {
 }
 
 const example: [u8] = embed "../examples/cup.csv"
+const readme: [u8] = embed "../README.md"
+
+// The indented block that follows this sentence in README.md.
+fn shown_after(sentence: Str) -> Text {
+  (_, some(rest)) = readme.utf8_lossy().cut_text("{sentence}\n\n") else panic("README.md has it")
+  lines = rest.lines()
+  end = lines.find_where(line => not line.is_empty() and not line.starts_with("    "))
+    else panic("a paragraph follows it")
+  lines[..end].map(line => line.trim_prefix("    ")).join("\n")
+}
+
+test "README.md's example runs as shown" with scenarios {
+  input = shown_after("That file has these results:")
+  expect input == example.utf8_lossy()
+  check_output(input, shown_after("The command writes:"))
+}
 
 test "the JSON has every field that README.md lists, with null for what's unknown" with scenarios {
   with_tool(() => {
