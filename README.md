@@ -139,8 +139,8 @@ A link joins places that its entrant really played in, so it passes over a bye o
 - After two level semi-finals, it takes the later match, whoever away goals favor.
 - If a group's match is lost and the same two meet straight after the group, that usually counts in
   the table. A final can vanish that way, with no gap.
-- A challenge round against a holder who plays no other match is left over as a friendly, and so is
-  a final against an entrant who only had byes.
+- A challenge round against a holder who plays no other match can be left over as a friendly, and so
+  can a final against an entrant who only had byes.
 - A replayed semi-final that's drawn once at each ground can be read as two legs. The other then
   gets a missing leg, and may go to its loser. So may a single match that's played on the days of an
   earlier round's two legs.
@@ -217,7 +217,7 @@ Use few notes, only where you're sure, and read the list of those that weren't f
 - No note changes a score, a date, a group's members, order or points, a bye, a name in a missing
   tie or where a tournament ends. None says which round or lower place a `knockout` match is for, or
   places one that leads nowhere.
-- A wrong note that fits is followed, such as `knockout` on a group's last match.
+- A wrong note that fits may be followed, such as `knockout` on a group's last match.
 - One wrong note can cancel several right ones. Among dozens of wrong ones, a right one may not be
   tried, since each step of the search has only 12 readings, and 5,000 more divided by the number of
   matches.
@@ -245,30 +245,30 @@ report agrees with the matches, and not that it found the true rounds or the tru
 - A missing tie has no matches, so no link leads into it or out of it.
 - A table has one row for each entrant, counted from the matches that are listed in that group. It's
   in order of points, and those who share a position have the same points.
-- In a group, every two entrants meet once for each leg, counting the gaps. That no two have too many
-  matches is checked on every call.
+- In a group, every two entrants meet once for each leg, counting the gaps. That no two have too
+  many matches is checked on every call.
 - A tie's totals are those of its listed matches, and any winner is one of its two entrants.
-- In a tie with no gap, whoever is ahead wins: on aggregate over one or two matches, and by wins over
-  more. No other tie is said to be won by its scores.
+- In a tie with no gap, whoever is ahead wins: on aggregate over one or two matches, and by wins
+  over more. No other tie is said to be won by its scores.
 - A tie has a gap only if it has a single match, or if it's given to the side that's behind. So the
   proofs do let that side win, with a match shown as missing.
-- With `--away-goals`, a level tie that's shown as two legs, one at each side's home, goes to whoever
-  scored more away, unless it's "won, as noted" or the other side "went on". No other tie is won on
-  away goals, and none is without the option.
+- With `--away-goals`, a level tie that's shown as two legs, one at each side's home, goes to
+  whoever scored more away, unless it's "won, as noted" or the other side "went on". No other tie is
+  won on away goals, and none is without the option.
 - Within a tournament, `--away-goals` changes no stage, leftover, match or total. It only names a
   winner for a tie that had none, or turns "went on" into "won on away goals" for the same side.
-- A link names an entrant who played in both places, and finished in the first on an earlier day than
-  it began in the second. It skips no place that the entrant began on a day in between. Its `finish`
-  and `position` are what the first place says of that entrant.
-- Whoever goes straight from one place to the next in a tournament has a link, if the dates make that
-  order clear. They don't if it played in both on one day, or began a third place on the same day as
-  either.
-- A note is listed as not followed exactly when it isn't true of the report. A `known_winner` is true
-  if that entrant won the row's tie, or for a row that's in no tie, the match itself. A duplicate row
-  counts as the row that it repeats.
+- A link names an entrant who played in both places, and finished in the first on an earlier day
+  than it began in the second. It skips no place that the entrant began on a day in between. Its
+  `finish` and `position` are what the first place says of that entrant.
+- Whoever goes straight from one place to the next in a tournament has a link, if the dates make
+  that order clear. They don't if it played in both on one day, or began a third place on the same
+  day as either.
+- A note is listed as not followed exactly when it isn't true of the report. A `known_winner` is
+  true if that entrant won the row's tie, or for a row that's in no tie, the match itself. A
+  duplicate row counts as the row that it repeats.
 
-The claims are `away_goals_move_nothing` and those on `recover`, in src/recovery.stet. Their terms are
-in src/promises.stet and src/links.stet.
+The claims are `away_goals_move_nothing` and those on `recover`, in src/recovery.stet. Their terms
+are in src/promises.stet and src/links.stet.
 
 **These are checked on every call,** so a mistake in the inference would stop the program with exit
 code 101, before it wrote anything.
@@ -277,7 +277,7 @@ code 101, before it wrote anything.
   legs.
 - Indexes and sums are in range.
 
-**Everything else is only tested,** and the limits above say where it fails.
+**Everything else is only tested,** and the limits above say where it's known to fail.
 - A report that left every match over would meet the claims, so the true structure is only tested.
   That covers which tie is the final, which matches are a group's own, whether a gap was really
   played, who "went on", and how the bracket fits together, with its byes and missing ties. The
@@ -285,7 +285,8 @@ code 101, before it wrote anything.
   added.
 - A report that followed no note would meet them too. Tests check that true notes are followed, that
   "won, as noted" has such a note, and that no note opens a gap to overturn a score. They also check
-  that notes leave more matches over only by making a match a friendly, noted or late.
+  that notes leave more matches over only as friendlies, or where they change whether a late match's
+  side is shown beaten.
 - Tests check that the order of the rows doesn't matter, that no leftover fits a missing tie, that a
   complete cup gets no invented leg that sends a loser on, and that a beaten side's late friendly
   changes nothing else.
